@@ -1,0 +1,145 @@
+// Counts the unsaved blocks of each disk against one fixed allowance.
+//
+// Each disk has a guaranteed share, which is set aside whether or not the disk uses it. The rest is
+// spare, and any disk may borrow it. Part of each guarantee is a reserve for light writers.
+//
+// This module alone decides whether a block fits. The estimates that divide the spare can only ask
+// for less than it allows, so a bad estimate can't break the allowance or a guarantee.
+
+// A page's number has to fit in a u32.
+pub type Blocks = Int where 0 <= it < 1 << 32
+
+pub type Account {
+  pub readonly guaranteed: Blocks,
+  pub readonly reserve: Blocks,
+  // The blocks that the disk holds outside its reserve, and those inside it.
+  pub readonly ordinary: Blocks = 0,
+  pub readonly reserved: Blocks = 0,
+} where reserved <= reserve <= guaranteed
+
+pub fn Account.held(self) -> Int { @ordinary + @reserved }
+
+// The part of the guarantee that heavy writers may use.
+pub fn Account.floor(self) -> Int { @guaranteed - @reserve }
+
+// What no other disk can have: the guarantee, and whatever is borrowed beyond it.
+fn Account.committed(self) -> Int { max(@ordinary, @floor()) + @reserve }
+
+pub type Allowance {
+  pub readonly total: Blocks,
+  pub readonly accounts: List<Account>,
+  uncommitted: Blocks,
+}
+  claim @accounts.sum(account => account.committed()) + @uncommitted == @total
+
+// Returns none if the guarantees add up to more than the total. A disk's reserve is `reserve`
+// blocks, or half of its guarantee if that's less.
+pub fn Allowance.new(total: Blocks, guarantees: [Blocks], reserve: Blocks) -> Allowance? {
+  claim (result is none) == (guarantees.sum() > total)
+  claim if result is some(made) {
+    made.total == total
+      and made.accounts.size == guarantees.size
+      and every disk, account in made.accounts {
+        account.guaranteed == guarantees[disk] and account.held() == 0
+      }
+  }
+
+  var accounts = List<Account>(), uncommitted = total
+  for disk, guaranteed in guarantees {
+    invariant uncommitted + guarantees[..disk].sum() == total
+    invariant accounts.sum(account => account.committed()) + uncommitted == total
+
+    if guaranteed > uncommitted { return none }
+    uncommitted -= guaranteed
+    accounts.push(Account { guaranteed, reserve: min(reserve, guaranteed / 2) })
+  }
+
+  Allowance { total, accounts, uncommitted }
+}
+
+// The most that the disk could hold outside its reserve, given what the others hold now.
+pub fn Allowance.ceiling(self, disk: Size) -> Int {
+  require disk < @accounts.size
+
+  account = @accounts[disk]
+  max(account.ordinary, account.floor()) + @uncommitted
+}
+
+// How many more blocks the disk may take outside its reserve, if it's asked to stay within `limit`.
+pub fn Allowance.ordinary_room(self, disk: Size, limit: Blocks) -> Size {
+  require disk < @accounts.size
+
+  account = @accounts[disk]
+  max(min(max(limit, account.floor()), @ceiling(disk)) - account.ordinary, 0)
+}
+
+// How many more blocks the disk may take from a writer. Only a light one may use the reserve.
+pub fn Allowance.room(self, disk: Size, limit: Blocks, is_light: Bool) -> Size {
+  require disk < @accounts.size
+
+  spec mine = @accounts[disk]
+
+  // Whatever the other disks hold, and whatever the limit, the guarantee is there to be used.
+  claim mine.held() + result >= mine.guaranteed - if is_light { 0 } else { mine.reserve }
+  claim if is_light { result >= mine.reserve - mine.reserved }
+
+  account = @accounts[disk]
+  @ordinary_room(disk, limit) + if is_light { account.reserve - account.reserved } else { 0 }
+}
+
+// Counts new blocks against a disk. The reserve is used last.
+pub fn Allowance.charge(edit self, disk: Size, blocks: Size, limit: Blocks, is_light: Bool) {
+  require disk < @accounts.size, blocks <= @room(disk, limit, is_light)
+
+  claim @accounts[disk].held() == (old @accounts)[disk].held() + blocks
+  claim is_light or @accounts[disk].reserved == (old @accounts)[disk].reserved
+  claim only_holdings_changed(old self, self, disk)
+
+  ordinary = min(blocks, @ordinary_room(disk, limit))
+  before = @accounts[disk]
+  after = Account {
+    ..before,
+    ordinary: before.ordinary + ordinary,
+    reserved: before.reserved + blocks - ordinary,
+  }
+
+  @uncommitted -= after.committed() - before.committed()
+  @accounts[disk] = after
+}
+
+// Gives blocks back. The reserve is refilled first, whoever wrote the blocks that were saved.
+pub fn Allowance.release(edit self, disk: Size, blocks: Size) {
+  require disk < @accounts.size, blocks <= @accounts[disk].held()
+
+  claim @accounts[disk].held() == (old @accounts)[disk].held() - blocks
+  claim only_holdings_changed(old self, self, disk)
+
+  before = @accounts[disk]
+  reserved = min(blocks, before.reserved)
+  after = Account {
+    ..before,
+    ordinary: before.ordinary - (blocks - reserved),
+    reserved: before.reserved - reserved,
+  }
+
+  @uncommitted += before.committed() - after.committed()
+  @accounts[disk] = after
+}
+
+spec fn only_holdings_changed(before: Allowance, after: Allowance, disk: Int) -> Bool {
+  after.total == before.total
+    and after.accounts.size == before.accounts.size
+    and every at, account in after.accounts {
+      account.guaranteed == before.accounts[at].guaranteed
+        and account.reserve == before.accounts[at].reserve
+        and (at == disk or account == before.accounts[at])
+    }
+}
+
+// The blocks held never exceed the allowance. They wouldn't even if every disk that's below its
+// guarantee filled it at once.
+pub proof fn never_overdrawn(allowance: Allowance) {
+  claim allowance.accounts.sum(account => account.held()) <= allowance.total
+  claim allowance.accounts.sum(account => max(account.held(), account.guaranteed))
+    <= allowance.total
+}
