@@ -1,0 +1,94 @@
+// The state of 64 neighboring blocks of one file, with a bit for each in every mask.
+
+pub const width = 64
+
+pub type Offset = Int where 0 <= it < width
+
+// A block is `dirty` if its newest contents are in no request, and `flushing` if some version of it
+// is in one. It's both if it was changed during its flush.
+pub type Marks { pub readonly dirty: u64 = 0, pub readonly flushing: u64 = 0 }
+
+pub fn Marks.unsaved(self) -> u64 { @dirty | @flushing }
+
+// The blocks that can go into a request. One that's still flushing can't, since a disk may reorder
+// two requests, and the older contents would then win.
+pub fn Marks.ready(self) -> u64 { @dirty & ~@flushing }
+
+pub fn Marks.change(edit self, blocks: u64) {
+  claim @dirty == old @dirty | blocks and @flushing == old @flushing
+
+  @dirty |= blocks
+}
+
+pub fn Marks.start_flush(edit self, blocks: u64) {
+  require blocks & ~@ready() == 0
+
+  claim @unsaved() == (old self).unsaved() by bits
+  claim @ready() == (old self).ready() & ~blocks by bits
+
+  @dirty &= ~blocks
+  @flushing |= blocks
+}
+
+pub fn Marks.end_flush(edit self, blocks: u64, is_saved: Bool) {
+  // The only marks that go are those of blocks that were saved, and haven't changed since.
+  claim @unsaved()
+    == if is_saved {
+      (old self).unsaved() & ~(blocks & ~old @dirty)
+    } else {
+      (old self).unsaved() | blocks
+    } by bits
+
+  // Whatever stays marked can be flushed again.
+  claim @ready() & blocks == @unsaved() & blocks by bits
+
+  @flushing &= ~blocks
+  if not is_saved { @dirty |= blocks }
+}
+
+// However a flush ends, the blocks that were changed during it are left unsaved and ready.
+pub fn change_during_flush(take marks: Marks, flushed: u64, changed: u64, is_saved: Bool) -> Marks {
+  require flushed & ~marks.ready() == 0
+
+  claim result.unsaved() & changed == changed by bits
+  claim result.ready() & changed & flushed == changed & flushed by bits
+
+  marks.start_flush(flushed)
+  marks.change(changed)
+  marks.end_flush(flushed, is_saved)
+  marks
+}
+
+pub fn bit(at: Offset) -> u64 { u64(1) << at }
+
+// The mask of `count` blocks in a row.
+pub fn span(from: Offset, count: Int) -> u64 {
+  require 1 <= count <= width - from
+
+  (u64.max_value() >> (width - count)) << from
+}
+
+// How many bits are set in a row, from `at` upward.
+pub fn run_up(mask: u64, at: Offset) -> Int { (~(mask >> at)).trailing_zeros() }
+
+// How many bits are set in a row, from `at` downward.
+pub fn run_down(mask: u64, at: Offset) -> Int { (~(mask <<% (width - 1 - at))).leading_zeros() }
+
+// Runs are ranked by the power of two that their length reaches, from 0 for a single block.
+pub const rank_count = 7
+pub const top_rank = rank_count - 1
+
+// Returns the best rank of any run in the mask, and where the first run of that rank starts.
+pub fn best_run(mask: u64) -> (Int, Offset) {
+  require mask != 0
+
+  var starts = mask, rank = 0
+  while rank < top_rank {
+    longer = starts & (starts >> (1 << rank))
+    if longer == 0 { break }
+    starts = longer
+    rank += 1
+  }
+
+  (rank, starts.trailing_zeros())
+}
