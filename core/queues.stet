@@ -1,0 +1,43 @@
+// A few first-in, first-out queues of small numbers, from which any item can be removed in constant
+// time. An item is in one queue at most.
+
+type Link { previous: Size, next: Size }
+
+// Each queue is a ring through its own link, and those come first. An item that's in no queue is
+// linked to itself.
+pub type Queues { count: Size, links: List<Link> }
+
+pub fn Queues.new(count: Size) -> Queues {
+  Queues { count, links: List.filled_by(count, at => Link { previous: at, next: at }) }
+}
+
+pub fn Queues.first(self, queue: Size) -> Size? {
+  require queue < @count
+
+  next = @links[queue].next
+  if next == queue { none } else { next - @count }
+}
+
+// Puts the item at the back of a queue, and takes it out of any that it was in.
+pub fn Queues.push(edit self, queue: Size, item: Size) {
+  require queue < @count
+
+  at = item + @count
+  while @links.size <= at {
+    @links.push(Link { previous: @links.size, next: @links.size })
+  }
+
+  @remove(item)
+  last = @links[queue].previous
+  @links[at] = Link { previous: last, next: queue }
+  @links[last].next = at
+  @links[queue].previous = at
+}
+
+pub fn Queues.remove(edit self, item: Size) {
+  at = item + @count
+  Link { previous, next } = @links.get(at) else return
+  @links[previous].next = next
+  @links[next].previous = previous
+  @links[at] = Link { previous: at, next: at }
+}
