@@ -8,6 +8,8 @@ pub type Offset = Int where 0 <= it < width
 // is in one. It's both if it was changed during its flush.
 pub type Marks { pub readonly dirty: u64 = 0, pub readonly flushing: u64 = 0 }
 
+pub fn Marks.new() -> Marks { Marks {} }
+
 pub fn Marks.unsaved(self) -> u64 { @dirty | @flushing }
 
 // The blocks that can go into a request. One that's still flushing can't, since a disk may reorder

@@ -10,7 +10,7 @@ pub fn Piece.mask(self) -> u64 { marks.span(@offset, @count) }
 
 pub type Pieces { at: Int, end: Int }
 
-Pieces is Iterator {
+pub Pieces is Iterator {
   fn next(edit self) -> Piece? {
     if @at == @end { return none }
     offset = @at % width

@@ -1,0 +1,184 @@
+// The unsaved blocks of one disk, by file, and the choice of which to flush next.
+//
+// A file's blocks are kept in aligned segments of 64, so a long write or flush costs one lookup for
+// each segment and not for each block. Only the files and segments with unsaved blocks are kept.
+import ./marks { Marks, width }
+import ./pages { Page, Pages }
+import ./queues { Queues }
+import ./runs { Piece, Run }
+
+type Segment {
+  file: Int,
+  index: Int,
+  marks: Marks = Marks.new(),
+  // The page with each unsaved block's newest contents.
+  pages: [Page; width] = [Page(0); width],
+  // The rank of its longest ready run, if it has one.
+  rank: Int? = none,
+}
+
+// `slots` finds a segment's place in Backlog.segments by its index.
+type FileState { slots: Map<Int, Size> = Map() }
+
+pub type Backlog {
+  files: Map<Int, FileState> = Map(),
+  segments: List<Segment> = [],
+  vacant: List<Size> = [],
+  // The segments with ready blocks, in a queue for each rank.
+  by_rank: Queues = Queues.new(marks.rank_count),
+  last_flushed: Run? = none,
+}
+
+// A run that's being flushed, with the pages that it had then. Those don't change until it ends.
+pub data Flush { run: Run, pages: List<Page> }
+
+// How many blocks a write stored, and how many of them needed a new page.
+pub data Stored { blocks: Size, new_pages: Size }
+
+pub fn Backlog.new() -> Backlog { Backlog {} }
+
+pub fn Backlog.newest_page(self, file: Int, block: Int) -> Page? {
+  segment = @segments[try @slot(file, block / width)]
+  if segment.marks.unsaved() & marks.bit(block % width) == 0 { return none }
+  segment.pages[block % width]
+}
+
+// Stores blocks in order, and stops at the first that would need more than `room` new pages. A
+// dirty block is overwritten in place, but one that's only flushing needs a second page.
+pub fn Backlog.store(edit self, run: Run, bytes: [u8], room: Size, edit pages: Pages) -> Stored {
+  var blocks = 0, new_pages = 0
+  for whole in run.pieces() {
+    dirty = @marks_of(run.file, whole.index).dirty
+    piece = Piece { ..whole, count: count_that_fit(whole, dirty, room - new_pages) }
+    if piece.count == 0 { break }
+
+    slot = @slot(run.file, piece.index) else @add_segment(run.file, piece.index)
+    edit segment = @segments[slot]
+    for offset in piece.offset..piece.offset + piece.count {
+      if dirty & marks.bit(offset) == 0 {
+        segment.pages[offset] = pages.allocate()
+        new_pages += 1
+      }
+
+      start = blocks * pages.block_size
+      size = pages.block_size
+      pages.contents(segment.pages[offset]).copy_from(bytes[start..start + size])
+      blocks += 1
+    }
+
+    segment.marks.change(piece.mask())
+    @requeue(slot)
+    if piece.count < whole.count { break }
+  }
+
+  Stored { blocks, new_pages }
+}
+
+fn count_that_fit(piece: Piece, dirty: u64, room: Size) -> Size {
+  var needed = piece.mask() & ~dirty
+  if needed.count_ones() <= room { return piece.count }
+  for _ in 0..room { needed &= needed - 1 }
+  needed.trailing_zeros() - piece.offset
+}
+
+// Chooses a run of at most `limit` ready blocks to flush in the background.
+pub fn Backlog.choose(self, limit: Size) -> Run? { @continuation(limit) else @longest(limit) }
+
+// A long run that starts where the last one ended is the best of all, since it needs no seek.
+fn Backlog.continuation(self, limit: Size) -> Run? {
+  last = try @last_flushed
+  run = @ready_around(last.file, last.first + last.count, limit)
+  if run.count >= min(limit, width) { run } else { none }
+}
+
+fn Backlog.longest(self, limit: Size) -> Run? {
+  for rank in reverse 0..marks.rank_count {
+    segment = @segments[@by_rank.first(rank) else continue]
+    (_, offset) = marks.best_run(segment.marks.ready())
+    return @ready_around(segment.file, segment.index * width + offset, limit)
+  }
+
+  none
+}
+
+fn Backlog.ready_around(self, file: Int, seed: Int, limit: Size) -> Run {
+  runs.around(file, seed, limit, index => @marks_of(file, index).ready())
+}
+
+// Every block of the run has to be ready.
+pub fn Backlog.start_flush(edit self, run: Run) -> Flush {
+  var pages = List<Page>()
+  pages.reserve(run.count)
+  for piece in run.pieces() {
+    slot = @slot(run.file, piece.index) else panic("a ready block has a segment")
+    edit segment = @segments[slot]
+    segment.marks.start_flush(piece.mask())
+    pages.extend(segment.pages[piece.offset..piece.offset + piece.count])
+    @requeue(slot)
+  }
+
+  @last_flushed = run
+  Flush { run, pages }
+}
+
+// Returns how many pages it freed. If the flush failed, its blocks become dirty again, and it frees
+// only the pages of those that have newer contents.
+pub fn Backlog.end_flush(edit self, flush: Flush, is_saved: Bool, edit pages: Pages) -> Size {
+  var done = 0, freed = 0
+  for piece in flush.run.pieces() {
+    slot = @slot(flush.run.file, piece.index) else panic("a flushing block has a segment")
+    edit segment = @segments[slot]
+    for at in 0..piece.count {
+      if is_saved or segment.marks.dirty & marks.bit(piece.offset + at) != 0 {
+        pages.release(flush.pages[done + at])
+        freed += 1
+      }
+    }
+
+    done += piece.count
+    segment.marks.end_flush(piece.mask(), is_saved)
+    if segment.marks.unsaved() == 0 { @remove_segment(slot) } else { @requeue(slot) }
+  }
+
+  freed
+}
+
+// Puts a segment in the right queue after its marks have changed. It keeps its place if it can.
+fn Backlog.requeue(edit self, slot: Size) {
+  edit segment = @segments[slot]
+  ready = segment.marks.ready()
+  if ready == 0 {
+    segment.rank = none
+    @by_rank.remove(slot)
+    return
+  }
+
+  (rank, _) = marks.best_run(ready)
+  if segment.rank != rank { @by_rank.push(rank, slot) }
+  segment.rank = rank
+}
+
+pub fn Backlog.marks_of(self, file: Int, index: Int) -> Marks {
+  @segments[@slot(file, index) else return Marks.new()].marks
+}
+
+fn Backlog.slot(self, file: Int, index: Int) -> Size? {
+  try (try @files.get(file)).slots.get(index)
+}
+
+fn Backlog.add_segment(edit self, file: Int, index: Int) -> Size {
+  slot = @vacant.pop() else @segments.size
+  segment = Segment { file, index }
+  if slot == @segments.size { @segments.push(segment) } else { @segments[slot] = segment }
+  @files.get_or_insert_by(file, () => FileState {}).slots[index] = slot
+  slot
+}
+
+// A segment with nothing unsaved has nothing ready, so it's already out of the queues.
+fn Backlog.remove_segment(edit self, slot: Size) {
+  file = @segments[slot].file
+  edit slots = @files[file].slots
+  slots.swap_remove(@segments[slot].index)
+  if slots.is_empty() { @files.swap_remove(file) }
+  @vacant.push(slot)
+}

@@ -1,0 +1,58 @@
+// A backlog whose blocks are one byte each.
+type Rig { backlog: Backlog = Backlog {}, pages: Pages = Pages.new(2000, 1) }
+
+fn Rig.write(edit self, file: Int, first: Int, count: Size, room: Size = 2000) -> Stored {
+  @backlog.store(Run { file, first, count }, List.filled(count, u8(7)), room, edit @pages)
+}
+
+fn Rig.flush(edit self, limit: Size = 500) -> (Int, Int, Int)? {
+  run = try @backlog.choose(limit)
+  flush = @backlog.start_flush(run)
+  _ = @backlog.end_flush(flush, true, edit @pages)
+  (run.file, run.first, run.count)
+}
+
+test "longer runs go first, and a run is whole however it was written" {
+  var rig = Rig {}
+  _ = rig.write(1, 5, 1)
+  _ = rig.write(2, 0, 9)
+  for block in reverse 30..230 { _ = rig.write(3, block, 1) }
+  expect rig.flush() == (3, 30, 200)
+  expect rig.flush() == (2, 0, 9)
+  expect rig.flush() == (1, 5, 1)
+  expect rig.flush() is none
+  expect rig.backlog.files.is_empty() and rig.pages.free_count() == 2000
+}
+
+test "a long run is finished before the disk seeks to another" {
+  var rig = Rig {}
+  for first in 0..256 by 64 {
+    for file in [1, 2] { _ = rig.write(file, first, 64) }
+  }
+
+  expect rig.flush(128) == (1, 0, 128)
+  expect rig.flush(128) == (1, 128, 128)
+  expect rig.flush(128) == (2, 0, 128)
+}
+
+test "a write stops at the first block that has no room, and dirty blocks need none" {
+  var rig = Rig {}
+  expect rig.write(1, 0, 4, 0) == Stored { blocks: 0, new_pages: 0 }
+  expect rig.backlog.files.is_empty()
+  _ = rig.write(1, 62, 4)
+  expect rig.write(1, 60, 10, 3) == Stored { blocks: 7, new_pages: 3 }
+  expect rig.write(1, 60, 10, 0) == Stored { blocks: 7, new_pages: 0 }
+}
+
+test "a block changed during its flush gets a second page, and waits for the flush to end" {
+  var rig = Rig {}
+  _ = rig.write(1, 0, 3)
+  flush = rig.backlog.start_flush(Run { file: 1, first: 0, count: 3 })
+  expect rig.write(1, 1, 1).new_pages == 1
+  expect rig.backlog.newest_page(1, 1) != flush.pages[1] and rig.flush() is none
+
+  is_saved = each(true, false)
+  expect rig.backlog.end_flush(flush, is_saved, edit rig.pages) == if is_saved { 3 } else { 1 }
+  expect rig.flush() == if is_saved { (1, 1, 1) } else { (1, 0, 3) }
+  expect rig.pages.free_count() == 2000
+}
