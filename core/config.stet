@@ -1,0 +1,23 @@
+// The settings of a Pacer. Every amount of data but `block_size` is a number of blocks.
+import ./allowance { Blocks }
+
+pub type Positive = Blocks where it > 0
+pub type Span = Duration where it > 0s
+
+pub data Config {
+  // The most unsaved blocks there can be, on all disks together. Their memory is allocated at once.
+  allowance: Blocks,
+  // A disk's number is its position here.
+  disks: List<DiskConfig>,
+  block_size: Positive = 4096,
+  // How long the blocks of a failed request rest before they're flushed again.
+  retry_delay: Span = 1s,
+}
+
+pub data DiskConfig {
+  // The part of the allowance that no other disk can take.
+  guaranteed: Positive,
+  // How many requests the disk is given at a time. Two keep it busy while one is being reported.
+  queue_depth: Positive = 2,
+  max_request: Positive = 2048,
+}

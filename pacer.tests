@@ -1,0 +1,75 @@
+const scene = File { disk: 0, id: 1 }
+const frame = File { disk: 0, id: 2 }
+
+// Its blocks are one byte each, so a text can stand for a row of them.
+fn small_pacer(allowance: config.Positive = 8) -> Pacer {
+  Pacer.new(Config { allowance, block_size: 1, disks: [DiskConfig { guaranteed: allowance }] })
+}
+
+fn Pacer.put(edit self, file: File, first_block: Size, blocks: Str, now: Duration = 0s) -> Size {
+  @write(file, first_block, blocks, now).blocks
+}
+
+fn Pacer.issue(edit self, now: Duration = 0s) -> Request {
+  @next_request(0, now) else panic("there should be a request")
+}
+
+fn Pacer.text_of(self, request: Request) -> Text {
+  List.filled_by(request.blocks, at => @request_block(request, at)[0]).into_text_lossy()
+}
+
+test "guarantees that don't fit the allowance are refused" {
+  disks = List.filled(3, DiskConfig { guaranteed: 4 })
+  expect Pacer.new(Config { allowance: 11, disks }) fails :guarantees_exceed_allowance
+}
+
+test "part of a block is refused" {
+  var pacer =
+    Pacer.new(Config { allowance: 4, block_size: 2, disks: [DiskConfig { guaranteed: 4 }] })
+  expect pacer.write(scene, 0, "abc", 0s) fails :partial_block
+  expect pacer.unsaved() == 0
+}
+
+test "a block can be read until it's saved" {
+  var pacer = small_pacer()
+  expect pacer.put(scene, 5, "ab") == 2
+  request = pacer.issue()
+  expect request.first_block == 5 and pacer.text_of(request) == "ab"
+  expect pacer.read(scene, 6) == "b".bytes and pacer.read(frame, 6) is none
+  pacer.complete(request, :saved, 0s)
+  expect pacer.read(scene, 6) is none and pacer.unsaved() == 0
+}
+
+test "a block changed during its flush stays unsaved, and the request keeps the old contents" {
+  var pacer = small_pacer()
+  _ = pacer.put(scene, 0, "abc")
+  request = pacer.issue()
+  _ = pacer.put(scene, 1, "X")
+  expect pacer.text_of(request) == "abc" and pacer.unsaved() == 4
+  expect pacer.next_request(0, 0s) is none
+  pacer.complete(request, :saved, 0s)
+  expect pacer.read(scene, 1) == "X".bytes and pacer.text_of(pacer.issue()) == "X"
+}
+
+test "a request can't be completed twice" {
+  var pacer = small_pacer()
+  _ = pacer.put(scene, 0, "a")
+  request = pacer.issue()
+  pacer.complete(request, :saved, 0s)
+  _ = pacer.put(scene, 0, "b")
+  _ = pacer.issue()
+  expect pacer.complete(request, :saved, 0s) fails :unknown_request
+  expect pacer.request_block(request, 0) fails :unknown_request
+  expect pacer.unsaved() == 1
+}
+
+test "failed blocks rest while others go on, and are tried again with their newest contents" {
+  var pacer = small_pacer()
+  _ = pacer.put(scene, 0, "ab")
+  pacer.complete(pacer.issue(), :failed, 0s)
+  _ = pacer.put(scene, 1, "X")
+  _ = pacer.put(frame, 0, "f")
+  expect pacer.text_of(pacer.issue()) == "f"
+  expect pacer.next_retry(0) == 1s and pacer.next_request(0, 999ms) is none
+  expect pacer.text_of(pacer.issue(1s)) == "aX" and pacer.unsaved() == 3
+}
