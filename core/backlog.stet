@@ -46,6 +46,8 @@ pub fn Backlog.newest_page(self, file: Int, block: Int) -> Page? {
 // Stores blocks in order, and stops at the first that would need more than `room` new pages. A
 // dirty block is overwritten in place, but one that's only flushing needs a second page.
 pub fn Backlog.store(edit self, run: Run, bytes: [u8], room: Size, edit pages: Pages) -> Stored {
+  require bytes.size == run.count * pages.block_size
+
   var blocks = 0, new_pages = 0
   for whole in run.pieces() {
     dirty = @marks_of(run.file, whole.index).dirty

@@ -1,0 +1,173 @@
+// Runs a Pacer beside a plain model of what's written, what's in requests and what's on the disks,
+// and checks the rules after every step. The disks complete requests in any order, or fail them.
+import pacer { Config, DiskConfig, File, Pacer, Request }
+import random
+
+const allowance = 160
+const guarantees = [12, 30]
+const queue_depth = 3
+const max_request = 70
+const retry_delay = 1s
+
+// Few files and blocks, so that steps overlap. The blocks lie on both sides of a segment's edge.
+type DiskNumber = Int where 0 <= it < 2
+type FileNumber = Int where 0 <= it < 4
+type Start = Int where 56 <= it < 72
+type Length = Int where 0 <= it <= 80
+type Step = write(FileNumber, Start, Length) | issue(DiskNumber) | complete(u8, Bool) | wait(u8)
+
+// Each block that's written holds a new, higher version number.
+type Version = Int
+type Place = (File, Int)
+type Flight { request: Request, versions: List<Version>, failed_at: Duration? = none }
+
+type World {
+  pacer: Pacer,
+  now: Duration = 0s,
+  last_version: Version = 0,
+  newest: Map<Place, Version> = Map(),
+  landed: Map<Place, Version> = Map(),
+  // The blocks whose newest version is in no request.
+  dirty: Set<Place> = Set(),
+  flights: List<Flight> = [],
+}
+
+fn World.new() -> World {
+  disks = guarantees.map(guaranteed => DiskConfig { guaranteed, queue_depth, max_request })
+  World { pacer: Pacer.new(Config { allowance, block_size: 4, disks, retry_delay }) }
+}
+
+fn file_numbered(number: FileNumber) -> File { File { disk: number / 3, id: number % 3 } }
+
+fn Flight.places(self) -> List<Place> {
+  List.filled_by(@request.blocks, at => (@request.file, @request.first_block + at))
+}
+
+fn World.held(self, disk: Int) -> Int {
+  flushing = @flights.filter(flight => flight.request.file.disk == disk)
+  @dirty.count(place => place.0.disk == disk) + flushing.sum(flight => flight.request.blocks)
+}
+
+fn World.is_in_request(self, place: Place) -> Bool {
+  @flights.any(flight => {
+    request = flight.request
+    request.file == place.0 and 0 <= place.1 - request.first_block < request.blocks
+  })
+}
+
+fn World.write(edit self, file: File, first: Size, count: Size) {
+  var bytes = List<u8>()
+  for at in 0..count { bytes.put_le32(u32(@last_version + 1 + at)) }
+  written = @pacer.write(file, first, bytes, @now)
+  for block in first..first + written.blocks {
+    @last_version += 1
+    @newest[(file, block)] = @last_version
+    @dirty.add((file, block))
+  }
+
+  if written.blocks < count { expect @held(file.disk) >= guarantees[file.disk] }
+}
+
+// The blocks of the failed requests that `is_due` picks become dirty again.
+fn World.restore(edit self, is_due: fn(File, Duration) -> Bool) {
+  for at in reverse 0..@flights.size {
+    if @flights[at].failed_at is some(time) and is_due(@flights[at].request.file, time) {
+      @dirty.extend(@flights.remove(at).places())
+    }
+  }
+}
+
+fn World.issue(edit self, disk: Size) {
+  now = @now
+  @restore((file, failed_at) => file.disk == disk and failed_at + retry_delay <= now)
+  out = @flights.count(flight => flight.request.file.disk == disk and flight.failed_at is none)
+  has_work = @dirty.any(place => place.0.disk == disk and not @is_in_request(place))
+  next = @pacer.next_request(disk, @now)
+
+  // A disk is never left idle while there's work that it may do.
+  expect (next is not none) == (has_work and out < queue_depth)
+  request = next else return
+  expect request.file.disk == disk and 1 <= request.blocks <= max_request
+
+  var versions = List<Version>()
+  for block in request.first_block..request.first_block + request.blocks {
+    place = (request.file, block)
+    expect @dirty.has(place) and not @is_in_request(place)
+    @dirty.swap_remove(place)
+    versions.push(@newest[place])
+  }
+
+  @flights.push(Flight { request, versions })
+}
+
+fn World.complete(edit self, pick: u8, is_saved: Bool) {
+  out = List.filled_by(@flights.size, at => at).filter(at => @flights[at].failed_at is none)
+  if out.is_empty() { return }
+  index = out[pick % out.size]
+  flight = copy @flights[index]
+  for at, place in flight.places() {
+    version = Int(@pacer.request_block(flight.request, at).load_le32(0))
+    expect version == flight.versions[at] and version >= (@landed.get(place) else 0)
+    if is_saved { @landed[place] = version }
+  }
+
+  @pacer.complete(flight.request, if is_saved { :saved } else { :failed }, @now)
+  if is_saved { @flights.remove(index) } else { @flights[index].failed_at = @now }
+}
+
+fn World.check(self) {
+  expect @pacer.unsaved() == @held(0) + @held(1)
+  expect max(@held(0), guarantees[0]) + max(@held(1), guarantees[1]) <= allowance
+  for (file, block), version in @newest {
+    in_memory = @pacer.read(file, block).map(bytes => Int(bytes.load_le32(0)))
+    expect in_memory == if @landed.get((file, block)) == version { none } else { version }
+  }
+}
+
+fn World.take_step(edit self, step: Step) {
+  match step {
+    :write(file, first, count) => @write(file_numbered(file), first, count)
+    :issue(disk) => @issue(disk)
+    :complete(pick, is_saved) => @complete(pick, is_saved)
+    :wait(ticks) => @now += 10ms * Int(ticks)
+  }
+
+  @check()
+}
+
+// Once the disks work and the writers stop, everything lands and all the memory comes back.
+fn World.drain(edit self) {
+  @now += retry_delay
+  loop {
+    for disk in 0..2 { @issue(disk) }
+    if @flights.is_empty() { break }
+    @complete(0, true)
+  }
+
+  @check()
+  expect @landed == @newest and @pacer.unsaved() == 0
+}
+
+test "the rules hold after any steps" (steps: List<Step>) {
+  var world = World.new()
+  for step in steps { world.take_step(step) }
+  world.drain()
+}
+
+// Generated lists are short, so these reach the states that take longer to build up.
+fn random_step(edit rng: random.Rng) -> Step {
+  match rng.below(20) {
+    0 => :write(rng.below(4), 56 + rng.below(16), rng.below(81))
+    1..=6 => :write(rng.below(4), 56 + rng.below(16), 1 + rng.below(4))
+    7..=11 => :issue(rng.below(2))
+    12..=16 => :complete(u8(rng.below(256)), rng.below(6) > 0)
+    else => :wait(u8(rng.below(40)))
+  }
+}
+
+test "the rules hold through a long, busy run" (seed: u16) {
+  set_time_limit(120s)
+  var world = World.new(), rng = random.new(seed)
+  for _ in 0..300 { world.take_step(random_step(edit rng)) }
+  world.drain()
+}
