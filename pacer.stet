@@ -72,7 +72,7 @@ pub fn Pacer.write(edit self, file: File, first_block: Size, bytes: [u8], now: D
   @advance(now)
   run = Run { file: file.id, first: first_block, count: bytes.size / @config.block_size }
   room = @allowance.room(file.disk, @config.allowance, false)
-  stored = @disks[file.disk].store(run, bytes, room, edit @pages)
+  stored = @disks[file.disk].store(run, bytes, room, @now, edit @pages)
   @allowance.charge(file.disk, stored.new_pages, @config.allowance, false)
   Written { blocks: stored.blocks }
 }
@@ -92,7 +92,7 @@ pub fn Pacer.next_request(edit self, disk: Size, now: Duration) -> Request? {
   @advance(now)
   freed = @disks[disk].wake_rested(@now, edit @pages)
   @allowance.release(disk, freed)
-  run = try @disks[disk].issue(@next_id)
+  run = try @disks[disk].issue(@next_id, @now, @config)
   Request {
     id: @new_id(),
     file: File { disk, id: run.file },

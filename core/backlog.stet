@@ -2,6 +2,7 @@
 //
 // A file's blocks are kept in aligned segments of 64, so a long write or flush costs one lookup for
 // each segment and not for each block. Only the files and segments with unsaved blocks are kept.
+import ./config { Config }
 import ./marks { Marks, width }
 import ./pages { Page, Pages }
 import ./queues { Queues }
@@ -15,10 +16,19 @@ type Segment {
   pages: [Page; width] = [Page(0); width],
   // The rank of its longest ready run, if it has one.
   rank: Int? = none,
+  ready_since: Duration = 0s,
+  // The blocks that were ready when it was found to be overdue. Once those are flushed its age
+  // starts again, so a segment that's constantly rewritten can't stay at the front.
+  overdue: u64 = 0,
 }
 
 // `slots` finds a segment's place in Backlog.segments by its index.
-type FileState { slots: Map<Int, Size> = Map() }
+type FileState { slots: Map<Int, Size> = Map(), pages: Size = 0 }
+
+// A segment starts in the `young` queue. If its file isn't small when it comes of age there, it
+// moves to `bulk`.
+const young = 0
+const bulk = 1
 
 pub type Backlog {
   files: Map<Int, FileState> = Map(),
@@ -26,6 +36,9 @@ pub type Backlog {
   vacant: List<Size> = [],
   // The segments with ready blocks, in a queue for each rank.
   by_rank: Queues = Queues.new(marks.rank_count),
+  // The same segments, oldest first.
+  by_age: Queues = Queues.new(2),
+  is_bulk_turn: Bool = false,
   last_flushed: Run? = none,
 }
 
@@ -45,7 +58,14 @@ pub fn Backlog.newest_page(self, file: Int, block: Int) -> Page? {
 
 // Stores blocks in order, and stops at the first that would need more than `room` new pages. A
 // dirty block is overwritten in place, but one that's only flushing needs a second page.
-pub fn Backlog.store(edit self, run: Run, bytes: [u8], room: Size, edit pages: Pages) -> Stored {
+pub fn Backlog.store(
+  edit self,
+  run: Run,
+  bytes: [u8],
+  room: Size,
+  now: Duration,
+  edit pages: Pages,
+) -> Stored {
   require bytes.size == run.count * pages.block_size
 
   var blocks = 0, new_pages = 0
@@ -69,10 +89,11 @@ pub fn Backlog.store(edit self, run: Run, bytes: [u8], room: Size, edit pages: P
     }
 
     segment.marks.change(piece.mask())
-    @requeue(slot)
+    @requeue(slot, now)
     if piece.count < whole.count { break }
   }
 
+  if new_pages > 0 { @files[run.file].pages += new_pages }
   Stored { blocks, new_pages }
 }
 
@@ -84,7 +105,31 @@ fn count_that_fit(piece: Piece, dirty: u64, room: Size) -> Size {
 }
 
 // Chooses a run of at most `limit` ready blocks to flush in the background.
-pub fn Backlog.choose(self, limit: Size) -> Run? { @continuation(limit) else @longest(limit) }
+pub fn Backlog.choose(edit self, limit: Size, now: Duration, config: Config) -> Run? {
+  slot = @overdue_slot(now, config) else return @continuation(limit) else @longest(limit)
+  edit segment = @segments[slot]
+  if segment.overdue == 0 { segment.overdue = segment.marks.ready() }
+  @ready_around(segment.file, segment.index * width + segment.overdue.trailing_zeros(), limit)
+}
+
+// When small files and bulk are both overdue they take turns, so neither can starve the other.
+fn Backlog.overdue_slot(edit self, now: Duration, config: Config) -> Size? {
+  while @first_aged(young, config.small_file_age, now) is some(slot) {
+    if @files[@segments[slot].file].pages <= config.small_save { break }
+    @by_age.push(bulk, slot)
+  }
+
+  small = @first_aged(young, config.small_file_age, now)
+  large = @first_aged(bulk, config.max_age, now)
+  slot = if @is_bulk_turn { large else small } else { small else large }
+  @is_bulk_turn = slot is not none and slot == small
+  slot
+}
+
+fn Backlog.first_aged(self, queue: Size, age: Duration, now: Duration) -> Size? {
+  slot = try @by_age.first(queue)
+  if now - @segments[slot].ready_since >= age { slot } else { none }
+}
 
 // A long run that starts where the last one ended is the best of all, since it needs no seek.
 fn Backlog.continuation(self, limit: Size) -> Run? {
@@ -108,7 +153,7 @@ fn Backlog.ready_around(self, file: Int, seed: Int, limit: Size) -> Run {
 }
 
 // Every block of the run has to be ready.
-pub fn Backlog.start_flush(edit self, run: Run) -> Flush {
+pub fn Backlog.start_flush(edit self, run: Run, now: Duration) -> Flush {
   var pages = List<Page>()
   pages.reserve(run.count)
   for piece in run.pieces() {
@@ -116,7 +161,12 @@ pub fn Backlog.start_flush(edit self, run: Run) -> Flush {
     edit segment = @segments[slot]
     segment.marks.start_flush(piece.mask())
     pages.extend(segment.pages[piece.offset..piece.offset + piece.count])
-    @requeue(slot)
+    if segment.overdue != 0 {
+      segment.overdue &= ~piece.mask()
+      if segment.overdue == 0 { @start_aging(slot, now) }
+    }
+
+    @requeue(slot, now)
   }
 
   @last_flushed = run
@@ -125,7 +175,13 @@ pub fn Backlog.start_flush(edit self, run: Run) -> Flush {
 
 // Returns how many pages it freed. If the flush failed, its blocks become dirty again, and it frees
 // only the pages of those that have newer contents.
-pub fn Backlog.end_flush(edit self, flush: Flush, is_saved: Bool, edit pages: Pages) -> Size {
+pub fn Backlog.end_flush(
+  edit self,
+  flush: Flush,
+  is_saved: Bool,
+  now: Duration,
+  edit pages: Pages,
+) -> Size {
   var done = 0, freed = 0
   for piece in flush.run.pieces() {
     slot = @slot(flush.run.file, piece.index) else panic("a flushing block has a segment")
@@ -139,25 +195,33 @@ pub fn Backlog.end_flush(edit self, flush: Flush, is_saved: Bool, edit pages: Pa
 
     done += piece.count
     segment.marks.end_flush(piece.mask(), is_saved)
-    if segment.marks.unsaved() == 0 { @remove_segment(slot) } else { @requeue(slot) }
+    if segment.marks.unsaved() == 0 { @remove_segment(slot) } else { @requeue(slot, now) }
   }
 
+  if edit @files.get(flush.run.file) is some(state) { state.pages -= freed }
   freed
 }
 
-// Puts a segment in the right queue after its marks have changed. It keeps its place if it can.
-fn Backlog.requeue(edit self, slot: Size) {
+// Puts a segment in the right queues after its marks have changed. It keeps its place if it can.
+fn Backlog.requeue(edit self, slot: Size, now: Duration) {
   edit segment = @segments[slot]
   ready = segment.marks.ready()
   if ready == 0 {
     segment.rank = none
     @by_rank.remove(slot)
+    @by_age.remove(slot)
     return
   }
 
   (rank, _) = marks.best_run(ready)
-  if segment.rank != rank { @by_rank.push(rank, slot) }
-  segment.rank = rank
+  old_rank = replace(edit segment.rank, rank)
+  if old_rank != rank { @by_rank.push(rank, slot) }
+  if old_rank is none { @start_aging(slot, now) }
+}
+
+fn Backlog.start_aging(edit self, slot: Size, now: Duration) {
+  @segments[slot].ready_since = now
+  @by_age.push(young, slot)
 }
 
 pub fn Backlog.marks_of(self, file: Int, index: Int) -> Marks {

@@ -1,14 +1,16 @@
+const settings = Config { allowance: 2000, disks: [], small_save: 64 }
+
 // A backlog whose blocks are one byte each.
-type Rig { backlog: Backlog = Backlog {}, pages: Pages = Pages.new(2000, 1) }
+type Rig { backlog: Backlog = Backlog {}, pages: Pages = Pages.new(2000, 1), now: Duration = 0s }
 
 fn Rig.write(edit self, file: Int, first: Int, count: Size, room: Size = 2000) -> Stored {
-  @backlog.store(Run { file, first, count }, List.filled(count, u8(7)), room, edit @pages)
+  @backlog.store(Run { file, first, count }, List.filled(count, u8(7)), room, @now, edit @pages)
 }
 
 fn Rig.flush(edit self, limit: Size = 500) -> (Int, Int, Int)? {
-  run = try @backlog.choose(limit)
-  flush = @backlog.start_flush(run)
-  _ = @backlog.end_flush(flush, true, edit @pages)
+  run = try @backlog.choose(limit, @now, settings)
+  flush = @backlog.start_flush(run, @now)
+  _ = @backlog.end_flush(flush, true, @now, edit @pages)
   (run.file, run.first, run.count)
 }
 
@@ -47,12 +49,48 @@ test "a write stops at the first block that has no room, and dirty blocks need n
 test "a block changed during its flush gets a second page, and waits for the flush to end" {
   var rig = Rig {}
   _ = rig.write(1, 0, 3)
-  flush = rig.backlog.start_flush(Run { file: 1, first: 0, count: 3 })
+  flush = rig.backlog.start_flush(Run { file: 1, first: 0, count: 3 }, 0s)
   expect rig.write(1, 1, 1).new_pages == 1
   expect rig.backlog.newest_page(1, 1) != flush.pages[1] and rig.flush() is none
 
   is_saved = each(true, false)
-  expect rig.backlog.end_flush(flush, is_saved, edit rig.pages) == if is_saved { 3 } else { 1 }
+  expect rig.backlog.end_flush(flush, is_saved, 0s, edit rig.pages) == if is_saved { 3 } else { 1 }
   expect rig.flush() == if is_saved { (1, 1, 1) } else { (1, 0, 3) }
   expect rig.pages.free_count() == 2000
+}
+
+test "a small file ages past long runs, even older ones" {
+  var rig = Rig {}
+  _ = rig.write(1, 0, 1000)
+  _ = rig.write(2, 3, 1)
+  rig.now = 999ms
+  expect rig.flush(100) == (1, 0, 100)
+  rig.now = 1s
+  expect rig.flush(100) == (2, 3, 1)
+}
+
+test "a large file's stray block ages too, and takes turns with small files" {
+  var rig = Rig {}
+  _ = rig.write(1, 5000, 1)
+  _ = rig.write(1, 0, 1000)
+  rig.now = 29s
+  expect rig.flush(100) == (1, 0, 100)
+  for file in [2, 3] { _ = rig.write(file, 0, 1) }
+  rig.now = 30s
+  expect rig.flush(100) == (2, 0, 1)
+  expect rig.flush(100) == (1, 5000, 1)
+  expect rig.flush(100) == (3, 0, 1)
+}
+
+test "a file that's rewritten all the time doesn't keep the front of the queue" {
+  var rig = Rig {}
+  for block in [0, 9] { _ = rig.write(1, block, 1) }
+  _ = rig.write(2, 0, 1)
+  rig.now = 1s
+  for block in [0, 9] {
+    expect rig.flush() == (1, block, 1)
+    _ = rig.write(1, block, 1)
+  }
+
+  expect rig.flush() == (2, 0, 1)
 }

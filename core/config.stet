@@ -10,6 +10,12 @@ pub data Config {
   // A disk's number is its position here.
   disks: List<DiskConfig>,
   block_size: Positive = 4096,
+  // The size of a small save. A file is small while it has no more unsaved blocks than this.
+  small_save: Blocks = 512,
+  // Long runs are flushed first, until a small file has waited for `small_file_age`, or any other
+  // for `max_age`.
+  small_file_age: Span = 1s,
+  max_age: Span = 30s,
   // How long the blocks of a failed request rest before they're flushed again.
   retry_delay: Span = 1s,
 }

@@ -16,17 +16,24 @@ pub type Disk {
 
 pub fn Disk.new(config: DiskConfig) -> Disk { Disk { config } }
 
-pub fn Disk.store(edit self, run: Run, bytes: [u8], room: Size, edit pages: Pages) -> Stored {
-  @backlog.store(run, bytes, room, edit pages)
+pub fn Disk.store(
+  edit self,
+  run: Run,
+  bytes: [u8],
+  room: Size,
+  now: Duration,
+  edit pages: Pages,
+) -> Stored {
+  @backlog.store(run, bytes, room, now, edit pages)
 }
 
 pub fn Disk.issued_pages(self, id: Int) -> [Page]? { (try @issued.get(id)).pages[..] }
 
 // Chooses the next run and records it as request `id`, if the disk has room for another.
-pub fn Disk.issue(edit self, id: Int) -> Run? {
+pub fn Disk.issue(edit self, id: Int, now: Duration, config: Config) -> Run? {
   if @issued.size >= @config.queue_depth { return none }
-  run = try @backlog.choose(@config.max_request)
-  @issued[id] = @backlog.start_flush(run)
+  run = try @backlog.choose(@config.max_request, now, config)
+  @issued[id] = @backlog.start_flush(run, now)
   run
 }
 
@@ -40,7 +47,7 @@ pub fn Disk.complete(
   edit pages: Pages,
 ) -> Size {
   flush = @issued.swap_remove(id) else panic("the request has been issued")
-  if is_saved { return @backlog.end_flush(flush, true, edit pages) }
+  if is_saved { return @backlog.end_flush(flush, true, now, edit pages) }
   @resting.push_back(Resting { flush, until: now + config.retry_delay })
   0
 }
@@ -52,7 +59,7 @@ pub fn Disk.wake_rested(edit self, now: Duration, edit pages: Pages) -> Size {
   var freed = 0
   while @next_retry() is some(until) and until <= now {
     rested = @resting.pop_front() else panic("there's a retry")
-    freed += @backlog.end_flush(rested.flush, false, edit pages)
+    freed += @backlog.end_flush(rested.flush, false, now, edit pages)
   }
 
   freed

@@ -34,7 +34,16 @@ type World {
 
 fn World.new() -> World {
   disks = guarantees.map(guaranteed => DiskConfig { guaranteed, queue_depth, max_request })
-  World { pacer: Pacer.new(Config { allowance, block_size: 4, disks, retry_delay }) }
+  World {
+    pacer: Pacer.new(Config {
+      allowance,
+      block_size: 4,
+      disks,
+      retry_delay,
+      small_save: 8,
+      max_age: 3s,
+    }),
+  }
 }
 
 fn file_numbered(number: FileNumber) -> File { File { disk: number / 3, id: number % 3 } }
