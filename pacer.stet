@@ -30,6 +30,9 @@ pub data Request { id: Int, file: File, first_block: Int, blocks: Size }
 
 pub type Outcome = saved | failed
 
+// `id` is what `Pacer.begin_save` returned.
+pub data FinishedSave { id: Int, file: File, outcome: Outcome }
+
 // The first `blocks` blocks of the write were taken. The rest have to be offered again.
 pub data Written { blocks: Size }
 
@@ -51,6 +54,7 @@ pub unique type Pacer {
   allowance: Allowance,
   pages: Pages,
   disks: List<Disk>,
+  finished_saves: Deque<FinishedSave> = Deque(),
   now: Duration = Duration.from_seconds(Int.min_value()),
   next_id: Int = 0,
 }
@@ -84,8 +88,8 @@ pub fn Pacer.read(self, file: File, block: Size) -> [u8]? {
   @pages.contents(try @disks[file.disk].backlog.newest_page(file.id, block))
 }
 
-// What the disk should write next. Call it until it returns none, after every write or completion,
-// and when `next_retry` comes.
+// What the disk should write next. Call it until it returns none, after every write, save or
+// completion, and when `next_retry` comes.
 pub fn Pacer.next_request(edit self, disk: Size, now: Duration) -> Request? {
   require disk < @disks.size
 
@@ -116,9 +120,32 @@ pub fn Pacer.complete(edit self, request: Request, outcome: Outcome, now: Durati
   disk = request.file.disk
   if @disks.get(disk)?.issued_pages(request.id) is none { fail :unknown_request }
   @advance(now)
-  freed = @disks[disk].complete(request.id, outcome == :saved, @now, @config, edit @pages)
-  @allowance.release(disk, freed)
+  completed = @disks[disk].complete(request.id, outcome == :saved, @now, @config, edit @pages)
+  @allowance.release(disk, completed.freed_pages)
+  for id in completed.ended_saves {
+    @finished_saves.push_back(FinishedSave { id, file: request.file, outcome })
+  }
 }
+
+// Starts to save all that's been written to the file so far, as fsync does, and returns the id that
+// `next_finished_save` will report. If the save fails, its blocks are still held, and another may
+// succeed.
+pub fn Pacer.begin_save(edit self, file: File, now: Duration) -> Int {
+  require file.disk < @disks.size
+
+  @advance(now)
+  freed = @disks[file.disk].wake_file(file.id, @now, edit @pages)
+  @allowance.release(file.disk, freed)
+  id = @new_id()
+  if not @disks[file.disk].begin_save(id, file.id) {
+    @finished_saves.push_back(FinishedSave { id, file, outcome: :saved })
+  }
+
+  id
+}
+
+// Reports each save once. Call it until it returns none, after `begin_save` and after `complete`.
+pub fn Pacer.next_finished_save(edit self) -> FinishedSave? { @finished_saves.pop_front() }
 
 // When the blocks of a failed request can next be flushed, if any are waiting for that.
 pub fn Pacer.next_retry(self, disk: Size) -> Duration? {

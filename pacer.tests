@@ -73,3 +73,52 @@ test "failed blocks rest while others go on, and are tried again with their newe
   expect pacer.next_retry(0) == 1s and pacer.next_request(0, 999ms) is none
   expect pacer.text_of(pacer.issue(1s)) == "aX" and pacer.unsaved() == 3
 }
+
+test "a file with nothing unsaved is saved at once" {
+  var pacer = small_pacer()
+  id = pacer.begin_save(scene, 0s)
+  expect pacer.next_finished_save() == FinishedSave { id, file: scene, outcome: :saved }
+  expect pacer.next_finished_save() is none
+}
+
+test "a save goes before a longer run, and doesn't wait for later writes" {
+  var pacer = small_pacer()
+  _ = pacer.put(frame, 0, "ffff")
+  _ = pacer.put(scene, 0, "a")
+  id = pacer.begin_save(scene, 0s)
+  _ = pacer.put(scene, 1, "b")
+  request = pacer.issue()
+  expect pacer.text_of(request) == "a" and pacer.next_request(0, 0s) is none
+  expect pacer.next_finished_save() is none
+  pacer.complete(request, :saved, 0s)
+  expect pacer.next_finished_save() == FinishedSave { id, file: scene, outcome: :saved }
+  expect pacer.text_of(pacer.issue()) == "ffff"
+}
+
+test "a save reports a failure, and the next one tries again at once" {
+  var pacer = small_pacer()
+  _ = pacer.put(scene, 0, "a")
+  for outcome in [Outcome.failed, :saved] {
+    id = pacer.begin_save(scene, 0s)
+    pacer.complete(pacer.issue(), outcome, 0s)
+    expect pacer.next_finished_save() == FinishedSave { id, file: scene, outcome }
+  }
+}
+
+test "small saves pass a large one, but can't starve it" {
+  var pacer = small_pacer(100)
+  for block in [0, 2, 4] { _ = pacer.put(frame, block, "f") }
+  _ = pacer.begin_save(frame, 0s)
+  for id in 10..30 {
+    _ = pacer.put(File { disk: 0, id }, 0, "s")
+    _ = pacer.begin_save(File { disk: 0, id }, 0s)
+  }
+
+  var order = ""
+  while pacer.next_request(0, 0s) is some(request) {
+    order += pacer.text_of(request)
+    pacer.complete(request, :saved, 0s)
+  }
+
+  expect order == "ssssssssfssssssssffssss"
+}

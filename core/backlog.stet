@@ -224,6 +224,15 @@ fn Backlog.start_aging(edit self, slot: Size, now: Duration) {
   @by_age.push(young, slot)
 }
 
+// The index and the mask of each of a file's segments that has dirty blocks, in order.
+pub fn Backlog.dirty_segments(self, file: Int) -> List<(Int, u64)> {
+  state = @files.get(file) else return []
+  var found = state.slots.map((index, slot) => (index, @segments[slot].marks.dirty))
+  found.retain(((_, dirty)) => dirty != 0)
+  found.sort_by_int(((index, _)) => index)
+  found
+}
+
 pub fn Backlog.marks_of(self, file: Int, index: Int) -> Marks {
   @segments[@slot(file, index) else return Marks.new()].marks
 }

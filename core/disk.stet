@@ -3,6 +3,7 @@ import ./backlog { Backlog, Flush, Stored }
 import ./config { Config, DiskConfig }
 import ./pages { Page, Pages }
 import ./runs { Run }
+import ./saves { Saves }
 
 // A failed flush keeps its blocks marked as flushing while it rests, so nothing else chooses them.
 type Resting { flush: Flush, until: Duration }
@@ -10,9 +11,12 @@ type Resting { flush: Flush, until: Duration }
 pub type Disk {
   config: DiskConfig,
   pub readonly backlog: Backlog = Backlog.new(),
+  saves: Saves = Saves.new(),
   issued: Map<Int, Flush> = Map(),
   resting: Deque<Resting> = Deque(),
 }
+
+pub data Completed { freed_pages: Size, ended_saves: List<Int> }
 
 pub fn Disk.new(config: DiskConfig) -> Disk { Disk { config } }
 
@@ -32,12 +36,21 @@ pub fn Disk.issued_pages(self, id: Int) -> [Page]? { (try @issued.get(id)).pages
 // Chooses the next run and records it as request `id`, if the disk has room for another.
 pub fn Disk.issue(edit self, id: Int, now: Duration, config: Config) -> Run? {
   if @issued.size >= @config.queue_depth { return none }
-  run = try @backlog.choose(@config.max_request, now, config)
+  limit = @config.max_request
+
+  // While any save is in progress, nothing else is issued, even if the save has no more to issue.
+  // A disk that reorders its queue could otherwise put the new request ahead of the save's.
+  run = try if @saves.is_empty() {
+    @backlog.choose(limit, now, config)
+  } else {
+    @saves.choose(limit, @backlog)
+  }
+
+  @saves.note_issued(id, run)
   @issued[id] = @backlog.start_flush(run, now)
   run
 }
 
-// Returns how many pages were freed.
 pub fn Disk.complete(
   edit self,
   id: Int,
@@ -45,11 +58,22 @@ pub fn Disk.complete(
   now: Duration,
   config: Config,
   edit pages: Pages,
-) -> Size {
+) -> Completed {
   flush = @issued.swap_remove(id) else panic("the request has been issued")
-  if is_saved { return @backlog.end_flush(flush, true, now, edit pages) }
+  ended_saves = @saves.note_ended(id, flush.run.file, is_saved)
+  if is_saved {
+    return Completed { freed_pages: @backlog.end_flush(flush, true, now, edit pages), ended_saves }
+  }
+
   @resting.push_back(Resting { flush, until: now + config.retry_delay })
-  0
+  Completed { freed_pages: 0, ended_saves }
+}
+
+// Returns false if the file has nothing to wait for. Its failed blocks have to be woken first.
+pub fn Disk.begin_save(edit self, id: Int, file: Int) -> Bool {
+  requests =
+    @issued.filter_map((request, flush) => if flush.run.file == file { request } else { none })
+  @saves.begin(id, file, requests, @backlog)
 }
 
 pub fn Disk.next_retry(self) -> Duration? { @resting.first()?.until }
@@ -61,6 +85,18 @@ pub fn Disk.wake_rested(edit self, now: Duration, edit pages: Pages) -> Size {
     rested = @resting.pop_front() else panic("there's a retry")
     freed += @backlog.end_flush(rested.flush, false, now, edit pages)
   }
+
+  freed
+}
+
+// The same for one file's failed blocks, however little they've rested.
+pub fn Disk.wake_file(edit self, file: Int, now: Duration, edit pages: Pages) -> Size {
+  var freed = 0
+  @resting.retain(resting => {
+    if resting.flush.run.file != file { return true }
+    freed += @backlog.end_flush(resting.flush, false, now, edit pages)
+    false
+  })
 
   freed
 }

@@ -14,12 +14,21 @@ type DiskNumber = Int where 0 <= it < 2
 type FileNumber = Int where 0 <= it < 4
 type Start = Int where 56 <= it < 72
 type Length = Int where 0 <= it <= 80
-type Step = write(FileNumber, Start, Length) | issue(DiskNumber) | complete(u8, Bool) | wait(u8)
+
+type Step =
+  | write(FileNumber, Start, Length)
+  | issue(DiskNumber)
+  | complete(u8, Bool)
+  | save(FileNumber)
+  | wait(u8)
 
 // Each block that's written holds a new, higher version number.
 type Version = Int
 type Place = (File, Int)
 type Flight { request: Request, versions: List<Version>, failed_at: Duration? = none }
+
+// A save needs each block's version from when it began, or a later one.
+type Save { id: Int, file: File, needs: Map<Place, Version> }
 
 type World {
   pacer: Pacer,
@@ -30,6 +39,7 @@ type World {
   // The blocks whose newest version is in no request.
   dirty: Set<Place> = Set(),
   flights: List<Flight> = [],
+  saves: List<Save> = [],
 }
 
 fn World.new() -> World {
@@ -64,6 +74,37 @@ fn World.is_in_request(self, place: Place) -> Bool {
   })
 }
 
+// While a disk has saves, it may only be given blocks that one of them is waiting for.
+fn World.may_issue(self, place: Place) -> Bool {
+  if @is_in_request(place) { return false }
+  @saves.all(save => save.file.disk != place.0.disk) or @saves.any(save => @lacks(save, place))
+}
+
+fn World.lacks(self, save: Save, place: Place) -> Bool {
+  save.needs.get(place) is some(version) and version > (@landed.get(place) else 0)
+}
+
+fn World.save(edit self, file: File) {
+  @restore((other, _) => other == file)
+  needs = @newest.filter((place, _) => place.0 == file)
+  @saves.push(Save { id: @pacer.begin_save(file, @now), file, needs })
+  @expect_finished([])
+}
+
+// A save ends as soon as it lacks nothing, or a request for something that it lacks has failed.
+fn World.expect_finished(edit self, failed: [Place]) {
+  for save in copy @saves {
+    is_landed = save.needs.all((place, _) => not @lacks(save, place))
+    if not is_landed and not failed.any(place => @lacks(save, place)) { continue }
+    finished = @pacer.next_finished_save() else panic("a save should have finished")
+    expect finished.id == save.id and finished.file == save.file
+    expect (finished.outcome == :saved) == is_landed
+    @saves.retain(other => other.id != save.id)
+  }
+
+  expect @pacer.next_finished_save() is none
+}
+
 fn World.write(edit self, file: File, first: Size, count: Size) {
   var bytes = List<u8>()
   for at in 0..count { bytes.put_le32(u32(@last_version + 1 + at)) }
@@ -90,7 +131,7 @@ fn World.issue(edit self, disk: Size) {
   now = @now
   @restore((file, failed_at) => file.disk == disk and failed_at + retry_delay <= now)
   out = @flights.count(flight => flight.request.file.disk == disk and flight.failed_at is none)
-  has_work = @dirty.any(place => place.0.disk == disk and not @is_in_request(place))
+  has_work = @dirty.any(place => place.0.disk == disk and @may_issue(place))
   next = @pacer.next_request(disk, @now)
 
   // A disk is never left idle while there's work that it may do.
@@ -101,7 +142,7 @@ fn World.issue(edit self, disk: Size) {
   var versions = List<Version>()
   for block in request.first_block..request.first_block + request.blocks {
     place = (request.file, block)
-    expect @dirty.has(place) and not @is_in_request(place)
+    expect @dirty.has(place) and @may_issue(place)
     @dirty.swap_remove(place)
     versions.push(@newest[place])
   }
@@ -121,7 +162,13 @@ fn World.complete(edit self, pick: u8, is_saved: Bool) {
   }
 
   @pacer.complete(flight.request, if is_saved { :saved } else { :failed }, @now)
-  if is_saved { @flights.remove(index) } else { @flights[index].failed_at = @now }
+  if is_saved {
+    @flights.remove(index)
+    @expect_finished([])
+  } else {
+    @flights[index].failed_at = @now
+    @expect_finished(flight.places())
+  }
 }
 
 fn World.check(self) {
@@ -138,6 +185,7 @@ fn World.take_step(edit self, step: Step) {
     :write(file, first, count) => @write(file_numbered(file), first, count)
     :issue(disk) => @issue(disk)
     :complete(pick, is_saved) => @complete(pick, is_saved)
+    :save(file) => @save(file_numbered(file))
     :wait(ticks) => @now += 10ms * Int(ticks)
   }
 
@@ -154,7 +202,7 @@ fn World.drain(edit self) {
   }
 
   @check()
-  expect @landed == @newest and @pacer.unsaved() == 0
+  expect @landed == @newest and @pacer.unsaved() == 0 and @saves.is_empty()
 }
 
 test "the rules hold after any steps" (steps: List<Step>) {
@@ -170,6 +218,7 @@ fn random_step(edit rng: random.Rng) -> Step {
     1..=6 => :write(rng.below(4), 56 + rng.below(16), 1 + rng.below(4))
     7..=11 => :issue(rng.below(2))
     12..=16 => :complete(u8(rng.below(256)), rng.below(6) > 0)
+    17 => :save(rng.below(4))
     else => :wait(u8(rng.below(40)))
   }
 }
