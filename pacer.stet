@@ -11,6 +11,7 @@ import ./core/config
 import ./core/disk { Disk }
 import ./core/pages { Pages }
 import ./core/runs { Run }
+import ./core/shares
 
 pub type Span = config.Span
 
@@ -36,6 +37,9 @@ pub data FinishedSave { id: Int, file: File, outcome: Outcome }
 // The first `blocks` blocks of the write were taken. The rest have to be offered again.
 pub data Written { blocks: Size }
 
+// `share` is the most that the disk may hold for now. It's never less than the guarantee.
+pub data DiskStatus { unsaved: Int, share: Int, blocks_per_second: F64 }
+
 pub type Problem = guarantees_exceed_allowance | partial_block | unknown_request
 
 pub Problem is Shown {
@@ -49,22 +53,30 @@ pub Problem is Shown {
   }
 }
 
+// Dividing the allowance visits every disk, so it isn't done in every call.
+const division_interval = 10ms
+const distant_past = Duration.from_seconds(Int.min_value())
+
 pub unique type Pacer {
   pub readonly config: Config,
   allowance: Allowance,
   pages: Pages,
   disks: List<Disk>,
   finished_saves: Deque<FinishedSave> = Deque(),
-  now: Duration = Duration.from_seconds(Int.min_value()),
+  // How many blocks each disk may hold outside its reserve, as of `divided_at`.
+  limits: List<Blocks>,
+  divided_at: Duration = distant_past,
+  now: Duration = distant_past,
   next_id: Int = 0,
 }
 
 pub fn Pacer.new(take config: Config) -> Pacer fails Problem {
-  guarantees = config.disks.map(disk => allowance.Blocks(disk.guaranteed))
+  guarantees = config.disks.map(disk => Blocks(disk.guaranteed))
   allowance = Allowance.new(config.allowance, guarantees, 0) else fail :guarantees_exceed_allowance
   pages = Pages.new(config.allowance, config.block_size)
   disks = config.disks.map(disk => Disk.new(disk))
-  Pacer { config, allowance, pages, disks }
+  limits = List.filled(disks.size, Blocks(0))
+  Pacer { config, allowance, pages, disks, limits }
 }
 
 // Copies in as many of the blocks as it has room for, starting with the first.
@@ -75,9 +87,9 @@ pub fn Pacer.write(edit self, file: File, first_block: Size, bytes: [u8], now: D
   if bytes.size % @config.block_size != 0 { fail :partial_block }
   @advance(now)
   run = Run { file: file.id, first: first_block, count: bytes.size / @config.block_size }
-  room = @allowance.room(file.disk, @config.allowance, false)
+  room = @allowance.room(file.disk, @limits[file.disk], false)
   stored = @disks[file.disk].store(run, bytes, room, @now, edit @pages)
-  @allowance.charge(file.disk, stored.new_pages, @config.allowance, false)
+  @allowance.charge(file.disk, stored.new_pages, @limits[file.disk], false)
   Written { blocks: stored.blocks }
 }
 
@@ -158,9 +170,26 @@ pub fn Pacer.next_retry(self, disk: Size) -> Duration? {
 // twice, since both versions are held.
 pub fn Pacer.unsaved(self) -> Int { @allowance.accounts.sum(account => account.held()) }
 
+pub fn Pacer.disk_status(self, disk: Size) -> DiskStatus {
+  require disk < @disks.size
+
+  unsaved = @allowance.accounts[disk].held()
+  DiskStatus {
+    unsaved,
+    share: unsaved + @allowance.room(disk, @limits[disk], true),
+    blocks_per_second: @disks[disk].speed.blocks_per_second(@now),
+  }
+}
+
 // Callers that share a Pacer may read the clock in one order and call in another, so an earlier
 // time counts as no time passing.
-fn Pacer.advance(edit self, now: Duration) { @now = max(@now, now) }
+fn Pacer.advance(edit self, now: Duration) {
+  @now = max(@now, now)
+  if @now - @divided_at < division_interval { return }
+  @divided_at = @now
+  speeds = @disks.map(disk => disk.speed.blocks_per_second(@now))
+  shares.divide(edit @limits, speeds, @allowance)
+}
 
 fn Pacer.new_id(edit self) -> Int {
   @next_id += 1

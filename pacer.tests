@@ -122,3 +122,15 @@ test "small saves pass a large one, but can't starve it" {
 
   expect order == "ssssssssfssssssssffssss"
 }
+
+test "requests are cut to half of the queue's time, at the measured speed" {
+  var pacer = small_pacer(20_000), now = 0s, lengths = List<Int>()
+  _ = pacer.put(frame, 0, "f".repeat(10_000))
+  while pacer.next_request(0, now) is some(request) {
+    lengths.push(request.blocks)
+    now += 100us * request.blocks
+    pacer.complete(request, :saved, now)
+  }
+
+  expect lengths[0] == 64 and 490 <= (lengths.max() else 0) <= 500
+}

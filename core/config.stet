@@ -25,5 +25,10 @@ pub data DiskConfig {
   guaranteed: Positive,
   // How many requests the disk is given at a time. Two keep it busy while one is being reported.
   queue_depth: Positive = 2,
+  // Requests are cut so that a full queue takes about this long, since a save has to wait for it.
+  // Make it several times the disk's latency.
+  queue_time: Span = 100ms,
+  // Bounds on that cut. A shorter run still goes as it is, and `max_request` wins if they cross.
+  min_request: Positive = 64,
   max_request: Positive = 2048,
 }

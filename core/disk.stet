@@ -4,6 +4,7 @@ import ./config { Config, DiskConfig }
 import ./pages { Page, Pages }
 import ./runs { Run }
 import ./saves { Saves }
+import ./speed { Speed }
 
 // A failed flush keeps its blocks marked as flushing while it rests, so nothing else chooses them.
 type Resting { flush: Flush, until: Duration }
@@ -11,6 +12,7 @@ type Resting { flush: Flush, until: Duration }
 pub type Disk {
   config: DiskConfig,
   pub readonly backlog: Backlog = Backlog.new(),
+  pub readonly speed: Speed,
   saves: Saves = Saves.new(),
   issued: Map<Int, Flush> = Map(),
   resting: Deque<Resting> = Deque(),
@@ -18,7 +20,17 @@ pub type Disk {
 
 pub data Completed { freed_pages: Size, ended_saves: List<Int> }
 
-pub fn Disk.new(config: DiskConfig) -> Disk { Disk { config } }
+// Until it's been measured, a disk is taken to be slow, so its first requests are short.
+pub fn Disk.new(config: DiskConfig) -> Disk {
+  guess = F64(config.min_request) * F64(config.queue_depth) / config.queue_time.float_seconds()
+  Disk { config, speed: Speed.new(guess) }
+}
+
+fn Disk.request_limit(self, now: Duration) -> Size {
+  queued = @speed.blocks_per_second(now) * @config.queue_time.float_seconds()
+  shortest = min(@config.min_request, @config.max_request)
+  (queued / F64(@config.queue_depth)).to_int_clamped(shortest, @config.max_request)
+}
 
 pub fn Disk.store(
   edit self,
@@ -36,7 +48,7 @@ pub fn Disk.issued_pages(self, id: Int) -> [Page]? { (try @issued.get(id)).pages
 // Chooses the next run and records it as request `id`, if the disk has room for another.
 pub fn Disk.issue(edit self, id: Int, now: Duration, config: Config) -> Run? {
   if @issued.size >= @config.queue_depth { return none }
-  limit = @config.max_request
+  limit = @request_limit(now)
 
   // While any save is in progress, nothing else is issued, even if the save has no more to issue.
   // A disk that reorders its queue could otherwise put the new request ahead of the save's.
@@ -47,6 +59,7 @@ pub fn Disk.issue(edit self, id: Int, now: Duration, config: Config) -> Run? {
   }
 
   @saves.note_issued(id, run)
+  @speed.note_issued(run.count, now)
   @issued[id] = @backlog.start_flush(run, now)
   run
 }
@@ -60,6 +73,7 @@ pub fn Disk.complete(
   edit pages: Pages,
 ) -> Completed {
   flush = @issued.swap_remove(id) else panic("the request has been issued")
+  @speed.note_ended(flush.run.count, is_saved, now)
   ended_saves = @saves.note_ended(id, flush.run.file, is_saved)
   if is_saved {
     return Completed { freed_pages: @backlog.end_flush(flush, true, now, edit pages), ended_saves }

@@ -174,6 +174,11 @@ fn World.complete(edit self, pick: u8, is_saved: Bool) {
 fn World.check(self) {
   expect @pacer.unsaved() == @held(0) + @held(1)
   expect max(@held(0), guarantees[0]) + max(@held(1), guarantees[1]) <= allowance
+  for disk in 0..2 {
+    status = @pacer.disk_status(disk)
+    expect status.unsaved == @held(disk) and status.share >= guarantees[disk]
+  }
+
   for (file, block), version in @newest {
     in_memory = @pacer.read(file, block).map(bytes => Int(bytes.load_le32(0)))
     expect in_memory == if @landed.get((file, block)) == version { none } else { version }
