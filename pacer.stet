@@ -12,6 +12,9 @@ import ./core/disk { Disk }
 import ./core/pages { Pages }
 import ./core/runs { Run }
 import ./core/shares
+import ./core/throttle { Crowd, Level, Pace }
+
+pub type Pause = config.Pause
 
 pub type Span = config.Span
 
@@ -26,6 +29,9 @@ pub type DiskConfig = config.DiskConfig
 // nothing to open or close, since a file is remembered only while it has unsaved blocks.
 pub data File { disk: Size, id: Int }
 
+// Whoever is paced as one, such as a process or a job. The caller chooses the id.
+pub data Writer { id: Int }
+
 // Neighboring blocks of one file, for its disk to write. `Pacer.request_block` has their contents.
 pub data Request { id: Int, file: File, first_block: Int, blocks: Size }
 
@@ -34,8 +40,9 @@ pub type Outcome = saved | failed
 // `id` is what `Pacer.begin_save` returned.
 pub data FinishedSave { id: Int, file: File, outcome: Outcome }
 
-// The first `blocks` blocks of the write were taken. The rest have to be offered again.
-pub data Written { blocks: Size }
+// The first `blocks` blocks of the write were taken. The writer should sleep for `pause`, and then
+// offer the rest again.
+pub data Written { blocks: Size, pause: Duration }
 
 // `share` is the most that the disk may hold for now. It's never less than the guarantee.
 pub data DiskStatus { unsaved: Int, share: Int, blocks_per_second: F64 }
@@ -62,6 +69,8 @@ pub unique type Pacer {
   allowance: Allowance,
   pages: Pages,
   disks: List<Disk>,
+  crowds: List<Crowd>,
+  writers: Map<Writer, List<Pace>> = Map(),
   finished_saves: Deque<FinishedSave> = Deque(),
   // How many blocks each disk may hold outside its reserve, as of `divided_at`.
   limits: List<Blocks>,
@@ -72,25 +81,62 @@ pub unique type Pacer {
 
 pub fn Pacer.new(take config: Config) -> Pacer fails Problem {
   guarantees = config.disks.map(disk => Blocks(disk.guaranteed))
-  allowance = Allowance.new(config.allowance, guarantees, 0) else fail :guarantees_exceed_allowance
+  allowance = Allowance.new(config.allowance, guarantees, config.small_save)
+    else fail :guarantees_exceed_allowance
   pages = Pages.new(config.allowance, config.block_size)
   disks = config.disks.map(disk => Disk.new(disk))
   limits = List.filled(disks.size, Blocks(0))
-  Pacer { config, allowance, pages, disks, limits }
+  crowds = disks.map(_ => Crowd.new())
+  Pacer { config, allowance, pages, disks, crowds, limits }
 }
 
-// Copies in as many of the blocks as it has room for, starting with the first.
-pub fn Pacer.write(edit self, file: File, first_block: Size, bytes: [u8], now: Duration) -> Written
-    fails Problem {
+// Copies in as many of the blocks as the writer may add now, starting with the first. If it takes
+// none of them, there's always a pause. Until that's over, the disk takes nothing from this writer.
+pub fn Pacer.write(
+  edit self,
+  writer: Writer,
+  file: File,
+  first_block: Size,
+  bytes: [u8],
+  now: Duration,
+) -> Written fails Problem {
   require file.disk < @disks.size
 
   if bytes.size % @config.block_size != 0 { fail :partial_block }
-  @advance(now)
   run = Run { file: file.id, first: first_block, count: bytes.size / @config.block_size }
-  room = @allowance.room(file.disk, @limits[file.disk], false)
-  stored = @disks[file.disk].store(run, bytes, room, @now, edit @pages)
-  @allowance.charge(file.disk, stored.new_pages, @limits[file.disk], false)
-  Written { blocks: stored.blocks }
+  if run.count == 0 { return Written { blocks: 0, pause: 0s } }
+
+  @advance(now)
+  edit paces =
+    @writers.get_or_insert_by(writer, () => List.filled(@disks.size, Pace.new(@now, @config)))
+  edit pace = paces[file.disk]
+  if @now < pace.resume_at { return Written { blocks: 0, pause: pace.resume_at - @now } }
+
+  edit disk = @disks[file.disk]
+  edit crowd = @crowds[file.disk]
+  limit = @limits[file.disk]
+  fair_speed = crowd.fair_speed(disk.speed.blocks_per_second(@now), @now)
+  pace.rest(@now, fair_speed, @config)
+  is_light = run.count <= pace.whole_credit()
+  slice = pace.slice(level(@allowance, file.disk, limit), fair_speed, @config)
+  room = min(slice, @allowance.room(file.disk, limit, is_light))
+
+  stored = disk.store(run, bytes, room, @now, edit @pages)
+  @allowance.charge(file.disk, stored.new_pages, limit, is_light)
+
+  pause = if stored.blocks == 0 {
+    pace.back_off(@config)
+  } else {
+    pace.pay(stored.new_pages, level(@allowance, file.disk, limit), fair_speed, @config)
+  }
+
+  if pause > 0s { crowd.join(pace.resume_at) }
+  Written { blocks: stored.blocks, pause }
+}
+
+fn level(allowance: Allowance, disk: Size, limit: Blocks) -> Level {
+  held = allowance.accounts[disk].ordinary
+  Level { held, limit: held + allowance.ordinary_room(disk, limit) }
 }
 
 // The newest contents of a block, if it's unsaved. Otherwise its disk has them.

@@ -1,3 +1,5 @@
+const artist = Writer { id: 1 }
+const render = Writer { id: 2 }
 const scene = File { disk: 0, id: 1 }
 const frame = File { disk: 0, id: 2 }
 
@@ -7,7 +9,7 @@ fn small_pacer(allowance: config.Positive = 8) -> Pacer {
 }
 
 fn Pacer.put(edit self, file: File, first_block: Size, blocks: Str, now: Duration = 0s) -> Size {
-  @write(file, first_block, blocks, now).blocks
+  @write(artist, file, first_block, blocks, now).blocks
 }
 
 fn Pacer.issue(edit self, now: Duration = 0s) -> Request {
@@ -26,7 +28,7 @@ test "guarantees that don't fit the allowance are refused" {
 test "part of a block is refused" {
   var pacer =
     Pacer.new(Config { allowance: 4, block_size: 2, disks: [DiskConfig { guaranteed: 4 }] })
-  expect pacer.write(scene, 0, "abc", 0s) fails :partial_block
+  expect pacer.write(artist, scene, 0, "abc", 0s) fails :partial_block
   expect pacer.unsaved() == 0
 }
 
@@ -133,4 +135,58 @@ test "requests are cut to half of the queue's time, at the measured speed" {
   }
 
   expect lengths[0] == 64 and 490 <= (lengths.max() else 0) <= 500
+}
+
+// Writes ten blocks at a time to disk 0, which does nothing, until there's no room. It returns the
+// time then, and each pause beside the level that earned it.
+fn Pacer.flood(edit self) -> (Duration, List<(Int, Duration)>) {
+  var now = 0s, block = 0, pauses = List<(Int, Duration)>()
+  loop {
+    written = @write(render, frame, block, "ffffffffff", now)
+    now += written.pause
+    if written.blocks == 0 { return (now, pauses) }
+    block += written.blocks
+    pauses.push((block, written.pause))
+  }
+}
+
+fn paced_pacer() -> Pacer {
+  disks = List.filled(2, DiskConfig { guaranteed: 420 })
+  Pacer.new(Config { allowance: 840, block_size: 1, small_save: 20, disks })
+}
+
+test "pauses start at half of the limit, and grow with the level" {
+  var pacer = paced_pacer()
+  (_, pauses) = pacer.flood()
+  expect pauses.all(((level, pause)) => level > 200 or pause == 0s)
+  expect pauses.filter(((level, _)) => level >= 240).is_sorted_by(((_, pause)) => pause)
+
+  // Ten blocks take 7.8 ms at the first guess of the disk's speed.
+  expect pauses.has((300, 7812us)) and pauses.last() == (400, 31250us)
+}
+
+test "a small save gets in at once when heavy writers have filled the disk" {
+  var pacer = paced_pacer()
+  (now, _) = pacer.flood()
+  expect pacer.write(artist, scene, 0, "s".repeat(20), now) == Written { blocks: 20, pause: 0s }
+}
+
+test "a pause can't be skipped, and is only for its own disk" {
+  var pacer = paced_pacer()
+  (now, _) = pacer.flood()
+  expect pacer.write(render, frame, 0, "x", now - 300us) == Written { blocks: 0, pause: 300us }
+  elsewhere = File { disk: 1, id: 1 }
+  expect pacer.write(render, elsewhere, 0, "x", now - 300us) == Written { blocks: 1, pause: 0s }
+}
+
+test "a writer with no room asks less and less often" {
+  var pacer = paced_pacer()
+  var now = pacer.flood().0, pauses = List<Duration>()
+  for _ in 0..40 {
+    pause = pacer.write(render, frame, 1000, "ffffffffff", now).pause
+    pauses.push(pause)
+    now += pause
+  }
+
+  expect pauses.is_sorted() and pauses[0] == 1ms and pauses[39] == 200ms
 }

@@ -4,14 +4,23 @@ import ./allowance { Blocks }
 pub type Positive = Blocks where it > 0
 pub type Span = Duration where it > 0s
 
+// A shorter pause isn't worth sleeping for, so those are saved up.
+pub const min_pause = 1ms
+
+pub type Pause = Duration where it >= min_pause
+
 pub data Config {
   // The most unsaved blocks there can be, on all disks together. Their memory is allocated at once.
   allowance: Blocks,
   // A disk's number is its position here.
   disks: List<DiskConfig>,
   block_size: Positive = 4096,
-  // The size of a small save. A file is small while it has no more unsaved blocks than this.
+  // The size of a small save. A writer who has rested can write this much with no pause, and each
+  // disk keeps this much of its guarantee for such writers, or half if that's less. A file is small
+  // while it has no more unsaved blocks than this.
   small_save: Blocks = 512,
+  // No single pause is longer than this.
+  max_pause: Pause = 200ms,
   // Long runs are flushed first, until a small file has waited for `small_file_age`, or any other
   // for `max_age`.
   small_file_age: Span = 1s,

@@ -1,22 +1,25 @@
 // Runs a Pacer beside a plain model of what's written, what's in requests and what's on the disks,
 // and checks the rules after every step. The disks complete requests in any order, or fail them.
-import pacer { Config, DiskConfig, File, Pacer, Request }
+import pacer { Config, DiskConfig, File, Pacer, Request, Writer }
 import random
 
 const allowance = 160
 const guarantees = [12, 30]
 const queue_depth = 3
 const max_request = 70
+const small_save = 8
+const max_pause = 50ms
 const retry_delay = 1s
 
 // Few files and blocks, so that steps overlap. The blocks lie on both sides of a segment's edge.
 type DiskNumber = Int where 0 <= it < 2
 type FileNumber = Int where 0 <= it < 4
+type WriterNumber = Int where 0 <= it < 8
 type Start = Int where 56 <= it < 72
 type Length = Int where 0 <= it <= 80
 
 type Step =
-  | write(FileNumber, Start, Length)
+  | write(WriterNumber, FileNumber, Start, Length)
   | issue(DiskNumber)
   | complete(u8, Bool)
   | save(FileNumber)
@@ -40,6 +43,7 @@ type World {
   dirty: Set<Place> = Set(),
   flights: List<Flight> = [],
   saves: List<Save> = [],
+  paused_until: Map<(Writer, Int), Duration> = Map(),
 }
 
 fn World.new() -> World {
@@ -50,7 +54,8 @@ fn World.new() -> World {
       block_size: 4,
       disks,
       retry_delay,
-      small_save: 8,
+      small_save,
+      max_pause,
       max_age: 3s,
     }),
   }
@@ -105,17 +110,30 @@ fn World.expect_finished(edit self, failed: [Place]) {
   expect @pacer.next_finished_save() is none
 }
 
-fn World.write(edit self, file: File, first: Size, count: Size) {
+fn World.write(edit self, writer: Writer, file: File, first: Size, count: Size) {
   var bytes = List<u8>()
   for at in 0..count { bytes.put_le32(u32(@last_version + 1 + at)) }
-  written = @pacer.write(file, first, bytes, @now)
+  resume_at = @paused_until.get((writer, file.disk)).map(time => time)
+  written = @pacer.write(writer, file, first, bytes, @now)
   for block in first..first + written.blocks {
     @last_version += 1
     @newest[(file, block)] = @last_version
     @dirty.add((file, block))
   }
 
-  if written.blocks < count { expect @held(file.disk) >= guarantees[file.disk] }
+  if count == 0 { return }
+  @paused_until[(writer, file.disk)] = @now + written.pause
+  expect 0s <= written.pause <= max_pause and (written.blocks > 0 or written.pause > 0s)
+  guaranteed = guarantees[file.disk]
+  if resume_at is some(time) and @now < time {
+    expect written.blocks == 0 and @now + written.pause == time
+  } else if resume_at is none and count <= small_save {
+    // A newcomer's small write never pauses for its size, and can use all of the guarantee.
+    expect written.blocks == count or @held(file.disk) >= guaranteed
+    expect written.blocks == 0 or written.pause == 0s
+  } else {
+    expect written.blocks > 0 or @held(file.disk) >= guaranteed - min(small_save, guaranteed / 2)
+  }
 }
 
 // The blocks of the failed requests that `is_due` picks become dirty again.
@@ -187,7 +205,7 @@ fn World.check(self) {
 
 fn World.take_step(edit self, step: Step) {
   match step {
-    :write(file, first, count) => @write(file_numbered(file), first, count)
+    :write(id, file, first, count) => @write(Writer { id }, file_numbered(file), first, count)
     :issue(disk) => @issue(disk)
     :complete(pick, is_saved) => @complete(pick, is_saved)
     :save(file) => @save(file_numbered(file))
@@ -219,8 +237,8 @@ test "the rules hold after any steps" (steps: List<Step>) {
 // Generated lists are short, so these reach the states that take longer to build up.
 fn random_step(edit rng: random.Rng) -> Step {
   match rng.below(20) {
-    0 => :write(rng.below(4), 56 + rng.below(16), rng.below(81))
-    1..=6 => :write(rng.below(4), 56 + rng.below(16), 1 + rng.below(4))
+    0 => :write(rng.below(8), rng.below(4), 56 + rng.below(16), rng.below(81))
+    1..=6 => :write(rng.below(8), rng.below(4), 56 + rng.below(16), 1 + rng.below(4))
     7..=11 => :issue(rng.below(2))
     12..=16 => :complete(u8(rng.below(256)), rng.below(6) > 0)
     17 => :save(rng.below(4))

@@ -1,0 +1,125 @@
+// Decides how much a writer may add to a disk's backlog at once, and how long it then pauses.
+//
+// Up to half of a disk's limit, nobody pauses. Past that, a writer pays for each block with the
+// time that the block would take at the writer's fair part of the disk's speed, multiplied by a
+// slowdown that rises with the level. At three quarters of the limit the slowdown is 1, so the
+// writers together match the disk, and that's where the level settles.
+//
+// Each writer also has credit for one small save, which it earns back while it rests. What it
+// writes on credit is free.
+import ./allowance { Blocks }
+import ./config { Config, min_pause }
+
+// Slowdowns are counted in these parts of 1.
+const unit = 1024
+const max_slowdown = 4
+
+// Credit comes back at this part of a fair share of the disk, so that even many writers who live
+// on credit leave most of the disk's speed to be paced.
+const credit_rate = 0.125
+
+// How many blocks a disk holds outside its reserve, and how many it may.
+pub data Level { held: Blocks, limit: Blocks } where held <= limit
+
+fn Level.free_limit(self) -> Int { @limit / 2 }
+
+pub fn Level.slowdown(self) -> Int {
+  claim 0 <= result <= max_slowdown * unit
+  claim if 2 * @held <= @limit { result == 0 }
+  claim if @held > 0 and 4 * @held >= 3 * @limit { result >= unit }
+
+  past = @held - @free_limit()
+  if past <= 0 { return 0 }
+  left = @limit - @held
+  if past >= max_slowdown * left { max_slowdown * unit } else { past * unit / left }
+}
+
+pub proof fn fuller_is_never_faster(a: Level, b: Level) {
+  require a.limit == b.limit, a.held <= b.held
+
+  claim a.slowdown() <= b.slowdown()
+}
+
+// The writers who are pausing for one disk, by when each may resume.
+pub type Crowd { resume_times: Heap<Duration> }
+
+pub fn Crowd.new() -> Crowd { Crowd { resume_times: Heap() } }
+
+// Each pausing writer is paying for a part of the disk's speed. This is the part for one more.
+pub fn Crowd.fair_speed(edit self, speed: F64, now: Duration) -> F64 {
+  while @resume_times.peek() is some(time) and time <= now { @resume_times.pop(is_earlier) }
+  speed / F64(@resume_times.size + 1)
+}
+
+pub fn Crowd.join(edit self, until: Duration) { @resume_times.push(until, is_earlier) }
+
+fn is_earlier(a: Duration, b: Duration) -> Bool { a < b }
+
+// One writer's standing with one disk. Each disk has its own, so a stalled one slows no others.
+pub type Pace {
+  pub readonly resume_at: Duration,
+  credit: F64,
+  // Seconds of pause that are owed, but are still too few to sleep for.
+  debt: F64 = 0.0,
+  // How long the writer has been told to wait for room since it last got some.
+  blocked_for: Duration = 0s,
+}
+
+pub fn Pace.new(now: Duration, config: Config) -> Pace {
+  Pace { resume_at: now, credit: F64(config.small_save) }
+}
+
+// Counts the time since the writer's last pause ended. The pause itself earns nothing.
+pub fn Pace.rest(edit self, now: Duration, fair_speed: F64, config: Config) {
+  rested = (now - @resume_at).float_seconds()
+  @credit = min(@credit + rested * fair_speed * credit_rate, F64(config.small_save))
+  @debt = max(@debt - rested, 0.0)
+  @resume_at = now
+}
+
+pub fn Pace.whole_credit(self) -> Size {
+  @credit.to_int(0, 1 << 32) else panic("credit is from 0 to small_save")
+}
+
+// The most new blocks to take in one call. A large write goes in slices, so that its writer gets
+// many short pauses instead of a long one, and can't jump the level to the limit.
+pub fn Pace.slice(self, level: Level, fair_speed: F64, config: Config) -> Size {
+  free = max(level.free_limit() - level.held, @whole_credit())
+  affordable = fair_speed * config.max_pause.float_seconds() / F64(max_slowdown)
+  free + affordable.to_int_clamped(1, max(level.limit / 16, 1))
+}
+
+// Returns the pause for the new blocks that have brought the disk to this level.
+pub fn Pace.pay(
+  edit self,
+  blocks: Size,
+  level: Level,
+  fair_speed: F64,
+  config: Config,
+) -> Duration {
+  claim 0s <= result <= config.max_pause
+
+  on_credit = min(blocks, @whole_credit())
+  @credit -= F64(on_credit)
+  @blocked_for = 0s
+  paced = min(blocks - on_credit, level.held - level.free_limit())
+  if paced <= 0 { return 0s }
+
+  @debt += F64(paced) / fair_speed * F64(level.slowdown()) / F64(unit)
+  pause = 1us * (@debt * 1e6).to_int_clamped(0, config.max_pause.micros())
+  if pause < min_pause { return 0s }
+  @debt = 0.0
+  @resume_at += pause
+  pause
+}
+
+// Returns the pause for a writer who found no room. It grows with the wait so far, so a short wait
+// isn't overslept by much, and a stalled disk isn't polled often.
+pub fn Pace.back_off(edit self, config: Config) -> Duration {
+  claim 0s < result <= config.max_pause
+
+  pause = (@blocked_for / 4).clamp(min_pause, config.max_pause)
+  @blocked_for += pause
+  @resume_at += pause
+  pause
+}
