@@ -12,7 +12,8 @@ import ./core/disk { Disk }
 import ./core/pages { Pages }
 import ./core/runs { Run }
 import ./core/shares
-import ./core/throttle { Crowd, Level, Pace }
+import ./core/throttle { Crowd, Level }
+import ./core/writers { WriterState }
 
 pub type Pause = config.Pause
 
@@ -24,6 +25,8 @@ pub type Blocks = allowance.Blocks
 
 pub type Config = config.Config
 pub type DiskConfig = config.DiskConfig
+pub type Waits = writers.Waits
+pub type Tally = writers.Tally
 
 // `disk` is a position in Config.disks. The caller chooses `id`, such as an inode's number. There's
 // nothing to open or close, since a file is remembered only while it has unsaved blocks.
@@ -38,7 +41,9 @@ pub data Request { id: Int, file: File, first_block: Int, blocks: Size }
 pub type Outcome = saved | failed
 
 // `id` is what `Pacer.begin_save` returned.
-pub data FinishedSave { id: Int, file: File, outcome: Outcome }
+pub data FinishedSave { id: Int, writer: Writer, file: File, outcome: Outcome }
+
+type PendingSave { writer: Writer, file: File, began: Duration }
 
 // The first `blocks` blocks of the write were taken. The writer should sleep for `pause`, and then
 // offer the rest again.
@@ -70,7 +75,8 @@ pub unique type Pacer {
   pages: Pages,
   disks: List<Disk>,
   crowds: List<Crowd>,
-  writers: Map<Writer, List<Pace>> = Map(),
+  writers: Map<Writer, WriterState> = Map(),
+  pending_saves: Map<Int, PendingSave> = Map(),
   finished_saves: Deque<FinishedSave> = Deque(),
   // How many blocks each disk may hold outside its reserve, as of `divided_at`.
   limits: List<Blocks>,
@@ -107,9 +113,9 @@ pub fn Pacer.write(
   if run.count == 0 { return Written { blocks: 0, pause: 0s } }
 
   @advance(now)
-  edit paces =
-    @writers.get_or_insert_by(writer, () => List.filled(@disks.size, Pace.new(@now, @config)))
-  edit pace = paces[file.disk]
+  @add_writer(writer)
+  edit state = @writers[writer]
+  edit pace = state.paces[file.disk]
   if @now < pace.resume_at { return Written { blocks: 0, pause: pace.resume_at - @now } }
 
   edit disk = @disks[file.disk]
@@ -124,13 +130,9 @@ pub fn Pacer.write(
   stored = disk.store(run, bytes, room, @now, edit @pages)
   @allowance.charge(file.disk, stored.new_pages, limit, is_light)
 
-  pause = if stored.blocks == 0 {
-    pace.back_off(@config)
-  } else {
-    pace.pay(stored.new_pages, level(@allowance, file.disk, limit), fair_speed, @config)
-  }
-
-  if pause > 0s { crowd.join(pace.resume_at) }
+  pause =
+    state.pause_after(stored, file.disk, level(@allowance, file.disk, limit), fair_speed, @config)
+  if pause > 0s { crowd.join(@now + pause) }
   Written { blocks: stored.blocks, pause }
 }
 
@@ -180,26 +182,30 @@ pub fn Pacer.complete(edit self, request: Request, outcome: Outcome, now: Durati
   @advance(now)
   completed = @disks[disk].complete(request.id, outcome == :saved, @now, @config, edit @pages)
   @allowance.release(disk, completed.freed_pages)
-  for id in completed.ended_saves {
-    @finished_saves.push_back(FinishedSave { id, file: request.file, outcome })
-  }
+  for id in completed.ended_saves { @finish_save(id, outcome) }
 }
 
 // Starts to save all that's been written to the file so far, as fsync does, and returns the id that
 // `next_finished_save` will report. If the save fails, its blocks are still held, and another may
 // succeed.
-pub fn Pacer.begin_save(edit self, file: File, now: Duration) -> Int {
+pub fn Pacer.begin_save(edit self, writer: Writer, file: File, now: Duration) -> Int {
   require file.disk < @disks.size
 
   @advance(now)
   freed = @disks[file.disk].wake_file(file.id, @now, edit @pages)
   @allowance.release(file.disk, freed)
   id = @new_id()
-  if not @disks[file.disk].begin_save(id, file.id) {
-    @finished_saves.push_back(FinishedSave { id, file, outcome: :saved })
-  }
-
+  @add_writer(writer)
+  @pending_saves[id] = PendingSave { writer, file, began: @now }
+  if not @disks[file.disk].begin_save(id, file.id) { @finish_save(id, :saved) }
   id
+}
+
+fn Pacer.finish_save(edit self, id: Int, outcome: Outcome) {
+  PendingSave { writer, file, began } =
+    @pending_saves.swap_remove(id) else panic("a save ends once")
+  if edit @writers.get(writer) is some(state) { state.note_save(@now - began) }
+  @finished_saves.push_back(FinishedSave { id, writer, file, outcome })
 }
 
 // Reports each save once. Call it until it returns none, after `begin_save` and after `complete`.
@@ -225,6 +231,20 @@ pub fn Pacer.disk_status(self, disk: Size) -> DiskStatus {
     share: unsaved + @allowance.room(disk, @limits[disk], true),
     blocks_per_second: @disks[disk].speed.blocks_per_second(@now),
   }
+}
+
+// The waits of every writer that has written or saved, and hasn't been forgotten.
+pub fn Pacer.waits(self) -> Map<Writer, Waits> {
+  Map.of_pairs(@writers.map((writer, state) => (writer, state.waits)))
+}
+
+// Frees the record of a writer that has gone, and returns its waits. Its blocks and saves go on.
+pub fn Pacer.forget_writer(edit self, writer: Writer) -> Waits? {
+  @writers.swap_remove(writer)?.waits
+}
+
+fn Pacer.add_writer(edit self, writer: Writer) {
+  _ = @writers.get_or_insert_by(writer, () => WriterState.new(@now, @config))
 }
 
 // Callers that share a Pacer may read the clock in one order and call in another, so an earlier

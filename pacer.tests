@@ -78,8 +78,9 @@ test "failed blocks rest while others go on, and are tried again with their newe
 
 test "a file with nothing unsaved is saved at once" {
   var pacer = small_pacer()
-  id = pacer.begin_save(scene, 0s)
-  expect pacer.next_finished_save() == FinishedSave { id, file: scene, outcome: :saved }
+  id = pacer.begin_save(artist, scene, 0s)
+  expect pacer.next_finished_save()
+    == FinishedSave { id, writer: artist, file: scene, outcome: :saved }
   expect pacer.next_finished_save() is none
 }
 
@@ -87,13 +88,14 @@ test "a save goes before a longer run, and doesn't wait for later writes" {
   var pacer = small_pacer()
   _ = pacer.put(frame, 0, "ffff")
   _ = pacer.put(scene, 0, "a")
-  id = pacer.begin_save(scene, 0s)
+  id = pacer.begin_save(artist, scene, 0s)
   _ = pacer.put(scene, 1, "b")
   request = pacer.issue()
   expect pacer.text_of(request) == "a" and pacer.next_request(0, 0s) is none
   expect pacer.next_finished_save() is none
   pacer.complete(request, :saved, 0s)
-  expect pacer.next_finished_save() == FinishedSave { id, file: scene, outcome: :saved }
+  expect pacer.next_finished_save()
+    == FinishedSave { id, writer: artist, file: scene, outcome: :saved }
   expect pacer.text_of(pacer.issue()) == "ffff"
 }
 
@@ -101,19 +103,19 @@ test "a save reports a failure, and the next one tries again at once" {
   var pacer = small_pacer()
   _ = pacer.put(scene, 0, "a")
   for outcome in [Outcome.failed, :saved] {
-    id = pacer.begin_save(scene, 0s)
+    id = pacer.begin_save(artist, scene, 0s)
     pacer.complete(pacer.issue(), outcome, 0s)
-    expect pacer.next_finished_save() == FinishedSave { id, file: scene, outcome }
+    expect pacer.next_finished_save() == FinishedSave { id, writer: artist, file: scene, outcome }
   }
 }
 
 test "small saves pass a large one, but can't starve it" {
   var pacer = small_pacer(100)
   for block in [0, 2, 4] { _ = pacer.put(frame, block, "f") }
-  _ = pacer.begin_save(frame, 0s)
+  _ = pacer.begin_save(artist, frame, 0s)
   for id in 10..30 {
     _ = pacer.put(File { disk: 0, id }, 0, "s")
-    _ = pacer.begin_save(File { disk: 0, id }, 0s)
+    _ = pacer.begin_save(artist, File { disk: 0, id }, 0s)
   }
 
   var order = ""
@@ -189,4 +191,43 @@ test "a writer with no room asks less and less often" {
   }
 
   expect pauses.is_sorted() and pauses[0] == 1ms and pauses[39] == 200ms
+}
+
+test "waits are reported by writer and by cause" {
+  var pacer = paced_pacer()
+  (blocked_until, pauses) = pacer.flood()
+  now = blocked_until + pacer.write(render, frame, 1000, "ffffffffff", blocked_until).pause
+
+  // Coming back early is no new wait.
+  _ = pacer.write(render, frame, 1000, "ffffffffff", blocked_until)
+  _ = pacer.put(scene, 0, "ss", now)
+  _ = pacer.begin_save(artist, scene, now)
+  pacer.complete(pacer.issue(now), :saved, now + 7ms)
+
+  paced = pauses.map(((_, pause)) => pause).filter(pause => pause > 0s)
+  expect pacer.waits()[render] == Waits {
+    blocks_written: 400,
+    paced: Tally { count: paced.size, total: now - 2ms, longest: 31250us },
+    blocked: Tally { count: 1, total: 2ms, longest: 2ms },
+  }
+
+  saves = Tally { count: 1, total: 7ms, longest: 7ms }
+  expect pacer.waits()[artist] == Waits { blocks_written: 2, saves }
+}
+
+test "a forgotten writer's save still finishes, and doesn't bring its record back" {
+  var pacer = small_pacer()
+  _ = pacer.put(scene, 0, "a")
+  id = pacer.begin_save(artist, scene, 0s)
+  expect pacer.forget_writer(artist) == Waits { blocks_written: 1 }
+  pacer.complete(pacer.issue(), :saved, 1s)
+  expect pacer.next_finished_save()?.id == id and pacer.waits().is_empty()
+}
+
+test "a time that runs backward counts as no time" {
+  var pacer = small_pacer()
+  _ = pacer.put(scene, 0, "a", 5s)
+  _ = pacer.begin_save(artist, scene, 5s)
+  pacer.complete(pacer.issue(4s), :saved, 3s)
+  expect pacer.waits()[artist].saves == Tally { count: 1 }
 }

@@ -62,7 +62,7 @@ pub type Pace {
   // Seconds of pause that are owed, but are still too few to sleep for.
   debt: F64 = 0.0,
   // How long the writer has been told to wait for room since it last got some.
-  blocked_for: Duration = 0s,
+  pub readonly blocked_for: Duration = 0s,
 }
 
 pub fn Pace.new(now: Duration, config: Config) -> Pace {

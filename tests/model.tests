@@ -92,7 +92,7 @@ fn World.lacks(self, save: Save, place: Place) -> Bool {
 fn World.save(edit self, file: File) {
   @restore((other, _) => other == file)
   needs = @newest.filter((place, _) => place.0 == file)
-  @saves.push(Save { id: @pacer.begin_save(file, @now), file, needs })
+  @saves.push(Save { id: @pacer.begin_save(Writer { id: 0 }, file, @now), file, needs })
   @expect_finished([])
 }
 

@@ -1,0 +1,57 @@
+// One writer's pace on each disk, and what it has had to wait for.
+import ./backlog { Stored }
+import ./config { Config }
+import ./throttle { Level, Pace }
+
+pub data Tally { count: Int = 0, total: Duration = 0s, longest: Duration = 0s }
+
+// Pauses are counted as they're given, whether or not the writer oversleeps.
+pub data Waits {
+  blocks_written: Int = 0,
+  // Pauses after writes that were taken.
+  paced: Tally = Tally {},
+  // Waits for room. All the pauses between two writes that were taken count as one wait.
+  blocked: Tally = Tally {},
+  // From the start of each save to its end, once it has ended.
+  saves: Tally = Tally {},
+}
+
+fn Tally.add(edit self, wait: Duration) { @lengthen(0s, wait) }
+
+// Adds to a wait that has lasted `so_far`, which is 0s for a new one.
+fn Tally.lengthen(edit self, so_far: Duration, more: Duration) {
+  if so_far == 0s { @count += 1 }
+  @total += more
+  @longest = max(@longest, so_far + more)
+}
+
+pub type WriterState { pub paces: List<Pace>, pub readonly waits: Waits = Waits {} }
+
+pub fn WriterState.new(now: Duration, config: Config) -> WriterState {
+  WriterState { paces: List.filled(config.disks.size, Pace.new(now, config)) }
+}
+
+// Returns the pause for a write that has left the disk at this level, and records it.
+pub fn WriterState.pause_after(
+  edit self,
+  stored: Stored,
+  disk: Size,
+  level: Level,
+  fair_speed: F64,
+  config: Config,
+) -> Duration {
+  edit pace = @paces[disk]
+  if stored.blocks == 0 {
+    so_far = pace.blocked_for
+    pause = pace.back_off(config)
+    @waits.blocked.lengthen(so_far, pause)
+    return pause
+  }
+
+  @waits.blocks_written += stored.blocks
+  pause = pace.pay(stored.new_pages, level, fair_speed, config)
+  if pause > 0s { @waits.paced.add(pause) }
+  pause
+}
+
+pub fn WriterState.note_save(edit self, took: Duration) { @waits.saves.add(took) }
