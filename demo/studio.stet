@@ -1,0 +1,145 @@
+// Runs jobs against a Pacer and simulated disks, in simulated time. To keep that quick, one byte
+// stands for each block.
+import pacer { Config, DiskConfig, File, Pacer, Waits, Writer }
+import ../simulated
+
+// A job writes one new file after another, forever.
+pub data Job {
+  name: Text,
+  disk: Size,
+  file_blocks: Size,
+  // The most that it offers in one write.
+  write_blocks: Size = 256,
+  // How many blocks it skips after each write, to scatter them.
+  gap: Size = 0,
+  saves: Bool = false,
+  starts: Duration = 0s,
+  // How long it works between one file and the next.
+  thinks: Duration = 0s,
+}
+
+pub data Drive { name: Text, guaranteed: pacer.Positive, model: simulated.Model }
+
+pub data Progress {
+  // This is none while the job waits for a save.
+  wakes: Duration?,
+  files: Size = 0,
+  written: Size = 0,
+  file_began: Duration = 0s,
+  // The longest that a file took, from its first write to its last or to the end of its save.
+  slowest_file: Duration = 0s,
+}
+
+pub data DiskTotals { blocks: Size = 0, busy: Duration = 0s }
+
+pub type Studio {
+  pub readonly pacer: Pacer,
+  pub readonly disks: List<simulated.Disk>,
+  pub readonly totals: List<DiskTotals>,
+  pub readonly jobs: List<Job>,
+  pub readonly progress: List<Progress>,
+  pub readonly peak_unsaved: Int = 0,
+  now: Duration = 0s,
+  zeros: List<u8>,
+}
+
+pub fn Studio.new(allowance: pacer.Blocks, drives: [Drive], take jobs: List<Job>) -> Studio {
+  disks = drives.map(drive => DiskConfig { guaranteed: drive.guaranteed })
+  Studio {
+    pacer: Pacer.new(Config { allowance, disks, block_size: 1 }),
+    disks: drives.map(drive => simulated.Disk.new(drive.model)),
+    totals: drives.map(_ => DiskTotals {}),
+    progress: jobs.map(job => Progress { wakes: job.starts, file_began: job.starts }),
+    zeros: List.filled(jobs.map(job => job.write_blocks).max() else 0, u8(0)),
+    jobs,
+  }
+}
+
+pub fn Studio.waits(self, job: Size) -> Waits {
+  @pacer.waits().get(Writer { id: job }) else Waits {}
+}
+
+// The file that a job writes after it has finished `files` of them.
+pub fn Studio.file(self, job: Size, files: Size) -> File {
+  File { disk: @jobs[job].disk, id: files * @jobs.size + job }
+}
+
+pub fn Studio.run_until(edit self, end: Duration) {
+  while @now < end {
+    @complete_requests()
+    for job in 0..@jobs.size {
+      while @progress[job].wakes is some(time) and time <= @now {
+        @write(job)
+        @issue_requests()
+      }
+    }
+
+    @issue_requests()
+    @skip_to_next_event(end)
+  }
+}
+
+fn Studio.complete_requests(edit self) {
+  for disk in 0..@disks.size {
+    while @disks[disk].take_ended(@now) is some(request) {
+      @pacer.complete(request, :saved, @now)
+      @totals[disk].blocks += request.blocks
+    }
+  }
+
+  @collect_saves()
+}
+
+fn Studio.issue_requests(edit self) {
+  for disk in 0..@disks.size {
+    while @pacer.next_request(disk, @now) is some(request) { @disks[disk].submit(request, @now) }
+  }
+}
+
+fn Studio.collect_saves(edit self) {
+  while @pacer.next_finished_save() is some(save) { @finish_file(save.writer.id) }
+}
+
+// Takes a job's next step. Once its file is all written, that's to save it or to move on.
+fn Studio.write(edit self, id: Size) {
+  job = @jobs[id]
+  file = @file(id, @progress[id].files)
+  edit progress = @progress[id]
+  if progress.written < job.file_blocks {
+    first = progress.written + progress.written / job.write_blocks * job.gap
+    count = min(
+      job.write_blocks - progress.written % job.write_blocks,
+      job.file_blocks - progress.written,
+    )
+    written = @pacer.write(Writer { id }, file, first, @zeros[..count], @now)
+    progress.written += written.blocks
+    progress.wakes = @now + written.pause
+    @peak_unsaved = max(@peak_unsaved, @pacer.unsaved())
+  } else if job.saves {
+    progress.wakes = none
+    _ = @pacer.begin_save(Writer { id }, file, @now)
+    @collect_saves()
+  } else {
+    @finish_file(id)
+  }
+}
+
+fn Studio.finish_file(edit self, id: Size) {
+  edit progress = @progress[id]
+  progress.slowest_file = max(progress.slowest_file, @now - progress.file_began)
+  progress.files += 1
+  progress.written = 0
+  progress.file_began = @now + @jobs[id].thinks
+  progress.wakes = progress.file_began
+}
+
+fn Studio.skip_to_next_event(edit self, end: Duration) {
+  var next = end
+  for progress in @progress { next = min(next, progress.wakes else end) }
+  for disk in @disks { next = min(next, disk.next_end() else end) }
+  for at, disk in @disks {
+    if disk.next_end() is not none { @totals[at].busy += next - @now }
+  }
+
+  @now = next
+}

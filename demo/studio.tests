@@ -1,0 +1,85 @@
+// Whole workloads, on simulated disks.
+import ../simulated { Model, Stall }
+
+const allowance = 65_536
+const spinning = Model { blocks_per_second: 40_000, seek: 8ms }
+const render = Job { name: "render", disk: 0, file_blocks: 12_000 }
+
+const artist = Job {
+  name: "artist",
+  disk: 0,
+  file_blocks: 256,
+  saves: true,
+  starts: 5s,
+  thinks: 3s,
+}
+
+// A full queue, and then the scene's own seek and blocks, with a little to spare.
+const prompt = 130ms
+
+// The artist is job 0.
+fn studio_with(models: [Model], jobs: [Job], scene: Job = artist) -> Studio {
+  drives = models.map(model => Drive { name: "disk", guaranteed: 8192, model })
+  Studio.new(allowance, drives, [scene].list() + jobs)
+}
+
+fn Studio.others(self) -> List<Waits> { List.filled_by(@jobs.size - 1, at => @waits(at + 1)) }
+
+fn Studio.percent_of_top_speed(self, disk: Size, model: Model) -> Int {
+  @totals[disk].blocks * 100 / (model.blocks_per_second * @now.seconds())
+}
+
+test "under a flood the disk streams, the jobs share it evenly, and the artist's save is prompt" {
+  var night = studio_with([spinning], List.filled(each(1, 8), render))
+  night.run_until(20s)
+  expect night.totals[0].busy == 20s and night.percent_of_top_speed(0, spinning) >= 90
+  expect night.progress[0].files == 5 and night.progress[0].slowest_file <= prompt
+  expect night.peak_unsaved <= allowance
+
+  written = night.others().map(waits => waits.blocks_written).sorted()
+  expect written[written.size - 1] <= written[0] * 3 / 2
+  expect night.others().all(waits => waits.blocked.count == 0 and waits.paced.count > 0)
+}
+
+test "the artist's save is prompt even if the jobs save their frames" {
+  var night = studio_with([spinning], List.filled(8, Job { ..render, saves: true }))
+  night.run_until(20s)
+  expect night.progress[0].files == 5 and night.progress[0].slowest_file <= prompt + 50ms
+  expect night.percent_of_top_speed(0, spinning) >= 90
+  expect night.progress.all(progress => progress.files > 0)
+}
+
+test "a small file that nobody saves is flushed soon after it comes of age" {
+  var night =
+    studio_with([spinning], List.filled(8, render), Job { ..artist, file_blocks: 3, saves: false })
+  night.run_until(5900ms)
+  expect night.pacer.read(night.file(0, 0), 0) is not none
+  night.run_until(6200ms)
+  expect night.pacer.read(night.file(0, 0), 0) is none
+}
+
+test "speeds are measured, and the spare is divided by them" {
+  models = [Model { blocks_per_second: 30_000 }, Model { blocks_per_second: 10_000 }]
+  var night = studio_with(models, [render, Job { ..render, disk: 1 }])
+  night.run_until(10s)
+  for disk, model in models {
+    status = night.pacer.disk_status(disk)
+    expect (status.blocks_per_second / F64(model.blocks_per_second) - 1.0).abs() < 0.01
+    expect (status.share - 8192 - (allowance - 2 * 8192) * model.blocks_per_second / 40_000).abs()
+      < 200
+  }
+}
+
+test "a stalled disk holds up nobody on another, and gets back up to speed" {
+  stalling = Model { ..spinning, stalls: [Stall { from: each(0s, 2s), until: 15s }] }
+  var night = studio_with([spinning, stalling], [render, render, Job { ..render, disk: 1 }])
+  night.run_until(15s)
+  expect night.totals[0].busy == 15s and night.percent_of_top_speed(0, spinning) >= 90
+  expect night.progress[0].files == 4 and night.progress[0].slowest_file <= prompt
+  expect night.waits(1).blocked.count == 0 and night.waits(2).blocked.count == 0
+
+  night.run_until(18s)
+  before = night.totals[1].blocks
+  night.run_until(20s)
+  expect night.totals[1].blocks - before >= 2 * 36_000 and night.peak_unsaved <= allowance
+}
