@@ -122,7 +122,7 @@ pub fn Pacer.write(
   edit crowd = @crowds[file.disk]
   limit = @limits[file.disk]
   fair_speed = crowd.fair_speed(disk.speed.blocks_per_second(@now), @now)
-  pace.rest(@now, fair_speed, @config)
+  pace.rest(@now, @config)
   is_light = run.count <= pace.whole_credit()
   slice = pace.slice(level(@allowance, file.disk, limit), fair_speed, @config)
   room = min(slice, @allowance.room(file.disk, limit, is_light))

@@ -19,6 +19,8 @@ pub data Config {
   // disk keeps this much of its guarantee for such writers, or half if that's less. A file is small
   // while it has no more unsaved blocks than this.
   small_save: Blocks = 512,
+  // How long a writer has to rest to earn a whole small save back.
+  rest_time: Span = 5s,
   // No single pause is longer than this.
   max_pause: Pause = 200ms,
   // Long runs are flushed first, until a small file has waited for `small_file_age`, or any other

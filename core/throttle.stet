@@ -14,10 +14,6 @@ import ./config { Config, min_pause }
 const unit = 1024
 const max_slowdown = 4
 
-// Credit comes back at this part of a fair share of the disk, so that even many writers who live
-// on credit leave most of the disk's speed to be paced.
-const credit_rate = 0.125
-
 // How many blocks a disk holds outside its reserve, and how many it may.
 pub data Level { held: Blocks, limit: Blocks } where held <= limit
 
@@ -70,9 +66,10 @@ pub fn Pace.new(now: Duration, config: Config) -> Pace {
 }
 
 // Counts the time since the writer's last pause ended. The pause itself earns nothing.
-pub fn Pace.rest(edit self, now: Duration, fair_speed: F64, config: Config) {
+pub fn Pace.rest(edit self, now: Duration, config: Config) {
   rested = (now - @resume_at).float_seconds()
-  @credit = min(@credit + rested * fair_speed * credit_rate, F64(config.small_save))
+  full = F64(config.small_save)
+  @credit = min(@credit + full * (rested / config.rest_time.float_seconds()), full)
   @debt = max(@debt - rested, 0.0)
   @resume_at = now
 }
@@ -115,10 +112,14 @@ pub fn Pace.pay(
 
 // Returns the pause for a writer who found no room. It grows with the wait so far, so a short wait
 // isn't overslept by much, and a stalled disk isn't polled often.
+//
+// The writer also loses its credit. A crowd's credit can add up to more than the whole allowance,
+// and whoever got in would otherwise spend theirs with no pause, while the rest waited.
 pub fn Pace.back_off(edit self, config: Config) -> Duration {
   claim 0s < result <= config.max_pause
 
   pause = (@blocked_for / 4).clamp(min_pause, config.max_pause)
+  @credit = 0.0
   @blocked_for += pause
   @resume_at += pause
   pause

@@ -83,3 +83,13 @@ test "a stalled disk holds up nobody on another, and gets back up to speed" {
   night.run_until(20s)
   expect night.totals[1].blocks - before >= 2 * 36_000 and night.peak_unsaved <= allowance
 }
+
+test "a crowd whose credit exceeds the allowance neither stalls nor shuts the artist out" {
+  set_time_limit(120s)
+  (count, job) = each((500, render), (200, Job { ..render, file_blocks: 400, thinks: 1s }))
+  var night = studio_with([spinning], List.filled(count, job))
+  night.run_until(12s)
+  expect night.progress[0].files == 3 and night.progress[0].slowest_file <= prompt
+  expect night.pacer.waits().all((_, waits) => waits.blocked.longest < 500ms)
+  expect night.totals[0].busy == 12s and night.peak_unsaved <= allowance
+}
