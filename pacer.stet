@@ -127,7 +127,8 @@ pub fn Pacer.write(
   slice = pace.slice(level(@allowance, file.disk, limit), fair_speed, @config)
   room = min(slice, @allowance.room(file.disk, limit, is_light))
 
-  stored = disk.store(run, bytes, room, @now, edit @pages)
+  stored = disk.backlog.store(run, bytes, room, @now, edit @pages)
+  disk.backlog.set_streaming(file.id, not is_light and first_block + run.count > @config.small_save)
   @allowance.charge(file.disk, stored.new_pages, limit, is_light)
 
   pause =

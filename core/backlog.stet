@@ -23,7 +23,7 @@ type Segment {
 }
 
 // `slots` finds a segment's place in Backlog.segments by its index.
-type FileState { slots: Map<Int, Size> = Map(), pages: Size = 0 }
+type FileState { slots: Map<Int, Size> = Map(), pages: Size = 0, is_streaming: Bool = false }
 
 // A segment starts in the `young` queue. If its file isn't small when it comes of age there, it
 // moves to `bulk`.
@@ -97,6 +97,12 @@ pub fn Backlog.store(
   Stored { blocks, new_pages }
 }
 
+// A large file that a heavy writer is filling slowly may have few unsaved blocks. If it aged as a
+// small one does, it would be flushed before its runs had grown.
+pub fn Backlog.set_streaming(edit self, file: Int, is_streaming: Bool) {
+  if edit @files.get(file) is some(state) { state.is_streaming = is_streaming }
+}
+
 fn count_that_fit(piece: Piece, dirty: u64, room: Size) -> Size {
   var needed = piece.mask() & ~dirty
   if needed.count_ones() <= room { return piece.count }
@@ -115,7 +121,8 @@ pub fn Backlog.choose(edit self, limit: Size, now: Duration, config: Config) -> 
 // When small files and bulk are both overdue they take turns, so neither can starve the other.
 fn Backlog.overdue_slot(edit self, now: Duration, config: Config) -> Size? {
   while @first_aged(young, config.small_file_age, now) is some(slot) {
-    if @files[@segments[slot].file].pages <= config.small_save { break }
+    state = @files[@segments[slot].file]
+    if state.pages <= config.small_save and not state.is_streaming { break }
     @by_age.push(bulk, slot)
   }
 

@@ -17,7 +17,8 @@ pub data Config {
   block_size: Positive = 4096,
   // The size of a small save. A writer who has rested can write this much with no pause, and each
   // disk keeps this much of its guarantee for such writers, or half if that's less. A file is small
-  // while it has no more unsaved blocks than this.
+  // while it has no more unsaved blocks than this, unless a heavy writer is writing beyond this
+  // size.
   small_save: Blocks = 512,
   // How long a writer has to rest to earn a whole small save back.
   rest_time: Span = 5s,

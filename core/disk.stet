@@ -1,5 +1,5 @@
 // One disk's requests: which to issue next, and what to do when one ends.
-import ./backlog { Backlog, Flush, Stored }
+import ./backlog { Backlog, Flush }
 import ./config { Config, DiskConfig }
 import ./pages { Page, Pages }
 import ./runs { Run }
@@ -11,7 +11,7 @@ type Resting { flush: Flush, until: Duration }
 
 pub type Disk {
   config: DiskConfig,
-  pub readonly backlog: Backlog = Backlog.new(),
+  pub backlog: Backlog = Backlog.new(),
   pub readonly speed: Speed,
   saves: Saves = Saves.new(),
   issued: Map<Int, Flush> = Map(),
@@ -30,17 +30,6 @@ fn Disk.request_limit(self, now: Duration) -> Size {
   queued = @speed.blocks_per_second(now) * @config.queue_time.float_seconds()
   shortest = min(@config.min_request, @config.max_request)
   (queued / F64(@config.queue_depth)).to_int_clamped(shortest, @config.max_request)
-}
-
-pub fn Disk.store(
-  edit self,
-  run: Run,
-  bytes: [u8],
-  room: Size,
-  now: Duration,
-  edit pages: Pages,
-) -> Stored {
-  @backlog.store(run, bytes, room, now, edit pages)
 }
 
 pub fn Disk.issued_pages(self, id: Int) -> [Page]? { (try @issued.get(id)).pages[..] }

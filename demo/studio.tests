@@ -93,3 +93,10 @@ test "a crowd whose credit exceeds the allowance neither stalls nor shuts the ar
   expect night.pacer.waits().all((_, waits) => waits.blocked.longest < 500ms)
   expect night.totals[0].busy == 12s and night.peak_unsaved <= allowance
 }
+
+// Each job's part of the allowance makes runs that take about five seeks' time to write.
+test "many slow streams aren't mistaken for small files, and still make long runs" {
+  var night = studio_with([spinning], List.filled(64, render))
+  night.run_until(30s)
+  expect night.percent_of_top_speed(0, spinning) >= 75
+}
