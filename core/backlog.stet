@@ -56,6 +56,12 @@ pub fn Backlog.newest_page(self, file: Int, block: Int) -> Page? {
   segment.pages[block % width]
 }
 
+// Whether the blocks on both sides of a run are saved, so that it has nothing to be flushed with.
+pub fn Backlog.is_isolated(self, run: Run) -> Bool {
+  (run.first == 0 or @newest_page(run.file, run.first - 1) is none)
+    and @newest_page(run.file, run.first + run.count) is none
+}
+
 // Stores blocks in order, and stops at the first that would need more than `room` new pages. A
 // dirty block is overwritten in place, but one that's only flushing needs a second page.
 pub fn Backlog.store(

@@ -43,4 +43,7 @@ pub data DiskConfig {
   // Bounds on that cut. A shorter run still goes as it is, and `max_request` wins if they cross.
   min_request: Positive = 64,
   max_request: Positive = 2048,
+  // A paced writer pays for this many more blocks when it starts a new run, since that will cost
+  // the disk a request of its own. Make it about a seek's worth, or 0 for flash.
+  run_cost: Blocks = 128,
 }

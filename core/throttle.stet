@@ -86,10 +86,12 @@ pub fn Pace.slice(self, level: Level, fair_speed: F64, config: Config) -> Size {
   free + affordable.to_int_clamped(1, max(level.limit / 16, 1))
 }
 
-// Returns the pause for the new blocks that have brought the disk to this level.
+// Returns the pause for the new blocks that have brought the disk to this level. If any of them
+// has to be paid for, so does the surcharge, which is counted in blocks too.
 pub fn Pace.pay(
   edit self,
   blocks: Size,
+  surcharge: Size,
   level: Level,
   fair_speed: F64,
   config: Config,
@@ -102,7 +104,7 @@ pub fn Pace.pay(
   paced = min(blocks - on_credit, level.held - level.free_limit())
   if paced <= 0 { return 0s }
 
-  @debt += F64(paced) / fair_speed * F64(level.slowdown()) / F64(unit)
+  @debt += F64(paced + surcharge) / fair_speed * F64(level.slowdown()) / F64(unit)
   pause = 1us * (@debt * 1e6).to_int_clamped(0, config.max_pause.micros())
   if pause < min_pause { return 0s }
   @debt = 0.0

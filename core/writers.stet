@@ -35,6 +35,7 @@ pub fn WriterState.new(now: Duration, config: Config) -> WriterState {
 pub fn WriterState.pause_after(
   edit self,
   stored: Stored,
+  surcharge: Size,
   disk: Size,
   level: Level,
   fair_speed: F64,
@@ -49,7 +50,7 @@ pub fn WriterState.pause_after(
   }
 
   @waits.blocks_written += stored.blocks
-  pause = pace.pay(stored.new_pages, level, fair_speed, config)
+  pause = pace.pay(stored.new_pages, surcharge, level, fair_speed, config)
   if pause > 0s { @waits.paced.add(pause) }
   pause
 }

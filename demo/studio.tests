@@ -100,3 +100,11 @@ test "many slow streams aren't mistaken for small files, and still make long run
   night.run_until(30s)
   expect night.percent_of_top_speed(0, spinning) >= 75
 }
+
+test "a job that scatters its blocks doesn't drag the others down to its speed" {
+  scatter = Job { ..render, write_blocks: 1, gap: 3 }
+  var night = studio_with([spinning], List.filled(4, render) + [scatter])
+  night.run_until(20s)
+  expect night.percent_of_top_speed(0, spinning) >= 70 and night.waits(5).blocks_written > 1000
+  expect night.progress[0].slowest_file <= prompt
+}
