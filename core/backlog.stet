@@ -30,6 +30,10 @@ type FileState { slots: Map<Int, Size> = Map(), pages: Size = 0, is_streaming: B
 const young = 0
 const bulk = 1
 
+// Working off many scattered blocks can take minutes, so a long run goes after this many requests
+// for overdue ones.
+const max_overdue_streak = 8
+
 pub type Backlog {
   files: Map<Int, FileState> = Map(),
   segments: List<Segment> = [],
@@ -39,6 +43,7 @@ pub type Backlog {
   // The same segments, oldest first.
   by_age: Queues = Queues.new(2),
   is_bulk_turn: Bool = false,
+  overdue_streak: Size = 0,
   last_flushed: Run? = none,
 }
 
@@ -118,7 +123,13 @@ fn count_that_fit(piece: Piece, dirty: u64, room: Size) -> Size {
 
 // Chooses a run of at most `limit` ready blocks to flush in the background.
 pub fn Backlog.choose(edit self, limit: Size, now: Duration, config: Config) -> Run? {
-  slot = @overdue_slot(now, config) else return @continuation(limit) else @longest(limit)
+  overdue = if @overdue_streak < max_overdue_streak { @overdue_slot(now, config) } else { none }
+  slot = overdue else {
+    @overdue_streak = 0
+    return @continuation(limit) else @longest(limit)
+  }
+
+  @overdue_streak += 1
   edit segment = @segments[slot]
   if segment.overdue == 0 { segment.overdue = segment.marks.ready() }
   @ready_around(segment.file, segment.index * width + segment.overdue.trailing_zeros(), limit)

@@ -94,3 +94,12 @@ test "a file that's rewritten all the time doesn't keep the front of the queue" 
 
   expect rig.flush() == (2, 0, 1)
 }
+
+test "a pile of overdue files doesn't stop long runs" {
+  var rig = Rig {}
+  _ = rig.write(1, 0, 1000)
+  for file in 2..22 { _ = rig.write(file, 0, 1) }
+  rig.now = 1s
+  order = List.filled_by(19, _ => rig.flush(100)?.0 else 0)
+  expect order == [2, 3, 4, 5, 6, 7, 8, 9, 1, 10, 11, 12, 13, 14, 15, 16, 17, 1, 18]
+}
