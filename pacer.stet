@@ -84,6 +84,7 @@ pub unique type Pacer {
   now: Duration = distant_past,
   next_id: Int = 0,
 }
+  claim @allowance.total == @config.allowance
 
 pub fn Pacer.new(take config: Config) -> Pacer fails Problem {
   guarantees = config.disks.map(disk => Blocks(disk.guaranteed))
@@ -96,8 +97,9 @@ pub fn Pacer.new(take config: Config) -> Pacer fails Problem {
   Pacer { config, allowance, pages, disks, crowds, limits }
 }
 
-// Copies in as many of the blocks as the writer may add now, starting with the first. If it takes
-// none of them, there's always a pause. Until that's over, the disk takes nothing from this writer.
+// Copies in as many of the blocks as the writer may add now, starting with the first. If it
+// refuses them all, there's always a pause. Until a pause is over, the disk takes nothing from this
+// writer. Writing no bytes does nothing.
 pub fn Pacer.write(
   edit self,
   writer: Writer,
@@ -223,7 +225,12 @@ pub fn Pacer.next_retry(self, disk: Size) -> Duration? {
 
 // How many blocks of the allowance are in use. A block that was changed during its flush counts
 // twice, since both versions are held.
-pub fn Pacer.unsaved(self) -> Int { @allowance.accounts.sum(account => account.held()) }
+pub fn Pacer.unsaved(self) -> Int {
+  claim result <= @config.allowance
+
+  proof allowance.never_overdrawn(@allowance)
+  @allowance.accounts.sum(account => account.held())
+}
 
 pub fn Pacer.disk_status(self, disk: Size) -> DiskStatus {
   require disk < @disks.size
