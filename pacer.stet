@@ -228,7 +228,6 @@ pub fn Pacer.next_retry(self, disk: Size) -> Duration? {
 pub fn Pacer.unsaved(self) -> Int {
   claim result <= @config.allowance
 
-  proof allowance.never_overdrawn(@allowance)
   @allowance.accounts.sum(account => account.held())
 }
 

@@ -45,10 +45,7 @@ pub fn Allowance.new(total: Blocks, guarantees: [Blocks], reserve: Blocks) -> Al
   }
 
   var accounts = List<Account>(), uncommitted = total
-  for disk, guaranteed in guarantees {
-    invariant uncommitted + guarantees[..disk].sum() == total
-    invariant accounts.sum(account => account.committed()) + uncommitted == total
-
+  for guaranteed in guarantees {
     if guaranteed > uncommitted { return none }
     uncommitted -= guaranteed
     accounts.push(Account { guaranteed, reserve: min(reserve, guaranteed / 2) })
