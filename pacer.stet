@@ -15,16 +15,14 @@ import ./core/shares
 import ./core/throttle { Crowd, Level }
 import ./core/writers { WriterState }
 
-pub type Pause = config.Pause
-
-pub type Span = config.Span
-
-pub type Positive = config.Positive
-
-pub type Blocks = allowance.Blocks
-
+// The settings, and the ranges of their fields.
 pub type Config = config.Config
 pub type DiskConfig = config.DiskConfig
+pub type Blocks = allowance.Blocks
+pub type Positive = config.Positive
+pub type Span = config.Span
+pub type Pause = config.Pause
+
 pub type Waits = writers.Waits
 pub type Tally = writers.Tally
 
