@@ -127,6 +127,21 @@ test "small saves pass a large one, but can't starve it" {
   expect order == "ssssssssfssssssssffssss"
 }
 
+test "a very old file doesn't go ahead of a save, but is next" {
+  request_time = each(10ms, 2s)
+  var pacer = small_pacer(131_072), now = 40s
+  expect pacer.put(scene, 0, "ssss") == 4 and pacer.put(frame, 0, "f".repeat(2560)) == 2560
+  _ = pacer.begin_save(artist, frame, now)
+  while pacer.next_finished_save() is none {
+    requests = [pacer.next_request(0, now), pacer.next_request(0, now)].filter_map(next => next)
+    expect not requests.is_empty() and requests.all(request => request.file == frame)
+    now += request_time
+    for request in requests { pacer.complete(request, :saved, now) }
+  }
+
+  expect pacer.issue(now).file == scene
+}
+
 test "requests are cut to half of the queue's time, at the measured speed" {
   var pacer = small_pacer(20_000), now = 0s, lengths = List<Int>()
   _ = pacer.put(frame, 0, "f".repeat(10_000))

@@ -3,7 +3,7 @@
 import pacer { Config, DiskConfig, File, Pacer, Waits, Writer }
 import ../simulated
 
-// A job writes one new file after another, forever.
+// A job writes one new file after another.
 pub data Job {
   name: Text,
   disk: Size,
@@ -16,12 +16,14 @@ pub data Job {
   starts: Duration = 0s,
   // How long it works between one file and the next.
   thinks: Duration = 0s,
+  // How many files it writes. With none, it goes on forever.
+  files: Size? = none,
 }
 
 pub data Drive { name: Text, guaranteed: pacer.Positive, model: simulated.Model }
 
 pub data Progress {
-  // This is none while the job waits for a save.
+  // This is none while the job waits for a save, and once it has written all its files.
   wakes: Duration?,
   files: Size = 0,
   written: Size = 0,
@@ -130,7 +132,7 @@ fn Studio.finish_file(edit self, id: Size) {
   progress.files += 1
   progress.written = 0
   progress.file_began = @now + @jobs[id].thinks
-  progress.wakes = progress.file_began
+  progress.wakes = if progress.files == @jobs[id].files { none } else { progress.file_began }
 }
 
 fn Studio.skip_to_next_event(edit self, end: Duration) {

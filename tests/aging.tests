@@ -1,0 +1,87 @@
+// Files that nobody saves have to reach the disk, whatever heavy writers do.
+import ../demo/studio { Drive, Job, Studio }
+import ../simulated { Model, Stall }
+
+// Blocks of 4 KiB in a MiB.
+const mib = 256
+
+const array = Model { blocks_per_second: 180 * mib, seek: 8ms }
+const render = Job { name: "render", disk: 0, file_blocks: 48 * mib, saves: true }
+const logs = Job { name: "logs", disk: 0, file_blocks: 4, starts: 2s, thinks: 1s }
+
+// The job whose files are watched is job 0.
+fn studio_with(watched: Job, others: [Job], models: [Model] = [array]) -> Studio {
+  drives = models.map(model => Drive { name: "disk", guaranteed: 32 * mib, model })
+  Studio.new(512 * mib, drives, [watched].list() + others)
+}
+
+fn Studio.has_landed(self, file: Size) -> Bool {
+  job = @jobs[0]
+  span = job.file_blocks + job.file_blocks / job.write_blocks * job.gap
+  for block in 0..span {
+    if @pacer.read(@file(0, file), block) is not none { return false }
+  }
+
+  file < @progress[0].files
+}
+
+// Runs a new studio, and expects each file of `logs` to land within `limit` of its write.
+fn Studio.expect_logs_within(edit self, limit: Duration, end: Duration) {
+  var file = 0
+  while logs.starts + logs.thinks * file + limit <= end {
+    @run_until(logs.starts + logs.thinks * file + limit)
+    expect @has_landed(file)
+    file += 1
+  }
+
+  expect @waits(0).paced.count == 0 and @waits(0).blocked.count == 0
+}
+
+fn Studio.percent_of_top_speed(self, disk: Size, time: Duration) -> Int {
+  @totals[disk].blocks * 100 / (array.blocks_per_second * time.seconds())
+}
+
+test "a small file lands while two jobs save their frames" {
+  var night = studio_with(Job { ..logs, files: 1 }, [render, render])
+  night.run_until(35s)
+  expect night.has_landed(0)
+}
+
+test "a small file each second lands among eight jobs, and the disk keeps its speed" {
+  set_time_limit(120s)
+  var night = studio_with(logs, List.filled(8, render))
+  night.expect_logs_within(35s, 120s)
+  expect night.percent_of_top_speed(0, 120s) >= 90
+}
+
+test "the artist is never paused for those files, and each scene is saved promptly" {
+  set_time_limit(120s)
+  artist = Job { name: "artist", disk: 0, file_blocks: mib, saves: true, starts: 5s, thinks: 6s }
+  var night = studio_with(logs, List.filled(8, render) + [artist])
+  night.expect_logs_within(35s, 120s)
+  expect night.percent_of_top_speed(0, 120s) >= 90
+  expect night.waits(9).paced.count == 0 and night.waits(9).blocked.count == 0
+  expect night.progress[9].files == 19 and night.progress[9].slowest_file <= 130ms
+}
+
+test "small files land among jobs whose frames are small too" {
+  set_time_limit(120s)
+  var night = studio_with(logs, List.filled(16, Job { ..render, file_blocks: mib / 2 }))
+  night.expect_logs_within(35s, 120s)
+}
+
+test "a large file lands while two jobs save their frames" {
+  set_time_limit(120s)
+  var night = studio_with(Job { ..logs, file_blocks: 10 * mib, files: 1 }, [render, render])
+  night.run_until(70s)
+  expect night.has_landed(0)
+}
+
+test "files that are stuck on a stalled disk hold up nobody on another" {
+  set_time_limit(120s)
+  stalling = Model { ..array, stalls: [Stall { from: 10s, until: 100s }] }
+  elsewhere = Job { ..render, disk: 1, saves: false }
+  var night = studio_with(logs, List.filled(8, render) + [elsewhere], [stalling, array])
+  night.run_until(120s)
+  expect night.waits(9).blocked.count == 0 and night.percent_of_top_speed(1, 120s) >= 90
+}
