@@ -85,3 +85,84 @@ test "files that are stuck on a stalled disk hold up nobody on another" {
   night.run_until(120s)
   expect night.waits(9).blocked.count == 0 and night.percent_of_top_speed(1, 120s) >= 90
 }
+
+// Some jobs that are alike. None rests for long enough to earn its next frame.
+data Team { size: TeamSize, frame: Frame, write: WriteSize, starts_ms: u8, thinks_ms: ThinkTime }
+
+type TeamSize = Int where 1 <= it <= 20
+type ThinkTime = Int where 0 <= it <= 100
+
+table Frame | blocks: Size {
+  tiny      | 32
+  small     | 128
+  medium    | 600
+  large     | 5000
+}
+
+table WriteSize | blocks: Size {
+  short         | 16
+  long          | 256
+}
+
+table Speed | blocks_per_second: Int {
+  slow      | 2000
+  fast      | 8000
+}
+
+table Pile | files: Size {
+  one      | 1
+  few      | 5
+  many     | 300
+}
+
+data Workload { savers: Team, others: Team?, others_save: Bool, speed: Speed }
+
+fn Team.jobs(self, saves: Bool) -> List<Job> {
+  job = Job {
+    ..render,
+    file_blocks: @frame.blocks,
+    write_blocks: @write.blocks,
+    saves,
+    starts: 1ms * Int(@starts_ms),
+    thinks: 1ms * @thinks_ms,
+  }
+
+  List.filled(@size, job)
+}
+
+// The disk is slower and the allowance is smaller than a studio's, to keep each run short.
+fn Workload.studio(self, watched: Job) -> Studio {
+  model = Model { ..array, blocks_per_second: @speed.blocks_per_second }
+  jobs = [watched].list() + @savers.jobs(true) + (@others?.jobs(@others_save) else [])
+  Studio.new(64 * mib, [Drive { name: "disk", guaranteed: 32 * mib, model }], jobs)
+}
+
+// Runs a new studio until the watched job has written all its files, and expects each to land
+// within `limit` of its last write. It looks once a second, and rounds each wait up.
+fn Studio.expect_files_within(edit self, limit: Duration) {
+  var now = 0s, written_at = List<Duration>(), landed = 0
+  while landed != @jobs[0].files {
+    @run_until(now + 1s)
+    written_at.grow_to(@progress[0].files, now)
+    now += 1s
+    if written_at.get(landed) is some(time) { expect now - time <= limit }
+    while @has_landed(landed) { landed += 1 }
+  }
+}
+
+test "however heavy writers save, small files land within the longest age" (
+  load: Workload,
+  pile: Pile,
+) {
+  set_time_limit(120s)
+  var night = load.studio(Job { ..logs, file_blocks: 1, thinks: 0s, files: pile.files })
+  night.expect_files_within(night.pacer.config.max_age)
+}
+
+test "however heavy writers save, a large file lands too" (load: Workload, is_scattered: Bool) {
+  set_time_limit(120s)
+  whole = Job { ..logs, file_blocks: 5 * mib, starts: 0s, files: 1 }
+  var night =
+    load.studio(if is_scattered { Job { ..whole, write_blocks: 8, gap: 24 } } else { whole })
+  night.expect_files_within(120s)
+}
