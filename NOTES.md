@@ -1,36 +1,48 @@
 # Notes
 
 ## Open questions
-- **Two saves on one disk.** SPEC.md says that a save waits for no unrelated data beyond requests
-  already issued, but two overlapping saves can't both go first. Issuing the whole of each save at
-  once would leave the artist behind every render job that saves its frame. So the rule is kept
-  exactly against data that nobody is saving, and overlapping saves take turns: the one with the
-  fewest blocks left to issue goes first, and after eight requests have passed the oldest save, it
-  gets one.
-- **Saves against aging.** By the same rule, an aged file can't go ahead of a save. So while saves
-  overlap with no gap on a disk, a file that nobody saves stays unsaved. Should a very old one win?
-- **Giving up on data.** SPEC.md has no deleting or truncating, so nothing discards unsaved blocks.
-  Those that a disk keeps failing are held and retried forever. Save a file before reusing its id.
+- **When heavy writers are let back in.** Pauses are meant to be as usual when no save is holding an
+  aged file back. But a writer who got in as soon as the last save ended could begin another, and
+  each gap would land only a request or two. So heavy writers wait until the files that were held
+  back have been issued, which for thousands of files is well after that save.
+- **Is waiting for a save rest?** In a crowd, each job waits so long for its save that it earns the
+  credit for its next frame, and none would count as heavy. So a save that ends while heavy writers
+  are waiting for such files earns its writer no credit. At other times it does.
+- **A pile of small files, and no saves.** Long runs still get one request in nine, and pauses are
+  as usual, so a pile that takes longer than `max_age` to write can miss the bound in rule 6. Should
+  heavy writers wait for it too?
 
 ## Rules that must always hold
 1. Unsaved data never exceeds the allowance.
 2. A stalled disk can't take another disk's guaranteed share.
-3. Saving one file waits for no unrelated data beyond requests already issued, apart from other
-   saves (see above).
+3. A save waits for no unrelated data beyond requests already issued and other saves. Not even a
+   very old file goes ahead of it.
 4. A block changed during its flush stays marked as unsaved.
 5. No accepted write is lost: it can be read back until it's on the disk, an older version never
    lands on top of it, and a save succeeds only when all that was written before it has landed.
-6. Heavy writers can't use the room that's reserved for small saves, and their long runs can't keep
-   a small file unsaved forever.
+6. Heavy writers can't keep a file unsaved forever, whether or not they save their own. On a disk
+   that works, their saves keep a small file unsaved for no longer than `max_age`, plus about the
+   time that the disk needs to write what it then holds. A large file has no set limit.
+7. Heavy writers can't use the room that's reserved for small saves.
 
 ## Other rules
 - A block changed during its flush takes two blocks of the allowance until that flush ends.
   Rewriting a block that's in no request takes no more room, and earns no pause.
 - A save covers what was written before it began. It fails if a request that it needs fails.
+- Overlapping saves take turns. The one with the fewest blocks left to issue goes first, and after
+  eight requests have passed the oldest save, it gets one.
+- A file is held back if it has no save of its own, and stays overdue while saves have the disk for
+  a thirtieth of `max_age`. That's noticed within as long again. Held-back blocks go before other
+  overdue ones: all those of small files, and of large files about 64 runs each time.
+- Until they've been issued, that disk takes new blocks only from a write that fits in its writer's
+  credit. Any other write is treated as finding no room, and is reported under `blocked`.
 - A failed request's blocks are retried after `retry_delay`, or at once if their file is saved.
+- Nothing discards unsaved blocks, so those that a disk keeps failing are held and retried forever.
+  Save a file before reusing its id.
 - A pause is binding, and is for one writer on one disk. Coming back early gets the rest of it.
 - A write may use the reserve only if all of it fits in its writer's credit. Credit returns while
-  the writer isn't pausing, and a writer who finds no room loses it.
+  the writer isn't pausing (but see the second open question), and a writer who finds no room loses
+  it.
 - A paced writer pays for `run_cost` more blocks when it starts a new run.
 - An idle disk keeps its share. One that's never been used counts as slow, and a stalled one gets
   slower. A share that shrinks does so as the disk drains.

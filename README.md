@@ -32,6 +32,17 @@ disk that seeks and stalls, for trying your settings.
   5 s can write 512 blocks with no pause.
 - **Flushing.** Saves go first, then small files that have waited for 1 s and other blocks that have
   waited for 30 s, and then long runs. A disk's queue is kept to about 100 ms of work.
+- **Files that saves hold back.** If saves keep an overdue file waiting for a second or two, that
+  disk's heavy writers wait, at any level, until the saves have run out and the file has been
+  issued. A rested writer's small write doesn't wait, and nor does anyone on another disk. So on a
+  disk that works, heavy writers' saves keep a small file unsaved for at most `max_age` (30 s), plus
+  about the time to write what the disk then holds. Among eight render jobs it takes up to 5 s. A
+  large file's overdue blocks land too, with no set limit.
+
+**The limit:** no file goes ahead of a save, however old it is. If rested writers' small saves alone
+leave the disk no gap, a file that nobody saves still waits, and so do the heavy writers. A writer
+counts as rested until it has used up its 512 blocks, so a crowd that saves a few blocks at a time
+can take a minute or more to be stopped. Save a file if it has to be on the disk by a certain time.
 
 [NOTES.md](NOTES.md) has the finer rules, such as what happens when two saves overlap.
 
@@ -55,7 +66,7 @@ Proved:
 - The count of unsaved blocks never exceeds the allowance, and wouldn't if every disk filled its
   guarantee at once.
 - Whatever the other disks hold, the count leaves a disk room for all of its guarantee, or for a
-  heavy writer, all but the reserve.
+  heavy writer, all but the reserve. A heavy writer may still have to wait for a held-back file.
 - In the marks that are kept for each 64 blocks, one that's changed during its flush stays unsaved
   and can be flushed again, however the flush ends.
 - A newly computed pause is never longer than `max_pause`. The slowdown that scales it is zero up to
@@ -70,6 +81,10 @@ Only tested, against a plain model with disks that fail and reorder requests (te
 - While a disk has saves in progress, it's given only blocks that one of them needs. A save ends as
   soon as its blocks have landed or failed.
 - A disk always gets a request if it has room for one and there's work that it may do.
+- A heavy writer is refused its disk's guarantee only for a pause, or for an aged file that a save
+  has passed.
 
 The speed estimates, shares, pauses, choice of runs, aging and reports are tested by examples, and by
-simulated workloads of up to 500 writers (demo/studio.tests). Nothing has been run on a real disk.
+simulated workloads of up to 500 writers (demo/studio.tests). That files land while heavy writers
+save, and how soon, is tested on fixed and drawn workloads (tests/aging.tests). Nothing has been run
+on a real disk.

@@ -125,7 +125,11 @@ pub fn Pacer.write(
   pace.rest(@now, @config)
   is_light = run.count <= pace.whole_credit()
   slice = pace.slice(level(@allowance, file.disk, limit), fair_speed, @config)
-  room = min(slice, @allowance.room(file.disk, limit, is_light))
+
+  // Nothing may go ahead of a save. So the only way to flush a file that saves are holding back is
+  // to let them run out, by taking no new blocks from heavy writers.
+  must_wait = disk.backlog.is_catching_up() and not is_light
+  room = if must_wait { 0 } else { min(slice, @allowance.room(file.disk, limit, is_light)) }
 
   stored = disk.backlog.store(run, bytes, room, @now, edit @pages)
   disk.backlog.set_streaming(file.id, not is_light and first_block + run.count > @config.small_save)
@@ -207,7 +211,16 @@ pub fn Pacer.begin_save(edit self, writer: Writer, file: File, now: Duration) ->
 fn Pacer.finish_save(edit self, id: Int, outcome: Outcome) {
   PendingSave { writer, file, began } =
     @pending_saves.swap_remove(id) else panic("a save ends once")
-  if edit @writers.get(writer) is some(state) { state.note_save(@now - began) }
+  if edit @writers.get(writer) is some(state) {
+    state.note_save(@now - began)
+
+    // In a crowd, each job waits so long for its save that the credit would pay for its next frame.
+    // None of them would count as heavy, and their saves would never run out.
+    if @disks[file.disk].backlog.is_catching_up() {
+      state.paces[file.disk].skip_rest(began, @now, @config)
+    }
+  }
+
   @finished_saves.push_back(FinishedSave { id, writer, file, outcome })
 }
 

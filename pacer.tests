@@ -230,6 +230,62 @@ test "waits are reported by writer and by cause" {
   expect pacer.waits()[artist] == Waits { blocks_written: 2, saves }
 }
 
+// Begins a save of scattered blocks, and lets the disk write all but the last, at one a second. It
+// returns the time then.
+fn Pacer.save_slowly(edit self, blocks: Size) -> Duration {
+  for block in 0..blocks { expect @put(frame, 2 * block, "f") == 1 }
+  _ = @begin_save(artist, frame, 0s)
+  for second in 0..blocks - 1 { @complete(@issue(1s * second), :saved, 1s * (second + 1)) }
+  1s * (blocks - 1)
+}
+
+// It's larger than a small save, and far below half of the limit.
+const heavy_write = "h".repeat(30)
+const next_frame = File { disk: 0, id: 3 }
+
+test "heavy writers wait until a file that a save held back is issued, and their report says so" {
+  var pacer = paced_pacer()
+  _ = pacer.put(scene, 0, "s")
+  var now = pacer.save_slowly(5), waited = 0s
+  for _ in 0..40 {
+    written = pacer.write(render, next_frame, 0, heavy_write, now)
+    expect written.blocks == 0 and 0s < written.pause <= 200ms
+    now += written.pause
+    waited += written.pause
+  }
+
+  expect pacer.waits()[render]
+    == Waits { blocked: Tally { count: 1, total: waited, longest: waited } }
+
+  // If it got in as soon as the save had ended, it could begin another ahead of the file.
+  pacer.complete(pacer.issue(now), :saved, now)
+  expect pacer.next_finished_save() is not none
+  expect pacer.write(render, next_frame, 0, heavy_write, now).blocks == 0
+  expect pacer.issue(now).file == scene
+  expect pacer.write(render, next_frame, 0, heavy_write, now + 200ms)
+    == Written { blocks: 30, pause: 0s }
+}
+
+test "neither a rested writer nor another disk waits for that file" {
+  var pacer = paced_pacer()
+  _ = pacer.put(scene, 0, "s")
+  now = pacer.save_slowly(5)
+  expect pacer.write(render, next_frame, 0, heavy_write, now).blocks == 0
+  expect pacer.write(render, File { disk: 1, id: 1 }, 0, heavy_write, now)
+    == Written { blocks: 30, pause: 0s }
+  expect pacer.write(Writer { id: 3 }, next_frame, 0, "r".repeat(20), now)
+    == Written { blocks: 20, pause: 0s }
+}
+
+test "nobody waits for a file that's being saved, or isn't overdue, or that a save has only just passed" {
+  // A large file has a longer age, and the last of these saves has had the disk for a second.
+  (other_file, save_blocks) = each(("", 10), (heavy_write, 10), ("s", 3))
+  var pacer = paced_pacer()
+  expect pacer.write(Writer { id: 3 }, scene, 0, other_file, 0s).blocks == other_file.size
+  now = pacer.save_slowly(save_blocks)
+  expect pacer.write(render, next_frame, 0, heavy_write, now) == Written { blocks: 30, pause: 0s }
+}
+
 test "a forgotten writer's save still finishes, and doesn't bring its record back" {
   var pacer = small_pacer()
   _ = pacer.put(scene, 0, "a")

@@ -26,13 +26,17 @@ type Segment {
 type FileState { slots: Map<Int, Size> = Map(), pages: Size = 0, is_streaming: Bool = false }
 
 // A segment starts in the `young` queue. If its file isn't small when it comes of age there, it
-// moves to `bulk`.
+// moves to `bulk`. It moves from either to `held_back` if saves keep it waiting once it's overdue.
 const young = 0
 const bulk = 1
+const held_back = 2
 
 // Working off many scattered blocks can take minutes, so a long run goes after this many requests
 // for overdue ones.
 const max_overdue_streak = 8
+
+// For the same reason, heavy writers wait for only about this many runs of large files at a time.
+const max_held_back_runs = 64
 
 pub type Backlog {
   files: Map<Int, FileState> = Map(),
@@ -41,7 +45,7 @@ pub type Backlog {
   // The segments with ready blocks, in a queue for each rank.
   by_rank: Queues = Queues.new(marks.rank_count),
   // The same segments, oldest first.
-  by_age: Queues = Queues.new(2),
+  by_age: Queues = Queues.new(3),
   is_bulk_turn: Bool = false,
   overdue_streak: Size = 0,
   last_flushed: Run? = none,
@@ -137,9 +141,9 @@ pub fn Backlog.choose(edit self, limit: Size, now: Duration, config: Config) -> 
 
 // When small files and bulk are both overdue they take turns, so neither can starve the other.
 fn Backlog.overdue_slot(edit self, now: Duration, config: Config) -> Size? {
+  if @by_age.first(held_back) is some(slot) { return slot }
   while @first_aged(young, config.small_file_age, now) is some(slot) {
-    state = @files[@segments[slot].file]
-    if state.pages <= config.small_save and not state.is_streaming { break }
+    if @is_small(@segments[slot].file, config) { break }
     @by_age.push(bulk, slot)
   }
 
@@ -150,10 +154,50 @@ fn Backlog.overdue_slot(edit self, now: Duration, config: Config) -> Size? {
   slot
 }
 
+fn Backlog.is_small(self, file: Int, config: Config) -> Bool {
+  state = @files[file]
+  state.pages <= config.small_save and not state.is_streaming
+}
+
 fn Backlog.first_aged(self, queue: Size, age: Duration, now: Duration) -> Size? {
   slot = try @by_age.first(queue)
-  if now - @segments[slot].ready_since >= age { slot } else { none }
+  if @has_aged(slot, age, now) { slot } else { none }
 }
+
+fn Backlog.has_aged(self, slot: Size, age: Duration, now: Duration) -> Bool {
+  now - @segments[slot].ready_since >= age
+}
+
+// Finds the segments that were already overdue at `as_of`, and that no save is going to flush. They
+// go first once the saves have ended.
+pub fn Backlog.find_held_back(
+  edit self,
+  as_of: Duration,
+  config: Config,
+  is_being_saved: fn(Int) -> Bool,
+) {
+  var large_runs = 0
+  for queue in [bulk, young] {
+    var next = @by_age.first(queue)
+    while next is some(slot) and @has_aged(slot, config.small_file_age, as_of) {
+      next = @by_age.after(slot)
+      file = @segments[slot].file
+      if is_being_saved(file) { continue }
+      if queue == bulk or not @is_small(file, config) {
+        if large_runs >= max_held_back_runs or not @has_aged(slot, config.max_age, as_of) {
+          continue
+        }
+
+        large_runs += marks.run_count(@segments[slot].marks.ready())
+      }
+
+      @by_age.push(held_back, slot)
+    }
+  }
+}
+
+// Whether any of the segments that saves held back have yet to be issued.
+pub fn Backlog.is_catching_up(self) -> Bool { @by_age.first(held_back) is not none }
 
 // A long run that starts where the last one ended is the best of all, since it needs no seek.
 fn Backlog.continuation(self, limit: Size) -> Run? {

@@ -95,6 +95,18 @@ test "a file that's rewritten all the time doesn't keep the front of the queue" 
   expect rig.flush() == (2, 0, 1)
 }
 
+test "what saves held back goes first, but of a large file only so many runs at a time" {
+  var rig = Rig {}
+  for segment in 0..100 { _ = rig.write(1, segment * width, 1) }
+  for file in [2, 3] { _ = rig.write(file, 0, 1) }
+  rig.now = 30s
+  rig.backlog.find_held_back(30s, settings, file => file == 2)
+
+  var flushed = List<Int>()
+  while rig.backlog.is_catching_up() { flushed.push(rig.flush()?.0 else 0) }
+  expect flushed == List.filled(max_held_back_runs, 1) + [3]
+}
+
 test "a pile of overdue files doesn't stop long runs" {
   var rig = Rig {}
   _ = rig.write(1, 0, 1000)

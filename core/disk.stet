@@ -9,6 +9,10 @@ import ./speed { Speed }
 // A failed flush keeps its blocks marked as flushing while it rests, so nothing else chooses them.
 type Resting { flush: Flush, until: Duration }
 
+// While saves have the disk, it looks this many times in each `max_age` for files that they hold
+// back.
+const looks_per_max_age = 30
+
 pub type Disk {
   config: DiskConfig,
   pub backlog: Backlog = Backlog.new(),
@@ -16,6 +20,9 @@ pub type Disk {
   saves: Saves = Saves.new(),
   issued: Map<Int, Flush> = Map(),
   resting: Deque<Resting> = Deque(),
+  // When it last looked for such files, and how long it has worked with a save in progress since.
+  looked_at: Duration? = none,
+  saving_time: Duration = 0s,
 }
 
 pub data Completed { freed_pages: Size, ended_saves: List<Int> }
@@ -47,10 +54,21 @@ pub fn Disk.issue(edit self, id: Int, now: Duration, config: Config) -> Run? {
     @saves.choose(limit, @backlog)
   }
 
+  if not @saves.is_empty() { @look_for_held_back(now, config) }
   @saves.note_issued(id, run)
   @speed.note_issued(run.count, now)
   @issued[id] = @backlog.start_flush(run, now)
   run
+}
+
+// A file counts only if it was overdue at the last look too, so a save that's soon over makes no
+// writer wait. It's the time in saves that's added up, so short gaps between them can't hide a
+// file.
+fn Disk.look_for_held_back(edit self, now: Duration, config: Config) {
+  if @saving_time < config.max_age / looks_per_max_age { return }
+  @saving_time = 0s
+  last_look = replace(edit @looked_at, now) else return
+  @backlog.find_held_back(last_look, config, file => @saves.has_file(file))
 }
 
 pub fn Disk.complete(
@@ -62,6 +80,7 @@ pub fn Disk.complete(
   edit pages: Pages,
 ) -> Completed {
   flush = @issued.swap_remove(id) else panic("the request has been issued")
+  if not @saves.is_empty() { @saving_time += now - @speed.busy_since }
   @speed.note_ended(flush.run.count, is_saved, now)
   ended_saves = @saves.note_ended(id, flush.run.file, is_saved)
   if is_saved {

@@ -76,6 +76,8 @@ pub fn run_up(mask: u64, at: Offset) -> Int { (~(mask >> at)).trailing_zeros() }
 // How many bits are set in a row, from `at` downward.
 pub fn run_down(mask: u64, at: Offset) -> Int { (~(mask <<% (width - 1 - at))).leading_zeros() }
 
+pub fn run_count(mask: u64) -> Int { (mask & ~(mask <<% 1)).count_ones() }
+
 // Runs are ranked by the power of two that their length reaches, from 0 for a single block.
 pub const rank_count = 7
 pub const top_rank = rank_count - 1

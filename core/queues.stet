@@ -14,8 +14,14 @@ pub fn Queues.new(count: Size) -> Queues {
 pub fn Queues.first(self, queue: Size) -> Size? {
   require queue < @count
 
-  next = @links[queue].next
-  if next == queue { none } else { next - @count }
+  @item_at(@links[queue].next)
+}
+
+// The item behind one that's in a queue.
+pub fn Queues.after(self, item: Size) -> Size? { @item_at(@links[item + @count].next) }
+
+fn Queues.item_at(self, at: Size) -> Size? {
+  if at < @count { none } else { at - @count }
 }
 
 // Puts the item at the back of a queue, and takes it out of any that it was in.

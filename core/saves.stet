@@ -31,6 +31,8 @@ pub fn Saves.new() -> Saves { Saves {} }
 
 pub fn Saves.is_empty(self) -> Bool { @pending.is_empty() }
 
+pub fn Saves.has_file(self, file: Int) -> Bool { @by_file.has(file) }
+
 // Returns false if the file has nothing to wait for. Each id has to be higher than the last.
 pub fn Saves.begin(
   edit self,

@@ -13,7 +13,7 @@ pub type Speed {
   weight: F64 = guess_weight,
   outstanding: Size = 0,
   // When the disk last finished a request, or was given one while it was idle.
-  busy_since: Duration = 0s,
+  pub readonly busy_since: Duration = 0s,
 }
 
 pub fn Speed.new(guess: F64) -> Speed { Speed { average: guess } }

@@ -74,6 +74,12 @@ pub fn Pace.rest(edit self, now: Duration, config: Config) {
   @resume_at = now
 }
 
+// Keeps the time from `from` to `until` from counting as rest.
+pub fn Pace.skip_rest(edit self, from: Duration, until: Duration, config: Config) {
+  if @resume_at < from { @rest(from, config) }
+  @resume_at = max(@resume_at, until)
+}
+
 pub fn Pace.whole_credit(self) -> Size {
   @credit.to_int(0, 1 << 32) else panic("credit is from 0 to small_save")
 }

@@ -10,7 +10,8 @@ pub data Waits {
   blocks_written: Int = 0,
   // Pauses after writes that were taken.
   paced: Tally = Tally {},
-  // Waits for room. All the pauses between two writes that were taken count as one wait.
+  // Waits for room, or for files that saves have held back. All the pauses between two writes that
+  // were taken count as one wait.
   blocked: Tally = Tally {},
   // From the start of each save to its end, once it has ended.
   saves: Tally = Tally {},

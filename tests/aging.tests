@@ -70,6 +70,12 @@ test "small files land among jobs whose frames are small too" {
   night.expect_logs_within(35s, 120s)
 }
 
+test "small files land among a crowd whose saves take long enough to earn its frames" {
+  set_time_limit(120s)
+  var night = studio_with(logs, List.filled(200, Job { ..render, file_blocks: mib / 2 }))
+  night.expect_logs_within(35s, 60s)
+}
+
 test "a large file lands while two jobs save their frames" {
   set_time_limit(120s)
   var night = studio_with(Job { ..logs, file_blocks: 10 * mib, files: 1 }, [render, render])

@@ -10,6 +10,7 @@ const max_request = 70
 const small_save = 8
 const max_pause = 50ms
 const retry_delay = 1s
+const small_file_age = 1s
 
 // Few files and blocks, so that steps overlap. The blocks lie on both sides of a segment's edge.
 type DiskNumber = Int where 0 <= it < 2
@@ -44,6 +45,10 @@ type World {
   flights: List<Flight> = [],
   saves: List<Save> = [],
   paused_until: Map<(Writer, Int), Duration> = Map(),
+  // Since when each file has had dirty blocks, and those that a save has passed after they had
+  // aged.
+  dirty_since: Map<File, Duration> = Map(),
+  held_back: Set<File> = Set(),
 }
 
 fn World.new() -> World {
@@ -56,6 +61,7 @@ fn World.new() -> World {
       retry_delay,
       small_save,
       max_pause,
+      small_file_age,
       max_age: 3s,
     }),
   }
@@ -131,7 +137,7 @@ fn World.write(edit self, writer: Writer, file: File, first: Size, count: Size) 
     // A newcomer's small write never pauses for its size, and can use all of the guarantee.
     expect written.blocks == count or @held(file.disk) >= guaranteed
     expect written.blocks == 0 or written.pause == 0s
-  } else {
+  } else if not @held_back.any(other => other.disk == file.disk) {
     expect written.blocks > 0 or @held(file.disk) >= guaranteed - min(small_save, guaranteed / 2)
   }
 }
@@ -166,6 +172,21 @@ fn World.issue(edit self, disk: Size) {
   }
 
   @flights.push(Flight { request, versions })
+  if @saves.any(save => save.file.disk == disk) { @note_held_back(disk) }
+}
+
+fn World.note_held_back(edit self, disk: Size) {
+  for file, since in @dirty_since {
+    is_aged = file.disk == disk and @now - since >= small_file_age
+    if is_aged and @saves.all(save => save.file != file) { @held_back.add(file) }
+  }
+}
+
+fn World.update_ages(edit self) {
+  files = Set.of(@dirty.map(place => place.0))
+  @dirty_since.retain((file, _) => files.has(file))
+  @held_back.retain(file => files.has(file))
+  for file in files { _ = @dirty_since.get_or_insert(file, @now) }
 }
 
 fn World.complete(edit self, pick: u8, is_saved: Bool) {
@@ -212,6 +233,7 @@ fn World.take_step(edit self, step: Step) {
     :wait(ticks) => @now += 10ms * Int(ticks)
   }
 
+  @update_ages()
   @check()
 }
 
