@@ -33,7 +33,8 @@
   eight requests have passed the oldest save, it gets one.
 - A file is held back if it has no save of its own, and stays overdue while saves have the disk for
   a thirtieth of `max_age`. That's noticed within as long again. Held-back blocks go before other
-  overdue ones: all those of small files, and of large files about 64 runs each time.
+  overdue ones: all those of small files, and of large files about 64 runs each time. A small file
+  that reaches `max_age` behind them joins them.
 - Until they've been issued, that disk takes new blocks only from a write that fits in its writer's
   credit. Any other write is treated as finding no room, and is reported under `blocked`.
 - A failed request's blocks are retried after `retry_delay`, or at once if their file is saved.

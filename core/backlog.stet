@@ -141,12 +141,18 @@ pub fn Backlog.choose(edit self, limit: Size, now: Duration, config: Config) -> 
 
 // When small files and bulk are both overdue they take turns, so neither can starve the other.
 fn Backlog.overdue_slot(edit self, now: Duration, config: Config) -> Size? {
-  if @by_age.first(held_back) is some(slot) { return slot }
   while @first_aged(young, config.small_file_age, now) is some(slot) {
-    if @is_small(@segments[slot].file, config) { break }
-    @by_age.push(bulk, slot)
+    if not @is_small(@segments[slot].file, config) {
+      @by_age.push(bulk, slot)
+    } else if @is_catching_up() and @has_aged(slot, config.max_age, now) {
+      // It has used up its time behind the held-back files, so it can't wait for more saves.
+      @by_age.push(held_back, slot)
+    } else {
+      break
+    }
   }
 
+  if @by_age.first(held_back) is some(slot) { return slot }
   small = @first_aged(young, config.small_file_age, now)
   large = @first_aged(bulk, config.max_age, now)
   slot = if @is_bulk_turn { large else small } else { small else large }

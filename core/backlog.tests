@@ -98,13 +98,17 @@ test "a file that's rewritten all the time doesn't keep the front of the queue" 
 test "what saves held back goes first, but of a large file only so many runs at a time" {
   var rig = Rig {}
   for segment in 0..100 { _ = rig.write(1, segment * width, 1) }
+
+  // File 2 isn't held back, but joins those that are if it has reached the longest age.
+  (written_at, small_files) = each((1s, [3].list()), (0s, [3, 2].list()))
+  rig.now = written_at
   for file in [2, 3] { _ = rig.write(file, 0, 1) }
   rig.now = 30s
   rig.backlog.find_held_back(30s, settings, file => file == 2)
 
   var flushed = List<Int>()
   while rig.backlog.is_catching_up() { flushed.push(rig.flush()?.0 else 0) }
-  expect flushed == List.filled(max_held_back_runs, 1) + [3]
+  expect flushed == List.filled(max_held_back_runs, 1) + small_files
 }
 
 test "a pile of overdue files doesn't stop long runs" {

@@ -83,6 +83,21 @@ test "a large file lands while two jobs save their frames" {
   expect night.has_landed(0)
 }
 
+// The jobs wait for the pile until about 78 s, and could then add 25 s of frames at once.
+test "a small file that waits out its age behind a held-back pile goes before any new frames" {
+  set_time_limit(120s)
+  slow = Model { ..array, blocks_per_second: 10 * mib }
+  pile = Job { ..logs, starts: 0s, thinks: 0s, files: 5000 }
+  watched = Job { ..logs, starts: 40s, files: 20, thinks: 100ms }
+  var night = studio_with(watched, [pile].list() + List.filled(8, render), [slow])
+  night.run_until(72s)
+
+  // Each of the pile's files needs a seek.
+  unsaved = night.pacer.unsaved()
+  night.run_until(72s + 1s * unsaved / slow.blocks_per_second + slow.seek * unsaved / 4 + 1s)
+  expect night.has_landed(19)
+}
+
 test "files that are stuck on a stalled disk hold up nobody on another" {
   set_time_limit(120s)
   stalling = Model { ..array, stalls: [Stall { from: 10s, until: 100s }] }
