@@ -27,9 +27,9 @@ disk that seeks and stalls, for trying your settings.
 ## How it works
 - **Shares.** Each disk has its guarantee, and the rest of the allowance is divided by measured
   speed. Part of each guarantee is a reserve that only small writes can use.
-- **Pauses.** Nobody pauses until a disk holds half of what it may. Then pauses grow with the level,
-  up to 200 ms each, and at three quarters the writers match the disk. A writer who has rested for
-  5 s can write 512 blocks with no pause.
+- **Pauses.** Unless saves hold a file back (below), nobody pauses until a disk holds half of what it
+  may. Then pauses grow with the level, up to 200 ms each, and at three quarters the writers match
+  the disk. A writer who has rested for 5 s can write 512 blocks with no pause.
 - **Flushing.** Saves go first, then small files that have waited for 1 s and other blocks that have
   waited for 30 s, and then long runs. A disk's queue is kept to about 100 ms of work.
 - **Files that saves hold back.** If saves keep an overdue file waiting for a second or two, that
@@ -60,6 +60,10 @@ With an allowance of 1 GiB, writing and flushing a 4 KiB block took about 0.4 µ
 is a tenth more than copying it. It took 0.5 µs in single appends, 1.1 µs at random, and under 2 µs
 with a save. Bookkeeping is outside the allowance. It's a few bytes a block for long runs, and up to
 about 1 KB for a block that has a file and a save to itself.
+
+Once in each second of saves, `next_request` looks through a disk's aged data for held-back files.
+The benchmark leaves that out, since its disk takes no time. With 1 GiB of single blocks, each with
+a file and a save to itself, a look took up to 13 ms.
 
 ## What's proved, and what's tested
 Proved:
