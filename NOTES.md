@@ -47,7 +47,7 @@
 - A paced writer pays for `run_cost` more blocks when it starts a new run.
 - An idle disk keeps its share. One that's never been used counts as slow, and a stalled one gets
   slower. A share that shrinks does so as the disk drains.
-- A disk with room in its queue is given work at once. Nothing is held back to let a run grow.
+- A disk with room in its queue is given work at once. Nothing is delayed to let a run grow.
 - Runs are ranked by powers of two up to 64 blocks, and the first to reach a rank goes first. A long
   run that continues the last request beats them all.
 - Overdue small files take turns with other overdue blocks, and after eight such requests in a row,
