@@ -1,20 +1,12 @@
 // Runs a Pacer beside a plain model of what's written, what's in requests and what's on the disks,
 // and checks the rules after every step. The disks complete requests in any order, or fail them.
-import pacer { Config, DiskConfig, File, Pacer, Request, Writer }
+import pacer { Config, File, Pacer, Request, Writer }
 import random
-
-const allowance = 160
-const guarantees = [12, 30]
-const queue_depth = 3
-const max_request = 70
-const small_save = 8
-const max_pause = 50ms
-const retry_delay = 1s
-const small_file_age = 1s
+import ./settings
 
 // Few files and blocks, so that steps overlap. The blocks lie on both sides of a segment's edge.
-type DiskNumber = Int where 0 <= it < 2
-type FileNumber = Int where 0 <= it < 4
+type DiskNumber = Int where 0 <= it < 6
+type FileNumber = Int where 0 <= it < 5
 type WriterNumber = Int where 0 <= it < 8
 type Start = Int where 56 <= it < 72
 type Length = Int where 0 <= it <= 80
@@ -35,6 +27,7 @@ type Flight { request: Request, versions: List<Version>, failed_at: Duration? = 
 type Save { id: Int, file: File, needs: Map<Place, Version> }
 
 type World {
+  config: Config,
   pacer: Pacer,
   now: Duration = 0s,
   last_version: Version = 0,
@@ -51,23 +44,16 @@ type World {
   held_back: Set<File> = Set(),
 }
 
-fn World.new() -> World {
-  disks = guarantees.map(guaranteed => DiskConfig { guaranteed, queue_depth, max_request })
-  World {
-    pacer: Pacer.new(Config {
-      allowance,
-      block_size: 4,
-      disks,
-      retry_delay,
-      small_save,
-      max_pause,
-      small_file_age,
-      max_age: 3s,
-    }),
-  }
+fn World.new(config: Config) -> World { World { config, pacer: Pacer.new(config) } }
+
+// The first disk has the most files. Their ids are the same as those on other disks.
+fn World.file_numbered(self, number: FileNumber) -> File {
+  File { disk: max(number - 2, 0) % @config.disks.size, id: number % 3 }
 }
 
-fn file_numbered(number: FileNumber) -> File { File { disk: number / 3, id: number % 3 } }
+fn World.contents(self, version: Version) -> List<u8> {
+  List.filled_by(@config.block_size, at => u32(version).le_bytes()[at % 4])
+}
 
 fn Flight.places(self) -> List<Place> {
   List.filled_by(@request.blocks, at => (@request.file, @request.first_block + at))
@@ -118,7 +104,7 @@ fn World.expect_finished(edit self, failed: [Place]) {
 
 fn World.write(edit self, writer: Writer, file: File, first: Size, count: Size) {
   var bytes = List<u8>()
-  for at in 0..count { bytes.put_le32(u32(@last_version + 1 + at)) }
+  for at in 0..count { bytes.extend(@contents(@last_version + 1 + at)) }
   resume_at = @paused_until.get((writer, file.disk)).map(time => time)
   written = @pacer.write(writer, file, first, bytes, @now)
   for block in first..first + written.blocks {
@@ -129,8 +115,9 @@ fn World.write(edit self, writer: Writer, file: File, first: Size, count: Size) 
 
   if count == 0 { return }
   @paused_until[(writer, file.disk)] = @now + written.pause
-  expect 0s <= written.pause <= max_pause and (written.blocks > 0 or written.pause > 0s)
-  guaranteed = guarantees[file.disk]
+  expect 0s <= written.pause <= @config.max_pause and (written.blocks > 0 or written.pause > 0s)
+  guaranteed = @config.disks[file.disk].guaranteed
+  small_save = @config.small_save
   if resume_at is some(time) and @now < time {
     expect written.blocks == 0 and @now + written.pause == time
   } else if resume_at is none and count <= small_save {
@@ -152,16 +139,16 @@ fn World.restore(edit self, is_due: fn(File, Duration) -> Bool) {
 }
 
 fn World.issue(edit self, disk: Size) {
-  now = @now
-  @restore((file, failed_at) => file.disk == disk and failed_at + retry_delay <= now)
+  rested_from = @now - @config.retry_delay
+  @restore((file, failed_at) => file.disk == disk and failed_at <= rested_from)
   out = @flights.count(flight => flight.request.file.disk == disk and flight.failed_at is none)
   has_work = @dirty.any(place => place.0.disk == disk and @may_issue(place))
   next = @pacer.next_request(disk, @now)
 
   // A disk is never left idle while there's work that it may do.
-  expect (next is not none) == (has_work and out < queue_depth)
+  expect (next is not none) == (has_work and out < @config.disks[disk].queue_depth)
   request = next else return
-  expect request.file.disk == disk and 1 <= request.blocks <= max_request
+  expect request.file.disk == disk and 1 <= request.blocks <= @config.disks[disk].max_request
 
   var versions = List<Version>()
   for block in request.first_block..request.first_block + request.blocks {
@@ -177,7 +164,7 @@ fn World.issue(edit self, disk: Size) {
 
 fn World.note_held_back(edit self, disk: Size) {
   for file, since in @dirty_since {
-    is_aged = file.disk == disk and @now - since >= small_file_age
+    is_aged = file.disk == disk and @now - since >= @config.small_file_age
     if is_aged and @saves.all(save => save.file != file) { @held_back.add(file) }
   }
 }
@@ -195,8 +182,9 @@ fn World.complete(edit self, pick: u8, is_saved: Bool) {
   index = out[pick % out.size]
   flight = copy @flights[index]
   for at, place in flight.places() {
-    version = Int(@pacer.request_block(flight.request, at).load_le32(0))
-    expect version == flight.versions[at] and version >= (@landed.get(place) else 0)
+    version = flight.versions[at]
+    expect @pacer.request_block(flight.request, at) == @contents(version)
+    expect version >= (@landed.get(place) else 0)
     if is_saved { @landed[place] = version }
   }
 
@@ -211,25 +199,31 @@ fn World.complete(edit self, pick: u8, is_saved: Bool) {
 }
 
 fn World.check(self) {
-  expect @pacer.unsaved() == @held(0) + @held(1)
-  expect max(@held(0), guarantees[0]) + max(@held(1), guarantees[1]) <= allowance
-  for disk in 0..2 {
+  var unsaved = 0, promised = 0
+  for disk, disk_config in @config.disks {
+    held = @held(disk)
     status = @pacer.disk_status(disk)
-    expect status.unsaved == @held(disk) and status.share >= guarantees[disk]
+    expect status.unsaved == held and status.share >= disk_config.guaranteed
+    unsaved += held
+    promised += max(held, disk_config.guaranteed)
   }
 
+  expect @pacer.unsaved() == unsaved and promised <= @config.allowance
   for (file, block), version in @newest {
-    in_memory = @pacer.read(file, block).map(bytes => Int(bytes.load_le32(0)))
-    expect in_memory == if @landed.get((file, block)) == version { none } else { version }
+    if @landed.get((file, block)) == version {
+      expect @pacer.read(file, block) is none
+    } else {
+      expect @pacer.read(file, block) == @contents(version)[..]
+    }
   }
 }
 
 fn World.take_step(edit self, step: Step) {
   match step {
-    :write(id, file, first, count) => @write(Writer { id }, file_numbered(file), first, count)
-    :issue(disk) => @issue(disk)
+    :write(id, file, first, count) => @write(Writer { id }, @file_numbered(file), first, count)
+    :issue(disk) => @issue(disk % @config.disks.size)
     :complete(pick, is_saved) => @complete(pick, is_saved)
-    :save(file) => @save(file_numbered(file))
+    :save(file) => @save(@file_numbered(file))
     :wait(ticks) => @now += 10ms * Int(ticks)
   }
 
@@ -239,9 +233,9 @@ fn World.take_step(edit self, step: Step) {
 
 // Once the disks work and the writers stop, everything lands and all the memory comes back.
 fn World.drain(edit self) {
-  @now += retry_delay
+  @now += @config.retry_delay
   loop {
-    for disk in 0..2 { @issue(disk) }
+    for disk in 0..@config.disks.size { @issue(disk) }
     if @flights.is_empty() { break }
     @complete(0, true)
   }
@@ -250,27 +244,40 @@ fn World.drain(edit self) {
   expect @landed == @newest and @pacer.unsaved() == 0 and @saves.is_empty()
 }
 
-test "the rules hold after any steps" (steps: List<Step>) {
-  var world = World.new()
+fn check_steps(config: Config, steps: [Step]) {
+  var world = World.new(config)
   for step in steps { world.take_step(step) }
   world.drain()
+}
+
+test "the rules hold after any steps" (steps: List<Step>) { check_steps(settings.usual(), steps) }
+
+test "the rules hold after any steps, on any settings" (seed: u16, steps: List<Step>) {
+  var rng = random.new(seed)
+  check_steps(settings.drawn(edit rng), steps)
 }
 
 // Generated lists are short, so these reach the states that take longer to build up.
 fn random_step(edit rng: random.Rng) -> Step {
   match rng.below(20) {
-    0 => :write(rng.below(8), rng.below(4), 56 + rng.below(16), rng.below(81))
-    1..=6 => :write(rng.below(8), rng.below(4), 56 + rng.below(16), 1 + rng.below(4))
-    7..=11 => :issue(rng.below(2))
+    0 => :write(rng.below(8), rng.below(5), 56 + rng.below(16), rng.below(81))
+    1..=6 => :write(rng.below(8), rng.below(5), 56 + rng.below(16), 1 + rng.below(4))
+    7..=11 => :issue(rng.below(6))
     12..=16 => :complete(u8(rng.below(256)), rng.below(6) > 0)
-    17 => :save(rng.below(4))
+    17 => :save(rng.below(5))
     else => :wait(u8(rng.below(40)))
   }
 }
 
 test "the rules hold through a long, busy run" (seed: u16) {
   set_time_limit(120s)
-  var world = World.new(), rng = random.new(seed)
-  for _ in 0..300 { world.take_step(random_step(edit rng)) }
-  world.drain()
+  var rng = random.new(seed)
+  check_steps(settings.usual(), List.filled_by(300, _ => random_step(edit rng)))
+}
+
+test "the rules hold through a long, busy run, on any settings" (seed: u16) {
+  set_time_limit(120s)
+  var rng = random.new(seed)
+  config = settings.drawn(edit rng)
+  check_steps(config, List.filled_by(300, _ => random_step(edit rng)))
 }
