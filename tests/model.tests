@@ -3,6 +3,7 @@
 import pacer { Config, File, Pacer, Request, Writer }
 import random
 import ./settings
+import ./waiting { Waiting }
 
 // Few files and blocks, so that steps overlap. The blocks lie on both sides of a segment's edge.
 type DiskNumber = Int where 0 <= it < 6
@@ -15,8 +16,10 @@ type Step =
   | write(WriterNumber, FileNumber, Start, Length)
   | issue(DiskNumber)
   | complete(u8, Bool)
-  | save(FileNumber)
+  | save(WriterNumber, FileNumber)
+  | forget(WriterNumber)
   | wait(u8)
+  | rewind(u8)
 
 // Each block that's written holds a new, higher version number.
 type Version = Int
@@ -24,12 +27,14 @@ type Place = (File, Int)
 type Flight { request: Request, versions: List<Version>, failed_at: Duration? = none }
 
 // A save needs each block's version from when it began, or a later one.
-type Save { id: Int, file: File, needs: Map<Place, Version> }
+type Save { id: Int, writer: Writer, file: File, began: Duration, needs: Map<Place, Version> }
 
 type World {
   config: Config,
   pacer: Pacer,
-  now: Duration = 0s,
+  // The caller's clock, which may go back, and the latest time that the Pacer has been given.
+  clock: Duration = -2s,
+  now: Duration = -24h,
   last_version: Version = 0,
   newest: Map<Place, Version> = Map(),
   landed: Map<Place, Version> = Map(),
@@ -38,6 +43,7 @@ type World {
   flights: List<Flight> = [],
   saves: List<Save> = [],
   paused_until: Map<(Writer, Int), Duration> = Map(),
+  waiting: Waiting = Waiting.new(),
   // Since when each file has had dirty blocks, and those that a save has passed after they had
   // aged.
   dirty_since: Map<File, Duration> = Map(),
@@ -50,6 +56,8 @@ fn World.new(config: Config) -> World { World { config, pacer: Pacer.new(config)
 fn World.file_numbered(self, number: FileNumber) -> File {
   File { disk: max(number - 2, 0) % @config.disks.size, id: number % 3 }
 }
+
+fn World.read_clock(edit self) { @now = max(@now, @clock) }
 
 fn World.contents(self, version: Version) -> List<u8> {
   List.filled_by(@config.block_size, at => u32(version).le_bytes()[at % 4])
@@ -81,10 +89,13 @@ fn World.lacks(self, save: Save, place: Place) -> Bool {
   save.needs.get(place) is some(version) and version > (@landed.get(place) else 0)
 }
 
-fn World.save(edit self, file: File) {
+fn World.save(edit self, writer: Writer, file: File) {
+  @read_clock()
   @restore((other, _) => other == file)
   needs = @newest.filter((place, _) => place.0 == file)
-  @saves.push(Save { id: @pacer.begin_save(Writer { id: 0 }, file, @now), file, needs })
+  id = @pacer.begin_save(writer, file, @clock)
+  @saves.push(Save { id, writer, file, began: @now, needs })
+  @waiting.meet(writer)
   @expect_finished([])
 }
 
@@ -94,8 +105,9 @@ fn World.expect_finished(edit self, failed: [Place]) {
     is_landed = save.needs.all((place, _) => not @lacks(save, place))
     if not is_landed and not failed.any(place => @lacks(save, place)) { continue }
     finished = @pacer.next_finished_save() else panic("a save should have finished")
-    expect finished.id == save.id and finished.file == save.file
+    expect finished.id == save.id and finished.writer == save.writer and finished.file == save.file
     expect (finished.outcome == :saved) == is_landed
+    @waiting.note_save(save.writer, @now - save.began)
     @saves.retain(other => other.id != save.id)
   }
 
@@ -106,14 +118,20 @@ fn World.write(edit self, writer: Writer, file: File, first: Size, count: Size) 
   var bytes = List<u8>()
   for at in 0..count { bytes.extend(@contents(@last_version + 1 + at)) }
   resume_at = @paused_until.get((writer, file.disk)).map(time => time)
-  written = @pacer.write(writer, file, first, bytes, @now)
+  written = @pacer.write(writer, file, first, bytes, @clock)
   for block in first..first + written.blocks {
     @last_version += 1
     @newest[(file, block)] = @last_version
     @dirty.add((file, block))
   }
 
-  if count == 0 { return }
+  if count == 0 {
+    expect written.blocks == 0 and written.pause == 0s
+    return
+  }
+
+  @read_clock()
+  if @now >= (resume_at else @now) { @waiting.note_write(writer, file.disk, written) }
   @paused_until[(writer, file.disk)] = @now + written.pause
   expect 0s <= written.pause <= @config.max_pause and (written.blocks > 0 or written.pause > 0s)
   guaranteed = @config.disks[file.disk].guaranteed
@@ -129,6 +147,12 @@ fn World.write(edit self, writer: Writer, file: File, first: Size, count: Size) 
   }
 }
 
+fn World.forget(edit self, writer: Writer) {
+  expect @pacer.forget_writer(writer) == @waiting.report().get(writer)
+  @waiting.forget(writer)
+  @paused_until.retain(((other, _), _) => other != writer)
+}
+
 // The blocks of the failed requests that `is_due` picks become dirty again.
 fn World.restore(edit self, is_due: fn(File, Duration) -> Bool) {
   for at in reverse 0..@flights.size {
@@ -139,11 +163,12 @@ fn World.restore(edit self, is_due: fn(File, Duration) -> Bool) {
 }
 
 fn World.issue(edit self, disk: Size) {
+  @read_clock()
   rested_from = @now - @config.retry_delay
   @restore((file, failed_at) => file.disk == disk and failed_at <= rested_from)
   out = @flights.count(flight => flight.request.file.disk == disk and flight.failed_at is none)
   has_work = @dirty.any(place => place.0.disk == disk and @may_issue(place))
-  next = @pacer.next_request(disk, @now)
+  next = @pacer.next_request(disk, @clock)
 
   // A disk is never left idle while there's work that it may do.
   expect (next is not none) == (has_work and out < @config.disks[disk].queue_depth)
@@ -179,6 +204,7 @@ fn World.update_ages(edit self) {
 fn World.complete(edit self, pick: u8, is_saved: Bool) {
   out = List.filled_by(@flights.size, at => at).filter(at => @flights[at].failed_at is none)
   if out.is_empty() { return }
+  @read_clock()
   index = out[pick % out.size]
   flight = copy @flights[index]
   for at, place in flight.places() {
@@ -188,7 +214,7 @@ fn World.complete(edit self, pick: u8, is_saved: Bool) {
     if is_saved { @landed[place] = version }
   }
 
-  @pacer.complete(flight.request, if is_saved { :saved } else { :failed }, @now)
+  @pacer.complete(flight.request, if is_saved { :saved } else { :failed }, @clock)
   if is_saved {
     @flights.remove(index)
     @expect_finished([])
@@ -209,6 +235,7 @@ fn World.check(self) {
   }
 
   expect @pacer.unsaved() == unsaved and promised <= @config.allowance
+  expect @pacer.waits() == @waiting.report()
   for (file, block), version in @newest {
     if @landed.get((file, block)) == version {
       expect @pacer.read(file, block) is none
@@ -223,8 +250,10 @@ fn World.take_step(edit self, step: Step) {
     :write(id, file, first, count) => @write(Writer { id }, @file_numbered(file), first, count)
     :issue(disk) => @issue(disk % @config.disks.size)
     :complete(pick, is_saved) => @complete(pick, is_saved)
-    :save(file) => @save(@file_numbered(file))
-    :wait(ticks) => @now += 10ms * Int(ticks)
+    :save(id, file) => @save(Writer { id }, @file_numbered(file))
+    :forget(id) => @forget(Writer { id })
+    :wait(ticks) => @clock += 10ms * Int(ticks)
+    :rewind(ticks) => @clock -= 1ms * Int(ticks)
   }
 
   @update_ages()
@@ -233,7 +262,7 @@ fn World.take_step(edit self, step: Step) {
 
 // Once the disks work and the writers stop, everything lands and all the memory comes back.
 fn World.drain(edit self) {
-  @now += @config.retry_delay
+  @clock = @now + @config.retry_delay
   loop {
     for disk in 0..@config.disks.size { @issue(disk) }
     if @flights.is_empty() { break }
@@ -259,12 +288,14 @@ test "the rules hold after any steps, on any settings" (seed: u16, steps: List<S
 
 // Generated lists are short, so these reach the states that take longer to build up.
 fn random_step(edit rng: random.Rng) -> Step {
-  match rng.below(20) {
+  match rng.below(22) {
     0 => :write(rng.below(8), rng.below(5), 56 + rng.below(16), rng.below(81))
     1..=6 => :write(rng.below(8), rng.below(5), 56 + rng.below(16), 1 + rng.below(4))
     7..=11 => :issue(rng.below(6))
     12..=16 => :complete(u8(rng.below(256)), rng.below(6) > 0)
-    17 => :save(rng.below(5))
+    17 => :save(rng.below(8), rng.below(5))
+    18 => :forget(rng.below(8))
+    19 => :rewind(u8(rng.below(40)))
     else => :wait(u8(rng.below(40)))
   }
 }
