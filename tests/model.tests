@@ -1,7 +1,8 @@
 // Runs a Pacer beside a plain model of what's written, what's in requests and what's on the disks,
 // and checks the rules after every step. The disks complete requests in any order, or fail them.
-import pacer { Config, File, Pacer, Request, Writer }
+import pacer { Config, File, Pacer, Request, Writer, Written }
 import random
+import ./credit { Credit }
 import ./settings
 import ./waiting { Waiting }
 
@@ -42,7 +43,9 @@ type World {
   dirty: Set<Place> = Set(),
   flights: List<Flight> = [],
   saves: List<Save> = [],
-  paused_until: Map<(Writer, Int), Duration> = Map(),
+  credits: Map<(Writer, Int), Credit> = Map(),
+  // For each disk, the most of its reserve that light writes can be using.
+  in_reserve: List<Int>,
   waiting: Waiting = Waiting.new(),
   // Since when each file has had dirty blocks, and those that a save has passed after they had
   // aged.
@@ -50,7 +53,9 @@ type World {
   held_back: Set<File> = Set(),
 }
 
-fn World.new(config: Config) -> World { World { config, pacer: Pacer.new(config) } }
+fn World.new(config: Config) -> World {
+  World { config, pacer: Pacer.new(config), in_reserve: config.disks.map(_ => 0) }
+}
 
 // The first disk has the most files. Their ids are the same as those on other disks.
 fn World.file_numbered(self, number: FileNumber) -> File {
@@ -108,6 +113,11 @@ fn World.expect_finished(edit self, failed: [Place]) {
     expect finished.id == save.id and finished.writer == save.writer and finished.file == save.file
     expect (finished.outcome == :saved) == is_landed
     @waiting.note_save(save.writer, @now - save.began)
+    if @may_be_catching_up(save.file.disk)
+        and edit @credits.get((save.writer, save.file.disk)) is some(credit) {
+      credit.doubt_rest(save.began, @now, @config)
+    }
+
     @saves.retain(other => other.id != save.id)
   }
 
@@ -117,47 +127,81 @@ fn World.expect_finished(edit self, failed: [Place]) {
 fn World.write(edit self, writer: Writer, file: File, first: Size, count: Size) {
   var bytes = List<u8>()
   for at in 0..count { bytes.extend(@contents(@last_version + 1 + at)) }
-  resume_at = @paused_until.get((writer, file.disk)).map(time => time)
   written = @pacer.write(writer, file, first, bytes, @clock)
-  for block in first..first + written.blocks {
-    @last_version += 1
-    @newest[(file, block)] = @last_version
-    @dirty.add((file, block))
-  }
-
   if count == 0 {
-    expect written.blocks == 0 and written.pause == 0s
+    expect written == Written { blocks: 0, pause: 0s }
     return
   }
 
   @read_clock()
-  if @now >= (resume_at else @now) { @waiting.note_write(writer, file.disk, written) }
-  @paused_until[(writer, file.disk)] = @now + written.pause
   expect 0s <= written.pause <= @config.max_pause and (written.blocks > 0 or written.pause > 0s)
+  edit credit = @credits.get_or_insert((writer, file.disk), Credit.new(@now, @config))
+  if @now < credit.paused_until {
+    expect written.blocks == 0 and @now + written.pause == credit.paused_until
+    return
+  }
+
+  credit.rest(@now, @config)
+  is_light = credit.surely_covers(count, @config)
+  may_be_light = credit.may_cover(count, @config)
+  taken = List.filled_by(written.blocks, at => (file, first + at))
+  new_blocks = taken.count(place => not @dirty.has(place))
+  credit.spend(written, new_blocks, @now, @config)
+  @waiting.note_write(writer, file.disk, written)
+  @store(taken)
+  if may_be_light {
+    @in_reserve[file.disk] = min(@in_reserve[file.disk] + new_blocks, @reserve(file.disk))
+  }
+
+  // Rewriting a dirty block takes no room, so that's never where a write stops.
+  expect written.blocks == count or not @dirty.has((file, first + written.blocks))
+
+  held = @held(file.disk)
   guaranteed = @config.disks[file.disk].guaranteed
-  small_save = @config.small_save
-  if resume_at is some(time) and @now < time {
-    expect written.blocks == 0 and @now + written.pause == time
-  } else if resume_at is none and count <= small_save {
-    // A newcomer's small write never pauses for its size, and can use all of the guarantee.
-    expect written.blocks == count or @held(file.disk) >= guaranteed
-    expect written.blocks == 0 or written.pause == 0s
-  } else if not @held_back.any(other => other.disk == file.disk) {
-    expect written.blocks > 0 or @held(file.disk) >= guaranteed - min(small_save, guaranteed / 2)
+  unreserved = guaranteed - @reserve(file.disk)
+  is_free = is_light or new_blocks == 0 or 2 * held <= unreserved
+  if is_free { expect written.blocks == 0 or written.pause == 0s }
+  if is_light {
+    // It waits for no held-back file, and only other light writes can keep it out of the reserve.
+    is_full = held >= guaranteed and @in_reserve[file.disk] == @reserve(file.disk)
+    expect written.blocks == count or is_full
+  } else if not @may_be_catching_up(file.disk) {
+    expect written.blocks > 0 or held >= unreserved
   }
 }
+
+fn World.store(edit self, places: [Place]) {
+  for place in places {
+    @last_version += 1
+    @newest[place] = @last_version
+    @dirty.add(place)
+  }
+}
+
+fn World.reserve(self, disk: Size) -> Int {
+  min(@config.small_save, @config.disks[disk].guaranteed / 2)
+}
+
+// The reserve is the first to be refilled.
+fn World.note_freed(edit self, disk: Size, blocks: Size) {
+  @in_reserve[disk] = max(@in_reserve[disk] - blocks, 0)
+}
+
+fn World.may_be_catching_up(self, disk: Size) -> Bool { @held_back.any(file => file.disk == disk) }
 
 fn World.forget(edit self, writer: Writer) {
   expect @pacer.forget_writer(writer) == @waiting.report().get(writer)
   @waiting.forget(writer)
-  @paused_until.retain(((other, _), _) => other != writer)
+  @credits.retain(((other, _), _) => other != writer)
 }
 
 // The blocks of the failed requests that `is_due` picks become dirty again.
 fn World.restore(edit self, is_due: fn(File, Duration) -> Bool) {
   for at in reverse 0..@flights.size {
     if @flights[at].failed_at is some(time) and is_due(@flights[at].request.file, time) {
-      @dirty.extend(@flights.remove(at).places())
+      flight = @flights.remove(at)
+      @note_freed(flight.request.file.disk, flight.places().count(place => @dirty.has(place)))
+      @dirty.extend(flight.places())
     }
   }
 }
@@ -217,6 +261,7 @@ fn World.complete(edit self, pick: u8, is_saved: Bool) {
   @pacer.complete(flight.request, if is_saved { :saved } else { :failed }, @clock)
   if is_saved {
     @flights.remove(index)
+    @note_freed(flight.request.file.disk, flight.request.blocks)
     @expect_finished([])
   } else {
     @flights[index].failed_at = @now
@@ -230,6 +275,7 @@ fn World.check(self) {
     held = @held(disk)
     status = @pacer.disk_status(disk)
     expect status.unsaved == held and status.share >= disk_config.guaranteed
+    expect status.share - held >= @reserve(disk) - @in_reserve[disk]
     unsaved += held
     promised += max(held, disk_config.guaranteed)
   }

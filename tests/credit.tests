@@ -1,0 +1,54 @@
+// One writer's credit with one disk. The Pacer works it out in floats, and the model can't always
+// tell whether a save counted as rest, so it keeps the least and the most that the credit can be.
+import pacer { Config, Written }
+
+// An amount is in blocks times the microseconds of `rest_time`, so that it's a whole number.
+type Bound { amount: Int, rests_from: Duration }
+
+pub type Credit { least: Bound, most: Bound, pub readonly paused_until: Duration }
+
+fn amount_of(blocks: Int, config: Config) -> Int { blocks * config.rest_time.micros() }
+
+pub fn Credit.new(now: Duration, config: Config) -> Credit {
+  full = Bound { amount: amount_of(config.small_save, config), rests_from: now }
+  Credit { least: full, most: full, paused_until: now }
+}
+
+// `rounding` is what may be lost in a rest that's too short to earn everything back.
+fn Bound.rest(edit self, until: Duration, rounding: Int, config: Config) {
+  if until <= @rests_from { return }
+  full = amount_of(config.small_save, config)
+  earned = (until - @rests_from).micros() * config.small_save
+  @amount = if earned >= full { full } else { min(@amount + earned - rounding, full) }
+  @rests_from = until
+}
+
+pub fn Credit.rest(edit self, now: Duration, config: Config) {
+  @least.rest(now, 1, config)
+  @most.rest(now, 0, config)
+}
+
+// The time of this save may have earned nothing.
+pub fn Credit.doubt_rest(edit self, began: Duration, now: Duration, config: Config) {
+  @least.rest(began, 1, config)
+  @least.rests_from = max(@least.rests_from, now)
+}
+
+pub fn Credit.surely_covers(self, blocks: Size, config: Config) -> Bool {
+  amount_of(blocks, config) <= @least.amount
+}
+
+pub fn Credit.may_cover(self, blocks: Size, config: Config) -> Bool {
+  amount_of(blocks, config) <= @most.amount
+}
+
+// Only whole blocks are spent, so a part of one may be left.
+pub fn Credit.spend(edit self, written: Written, new_blocks: Size, now: Duration, config: Config) {
+  cost = amount_of(new_blocks, config)
+  least = max(@least.amount - cost, 0)
+  most = max(@most.amount - cost, min(@most.amount, amount_of(1, config)))
+  is_refused = written.blocks == 0
+  @paused_until = now + written.pause
+  @least = Bound { amount: if is_refused { 0 } else { least }, rests_from: @paused_until }
+  @most = Bound { amount: if is_refused { 0 } else { most }, rests_from: @paused_until }
+}
