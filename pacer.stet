@@ -204,7 +204,7 @@ pub fn Pacer.begin_save(edit self, writer: Writer, file: File, now: Duration) ->
   id = @new_id()
   @add_writer(writer)
   @pending_saves[id] = PendingSave { writer, file, began: @now }
-  if not @disks[file.disk].begin_save(id, file.id) { @finish_save(id, :saved) }
+  if not @disks[file.disk].begin_save(id, file.id, @now) { @finish_save(id, :saved) }
   id
 }
 

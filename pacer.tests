@@ -286,6 +286,40 @@ test "nobody waits for a file that's being saved, or isn't overdue, or that a sa
   expect pacer.write(render, next_frame, 0, heavy_write, now) == Written { blocks: 30, pause: 0s }
 }
 
+test "the time that a request was out before a save began doesn't count as the save's" {
+  var pacer = paced_pacer(), now = 1s
+  for id in [10, 11] { _ = pacer.put(File { disk: 0, id }, 0, "o") }
+  _ = pacer.put(scene, 0, "s")
+
+  // Each older file takes two seconds, and a save has the disk for just the last millisecond.
+  for _ in 0..2 {
+    slow = pacer.issue(now)
+    now += 2s
+    _ = pacer.put(frame, 0, "f", now - 1ms)
+    _ = pacer.begin_save(artist, frame, now - 1ms)
+    pacer.complete(slow, :saved, now)
+    pacer.complete(pacer.issue(now), :saved, now)
+  }
+
+  expect pacer.write(render, next_frame, 0, heavy_write, now) == Written { blocks: 30, pause: 0s }
+}
+
+test "nor does the time that it was out before the file was overdue" {
+  var pacer = paced_pacer()
+  for block in [0, 2, 4, 6] { _ = pacer.put(frame, block, "f") }
+  _ = pacer.begin_save(artist, frame, 0s)
+  first = pacer.issue()
+  slow = pacer.issue()
+  _ = pacer.put(scene, 0, "s", 1s)
+  pacer.complete(first, :saved, 1s)
+
+  // The file is overdue at 2 s, and the save then has the disk for only 10 ms more.
+  _ = pacer.issue(2s)
+  pacer.complete(slow, :saved, 2010ms)
+  _ = pacer.issue(2010ms)
+  expect pacer.write(render, next_frame, 0, heavy_write, 2010ms).blocks == 30
+}
+
 test "a forgotten writer's save still finishes, and doesn't bring its record back" {
   var pacer = small_pacer()
   _ = pacer.put(scene, 0, "a")

@@ -23,6 +23,9 @@ pub type Disk {
   // When it last looked for such files, and how long it has worked with a save in progress since.
   looked_at: Duration? = none,
   saving_time: Duration = 0s,
+  // The later of that look and the start of the present saves. A request may have been out for long
+  // before either, and that time isn't counted.
+  counts_from: Duration = 0s,
 }
 
 pub data Completed { freed_pages: Size, ended_saves: List<Int> }
@@ -67,6 +70,7 @@ pub fn Disk.issue(edit self, id: Int, now: Duration, config: Config) -> Run? {
 fn Disk.look_for_held_back(edit self, now: Duration, config: Config) {
   if @saving_time < config.max_age / looks_per_max_age { return }
   @saving_time = 0s
+  @counts_from = now
   last_look = replace(edit @looked_at, now) else return
   @backlog.find_held_back(last_look, config, file => @saves.has_file(file))
 }
@@ -80,7 +84,7 @@ pub fn Disk.complete(
   edit pages: Pages,
 ) -> Completed {
   flush = @issued.swap_remove(id) else panic("the request has been issued")
-  if not @saves.is_empty() { @saving_time += now - @speed.busy_since }
+  if not @saves.is_empty() { @saving_time += now - max(@speed.busy_since, @counts_from) }
   @speed.note_ended(flush.run.count, is_saved, now)
   ended_saves = @saves.note_ended(id, flush.run.file, is_saved)
   if is_saved {
@@ -92,7 +96,8 @@ pub fn Disk.complete(
 }
 
 // Returns false if the file has nothing to wait for. Its failed blocks have to be woken first.
-pub fn Disk.begin_save(edit self, id: Int, file: Int) -> Bool {
+pub fn Disk.begin_save(edit self, id: Int, file: Int, now: Duration) -> Bool {
+  if @saves.is_empty() { @counts_from = now }
   requests =
     @issued.filter_map((request, flush) => if flush.run.file == file { request } else { none })
   @saves.begin(id, file, requests, @backlog)
