@@ -1,6 +1,7 @@
 // One writer's credit with one disk. The Pacer works it out in floats, and the model can't always
 // tell whether a save counted as rest, so it keeps the least and the most that the credit can be.
 import pacer { Config, Written }
+import ./ages { Ages }
 
 // An amount is in blocks times the microseconds of `rest_time`, so that it's a whole number.
 type Bound { amount: Int, rests_from: Duration }
@@ -28,10 +29,15 @@ pub fn Credit.rest(edit self, now: Duration, config: Config) {
   @most.rest(now, 0, config)
 }
 
-// The time of this save may have earned nothing.
-pub fn Credit.doubt_rest(edit self, began: Duration, now: Duration, config: Config) {
-  @least.rest(began, 1, config)
-  @least.rests_from = max(@least.rests_from, now)
+fn Bound.skip_rest(edit self, from: Duration, until: Duration, rounding: Int, config: Config) {
+  @rest(from, rounding, config)
+  @rests_from = max(@rests_from, until)
+}
+
+// A save earns nothing if it ends while its disk is catching up with held-back files.
+pub fn Credit.note_save(edit self, began: Duration, now: Duration, ages: Ages, config: Config) {
+  if ages.may_be_catching_up() { @least.skip_rest(began, now, 1, config) }
+  if ages.must_be_catching_up() { @most.skip_rest(began, now, 0, config) }
 }
 
 pub fn Credit.surely_covers(self, blocks: Size, config: Config) -> Bool {

@@ -2,15 +2,17 @@
 // and checks the rules after every step. The disks complete requests in any order, or fail them.
 import pacer { Config, File, Pacer, Request, Writer, Written }
 import random
+import ./ages { Ages, FileFacts }
 import ./credit { Credit }
 import ./settings
 import ./waiting { Waiting }
 
-// Few files and blocks, so that steps overlap. The blocks lie on both sides of a segment's edge.
+// Few files and blocks, so that steps overlap. The blocks lie at a file's start, or on both sides
+// of a segment's edge.
 type DiskNumber = Int where 0 <= it < 6
 type FileNumber = Int where 0 <= it < 5
 type WriterNumber = Int where 0 <= it < 8
-type Start = Int where 56 <= it < 72
+type Start = Int where 0 <= it < 6 or 56 <= it < 72
 type Length = Int where 0 <= it <= 80
 
 type Step =
@@ -47,14 +49,18 @@ type World {
   // For each disk, the most of its reserve that light writes can be using.
   in_reserve: List<Int>,
   waiting: Waiting = Waiting.new(),
-  // Since when each file has had dirty blocks, and those that a save has passed after they had
-  // aged.
-  dirty_since: Map<File, Duration> = Map(),
-  held_back: Set<File> = Set(),
+  ages: List<Ages>,
+  // The files whose last writer may have been heavy, and writing beyond the size of a small save.
+  may_be_streaming: Set<File> = Set(),
 }
 
 fn World.new(config: Config) -> World {
-  World { config, pacer: Pacer.new(config), in_reserve: config.disks.map(_ => 0) }
+  World {
+    config,
+    pacer: Pacer.new(config),
+    in_reserve: config.disks.map(_ => 0),
+    ages: config.disks.map(_ => Ages.new(config)),
+  }
 }
 
 // The first disk has the most files. Their ids are the same as those on other disks.
@@ -62,7 +68,14 @@ fn World.file_numbered(self, number: FileNumber) -> File {
   File { disk: max(number - 2, 0) % @config.disks.size, id: number % 3 }
 }
 
-fn World.read_clock(edit self) { @now = max(@now, @clock) }
+fn World.read_clock(edit self) {
+  if @clock <= @now { return }
+  for disk in 0..@ages.size {
+    if @has_saves(disk) and @requests_out(disk) > 0 { @ages[disk].note_saving(@now, @clock) }
+  }
+
+  @now = @clock
+}
 
 fn World.contents(self, version: Version) -> List<u8> {
   List.filled_by(@config.block_size, at => u32(version).le_bytes()[at % 4])
@@ -72,10 +85,18 @@ fn Flight.places(self) -> List<Place> {
   List.filled_by(@request.blocks, at => (@request.file, @request.first_block + at))
 }
 
-fn World.held(self, disk: Int) -> Int {
-  flushing = @flights.filter(flight => flight.request.file.disk == disk)
-  @dirty.count(place => place.0.disk == disk) + flushing.sum(flight => flight.request.blocks)
+fn World.count_held(self, is_counted: fn(File) -> Bool) -> Int {
+  flushing = @flights.filter(flight => is_counted(flight.request.file))
+  @dirty.count(place => is_counted(place.0)) + flushing.sum(flight => flight.request.blocks)
 }
+
+fn World.held(self, disk: Int) -> Int { @count_held(file => file.disk == disk) }
+
+fn World.requests_out(self, disk: Int) -> Int {
+  @flights.count(flight => flight.request.file.disk == disk and flight.failed_at is none)
+}
+
+fn World.has_saves(self, disk: Int) -> Bool { @saves.any(save => save.file.disk == disk) }
 
 fn World.is_in_request(self, place: Place) -> Bool {
   @flights.any(flight => {
@@ -87,7 +108,7 @@ fn World.is_in_request(self, place: Place) -> Bool {
 // While a disk has saves, it may only be given blocks that one of them is waiting for.
 fn World.may_issue(self, place: Place) -> Bool {
   if @is_in_request(place) { return false }
-  @saves.all(save => save.file.disk != place.0.disk) or @saves.any(save => @lacks(save, place))
+  not @has_saves(place.0.disk) or @saves.any(save => @lacks(save, place))
 }
 
 fn World.lacks(self, save: Save, place: Place) -> Bool {
@@ -113,9 +134,8 @@ fn World.expect_finished(edit self, failed: [Place]) {
     expect finished.id == save.id and finished.writer == save.writer and finished.file == save.file
     expect (finished.outcome == :saved) == is_landed
     @waiting.note_save(save.writer, @now - save.began)
-    if @may_be_catching_up(save.file.disk)
-        and edit @credits.get((save.writer, save.file.disk)) is some(credit) {
-      credit.doubt_rest(save.began, @now, @config)
+    if edit @credits.get((save.writer, save.file.disk)) is some(credit) {
+      credit.note_save(save.began, @now, @ages[save.file.disk], @config)
     }
 
     @saves.retain(other => other.id != save.id)
@@ -148,7 +168,11 @@ fn World.write(edit self, writer: Writer, file: File, first: Size, count: Size) 
   new_blocks = taken.count(place => not @dirty.has(place))
   credit.spend(written, new_blocks, @now, @config)
   @waiting.note_write(writer, file.disk, written)
+  must_wait = not may_be_light and @ages[file.disk].must_be_catching_up()
+  if must_wait { expect new_blocks == 0 }
   @store(taken)
+  @may_be_streaming.swap_remove(file)
+  if not is_light and first + count > @config.small_save { @may_be_streaming.add(file) }
   if may_be_light {
     @in_reserve[file.disk] = min(@in_reserve[file.disk] + new_blocks, @reserve(file.disk))
   }
@@ -165,7 +189,7 @@ fn World.write(edit self, writer: Writer, file: File, first: Size, count: Size) 
     // It waits for no held-back file, and only other light writes can keep it out of the reserve.
     is_full = held >= guaranteed and @in_reserve[file.disk] == @reserve(file.disk)
     expect written.blocks == count or is_full
-  } else if not @may_be_catching_up(file.disk) {
+  } else if not @ages[file.disk].may_be_catching_up() {
     expect written.blocks > 0 or held >= unreserved
   }
 }
@@ -186,8 +210,6 @@ fn World.reserve(self, disk: Size) -> Int {
 fn World.note_freed(edit self, disk: Size, blocks: Size) {
   @in_reserve[disk] = max(@in_reserve[disk] - blocks, 0)
 }
-
-fn World.may_be_catching_up(self, disk: Size) -> Bool { @held_back.any(file => file.disk == disk) }
 
 fn World.forget(edit self, writer: Writer) {
   expect @pacer.forget_writer(writer) == @waiting.report().get(writer)
@@ -210,7 +232,8 @@ fn World.issue(edit self, disk: Size) {
   @read_clock()
   rested_from = @now - @config.retry_delay
   @restore((file, failed_at) => file.disk == disk and failed_at <= rested_from)
-  out = @flights.count(flight => flight.request.file.disk == disk and flight.failed_at is none)
+  @update_ages()
+  out = @requests_out(disk)
   has_work = @dirty.any(place => place.0.disk == disk and @may_issue(place))
   next = @pacer.next_request(disk, @clock)
 
@@ -228,21 +251,29 @@ fn World.issue(edit self, disk: Size) {
   }
 
   @flights.push(Flight { request, versions })
-  if @saves.any(save => save.file.disk == disk) { @note_held_back(disk) }
-}
-
-fn World.note_held_back(edit self, disk: Size) {
-  for file, since in @dirty_since {
-    is_aged = file.disk == disk and @now - since >= @config.small_file_age
-    if is_aged and @saves.all(save => save.file != file) { @held_back.add(file) }
-  }
+  if @has_saves(disk) { @ages[disk].note_passed(@now) } else { @ages[disk].note_choice(@now) }
+  @ages[disk].note_issued(request, @now)
 }
 
 fn World.update_ages(edit self) {
-  files = Set.of(@dirty.map(place => place.0))
-  @dirty_since.retain((file, _) => files.has(file))
-  @held_back.retain(file => files.has(file))
-  for file in files { _ = @dirty_since.get_or_insert(file, @now) }
+  for disk in 0..@ages.size {
+    ready = @dirty.filter(place => place.0.disk == disk and not @is_in_request(place))
+    var files = Map<Int, FileFacts>()
+    for (file, block) in ready {
+      files.get_or_insert_by(file.id, () => @facts_of(file)).ready.push(block)
+    }
+
+    @ages[disk].update(files, @now)
+  }
+}
+
+fn World.facts_of(self, file: File) -> FileFacts {
+  FileFacts {
+    ready: [],
+    unsaved: @count_held(other => other == file),
+    may_be_streaming: @may_be_streaming.has(file),
+    has_save: @saves.any(save => save.file == file),
+  }
 }
 
 fn World.complete(edit self, pick: u8, is_saved: Bool) {
@@ -259,6 +290,7 @@ fn World.complete(edit self, pick: u8, is_saved: Bool) {
   }
 
   @pacer.complete(flight.request, if is_saved { :saved } else { :failed }, @clock)
+  @ages[flight.request.file.disk].note_ended()
   if is_saved {
     @flights.remove(index)
     @note_freed(flight.request.file.disk, flight.request.blocks)
@@ -357,4 +389,26 @@ test "the rules hold through a long, busy run, on any settings" (seed: u16) {
   var rng = random.new(seed)
   config = settings.drawn(edit rng)
   check_steps(config, List.filled_by(300, _ => random_step(edit rng)))
+}
+
+// Two writers keep saving two files of the first disk, so that its third is often held back.
+fn saver_step(edit rng: random.Rng) -> Step {
+  start = if rng.chance(0.5) { rng.below(6) } else { 56 + rng.below(16) }
+  match rng.below(20) {
+    0 => :write(2 + rng.below(6), 2, start, 1 + rng.below(3))
+    1 => :write(rng.below(8), rng.below(3), start, rng.below(30))
+    2..=5 => :write(rng.below(2), rng.below(2), start, 1 + rng.below(3))
+    6..=8 => :save(rng.below(2), rng.below(2))
+    9..=13 => :issue(0)
+    14..=16 => :complete(u8(rng.below(256)), rng.below(20) > 0)
+    17 => :wait(u8(rng.below(100)))
+    else => :wait(u8(rng.below(8)))
+  }
+}
+
+test "the rules hold while saves hold files back" (seed: u16, is_roomy: Bool) {
+  set_time_limit(120s)
+  var rng = random.new(seed)
+  config = if is_roomy { settings.roomy() } else { settings.drawn(edit rng) }
+  check_steps(config, List.filled_by(300, _ => saver_step(edit rng)))
 }

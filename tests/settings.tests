@@ -14,6 +14,12 @@ pub fn usual() -> Config {
   }
 }
 
+// A disk that's seldom full, so that if a writer is refused, it's for a file that's held back.
+pub fn roomy() -> Config {
+  disks = [DiskConfig { guaranteed: 400, max_request: 8 }].list()
+  Config { ..usual(), allowance: 400, disks, small_save: 4, small_file_age: 100ms, max_age: 6s }
+}
+
 // Each setting is drawn by itself, so some cross: a reserve may be larger than a guarantee, the
 // shortest request longer than the longest, or a small file's age greater than any other's.
 pub fn drawn(edit rng: random.Rng) -> Config {

@@ -1,0 +1,121 @@
+// Which of one disk's blocks are overdue, and which its saves have held back.
+//
+// Blocks age together, in aligned stretches of 64. The notes leave some room, such as when a file
+// that's held back is noticed, so each question has two answers: what may be so, and what must be.
+import pacer { Config, Request }
+
+// A file's id, and its block's number divided by 64.
+type Key = (Int, Int)
+
+// What the model knows of a file that has blocks which could go into a request.
+pub data FileFacts { ready: List<Int>, unsaved: Int, may_be_streaming: Bool, has_save: Bool }
+
+type Stretch {
+  // Since when it has had such blocks, and since when none of them has been issued. Its age is
+  // counted from somewhere in between.
+  ready_since: Duration,
+  untouched_since: Duration,
+  may_be_small: Bool = true,
+  was_always_small: Bool = true,
+  has_save: Bool = false,
+  // How long saves have had the disk since it can first have been overdue.
+  passed_for: Duration = 0s,
+  may_be_held_back: Bool = false,
+  // How many times it must have been looked at while overdue, and the disk's `saving_time` from
+  // which the next look is due. It's held back by the second.
+  looks: Int = 0,
+  seen_at: Duration,
+}
+
+pub type Ages {
+  config: Config,
+  stretches: Map<Key, Stretch> = Map(),
+  // How long saves have had the disk in all, and had when a request last ended. The Pacer only
+  // learns of it then.
+  saving_time: Duration = 0s,
+  reported_time: Duration = 0s,
+}
+
+pub fn Ages.new(config: Config) -> Ages { Ages { config } }
+
+fn Stretch.may_be_overdue(self, now: Duration, config: Config) -> Bool {
+  age = now - @ready_since
+  age >= config.max_age or (@may_be_small and age >= config.small_file_age)
+}
+
+fn Stretch.must_be_overdue_small(self, now: Duration, config: Config) -> Bool {
+  @was_always_small and now - @untouched_since >= config.small_file_age
+}
+
+pub fn Ages.update(edit self, files: Map<Int, FileFacts>, now: Duration) {
+  var present = Set<Key>()
+  for id, file in files {
+    for key in Set.of(file.ready.map(block => (id, block / 64))) {
+      present.add(key)
+      fresh = Stretch { ready_since: now, untouched_since: now, seen_at: @saving_time }
+      edit stretch = @stretches.get_or_insert(key, fresh)
+      stretch.may_be_small = file.unsaved <= @config.small_save
+      if not stretch.may_be_small or file.may_be_streaming { stretch.was_always_small = false }
+      stretch.has_save = file.has_save
+      if file.has_save and stretch.looks < 2 { stretch.looks = 0 }
+    }
+  }
+
+  @stretches.retain((key, _) => present.has(key))
+}
+
+// The disk had a request out, and a save in progress, between these times.
+pub fn Ages.note_saving(edit self, from: Duration, until: Duration) {
+  @saving_time += until - from
+  least_age = min(@config.small_file_age, @config.max_age)
+  for _, edit stretch in @stretches {
+    stretch.passed_for += max(until - max(from, stretch.ready_since + least_age), 0s)
+  }
+}
+
+pub fn Ages.note_ended(edit self) { @reported_time = @saving_time }
+
+// A request for a save passes every file that has no save of its own.
+pub fn Ages.note_passed(edit self, now: Duration) {
+  patience = @config.max_age / 30
+  for _, edit stretch in @stretches {
+    is_passed = not stretch.has_save and stretch.may_be_overdue(now, @config)
+    if is_passed and stretch.passed_for >= patience { stretch.may_be_held_back = true }
+
+    if stretch.has_save or not stretch.must_be_overdue_small(now, @config) {
+      stretch.seen_at = @saving_time
+    } else if @reported_time - stretch.seen_at >= patience {
+      stretch.looks += 1
+      stretch.seen_at = @saving_time
+    }
+  }
+}
+
+// A small file that reaches `max_age` behind held-back ones joins them.
+pub fn Ages.note_choice(edit self, now: Duration) {
+  if not @may_be_catching_up() { return }
+  for _, edit stretch in @stretches {
+    if stretch.may_be_small and now - stretch.ready_since >= @config.max_age {
+      stretch.may_be_held_back = true
+    }
+  }
+}
+
+fn keys_of(request: Request) -> Set<Key> {
+  Set.of(List.filled_by(request.blocks, at => (request.file.id, (request.first_block + at) / 64)))
+}
+
+pub fn Ages.note_issued(edit self, request: Request, now: Duration) {
+  for key in keys_of(request) {
+    edit stretch = @stretches[key]
+    stretch.untouched_since = now
+    stretch.looks = 0
+    stretch.seen_at = @saving_time
+  }
+}
+
+pub fn Ages.may_be_catching_up(self) -> Bool {
+  @stretches.any((_, stretch) => stretch.may_be_held_back)
+}
+
+pub fn Ages.must_be_catching_up(self) -> Bool { @stretches.any((_, stretch) => stretch.looks >= 2) }
