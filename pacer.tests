@@ -142,6 +142,14 @@ test "a very old file doesn't go ahead of a save, but is next" {
   expect pacer.issue(now).file == scene
 }
 
+test "no file waits for more than the longest age, even if a small file's is set higher" {
+  small_save = each(0, 2)
+  disks = [DiskConfig { guaranteed: 100 }].list()
+  var pacer = Pacer.new(Config { allowance: 100, block_size: 1, disks, small_save, max_age: 500ms })
+  expect pacer.put(scene, 0, "s") == 1 and pacer.put(frame, 0, "ffff", 400ms) == 4
+  expect pacer.issue(500ms).file == scene
+}
+
 test "requests are cut to half of the queue's time, at the measured speed" {
   var pacer = small_pacer(20_000), now = 0s, lengths = List<Int>()
   _ = pacer.put(frame, 0, "f".repeat(10_000))

@@ -141,7 +141,7 @@ pub fn Backlog.choose(edit self, limit: Size, now: Duration, config: Config) -> 
 
 // When small files and bulk are both overdue they take turns, so neither can starve the other.
 fn Backlog.overdue_slot(edit self, now: Duration, config: Config) -> Size? {
-  while @first_aged(young, config.small_file_age, now) is some(slot) {
+  while @first_aged(young, small_age(config), now) is some(slot) {
     if not @is_small(@segments[slot].file, config) {
       @by_age.push(bulk, slot)
     } else if @is_catching_up() and @has_aged(slot, config.max_age, now) {
@@ -153,12 +153,15 @@ fn Backlog.overdue_slot(edit self, now: Duration, config: Config) -> Size? {
   }
 
   if @by_age.first(held_back) is some(slot) { return slot }
-  small = @first_aged(young, config.small_file_age, now)
+  small = @first_aged(young, small_age(config), now)
   large = @first_aged(bulk, config.max_age, now)
   slot = if @is_bulk_turn { large else small } else { small else large }
   @is_bulk_turn = slot is not none and slot == small
   slot
 }
+
+// Every segment comes of age in `young` first, so a longer age there would delay large files too.
+fn small_age(config: Config) -> Duration { min(config.small_file_age, config.max_age) }
 
 fn Backlog.is_small(self, file: Int, config: Config) -> Bool {
   state = @files[file]
@@ -185,7 +188,7 @@ pub fn Backlog.find_held_back(
   var large_runs = 0
   for queue in [bulk, young] {
     var next = @by_age.first(queue)
-    while next is some(slot) and @has_aged(slot, config.small_file_age, as_of) {
+    while next is some(slot) and @has_aged(slot, small_age(config), as_of) {
       next = @by_age.after(slot)
       file = @segments[slot].file
       if is_being_saved(file) { continue }

@@ -26,6 +26,7 @@ pub data Config {
   max_pause: Pause = 200ms,
   // Long runs are flushed first, until a small file has waited for `small_file_age`, or any other
   // for `max_age`. If saves keep such a file waiting, heavy writers wait until it's been issued.
+  // `max_age` is for small files too if it's the shorter.
   small_file_age: Span = 1s,
   max_age: Span = 30s,
   // How long the blocks of a failed request rest before they're flushed again.

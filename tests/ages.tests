@@ -18,6 +18,7 @@ type Stretch {
   may_be_small: Bool = true,
   was_always_small: Bool = true,
   has_save: Bool = false,
+  longest_run: Int = 0,
   // How long saves have had the disk since it can first have been overdue.
   passed_for: Duration = 0s,
   may_be_held_back: Bool = false,
@@ -34,6 +35,9 @@ pub type Ages {
   // learns of it then.
   saving_time: Duration = 0s,
   reported_time: Duration = 0s,
+  // How many of the latest choices in a row may have been overdue, and how many were short runs.
+  overdue_streak: Int = 0,
+  short_streak: Int = 0,
 }
 
 pub fn Ages.new(config: Config) -> Ages { Ages { config } }
@@ -44,7 +48,22 @@ fn Stretch.may_be_overdue(self, now: Duration, config: Config) -> Bool {
 }
 
 fn Stretch.must_be_overdue_small(self, now: Duration, config: Config) -> Bool {
-  @was_always_small and now - @untouched_since >= config.small_file_age
+  @was_always_small and now - @untouched_since >= min(config.small_file_age, config.max_age)
+}
+
+fn Stretch.must_be_overdue(self, now: Duration, config: Config) -> Bool {
+  now - @untouched_since >= config.max_age or @must_be_overdue_small(now, config)
+}
+
+fn longest_run(blocks: [Int]) -> Int {
+  var longest = 0, length = 0, next = -1
+  for block in blocks.sorted() {
+    length = if block == next { length + 1 } else { 1 }
+    next = block + 1
+    longest = max(longest, length)
+  }
+
+  longest
 }
 
 pub fn Ages.update(edit self, files: Map<Int, FileFacts>, now: Duration) {
@@ -56,12 +75,14 @@ pub fn Ages.update(edit self, files: Map<Int, FileFacts>, now: Duration) {
       edit stretch = @stretches.get_or_insert(key, fresh)
       stretch.may_be_small = file.unsaved <= @config.small_save
       if not stretch.may_be_small or file.may_be_streaming { stretch.was_always_small = false }
+      stretch.longest_run = longest_run(file.ready.filter(block => block / 64 == key.1))
       stretch.has_save = file.has_save
       if file.has_save and stretch.looks < 2 { stretch.looks = 0 }
     }
   }
 
   @stretches.retain((key, _) => present.has(key))
+  if @stretches.is_empty() { @short_streak = 0 }
 }
 
 // The disk had a request out, and a save in progress, between these times.
@@ -91,8 +112,32 @@ pub fn Ages.note_passed(edit self, now: Duration) {
   }
 }
 
+// Checks a request that's for no save. `least_cut` is the shortest that a request may be cut to.
+pub fn Ages.check_choice(edit self, request: Request, least_cut: Int, now: Duration) {
+  @join_held_back(now)
+  chosen = keys_of(request).map(key => @stretches[key])
+  is_held_back = chosen.any(stretch => stretch.may_be_held_back)
+  is_overdue = is_held_back or chosen.any(stretch => stretch.may_be_overdue(now, @config))
+
+  // Runs are ranked by powers of two.
+  longest = @stretches.map((_, stretch) => stretch.longest_run).max() else 0
+  is_long = request.blocks >= min(1 << (longest.bit_width() - 1), least_cut)
+  expect is_overdue or is_long
+
+  // Overdue blocks go first, and held-back ones before the rest, but a long run gets each ninth
+  // turn.
+  if @overdue_streak < 8 {
+    expect is_overdue or not @stretches.any((_, stretch) => stretch.must_be_overdue(now, @config))
+    expect is_held_back or not @must_be_catching_up()
+  }
+
+  @overdue_streak = if is_overdue { @overdue_streak + 1 } else { 0 }
+  @short_streak = if is_long { 0 } else { @short_streak + 1 }
+  expect @short_streak <= 8
+}
+
 // A small file that reaches `max_age` behind held-back ones joins them.
-pub fn Ages.note_choice(edit self, now: Duration) {
+fn Ages.join_held_back(edit self, now: Duration) {
   if not @may_be_catching_up() { return }
   for _, edit stretch in @stretches {
     if stretch.may_be_small and now - stretch.ready_since >= @config.max_age {

@@ -27,17 +27,24 @@ fn Bound.rest(edit self, until: Duration, rounding: Int, config: Config) {
 pub fn Credit.rest(edit self, now: Duration, config: Config) {
   @least.rest(now, 1, config)
   @most.rest(now, 0, config)
+  expect @least.amount <= @most.amount
 }
 
-fn Bound.skip_rest(edit self, from: Duration, until: Duration, rounding: Int, config: Config) {
-  @rest(from, rounding, config)
-  @rests_from = max(@rests_from, until)
-}
-
-// A save earns nothing if it ends while its disk is catching up with held-back files.
-pub fn Credit.note_save(edit self, began: Duration, now: Duration, ages: Ages, config: Config) {
-  if ages.may_be_catching_up() { @least.skip_rest(began, now, 1, config) }
-  if ages.must_be_catching_up() { @most.skip_rest(began, now, 0, config) }
+// A save earns nothing if it ends while its disk is catching up with held-back files. If the
+// writer's saves overlap, the time since the first of them began may or may not have been earned.
+pub fn Credit.note_save(
+  edit self,
+  first_began: Duration,
+  began: Duration,
+  now: Duration,
+  ages: Ages,
+  config: Config,
+) {
+  if not ages.may_be_catching_up() { return }
+  @least.rest(first_began, 1, config)
+  @least.rests_from = max(@least.rests_from, now)
+  @most.rest(began, 0, config)
+  if ages.must_be_catching_up() { @most.rests_from = max(@most.rests_from, now) }
 }
 
 pub fn Credit.surely_covers(self, blocks: Size, config: Config) -> Bool {

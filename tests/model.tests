@@ -135,7 +135,10 @@ fn World.expect_finished(edit self, failed: [Place]) {
     expect (finished.outcome == :saved) == is_landed
     @waiting.note_save(save.writer, @now - save.began)
     if edit @credits.get((save.writer, save.file.disk)) is some(credit) {
-      credit.note_save(save.began, @now, @ages[save.file.disk], @config)
+      own = @saves.filter(
+        other => other.writer == save.writer and other.file.disk == save.file.disk
+      )
+      credit.note_save(own[0].began, save.began, @now, @ages[save.file.disk], @config)
     }
 
     @saves.retain(other => other.id != save.id)
@@ -251,7 +254,13 @@ fn World.issue(edit self, disk: Size) {
   }
 
   @flights.push(Flight { request, versions })
-  if @has_saves(disk) { @ages[disk].note_passed(@now) } else { @ages[disk].note_choice(@now) }
+  if @has_saves(disk) {
+    @ages[disk].note_passed(@now)
+  } else {
+    least_cut = min(@config.disks[disk].min_request, @config.disks[disk].max_request)
+    @ages[disk].check_choice(request, least_cut, @now)
+  }
+
   @ages[disk].note_issued(request, @now)
 }
 
@@ -410,5 +419,11 @@ test "the rules hold while saves hold files back" (seed: u16, is_roomy: Bool) {
   set_time_limit(120s)
   var rng = random.new(seed)
   config = if is_roomy { settings.roomy() } else { settings.drawn(edit rng) }
+  check_steps(config, List.filled_by(300, _ => saver_step(edit rng)))
+}
+
+test "the rules hold when one writer's saves overlap while files are held back" {
+  var rng = random.new(53_554)
+  config = settings.drawn(edit rng)
   check_steps(config, List.filled_by(300, _ => saver_step(edit rng)))
 }
