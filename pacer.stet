@@ -83,6 +83,8 @@ pub unique type Pacer {
   next_id: Int = 0,
 }
   claim @allowance.total == @config.allowance
+  claim every _, state in @writers { state.resumes_by(@now + @config.max_pause) }
+  claim every _, save in @pending_saves { save.began <= @now }
 
 pub fn Pacer.new(take config: Config) -> Pacer fails Problem {
   guarantees = config.disks.map(disk => Blocks(disk.guaranteed))
@@ -107,6 +109,11 @@ pub fn Pacer.write(
   now: Duration,
 ) -> Written fails Problem {
   require file.disk < @disks.size
+
+  // No pause is too long, not even what's left of an earlier one, and a refusal always has one.
+  claim if succeeds { 0s <= result.pause <= @config.max_pause }
+  claim if succeeds and bytes.size > 0 and result.blocks == 0 { result.pause > 0s }
+  claim fails == (bytes.size % @config.block_size != 0)
 
   if bytes.size % @config.block_size != 0 { fail :partial_block }
   run = Run { file: file.id, first: first_block, count: bytes.size / @config.block_size }

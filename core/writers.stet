@@ -32,6 +32,10 @@ pub fn WriterState.new(now: Duration, config: Config) -> WriterState {
   WriterState { paces: List.filled(config.disks.size, Pace.new(now, config)) }
 }
 
+pub spec fn WriterState.resumes_by(self, time: Duration) -> Bool {
+  every pace in @paces { pace.resume_at <= time }
+}
+
 // Returns the pause for a write that has left the disk at this level, and records it.
 pub fn WriterState.pause_after(
   edit self,
