@@ -83,6 +83,12 @@ pub unique type Pacer {
   next_id: Int = 0,
 }
   claim @allowance.total == @config.allowance
+  // Each disk's account has the guarantee and the reserve that were asked for.
+  claim @allowance.accounts.size == @config.disks.size
+  claim every disk, account in @allowance.accounts {
+    account.guaranteed == @config.disks[disk].guaranteed
+      and account.reserve == min(@config.small_save, account.guaranteed / 2)
+  }
   claim every _, state in @writers { state.resumes_by(@now + @config.max_pause) }
   claim every _, save in @pending_saves { save.began <= @now }
 
@@ -114,6 +120,19 @@ pub fn Pacer.write(
   claim if succeeds { 0s <= result.pause <= @config.max_pause }
   claim if succeeds and bytes.size > 0 and result.blocks == 0 { result.pause > 0s }
   claim fails == (bytes.size % @config.block_size != 0)
+
+  // Only a write that fits in its writer's credit adds to the reserve, and never a large one.
+  spec offered = bytes.size / (old @config).block_size
+  spec credit = (old self).credit_of(writer, file.disk, now)
+
+  claim every disk, account in @allowance.accounts {
+    spec before = (old @allowance).accounts[disk]
+    if disk != file.disk {
+      account == before
+    } else if account.reserved != before.reserved {
+      offered <= credit and offered <= @config.small_save
+    }
+  }
 
   if bytes.size % @config.block_size != 0 { fail :partial_block }
   run = Run { file: file.id, first: first_block, count: bytes.size / @config.block_size }
@@ -148,6 +167,12 @@ pub fn Pacer.write(
   pause = state.pause_after(stored, surcharge, file.disk, new_level, fair_speed, @config)
   if pause > 0s { crowd.join(@now + pause) }
   Written { blocks: stored.blocks, pause }
+}
+
+// The whole blocks of credit that a writer would have with a disk, if it wrote at this time.
+spec fn Pacer.credit_of(self, writer: Writer, disk: Int, now: Duration) -> Int {
+  pace = @writers.get(writer)?.paces.get(disk) else return @config.small_save
+  pace.credit_at(max(@now, now), @config)
 }
 
 fn level(allowance: Allowance, disk: Size, limit: Blocks) -> Level {

@@ -40,7 +40,9 @@ pub fn Allowance.new(total: Blocks, guarantees: [Blocks], reserve: Blocks) -> Al
     made.total == total
       and made.accounts.size == guarantees.size
       and every disk, account in made.accounts {
-        account.guaranteed == guarantees[disk] and account.held() == 0
+        account.guaranteed == guarantees[disk]
+          and account.held() == 0
+          and account.reserve == min(reserve, account.guaranteed / 2)
       }
   }
 

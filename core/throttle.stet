@@ -65,6 +65,13 @@ pub fn Pace.new(now: Duration, config: Config) -> Pace {
   Pace { resume_at: now, credit: F64(config.small_save) }
 }
 
+// Credit comes back evenly over `rest_time`, from the end of the last pause, up to one small save.
+pub spec fn Pace.credit_at(self, now: Duration, config: Config) -> Int {
+  full = F64(config.small_save)
+  earned = full * ((now - @resume_at).float_seconds() / config.rest_time.float_seconds())
+  min(@credit + earned, full).to_int(0, 1 << 32) else 0
+}
+
 // Counts the time since the writer's last pause ended. The pause itself earns nothing.
 pub fn Pace.rest(edit self, now: Duration, config: Config) {
   rested = (now - @resume_at).float_seconds()
