@@ -83,6 +83,8 @@ pub unique type Pacer {
   next_id: Int = 0,
 }
   claim @allowance.total == @config.allowance
+  // A page is taken for each block that's counted, and for no other.
+  claim @pages.free_count() + @allowance.held() == @config.allowance
   // Each disk's account has the guarantee and the reserve that were asked for.
   claim @allowance.accounts.size == @config.disks.size
   claim every disk, account in @allowance.accounts {
@@ -150,6 +152,7 @@ pub fn Pacer.write(
   fair_speed = crowd.fair_speed(disk.speed.blocks_per_second(@now), @now)
   pace.rest(@now, @config)
   is_light = run.count <= pace.whole_credit()
+  prove if is_light { offered <= credit and offered <= @config.small_save }
   slice = pace.slice(level(@allowance, file.disk, limit), fair_speed, @config)
 
   // Nothing may go ahead of a save. So the only way to flush a file that saves are holding back is
@@ -269,7 +272,7 @@ pub fn Pacer.next_retry(self, disk: Size) -> Duration? {
 // How many blocks of the allowance are in use. A block that was changed during its flush counts
 // twice, since both versions are held.
 pub fn Pacer.unsaved(self) -> Int {
-  claim result <= @config.allowance
+  claim result <= @config.allowance and result == @config.allowance - @pages.free_count()
 
   @allowance.accounts.sum(account => account.held())
 }
@@ -302,6 +305,13 @@ fn Pacer.add_writer(edit self, writer: Writer) {
 // Callers that share a Pacer may read the clock in one order and call in another, so an earlier
 // time counts as no time passing.
 fn Pacer.advance(edit self, now: Duration) {
+  claim identical(self, Pacer {
+    ..old self,
+    now: max(old @now, now),
+    limits: @limits,
+    divided_at: @divided_at,
+  })
+
   @now = max(@now, now)
   if @now - @divided_at < division_interval { return }
   @divided_at = @now

@@ -56,6 +56,8 @@ pub fn Allowance.new(total: Blocks, guarantees: [Blocks], reserve: Blocks) -> Al
   Allowance { total, accounts, uncommitted }
 }
 
+pub spec fn Allowance.held(self) -> Int { @accounts.sum(account => account.held()) }
+
 // The most that the disk could hold outside its reserve, given what the others hold now.
 pub fn Allowance.ceiling(self, disk: Size) -> Int {
   require disk < @accounts.size
@@ -81,6 +83,7 @@ pub fn Allowance.room(self, disk: Size, limit: Blocks, is_light: Bool) -> Size {
   // Whatever the other disks hold, and whatever the limit, the guarantee is there to be used.
   claim mine.held() + result >= mine.guaranteed - if is_light { 0 } else { mine.reserve }
   claim if is_light { result >= mine.reserve - mine.reserved }
+  claim @held() + result <= @total
 
   account = @accounts[disk]
   @ordinary_room(disk, limit) + if is_light { account.reserve - account.reserved } else { 0 }
@@ -91,6 +94,7 @@ pub fn Allowance.charge(edit self, disk: Size, blocks: Size, limit: Blocks, is_l
   require disk < @accounts.size, blocks <= @room(disk, limit, is_light)
 
   claim @accounts[disk].held() == (old @accounts)[disk].held() + blocks
+  claim @held() == (old self).held() + blocks
   claim is_light or @accounts[disk].reserved == (old @accounts)[disk].reserved
   claim only_holdings_changed(old self, self, disk)
 
@@ -111,6 +115,7 @@ pub fn Allowance.release(edit self, disk: Size, blocks: Size) {
   require disk < @accounts.size, blocks <= @accounts[disk].held()
 
   claim @accounts[disk].held() == (old @accounts)[disk].held() - blocks
+  claim @held() == (old self).held() - blocks
   claim only_holdings_changed(old self, self, disk)
 
   before = @accounts[disk]

@@ -83,16 +83,21 @@ pub fn Backlog.store(
 ) -> Stored {
   require bytes.size == run.count * pages.block_size
 
+  proved require room <= pages.free_count()
+  claim result.new_pages <= room
+    and pages.free_count() == (old pages).free_count() - result.new_pages
+
   var blocks = 0, new_pages = 0
   for whole in run.pieces() {
     dirty = @marks_of(run.file, whole.index).dirty
-    piece = Piece { ..whole, count: count_that_fit(whole, dirty, room - new_pages) }
-    if piece.count == 0 { break }
+    if new_pages == room and dirty & marks.bit(whole.offset) == 0 { break }
 
-    slot = @slot(run.file, piece.index) else @add_segment(run.file, piece.index)
+    slot = @slot(run.file, whole.index) else @add_segment(run.file, whole.index)
     edit segment = @segments[slot]
-    for offset in piece.offset..piece.offset + piece.count {
+    var piece = Piece { ..whole, count: 0 }
+    for offset in whole.offset..whole.offset + whole.count {
       if dirty & marks.bit(offset) == 0 {
+        if new_pages == room { break }
         segment.pages[offset] = pages.allocate()
         new_pages += 1
       }
@@ -101,6 +106,7 @@ pub fn Backlog.store(
       size = pages.block_size
       pages.contents(segment.pages[offset]).copy_from(bytes[start..start + size])
       blocks += 1
+      piece.count += 1
     }
 
     segment.marks.change(piece.mask())
@@ -116,13 +122,6 @@ pub fn Backlog.store(
 // small one does, it would be flushed before its runs had grown.
 pub fn Backlog.set_streaming(edit self, file: Int, is_streaming: Bool) {
   if edit @files.get(file) is some(state) { state.is_streaming = is_streaming }
-}
-
-fn count_that_fit(piece: Piece, dirty: u64, room: Size) -> Size {
-  var needed = piece.mask() & ~dirty
-  if needed.count_ones() <= room { return piece.count }
-  for _ in 0..room { needed &= needed - 1 }
-  needed.trailing_zeros() - piece.offset
 }
 
 // Chooses a run of at most `limit` ready blocks to flush in the background.
@@ -259,6 +258,8 @@ pub fn Backlog.end_flush(
   now: Duration,
   edit pages: Pages,
 ) -> Size {
+  claim pages.free_count() == (old pages).free_count() + result
+
   var done = 0, freed = 0
   for piece in flush.run.pieces() {
     slot = @slot(flush.run.file, piece.index) else panic("a flushing block has a segment")

@@ -83,6 +83,8 @@ pub fn Disk.complete(
   config: Config,
   edit pages: Pages,
 ) -> Completed {
+  claim pages.free_count() == (old pages).free_count() + result.freed_pages
+
   flush = @issued.swap_remove(id) else panic("the request has been issued")
   if not @saves.is_empty() { @saving_time += now - max(@speed.busy_since, @counts_from) }
   @speed.note_ended(flush.run.count, is_saved, now)
@@ -107,6 +109,8 @@ pub fn Disk.next_retry(self) -> Duration? { @resting.first()?.until }
 
 // Makes failed blocks ready again once they've rested, and returns how many pages that freed.
 pub fn Disk.wake_rested(edit self, now: Duration, edit pages: Pages) -> Size {
+  claim pages.free_count() == (old pages).free_count() + result
+
   var freed = 0
   while @next_retry() is some(until) and until <= now {
     rested = @resting.pop_front() else panic("there's a retry")
@@ -118,6 +122,8 @@ pub fn Disk.wake_rested(edit self, now: Duration, edit pages: Pages) -> Size {
 
 // The same for one file's failed blocks, however little they've rested.
 pub fn Disk.wake_file(edit self, file: Int, now: Duration, edit pages: Pages) -> Size {
+  claim pages.free_count() == (old pages).free_count() + result
+
   var freed = 0
   @resting.retain(resting => {
     if resting.flush.run.file != file { return true }

@@ -9,6 +9,8 @@ pub type Pages { pub readonly block_size: Size, bytes: List<u8>, free: List<Page
 pub fn Pages.new(count: Blocks, block_size: Size) -> Pages {
   require block_size > 0
 
+  claim result.free_count() == count
+
   Pages {
     block_size,
     bytes: List.filled(count * block_size, u8(0)),
@@ -19,6 +21,8 @@ pub fn Pages.new(count: Blocks, block_size: Size) -> Pages {
 pub fn Pages.free_count(self) -> Size { @free.size }
 
 pub fn Pages.allocate(edit self) -> Page {
+  proved require @free_count() > 0
+
   @free.pop() else panic("the allowance admits no more blocks than there are pages")
 }
 

@@ -67,6 +67,10 @@ pub fn Pace.new(now: Duration, config: Config) -> Pace {
 
 // Credit comes back evenly over `rest_time`, from the end of the last pause, up to one small save.
 pub spec fn Pace.credit_at(self, now: Duration, config: Config) -> Int {
+  opaque
+
+  claim result <= config.small_save
+
   full = F64(config.small_save)
   earned = full * ((now - @resume_at).float_seconds() / config.rest_time.float_seconds())
   min(@credit + earned, full).to_int(0, 1 << 32) else 0
@@ -74,6 +78,9 @@ pub spec fn Pace.credit_at(self, now: Duration, config: Config) -> Int {
 
 // Counts the time since the writer's last pause ended. The pause itself earns nothing.
 pub fn Pace.rest(edit self, now: Duration, config: Config) {
+  claim @resume_at == now
+  claim if @whole_credit() returns blocks { blocks == (old self).credit_at(now, config) }
+
   rested = (now - @resume_at).float_seconds()
   full = F64(config.small_save)
   @credit = min(@credit + full * (rested / config.rest_time.float_seconds()), full)

@@ -46,6 +46,12 @@ pub fn WriterState.pause_after(
   fair_speed: F64,
   config: Config,
 ) -> Duration {
+  claim 0s <= result <= config.max_pause and (stored.blocks > 0 or result > 0s)
+  claim @paces.size == (old @paces).size
+  claim every at, pace in @paces {
+    pace.resume_at == (old @paces)[at].resume_at + if at == disk { result } else { 0s }
+  }
+
   edit pace = @paces[disk]
   if stored.blocks == 0 {
     so_far = pace.blocked_for
