@@ -136,6 +136,21 @@ pub fn Pacer.write(
     }
   }
 
+  // Whatever the other disks hold, a writer whose pause is over can use this one's guarantee. A
+  // light write gets in with no pause, until the reserve is full too.
+  spec is_awake = not (old self).is_pausing(writer, file.disk, now)
+
+  claim if succeeds and is_awake and offered <= credit {
+    (result.blocks == offered or @allowance.accounts[file.disk].is_full())
+      and (result.blocks == 0 or result.pause == 0s)
+  }
+
+  // A heavy one is refused only for a file that's held back, or if just the reserve is left.
+  claim if succeeds and is_awake and offered > 0 and result.blocks == 0 {
+    spec account = @allowance.accounts[file.disk]
+    (old @disks)[file.disk].backlog.is_catching_up() or account.ordinary >= account.floor()
+  }
+
   if bytes.size % @config.block_size != 0 { fail :partial_block }
   run = Run { file: file.id, first: first_block, count: bytes.size / @config.block_size }
   if run.count == 0 { return Written { blocks: 0, pause: 0s } }
@@ -152,8 +167,10 @@ pub fn Pacer.write(
   fair_speed = crowd.fair_speed(disk.speed.blocks_per_second(@now), @now)
   pace.rest(@now, @config)
   is_light = run.count <= pace.whole_credit()
+  prove is_light == (offered <= credit) and offered == run.count
   prove if is_light { offered <= credit and offered <= @config.small_save }
   slice = pace.slice(level(@allowance, file.disk, limit), fair_speed, @config)
+  prove slice > credit
 
   // Nothing may go ahead of a save. So the only way to flush a file that saves are holding back is
   // to let them run out, by taking no new blocks from heavy writers.
@@ -162,7 +179,14 @@ pub fn Pacer.write(
 
   stored = disk.backlog.store(run, bytes, room, @now, edit @pages)
   disk.backlog.set_streaming(file.id, not is_light and first_block + run.count > @config.small_save)
+  prove if is_light and stored.blocks < offered {
+    stored.new_pages == @allowance.room(file.disk, limit, true)
+  }
+
   @allowance.charge(file.disk, stored.new_pages, limit, is_light)
+  prove if offered <= credit and stored.blocks < offered {
+    @allowance.accounts[file.disk].is_full()
+  }
 
   is_new_run = disk.backlog.is_isolated(Run { ..run, count: stored.blocks })
   surcharge = if is_new_run { @config.disks[file.disk].run_cost } else { 0 }
@@ -170,6 +194,10 @@ pub fn Pacer.write(
   pause = state.pause_after(stored, surcharge, file.disk, new_level, fair_speed, @config)
   if pause > 0s { crowd.join(@now + pause) }
   Written { blocks: stored.blocks, pause }
+}
+
+spec fn Pacer.is_pausing(self, writer: Writer, disk: Int, now: Duration) -> Bool {
+  @writers.get(writer)?.paces.get(disk) is some(pace) and max(@now, now) < pace.resume_at
 }
 
 // The whole blocks of credit that a writer would have with a disk, if it wrote at this time.

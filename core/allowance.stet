@@ -22,6 +22,9 @@ pub fn Account.held(self) -> Int { @ordinary + @reserved }
 // The part of the guarantee that heavy writers may use.
 pub fn Account.floor(self) -> Int { @guaranteed - @reserve }
 
+// Whether all of the guarantee is in use, both the reserve and the rest.
+pub spec fn Account.is_full(self) -> Bool { @reserved == @reserve and @ordinary >= @floor() }
+
 // What no other disk can have: the guarantee, and whatever is borrowed beyond it.
 fn Account.committed(self) -> Int { max(@ordinary, @floor()) + @reserve }
 
@@ -96,6 +99,7 @@ pub fn Allowance.charge(edit self, disk: Size, blocks: Size, limit: Blocks, is_l
   claim @accounts[disk].held() == (old @accounts)[disk].held() + blocks
   claim @held() == (old self).held() + blocks
   claim is_light or @accounts[disk].reserved == (old @accounts)[disk].reserved
+  claim if is_light and blocks == (old self).room(disk, limit, true) { @accounts[disk].is_full() }
   claim only_holdings_changed(old self, self, disk)
 
   ordinary = min(blocks, @ordinary_room(disk, limit))

@@ -86,16 +86,27 @@ pub fn Backlog.store(
   proved require room <= pages.free_count()
   claim result.new_pages <= room
     and pages.free_count() == (old pages).free_count() - result.new_pages
+  claim result.new_pages <= result.blocks <= run.count
+  claim result.blocks == run.count or result.new_pages == room
 
   var blocks = 0, new_pages = 0
   for whole in run.pieces() {
+    invariant _rest.at == run.first + blocks and _rest.end == run.first + run.count
+    invariant new_pages <= blocks <= run.count and new_pages <= room
+    invariant pages.free_count() == (old pages).free_count() - new_pages
+
     dirty = @marks_of(run.file, whole.index).dirty
     if new_pages == room and dirty & marks.bit(whole.offset) == 0 { break }
 
     slot = @slot(run.file, whole.index) else @add_segment(run.file, whole.index)
     edit segment = @segments[slot]
+    spec blocks_before = blocks
     var piece = Piece { ..whole, count: 0 }
     for offset in whole.offset..whole.offset + whole.count {
+      invariant piece.count == offset - whole.offset and blocks == blocks_before + piece.count
+      invariant new_pages <= blocks and new_pages <= room
+      invariant pages.free_count() == (old pages).free_count() - new_pages
+
       if dirty & marks.bit(offset) == 0 {
         if new_pages == room { break }
         segment.pages[offset] = pages.allocate()

@@ -8,7 +8,7 @@ pub data Piece { index: Int, offset: Offset, count: Size }
 
 pub fn Piece.mask(self) -> u64 { marks.span(@offset, @count) }
 
-pub type Pieces { at: Int, end: Int }
+pub type Pieces { pub readonly at: Int, pub readonly end: Int }
 
 pub Pieces is Iterator {
   fn next(edit self) -> Piece? {

@@ -65,6 +65,8 @@ pub fn Pace.new(now: Duration, config: Config) -> Pace {
   Pace { resume_at: now, credit: F64(config.small_save) }
 }
 
+pub spec fn Pace.credit_left(self) -> Int { @credit.to_int(0, 1 << 32) else 0 }
+
 // Credit comes back evenly over `rest_time`, from the end of the last pause, up to one small save.
 pub spec fn Pace.credit_at(self, now: Duration, config: Config) -> Int {
   opaque
@@ -79,7 +81,7 @@ pub spec fn Pace.credit_at(self, now: Duration, config: Config) -> Int {
 // Counts the time since the writer's last pause ended. The pause itself earns nothing.
 pub fn Pace.rest(edit self, now: Duration, config: Config) {
   claim @resume_at == now
-  claim if @whole_credit() returns blocks { blocks == (old self).credit_at(now, config) }
+  claim @credit_left() == (old self).credit_at(now, config)
 
   rested = (now - @resume_at).float_seconds()
   full = F64(config.small_save)
@@ -95,12 +97,16 @@ pub fn Pace.skip_rest(edit self, from: Duration, until: Duration, config: Config
 }
 
 pub fn Pace.whole_credit(self) -> Size {
+  claim result == @credit_left()
+
   @credit.to_int(0, 1 << 32) else panic("credit is from 0 to small_save")
 }
 
 // The most new blocks to take in one call. A large write goes in slices, so that its writer gets
 // many short pauses instead of a long one, and can't jump the level to the limit.
 pub fn Pace.slice(self, level: Level, fair_speed: F64, config: Config) -> Size {
+  claim result > @credit_left()
+
   free = max(level.free_limit() - level.held, @whole_credit())
   affordable = fair_speed * config.max_pause.float_seconds() / F64(max_slowdown)
   free + affordable.to_int_clamped(1, max(level.limit / 16, 1))
@@ -117,6 +123,7 @@ pub fn Pace.pay(
   config: Config,
 ) -> Duration {
   claim 0s <= result <= config.max_pause
+  claim if blocks <= (old self).credit_left() { result == 0s }
 
   on_credit = min(blocks, @whole_credit())
   @credit -= F64(on_credit)

@@ -47,6 +47,10 @@ pub fn WriterState.pause_after(
   config: Config,
 ) -> Duration {
   claim 0s <= result <= config.max_pause and (stored.blocks > 0 or result > 0s)
+  claim if stored.blocks > 0 and stored.new_pages <= (old @paces)[disk].credit_left() {
+    result == 0s
+  }
+
   claim @paces.size == (old @paces).size
   claim every at, pace in @paces {
     pace.resume_at == (old @paces)[at].resume_at + if at == disk { result } else { 0s }
