@@ -93,6 +93,34 @@ pub unique type Pacer {
   }
   claim every _, state in @writers { state.resumes_by(@now + @config.max_pause) }
   claim every _, save in @pending_saves { save.began <= @now }
+  // A block stays dirty until a request that's issued later takes it, however earlier ones end.
+  claim every pub method except [next_request] { keeps_dirty(old self, self) }
+  claim every pub method except [complete] { keeps_unsaved(old self, self) }
+
+// Whether a block's newest contents are in no request.
+spec fn Pacer.is_dirty(self, file: File, block: Size) -> Bool {
+  file.disk < @disks.size and @disks[file.disk].backlog.is_dirty(file.id, block)
+}
+
+spec fn Pacer.is_unsaved(self, file: File, block: Size) -> Bool {
+  file.disk < @disks.size and @disks[file.disk].backlog.is_unsaved(file.id, block)
+}
+
+spec fn keeps_dirty(before: Pacer, after: Pacer) -> Bool {
+  every file: File {
+    every block: Size {
+      if before.is_dirty(file, block) { after.is_dirty(file, block) }
+    }
+  }
+}
+
+spec fn keeps_unsaved(before: Pacer, after: Pacer) -> Bool {
+  every file: File {
+    every block: Size {
+      if before.is_unsaved(file, block) { after.is_unsaved(file, block) }
+    }
+  }
+}
 
 pub fn Pacer.new(take config: Config) -> Pacer fails Problem {
   guarantees = config.disks.map(disk => Blocks(disk.guaranteed))
@@ -122,6 +150,13 @@ pub fn Pacer.write(
   claim if succeeds { 0s <= result.pause <= @config.max_pause }
   claim if succeeds and bytes.size > 0 and result.blocks == 0 { result.pause > 0s }
   claim fails == (bytes.size % @config.block_size != 0)
+
+  // Each block that's taken is dirty, even if an older version of it is in a request.
+  claim if succeeds {
+    every block: Size {
+      if first_block <= block < first_block + result.blocks { @is_dirty(file, block) }
+    }
+  }
 
   // Only a write that fits in its writer's credit adds to the reserve, and never a large one.
   spec offered = bytes.size / (old @config).block_size
@@ -215,6 +250,8 @@ fn level(allowance: Allowance, disk: Size, limit: Blocks) -> Level {
 pub fn Pacer.read(self, file: File, block: Size) -> [u8]? {
   require file.disk < @disks.size
 
+  claim (result is not none) == @is_unsaved(file, block)
+
   @pages.contents(try @disks[file.disk].backlog.newest_page(file.id, block))
 }
 
@@ -222,6 +259,16 @@ pub fn Pacer.read(self, file: File, block: Size) -> [u8]? {
 // completion, and when `next_retry` comes.
 pub fn Pacer.next_request(edit self, disk: Size, now: Duration) -> Request? {
   require disk < @disks.size
+
+  claim every file: File {
+    every block: Size {
+      if (old self).is_dirty(file, block) and not @is_dirty(file, block) {
+        result is some(request)
+          and request.file == file
+          and 0 <= block - request.first_block < request.blocks
+      }
+    }
+  }
 
   @advance(now)
   freed = @disks[disk].wake_rested(@now, edit @pages)
@@ -247,6 +294,18 @@ pub fn Pacer.request_block(self, request: Request, at: Size) -> [u8] fails Probl
 // Reports how a request ended. Report `:saved` only once all of it is durable. The blocks of one
 // that failed stay unsaved, and are tried again.
 pub fn Pacer.complete(edit self, request: Request, outcome: Outcome, now: Duration) fails Problem {
+  // A block stops being unsaved only when a request that was issued for it is reported as saved.
+  claim every file: File {
+    every block: Size {
+      if (old self).is_unsaved(file, block) and not @is_unsaved(file, block) {
+        succeeds
+          and outcome == :saved
+          and file.disk == request.file.disk
+          and (old @disks)[file.disk].is_in_request(request.id, file.id, block)
+      }
+    }
+  }
+
   disk = request.file.disk
   if @disks.get(disk)?.issued_pages(request.id) is none { fail :unknown_request }
   @advance(now)
@@ -272,6 +331,8 @@ pub fn Pacer.begin_save(edit self, writer: Writer, file: File, now: Duration) ->
 }
 
 fn Pacer.finish_save(edit self, id: Int, outcome: Outcome) {
+  claim identical(@disks, old @disks)
+
   PendingSave { writer, file, began } =
     @pending_saves.swap_remove(id) else panic("a save ends once")
   if edit @writers.get(writer) is some(state) {

@@ -3,7 +3,7 @@
 // A file's blocks are kept in aligned segments of 64, so a long write or flush costs one lookup for
 // each segment and not for each block. Only the files and segments with unsaved blocks are kept.
 import ./config { Config }
-import ./marks { Marks, width }
+import ./marks { Marks, Offset, width }
 import ./pages { Page, Pages }
 import ./queues { Queues }
 import ./runs { Piece, Run }
@@ -50,6 +50,113 @@ pub type Backlog {
   overdue_streak: Size = 0,
   last_flushed: Run? = none,
 }
+  // No two places share a segment, and none has one that's vacant.
+  claim every file, state in @files {
+    every index, slot in state.slots {
+      slot < @segments.size and @segments[slot].file == file and @segments[slot].index == index
+    }
+  }
+  claim every slot in @vacant {
+    slot < @segments.size and @slot(@segments[slot].file, @segments[slot].index) != slot
+  }
+  claim every j in 0..@vacant.size {
+    every i in 0..j { @vacant[i] != @vacant[j] }
+  }
+
+spec fn Backlog.marks_at(self, file: Int, index: Int) -> Marks {
+  @segments.get(@slot(file, index) else -1)?.marks else Marks.new()
+}
+
+// Whether a block's newest contents are in no request.
+pub spec fn Backlog.is_dirty(self, file: Int, block: Size) -> Bool {
+  marks.has(@marks_at(file, block / width).dirty, block % width)
+}
+
+pub spec fn Backlog.is_flushing(self, file: Int, block: Size) -> Bool {
+  marks.has(@marks_at(file, block / width).flushing, block % width)
+}
+
+pub spec fn Backlog.is_unsaved(self, file: Int, block: Size) -> Bool {
+  @is_dirty(file, block) or @is_flushing(file, block)
+}
+
+// No block has stopped being dirty, or unsaved.
+pub spec fn loses_nothing(before: Backlog, after: Backlog) -> Bool {
+  every file: Int {
+    every block: Size {
+      (after.is_dirty(file, block) or not before.is_dirty(file, block))
+        and (after.is_unsaved(file, block) or not before.is_unsaved(file, block))
+    }
+  }
+}
+
+// These three say what has happened to the run's first `count` blocks, and that no others changed.
+pub spec fn is_written(before: Backlog, after: Backlog, run: Run, count: Int) -> Bool {
+  every file: Int {
+    every block: Size {
+      spec is_in = run.has(count, file, block)
+      after.is_dirty(file, block) == (before.is_dirty(file, block) or is_in)
+        and after.is_flushing(file, block) == before.is_flushing(file, block)
+    }
+  }
+}
+
+pub spec fn is_started(before: Backlog, after: Backlog, run: Run, count: Int) -> Bool {
+  every file: Int {
+    every block: Size {
+      spec is_in = run.has(count, file, block)
+      after.is_dirty(file, block) == (before.is_dirty(file, block) and not is_in)
+        and after.is_flushing(file, block) == (before.is_flushing(file, block) or is_in)
+    }
+  }
+}
+
+pub spec fn is_ended(
+  before: Backlog,
+  after: Backlog,
+  run: Run,
+  count: Int,
+  is_saved: Bool,
+) -> Bool {
+  every file: Int {
+    every block: Size {
+      spec is_in = run.has(count, file, block)
+      after.is_dirty(file, block) == (before.is_dirty(file, block) or (is_in and not is_saved))
+        and after.is_flushing(file, block) == (before.is_flushing(file, block) and not is_in)
+    }
+  }
+}
+
+proof fn ended_further(
+  first: Backlog,
+  middle: Backlog,
+  last: Backlog,
+  run: Run,
+  done: Int,
+  part: Run,
+  more: Int,
+  is_saved: Bool,
+) {
+  require done >= 0, more >= 0, part.file == run.file, part.first == run.first + done
+  require is_ended(first, middle, run, done, is_saved), is_ended(middle, last, part, more, is_saved)
+
+  claim is_ended(first, last, run, done + more, is_saved)
+}
+
+spec fn only_changed(before: Backlog, after: Backlog, changed_file: Int, changed: Int) -> Bool {
+  every file: Int {
+    every index: Int {
+      (file == changed_file and index == changed)
+        or after.marks_at(file, index) == before.marks_at(file, index)
+    }
+  }
+}
+
+pub spec fn same_marks(before: Backlog, after: Backlog) -> Bool {
+  every file: Int {
+    every index: Int { after.marks_at(file, index) == before.marks_at(file, index) }
+  }
+}
 
 // A run that's being flushed, with the pages that it had then. Those don't change until it ends.
 pub data Flush { run: Run, pages: List<Page> }
@@ -60,6 +167,8 @@ pub data Stored { blocks: Size, new_pages: Size }
 pub fn Backlog.new() -> Backlog { Backlog {} }
 
 pub fn Backlog.newest_page(self, file: Int, block: Int) -> Page? {
+  claim if Size.of(block) is some(at) { (result is not none) == @is_unsaved(file, at) }
+
   segment = @segments[try @slot(file, block / width)]
   if segment.marks.unsaved() & marks.bit(block % width) == 0 { return none }
   segment.pages[block % width]
@@ -88,10 +197,12 @@ pub fn Backlog.store(
     and pages.free_count() == (old pages).free_count() - result.new_pages
   claim result.new_pages <= result.blocks <= run.count
   claim result.blocks == run.count or result.new_pages == room
+  claim is_written(old self, self, run, result.blocks)
 
   var blocks = 0, new_pages = 0
   for whole in run.pieces() {
     invariant _rest.at == run.first + blocks and _rest.end == run.first + run.count
+    invariant is_written(old self, self, run, blocks)
     invariant new_pages <= blocks <= run.count and new_pages <= room
     invariant pages.free_count() == (old pages).free_count() - new_pages
 
@@ -99,44 +210,66 @@ pub fn Backlog.store(
     if new_pages == room and dirty & marks.bit(whole.offset) == 0 { break }
 
     slot = @slot(run.file, whole.index) else @add_segment(run.file, whole.index)
-    edit segment = @segments[slot]
-    spec blocks_before = blocks
-    var piece = Piece { ..whole, count: 0 }
-    for offset in whole.offset..whole.offset + whole.count {
-      invariant piece.count == offset - whole.offset and blocks == blocks_before + piece.count
-      invariant new_pages <= blocks and new_pages <= room
-      invariant pages.free_count() == (old pages).free_count() - new_pages
-
-      if dirty & marks.bit(offset) == 0 {
-        if new_pages == room { break }
-        segment.pages[offset] = pages.allocate()
-        new_pages += 1
-      }
-
-      start = blocks * pages.block_size
-      size = pages.block_size
-      pages.contents(segment.pages[offset]).copy_from(bytes[start..start + size])
-      blocks += 1
-      piece.count += 1
-    }
-
-    segment.marks.change(piece.mask())
+    spec before = self
+    prove is_written(old self, before, run, blocks)
+    rest = bytes[blocks * pages.block_size..]
+    stored = @segments[slot].store(whole, rest, room - new_pages, edit pages)
+    prove only_changed(before, self, run.file, whole.index)
+    blocks += stored.blocks
+    new_pages += stored.new_pages
+    prove is_written(old self, self, run, blocks)
     @requeue(slot, now)
-    if piece.count < whole.count { break }
+    if stored.blocks < whole.count { break }
   }
 
+  spec filled = self
   if new_pages > 0 { @files[run.file].pages += new_pages }
+  prove same_marks(filled, self)
+  Stored { blocks, new_pages }
+}
+
+// The same for one piece, whose first block has to fit.
+fn Segment.store(edit self, piece: Piece, bytes: [u8], room: Size, edit pages: Pages) -> Stored {
+  proved require room <= pages.free_count()
+  claim result.new_pages <= room
+    and pages.free_count() == (old pages).free_count() - result.new_pages
+  claim result.new_pages <= result.blocks <= piece.count
+  claim result.blocks == piece.count or result.new_pages == room
+  claim @file == old @file and @index == old @index and @marks.flushing == old @marks.flushing
+  claim every at: Offset {
+    marks.has(@marks.dirty, at)
+      == (marks.has(old @marks.dirty, at) or piece.offset <= at < piece.offset + result.blocks)
+  }
+
+  var blocks = 0, new_pages = 0
+  size = pages.block_size
+  for offset in piece.offset..piece.offset + piece.count {
+    if @marks.dirty & marks.bit(offset) == 0 {
+      if new_pages == room { break }
+      @pages[offset] = pages.allocate()
+      new_pages += 1
+    }
+
+    pages.contents(@pages[offset]).copy_from(bytes[blocks * size..(blocks + 1) * size])
+    blocks += 1
+  }
+
+  @marks.change(marks.span(piece.offset, blocks))
   Stored { blocks, new_pages }
 }
 
 // A large file that a heavy writer is filling slowly may have few unsaved blocks. If it aged as a
 // small one does, it would be flushed before its runs had grown.
 pub fn Backlog.set_streaming(edit self, file: Int, is_streaming: Bool) {
+  claim same_marks(old self, self)
+
   if edit @files.get(file) is some(state) { state.is_streaming = is_streaming }
 }
 
 // Chooses a run of at most `limit` ready blocks to flush in the background.
 pub fn Backlog.choose(edit self, limit: Size, now: Duration, config: Config) -> Run? {
+  claim same_marks(old self, self)
+
   overdue = if @overdue_streak < max_overdue_streak { @overdue_slot(now, config) } else { none }
   slot = overdue else {
     @overdue_streak = 0
@@ -151,6 +284,8 @@ pub fn Backlog.choose(edit self, limit: Size, now: Duration, config: Config) -> 
 
 // When small files and bulk are both overdue they take turns, so neither can starve the other.
 fn Backlog.overdue_slot(edit self, now: Duration, config: Config) -> Size? {
+  claim identical(@files, old @files) and identical(@segments, old @segments)
+
   while @first_aged(young, small_age(config), now) is some(slot) {
     if not @is_small(@segments[slot].file, config) {
       @by_age.push(bulk, slot)
@@ -195,6 +330,8 @@ pub fn Backlog.find_held_back(
   config: Config,
   is_being_saved: fn(Int) -> Bool,
 ) {
+  claim same_marks(old self, self)
+
   var large_runs = 0
   for queue in [bulk, young] {
     var next = @by_age.first(queue)
@@ -241,9 +378,14 @@ fn Backlog.ready_around(self, file: Int, seed: Int, limit: Size) -> Run {
 
 // Every block of the run has to be ready.
 pub fn Backlog.start_flush(edit self, run: Run, now: Duration) -> Flush {
+  claim result.run == run and is_started(old self, self, run, run.count)
+
   var pages = List<Page>()
   pages.reserve(run.count)
   for piece in run.pieces() {
+    invariant run.first <= _rest.at <= _rest.end and _rest.end == run.first + run.count
+    invariant is_started(old self, self, run, _rest.at - run.first)
+
     slot = @slot(run.file, piece.index) else panic("a ready block has a segment")
     edit segment = @segments[slot]
     segment.marks.start_flush(piece.mask())
@@ -270,10 +412,17 @@ pub fn Backlog.end_flush(
   edit pages: Pages,
 ) -> Size {
   claim pages.free_count() == (old pages).free_count() + result
+  claim is_ended(old self, self, flush.run, flush.run.count, is_saved)
 
   var done = 0, freed = 0
   for piece in flush.run.pieces() {
+    invariant _rest.at == flush.run.first + done
+      and _rest.end == flush.run.first + flush.run.count
+      and done <= flush.run.count
+    invariant is_ended(old self, self, flush.run, done, is_saved)
+
     slot = @slot(flush.run.file, piece.index) else panic("a flushing block has a segment")
+    spec before = self
     edit segment = @segments[slot]
     for at in 0..piece.count {
       if is_saved or segment.marks.dirty & marks.bit(piece.offset + at) != 0 {
@@ -284,15 +433,35 @@ pub fn Backlog.end_flush(
 
     done += piece.count
     segment.marks.end_flush(piece.mask(), is_saved)
+    prove only_changed(before, self, flush.run.file, piece.index)
+    prove before.marks_at(flush.run.file, piece.index) == before.segments[slot].marks
+    prove @marks_at(flush.run.file, piece.index) == segment.marks
+    prove piece.index * width + piece.offset == flush.run.first + done - piece.count
+    spec part = Run { ..flush.run, first: piece.index * width + piece.offset }
+    prove is_ended(before, self, part, piece.count, is_saved)
+    proof ended_further(
+      old self,
+      before,
+      self,
+      flush.run,
+      done - piece.count,
+      part,
+      piece.count,
+      is_saved,
+    )
     if segment.marks.unsaved() == 0 { @remove_segment(slot) } else { @requeue(slot, now) }
   }
 
+  spec ended = self
   if edit @files.get(flush.run.file) is some(state) { state.pages -= freed }
+  prove same_marks(ended, self)
   freed
 }
 
 // Puts a segment in the right queues after its marks have changed. It keeps its place if it can.
 fn Backlog.requeue(edit self, slot: Size, now: Duration) {
+  claim same_marks(old self, self)
+
   edit segment = @segments[slot]
   ready = segment.marks.ready()
   if ready == 0 {
@@ -331,6 +500,9 @@ fn Backlog.slot(self, file: Int, index: Int) -> Size? {
 }
 
 fn Backlog.add_segment(edit self, file: Int, index: Int) -> Size {
+  proved require @slot(file, index) is none
+  claim @slot(file, index) == result and same_marks(old self, self)
+
   slot = @vacant.pop() else @segments.size
   segment = Segment { file, index }
   if slot == @segments.size { @segments.push(segment) } else { @segments[slot] = segment }
@@ -340,6 +512,11 @@ fn Backlog.add_segment(edit self, file: Int, index: Int) -> Size {
 
 // A segment with nothing unsaved has nothing ready, so it's already out of the queues.
 fn Backlog.remove_segment(edit self, slot: Size) {
+  proved require slot < @segments.size
+    and @slot(@segments[slot].file, @segments[slot].index) == slot
+  proved require @segments[slot].marks.unsaved() == 0
+  claim same_marks(old self, self)
+
   file = @segments[slot].file
   edit slots = @files[file].slots
   slots.swap_remove(@segments[slot].index)

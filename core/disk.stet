@@ -1,5 +1,5 @@
 // One disk's requests: which to issue next, and what to do when one ends.
-import ./backlog { Backlog, Flush }
+import ./backlog { Backlog, Flush, is_ended, is_started, loses_nothing, same_marks }
 import ./config { Config, DiskConfig }
 import ./pages { Page, Pages }
 import ./runs { Run }
@@ -44,8 +44,18 @@ fn Disk.request_limit(self, now: Duration) -> Size {
 
 pub fn Disk.issued_pages(self, id: Int) -> [Page]? { (try @issued.get(id)).pages[..] }
 
+pub spec fn Disk.is_in_request(self, id: Int, file: Int, block: Int) -> Bool {
+  @issued.get(id) is some(flush) and flush.run.has(flush.run.count, file, block)
+}
+
 // Chooses the next run and records it as request `id`, if the disk has room for another.
 pub fn Disk.issue(edit self, id: Int, now: Duration, config: Config) -> Run? {
+  claim if result is some(run) {
+    is_started(old @backlog, @backlog, run, run.count)
+  } else {
+    same_marks(old @backlog, @backlog)
+  }
+
   if @issued.size >= @config.queue_depth { return none }
   limit = @request_limit(now)
 
@@ -68,6 +78,8 @@ pub fn Disk.issue(edit self, id: Int, now: Duration, config: Config) -> Run? {
 // writer wait. It's the time in saves that's added up, so short gaps between them can't hide a
 // file.
 fn Disk.look_for_held_back(edit self, now: Duration, config: Config) {
+  claim same_marks(old @backlog, @backlog)
+
   if @saving_time < config.max_age / looks_per_max_age { return }
   @saving_time = 0s
   @counts_from = now
@@ -84,6 +96,12 @@ pub fn Disk.complete(
   edit pages: Pages,
 ) -> Completed {
   claim pages.free_count() == (old pages).free_count() + result.freed_pages
+  claim if is_saved {
+    (old @issued).get(id) is some(flush)
+      and is_ended(old @backlog, @backlog, flush.run, flush.run.count, true)
+  } else {
+    same_marks(old @backlog, @backlog)
+  }
 
   flush = @issued.swap_remove(id) else panic("the request has been issued")
   if not @saves.is_empty() { @saving_time += now - max(@speed.busy_since, @counts_from) }
@@ -110,9 +128,12 @@ pub fn Disk.next_retry(self) -> Duration? { @resting.first()?.until }
 // Makes failed blocks ready again once they've rested, and returns how many pages that freed.
 pub fn Disk.wake_rested(edit self, now: Duration, edit pages: Pages) -> Size {
   claim pages.free_count() == (old pages).free_count() + result
+  claim loses_nothing(old @backlog, @backlog)
 
   var freed = 0
   while @next_retry() is some(until) and until <= now {
+    invariant loses_nothing(old @backlog, @backlog)
+
     rested = @resting.pop_front() else panic("there's a retry")
     freed += @backlog.end_flush(rested.flush, false, now, edit pages)
   }
@@ -123,9 +144,12 @@ pub fn Disk.wake_rested(edit self, now: Duration, edit pages: Pages) -> Size {
 // The same for one file's failed blocks, however little they've rested.
 pub fn Disk.wake_file(edit self, file: Int, now: Duration, edit pages: Pages) -> Size {
   claim pages.free_count() == (old pages).free_count() + result
+  claim loses_nothing(old @backlog, @backlog)
 
   var freed = 0
   @resting.retain(resting => {
+    invariant loses_nothing(old @backlog, @backlog)
+
     if resting.flush.run.file != file { return true }
     freed += @backlog.end_flush(resting.flush, false, now, edit pages)
     false

@@ -10,14 +10,25 @@ pub type Marks { pub readonly dirty: u64 = 0, pub readonly flushing: u64 = 0 }
 
 pub fn Marks.new() -> Marks { Marks {} }
 
-pub fn Marks.unsaved(self) -> u64 { @dirty | @flushing }
+pub fn Marks.unsaved(self) -> u64 {
+  claim every at: Offset { has(result, at) == (has(@dirty, at) or has(@flushing, at)) }
+
+  @dirty | @flushing
+}
 
 // The blocks that can go into a request. One that's still flushing can't, since a disk may reorder
 // two requests, and the older contents would then win.
 pub fn Marks.ready(self) -> u64 { @dirty & ~@flushing }
 
+pub spec fn has(mask: u64, at: Offset) -> Bool {
+  opaque
+
+  mask & bit(at) != 0
+}
+
 pub fn Marks.change(edit self, blocks: u64) {
   claim @dirty == old @dirty | blocks and @flushing == old @flushing
+  claim every at: Offset { has(@dirty, at) == (has(old @dirty, at) or has(blocks, at)) }
 
   @dirty |= blocks
 }
@@ -27,6 +38,10 @@ pub fn Marks.start_flush(edit self, blocks: u64) {
 
   claim @unsaved() == (old self).unsaved() by bits
   claim @ready() == (old self).ready() & ~blocks by bits
+  claim every at: Offset {
+    has(@dirty, at) == (has(old @dirty, at) and not has(blocks, at))
+      and has(@flushing, at) == (has(old @flushing, at) or has(blocks, at))
+  }
 
   @dirty &= ~blocks
   @flushing |= blocks
@@ -43,22 +58,13 @@ pub fn Marks.end_flush(edit self, blocks: u64, is_saved: Bool) {
 
   // Whatever stays marked can be flushed again.
   claim @ready() & blocks == @unsaved() & blocks by bits
+  claim every at: Offset {
+    has(@dirty, at) == (has(old @dirty, at) or (not is_saved and has(blocks, at)))
+      and has(@flushing, at) == (has(old @flushing, at) and not has(blocks, at))
+  }
 
   @flushing &= ~blocks
   if not is_saved { @dirty |= blocks }
-}
-
-// However a flush ends, the blocks that were changed during it are left unsaved and ready.
-pub fn change_during_flush(take marks: Marks, flushed: u64, changed: u64, is_saved: Bool) -> Marks {
-  require flushed & ~marks.ready() == 0
-
-  claim result.unsaved() & changed == changed by bits
-  claim result.ready() & changed & flushed == changed & flushed by bits
-
-  marks.start_flush(flushed)
-  marks.change(changed)
-  marks.end_flush(flushed, is_saved)
-  marks
 }
 
 pub fn bit(at: Offset) -> u64 { u64(1) << at }
@@ -66,6 +72,8 @@ pub fn bit(at: Offset) -> u64 { u64(1) << at }
 // The mask of `count` blocks in a row.
 pub fn span(from: Offset, count: Int) -> u64 {
   require 1 <= count <= width - from
+
+  claim every at: Offset { has(result, at) == (from <= at < from + count) }
 
   (u64.max_value() >> (width - count)) << from
 }

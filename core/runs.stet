@@ -3,6 +3,11 @@ import ./marks { Offset, width }
 
 pub data Run { file: Int, first: Int, count: Size }
 
+// Whether a block is among the run's first `count`.
+pub spec fn Run.has(self, count: Int, file: Int, block: Int) -> Bool {
+  file == @file and @first <= block < @first + count
+}
+
 // The part of a run that's in one segment.
 pub data Piece { index: Int, offset: Offset, count: Size }
 
