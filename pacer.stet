@@ -260,6 +260,12 @@ pub fn Pacer.read(self, file: File, block: Size) -> [u8]? {
 pub fn Pacer.next_request(edit self, disk: Size, now: Duration) -> Request? {
   require disk < @disks.size
 
+  // No other file goes ahead of a save, however old it is.
+  claim if result is some(request) {
+    request.file.disk == disk and (old @disks)[disk].may_write(request.file.id)
+  }
+
+  // A block stops being dirty only by going into this request.
   claim every file: File {
     every block: Size {
       if (old self).is_dirty(file, block) and not @is_dirty(file, block) {

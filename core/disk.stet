@@ -48,6 +48,9 @@ pub spec fn Disk.is_in_request(self, id: Int, file: Int, block: Int) -> Bool {
   @issued.get(id) is some(flush) and flush.run.has(flush.run.count, file, block)
 }
 
+// While the disk has saves in progress, it writes no file but theirs.
+pub spec fn Disk.may_write(self, file: Int) -> Bool { @saves.is_empty() or @saves.is_saving(file) }
+
 // Chooses the next run and records it as request `id`, if the disk has room for another.
 pub fn Disk.issue(edit self, id: Int, now: Duration, config: Config) -> Run? {
   claim if result is some(run) {
@@ -55,6 +58,8 @@ pub fn Disk.issue(edit self, id: Int, now: Duration, config: Config) -> Run? {
   } else {
     same_marks(old @backlog, @backlog)
   }
+
+  claim if result is some(run) { (old self).may_write(run.file) }
 
   if @issued.size >= @config.queue_depth { return none }
   limit = @request_limit(now)
@@ -128,7 +133,7 @@ pub fn Disk.next_retry(self) -> Duration? { @resting.first()?.until }
 // Makes failed blocks ready again once they've rested, and returns how many pages that freed.
 pub fn Disk.wake_rested(edit self, now: Duration, edit pages: Pages) -> Size {
   claim pages.free_count() == (old pages).free_count() + result
-  claim loses_nothing(old @backlog, @backlog)
+  claim loses_nothing(old @backlog, @backlog) and identical(@saves, old @saves)
 
   var freed = 0
   while @next_retry() is some(until) and until <= now {

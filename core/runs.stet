@@ -32,6 +32,8 @@ pub fn Run.pieces(self) -> Pieces { Pieces { at: @first, end: @first + @count } 
 //
 // The run grows backward first, so that it picks up what an earlier request's limit cut off.
 pub fn around(file: Int, seed: Int, limit: Size, usable: fn(Int) -> u64) -> Run {
+  claim result.file == file
+
   var first = seed, count = min(marks.run_up(usable(seed / width), seed % width), limit)
   if count == 0 { return Run { file, first, count } }
   while count < limit and first > 0 {

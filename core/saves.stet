@@ -33,6 +33,10 @@ pub fn Saves.is_empty(self) -> Bool { @pending.is_empty() }
 
 pub fn Saves.has_file(self, file: Int) -> Bool { @by_file.has(file) }
 
+pub spec fn Saves.is_saving(self, file: Int) -> Bool {
+  any _, save in @pending { save.file == file }
+}
+
 // Returns false if the file has nothing to wait for. Each id has to be higher than the last.
 pub fn Saves.begin(
   edit self,
@@ -62,6 +66,9 @@ fn Save.is_done(self) -> Bool { @unissued_count == 0 and @awaited_requests.is_em
 
 // Chooses a run of at most `limit` ready blocks, all of which one save needs.
 pub fn Saves.choose(edit self, limit: Size, backlog: Backlog) -> Run? {
+  claim if result is some(run) { @is_saving(run.file) }
+  claim identical(@pending, old @pending)
+
   oldest = try @by_age.first()
   if @overtakes >= max_overtakes and @pending[oldest].next_run(limit, backlog) is some(run) {
     @overtakes = 0
@@ -79,6 +86,8 @@ pub fn Saves.choose(edit self, limit: Size, backlog: Backlog) -> Run? {
 
 // Returns none if all that's left is held back by requests with older contents of the same blocks.
 fn Save.next_run(self, limit: Size, backlog: Backlog) -> Run? {
+  claim if result is some(run) { run.file == @file }
+
   for (index, _) in @unissued.pairs() {
     usable = @usable(index, backlog)
     if usable == 0 { continue }
