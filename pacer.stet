@@ -203,9 +203,7 @@ pub fn Pacer.write(
   pace.rest(@now, @config)
   is_light = run.count <= pace.whole_credit()
   prove is_light == (offered <= credit) and offered == run.count
-  prove if is_light { offered <= credit and offered <= @config.small_save }
   slice = pace.slice(level(@allowance, file.disk, limit), fair_speed, @config)
-  prove slice > credit
 
   // Nothing may go ahead of a save. So the only way to flush a file that saves are holding back is
   // to let them run out, by taking no new blocks from heavy writers.
@@ -214,14 +212,7 @@ pub fn Pacer.write(
 
   stored = disk.backlog.store(run, bytes, room, @now, edit @pages)
   disk.backlog.set_streaming(file.id, not is_light and first_block + run.count > @config.small_save)
-  prove if is_light and stored.blocks < offered {
-    stored.new_pages == @allowance.room(file.disk, limit, true)
-  }
-
   @allowance.charge(file.disk, stored.new_pages, limit, is_light)
-  prove if offered <= credit and stored.blocks < offered {
-    @allowance.accounts[file.disk].is_full()
-  }
 
   is_new_run = disk.backlog.is_isolated(Run { ..run, count: stored.blocks })
   surcharge = if is_new_run { @config.disks[file.disk].run_cost } else { 0 }

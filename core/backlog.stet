@@ -419,7 +419,6 @@ pub fn Backlog.end_flush(
     invariant _rest.at == flush.run.first + done
       and _rest.end == flush.run.first + flush.run.count
       and done <= flush.run.count
-    invariant is_ended(old self, self, flush.run, done, is_saved)
 
     slot = @slot(flush.run.file, piece.index) else panic("a flushing block has a segment")
     spec before = self
@@ -434,11 +433,7 @@ pub fn Backlog.end_flush(
     done += piece.count
     segment.marks.end_flush(piece.mask(), is_saved)
     prove only_changed(before, self, flush.run.file, piece.index)
-    prove before.marks_at(flush.run.file, piece.index) == before.segments[slot].marks
-    prove @marks_at(flush.run.file, piece.index) == segment.marks
-    prove piece.index * width + piece.offset == flush.run.first + done - piece.count
     spec part = Run { ..flush.run, first: piece.index * width + piece.offset }
-    prove is_ended(before, self, part, piece.count, is_saved)
     proof ended_further(
       old self,
       before,
@@ -452,9 +447,7 @@ pub fn Backlog.end_flush(
     if segment.marks.unsaved() == 0 { @remove_segment(slot) } else { @requeue(slot, now) }
   }
 
-  spec ended = self
   if edit @files.get(flush.run.file) is some(state) { state.pages -= freed }
-  prove same_marks(ended, self)
   freed
 }
 

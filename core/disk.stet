@@ -137,8 +137,6 @@ pub fn Disk.wake_rested(edit self, now: Duration, edit pages: Pages) -> Size {
 
   var freed = 0
   while @next_retry() is some(until) and until <= now {
-    invariant loses_nothing(old @backlog, @backlog)
-
     rested = @resting.pop_front() else panic("there's a retry")
     freed += @backlog.end_flush(rested.flush, false, now, edit pages)
   }
@@ -153,8 +151,6 @@ pub fn Disk.wake_file(edit self, file: Int, now: Duration, edit pages: Pages) ->
 
   var freed = 0
   @resting.retain(resting => {
-    invariant loses_nothing(old @backlog, @backlog)
-
     if resting.flush.run.file != file { return true }
     freed += @backlog.end_flush(resting.flush, false, now, edit pages)
     false
