@@ -31,6 +31,9 @@
 - A save covers what was written before it began. It fails if a request that it needs fails.
 - Overlapping saves take turns. The one with the fewest blocks left to issue goes first, and after
   eight requests have passed the oldest save, it gets one.
+- Blocks age together, in aligned stretches of 64. If `max_age` is shorter than `small_file_age`,
+  it's the age for small files too.
+- Saves have the disk while one is in progress and a request is out, whoever that request is for.
 - A file is held back if it has no save of its own, and stays overdue while saves have the disk for
   a thirtieth of `max_age`. That's noticed within as long again. Held-back blocks go before other
   overdue ones: all those of small files, and of large files about 64 runs each time. A small file

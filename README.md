@@ -66,29 +66,48 @@ The benchmark leaves that out, since its disk takes no time. With 1 GiB of singl
 a file and a save to itself, a look took up to 13 ms.
 
 ## What's proved, and what's tested
-Proved:
-- The count of unsaved blocks never exceeds the allowance, and wouldn't if every disk filled its
-  guarantee at once.
-- Whatever the other disks hold, the count leaves a disk room for all of its guarantee, or for a
-  heavy writer, all but the reserve. A heavy writer may still have to wait for a held-back file.
-- In the marks that are kept for each 64 blocks, one that's changed during its flush stays unsaved
-  and can be flushed again, however the flush ends.
-- A newly computed pause is never longer than `max_pause`. The slowdown that scales it is zero up to
-  half of a disk's limit, and never falls as the level rises.
+Proved, for any settings and any calls that don't panic:
+- **The allowance.** The count of unsaved blocks never exceeds it, and wouldn't if every disk filled
+  its guarantee at once. The count equals the number of pages taken from memory, so a write never
+  finds that empty. That each unsaved version has exactly one of those pages is only tested.
+- **Guarantees.** Whatever the other disks hold, a writer whose pause is over can use this one's. A
+  write that fits in its credit is taken whole, unless the guarantee and its reserve fill up, and
+  what's taken earns no pause. Any other is refused outright only if just the reserve is left, or
+  while a file is held back. Which files are held back is only tested.
+- **The reserve.** `write` adds to it only if the whole write fits in its writer's credit, and never
+  for more than `small_save` blocks. That writing uses credit up, and that pauses earn none, is only
+  tested.
+- **Pauses.** Every pause that `write` returns is within `max_pause`, even the rest of an earlier
+  one, and a refusal always has one. The slowdown that scales them is zero up to half of a disk's
+  limit, and never falls as the level rises.
+- **A change during a flush.** `read` finds each block that `write` took, until a request that's
+  issued after that write has taken the block, and a request for it is reported as saved. Ending an
+  earlier request never drops it. That `read` and `request_block` give the right bytes is only
+  tested.
+- **Saves go first.** While a disk has saves in progress, each new request is for one of their files.
+  Keeping track of those saves, and issuing only the blocks that they need, is only tested.
 
-Checked at run time: blocks are kept in memory of exactly the allowance's size, and running out of
-it would panic.
+Checked at run time, by a panic: a block never goes into a request while another has it, and a disk
+never gives back more blocks than it holds.
 
-Only tested, against a plain model with disks that fail and reorder requests (tests/model.tests):
+Only tested, against a plain model with disks that fail and reorder requests (tests/model.tests). It
+runs on fixed and drawn settings, with up to three disks, eight writers and a clock that can go back:
 - The counts and marks match what was really written, flushed and failed.
 - No write is lost or overtaken by an older one, and a request's contents never change.
 - While a disk has saves in progress, it's given only blocks that one of them needs. A save ends as
   soon as its blocks have landed or failed.
 - A disk always gets a request if it has room for one and there's work that it may do.
-- A heavy writer is refused its disk's guarantee only for a pause, or for an aged file that a save
-  has passed.
+- Held-back blocks go first, then overdue ones, and otherwise a run of the best rank. Such a run may
+  take one turn in nine from the others.
+- Credit is spent and earned as NOTES.md says, and a pause is binding.
+- Nobody waits for an overdue file until saves have had the disk for a thirtieth of `max_age`. Once
+  a small one must have been noticed, heavy writers get no new blocks in.
+- Each writer's report of waits is exactly what it was told to sleep, and what its saves took.
 
-The speed estimates, shares, pauses, choice of runs, aging and reports are tested by examples, and by
-simulated workloads of up to 500 writers (demo/studio.tests). That files land while heavy writers
-save, and how soon, is tested on fixed and drawn workloads (tests/aging.tests). Nothing has been run
-on a real disk.
+The model keeps bounds on credit and on ages, and where those leave a question open, it allows either
+answer.
+
+The speed estimates, the shares, the length of pauses, and the turns among saves and among overdue
+files are tested by examples, and by simulated workloads of up to 500 writers (demo/studio.tests).
+That files land while heavy writers save, and how soon, is tested on fixed and drawn workloads, with
+the default ages (tests/aging.tests). Nothing has been run on a real disk.
