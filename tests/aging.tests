@@ -76,6 +76,17 @@ test "small files land among a crowd whose saves take long enough to earn its fr
   night.expect_logs_within(35s, 60s)
 }
 
+// The smaller frames pass the scene, and the turn that's kept for the oldest save goes to the large
+// ones.
+test "a scene that's being saved lands among jobs with larger and smaller frames" {
+  set_time_limit(120s)
+  artist = Job { ..logs, file_blocks: mib, saves: true, starts: 5s, files: 1 }
+  jobs = List.filled(8, render) + List.filled(16, Job { ..render, file_blocks: 8 })
+  var night = studio_with(artist, jobs)
+  night.run_until(40s)
+  expect night.has_landed(0)
+}
+
 test "a large file lands while two jobs save their frames" {
   set_time_limit(120s)
   var night = studio_with(Job { ..logs, file_blocks: 10 * mib, files: 1 }, [render, render])
