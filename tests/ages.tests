@@ -8,7 +8,13 @@ import pacer { Config, Request }
 type Key = (Int, Int)
 
 // What the model knows of a file that has blocks which could go into a request.
-pub data FileFacts { ready: List<Int>, unsaved: Int, may_be_streaming: Bool, has_save: Bool }
+pub data FileFacts {
+  ready: List<Int>,
+  unsaved: Int,
+  may_be_streaming: Bool,
+  has_save: Bool,
+  others_have_saves: Bool,
+}
 
 type Stretch {
   // Since when it has had such blocks, and since when none of them has been issued. Its age is
@@ -17,7 +23,8 @@ type Stretch {
   untouched_since: Duration,
   may_be_small: Bool = true,
   was_always_small: Bool = true,
-  has_save: Bool = false,
+  // Whether a request for a save would count as passing it.
+  may_be_passed: Bool = false,
   longest_run: Int = 0,
   // How long saves have had the disk since it can first have been overdue.
   passed_for: Duration = 0s,
@@ -76,8 +83,8 @@ pub fn Ages.update(edit self, files: Map<Int, FileFacts>, now: Duration) {
       stretch.may_be_small = file.unsaved <= @config.small_save
       if not stretch.may_be_small or file.may_be_streaming { stretch.was_always_small = false }
       stretch.longest_run = longest_run(file.ready.filter(block => block / 64 == key.1))
-      stretch.has_save = file.has_save
-      if file.has_save and stretch.looks < 2 { stretch.looks = 0 }
+      stretch.may_be_passed = not file.has_save or (file.others_have_saves and stretch.may_be_small)
+      if not stretch.may_be_passed and stretch.looks < 2 { stretch.looks = 0 }
     }
   }
 
@@ -96,14 +103,15 @@ pub fn Ages.note_saving(edit self, from: Duration, until: Duration) {
 
 pub fn Ages.note_ended(edit self) { @reported_time = @saving_time }
 
-// A request for a save passes every file that has no save of its own.
+// A request for a save passes every file that has no save of its own, and every small one that has
+// to take turns with other files' saves.
 pub fn Ages.note_passed(edit self, now: Duration) {
   patience = @config.max_age / 30
   for _, edit stretch in @stretches {
-    is_passed = not stretch.has_save and stretch.may_be_overdue(now, @config)
+    is_passed = stretch.may_be_passed and stretch.may_be_overdue(now, @config)
     if is_passed and stretch.passed_for >= patience { stretch.may_be_held_back = true }
 
-    if stretch.has_save or not stretch.must_be_overdue_small(now, @config) {
+    if not stretch.may_be_passed or not stretch.must_be_overdue_small(now, @config) {
       stretch.seen_at = @saving_time
     } else if @reported_time - stretch.seen_at >= patience {
       stretch.looks += 1

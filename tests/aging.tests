@@ -191,6 +191,18 @@ test "however heavy writers save, small files land within the longest age" (
   night.expect_files_within(night.pacer.config.max_age)
 }
 
+test "however heavy writers save, a small file's own save ends within the longest age" (
+  load: Workload,
+  is_scattered: Bool,
+) {
+  set_time_limit(120s)
+  whole = Job { ..logs, file_blocks: mib, saves: true, starts: 10s, files: 1 }
+  var night =
+    load.studio(if is_scattered { Job { ..whole, write_blocks: 1, gap: 3 } } else { whole })
+  night.run_until(whole.starts + night.pacer.config.max_age)
+  expect night.has_landed(0)
+}
+
 test "however heavy writers save, a large file lands too" (load: Workload, is_scattered: Bool) {
   set_time_limit(120s)
   whole = Job { ..logs, file_blocks: 5 * mib, starts: 0s, files: 1 }

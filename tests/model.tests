@@ -282,6 +282,7 @@ fn World.facts_of(self, file: File) -> FileFacts {
     unsaved: @count_held(other => other == file),
     may_be_streaming: @may_be_streaming.has(file),
     has_save: @saves.any(save => save.file == file),
+    others_have_saves: @saves.any(save => save.file.disk == file.disk and save.file != file),
   }
 }
 
