@@ -22,7 +22,8 @@
    lands on top of it, and a save succeeds only when all that was written before it has landed.
 6. Heavy writers can't keep a file unsaved forever, whether or not they save their own. On a disk
    that works, their saves keep a small file unsaved for no longer than `max_age`, plus about the
-   time that the disk needs to write what it then holds. A large file has no set limit.
+   time that the disk needs to write what it then holds, even if it has a save of its own. A large
+   file has no set limit.
 7. Heavy writers can't use the room that's reserved for small saves.
 
 ## Other rules
@@ -34,10 +35,11 @@
 - Blocks age together, in aligned stretches of 64. If `max_age` is shorter than `small_file_age`,
   it's the age for small files too.
 - Saves have the disk while one is in progress and a request is out, whoever that request is for.
-- A file is held back if it has no save of its own, and stays overdue while saves have the disk for
-  a thirtieth of `max_age`. That's noticed within as long again. Held-back blocks go before other
-  overdue ones: all those of small files, and of large files about 64 runs each time. A small file
-  that reaches `max_age` behind them joins them.
+- A file is held back if it stays overdue while saves have the disk for a thirtieth of `max_age`.
+  That's noticed within as long again. A file with a save of its own counts only if it's small, and
+  another file has a save too.
+- Held-back blocks go before other overdue ones: all those of small files, and of large files about
+  64 runs each time. A small file that reaches `max_age` behind them joins them.
 - Until they've been issued, that disk takes new blocks only from a write that fits in its writer's
   credit. Any other write is treated as finding no room, and is reported under `blocked`.
 - A failed request's blocks are retried after `retry_delay`, or at once if their file is saved.

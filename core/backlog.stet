@@ -229,12 +229,16 @@ fn Backlog.has_aged(self, slot: Size, age: Duration, now: Duration) -> Bool {
   now - @segments[slot].ready_since >= age
 }
 
-// Finds the segments that were already overdue at `as_of`, and that no save is going to flush. They
-// go first once the saves have ended.
+// Finds the segments that were already overdue at `as_of`, and that are waiting for other files'
+// saves. They go first once the saves have ended.
+//
+// A small file's own save is no excuse if saves are taking turns, since smaller ones can keep
+// passing it. A large file's is, or every frame that's slow to save would stop the heavy writers.
 pub fn Backlog.find_held_back(
   edit self,
   as_of: Duration,
   config: Config,
+  saves_take_turns: Bool,
   is_being_saved: fn(Int) -> Bool,
 ) {
   claim same_marks(old self, self)
@@ -245,8 +249,9 @@ pub fn Backlog.find_held_back(
     while next is some(slot) and @has_aged(slot, small_age(config), as_of) {
       next = @by_age.after(slot)
       file = @segments[slot].file
-      if is_being_saved(file) { continue }
-      if queue == bulk or not @is_small(file, config) {
+      is_large = queue == bulk or not @is_small(file, config)
+      if is_being_saved(file) and (is_large or not saves_take_turns) { continue }
+      if is_large {
         if large_runs >= max_held_back_runs or not @has_aged(slot, config.max_age, as_of) {
           continue
         }

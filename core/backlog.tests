@@ -104,7 +104,7 @@ test "what saves held back goes first, but of a large file only so many runs at 
   rig.now = written_at
   for file in [2, 3] { _ = rig.write(file, 0, 1) }
   rig.now = 30s
-  rig.backlog.find_held_back(30s, settings, file => file == 2)
+  rig.backlog.find_held_back(30s, settings, false, file => file == 2)
 
   var flushed = List<Int>()
   while rig.backlog.is_catching_up() { flushed.push(rig.flush()?.0 else 0) }

@@ -89,7 +89,7 @@ fn Disk.look_for_held_back(edit self, now: Duration, config: Config) {
   @saving_time = 0s
   @counts_from = now
   last_look = replace(edit @looked_at, now) else return
-  @backlog.find_held_back(last_look, config, file => @saves.has_file(file))
+  @backlog.find_held_back(last_look, config, @saves.file_count() > 1, file => @saves.has_file(file))
 }
 
 pub fn Disk.complete(

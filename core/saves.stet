@@ -33,6 +33,8 @@ pub fn Saves.is_empty(self) -> Bool { @pending.is_empty() }
 
 pub fn Saves.has_file(self, file: Int) -> Bool { @by_file.has(file) }
 
+pub fn Saves.file_count(self) -> Size { @by_file.size }
+
 pub spec fn Saves.is_saving(self, file: Int) -> Bool {
   any _, save in @pending { save.file == file }
 }
