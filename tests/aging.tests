@@ -76,6 +76,12 @@ test "small files land among a crowd whose saves take long enough to earn its fr
   night.expect_logs_within(35s, 60s)
 }
 
+test "small files land among a crowd that saves a few blocks at a time, and never rests" {
+  set_time_limit(120s)
+  var night = studio_with(logs, List.filled(200, Job { ..render, file_blocks: 4 }))
+  night.expect_logs_within(35s, 60s)
+}
+
 // The smaller frames pass the scene, and the turn that's kept for the oldest save goes to the large
 // ones.
 test "a scene that's being saved lands among jobs with larger and smaller frames" {
