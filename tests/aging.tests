@@ -197,6 +197,21 @@ test "however heavy writers save, small files land within the longest age" (
   night.expect_files_within(night.pacer.config.max_age)
 }
 
+type CrowdSize = Int where 1 <= it <= 300
+type FewBlocks = Int where 1 <= it <= 32
+
+test "however many writers save without a rest, and however little, a small file lands" (
+  size: CrowdSize,
+  file_blocks: FewBlocks,
+  speed: Speed,
+) {
+  set_time_limit(120s)
+  crowd = List.filled(size, Job { ..render, file_blocks })
+  model = Model { ..array, blocks_per_second: speed.blocks_per_second }
+  var night = studio_with(Job { ..logs, files: 1 }, crowd, [model])
+  night.expect_files_within(night.pacer.config.max_age)
+}
+
 test "however heavy writers save, a small file's own save ends within the longest age" (
   load: Workload,
   is_scattered: Bool,
