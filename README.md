@@ -41,8 +41,8 @@ disk that seeks and stalls, for trying your settings.
 
 **The limit:** no file goes ahead of a save, however old it is. If rested writers' small saves alone
 leave the disk no gap, a file that nobody saves still waits, and so do the heavy writers. A writer
-counts as rested until it has used up its 512 blocks, so a crowd that saves a few blocks at a time
-can take a minute or more to be stopped. Save a file if it has to be on the disk by a certain time.
+that goes straight from one save to the next counts as rested for only 5 s of that, however little
+it writes. Save a file if it has to be on the disk by a certain time.
 
 [NOTES.md](NOTES.md) has the finer rules, such as what happens when two saves overlap.
 

@@ -285,6 +285,20 @@ test "neither a rested writer nor another disk waits for that file" {
     == Written { blocks: 20, pause: 0s }
 }
 
+test "a writer keeps its credit through a short save while a file is held back, but not a long one" {
+  (takes, blocks) = each((4999ms, 19), (5s, 0))
+  var pacer = paced_pacer()
+  _ = pacer.put(scene, 0, "s")
+  now = pacer.save_slowly(5)
+  expect pacer.write(render, next_frame, 0, "r", now).blocks == 1
+  _ = pacer.begin_save(render, next_frame, now)
+  for request in [pacer.issue(now), pacer.issue(now)] {
+    pacer.complete(request, :saved, now + takes)
+  }
+
+  expect pacer.write(render, next_frame, 1, "r".repeat(19), now + takes).blocks == blocks
+}
+
 test "nobody waits for a file that's being saved, or isn't overdue, or that a save has only just passed" {
   // A large file has a longer age, and the last of these saves has had the disk for a second.
   (other_file, save_blocks) = each(("", 10), (heavy_write, 10), ("s", 3))

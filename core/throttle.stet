@@ -57,6 +57,8 @@ pub type Pace {
   credit: F64,
   // Seconds of pause that are owed, but are still too few to sleep for.
   debt: F64 = 0.0,
+  // The time in saves that didn't count as rest, less the rest since, up to `rest_time`.
+  unrested: Duration = 0s,
   // How long the writer has been told to wait for room since it last got some.
   pub readonly blocked_for: Duration = 0s,
 }
@@ -87,12 +89,17 @@ pub fn Pace.rest(edit self, now: Duration, config: Config) {
   full = F64(config.small_save)
   @credit = min(@credit + full * (rested / config.rest_time.float_seconds()), full)
   @debt = max(@debt - rested, 0.0)
+  @unrested = max(@unrested - (now - @resume_at), 0s)
   @resume_at = now
 }
 
-// Keeps the time from `from` to `until` from counting as rest.
+// Keeps the time from `from` to `until` from counting as rest. A writer who goes on like that for
+// `rest_time` loses its credit, since a crowd could take many minutes to spend theirs a few blocks
+// at a time.
 pub fn Pace.skip_rest(edit self, from: Duration, until: Duration, config: Config) {
   if @resume_at < from { @rest(from, config) }
+  @unrested = min(@unrested + max(until - @resume_at, 0s), config.rest_time)
+  if @unrested == config.rest_time { @credit = 0.0 }
   @resume_at = max(@resume_at, until)
 }
 

@@ -4,7 +4,8 @@ import pacer { Config, Written }
 import ./ages { Ages }
 
 // An amount is in blocks times the microseconds of `rest_time`, so that it's a whole number.
-type Bound { amount: Int, rests_from: Duration }
+// `in_saves` is how much longer the writer has spent in saves that earned nothing than at rest.
+type Bound { amount: Int, rests_from: Duration, in_saves: Duration = 0s }
 
 pub type Credit { least: Bound, most: Bound, pub readonly paused_until: Duration }
 
@@ -21,7 +22,17 @@ fn Bound.rest(edit self, until: Duration, rounding: Int, config: Config) {
   full = amount_of(config.small_save, config)
   earned = (until - @rests_from).micros() * config.small_save
   @amount = if earned >= full { full } else { min(@amount + earned - rounding, full) }
+  @in_saves = max(@in_saves - (until - @rests_from), 0s)
   @rests_from = until
+}
+
+fn Bound.earn_nothing(edit self, until: Duration, config: Config) {
+  if until > @rests_from {
+    @in_saves += until - @rests_from
+    @rests_from = until
+  }
+
+  if @in_saves >= config.rest_time { (@amount, @in_saves) = (0, config.rest_time) }
 }
 
 pub fn Credit.rest(edit self, now: Duration, config: Config) {
@@ -42,9 +53,9 @@ pub fn Credit.note_save(
 ) {
   if not ages.may_be_catching_up() { return }
   @least.rest(first_began, 1, config)
-  @least.rests_from = max(@least.rests_from, now)
+  @least.earn_nothing(now, config)
   @most.rest(began, 0, config)
-  if ages.must_be_catching_up() { @most.rests_from = max(@most.rests_from, now) }
+  if ages.must_be_catching_up() { @most.earn_nothing(now, config) }
 }
 
 pub fn Credit.surely_covers(self, blocks: Size, config: Config) -> Bool {
@@ -62,6 +73,6 @@ pub fn Credit.spend(edit self, written: Written, new_blocks: Size, now: Duration
   most = max(@most.amount - cost, min(@most.amount, amount_of(1, config)))
   is_refused = written.blocks == 0
   @paused_until = now + written.pause
-  @least = Bound { amount: if is_refused { 0 } else { least }, rests_from: @paused_until }
-  @most = Bound { amount: if is_refused { 0 } else { most }, rests_from: @paused_until }
+  @least = Bound { ..@least, amount: if is_refused { 0 } else { least }, rests_from: @paused_until }
+  @most = Bound { ..@most, amount: if is_refused { 0 } else { most }, rests_from: @paused_until }
 }

@@ -121,8 +121,15 @@ fn World.save(edit self, writer: Writer, file: File) {
   needs = @newest.filter((place, _) => place.0 == file)
   id = @pacer.begin_save(writer, file, @clock)
   @saves.push(Save { id, writer, file, began: @now, needs })
-  @waiting.meet(writer)
+  @meet(writer)
   @expect_finished([])
+}
+
+fn World.meet(edit self, writer: Writer) {
+  @waiting.meet(writer)
+  for disk in 0..@config.disks.size {
+    _ = @credits.get_or_insert((writer, disk), Credit.new(@now, @config))
+  }
 }
 
 // A save ends as soon as it lacks nothing, or a request for something that it lacks has failed.
@@ -158,7 +165,8 @@ fn World.write(edit self, writer: Writer, file: File, first: Size, count: Size) 
 
   @read_clock()
   expect 0s <= written.pause <= @config.max_pause and (written.blocks > 0 or written.pause > 0s)
-  edit credit = @credits.get_or_insert((writer, file.disk), Credit.new(@now, @config))
+  @meet(writer)
+  edit credit = @credits[(writer, file.disk)]
   if @now < credit.paused_until {
     expect written.blocks == 0 and @now + written.pause == credit.paused_until
     return
