@@ -94,6 +94,16 @@ test "a crowd whose credit exceeds the allowance neither stalls nor shuts the ar
   expect night.totals[0].busy == 12s and night.peak_unsaved <= allowance
 }
 
+// There's room for 512 of the frames, and each waits long enough in its save to earn the next.
+test "a crowd whose saves fill the disk's share shuts out neither the artist nor its own members" {
+  set_time_limit(120s)
+  crowd = List.filled(600, Job { ..render, file_blocks: 128, saves: true })
+  var night = studio_with([Model { ..spinning, seek: 0s }], crowd, Job { ..artist, starts: 15s })
+  night.run_until(25s)
+  expect night.progress[0].files > 0 and night.waits(0).blocked.count == 0
+  expect night.progress.all(progress => progress.files > 0)
+}
+
 // Each job's part of the allowance makes runs that take about five seeks' time to write.
 test "many slow streams aren't mistaken for small files, and still make long runs" {
   var night = studio_with([spinning], List.filled(64, render))
