@@ -104,6 +104,23 @@ test "a crowd whose saves fill the disk's share shuts out neither the artist nor
   expect night.progress.all(progress => progress.files > 0)
 }
 
+type CrowdSize = Int where 1 <= it <= 300
+type FrameSize = Int where 16 <= it <= 256
+
+test "writers that never rest can't keep the artist out of the reserve, however they save" (
+  size: CrowdSize,
+  file_blocks: FrameSize,
+  has_seeks: Bool,
+) {
+  set_time_limit(120s)
+  model = Model { blocks_per_second: 8000, seek: if has_seeks { 8ms } else { 0s } }
+  crowd = List.filled(size, Job { ..render, file_blocks, saves: true })
+  jobs = [Job { ..artist, starts: 15s }].list() + crowd
+  var night = Studio.new(4096, [Drive { name: "disk", guaranteed: 4096, model }], jobs)
+  night.run_until(25s)
+  expect night.progress[0].files > 0 and night.waits(0).blocked.longest < 5s
+}
+
 // Each job's part of the allowance makes runs that take about five seeks' time to write.
 test "many slow streams aren't mistaken for small files, and still make long runs" {
   var night = studio_with([spinning], List.filled(64, render))
