@@ -7,8 +7,9 @@
   back have been issued, which for thousands of files is well after that save.
 - **Is waiting for a save rest?** In a crowd, each job waits so long for its save that it earns the
   credit for its next frame, and none would count as heavy. So a save that ends while heavy writers
-  are waiting for such files earns its writer no credit. At other times it does. A writer that has
-  spent `rest_time` longer in such saves than at rest loses the credit that it had.
+  have to wait, for such files or for room on its disk, earns its writer no credit. At other times
+  it does. A writer that has spent `rest_time` longer in such saves than at rest loses the credit
+  that it had.
 - **A pile of small files, and no saves.** Long runs still get one request in nine, and pauses are
   as usual, so a pile that takes longer than `max_age` to write can miss the bound in rule 6. Should
   heavy writers wait for it too?

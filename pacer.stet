@@ -306,9 +306,10 @@ pub fn Pacer.complete(edit self, request: Request, outcome: Outcome, now: Durati
   disk = request.file.disk
   if @disks.get(disk)?.issued_pages(request.id) is none { fail :unknown_request }
   @advance(now)
+  was_full = @is_full(disk)
   completed = @disks[disk].complete(request.id, outcome == :saved, @now, @config, edit @pages)
   @allowance.release(disk, completed.freed_pages)
-  for id in completed.ended_saves { @finish_save(id, outcome) }
+  for id in completed.ended_saves { @finish_save(id, outcome, was_full) }
 }
 
 // Starts to save all that's been written to the file so far, as fsync does, and returns the id that
@@ -323,11 +324,15 @@ pub fn Pacer.begin_save(edit self, writer: Writer, file: File, now: Duration) ->
   id = @new_id()
   @add_writer(writer)
   @pending_saves[id] = PendingSave { writer, file, began: @now }
-  if not @disks[file.disk].begin_save(id, file.id, @now) { @finish_save(id, :saved) }
+  if not @disks[file.disk].begin_save(id, file.id, @now) { @finish_save(id, :saved, false) }
   id
 }
 
-fn Pacer.finish_save(edit self, id: Int, outcome: Outcome) {
+// Whether a disk has no room for heavy writers.
+fn Pacer.is_full(self, disk: Size) -> Bool { @allowance.ordinary_room(disk, @limits[disk]) == 0 }
+
+// `was_full` is about the time that the save waited, before its last request made room.
+fn Pacer.finish_save(edit self, id: Int, outcome: Outcome, was_full: Bool) {
   claim identical(@disks, old @disks)
 
   PendingSave { writer, file, began } =
@@ -336,8 +341,9 @@ fn Pacer.finish_save(edit self, id: Int, outcome: Outcome) {
     state.note_save(@now - began)
 
     // In a crowd, each job waits so long for its save that the credit would pay for its next frame.
-    // None of them would count as heavy, and their saves would never run out.
-    if @disks[file.disk].backlog.is_catching_up() {
+    // None of them would count as heavy, so their saves would never run out, and they'd take the
+    // reserve as soon as it was free.
+    if was_full or @disks[file.disk].backlog.is_catching_up() {
       state.paces[file.disk].skip_rest(began, @now, @config)
     }
   }

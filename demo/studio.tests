@@ -118,7 +118,7 @@ test "writers that never rest can't keep the artist out of the reserve, however 
   jobs = [Job { ..artist, starts: 15s }].list() + crowd
   var night = Studio.new(4096, [Drive { name: "disk", guaranteed: 4096, model }], jobs)
   night.run_until(25s)
-  expect night.progress[0].files > 0 and night.waits(0).blocked.longest < 5s
+  expect night.progress[0].files > 0 and night.waits(0).blocked.count == 0
 }
 
 // Each job's part of the allowance makes runs that take about five seeks' time to write.

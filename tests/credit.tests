@@ -41,21 +41,27 @@ pub fn Credit.rest(edit self, now: Duration, config: Config) {
   expect @least.amount <= @most.amount
 }
 
-// A save earns nothing if it ends while its disk is catching up with held-back files. If the
-// writer's saves overlap, the time since the first of them began may or may not have been earned.
+// Whether a disk had no room for heavy writers. The model doesn't follow how the spare is divided,
+// so it can't always tell.
+pub type Fullness = not_full | maybe_full | full
+
+// A save earns nothing if it ends while its disk is full, or is catching up with held-back files.
+// If the writer's saves overlap, the time since the first of them began may or may not have been
+// earned.
 pub fn Credit.note_save(
   edit self,
   first_began: Duration,
   began: Duration,
   now: Duration,
+  fullness: Fullness,
   ages: Ages,
   config: Config,
 ) {
-  if not ages.may_be_catching_up() { return }
+  if fullness == :not_full and not ages.may_be_catching_up() { return }
   @least.rest(first_began, 1, config)
   @least.earn_nothing(now, config)
   @most.rest(began, 0, config)
-  if ages.must_be_catching_up() { @most.earn_nothing(now, config) }
+  if fullness == :full or ages.must_be_catching_up() { @most.earn_nothing(now, config) }
 }
 
 pub fn Credit.surely_covers(self, blocks: Size, config: Config) -> Bool {

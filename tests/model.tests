@@ -3,7 +3,7 @@
 import pacer { Config, File, Pacer, Request, Writer, Written }
 import random
 import ./ages { Ages, FileFacts }
-import ./credit { Credit }
+import ./credit { Credit, Fullness }
 import ./settings
 import ./waiting { Waiting }
 
@@ -122,7 +122,7 @@ fn World.save(edit self, writer: Writer, file: File) {
   id = @pacer.begin_save(writer, file, @clock)
   @saves.push(Save { id, writer, file, began: @now, needs })
   @meet(writer)
-  @expect_finished([])
+  @expect_finished([], :not_full)
 }
 
 fn World.meet(edit self, writer: Writer) {
@@ -133,7 +133,7 @@ fn World.meet(edit self, writer: Writer) {
 }
 
 // A save ends as soon as it lacks nothing, or a request for something that it lacks has failed.
-fn World.expect_finished(edit self, failed: [Place]) {
+fn World.expect_finished(edit self, failed: [Place], fullness: Fullness) {
   for save in copy @saves {
     is_landed = save.needs.all((place, _) => not @lacks(save, place))
     if not is_landed and not failed.any(place => @lacks(save, place)) { continue }
@@ -145,7 +145,7 @@ fn World.expect_finished(edit self, failed: [Place]) {
       own = @saves.filter(
         other => other.writer == save.writer and other.file.disk == save.file.disk
       )
-      credit.note_save(own[0].began, save.began, @now, @ages[save.file.disk], @config)
+      credit.note_save(own[0].began, save.began, @now, fullness, @ages[save.file.disk], @config)
     }
 
     @saves.retain(other => other.id != save.id)
@@ -215,6 +215,13 @@ fn World.store(edit self, places: [Place]) {
 
 fn World.reserve(self, disk: Size) -> Int {
   min(@config.small_save, @config.disks[disk].guaranteed / 2)
+}
+
+fn World.fullness(self, disk: Size) -> Fullness {
+  unreserved = @config.disks[disk].guaranteed - @reserve(disk)
+  spare = @config.allowance - @config.disks.sum(other => Int(other.guaranteed))
+  if @held(disk) < unreserved { return :not_full }
+  if @held(disk) - @in_reserve[disk] < unreserved + spare { :maybe_full } else { :full }
 }
 
 // The reserve is the first to be refilled.
@@ -307,15 +314,16 @@ fn World.complete(edit self, pick: u8, is_saved: Bool) {
     if is_saved { @landed[place] = version }
   }
 
+  fullness = @fullness(flight.request.file.disk)
   @pacer.complete(flight.request, if is_saved { :saved } else { :failed }, @clock)
   @ages[flight.request.file.disk].note_ended()
   if is_saved {
     @flights.remove(index)
     @note_freed(flight.request.file.disk, flight.request.blocks)
-    @expect_finished([])
+    @expect_finished([], fullness)
   } else {
     @flights[index].failed_at = @now
-    @expect_finished(flight.places())
+    @expect_finished(flight.places(), fullness)
   }
 }
 
