@@ -1,8 +1,8 @@
 // The work of a run of calls has to grow no faster than their number. A test may take only so many
 // steps, which is ample for these unless it does, so none of them may call `set_time_limit`.
-import pacer { Config, DiskConfig, File, Pacer, Writer }
+import pacer { Config, DiskConfig, File, Pacer, Request, Writer }
 
-const count = 20_000
+const count = 40_000
 const writer = Writer { id: 0 }
 
 // Nobody pauses, since it never gets half full.
@@ -17,8 +17,12 @@ fn Pacer.put(edit self, id: Int, block: Size) {
 
 fn Pacer.save(edit self, id: Int) { _ = @begin_save(writer, File { disk: 0, id }, 0s) }
 
+fn Pacer.work(edit self, outcome: pacer.Outcome, now: Duration) {
+  while @next_request(0, now) is some(request) { @complete(request, outcome, now) }
+}
+
 fn Pacer.expect_all_saved(edit self, saves: Size) {
-  while @next_request(0, 1s) is some(request) { @complete(request, :saved, 1s) }
+  @work(:saved, 1s)
   for _ in 0..saves { expect @next_finished_save()?.outcome == :saved }
   expect @next_finished_save() is none and @unsaved() == 0
 }
@@ -30,5 +34,36 @@ test "a log can begin a save after each block while its disk is stalled" {
     layer.save(0)
   }
 
+  layer.expect_all_saved(count)
+}
+
+// How far each write's file and block are from those of the one before.
+table Layout | file_step: Size | block_step: Size {
+  rewritten  | 0               | 0
+  appended   | 0               | 1
+  scattered  | 0               | 64
+  many_files | 1               | 0
+}
+
+type Saving = after_each_write | at_the_end
+type Health = working | stalled | stuck_on_one_request
+
+test "the work keeps in step with the calls, however files are written and saved" {
+  layout = each(Layout.all)
+  saving = each(Saving.all)
+  health = each(Health.all)
+  var layer = roomy_pacer(), stuck: Request? = none
+  for at in 0..count {
+    layer.put(at * layout.file_step, at * layout.block_step)
+    if saving == :after_each_write { layer.save(at * layout.file_step) }
+    if health == :stuck_on_one_request and at == 0 { stuck = layer.next_request(0, 0s) }
+    if health != :stalled { layer.work(:saved, 0s) }
+  }
+
+  if saving == :at_the_end {
+    for at in 0..count { layer.save(at * layout.file_step) }
+  }
+
+  if stuck is some(request) { layer.complete(request, :saved, 0s) }
   layer.expect_all_saved(count)
 }
