@@ -59,7 +59,7 @@ saves on the busiest one take about 0.1 s at worst.
 With an allowance of 1 GiB, writing and flushing a 4 KiB block took about 0.4 µs in long writes, which
 is a tenth more than copying it. It took 0.5 µs in single appends, 1.1 µs at random, and under 2 µs
 with a save. Bookkeeping is outside the allowance. It's a few bytes a block for long runs, and up to
-about 1 KB for a block that has a file and a save to itself.
+about 1.3 KB for a block that has a file and a save to itself. Saves of one file share their records.
 
 Once in each second of saves, `next_request` looks through a disk's aged data for held-back files.
 The benchmark leaves that out, since its disk takes no time. With 1 GiB of single blocks, each with

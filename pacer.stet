@@ -210,7 +210,7 @@ pub fn Pacer.write(
   must_wait = disk.backlog.is_catching_up() and not is_light
   room = if must_wait { 0 } else { min(slice, @allowance.room(file.disk, limit, is_light)) }
 
-  stored = disk.backlog.store(run, bytes, room, @now, edit @pages)
+  stored = disk.store(run, bytes, room, @now, edit @pages)
   disk.backlog.set_streaming(file.id, not is_light and first_block + run.count > @config.small_save)
   @allowance.charge(file.disk, stored.new_pages, limit, is_light)
 

@@ -89,6 +89,7 @@ pub fn Backlog.is_isolated(self, run: Run) -> Bool {
 
 // Stores blocks in order, and stops at the first that would need more than `room` new pages. A
 // dirty block is overwritten in place, but one that's only flushing needs a second page.
+// `note_dirtied` gets each segment's index, and the blocks there that weren't dirty before.
 pub fn Backlog.store(
   edit self,
   run: Run,
@@ -96,6 +97,7 @@ pub fn Backlog.store(
   room: Size,
   now: Duration,
   edit pages: Pages,
+  note_dirtied: fn(Int, u64),
 ) -> Stored {
   require bytes.size == run.count * pages.block_size
 
@@ -125,6 +127,7 @@ pub fn Backlog.store(
     blocks += stored.blocks
     new_pages += stored.new_pages
     prove is_written(old self, self, run, blocks)
+    note_dirtied(whole.index, @segments[slot].marks.dirty & ~dirty)
     @requeue(slot, now)
     if stored.blocks < whole.count { break }
   }

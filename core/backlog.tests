@@ -4,7 +4,8 @@ const settings = Config { allowance: 2000, disks: [], small_save: 64 }
 type Rig { backlog: Backlog = Backlog {}, pages: Pages = Pages.new(2000, 1), now: Duration = 0s }
 
 fn Rig.write(edit self, file: Int, first: Int, count: Size, room: Size = 2000) -> Stored {
-  @backlog.store(Run { file, first, count }, List.filled(count, u8(7)), room, @now, edit @pages)
+  bytes = List.filled(count, u8(7))
+  @backlog.store(Run { file, first, count }, bytes, room, @now, edit @pages, (_, _) => {})
 }
 
 fn Rig.flush(edit self, limit: Size = 500) -> (Int, Int, Int)? {

@@ -1,5 +1,5 @@
 // One disk's requests: which to issue next, and what to do when one ends.
-import ./backlog { Backlog, Flush, is_ended, is_started, loses_nothing, same_marks }
+import ./backlog { Backlog, Flush, Stored, is_ended, is_started, loses_nothing, same_marks }
 import ./config { Config, DiskConfig }
 import ./pages { Page, Pages }
 import ./runs { Run }
@@ -50,6 +50,22 @@ pub spec fn Disk.is_in_request(self, id: Int, file: Int, block: Int) -> Bool {
 
 // While the disk has saves in progress, it writes no file but theirs.
 pub spec fn Disk.may_write(self, file: Int) -> Bool { @saves.is_empty() or @saves.is_saving(file) }
+
+// Stores blocks as Backlog.store does, and keeps track of them for the file's next save.
+pub fn Disk.store(
+  edit self,
+  run: Run,
+  bytes: [u8],
+  room: Size,
+  now: Duration,
+  edit pages: Pages,
+) -> Stored {
+  proved require room <= pages.free_count()
+
+  @backlog.store(run, bytes, room, now, edit pages, (index, blocks) => {
+    @saves.note_dirtied(run.file, index, blocks)
+  })
+}
 
 // Chooses the next run and records it as request `id`, if the disk has room for another.
 pub fn Disk.issue(edit self, id: Int, now: Duration, config: Config) -> Run? {
@@ -111,7 +127,7 @@ pub fn Disk.complete(
   flush = @issued.swap_remove(id) else panic("the request has been issued")
   if not @saves.is_empty() { @saving_time += now - max(@speed.busy_since, @counts_from) }
   @speed.note_ended(flush.run.count, is_saved, now)
-  ended_saves = @saves.note_ended(id, flush.run.file, is_saved)
+  ended_saves = @saves.note_ended(id, flush.run, is_saved)
   if is_saved {
     return Completed { freed_pages: @backlog.end_flush(flush, true, now, edit pages), ended_saves }
   }

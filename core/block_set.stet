@@ -1,0 +1,25 @@
+// Some of one file's blocks, as a mask for each segment that has any.
+import sorted { SortedMap }
+import ./runs { Run }
+
+pub type BlockSet { pub readonly masks: SortedMap<Int, u64>, pub readonly count: Size = 0 }
+
+pub fn BlockSet.new() -> BlockSet { BlockSet { masks: SortedMap.new() } }
+
+pub fn BlockSet.mask(self, index: Int) -> u64 { @masks.get(index) else 0 }
+
+pub fn BlockSet.add(edit self, index: Int, blocks: u64) {
+  before = @mask(index)
+  if blocks & ~before == 0 { return }
+  @count += (blocks & ~before).count_ones()
+  _ = @masks.put(index, before | blocks)
+}
+
+pub fn BlockSet.remove(edit self, run: Run) {
+  for piece in run.pieces() {
+    edit mask = @masks.get(piece.index) else continue
+    @count -= (mask & piece.mask()).count_ones()
+    mask &= ~piece.mask()
+    if mask == 0 { _ = @masks.remove(piece.index) }
+  }
+}
