@@ -2,7 +2,7 @@
 // steps, which is ample for these unless it does, so none of them may call `set_time_limit`.
 import pacer { Config, DiskConfig, File, Pacer, Request, Writer }
 
-const count = 40_000
+const count = 80_000
 const writer = Writer { id: 0 }
 
 // Nobody pauses, since it never gets half full.
@@ -65,5 +65,13 @@ test "the work keeps in step with the calls, however files are written and saved
   }
 
   if stuck is some(request) { layer.complete(request, :saved, 0s) }
+  layer.expect_all_saved(count)
+}
+
+test "a pile of files can be saved after their disk has failed them all" {
+  var layer = roomy_pacer()
+  for id in 0..count { layer.put(id, 0) }
+  layer.work(:failed, 0s)
+  for id in 0..count { layer.save(id) }
   layer.expect_all_saved(count)
 }
