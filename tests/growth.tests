@@ -1,5 +1,5 @@
-// The work of a run of calls has to grow no faster than their number. A test may take only so many
-// steps, which is ample for these unless it does, so none of them may call `set_time_limit`.
+// The work of a run of calls has to grow no faster than their number. A test's usual limits on
+// time and steps are ample for these unless it does, so none of them may call `set_time_limit`.
 import pacer { Config, DiskConfig, File, Pacer, Request, Writer }
 
 const count = 80_000
@@ -46,18 +46,27 @@ table Layout | file_step: Size | block_step: Size {
 }
 
 type Saving = after_each_write | at_the_end
-type Health = working | stalled | stuck_on_one_request
+type Health = working | stalled | stuck_on_one_request | failing
 
 test "the work keeps in step with the calls, however files are written and saved" {
   layout = each(Layout.all)
   saving = each(Saving.all)
   health = each(Health.all)
+
+  // Each save after a failure tries its whole file again, so there the work really does grow.
+  fails_each_save = health == :failing and saving == :after_each_write
+  if fails_each_save and layout.block_step > 0 { return }
+
   var layer = roomy_pacer(), stuck: Request? = none
   for at in 0..count {
     layer.put(at * layout.file_step, at * layout.block_step)
     if saving == :after_each_write { layer.save(at * layout.file_step) }
     if health == :stuck_on_one_request and at == 0 { stuck = layer.next_request(0, 0s) }
-    if health != :stalled { layer.work(:saved, 0s) }
+    if health != :stalled {
+      layer.work(if health == :failing { :failed } else { :saved }, 0s)
+    }
+
+    if fails_each_save { expect layer.next_finished_save()?.outcome == :failed }
   }
 
   if saving == :at_the_end {
@@ -65,7 +74,7 @@ test "the work keeps in step with the calls, however files are written and saved
   }
 
   if stuck is some(request) { layer.complete(request, :saved, 0s) }
-  layer.expect_all_saved(count)
+  layer.expect_all_saved(if fails_each_save { 0 } else { count })
 }
 
 test "a pile of files can be saved after their disk has failed them all" {
