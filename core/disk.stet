@@ -2,12 +2,10 @@
 import ./backlog { Backlog, Flush, Stored, is_ended, is_started, loses_nothing, same_marks }
 import ./config { Config, DiskConfig }
 import ./pages { Page, Pages }
+import ./retries { Retries }
 import ./runs { Run }
 import ./saves { Saves }
 import ./speed { Speed }
-
-// A failed flush keeps its blocks marked as flushing while it rests, so nothing else chooses them.
-type Resting { flush: Flush, until: Duration }
 
 // While saves have the disk, it looks this many times in each `max_age` for files that they hold
 // back.
@@ -19,7 +17,7 @@ pub type Disk {
   pub readonly speed: Speed,
   saves: Saves = Saves.new(),
   issued: Map<Int, Flush> = Map(),
-  resting: Deque<Resting> = Deque(),
+  retries: Retries = Retries.new(),
   // When it last looked for such files, and how long it has worked with a save in progress since.
   looked_at: Duration? = none,
   saving_time: Duration = 0s,
@@ -132,7 +130,7 @@ pub fn Disk.complete(
     return Completed { freed_pages: @backlog.end_flush(flush, true, now, edit pages), ended_saves }
   }
 
-  @resting.push_back(Resting { flush, until: now + config.retry_delay })
+  @retries.add(id, flush, now + config.retry_delay)
   Completed { freed_pages: 0, ended_saves }
 }
 
@@ -144,7 +142,7 @@ pub fn Disk.begin_save(edit self, id: Int, file: Int, now: Duration) -> Bool {
   @saves.begin(id, file, requests, @backlog)
 }
 
-pub fn Disk.next_retry(self) -> Duration? { @resting.first()?.until }
+pub fn Disk.next_retry(self) -> Duration? { @retries.next_time() }
 
 // Makes failed blocks ready again once they've rested, and returns how many pages that freed.
 pub fn Disk.wake_rested(edit self, now: Duration, edit pages: Pages) -> Size {
@@ -152,9 +150,8 @@ pub fn Disk.wake_rested(edit self, now: Duration, edit pages: Pages) -> Size {
   claim loses_nothing(old @backlog, @backlog) and identical(@saves, old @saves)
 
   var freed = 0
-  while @next_retry() is some(until) and until <= now {
-    rested = @resting.pop_front() else panic("there's a retry")
-    freed += @backlog.end_flush(rested.flush, false, now, edit pages)
+  while @retries.take_rested(now) is some(flush) {
+    freed += @backlog.end_flush(flush, false, now, edit pages)
   }
 
   freed
@@ -166,11 +163,9 @@ pub fn Disk.wake_file(edit self, file: Int, now: Duration, edit pages: Pages) ->
   claim loses_nothing(old @backlog, @backlog)
 
   var freed = 0
-  @resting.retain(resting => {
-    if resting.flush.run.file != file { return true }
-    freed += @backlog.end_flush(resting.flush, false, now, edit pages)
-    false
-  })
+  while @retries.take_from_file(file) is some(flush) {
+    freed += @backlog.end_flush(flush, false, now, edit pages)
+  }
 
   freed
 }

@@ -334,6 +334,9 @@ fn World.check(self) {
     status = @pacer.disk_status(disk)
     expect status.unsaved == held and status.share >= disk_config.guaranteed
     expect status.share - held >= @reserve(disk) - @in_reserve[disk]
+    flights = @flights.filter(flight => flight.request.file.disk == disk)
+    first_failure = flights.filter_map(flight => flight.failed_at).min()
+    expect @pacer.next_retry(disk) == first_failure.map(time => time + @config.retry_delay)
     unsaved += held
     promised += max(held, disk_config.guaranteed)
   }
