@@ -162,6 +162,28 @@ test "requests are cut to half of the queue's time, at the measured speed" {
   expect lengths[0] == 64 and 490 <= (lengths.max() else 0) <= 500
 }
 
+// Has a disk write 10,000 blocks in a second, and returns the time then.
+fn Pacer.warm_up(edit self, disk: Size, start: Duration) -> Duration {
+  var now = start
+  for _ in 0..100 {
+    expect @write(render, File { disk, id: 1 }, 0, "f".repeat(100), now).blocks == 100
+    while @next_request(disk, now) is some(request) {
+      now += 100us * request.blocks
+      @complete(request, :saved, now)
+    }
+  }
+
+  now
+}
+
+test "a disk that's never been used doesn't take the spare from one that's working" {
+  flash = DiskConfig { guaranteed: 1000, queue_depth: 32, queue_time: 5ms }
+  disks = [DiskConfig { guaranteed: 1000 }, flash].list()
+  var pacer = Pacer.new(Config { allowance: 102_000, block_size: 1, disks })
+  _ = pacer.warm_up(0, 0s)
+  expect pacer.disk_status(0).share > 80_000
+}
+
 // Writes ten blocks at a time to disk 0, which does nothing, until there's no room. It returns the
 // time then, and each pause beside the level that earned it.
 fn Pacer.flood(edit self) -> (Duration, List<(Int, Duration)>) {
