@@ -24,6 +24,9 @@ type Step =
   | wait(u8)
   | rewind(u8)
 
+// A disk counts as slower than this until it has shown otherwise. It's 8 MB a second, in 4 KiB.
+const slow_speed = 2000.0
+
 // Each block that's written holds a new, higher version number.
 type Version = Int
 type Place = (File, Int)
@@ -44,6 +47,8 @@ type World {
   // The blocks whose newest version is in no request.
   dirty: Set<Place> = Set(),
   flights: List<Flight> = [],
+  // The disks that have ever saved a request.
+  measured: Set<Int> = Set(),
   saves: List<Save> = [],
   credits: Map<(Writer, Int), Credit> = Map(),
   // For each disk, the most of its reserve that light writes can be using.
@@ -319,6 +324,7 @@ fn World.complete(edit self, pick: u8, is_saved: Bool) {
   @ages[flight.request.file.disk].note_ended()
   if is_saved {
     @flights.remove(index)
+    @measured.add(flight.request.file.disk)
     @note_freed(flight.request.file.disk, flight.request.blocks)
     @expect_finished([], fullness)
   } else {
@@ -334,6 +340,7 @@ fn World.check(self) {
     status = @pacer.disk_status(disk)
     expect status.unsaved == held and status.share >= disk_config.guaranteed
     expect status.share - held >= @reserve(disk) - @in_reserve[disk]
+    expect @measured.has(disk) or status.blocks_per_second < slow_speed
     flights = @flights.filter(flight => flight.request.file.disk == disk)
     first_failure = flights.filter_map(flight => flight.failed_at).min()
     expect @pacer.next_retry(disk) == first_failure.map(time => time + @config.retry_delay)
