@@ -11,6 +11,10 @@ import ./speed { Speed }
 // back.
 const looks_per_max_age = 30
 
+// In blocks a second. Settings that suit a fast disk would otherwise win it most of the spare, even
+// if it were never used.
+const fastest_guess = 1280.0
+
 pub type Disk {
   config: DiskConfig,
   pub backlog: Backlog = Backlog.new(),
@@ -31,7 +35,7 @@ pub data Completed { freed_pages: Size, ended_saves: List<Int> }
 // Until it's been measured, a disk is taken to be slow, so its first requests are short.
 pub fn Disk.new(config: DiskConfig) -> Disk {
   guess = F64(config.min_request) * F64(config.queue_depth) / config.queue_time.float_seconds()
-  Disk { config, speed: Speed.new(guess) }
+  Disk { config, speed: Speed.new(min(guess, fastest_guess)) }
 }
 
 fn Disk.request_limit(self, now: Duration) -> Size {
