@@ -184,6 +184,23 @@ test "a disk that's never been used doesn't take the spare from one that's worki
   expect pacer.disk_status(0).share > 80_000
 }
 
+test "a disk that fails every request at once doesn't keep its speed or its share" {
+  disks = List.filled(2, DiskConfig { guaranteed: 1000 })
+  var pacer = Pacer.new(Config { allowance: 102_000, block_size: 1, disks })
+  var now = pacer.warm_up(1, pacer.warm_up(0, 0s))
+  expect pacer.put(frame, 0, "f".repeat(5000), now) == 5000
+  for _ in 0..60 {
+    while pacer.next_request(0, now) is some(request) {
+      now += 100us
+      pacer.complete(request, :failed, now)
+    }
+
+    now = pacer.next_retry(0) else panic("the blocks are resting")
+  }
+
+  expect pacer.disk_status(0).blocks_per_second < 100.0 and pacer.disk_status(1).share > 90_000
+}
+
 // Writes ten blocks at a time to disk 0, which does nothing, until there's no room. It returns the
 // time then, and each pause beside the level that earned it.
 fn Pacer.flood(edit self) -> (Duration, List<(Int, Duration)>) {
