@@ -45,3 +45,22 @@ test "a stall shows before any request ends, and so do failures" {
   speed.note_ended(100, false, now + 1s)
   expect speed.blocks_per_second(now + 1s) < 500.0
 }
+
+type RequestSize = Int where 1 <= it <= 2048
+
+test "a disk that has failed ten seconds' work is slow, however soon it answered, and recovers" (
+  blocks: RequestSize,
+  answer_micros: u16,
+) {
+  var speed = Speed.new(1.0)
+  var now = speed.work(0s, 10, 100ms)
+  for _ in 0..10_000.ceil_div(blocks) {
+    speed.note_issued(blocks, now)
+    now += 1us * Int(answer_micros)
+    speed.note_ended(blocks, false, now)
+  }
+
+  expect speed.blocks_per_second(now) < 100.0
+  now = speed.work(now, 30, 100ms)
+  expect is_near(speed.blocks_per_second(now), 1000.0)
+}
