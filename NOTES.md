@@ -52,8 +52,8 @@
   the writer isn't pausing (but see the second open question), and a writer who finds no room loses
   it.
 - A paced writer pays for `run_cost` more blocks when it starts a new run.
-- An idle disk keeps its share. One that's never been used counts as slow, and a stalled one gets
-  slower. A share that shrinks does so as the disk drains.
+- An idle disk keeps its share. One that's never been used counts as slow, and one that stalls or
+  fails gets slower. A share that shrinks does so as the disk drains.
 - A disk with room in its queue is given work at once. Nothing is delayed to let a run grow.
 - Runs are ranked by powers of two up to 64 blocks, and the first to reach a rank goes first. A long
   run that continues the last request beats them all.

@@ -24,8 +24,11 @@ pub fn Speed.note_issued(edit self, blocks: Size, now: Duration) {
 }
 
 pub fn Speed.note_ended(edit self, blocks: Size, is_saved: Bool, now: Duration) {
-  @average = @average_with(if is_saved { blocks } else { 0 }, now)
-  busy = (now - @busy_since).float_seconds()
+  // A dead disk may answer at once, so a failure counts for at least as long as it should have
+  // taken.
+  wasted = if is_saved { 0.0 } else { F64(blocks) / max(@average, slowest) }
+  busy = max(@busy_for(now), wasted)
+  @average = @average_with(if is_saved { blocks } else { 0 }, busy)
 
   // A long stall counts for no more than this, so that the estimate soon recovers.
   @weight = min(@weight_after(busy) + busy, 2.0 * memory)
@@ -36,12 +39,13 @@ pub fn Speed.note_ended(edit self, blocks: Size, is_saved: Bool, now: Duration) 
 // A stalled disk completes nothing to measure. But it can be no faster than it would look if all
 // its requests ended right now, so its estimate falls while it's silent.
 pub fn Speed.blocks_per_second(self, now: Duration) -> F64 {
-  at_best = if @outstanding == 0 { @average } else { @average_with(@outstanding, now) }
+  at_best = if @outstanding == 0 { @average } else { @average_with(@outstanding, @busy_for(now)) }
   max(min(@average, at_best), slowest)
 }
 
-fn Speed.average_with(self, blocks: Size, now: Duration) -> F64 {
-  busy = (now - @busy_since).float_seconds()
+fn Speed.busy_for(self, now: Duration) -> F64 { (now - @busy_since).float_seconds() }
+
+fn Speed.average_with(self, blocks: Size, busy: F64) -> F64 {
   kept = @weight_after(busy)
   (@average * kept + F64(blocks)) / (kept + busy)
 }
