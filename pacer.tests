@@ -229,6 +229,26 @@ test "pauses start at half of the limit, and grow with the level" {
   expect pauses.has((300, 7812us)) and pauses.last() == (400, 31250us)
 }
 
+// The pause for a write to `scene`, whose blocks 10 to 19 are dirty, on a disk that's over half
+// full.
+fn pause_for(first_block: Size, blocks: Size, run_cost: Blocks) -> Duration {
+  disks = [DiskConfig { guaranteed: 4000, run_cost }].list()
+  var pacer = Pacer.new(Config { allowance: 4000, block_size: 1, small_save: 0, disks })
+  expect pacer.put(scene, 10, "s".repeat(10)) == 10
+  expect pacer.put(frame, 0, "f".repeat(1990)) == 1990
+  for id in 10..60 {
+    _ = pacer.write(Writer { id }, frame, 100 * id + 1000, "f".repeat(16), 1s * id)
+  }
+
+  written = pacer.write(render, scene, first_block, "r".repeat(blocks), 60s)
+  expect written.blocks == blocks
+  written.pause
+}
+
+test "rewriting a run and adding to it costs no more than just adding to it" {
+  expect pause_for(10, 14, 128) == pause_for(20, 4, 128)
+}
+
 test "a small save gets in at once when heavy writers have filled the disk" {
   var pacer = paced_pacer()
   (now, _) = pacer.flood()
