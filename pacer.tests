@@ -249,6 +249,13 @@ test "rewriting a run and adding to it costs no more than just adding to it" {
   expect pause_for(10, 14, 128) == pause_for(20, 4, 128)
 }
 
+test "a write pays for a new run just when it's apart from all that's dirty" {
+  first = each(0..24)
+  blocks = each(1..=14)
+  is_apart = first + blocks < 10 or first > 20
+  expect (pause_for(first, blocks, 128) > pause_for(first, blocks, 0)) == is_apart
+}
+
 test "a small save gets in at once when heavy writers have filled the disk" {
   var pacer = paced_pacer()
   (now, _) = pacer.flood()
