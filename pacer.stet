@@ -214,7 +214,8 @@ pub fn Pacer.write(
   disk.backlog.set_streaming(file.id, not is_light and first_block + run.count > @config.small_save)
   @allowance.charge(file.disk, stored.new_pages, limit, is_light)
 
-  is_new_run = disk.backlog.is_isolated(Run { ..run, count: stored.blocks })
+  is_all_new = stored.new_pages == stored.blocks
+  is_new_run = is_all_new and disk.backlog.is_isolated(Run { ..run, count: stored.blocks })
   surcharge = if is_new_run { @config.disks[file.disk].run_cost } else { 0 }
   new_level = level(@allowance, file.disk, limit)
   pause = state.pause_after(stored, surcharge, file.disk, new_level, fair_speed, @config)
