@@ -123,6 +123,9 @@ spec fn keeps_unsaved(before: Pacer, after: Pacer) -> Bool {
 }
 
 pub fn Pacer.new(take config: Config) -> Pacer fails Problem {
+  claim fails == (config.disks.sum(disk => disk.guaranteed) > config.allowance)
+  claim if succeeds { identical(result.config, config) and result.allowance.held() == 0 }
+
   guarantees = config.disks.map(disk => Blocks(disk.guaranteed))
   allowance = Allowance.new(config.allowance, guarantees, config.small_save)
     else fail :guarantees_exceed_allowance
@@ -150,6 +153,7 @@ pub fn Pacer.write(
   claim if succeeds { 0s <= result.pause <= @config.max_pause }
   claim if succeeds and bytes.size > 0 and result.blocks == 0 { result.pause > 0s }
   claim fails == (bytes.size % @config.block_size != 0)
+  claim if succeeds { result.blocks <= bytes.size / @config.block_size }
 
   // Each block that's taken is dirty, even if an older version of it is in a request.
   claim if succeeds {
