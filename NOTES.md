@@ -1,18 +1,28 @@
 # Notes
 
 ## Open questions
+- **Should waits for room have an order?** Today a refused writer just asks again, less often the
+  longer it has waited, and earns no credit meanwhile. So when a disk can't keep up for long, a wait
+  has no bound. Among 100 jobs that scatter single blocks, one waited for a minute. If rested
+  writers alone keep the reserve full, an artist who's refused once can be shut out for as long as
+  they run, as with 150 jobs that save 256 KiB a second apart, on a slow disk with 8 MiB. A queue
+  would bound that, but a small write could then be refused while there's room.
+- **Should a rested writer's save go ahead of heavy writers' saves?** They take turns by size, as
+  was settled. So a 1 MiB scene takes 2 s among 200 jobs that save 512 KiB frames, and 7 s among 24
+  whose frames are 48 MiB and 32 KiB. Only rule 6 bounds that.
 - **When heavy writers are let back in.** Pauses are meant to be as usual when no save is holding an
   aged file back. But a writer who got in as soon as the last save ended could begin another, and
   each gap would land only a request or two. So heavy writers wait until the files that were held
-  back have been issued, which for thousands of files is well after that save.
+  back have been issued, which for thousands of files is well after that save. For 5,000 it's 36 s.
 - **Is waiting for a save rest?** In a crowd, each job waits so long for its save that it earns the
   credit for its next frame, and none would count as heavy. So a save that ends while heavy writers
   have to wait, for such files or for room on its disk, earns its writer no credit. At other times
   it does. A writer that has spent `rest_time` longer in such saves than at rest loses the credit
   that it had.
 - **A pile of small files, and no saves.** Long runs still get one request in nine, and pauses are
-  as usual, so a pile that takes longer than `max_age` to write can miss the bound in rule 6. Should
-  heavy writers wait for it too?
+  as usual, so a pile that takes longer than `max_age` to write can miss the bound in rule 6. Among
+  eight render jobs, 5,000 files take 170 s, against 50 s if the jobs save. Should heavy writers
+  wait for it too?
 
 ## Rules that must always hold
 1. Unsaved data never exceeds the allowance.
@@ -35,7 +45,8 @@
 - Overlapping saves take turns. The one with the fewest blocks left to issue goes first, and after
   eight requests have passed the oldest save, it gets one.
 - Blocks age together, in aligned stretches of 64. If `max_age` is shorter than `small_file_age`,
-  it's the age for small files too.
+  it's the age for small files too. A stretch whose file is found to be large once it has reached
+  `small_file_age` waits as a large file's does, even if the file then becomes small.
 - Saves have the disk while one is in progress and a request is out, whoever that request is for.
 - A file is held back if it stays overdue while saves have the disk for a thirtieth of `max_age`.
   That's noticed within as long again. A file with a save of its own counts only if it's small, and
@@ -49,14 +60,14 @@
   Save a file before reusing its id.
 - A pause is binding, and is for one writer on one disk. Coming back early gets the rest of it.
 - A write may use the reserve only if all of it fits in its writer's credit. Credit returns while
-  the writer isn't pausing (but see the second open question), and a writer who finds no room loses
-  it.
-- A paced writer pays for `run_cost` more blocks when it starts a new run.
+  the writer isn't pausing (but see "Is waiting for a save rest?"), and a writer who finds no room
+  loses it.
+- A paced writer pays for `run_cost` more blocks when it starts a new run, apart from any other.
 - An idle disk keeps its share. One that's never been used counts as slow, and one that stalls or
   fails gets slower. A share that shrinks does so as the disk drains.
 - A disk with room in its queue is given work at once. Nothing is delayed to let a run grow.
-- Runs are ranked by powers of two up to 64 blocks, and the first to reach a rank goes first. A long
-  run that continues the last request beats them all.
+- Runs are ranked by their length within a stretch, in powers of two, and the first to reach a rank
+  goes first. A long run that continues the last request beats them all.
 - Overdue small files take turns with other overdue blocks, and after eight such requests in a row,
   a long run gets one.
 - A time earlier than one already given counts as no time passing.

@@ -3,8 +3,9 @@
 A write-back layer, as a Stet package. It holds unsaved blocks within a fixed memory allowance,
 measures each disk's speed, and slows heavy writers so that small saves still finish promptly.
 
-It never waits and does no input or output. You pass in the time, sleep for the pauses that it
-gives you, and carry its requests to your disks. Tasks that share a Pacer need a lock around it.
+It never waits and does no input or output. You pass in the time from a monotonic clock, sleep for
+the pauses that it gives you, and carry its requests to your disks. Tasks that share a Pacer need a
+lock around it.
 
 ## Using it
 Add it with `stet add PATH/TO/pacer studio/pacer`, and then `import studio/pacer`. Start from
@@ -31,18 +32,24 @@ disk that seeks and stalls, for trying your settings.
   may. Then pauses grow with the level, up to 200 ms each, and at three quarters the writers match
   the disk. A writer who has rested for 5 s can write 512 blocks with no pause.
 - **Flushing.** Saves go first, then small files that have waited for 1 s and other blocks that have
-  waited for 30 s, and then long runs. A disk's queue is kept to about 100 ms of work.
+  waited for 30 s, and then long runs. A disk's queue is kept to about 100 ms of work. Saves that
+  overlap take turns, so a small one can take seconds among many that are smaller still.
 - **Files that saves hold back.** If saves keep an overdue file waiting for a second or two, that
   disk's heavy writers wait, at any level, until the saves have run out and the file has been
   issued. A rested writer's small write doesn't wait, and nor does anyone on another disk. So on a
   disk that works, heavy writers' saves keep a small file unsaved for at most `max_age` (30 s), plus
-  about the time to write what the disk then holds. Among eight render jobs it takes up to 5 s. A
-  large file's overdue blocks land too, with no set limit.
+  about the time to write what the disk then holds, whether or not the file has a save of its own.
+  Among eight render jobs it takes up to 5 s. A large file's overdue blocks land too, with no set
+  limit.
 
-**The limit:** no file goes ahead of a save, however old it is. If rested writers' small saves alone
-leave the disk no gap, a file that nobody saves still waits, and so do the heavy writers. A writer
-that goes straight from one save to the next counts as rested for only 5 s of that, however little
-it writes. Save a file if it has to be on the disk by a certain time.
+**The limits.** No file goes ahead of a save, however old it is. If rested writers' small saves alone
+leave the disk no gap, a file that nobody saves still waits, and so do the heavy writers. Save a file
+if it has to be on the disk soon. And waits for room have no order, so a writer who's refused can
+wait without bound while others keep a disk full. That can be a rested one, if rested writers alone
+fill the reserve.
+
+A new writer counts as rested. One that goes straight from save to save stops counting once it has
+kept that up for 5 s while heavy writers have to wait, however little it writes.
 
 [NOTES.md](NOTES.md) has the finer rules, such as what happens when two saves overlap.
 
@@ -67,6 +74,7 @@ a file and a save to itself, a look took up to 13 ms.
 
 ## What's proved, and what's tested
 Proved, for any settings and any calls that don't panic:
+- **Settings.** `Pacer.new` refuses just those whose guarantees add up to more than the allowance.
 - **The allowance.** The count of unsaved blocks never exceeds it, and wouldn't if every disk filled
   its guarantee at once. The count equals the number of pages taken from memory, so a write never
   finds that empty. That each unsaved version has exactly one of those pages is only tested.
@@ -75,8 +83,8 @@ Proved, for any settings and any calls that don't panic:
   what's taken earns no pause. Any other is refused outright only if just the reserve is left, or
   while a file is held back. Which files are held back is only tested.
 - **The reserve.** `write` adds to it only if the whole write fits in its writer's credit, and never
-  for more than `small_save` blocks. That writing uses credit up, and that pauses earn none, is only
-  tested.
+  for more than `small_save` blocks. Who has credit is only tested: that writing uses it up, that
+  pauses earn none, and when saves earn or cost it.
 - **Pauses.** Every pause that `write` returns is within `max_pause`, even the rest of an earlier
   one, and a refusal always has one. The slowdown that scales them is zero up to half of a disk's
   limit, and never falls as the level rises.
@@ -102,12 +110,16 @@ runs on fixed and drawn settings, with up to three disks, eight writers and a cl
 - Credit is spent and earned as NOTES.md says, and a pause is binding.
 - Nobody waits for an overdue file until saves have had the disk for a thirtieth of `max_age`. Once
   a small one must have been noticed, heavy writers get no new blocks in.
+- A disk counts as slow until it has saved something, and `next_retry` is exact.
 - Each writer's report of waits is exactly what it was told to sleep, and what its saves took.
 
 The model keeps bounds on credit and on ages, and where those leave a question open, it allows either
 answer.
 
 The speed estimates, the shares, the length of pauses, and the turns among saves and among overdue
-files are tested by examples, and by simulated workloads of up to 500 writers (demo/studio.tests).
-That files land while heavy writers save, and how soon, is tested on fixed and drawn workloads, with
-the default ages (tests/aging.tests). Nothing has been run on a real disk.
+files are tested by examples, and by simulated workloads of up to 600 writers (demo/studio.tests).
+Those also test that crowds of savers leave the reserve to the artist. That files land while heavy
+writers save, and how soon, is tested on fixed and drawn workloads, with the default ages
+(tests/aging.tests). That the work keeps in step with the calls is tested on runs of 80,000 writes
+and saves (tests/growth.tests), except that each save after a failed one goes through its whole file
+again. Nothing has been run on a real disk.

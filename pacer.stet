@@ -124,7 +124,9 @@ spec fn keeps_unsaved(before: Pacer, after: Pacer) -> Bool {
 
 pub fn Pacer.new(take config: Config) -> Pacer fails Problem {
   claim fails == (config.disks.sum(disk => disk.guaranteed) > config.allowance)
-  claim if succeeds { identical(result.config, config) and result.allowance.held() == 0 }
+  claim if succeeds {
+    identical(result.config, config) and result.allowance.held() == 0
+  }
 
   guarantees = config.disks.map(disk => Blocks(disk.guaranteed))
   allowance = Allowance.new(config.allowance, guarantees, config.small_save)
@@ -293,8 +295,9 @@ pub fn Pacer.request_block(self, request: Request, at: Size) -> [u8] fails Probl
   @pages.contents(pages[at])
 }
 
-// Reports how a request ended. Report `:saved` only once all of it is durable. The blocks of one
-// that failed stay unsaved, and are tried again.
+// Reports how a request ended. Report `:saved` only once all of it is durable, and `:failed` only
+// once the disk can't write any more of it, or it could land on top of newer contents. The blocks
+// of one that failed stay unsaved, and are tried again.
 pub fn Pacer.complete(edit self, request: Request, outcome: Outcome, now: Duration) fails Problem {
   // A block stops being unsaved only when a request that was issued for it is reported as saved.
   claim every file: File {
