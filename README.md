@@ -39,7 +39,7 @@ disk that seeks and stalls, for trying your settings.
   issued. A rested writer's small write doesn't wait, and nor does anyone on another disk. So on a
   disk that works, heavy writers' saves keep a small file unsaved for at most `max_age` (30 s), plus
   about the time to write what the disk then holds, whether or not the file has a save of its own.
-  Among eight render jobs it takes up to 5 s. A large file's overdue blocks land too, with no set
+  Among eight render jobs it takes up to 6 s. A large file's overdue blocks land too, with no set
   limit.
 
 **The limits.** No file goes ahead of a save, however old it is. If rested writers' small saves alone
