@@ -10,19 +10,6 @@
 - **Should a rested writer's save go ahead of heavy writers' saves?** They take turns by size, as
   was settled. So a 1 MiB scene takes 2 s among 200 jobs that save 512 KiB frames, and 7 s among 24
   whose frames are 48 MiB and 32 KiB. Only rule 6 bounds that.
-- **When heavy writers are let back in.** Pauses are meant to be as usual when no save is holding an
-  aged file back. But a writer who got in as soon as the last save ended could begin another, and
-  each gap would land only a request or two. So heavy writers wait until the files that were held
-  back have been issued, which for thousands of files is well after that save. For 5,000 it's 36 s.
-- **Is waiting for a save rest?** In a crowd, each job waits so long for its save that it earns the
-  credit for its next frame, and none would count as heavy. So a save that ends while heavy writers
-  have to wait, for such files or for room on its disk, earns its writer no credit. At other times
-  it does. A writer that has spent `rest_time` longer in such saves than at rest loses the credit
-  that it had.
-- **A pile of small files, and no saves.** Long runs still get one request in nine, and pauses are
-  as usual, so a pile that takes longer than `max_age` to write can miss the bound in rule 6. Among
-  eight render jobs, 5,000 files take 170 s, against 50 s if the jobs save. Should heavy writers
-  wait for it too?
 
 ## Rules that must always hold
 1. Unsaved data never exceeds the allowance.
@@ -35,7 +22,7 @@
 6. Heavy writers can't keep a file unsaved forever, whether or not they save their own. On a disk
    that works, their saves keep a small file unsaved for no longer than `max_age`, plus about the
    time that the disk needs to write what it then holds, even if it has a save of its own. A large
-   file has no set limit.
+   file has no set limit. This bounds only what saves hold back.
 7. Heavy writers can't use the room that's reserved for small saves.
 
 ## Other rules
@@ -54,14 +41,18 @@
 - Held-back blocks go before other overdue ones: all those of small files, and of large files about
   64 runs each time. A small file that reaches `max_age` behind them joins them.
 - Until they've been issued, that disk takes new blocks only from a write that fits in its writer's
-  credit. Any other write is treated as finding no room, and is reported under `blocked`.
+  credit. Any other write is treated as finding no room, and is reported under `blocked`. For
+  thousands of files, that's until well after the last save has ended.
+- With no saves, heavy writers don't wait for a pile of small files, however long it takes to write.
 - A failed request's blocks are retried after `retry_delay`, or at once if their file is saved.
 - Nothing discards unsaved blocks, so those that a disk keeps failing are held and retried forever.
   Save a file before reusing its id.
 - A pause is binding, and is for one writer on one disk. Coming back early gets the rest of it.
 - A write may use the reserve only if all of it fits in its writer's credit. Credit returns while
-  the writer isn't pausing (but see "Is waiting for a save rest?"), and a writer who finds no room
-  loses it.
+  the writer isn't pausing, and a writer who finds no room loses it.
+- A wait for a save is rest, unless the save ends while heavy writers have to wait, for held-back
+  files or for room on its disk. A writer that has spent `rest_time` longer in such saves than at
+  rest loses the credit that it had.
 - A paced writer pays for `run_cost` more blocks when it starts a new run, apart from any other.
 - An idle disk keeps its share. One that's never been used counts as slow, and one that stalls or
   fails gets slower. A share that shrinks does so as the disk drains.
