@@ -1,0 +1,134 @@
+// Writers who are refused get room in the order in which their waits began.
+import pacer { Config, DiskConfig, File, Pacer, Writer, Written }
+import ../demo/studio { Drive, Job, Studio }
+import ../simulated { Model }
+
+// Blocks of 4 KiB in a MiB.
+const mib = 256
+
+const slow_disk = Model { blocks_per_second: 30 * mib, seek: 8ms }
+
+const artist = Job {
+  name: "artist",
+  disk: 0,
+  file_blocks: mib,
+  saves: true,
+  starts: 15s,
+  thinks: 6s,
+}
+
+const saver = Job { name: "saver", disk: 0, file_blocks: mib / 4, saves: true, thinks: 1s }
+
+const scatterer = Job {
+  name: "scatterer",
+  disk: 0,
+  file_blocks: 100 * mib,
+  write_blocks: 1,
+  gap: 3,
+}
+
+fn cramped_studio(jobs: List<Job>) -> Studio {
+  Studio.new(8 * mib, [Drive { name: "disk", guaranteed: 8 * mib, model: slow_disk }], jobs)
+}
+
+fn Studio.longest_wait(self) -> Duration {
+  @pacer.waits().map((_, waits) => waits.blocked.longest).max() else 0s
+}
+
+test "the artist gets in among a rested crowd that keeps the reserve full" {
+  set_time_limit(120s)
+  var night = cramped_studio([artist].list() + List.filled(150, saver))
+  night.run_until(90s)
+  expect night.progress[0].slowest_file <= 5s and 90s - night.progress[0].file_began <= 5s
+  expect night.totals[0].blocks * 100 >= 45 * 90 * slow_disk.blocks_per_second
+}
+
+test "nobody waits long for room among jobs that scatter single blocks" {
+  set_time_limit(120s)
+  var night = cramped_studio(List.filled(100, scatterer))
+  night.run_until(120s)
+  expect night.longest_wait() <= 5s
+}
+
+// One disk of 64 blocks, of which 16 are its reserve. Each writer appends to a file of its own.
+type Bench {
+  pacer: Pacer,
+  now: Duration = 0s,
+  written: Map<Int, Size> = Map(),
+  // When each writer who was refused should come back, and how many blocks it offered.
+  refused: Map<Int, (Duration, Size)> = Map(),
+}
+
+const a = 0
+const b = 1
+const c = 2
+const d = 3
+const e = 4
+const whole = Written { blocks: 16, pause: 0s }
+
+// Four writers have filled the disk.
+fn Bench.new() -> Bench {
+  disks = [DiskConfig { guaranteed: 64 }].list()
+  var bench = Bench {
+    pacer: Pacer.new(Config { allowance: 64, block_size: 1, small_save: 16, disks }),
+  }
+
+  for id in 100..104 { expect bench.offer(id) == whole }
+  bench
+}
+
+fn Bench.offer(edit self, id: Int, blocks: Size = 16) -> Written {
+  edit so_far = @written.get_or_insert(id, 0)
+  written = @pacer.write(Writer { id }, File { disk: 0, id }, so_far, "x".repeat(blocks), @now)
+  so_far += written.blocks
+  @refused.swap_remove(id)
+  if written.blocks == 0 { @refused[id] = (@now + written.pause, blocks) }
+  written
+}
+
+// The writers who were refused come back when they're told, and are refused again.
+fn Bench.wait_until(edit self, end: Duration) {
+  while @refused.entry_list().min_by(entry => entry.value.0) is some(next) and next.value.0 <= end {
+    @now = next.value.0
+    expect @offer(next.key, next.value.1).blocks == 0
+  }
+
+  @now = end
+}
+
+fn Bench.flush(edit self) {
+  while @pacer.next_request(0, @now) is some(request) { @pacer.complete(request, :saved, @now) }
+}
+
+// Writers A to E have waited since the first half second, and the disk has just been emptied.
+fn five_waiting() -> Bench {
+  var bench = Bench.new()
+  for id in a..=e {
+    bench.wait_until(100ms * (id + 1))
+    expect bench.offer(id).blocks == 0
+  }
+
+  bench.wait_until(3s)
+  bench.flush()
+  expect bench.pacer.unsaved() == 0
+  bench
+}
+
+test "room goes to those who have waited longest, whoever comes back first" {
+  var bench = five_waiting()
+  bench.now = 3300ms
+  expect bench.offer(e).blocks == 0
+  _ = bench.offer(d)
+  for id in [c, b, a] { expect bench.offer(id) == whole }
+}
+
+test "no room is kept for writers who are forgotten, or who don't come back" {
+  is_forgotten = each(true, false)
+  var bench = five_waiting()
+  if is_forgotten {
+    for id in a..=e { _ = bench.pacer.forget_writer(Writer { id }) }
+  }
+
+  bench.now = if is_forgotten { 3300ms } else { 4300ms }
+  for id in 200..204 { expect bench.offer(id) == whole }
+}
