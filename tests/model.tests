@@ -4,6 +4,7 @@ import pacer { Config, File, Pacer, Request, Writer, Written }
 import random
 import ./ages { Ages, FileFacts }
 import ./credit { Credit, Fullness }
+import ./places { Bounds, Maybe, Places }
 import ./settings
 import ./waiting { Waiting }
 
@@ -54,6 +55,7 @@ type World {
   // For each disk, the most of its reserve that light writes can be using.
   in_reserve: List<Int>,
   waiting: Waiting = Waiting.new(),
+  lines: List<Places>,
   ages: List<Ages>,
   // The files whose last writer may have been heavy, and writing beyond the size of a small save.
   may_be_streaming: Set<File> = Set(),
@@ -64,6 +66,7 @@ fn World.new(config: Config) -> World {
     config,
     pacer: Pacer.new(config),
     in_reserve: config.disks.map(_ => 0),
+    lines: config.disks.map(_ => Places.new(config.small_save)),
     ages: config.disks.map(_ => Ages.new(config)),
   }
 }
@@ -77,6 +80,7 @@ fn World.read_clock(edit self) {
   if @clock <= @now { return }
   for disk in 0..@ages.size {
     if @has_saves(disk) and @requests_out(disk) > 0 { @ages[disk].note_saving(@now, @clock) }
+    @lines[disk].pass_time(@clock)
   }
 
   @now = @clock
@@ -184,8 +188,16 @@ fn World.write(edit self, writer: Writer, file: File, first: Size, count: Size) 
   new_blocks = taken.count(place => not @dirty.has(place))
   credit.spend(written, new_blocks, @now, @config)
   @waiting.note_write(writer, file.disk, written)
+  owed = @lines[file.disk].owed_to(writer)
+  kept = @kept_from(writer, file.disk)
+  on_credit = Bounds {
+    least: if is_light { count } else { 0 },
+    most: if may_be_light { count } else { 0 },
+  }
+
+  @lines[file.disk].note_write(writer, on_credit, written, @now)
   must_wait = not may_be_light and @ages[file.disk].must_be_catching_up()
-  if must_wait { expect new_blocks == 0 }
+  if must_wait { expect new_blocks <= owed.most }
   @store(taken)
   @may_be_streaming.swap_remove(file)
   if not is_light and first + count > @config.small_save { @may_be_streaming.add(file) }
@@ -199,15 +211,35 @@ fn World.write(edit self, writer: Writer, file: File, first: Size, count: Size) 
   held = @held(file.disk)
   guaranteed = @config.disks[file.disk].guaranteed
   unreserved = guaranteed - @reserve(file.disk)
-  is_free = is_light or new_blocks == 0 or 2 * held <= unreserved
+  is_free = is_light or new_blocks <= owed.least or 2 * held <= unreserved
   if is_free { expect written.blocks == 0 or written.pause == 0s }
   if is_light {
     // It waits for no held-back file, and only other light writes can keep it out of the reserve.
-    is_full = held >= guaranteed and @in_reserve[file.disk] == @reserve(file.disk)
+    is_full = held + @kept_from(none, file.disk).most >= guaranteed
+      and @in_reserve[file.disk] == @reserve(file.disk)
     expect written.blocks == count or is_full
-  } else if not @ages[file.disk].may_be_catching_up() {
-    expect written.blocks > 0 or held >= unreserved
+  } else if owed.least > 0 or not @ages[file.disk].may_be_catching_up() {
+    expect written.blocks >= min(count, max(owed.least, 1)) or held + kept.most >= unreserved
   }
+
+  // Whoever takes room outside the reserve leaves enough there for those ahead of it.
+  if new_blocks > if may_be_light { @reserve(file.disk) } else { 0 } {
+    free_reserve = @reserve(file.disk) - @in_reserve[file.disk]
+    expect @pacer.disk_status(file.disk).share - held - free_reserve >= kept.least
+  }
+}
+
+fn World.kept_from(self, writer: Writer?, disk: Size) -> Bounds {
+  ages = @ages[disk]
+  is_catching_up: Maybe = if ages.must_be_catching_up() {
+    :yes
+  } else if ages.may_be_catching_up() {
+    :maybe
+  } else {
+    :no
+  }
+
+  @lines[disk].kept_from(writer, is_catching_up)
 }
 
 fn World.store(edit self, places: [Place]) {
@@ -225,18 +257,24 @@ fn World.reserve(self, disk: Size) -> Int {
 fn World.fullness(self, disk: Size) -> Fullness {
   unreserved = @config.disks[disk].guaranteed - @reserve(disk)
   spare = @config.allowance - @config.disks.sum(other => Int(other.guaranteed))
-  if @held(disk) < unreserved { return :not_full }
-  if @held(disk) - @in_reserve[disk] < unreserved + spare { :maybe_full } else { :full }
+  kept = @kept_from(none, disk)
+  if @held(disk) + kept.most < unreserved { return :not_full }
+  if @held(disk) - @in_reserve[disk] + kept.least < unreserved + spare {
+    :maybe_full
+  } else {
+    :full
+  }
 }
 
-// The reserve is the first to be refilled.
+// Only the room that's kept for waiting writers can come before refilling the reserve.
 fn World.note_freed(edit self, disk: Size, blocks: Size) {
-  @in_reserve[disk] = max(@in_reserve[disk] - blocks, 0)
+  @in_reserve[disk] = max(@in_reserve[disk] - max(blocks - @kept_from(none, disk).most, 0), 0)
 }
 
 fn World.forget(edit self, writer: Writer) {
   expect @pacer.forget_writer(writer) == @waiting.report().get(writer)
   @waiting.forget(writer)
+  for edit line in @lines { line.forget(writer) }
   @credits.retain(((other, _), _) => other != writer)
 }
 
@@ -453,4 +491,24 @@ test "the rules hold when one writer's saves overlap while files are held back" 
   var rng = random.new(53_554)
   config = settings.drawn(edit rng)
   check_steps(config, List.filled_by(300, _ => saver_step(edit rng)))
+}
+
+// The first disk is nearly always full, and writers come back to it often enough to keep a place.
+fn crowded_step(edit rng: random.Rng) -> Step {
+  match rng.below(40) {
+    0..=3 => :write(rng.below(8), rng.below(3), rng.below(6), 1 + rng.below(80))
+    4..=23 => :write(rng.below(8), rng.below(3), 56 + rng.below(16), 1 + rng.below(8))
+    24..=26 => :issue(0)
+    27..=29 => :complete(u8(rng.below(256)), rng.below(20) > 0)
+    30 => :save(rng.below(8), rng.below(3))
+    31 => :forget(rng.below(8))
+    else => :wait(u8(rng.below(30)))
+  }
+}
+
+test "the rules hold while writers wait for room" (seed: u16, is_cramped: Bool) {
+  set_time_limit(120s)
+  var rng = random.new(seed)
+  config = if is_cramped { settings.cramped() } else { settings.drawn(edit rng) }
+  check_steps(config, List.filled_by(300, _ => crowded_step(edit rng)))
 }

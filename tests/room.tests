@@ -50,6 +50,25 @@ test "nobody waits long for room among jobs that scatter single blocks" {
   expect night.longest_wait() <= 5s
 }
 
+type CrowdSize = Int where 1 <= it <= 150
+type FrameSize = Int where 1 <= it <= 64
+type RestMs = Int where 0 <= it <= 2000
+
+// A line of 150 frames takes the disk 2.5 s. The rest of the limit is for the second before a
+// writer's turn counts, for the reserve's part of the room, and for files that are held back.
+test "however a crowd writes, rests and saves, the artist waits for room for only a few seconds" (
+  size: CrowdSize,
+  file_blocks: FrameSize,
+  rest_ms: RestMs,
+  saves: Bool,
+) {
+  set_time_limit(120s)
+  crowd = List.filled(size, Job { ..saver, file_blocks, saves, thinks: 1ms * rest_ms })
+  var night = cramped_studio([Job { ..artist, starts: 2s }].list() + crowd)
+  night.run_until(20s)
+  expect night.waits(0).blocked.longest <= 8s
+}
+
 // One disk of 64 blocks, of which 16 are its reserve. Each writer appends to a file of its own.
 type Bench {
   pacer: Pacer,
@@ -131,4 +150,34 @@ test "no room is kept for writers who are forgotten, or who don't come back" {
 
   bench.now = if is_forgotten { 3300ms } else { 4300ms }
   for id in 200..204 { expect bench.offer(id) == whole }
+}
+
+type Offer = Int where 1 <= it <= 40
+type Grab = Int where 1 <= it <= 16
+
+// After each request, new writers take all the room that they can.
+test "a writer that comes back when it's told gets in, whatever new writers take" (
+  blocks: Offer,
+  grab: Grab,
+) {
+  var bench = Bench.new(), due = 0s, newcomer = 200
+  wanted = if blocks <= 16 { blocks } else { 1 }
+  while (bench.written.get(a) else 0) < wanted {
+    expect bench.now < 5s
+    if bench.now >= due {
+      due = bench.now + bench.offer(a, blocks - (bench.written.get(a) else 0)).pause
+    }
+
+    bench.now += 50ms
+    if bench.pacer.next_request(0, bench.now) is some(request) {
+      bench.pacer.complete(request, :saved, bench.now)
+    }
+
+    loop {
+      newcomer += 1
+      taken = bench.offer(newcomer, grab).blocks
+      _ = bench.pacer.forget_writer(Writer { id: newcomer })
+      if taken == 0 { break }
+    }
+  }
 }

@@ -20,6 +20,12 @@ pub fn roomy() -> Config {
   Config { ..usual(), allowance: 400, disks, small_save: 4, small_file_age: 100ms, max_age: 6s }
 }
 
+// A disk that's nearly always full, and whose short requests make room a little at a time.
+pub fn cramped() -> Config {
+  disks = [DiskConfig { guaranteed: 16, max_request: 5 }].list()
+  Config { ..usual(), allowance: 16, disks, small_save: 4, rest_time: 2s }
+}
+
 // Each setting is drawn by itself, so some cross: a reserve may be larger than a guarantee, the
 // shortest request longer than the longest, or a small file's age greater than any other's.
 pub fn drawn(edit rng: random.Rng) -> Config {
