@@ -9,6 +9,7 @@ pub module
 import ./core/allowance { Allowance }
 import ./core/config
 import ./core/disk { Disk }
+import ./core/line { Line }
 import ./core/pages { Pages }
 import ./core/runs { Run }
 import ./core/shares
@@ -73,6 +74,7 @@ pub unique type Pacer {
   pages: Pages,
   disks: List<Disk>,
   crowds: List<Crowd>,
+  lines: List<Line>,
   writers: Map<Writer, WriterState> = Map(),
   pending_saves: Map<Int, PendingSave> = Map(),
   finished_saves: Deque<FinishedSave> = Deque(),
@@ -91,6 +93,7 @@ pub unique type Pacer {
     account.guaranteed == @config.disks[disk].guaranteed
       and account.reserve == min(@config.small_save, account.guaranteed / 2)
   }
+  claim @lines.size == @disks.size
   claim every _, state in @writers { state.resumes_by(@now + @config.max_pause) }
   claim every _, save in @pending_saves { save.began <= @now }
   // A block stays dirty until a request that's issued later takes it, however earlier ones end.
@@ -135,12 +138,14 @@ pub fn Pacer.new(take config: Config) -> Pacer fails Problem {
   disks = config.disks.map(disk => Disk.new(disk))
   limits = List.filled(disks.size, Blocks(0))
   crowds = disks.map(_ => Crowd.new())
-  Pacer { config, allowance, pages, disks, crowds, limits }
+  lines = disks.map(_ => Line.new())
+  Pacer { config, allowance, pages, disks, crowds, lines, limits }
 }
 
 // Copies in as many of the blocks as the writer may add now, starting with the first. If it
 // refuses them all, there's always a pause. Until a pause is over, the disk takes nothing from this
-// writer. Writing no bytes does nothing.
+// writer. One that's refused keeps its place in line unless it's over a second late in coming back.
+// Writing no bytes does nothing.
 pub fn Pacer.write(
   edit self,
   writer: Writer,
@@ -177,26 +182,30 @@ pub fn Pacer.write(
     }
   }
 
-  // Whatever the other disks hold, a writer whose pause is over can use this one's guarantee. A
-  // light write gets in with no pause, until the reserve is full too.
+  // Whatever the other disks hold, a writer whose pause is over can use this one's guarantee,
+  // but for room that others are waiting for there. A light write gets in with no pause, until the
+  // reserve is full too.
   spec is_awake = not (old self).is_pausing(writer, file.disk, now)
 
   claim if succeeds and is_awake and offered <= credit {
-    (result.blocks == offered or @allowance.accounts[file.disk].is_full())
+    spec awaited = @lines[file.disk].wanted_by_others(writer.id)
+    (result.blocks == offered or @allowance.accounts[file.disk].is_full(awaited))
       and (result.blocks == 0 or result.pause == 0s)
   }
 
   // A heavy one is refused only for a file that's held back, or if just the reserve is left.
   claim if succeeds and is_awake and offered > 0 and result.blocks == 0 {
     spec account = @allowance.accounts[file.disk]
-    (old @disks)[file.disk].backlog.is_catching_up() or account.ordinary >= account.floor()
+    spec awaited = @lines[file.disk].wanted_by_others(writer.id)
+    (old @disks)[file.disk].backlog.is_catching_up()
+      or account.ordinary + awaited >= account.floor()
   }
 
   if bytes.size % @config.block_size != 0 { fail :partial_block }
   run = Run { file: file.id, first: first_block, count: bytes.size / @config.block_size }
   if run.count == 0 { return Written { blocks: 0, pause: 0s } }
 
-  @advance(now)
+  @advance(file.disk, now)
   @add_writer(writer)
   edit state = @writers[writer]
   edit pace = state.paces[file.disk]
@@ -211,21 +220,34 @@ pub fn Pacer.write(
   prove is_light == (offered <= credit) and offered == run.count
   slice = pace.slice(level(@allowance, file.disk, limit), fair_speed, @config)
 
+  edit line = @lines[file.disk]
+  is_catching_up = disk.backlog.is_catching_up()
+  kept = line.kept_from(writer.id, @allowance.ordinary_room(file.disk, limit), is_catching_up)
+  owed = line.owed_to(writer.id)
+
   // Nothing may go ahead of a save. So the only way to flush a file that saves are holding back is
   // to let them run out, by taking no new blocks from heavy writers.
-  must_wait = disk.backlog.is_catching_up() and not is_light
-  room = if must_wait { 0 } else { min(slice, @allowance.room(file.disk, limit, is_light)) }
+  most = if not is_light and (is_catching_up or owed > 0) { owed } else { slice }
+  room = min(most, @allowance.room(file.disk, limit, is_light) - kept)
 
   stored = disk.store(run, bytes, room, @now, edit @pages)
-  disk.backlog.set_streaming(file.id, not is_light and first_block + run.count > @config.small_save)
-  @allowance.charge(file.disk, stored.new_pages, limit, is_light)
+  is_heavy = not is_light and run.count > owed
+  disk.backlog.set_streaming(file.id, is_heavy and first_block + run.count > @config.small_save)
+  @allowance.charge(file.disk, stored.new_pages, limit, is_light, kept)
 
   is_all_new = stored.new_pages == stored.blocks
   is_new_run = is_all_new and disk.backlog.is_isolated(Run { ..run, count: stored.blocks })
   surcharge = if is_new_run { @config.disks[file.disk].run_cost } else { 0 }
   new_level = level(@allowance, file.disk, limit)
-  pause = state.pause_after(stored, surcharge, file.disk, new_level, fair_speed, @config)
+  pause = state.pause_after(stored, owed, surcharge, file.disk, new_level, fair_speed, @config)
   if pause > 0s { crowd.join(@now + pause) }
+  if stored.blocks > 0 {
+    line.note_taken(writer.id, stored.blocks, @now + pause)
+  } else {
+    on_credit = if is_light { run.count } else { 0 }
+    line.note_refused(writer.id, on_credit, @config.small_save, @now, pause)
+  }
+
   Written { blocks: stored.blocks, pause }
 }
 
@@ -274,7 +296,7 @@ pub fn Pacer.next_request(edit self, disk: Size, now: Duration) -> Request? {
     }
   }
 
-  @advance(now)
+  @advance(disk, now)
   freed = @disks[disk].wake_rested(@now, edit @pages)
   @allowance.release(disk, freed)
   run = try @disks[disk].issue(@next_id, @now, @config)
@@ -313,7 +335,7 @@ pub fn Pacer.complete(edit self, request: Request, outcome: Outcome, now: Durati
 
   disk = request.file.disk
   if @disks.get(disk)?.issued_pages(request.id) is none { fail :unknown_request }
-  @advance(now)
+  @advance(disk, now)
   was_full = @is_full(disk)
   completed = @disks[disk].complete(request.id, outcome == :saved, @now, @config, edit @pages)
   @allowance.release(disk, completed.freed_pages)
@@ -326,7 +348,7 @@ pub fn Pacer.complete(edit self, request: Request, outcome: Outcome, now: Durati
 pub fn Pacer.begin_save(edit self, writer: Writer, file: File, now: Duration) -> Int {
   require file.disk < @disks.size
 
-  @advance(now)
+  @advance(file.disk, now)
   freed = @disks[file.disk].wake_file(file.id, @now, edit @pages)
   @allowance.release(file.disk, freed)
   id = @new_id()
@@ -336,8 +358,11 @@ pub fn Pacer.begin_save(edit self, writer: Writer, file: File, now: Duration) ->
   id
 }
 
-// Whether a disk has no room for heavy writers.
-fn Pacer.is_full(self, disk: Size) -> Bool { @allowance.ordinary_room(disk, @limits[disk]) == 0 }
+// Whether a disk has no room for heavy writers, beyond what's kept for those who are waiting.
+fn Pacer.is_full(self, disk: Size) -> Bool {
+  wanted = @lines[disk].wanted(@disks[disk].backlog.is_catching_up())
+  @allowance.ordinary_room(disk, @limits[disk]) <= wanted
+}
 
 // `was_full` is about the time that the save waited, before its last request made room.
 fn Pacer.finish_save(edit self, id: Int, outcome: Outcome, was_full: Bool) {
@@ -395,6 +420,7 @@ pub fn Pacer.waits(self) -> Map<Writer, Waits> {
 
 // Frees the record of a writer that has gone, and returns its waits. Its blocks and saves go on.
 pub fn Pacer.forget_writer(edit self, writer: Writer) -> Waits? {
+  for edit line in @lines { line.leave(writer.id) }
   @writers.swap_remove(writer)?.waits
 }
 
@@ -403,19 +429,21 @@ fn Pacer.add_writer(edit self, writer: Writer) {
 }
 
 // Callers that share a Pacer may read the clock in one order and call in another, so an earlier
-// time counts as no time passing.
-fn Pacer.advance(edit self, now: Duration) {
+// time counts as no time passing. `disk` is the one that the call is about.
+fn Pacer.advance(edit self, disk: Size, now: Duration) {
   claim identical(self, Pacer {
     ..old self,
     now: max(old @now, now),
+    lines: @lines,
     limits: @limits,
     divided_at: @divided_at,
   })
 
   @now = max(@now, now)
+  @lines[disk].advance(@now)
   if @now - @divided_at < division_interval { return }
   @divided_at = @now
-  speeds = @disks.map(disk => disk.speed.blocks_per_second(@now))
+  speeds = @disks.map(other => other.speed.blocks_per_second(@now))
   shares.divide(edit @limits, speeds, @allowance)
 }
 

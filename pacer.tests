@@ -351,6 +351,30 @@ test "neither a rested writer nor another disk waits for that file" {
     == Written { blocks: 20, pause: 0s }
 }
 
+test "a small write that was refused doesn't wait for that file, and no room is kept for a heavy one" {
+  disks = [DiskConfig { guaranteed: 40 }].list()
+  var pacer = Pacer.new(Config { allowance: 40, block_size: 1, small_save: 20, disks })
+  (heavy, late) = (Writer { id: 3 }, Writer { id: 4 })
+  _ = pacer.put(scene, 0, "s")
+  var now = pacer.save_slowly(5)
+  for at in 0..2 {
+    expect pacer.write(Writer { id: 10 + at }, next_frame, 19 * at, "r".repeat(19), now).blocks
+      == 19
+  }
+
+  _ = pacer.begin_save(render, next_frame, now)
+  for _ in 0..10 {
+    expect pacer.write(heavy, next_frame, 100, heavy_write, now).blocks == 0
+    expect pacer.write(late, next_frame, 50, "l".repeat(20), now).blocks == 0
+    now += 200ms
+  }
+
+  // The file is still held back when the saves have left 19 blocks of room outside the reserve.
+  for request in [pacer.issue(now), pacer.issue(now)] { pacer.complete(request, :saved, now) }
+  expect pacer.write(heavy, next_frame, 100, heavy_write, now).blocks == 0
+  expect pacer.write(late, next_frame, 50, "l".repeat(20), now) == Written { blocks: 19, pause: 0s }
+}
+
 test "a writer keeps its credit through a short save while a file is held back, but not a long one" {
   (takes, blocks) = each((4999ms, 19), (5s, 0))
   var pacer = paced_pacer()

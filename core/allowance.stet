@@ -22,8 +22,10 @@ pub fn Account.held(self) -> Int { @ordinary + @reserved }
 // The part of the guarantee that heavy writers may use.
 pub fn Account.floor(self) -> Int { @guaranteed - @reserve }
 
-// Whether all of the guarantee is in use, both the reserve and the rest.
-pub spec fn Account.is_full(self) -> Bool { @reserved == @reserve and @ordinary >= @floor() }
+// Whether all of the guarantee is in use, both the reserve and the rest, but for room that's kept.
+pub spec fn Account.is_full(self, kept: Int) -> Bool {
+  @reserved == @reserve and @ordinary + kept >= @floor()
+}
 
 // What no other disk can have: the guarantee, and whatever is borrowed beyond it.
 fn Account.committed(self) -> Int { max(@ordinary, @floor()) + @reserve }
@@ -92,17 +94,30 @@ pub fn Allowance.room(self, disk: Size, limit: Blocks, is_light: Bool) -> Size {
   @ordinary_room(disk, limit) + if is_light { account.reserve - account.reserved } else { 0 }
 }
 
-// Counts new blocks against a disk. The reserve is used last.
-pub fn Allowance.charge(edit self, disk: Size, blocks: Size, limit: Blocks, is_light: Bool) {
-  require disk < @accounts.size, blocks <= @room(disk, limit, is_light)
+// Counts new blocks against a disk, and leaves `kept` blocks of room outside its reserve. The
+// reserve is used last.
+pub fn Allowance.charge(
+  edit self,
+  disk: Size,
+  blocks: Size,
+  limit: Blocks,
+  is_light: Bool,
+  kept: Size = 0,
+) {
+  require disk < @accounts.size, kept <= @ordinary_room(disk, limit)
+  require blocks <= @room(disk, limit, is_light) - kept
 
   claim @accounts[disk].held() == (old @accounts)[disk].held() + blocks
   claim @held() == (old self).held() + blocks
   claim is_light or @accounts[disk].reserved == (old @accounts)[disk].reserved
-  claim if is_light and blocks == (old self).room(disk, limit, true) { @accounts[disk].is_full() }
+  claim if is_light and blocks == (old self).room(disk, limit, true) - kept {
+    @accounts[disk].is_full(kept)
+  }
+
+  claim @ordinary_room(disk, limit) >= kept
   claim only_holdings_changed(old self, self, disk)
 
-  ordinary = min(blocks, @ordinary_room(disk, limit))
+  ordinary = min(blocks, @ordinary_room(disk, limit) - kept)
   before = @accounts[disk]
   after = Account {
     ..before,

@@ -120,22 +120,24 @@ pub fn Pace.slice(self, level: Level, fair_speed: F64, config: Config) -> Size {
 }
 
 // Returns the pause for the new blocks that have brought the disk to this level. If any of them
-// has to be paid for, so does the surcharge, which is counted in blocks too.
+// has to be paid for, so does the surcharge, which is counted in blocks too. Those that the writer
+// is owed for a refused write are free, with or without credit.
 pub fn Pace.pay(
   edit self,
   blocks: Size,
+  owed: Size,
   surcharge: Size,
   level: Level,
   fair_speed: F64,
   config: Config,
 ) -> Duration {
   claim 0s <= result <= config.max_pause
-  claim if blocks <= (old self).credit_left() { result == 0s }
+  claim if blocks <= max((old self).credit_left(), owed) { result == 0s }
 
   on_credit = min(blocks, @whole_credit())
   @credit -= F64(on_credit)
   @blocked_for = 0s
-  paced = min(blocks - on_credit, level.held - level.free_limit())
+  paced = min(blocks - max(on_credit, owed), level.held - level.free_limit())
   if paced <= 0 { return 0s }
 
   @debt += F64(paced + surcharge) / fair_speed * F64(level.slowdown()) / F64(unit)

@@ -40,6 +40,7 @@ pub spec fn WriterState.resumes_by(self, time: Duration) -> Bool {
 pub fn WriterState.pause_after(
   edit self,
   stored: Stored,
+  owed: Size,
   surcharge: Size,
   disk: Size,
   level: Level,
@@ -47,7 +48,7 @@ pub fn WriterState.pause_after(
   config: Config,
 ) -> Duration {
   claim 0s <= result <= config.max_pause and (stored.blocks > 0 or result > 0s)
-  claim if stored.blocks > 0 and stored.new_pages <= (old @paces)[disk].credit_left() {
+  claim if stored.blocks > 0 and stored.new_pages <= max((old @paces)[disk].credit_left(), owed) {
     result == 0s
   }
 
@@ -65,7 +66,7 @@ pub fn WriterState.pause_after(
   }
 
   @waits.blocks_written += stored.blocks
-  pause = pace.pay(stored.new_pages, surcharge, level, fair_speed, config)
+  pause = pace.pay(stored.new_pages, owed, surcharge, level, fair_speed, config)
   if pause > 0s { @waits.paced.add(pause) }
   pause
 }

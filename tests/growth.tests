@@ -84,3 +84,28 @@ test "a pile of files can be saved after their disk has failed them all" {
   for id in 0..count { layer.save(id) }
   layer.expect_all_saved(count)
 }
+
+test "a long line of writers can wait for room, and come back in any order" {
+  disks = [DiskConfig { guaranteed: count / 2 }].list()
+  var layer = Pacer.new(Config { allowance: count / 2, block_size: 1, small_save: 0, disks })
+  var now = 0s, block = 0
+  while layer.unsaved() < count / 2 {
+    written = layer.write(writer, File { disk: 0, id: 0 }, block, "x".repeat(1000), now)
+    block += written.blocks
+    now += written.pause
+  }
+
+  for _ in 0..2 {
+    for id in 1..=count {
+      expect layer.write(Writer { id }, File { disk: 0, id }, 0, "x", now).blocks == 0
+    }
+
+    now += 1s
+  }
+
+  layer.work(:saved, now)
+  for id in reverse 1..=count {
+    written = layer.write(Writer { id }, File { disk: 0, id }, 0, "x", now)
+    expect (written.blocks == 1) == (id <= count / 2)
+  }
+}

@@ -86,8 +86,8 @@ const e = 4
 const whole = Written { blocks: 16, pause: 0s }
 
 // Four writers have filled the disk.
-fn Bench.new() -> Bench {
-  disks = [DiskConfig { guaranteed: 64 }].list()
+fn Bench.new(max_request: pacer.Positive = 16) -> Bench {
+  disks = [DiskConfig { guaranteed: 64, max_request }].list()
   var bench = Bench {
     pacer: Pacer.new(Config { allowance: 64, block_size: 1, small_save: 16, disks }),
   }
@@ -115,8 +115,13 @@ fn Bench.wait_until(edit self, end: Duration) {
   @now = end
 }
 
+fn Bench.complete_one(edit self) {
+  request = @pacer.next_request(0, @now) else panic("the disk holds something")
+  @pacer.complete(request, :saved, @now)
+}
+
 fn Bench.flush(edit self) {
-  while @pacer.next_request(0, @now) is some(request) { @pacer.complete(request, :saved, @now) }
+  while @pacer.unsaved() > 0 { @complete_one() }
 }
 
 // Writers A to E have waited since the first half second, and the disk has just been emptied.
@@ -152,6 +157,34 @@ test "no room is kept for writers who are forgotten, or who don't come back" {
   for id in 200..204 { expect bench.offer(id) == whole }
 }
 
+test "a writer keeps its place if it's a second late, but no later" {
+  (lateness, is_kept) = each((1s, true), (1s + 1us, false))
+  var bench = Bench.new()
+  _ = bench.offer(a)
+  bench.wait_until(3s)
+  bench.flush()
+  bench.now = bench.refused[a].0 + lateness
+  for id in 200..203 { expect bench.offer(id) == whole }
+
+  // The last of these took the reserve if room was still kept.
+  expect (bench.offer(203).blocks == 0) == is_kept
+}
+
+test "a small write keeps its place until all of it is in, a few blocks at a time" {
+  var bench = Bench.new(max_request: 4)
+  for id in [a, b] { expect bench.offer(id).blocks == 0 }
+  bench.wait_until(2s)
+  while bench.written[a] < 16 {
+    bench.now += 200ms
+    bench.complete_one()
+    expect bench.offer(b).blocks == 0
+    written = bench.offer(a, 16 - bench.written[a])
+    expect written.blocks == 0 or written.pause == 0s
+  }
+
+  expect bench.pacer.waits()[Writer { id: a }].paced.count == 0
+}
+
 type Offer = Int where 1 <= it <= 40
 type Grab = Int where 1 <= it <= 16
 
@@ -169,10 +202,7 @@ test "a writer that comes back when it's told gets in, whatever new writers take
     }
 
     bench.now += 50ms
-    if bench.pacer.next_request(0, bench.now) is some(request) {
-      bench.pacer.complete(request, :saved, bench.now)
-    }
-
+    bench.complete_one()
     loop {
       newcomer += 1
       taken = bench.offer(newcomer, grab).blocks
