@@ -6,7 +6,7 @@
 
 pub module
 
-import ./core/allowance { Allowance }
+import ./core/allowance { Allowance, Shortage }
 import ./core/config
 import ./core/disk { Disk }
 import ./core/line { Line }
@@ -297,8 +297,9 @@ pub fn Pacer.next_request(edit self, disk: Size, now: Duration) -> Request? {
   }
 
   @advance(disk, now)
+  shortage = @shortage(disk)
   freed = @disks[disk].wake_rested(@now, edit @pages)
-  @allowance.release(disk, freed)
+  @allowance.release(disk, freed, shortage)
   run = try @disks[disk].issue(@next_id, @now, @config)
   Request {
     id: @new_id(),
@@ -337,8 +338,9 @@ pub fn Pacer.complete(edit self, request: Request, outcome: Outcome, now: Durati
   if @disks.get(disk)?.issued_pages(request.id) is none { fail :unknown_request }
   @advance(disk, now)
   was_full = @is_full(disk)
+  shortage = @shortage(disk)
   completed = @disks[disk].complete(request.id, outcome == :saved, @now, @config, edit @pages)
-  @allowance.release(disk, completed.freed_pages)
+  @allowance.release(disk, completed.freed_pages, shortage)
   for id in completed.ended_saves { @finish_save(id, outcome, was_full) }
 }
 
@@ -349,8 +351,9 @@ pub fn Pacer.begin_save(edit self, writer: Writer, file: File, now: Duration) ->
   require file.disk < @disks.size
 
   @advance(file.disk, now)
+  shortage = @shortage(file.disk)
   freed = @disks[file.disk].wake_file(file.id, @now, edit @pages)
-  @allowance.release(file.disk, freed)
+  @allowance.release(file.disk, freed, shortage)
   id = @new_id()
   @add_writer(writer)
   @pending_saves[id] = PendingSave { writer, file, began: @now }
@@ -359,9 +362,16 @@ pub fn Pacer.begin_save(edit self, writer: Writer, file: File, now: Duration) ->
 }
 
 // Whether a disk has no room for heavy writers, beyond what's kept for those who are waiting.
-fn Pacer.is_full(self, disk: Size) -> Bool {
+fn Pacer.is_full(self, disk: Size) -> Bool { @room_after_line(disk) <= 0 }
+
+fn Pacer.shortage(self, disk: Size) -> Shortage {
+  Shortage { blocks: max(-@room_after_line(disk), 0), is_owed: @lines[disk].is_any_owed() }
+}
+
+// The room outside a disk's reserve, less what its waiting writers want, which may be more.
+fn Pacer.room_after_line(self, disk: Size) -> Int {
   wanted = @lines[disk].wanted(@disks[disk].backlog.is_catching_up())
-  @allowance.ordinary_room(disk, @limits[disk]) <= wanted
+  @allowance.ordinary_room(disk, @limits[disk]) - wanted
 }
 
 // `was_full` is about the time that the save waited, before its last request made room.

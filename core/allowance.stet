@@ -9,12 +9,22 @@
 // A page's number has to fit in a u32.
 pub type Blocks = Int where 0 <= it < 1 << 32
 
+// How much room a disk's waiting writers lack, and whether any of them is owed a small write.
+pub data Shortage { blocks: Size = 0, is_owed: Bool = false }
+
+// How many freed blocks go to such writers for each that refills the reserve, if any is owed. With
+// fewer, many small writes get just a part in through the reserve and then wait, and each of those
+// parts costs the disk a request.
+const owed_weight = 8
+
 pub type Account {
   pub readonly guaranteed: Blocks,
   pub readonly reserve: Blocks,
   // The blocks that the disk holds outside its reserve, and those inside it.
   pub readonly ordinary: Blocks = 0,
   pub readonly reserved: Blocks = 0,
+  // How many of the next blocks to be freed are for waiting writers, and not for the reserve.
+  due_to_waiting: Size = 0,
 } where reserved <= reserve <= guaranteed
 
 pub fn Account.held(self) -> Int { @ordinary + @reserved }
@@ -130,19 +140,26 @@ pub fn Allowance.charge(
 }
 
 // Gives blocks back. The reserve is refilled first, whoever wrote the blocks that were saved.
-pub fn Allowance.release(edit self, disk: Size, blocks: Size) {
+// But small writes could take it all again each time, so it takes turns with writers who lack room.
+pub fn Allowance.release(edit self, disk: Size, blocks: Size, shortage: Shortage = Shortage {}) {
   require disk < @accounts.size, blocks <= @accounts[disk].held()
 
   claim @accounts[disk].held() == (old @accounts)[disk].held() - blocks
   claim @held() == (old self).held() - blocks
+  claim @accounts[disk].reserved
+    <= max((old @accounts)[disk].reserved - max(blocks - shortage.blocks, 0), 0)
   claim only_holdings_changed(old self, self, disk)
 
   before = @accounts[disk]
-  reserved = min(blocks, before.reserved)
+  for_waiting = min(min(blocks, before.ordinary), min(before.due_to_waiting, shortage.blocks))
+  reserved = min(blocks - for_waiting, before.reserved)
+  due = max(before.due_to_waiting - blocks, 0)
+    + reserved * if shortage.is_owed { owed_weight } else { 1 }
   after = Account {
     ..before,
     ordinary: before.ordinary - (blocks - reserved),
     reserved: before.reserved - reserved,
+    due_to_waiting: min(due, shortage.blocks - for_waiting),
   }
 
   @uncommitted += before.committed() - after.committed()

@@ -30,3 +30,16 @@ test "the reserve is for light writers, and is the first to be refilled" {
   allowance.release(0, 3)
   expect allowance.room(0, 40, false) == 0 and allowance.room(0, 40, true) == 3
 }
+
+test "the reserve takes turns with writers who lack room, and they get more if they're owed" {
+  (is_owed, expected) = each((false, "rwrwrwrwww"), (true, "rwwwwwwwwr"))
+  var allowance = two_disks(), order = ""
+  allowance.charge(0, 44, 40, true)
+  for _ in 0..10 {
+    before = allowance.accounts[0].reserved
+    allowance.release(0, 1, Shortage { blocks: 100, is_owed })
+    order += if allowance.accounts[0].reserved < before { "r" } else { "w" }
+  }
+
+  expect order == expected
+}

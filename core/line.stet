@@ -73,6 +73,8 @@ pub spec fn Line.wanted_by_others(self, writer: Int) -> Int {
 // How many blocks a writer may add on its turn, as if they were on credit.
 pub fn Line.owed_to(self, writer: Int) -> Blocks { @places.get(writer)?.wants(true) else 0 }
 
+pub fn Line.is_any_owed(self) -> Bool { @catching_up_wants.total > 0 }
+
 // How much of the room that's free a writer has to leave for others. It gets what it wants once
 // those ahead of it are covered, and more only if everyone is, so it can't hold up those behind.
 pub fn Line.kept_from(self, writer: Int, room: Size, is_catching_up: Bool) -> Size {

@@ -185,6 +185,31 @@ test "a small write keeps its place until all of it is in, a few blocks at a tim
   expect bench.pacer.waits()[Writer { id: a }].paced.count == 0
 }
 
+test "a writer that's always late can't stay at the front on the credit that this earns" {
+  var bench = Bench.new(max_request: 1)
+  expect bench.offer(a, 3).blocks == 0 and bench.offer(b, 17).blocks == 0
+  for tick in 1..=1000 {
+    bench.now += 200ms
+    if tick % 5 == 0 { _ = bench.offer(a, 3) }
+    if tick % 10 == 0 { bench.complete_one() }
+    if bench.offer(b, 17).blocks > 0 { break }
+  }
+
+  expect bench.written[b] > 0 and bench.written[a] <= 16
+}
+
+test "a line of heavy writers that never ends can't keep the reserve from being refilled" {
+  var bench = Bench.new(max_request: 1)
+  for tick in 0..42 {
+    // The disk starts once they all have turns, and then writes twice as much as the reserve holds.
+    if tick >= 10 { bench.complete_one() }
+    for id in 0..50 { _ = bench.offer(id, 17) }
+    bench.now += 200ms
+  }
+
+  expect bench.pacer.unsaved() == 48 and bench.offer(200) == whole
+}
+
 type Offer = Int where 1 <= it <= 40
 type Grab = Int where 1 <= it <= 16
 
