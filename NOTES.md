@@ -1,12 +1,6 @@
 # Notes
 
 ## Open questions
-- **Should waits for room have an order?** Today a refused writer just asks again, less often the
-  longer it has waited, and earns no credit meanwhile. So when a disk can't keep up for long, a wait
-  has no bound. Among 100 jobs that scatter single blocks, one waited for a minute. If rested
-  writers alone keep the reserve full, an artist who's refused once can be shut out for as long as
-  they run, as with 150 jobs that save 256 KiB a second apart, on a slow disk with 8 MiB. A queue
-  would bound that, but a small write could then be refused while there's room.
 - **Should a rested writer's save go ahead of heavy writers' saves?** They take turns by size, as
   was settled. So a 1 MiB scene takes 2 s among 200 jobs that save 512 KiB frames, and 7 s among 24
   whose frames are 48 MiB and 32 KiB. Only rule 6 bounds that.
@@ -24,6 +18,8 @@
    time that the disk needs to write what it then holds, even if it has a save of its own. A large
    file has no set limit. This bounds only what saves hold back.
 7. Heavy writers can't use the room that's reserved for small saves.
+8. On a disk that works, a refused write that fitted in its writer's credit gets in, whatever the
+   others write, if its writer comes back when it's told.
 
 ## Other rules
 - A block changed during its flush takes two blocks of the allowance until that flush ends.
@@ -41,8 +37,8 @@
 - Held-back blocks go before other overdue ones: all those of small files, and of large files about
   64 runs each time. A small file that reaches `max_age` behind them joins them.
 - Until they've been issued, that disk takes new blocks only from a write that fits in its writer's
-  credit. Any other write is treated as finding no room, and is reported under `blocked`. For
-  thousands of files, that's until well after the last save has ended.
+  credit, or that's owed on its turn. Any other write is treated as finding no room, and is reported
+  under `blocked`. For thousands of files, that's until well after the last save has ended.
 - With no saves, heavy writers don't wait for a pile of small files, however long it takes to write.
 - A failed request's blocks are retried after `retry_delay`, or at once if their file is saved.
 - Nothing discards unsaved blocks, so those that a disk keeps failing are held and retried forever.
@@ -51,8 +47,18 @@
 - A write may use the reserve only if all of it fits in its writer's credit. Credit returns while
   the writer isn't pausing, and a writer who finds no room loses it.
 - A wait for a save is rest, unless the save ends while heavy writers have to wait, for held-back
-  files or for room on its disk. A writer that has spent `rest_time` longer in such saves than at
-  rest loses the credit that it had.
+  files or for room on its disk, where room that's kept doesn't count. A writer that has spent
+  `rest_time` longer in such saves than at rest loses the credit that it had.
+- A writer takes a place in its disk's line when it's first refused, for room or for held-back
+  files. Coming back early from a pause isn't a refusal. It has a turn once it's found waiting a
+  second or more after that, and keeps the turn as long as the place. Until then it's paced as usual.
+- If a refused write fitted in its writer's credit, the writer is owed that many blocks, and each
+  block that it gets in counts, even a rewritten one. A larger such write raises what it's owed, up
+  to `small_save` blocks for one place. A writer that's owed nothing leaves with its first block.
+- Room for what's owed, or else for one block, is kept outside the reserve. A writer takes more than
+  that only if there's room for all who have turns. Being owed doesn't open the reserve to it.
+- Freed blocks refill the reserve first. But while writers with turns lack room, they then get as
+  many as it took, or eight times as many if any of them is owed, up to what they lack.
 - A paced writer pays for `run_cost` more blocks when it starts a new run, apart from any other.
 - An idle disk keeps its share. One that's never been used counts as slow, and one that stalls or
   fails gets slower. A share that shrinks does so as the disk drains.

@@ -31,6 +31,11 @@ disk that seeks and stalls, for trying your settings.
 - **Pauses.** Unless saves hold a file back (below), nobody pauses until a disk holds half of what it
   may. Then pauses grow with the level, up to 200 ms each, and at three quarters the writers match
   the disk. A writer who has rested for 5 s can write 512 blocks with no pause.
+- **Waits for room.** Writers who have waited for a second get room in the order in which their waits
+  began, even if small writes keep refilling the reserve. One whose write fitted in its credit gets
+  all of it in, with no pause on its turn, and any other gets at least a block. Later writes may be
+  refused while room is kept for them, but never one that fits in its credit while the reserve has
+  room. A writer loses its place if it's forgotten, or comes back over a second late.
 - **Flushing.** Saves go first, then small files that have waited for 1 s and other blocks that have
   waited for 30 s, and then long runs. A disk's queue is kept to about 100 ms of work. Saves that
   overlap take turns, so a small one can take seconds among many that are smaller still.
@@ -44,9 +49,13 @@ disk that seeks and stalls, for trying your settings.
 
 **The limits.** No file goes ahead of a save, however old it is. If rested writers' small saves alone
 leave the disk no gap, a file that nobody saves still waits, and so do the heavy writers. Save a file
-if it has to be on the disk soon. And waits for room have no order, so a writer who's refused can
-wait without bound while others keep a disk full. That can be a rested one, if rested writers alone
-fill the reserve.
+if it has to be on the disk soon. A heavy writer keeps its place in line meanwhile, but no room is
+kept for it, so its wait has no bound for as long as those saves go on.
+
+Any other wait for room lasts about as long as the disk takes to write what's wanted ahead of it.
+That can be many seconds for a rested writer too, if a crowd of rested writers fills the reserve.
+Room that's kept stays empty until its writer wakes, so a long line can leave a disk idle if the disk
+writes its whole share in less than `max_pause`.
 
 A new writer counts as rested. One that goes straight from save to save stops counting once it has
 kept that up for 5 s while heavy writers have to wait, however little it writes.
@@ -78,10 +87,11 @@ Proved, for any settings and any calls that don't panic:
 - **The allowance.** The count of unsaved blocks never exceeds it, and wouldn't if every disk filled
   its guarantee at once. The count equals the number of pages taken from memory, so a write never
   finds that empty. That each unsaved version has exactly one of those pages is only tested.
-- **Guarantees.** Whatever the other disks hold, a writer whose pause is over can use this one's. A
-  write that fits in its credit is taken whole, unless the guarantee and its reserve fill up, and
-  what's taken earns no pause. Any other is refused outright only if just the reserve is left, or
-  while a file is held back. Which files are held back is only tested.
+- **Guarantees.** Whatever the other disks hold, a writer whose pause is over can use this one's,
+  but for the room that other writers in this disk's line are waiting for. A write that fits in its
+  credit is taken whole, unless the reserve and the rest of that fill up, and what's taken earns no
+  pause. Any other is refused outright only if just the reserve and that room are left, or while a
+  file is held back. Which files are held back, who's in line and for how much, is only tested.
 - **The reserve.** `write` adds to it only if the whole write fits in its writer's credit, and never
   for more than `small_save` blocks. Who has credit is only tested: that writing uses it up, that
   pauses earn none, and when saves earn or cost it.
@@ -108,8 +118,10 @@ runs on fixed and drawn settings, with up to three disks, eight writers and a cl
 - Held-back blocks go first, then overdue ones, and otherwise a run of the best rank. Such a run may
   take one turn in nine from the others.
 - Credit is spent and earned as NOTES.md says, and a pause is binding.
+- A writer that takes room leaves enough for those ahead of it in line. On its turn it gets what it's
+  owed with no pause, or else a block, and no room is kept for one that has lost its place.
 - Nobody waits for an overdue file until saves have had the disk for a thirtieth of `max_age`. Once
-  a small one must have been noticed, heavy writers get no new blocks in.
+  a small one must have been noticed, heavy writers get no new blocks in, beyond what they're owed.
 - A disk counts as slow until it has saved something, and `next_retry` is exact.
 - Each writer's report of waits is exactly what it was told to sleep, and what its saves took.
 
@@ -118,7 +130,8 @@ answer.
 
 The speed estimates, the shares, the length of pauses, and the turns among saves and among overdue
 files are tested by examples, and by simulated workloads of up to 600 writers (demo/studio.tests).
-Those also test that crowds of savers leave the reserve to the artist. That files land while heavy
+Those also test that crowds of savers leave the reserve to the artist. That a refused writer gets in,
+and how soon, is tested on fixed and drawn crowds (tests/room.tests). That files land while heavy
 writers save, and how soon, is tested on fixed and drawn workloads, with the default ages
 (tests/aging.tests). That the work keeps in step with the calls is tested on runs of 80,000 writes
 and saves (tests/growth.tests), except that each save after a failed one goes through its whole file
