@@ -18,6 +18,8 @@ pub data Job {
   thinks: Duration = 0s,
   // How many files it writes. With none, it goes on forever.
   files: Size? = none,
+  // Whether each file has a new writer, as when a process is started for each frame.
+  changes_writer: Bool = false,
 }
 
 pub data Drive { name: Text, guaranteed: pacer.Positive, model: simulated.Model }
@@ -58,12 +60,17 @@ pub fn Studio.new(allowance: pacer.Blocks, drives: [Drive], take jobs: List<Job>
 }
 
 pub fn Studio.waits(self, job: Size) -> Waits {
-  @pacer.waits().get(Writer { id: job }) else Waits {}
+  @pacer.waits().get(@writer(job)) else Waits {}
 }
 
 // The file that a job writes after it has finished `files` of them.
 pub fn Studio.file(self, job: Size, files: Size) -> File {
   File { disk: @jobs[job].disk, id: files * @jobs.size + job }
+}
+
+fn Studio.writer(self, job: Size) -> Writer {
+  files = if @jobs[job].changes_writer { @progress[job].files } else { 0 }
+  Writer { id: files * @jobs.size + job }
 }
 
 pub fn Studio.run_until(edit self, end: Duration) {
@@ -99,13 +106,14 @@ fn Studio.issue_requests(edit self) {
 }
 
 fn Studio.collect_saves(edit self) {
-  while @pacer.next_finished_save() is some(save) { @finish_file(save.writer.id) }
+  while @pacer.next_finished_save() is some(save) { @finish_file(save.writer.id % @jobs.size) }
 }
 
 // Takes a job's next step. Once its file is all written, that's to save it or to move on.
 fn Studio.write(edit self, id: Size) {
   job = @jobs[id]
   file = @file(id, @progress[id].files)
+  writer = @writer(id)
   edit progress = @progress[id]
   if progress.written < job.file_blocks {
     first = progress.written + progress.written / job.write_blocks * job.gap
@@ -113,13 +121,13 @@ fn Studio.write(edit self, id: Size) {
       job.write_blocks - progress.written % job.write_blocks,
       job.file_blocks - progress.written,
     )
-    written = @pacer.write(Writer { id }, file, first, @zeros[..count], @now)
+    written = @pacer.write(writer, file, first, @zeros[..count], @now)
     progress.written += written.blocks
     progress.wakes = @now + written.pause
     @peak_unsaved = max(@peak_unsaved, @pacer.unsaved())
   } else if job.saves {
     progress.wakes = none
-    _ = @pacer.begin_save(Writer { id }, file, @now)
+    _ = @pacer.begin_save(writer, file, @now)
     @collect_saves()
   } else {
     @finish_file(id)

@@ -1,0 +1,85 @@
+// A returning writer's small save gets every other request, however many others are saving.
+import pacer { Config, DiskConfig, File, Pacer, Writer }
+import ../demo/studio { Drive, Job, Studio }
+import ../simulated { Model }
+
+// Blocks of 4 KiB in a MiB.
+const mib = 256
+
+const array = Model { blocks_per_second: 180 * mib, seek: 8ms }
+const render = Job { name: "render", disk: 0, file_blocks: 48 * mib, saves: true }
+const artist = Job { ..render, name: "artist", file_blocks: mib, starts: 15s, thinks: 6s }
+
+// The job whose files are watched is job 0.
+fn studio_with(watched: Job, others: [Job]) -> Studio {
+  drive = Drive { name: "disk", guaranteed: 32 * mib, model: array }
+  Studio.new(512 * mib, [drive], [watched].list() + others)
+}
+
+// That includes the file that it's still working on.
+fn Studio.expect_files_within(edit self, limit: Duration, end: Duration) {
+  @run_until(end)
+  expect @progress[0].slowest_file <= limit and end - @progress[0].file_began <= limit
+}
+
+test "the artist's scenes are prompt among a crowd that saves smaller frames" {
+  set_time_limit(120s)
+  var night = studio_with(artist, List.filled(200, Job { ..render, file_blocks: mib / 2 }))
+  night.expect_files_within(130ms, 90s)
+}
+
+test "the artist's scenes are prompt among larger and smaller frames, and those are saved too" {
+  set_time_limit(120s)
+  var night =
+    studio_with(artist, List.filled(8, render) + List.filled(16, Job { ..render, file_blocks: 8 }))
+  night.expect_files_within(200ms, 90s)
+  night.run_until(180s)
+  expect night.progress.all(progress => progress.files > 0)
+}
+
+test "a crowd of new writers doesn't shut out one that never rests" {
+  set_time_limit(120s)
+  crowd = List.filled(8, Job { ..render, file_blocks: 2 * mib, changes_writer: true })
+  var night = studio_with(Job { ..render, file_blocks: 4, starts: 2s }, crowd)
+  night.expect_files_within(130ms, 60s)
+}
+
+// Its blocks are one byte each, and nobody pauses.
+fn roomy_pacer() -> Pacer {
+  Pacer.new(Config { allowance: 8000, block_size: 1, disks: [DiskConfig { guaranteed: 8000 }] })
+}
+
+fn Pacer.put(edit self, writer: Int, id: Int, blocks: Size, now: Duration) {
+  written = @write(Writer { id: writer }, File { disk: 0, id }, 0, "x".repeat(blocks), now)
+  expect written.blocks == blocks
+}
+
+fn Pacer.save(edit self, writer: Int, id: Int, blocks: Size, now: Duration) {
+  @put(writer, id, blocks, now)
+  _ = @begin_save(Writer { id: writer }, File { disk: 0, id }, now)
+}
+
+// Completes each request as soon as it's issued, and returns their files.
+fn Pacer.work(edit self, now: Duration) -> List<Int> {
+  var files = List<Int>()
+  while @next_request(0, now) is some(request) {
+    files.push(request.file.id)
+    @complete(request, :saved, now)
+  }
+
+  files
+}
+
+test "a save is favored if its writer has been away for the whole rest time" {
+  (now, latest, earliest) = each((5s, 1, 0), (4999ms, 4, 4))
+  var layer = roomy_pacer()
+  for writer in 0..5 {
+    time = if writer == 0 { 0s } else { 4s }
+    layer.save(writer, 10 + writer, 1, time)
+    _ = layer.work(time)
+  }
+
+  for writer in 1..5 { layer.save(writer, writer, 4, now) }
+  layer.save(0, 0, 16, now)
+  expect layer.work(now).find(0) is some(at) and earliest <= at <= latest
+}
