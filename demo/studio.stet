@@ -59,9 +59,7 @@ pub fn Studio.new(allowance: pacer.Blocks, drives: [Drive], take jobs: List<Job>
   }
 }
 
-pub fn Studio.waits(self, job: Size) -> Waits {
-  @pacer.waits().get(@writer(job)) else Waits {}
-}
+pub fn Studio.waits(self, job: Size) -> Waits { @pacer.waits().get(@writer(job)) else Waits {} }
 
 // The file that a job writes after it has finished `files` of them.
 pub fn Studio.file(self, job: Size, files: Size) -> File {

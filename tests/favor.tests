@@ -44,6 +44,20 @@ test "a crowd of new writers doesn't shut out one that never rests" {
   night.expect_files_within(130ms, 60s)
 }
 
+type CrowdSize = Int where 1 <= it <= 200
+type FrameSize = Int where 1 <= it <= 600
+
+// The scene goes in at most four requests, with one of the crowd's before each, one for the oldest
+// save and two in the queue. The crowd's take up to 21 ms each, and hers 38 ms in all.
+test "whatever a crowd that never rests is saving, the artist's scene is prompt" (
+  size: CrowdSize,
+  file_blocks: FrameSize,
+) {
+  set_time_limit(120s)
+  var night = studio_with(artist, List.filled(size, Job { ..render, file_blocks }))
+  night.expect_files_within(200ms, 16s)
+}
+
 // Its blocks are one byte each, and nobody pauses.
 fn roomy_pacer() -> Pacer {
   Pacer.new(Config { allowance: 8000, block_size: 1, disks: [DiskConfig { guaranteed: 8000 }] })

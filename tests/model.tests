@@ -6,6 +6,7 @@ import ./ages { Ages, FileFacts }
 import ./credit { Credit, Fullness }
 import ./places { Bounds, Maybe, Places }
 import ./settings
+import ./turns { SaveFacts, Turns }
 import ./waiting { Waiting }
 
 // Few files and blocks, so that steps overlap. The blocks lie at a file's start, or on both sides
@@ -14,6 +15,7 @@ type DiskNumber = Int where 0 <= it < 6
 type FileNumber = Int where 0 <= it < 5
 type WriterNumber = Int where 0 <= it < 8
 type Start = Int where 0 <= it < 6 or 56 <= it < 72
+type SmallSave = Int where 0 <= it <= 20
 type Length = Int where 0 <= it <= 80
 
 type Step =
@@ -56,6 +58,7 @@ type World {
   in_reserve: List<Int>,
   waiting: Waiting = Waiting.new(),
   lines: List<Places>,
+  turns: List<Turns>,
   ages: List<Ages>,
   // The files whose last writer may have been heavy, and writing beyond the size of a small save.
   may_be_streaming: Set<File> = Set(),
@@ -67,6 +70,7 @@ fn World.new(config: Config) -> World {
     pacer: Pacer.new(config),
     in_reserve: config.disks.map(_ => 0),
     lines: config.disks.map(_ => Places.new(config.small_save)),
+    turns: config.disks.map(_ => Turns.new(config)),
     ages: config.disks.map(_ => Ages.new(config)),
   }
 }
@@ -124,12 +128,34 @@ fn World.lacks(self, save: Save, place: Place) -> Bool {
   save.needs.get(place) is some(version) and version > (@landed.get(place) else 0)
 }
 
+fn World.facts_of_save(self, save: Save) -> SaveFacts {
+  left = save.needs.keys()
+    .filter(place => @lacks(save, place) and not @is_on_its_way(place, save.needs[place]))
+  SaveFacts {
+    id: save.id,
+    left: Set.of(left.map(place => place.1)),
+    file: save.file.id,
+    is_ready: left.any(place => not @is_in_request(place)),
+  }
+}
+
+// Whether a request has this version of a block, or a later one.
+fn World.is_on_its_way(self, place: Place, version: Version) -> Bool {
+  @flights.any(flight => {
+    flight.request.file == place.0
+      and flight.versions.get(place.1 - flight.request.first_block) is some(held)
+      and held >= version
+  })
+}
+
 fn World.save(edit self, writer: Writer, file: File) {
   @read_clock()
   @restore((other, _) => other == file)
   needs = @newest.filter((place, _) => place.0 == file)
   id = @pacer.begin_save(writer, file, @clock)
-  @saves.push(Save { id, writer, file, began: @now, needs })
+  save = Save { id, writer, file, began: @now, needs }
+  @turns[file.disk].note_begun(writer, id, @facts_of_save(save).left.size, @now)
+  @saves.push(save)
   @meet(writer)
   @expect_finished([], :not_full)
 }
@@ -150,6 +176,7 @@ fn World.expect_finished(edit self, failed: [Place], fullness: Fullness) {
     expect finished.id == save.id and finished.writer == save.writer and finished.file == save.file
     expect (finished.outcome == :saved) == is_landed
     @waiting.note_save(save.writer, @now - save.began)
+    @turns[save.file.disk].note_ended(save.writer, save.id, @now)
     if edit @credits.get((save.writer, save.file.disk)) is some(credit) {
       own = @saves.filter(
         other => other.writer == save.writer and other.file.disk == save.file.disk
@@ -188,6 +215,7 @@ fn World.write(edit self, writer: Writer, file: File, first: Size, count: Size) 
   new_blocks = taken.count(place => not @dirty.has(place))
   credit.spend(written, new_blocks, @now, @config)
   @waiting.note_write(writer, file.disk, written)
+  @turns[file.disk].note_write(writer, written, @now)
   owed = @lines[file.disk].owed_to(writer)
   kept = @kept_from(writer, file.disk)
   on_credit = Bounds {
@@ -275,6 +303,7 @@ fn World.forget(edit self, writer: Writer) {
   expect @pacer.forget_writer(writer) == @waiting.report().get(writer)
   @waiting.forget(writer)
   for edit line in @lines { line.forget(writer) }
+  for edit of_disk in @turns { of_disk.forget(writer) }
   @credits.retain(((other, _), _) => other != writer)
 }
 
@@ -302,6 +331,10 @@ fn World.issue(edit self, disk: Size) {
   expect (next is not none) == (has_work and out < @config.disks[disk].queue_depth)
   request = next else return
   expect request.file.disk == disk and 1 <= request.blocks <= @config.disks[disk].max_request
+  if @has_saves(disk) {
+    saves = @saves.filter(save => save.file.disk == disk).map(save => @facts_of_save(save))
+    @turns[disk].check_choice(request, saves.filter(save => not save.left.is_empty()))
+  }
 
   var versions = List<Version>()
   for block in request.first_block..request.first_block + request.blocks {
@@ -511,4 +544,23 @@ test "the rules hold while writers wait for room" (seed: u16, is_cramped: Bool) 
   var rng = random.new(seed)
   config = if is_cramped { settings.cramped() } else { settings.drawn(edit rng) }
   check_steps(config, List.filled_by(300, _ => crowded_step(edit rng)))
+}
+
+// Many saves of a few files overlap, and the disk's requests are too short to finish one at once.
+fn overlapping_step(edit rng: random.Rng) -> Step {
+  match rng.below(30) {
+    0..=7 => :write(rng.below(8), rng.below(3), 56 + rng.below(16), 1 + rng.below(6))
+    8..=12 => :save(rng.below(8), rng.below(3))
+    13..=19 => :issue(0)
+    20..=25 => :complete(u8(rng.below(256)), rng.below(20) > 0)
+    26 | 27 => :forget(rng.below(8))
+    else => :wait(u8(10 * rng.below(4)))
+  }
+}
+
+test "the rules hold while saves take turns" (seed: u16, small_save: SmallSave) {
+  set_time_limit(120s)
+  var rng = random.new(seed)
+  config = Config { ..settings.piecemeal(), small_save }
+  check_steps(config, List.filled_by(300, _ => overlapping_step(edit rng)))
 }

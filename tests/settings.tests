@@ -26,6 +26,12 @@ pub fn cramped() -> Config {
   Config { ..usual(), allowance: 16, disks, small_save: 4, rest_time: 2s }
 }
 
+// A disk that's never full and takes a block at a time, with a rest that's soon over.
+pub fn piecemeal() -> Config {
+  disks = [DiskConfig { guaranteed: 400, queue_depth: 3, max_request: 1 }].list()
+  Config { ..usual(), allowance: 400, disks, rest_time: 300ms, max_age: 30s }
+}
+
 // Each setting is drawn by itself, so some cross: a reserve may be larger than a guarantee, the
 // shortest request longer than the longest, or a small file's age greater than any other's.
 pub fn drawn(edit rng: random.Rng) -> Config {

@@ -1,0 +1,82 @@
+// Who is returning to one disk, and which of its saves each request should be for.
+import pacer { Config, Request, Writer, Written }
+
+// `left` is the blocks that a save has yet to issue, and `is_ready` says whether any of them can
+// be.
+pub data SaveFacts { id: Int, left: Set<Int>, file: Int, is_ready: Bool }
+
+type Event = wrote(Size) | began(Int) | ended(Int)
+
+// A write lasts until the end of its pause.
+type Entry { event: Event, from: Duration, until: Duration }
+
+pub type Turns {
+  config: Config,
+  // All that each writer has done there since it was new.
+  histories: Map<Writer, List<Entry>> = Map(),
+  favored: Set<Int> = Set(),
+  // How many requests in a row have passed the oldest save.
+  passes: Int = 0,
+  has_just_favored: Bool = false,
+}
+
+pub fn Turns.new(config: Config) -> Turns { Turns { config } }
+
+pub fn Turns.forget(edit self, writer: Writer) { @histories.swap_remove(writer) }
+
+fn Turns.record(edit self, writer: Writer, event: Event, from: Duration, until: Duration) {
+  @histories.get_or_insert(writer, []).push(Entry { event, from, until })
+}
+
+pub fn Turns.note_write(edit self, writer: Writer, written: Written, now: Duration) {
+  @record(writer, :wrote(written.blocks), now, now + written.pause)
+}
+
+pub fn Turns.note_begun(edit self, writer: Writer, id: Int, blocks: Int, now: Duration) {
+  @record(writer, :began(id), now, now)
+  since = @since_return(@histories[writer])
+  written = since.sum(entry => if entry.event is :wrote(count) { count } else { 0 })
+  is_returning = written <= @config.small_save and not since.any(entry => entry.event is :ended(_))
+  if is_returning and blocks <= @config.small_save { @favored.add(id) }
+}
+
+// A save from before a writer was forgotten isn't the new writer's.
+pub fn Turns.note_ended(edit self, writer: Writer, id: Int, now: Duration) {
+  if @histories.get(writer) is some(history) and history.any(entry => entry.event == :began(id)) {
+    @record(writer, :ended(id), now, now)
+  }
+}
+
+fn Turns.since_return(self, history: [Entry]) -> [Entry] {
+  for at in reverse 1..history.size {
+    before = history[..at]
+    is_saving = before.count(entry => entry.event is :began(_))
+      > before.count(entry => entry.event is :ended(_))
+    has_rested = before.all(entry => history[at].from - entry.until >= @config.rest_time)
+    if has_rested and not is_saving { return history[at..] }
+  }
+
+  history
+}
+
+// Checks a request that's for a save. `saves` are those with blocks left to issue, oldest first.
+pub fn Turns.check_choice(edit self, request: Request, saves: [SaveFacts]) {
+  ready = saves.filter(save => save.is_ready).sorted_by(save => (save.left.size, save.id))
+  if @passes >= 8 and saves[0].is_ready {
+    expect saves[0].needs(request)
+  } else if not @has_just_favored
+      and ready.first_where(save => @favored.has(save.id)) is some(best) {
+    expect best.needs(request)
+    @has_just_favored = true
+  } else {
+    expect ready[0].needs(request)
+    @has_just_favored = false
+  }
+
+  @passes = if saves[0].needs(request) { 0 } else { @passes + 1 }
+}
+
+fn SaveFacts.needs(self, request: Request) -> Bool {
+  blocks = List.filled_by(request.blocks, at => request.first_block + at)
+  request.file.id == @file and blocks.all(block => @left.has(block))
+}
