@@ -241,6 +241,7 @@ pub fn Pacer.write(
   new_level = level(@allowance, file.disk, limit)
   pause = state.pause_after(stored, owed, surcharge, file.disk, new_level, fair_speed, @config)
   if pause > 0s { crowd.join(@now + pause) }
+  state.visits[file.disk].note_write(stored.blocks, @now, pause, @config)
   if stored.blocks > 0 {
     line.note_taken(writer.id, stored.blocks, @now + pause)
   } else {
@@ -354,8 +355,9 @@ pub fn Pacer.begin_save(edit self, writer: Writer, file: File, now: Duration) ->
   shortage = @shortage(file.disk)
   freed = @disks[file.disk].wake_file(file.id, @now, edit @pages)
   @allowance.release(file.disk, freed, shortage)
-  id = @new_id()
   @add_writer(writer)
+  id = @new_id()
+  @writers[writer].visits[file.disk].note_save_begun(@now, @config)
   @pending_saves[id] = PendingSave { writer, file, began: @now }
   if not @disks[file.disk].begin_save(id, file.id, @now) { @finish_save(id, :saved, false) }
   id
@@ -382,6 +384,7 @@ fn Pacer.finish_save(edit self, id: Int, outcome: Outcome, was_full: Bool) {
     @pending_saves.swap_remove(id) else panic("a save ends once")
   if edit @writers.get(writer) is some(state) {
     state.note_save(@now - began)
+    if id >= state.first_save { state.visits[file.disk].note_save_ended(@now) }
 
     // In a crowd, each job waits so long for its save that the credit would pay for its next frame.
     // None of them would count as heavy, so their saves would never run out, and they'd take the
@@ -435,7 +438,7 @@ pub fn Pacer.forget_writer(edit self, writer: Writer) -> Waits? {
 }
 
 fn Pacer.add_writer(edit self, writer: Writer) {
-  _ = @writers.get_or_insert_by(writer, () => WriterState.new(@now, @config))
+  _ = @writers.get_or_insert_by(writer, () => WriterState.new(@now, @next_id, @config))
 }
 
 // Callers that share a Pacer may read the clock in one order and call in another, so an earlier

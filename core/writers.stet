@@ -1,7 +1,8 @@
-// One writer's pace on each disk, and what it has had to wait for.
+// One writer's standing with each disk, and what it has had to wait for.
 import ./backlog { Stored }
 import ./config { Config }
 import ./throttle { Level, Pace }
+import ./visits { Visit }
 
 pub data Tally { count: Int = 0, total: Duration = 0s, longest: Duration = 0s }
 
@@ -26,10 +27,17 @@ fn Tally.lengthen(edit self, so_far: Duration, more: Duration) {
   @longest = max(@longest, so_far + more)
 }
 
-pub type WriterState { pub paces: List<Pace>, pub readonly waits: Waits = Waits {} }
+pub type WriterState {
+  pub paces: List<Pace>,
+  pub visits: List<Visit>,
+  // A save with a lower id was begun before the writer was last forgotten.
+  pub readonly first_save: Int,
+  pub readonly waits: Waits = Waits {},
+}
 
-pub fn WriterState.new(now: Duration, config: Config) -> WriterState {
-  WriterState { paces: List.filled(config.disks.size, Pace.new(now, config)) }
+pub fn WriterState.new(now: Duration, first_save: Int, config: Config) -> WriterState {
+  paces = List.filled(config.disks.size, Pace.new(now, config))
+  WriterState { paces, visits: List.filled(config.disks.size, Visit.new(now)), first_save }
 }
 
 pub spec fn WriterState.resumes_by(self, time: Duration) -> Bool {
