@@ -357,9 +357,14 @@ pub fn Pacer.begin_save(edit self, writer: Writer, file: File, now: Duration) ->
   @allowance.release(file.disk, freed, shortage)
   @add_writer(writer)
   id = @new_id()
-  @writers[writer].visits[file.disk].note_save_begun(@now, @config)
+  edit visit = @writers[writer].visits[file.disk]
+  visit.note_save_begun(@now, @config)
+  favored_up_to: Size? = if visit.is_returning { @config.small_save } else { none }
   @pending_saves[id] = PendingSave { writer, file, began: @now }
-  if not @disks[file.disk].begin_save(id, file.id, @now) { @finish_save(id, :saved, false) }
+  if not @disks[file.disk].begin_save(id, file.id, favored_up_to, @now) {
+    @finish_save(id, :saved, false)
+  }
+
   id
 }
 

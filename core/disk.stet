@@ -139,11 +139,11 @@ pub fn Disk.complete(
 }
 
 // Returns false if the file has nothing to wait for. Its failed blocks have to be woken first.
-pub fn Disk.begin_save(edit self, id: Int, file: Int, now: Duration) -> Bool {
+pub fn Disk.begin_save(edit self, id: Int, file: Int, favored_up_to: Size?, now: Duration) -> Bool {
   if @saves.is_empty() { @counts_from = now }
   requests =
     @issued.filter_map((request, flush) => if flush.run.file == file { request } else { none })
-  @saves.begin(id, file, requests, @backlog)
+  @saves.begin(id, file, favored_up_to, requests, @backlog)
 }
 
 pub fn Disk.next_retry(self) -> Duration? { @retries.next_time() }

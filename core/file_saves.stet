@@ -9,13 +9,18 @@ import ./block_set { BlockSet }
 import ./marks { width }
 import ./runs { Run }
 
-type Unissued { save: Int, blocks: BlockSet }
+// `favored` is the oldest favored save that needs these blocks and none that are listed later.
+type Unissued { save: Int, blocks: BlockSet, favored: Int? = none }
 type Awaited { save: Int, request: Int }
 
 // The lowest goes first. `blocks` is how many the save has left to issue.
 pub data Rank { blocks: Size, save: Int, file: Int }
 
 pub Rank is Ordered
+
+// Those of the oldest save that has blocks to issue, and of the oldest such favored one. No later
+// one has fewer blocks.
+pub data Ranks { best: Rank?, favored: Rank? }
 
 pub type FileSaves {
   // Both are oldest first. A save has no Unissued once all that's listed under it has been issued.
@@ -24,6 +29,8 @@ pub type FileSaves {
   awaited: List<Awaited> = [],
   // The blocks that no save needs yet, and that the next one will.
   newer: BlockSet,
+  // Little is listed up to this save, so it bounds the search for a favored one.
+  last_favored: Int = -1,
 }
 
 pub fn FileSaves.new(file: Int, backlog: Backlog) -> FileSaves {
@@ -34,10 +41,24 @@ pub fn FileSaves.new(file: Int, backlog: Backlog) -> FileSaves {
 
 pub fn FileSaves.is_empty(self) -> Bool { @ids.is_empty() }
 
-// The rank of the oldest save that has blocks to issue. No later one has fewer.
-pub fn FileSaves.best_rank(self, file: Int) -> Rank? {
-  first = try @unissued.first()
-  Rank { blocks: first.blocks.count, save: first.save, file }
+pub fn FileSaves.ranks(self, file: Int) -> Ranks {
+  first = @unissued.first() else return Ranks { best: none, favored: none }
+  best = Rank { blocks: first.blocks.count, save: first.save, file }
+  Ranks { best, favored: @favored_rank(best) }
+}
+
+// The rank of the oldest favored save that needs all that another does.
+pub fn FileSaves.favored_rank(self, other: Rank) -> Rank? {
+  var blocks = 0
+  for unissued in @unissued {
+    if unissued.save > @last_favored { break }
+    blocks += unissued.blocks.count
+    if unissued.save >= other.save and unissued.favored is some(save) {
+      return Rank { blocks, save, file: other.file }
+    }
+  }
+
+  none
 }
 
 // `blocks` weren't dirty until now, so no save has them.
@@ -54,6 +75,23 @@ pub fn FileSaves.begin(edit self, save: Int, requests: [Int]) {
   }
 
   if not @is_empty() or @has_work_under(save) { @ids.push_back(save) }
+}
+
+// Favors the save that has just begun, unless it has more than `most` blocks to issue.
+pub fn FileSaves.favor_if_small(edit self, save: Int, most: Size) {
+  var blocks = 0
+  for unissued in @unissued {
+    blocks += unissued.blocks.count
+    if blocks > most { return }
+  }
+
+  @last_favored = save
+  @list_favored(@unissued.size, save)
+}
+
+// Notes that a favored save needs the first `count` of `unissued`.
+fn FileSaves.list_favored(edit self, count: Size, save: Int) {
+  if count > 0 and @unissued[count - 1].favored is none { @unissued[count - 1].favored = save }
 }
 
 // Only for a save that has no earlier ones.
@@ -92,14 +130,21 @@ fn first_ready_run(file: Int, blocks: BlockSet, limit: Size, backlog: Backlog) -
   none
 }
 
-// The run is one that `next_run` returned.
+// Here and below, the run is one that `next_run` returned.
+fn Unissued.has(self, run: Run) -> Bool {
+  @blocks.mask(run.first / width) & marks.bit(run.first % width) != 0
+}
+
+pub fn FileSaves.is_for_oldest(self, run: Run) -> Bool { @unissued[0].has(run) }
+
 pub fn FileSaves.note_issued(edit self, request: Int, run: Run) {
   for at in 0..@unissued.size {
     edit unissued = @unissued[at]
-    if unissued.blocks.mask(run.first / width) & marks.bit(run.first % width) == 0 { continue }
+    if not unissued.has(run) { continue }
     @awaited.push(Awaited { save: unissued.save, request })
     unissued.blocks.remove(run)
-    if unissued.blocks.count == 0 { @unissued.remove(at) }
+    if unissued.blocks.count > 0 { return }
+    if @unissued.remove(at).favored is some(save) { @list_favored(at, save) }
     return
   }
 
@@ -127,6 +172,10 @@ pub fn FileSaves.note_failed(edit self, request: Int, run: Run) -> List<Int> {
   while @unissued.last() is some(last) and last.save >= first {
     for (index, mask) in last.blocks.masks.pairs() { @newer.add(index, mask) }
     @unissued.pop_back()
+  }
+
+  if edit @unissued.last() is some(last) and last.favored is some(save) and save >= first {
+    last.favored = none
   }
 
   var ended = List<Int>()

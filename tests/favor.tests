@@ -97,3 +97,11 @@ test "a save is favored if its writer has been away for the whole rest time" {
   layer.save(0, 0, 16, now)
   expect layer.work(now).find(0) is some(at) and earliest <= at <= latest
 }
+
+test "favored saves alternate with the rest, and the oldest still gets one request in nine" {
+  var layer = roomy_pacer()
+  layer.save(0, 0, 600, 0s)
+  for id in 1..=5 { layer.save(0, id, 1, 0s) }
+  for id in 11..=15 { layer.save(id, id, 30 - id, 0s) }
+  expect layer.work(0s).first_items(11) == [15, 1, 14, 2, 13, 3, 12, 4, 0, 11, 5]
+}

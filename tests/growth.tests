@@ -77,6 +77,22 @@ test "the work keeps in step with the calls, however files are written and saved
   layer.expect_all_saved(if fails_each_save { 0 } else { count })
 }
 
+test "the work keeps in step with the calls if each save has a new writer, and may be favored" {
+  layout = each(Layout.all)
+  is_stalled = each(true, false)
+  var layer = roomy_pacer()
+  layer.put(0, 0)
+  stuck = layer.next_request(0, 0s) else panic("the block is ready")
+  for at in 0..count {
+    layer.put(at * layout.file_step, at * layout.block_step)
+    _ = layer.begin_save(Writer { id: at + 1 }, File { disk: 0, id: at * layout.file_step }, 0s)
+    if not is_stalled { layer.work(:saved, 0s) }
+  }
+
+  layer.complete(stuck, :saved, 0s)
+  layer.expect_all_saved(count)
+}
+
 test "a pile of files can be saved after their disk has failed them all" {
   var layer = roomy_pacer()
   for id in 0..count { layer.put(id, 0) }
