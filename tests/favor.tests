@@ -105,3 +105,22 @@ test "favored saves alternate with the rest, and the oldest still gets one reque
   for id in 11..=15 { layer.save(id, id, 30 - id, 0s) }
   expect layer.work(0s).first_items(11) == [15, 1, 14, 2, 13, 3, 12, 4, 0, 11, 5]
 }
+
+test "a favored save brings along the blocks of its file's earlier save, unless it has failed" {
+  (outcome, order) = each((pacer.Outcome.saved, [1, 0, 2, 3]), (:failed, [1, 2, 3, 0]))
+  file = File { disk: 0, id: 0 }
+  var layer = roomy_pacer()
+
+  // Writer 0 isn't returning, and its blocks have to wait for a request with their old contents.
+  layer.save(0, 0, 0, 0s)
+  layer.put(0, 0, 4, 0s)
+  older = layer.next_request(0, 0s) else panic("the blocks are ready")
+  layer.save(0, 0, 4, 0s)
+
+  _ = layer.write(Writer { id: 1 }, file, 10, "x", 0s)
+  _ = layer.begin_save(Writer { id: 1 }, file, 0s)
+  layer.complete(layer.next_request(0, 0s) else panic("the new block is ready"), outcome, 0s)
+  layer.complete(older, :saved, 0s)
+  for id in 1..=3 { layer.save(0, id, 1, 0s) }
+  expect layer.work(0s) == order
+}

@@ -185,6 +185,26 @@ test "a small write keeps its place until all of it is in, a few blocks at a tim
   expect bench.pacer.waits()[Writer { id: a }].paced.count == 0
 }
 
+test "a save earns no credit while all the free room is kept for others" {
+  var bench = five_waiting()
+  expect bench.offer(200) == whole
+  _ = bench.pacer.begin_save(Writer { id: 200 }, File { disk: 0, id: 200 }, bench.now)
+  bench.now += 900ms
+  bench.flush()
+  expect bench.offer(200, 1).blocks == 0
+}
+
+test "a small write that had to wait its turn still ages as a small file" {
+  var bench = Bench.new()
+  bench.written[a] = 1000
+  expect bench.offer(a, 4).blocks == 0
+  bench.wait_until(2s)
+  bench.flush()
+  bench.now += 200ms
+  expect bench.offer(200, 20).blocks == 20 and bench.offer(a, 4).blocks == 4
+  expect bench.pacer.next_request(0, bench.now + 1s)?.file.id == a
+}
+
 test "a writer that's always late can't stay at the front on the credit that this earns" {
   var bench = Bench.new(max_request: 1)
   expect bench.offer(a, 3).blocks == 0 and bench.offer(b, 17).blocks == 0
