@@ -1,9 +1,11 @@
 # Notes
 
 ## Open questions
-- **Should a rested writer's save go ahead of heavy writers' saves?** They take turns by size, as
-  was settled. So a 1 MiB scene takes 2 s among 200 jobs that save 512 KiB frames, and 7 s among 24
-  whose frames are 48 MiB and 32 KiB. Only rule 6 bounds that.
+- **Should a rested crowd ever wait for a held-back file?** Its writes fit in its credit, so they
+  always get in. If it saves more than the disk can write, the saves never run out. Among 150 jobs
+  that save 256 KiB a second apart, on a slow disk with 8 MiB, a log that nobody saves hadn't landed
+  after five minutes, and heavy writers would wait as long. Rule 6 doesn't cover it, since those jobs
+  aren't heavy. Only making them wait too would help, since rule 3 lets nothing pass a save.
 
 ## Rules that must always hold
 1. Unsaved data never exceeds the allowance.
@@ -25,8 +27,13 @@
 - A block changed during its flush takes two blocks of the allowance until that flush ends.
   Rewriting a block that's in no request takes no more room, and earns no pause.
 - A save covers what was written before it began. It fails if a request that it needs fails.
-- Overlapping saves take turns. The one with the fewest blocks left to issue goes first, and after
-  eight requests have passed the oldest save, it gets one.
+- Overlapping saves take turns. After eight requests have passed the oldest save, it gets one. Of the
+  rest, favored saves get the next unless they had the last such turn, and otherwise it goes among
+  all saves. Either way, the one with the fewest blocks left to issue goes first, and then the oldest.
+- A save's blocks to issue include those that earlier saves of its file have left.
+- A refused write keeps a writer from returning, as any other does. A save that fails, or has nothing
+  to wait for, ends its return as any other does. A writer that's been forgotten is new again, and
+  its earlier saves make no difference to that.
 - Blocks age together, in aligned stretches of 64. If `max_age` is shorter than `small_file_age`,
   it's the age for small files too. A stretch whose file is found to be large once it has reached
   `small_file_age` waits as a large file's does, even if the file then becomes small.
@@ -55,6 +62,7 @@
 - If a refused write fitted in its writer's credit, the writer is owed that many blocks, and each
   block that it gets in counts, even a rewritten one. A larger such write raises what it's owed, up
   to `small_save` blocks for one place. A writer that's owed nothing leaves with its first block.
+  Blocks that are owed aren't heavy, so the time that a line of them takes is outside rule 6.
 - Room for what's owed, or else for one block, is kept outside the reserve. A writer takes more than
   that only if there's room for all who have turns. Being owed doesn't open the reserve to it.
 - Freed blocks refill the reserve first. But while writers with turns lack room, they then get as

@@ -37,8 +37,12 @@ disk that seeks and stalls, for trying your settings.
   refused while room is kept for them, but never one that fits in its credit while the reserve has
   room. A writer loses its place if it's forgotten, or comes back over a second late.
 - **Flushing.** Saves go first, then small files that have waited for 1 s and other blocks that have
-  waited for 30 s, and then long runs. A disk's queue is kept to about 100 ms of work. Saves that
-  overlap take turns, so a small one can take seconds among many that are smaller still.
+  waited for 30 s, and then long runs. A disk's queue is kept to about 100 ms of work.
+- **Saves that overlap** take turns, smallest first, and the oldest gets one request in nine. But a
+  *returning* writer's save of up to 512 blocks is favored, and favored saves get at least every
+  other one of the remaining requests. A writer is returning to a disk if it's new there, or has gone
+  5 s with no write, pause or save in progress there. Having credit isn't enough. It stays so until
+  one of its saves there ends, or it has written more than 512 blocks there.
 - **Files that saves hold back.** If saves keep an overdue file waiting for a second or two, that
   disk's heavy writers wait, at any level, until the saves have run out and the file has been
   issued. A rested writer's small write doesn't wait, and nor does anyone on another disk. So on a
@@ -52,13 +56,15 @@ leave the disk no gap, a file that nobody saves still waits, and so do the heavy
 if it has to be on the disk soon. A heavy writer keeps its place in line meanwhile, but no room is
 kept for it, so its wait has no bound for as long as those saves go on.
 
-Any other wait for room lasts about as long as the disk takes to write what's wanted ahead of it.
-That can be many seconds for a rested writer too, if a crowd of rested writers fills the reserve.
-Room that's kept stays empty until its writer wakes, so a long line can leave a disk idle if the disk
-writes its whole share in less than `max_pause`.
+Any other wait for room grows with what's wanted ahead of it. That can be many seconds for a rested
+writer too, if a crowd of rested writers fills the reserve. Room that's kept stays empty until its
+writer wakes, so a long line can leave a disk idle if it can write its whole share within
+`max_pause`.
 
 A new writer counts as rested. One that goes straight from save to save stops counting once it has
-kept that up for 5 s while heavy writers have to wait, however little it writes.
+kept that up for 5 s while heavy writers have to wait, however little it writes. A new writer counts
+as returning too, and so does a whole crowd of them. If you start a new writer for each small frame,
+all those saves are favored, and an artist's takes turns with them by size, which can take seconds.
 
 [NOTES.md](NOTES.md) has the finer rules, such as what happens when two saves overlap.
 
@@ -76,6 +82,8 @@ With an allowance of 1 GiB, writing and flushing a 4 KiB block took about 0.4 µ
 is a tenth more than copying it. It took 0.5 µs in single appends, 1.1 µs at random, and under 2 µs
 with a save. Bookkeeping is outside the allowance. It's a few bytes a block for long runs, and up to
 about 1.3 KB for a block that has a file and a save to itself. Saves of one file share their records.
+A writer that's waiting for room takes about 300 bytes more. With 262,144 of them, a refusal took
+0.6 µs.
 
 Once in each second of saves, `next_request` looks through a disk's aged data for held-back files.
 The benchmark leaves that out, since its disk takes no time. With 1 GiB of single blocks, each with
@@ -89,9 +97,10 @@ Proved, for any settings and any calls that don't panic:
   finds that empty. That each unsaved version has exactly one of those pages is only tested.
 - **Guarantees.** Whatever the other disks hold, a writer whose pause is over can use this one's,
   but for the room that other writers in this disk's line are waiting for. A write that fits in its
-  credit is taken whole, unless the reserve and the rest of that fill up, and what's taken earns no
-  pause. Any other is refused outright only if just the reserve and that room are left, or while a
-  file is held back. Which files are held back, who's in line and for how much, is only tested.
+  credit is taken whole, unless the reserve fills up and at most that room is left, and what's taken
+  earns no pause. Any other is refused outright only if just the reserve and that room are left, or
+  while a file is held back. Which files are held back is only tested, and so is who's in line and
+  for how much.
 - **The reserve.** `write` adds to it only if the whole write fits in its writer's credit, and never
   for more than `small_save` blocks. Who has credit is only tested: that writing uses it up, that
   pauses earn none, and when saves earn or cost it.
@@ -114,6 +123,7 @@ runs on fixed and drawn settings, with up to three disks, eight writers and a cl
 - No write is lost or overtaken by an older one, and a request's contents never change.
 - While a disk has saves in progress, it's given only blocks that one of them needs. A save ends as
   soon as its blocks have landed or failed.
+- Each request for a save goes to the one whose turn it is: a favored one, the smallest or the oldest.
 - A disk always gets a request if it has room for one and there's work that it may do.
 - Held-back blocks go first, then overdue ones, and otherwise a run of the best rank. Such a run may
   take one turn in nine from the others.
@@ -125,14 +135,14 @@ runs on fixed and drawn settings, with up to three disks, eight writers and a cl
 - A disk counts as slow until it has saved something, and `next_retry` is exact.
 - Each writer's report of waits is exactly what it was told to sleep, and what its saves took.
 
-The model keeps bounds on credit and on ages, and where those leave a question open, it allows either
-answer.
+The model keeps bounds on credit, on what's owed and on ages, and where those leave a question open, it
+allows either answer.
 
-The speed estimates, the shares, the length of pauses, and the turns among saves and among overdue
-files are tested by examples, and by simulated workloads of up to 600 writers (demo/studio.tests).
-Those also test that crowds of savers leave the reserve to the artist. That a refused writer gets in,
-and how soon, is tested on fixed and drawn crowds (tests/room.tests). That files land while heavy
-writers save, and how soon, is tested on fixed and drawn workloads, with the default ages
-(tests/aging.tests). That the work keeps in step with the calls is tested on runs of 80,000 writes
-and saves (tests/growth.tests), except that each save after a failed one goes through its whole file
-again. Nothing has been run on a real disk.
+The speed estimates, the shares, the length of pauses, and the turns among overdue files are tested
+by examples, and by simulated workloads of up to 600 writers (demo/studio.tests). Those also test
+that crowds of savers leave the reserve to the artist. That a refused writer gets in, and how soon,
+is tested on fixed and drawn crowds (tests/room.tests), and so is how soon a returning writer's save
+ends (tests/favor.tests). That files land while heavy writers save, and how soon, is tested on fixed
+and drawn workloads, with the default ages (tests/aging.tests). That the work keeps in step with the
+calls is tested on runs of 80,000 writes and saves (tests/growth.tests), except that each save after
+a failed one goes through its whole file again. Nothing has been run on a real disk.
