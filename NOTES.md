@@ -1,11 +1,7 @@
 # Notes
 
 ## Open questions
-- **Should a rested crowd ever wait for a held-back file?** Its writes fit in its credit, so they
-  always get in. If it saves more than the disk can write, the saves never run out. Among 150 jobs
-  that save 256 KiB a second apart, on a slow disk with 8 MiB, a log that nobody saves hadn't landed
-  after five minutes, and heavy writers would wait as long. Rule 6 doesn't cover it, since those jobs
-  aren't heavy. Only making them wait too would help, since rule 3 lets nothing pass a save.
+None.
 
 ## Rules that must always hold
 1. Unsaved data never exceeds the allowance.
@@ -19,17 +15,27 @@
    that works, their saves keep a small file unsaved for no longer than `max_age`, plus about the
    time that the disk needs to write what it then holds, even if it has a save of its own. A large
    file has no set limit. This bounds only what saves hold back.
-7. Heavy writers can't use the room that's reserved for small saves.
-8. On a disk that works, a refused write that fitted in its writer's credit gets in, whatever the
-   others write, if its writer comes back when it's told.
+7. Only a small write can use the room that's reserved for small saves. That's one that fits in its
+   writer's credit, and would also fit had its group's credit been `small_save`.
+8. On a disk that works, a small write that's refused gets in, whatever the others write, if its
+   writer comes back when it's told.
+9. Writers in a group with no credit never use the reserve, never have a favored save, and can't keep
+   a file unsaved forever, however many there are and however often they're replaced.
+10. No weight shuts a group out: on a disk that works, every save ends.
+11. A program that lists no groups builds, and gets the same answers, as before there were groups.
 
 ## Other rules
 - A block changed during its flush takes two blocks of the allowance until that flush ends.
   Rewriting a block that's in no request takes no more room, and earns no pause.
 - A save covers what was written before it began. It fails if a request that it needs fails.
 - Overlapping saves take turns. After eight requests have passed the oldest save, it gets one. Of the
-  rest, favored saves get the next unless they had the last such turn, and otherwise it goes among
-  all saves. Either way, the one with the fewest blocks left to issue goes first, and then the oldest.
+  rest, favored saves get the next unless they had the last such turn, and otherwise it's a group's
+  turn. Among favored saves, or a group's, the one with the fewest blocks left to issue goes first,
+  and then the oldest.
+- In each round of those turns, a group has as many as its weight, evenly spaced. It loses any that
+  come while none of its saves has a block that can be issued. A request counts only for the group
+  whose turn it was, whatever its size and whoever else's save it serves. Those for the oldest save
+  and for favored ones count for no group.
 - A save's blocks to issue include those that earlier saves of its file have left.
 - A refused write keeps a writer from returning, as any other does. A save that fails, or has nothing
   to wait for, ends its return as any other does. A writer that's been forgotten is new again, and
@@ -51,15 +57,20 @@
 - Nothing discards unsaved blocks, so those that a disk keeps failing are held and retried forever.
   Save a file before reusing its id.
 - A pause is binding, and is for one writer on one disk. Coming back early gets the rest of it.
-- A write may use the reserve only if all of it fits in its writer's credit. Credit returns while
-  the writer isn't pausing, and a writer who finds no room loses it.
+- Credit returns while the writer isn't pausing, and a writer who finds no room loses it all, however
+  much its group has. The credit that it would have had with `small_save` is spent, earned and lost
+  by the same writes, rests and refusals.
+- A write that fits in its writer's credit never waits for a held-back file, even if a crowd of such
+  writes keeps that file unsaved. Rule 6 doesn't cover those writers, since they aren't heavy.
+- A file's being small doesn't depend on its writer's group. For that, a writer is heavy if its write
+  wouldn't fit had its group's credit been `small_save`, and isn't owed.
 - A wait for a save is rest, unless the save ends while heavy writers have to wait, for held-back
   files or for room on its disk, where room that's kept doesn't count. A writer that has spent
   `rest_time` longer in such saves than at rest loses the credit that it had.
 - A writer takes a place in its disk's line when it's first refused, for room or for held-back
   files. Coming back early from a pause isn't a refusal. It has a turn once it's found waiting a
   second or more after that, and keeps the turn as long as the place. Until then it's paced as usual.
-- If a refused write fitted in its writer's credit, the writer is owed that many blocks, and each
+- If a refused write was small, as rule 7 has it, the writer is owed that many blocks, and each
   block that it gets in counts, even a rewritten one. A larger such write raises what it's owed, up
   to `small_save` blocks for one place. A writer that's owed nothing leaves with its first block.
   Blocks that are owed aren't heavy, so the time that a line of them takes is outside rule 6.
@@ -67,6 +78,11 @@
   that only if there's room for all who have turns. Being owed doesn't open the reserve to it.
 - Freed blocks refill the reserve first. But while writers with turns lack room, they then get as
   many as it took, or eight times as many if any of them is owed, up to what they lack.
+- A group counts as writing to a disk while any of its writers is pausing there. Weight changes
+  neither the order of waits for room, nor who waits for held-back files.
+- A writer can't be put in a group once it's in `waits()`. So a refused write counts as writing, and
+  a save with nothing to wait for as saving, but an empty write or one that fails doesn't count.
+- A save counts for the group that its writer was in when it began, both for turns and in reports.
 - A paced writer pays for `run_cost` more blocks when it starts a new run, apart from any other.
 - An idle disk keeps its share. One that's never been used counts as slow, and one that stalls or
   fails gets slower. A share that shrinks does so as the disk drains.
@@ -76,4 +92,4 @@
 - Overdue small files take turns with other overdue blocks, and after eight such requests in a row,
   a long run gets one.
 - A time earlier than one already given counts as no time passing.
-- A disk's number that isn't in the Config is the caller's bug, and panics.
+- A disk's number that isn't in the Config is the caller's bug, and panics. A group's is a failure.
