@@ -9,6 +9,7 @@ pub module
 import ./core/allowance { Allowance, Shortage }
 import ./core/config
 import ./core/disk { Disk }
+import ./core/groups { Group }
 import ./core/line { Line }
 import ./core/pages { Pages }
 import ./core/runs { Run }
@@ -19,13 +20,18 @@ import ./core/writers { WriterState }
 // The settings, and the ranges of their fields.
 pub type Config = config.Config
 pub type DiskConfig = config.DiskConfig
+pub type GroupConfig = config.GroupConfig
 pub type Blocks = allowance.Blocks
 pub type Positive = config.Positive
 pub type Span = config.Span
 pub type Pause = config.Pause
+pub type Weight = config.Weight
 
 pub type Waits = writers.Waits
 pub type Tally = writers.Tally
+
+// `listed` is in the order of Config.groups, and `ungrouped` is for all the writers in none.
+pub data GroupWaits { listed: List<Waits>, ungrouped: Waits }
 
 // `disk` is a position in Config.disks. The caller chooses `id`, such as an inode's number. There's
 // nothing to open or close, since a file is remembered only while it has unsaved blocks.
@@ -42,7 +48,7 @@ pub type Outcome = saved | failed
 // `id` is what `Pacer.begin_save` returned.
 pub data FinishedSave { id: Int, writer: Writer, file: File, outcome: Outcome }
 
-type PendingSave { writer: Writer, file: File, began: Duration }
+type PendingSave { writer: Writer, group: Size, file: File, began: Duration }
 
 // The first `blocks` blocks of the write were taken. The writer should sleep for `pause`, and then
 // offer the rest again.
@@ -64,6 +70,18 @@ pub Problem is Shown {
   }
 }
 
+// These aren't cases of Problem, so that a program which matches all of those needn't know of them.
+pub type GroupProblem = unknown_group | writer_has_started
+
+pub GroupProblem is Shown {
+  fn text(self) -> Text {
+    match self {
+      :unknown_group => "the settings list no such group"
+      :writer_has_started => "that writer has written or saved since it was last forgotten"
+    }
+  }
+}
+
 // Dividing the allowance visits every disk, so it isn't done in every call.
 const division_interval = 10ms
 const distant_past = Duration.from_seconds(Int.min_value())
@@ -76,6 +94,9 @@ pub unique type Pacer {
   crowds: List<Crowd>,
   lines: List<Line>,
   writers: Map<Writer, WriterState> = Map(),
+  // The positions of the groups that writers have been put in, until they write or save.
+  newcomers: Map<Writer, Size> = Map(),
+  waits_by_group: List<Waits>,
   pending_saves: Map<Int, PendingSave> = Map(),
   finished_saves: Deque<FinishedSave> = Deque(),
   // How many blocks each disk may hold outside its reserve, as of `divided_at`.
@@ -139,7 +160,19 @@ pub fn Pacer.new(take config: Config) -> Pacer fails Problem {
   limits = List.filled(disks.size, Blocks(0))
   crowds = disks.map(_ => Crowd.new())
   lines = disks.map(_ => Line.new())
-  Pacer { config, allowance, pages, disks, crowds, lines, limits }
+  waits_by_group = List.filled(groups.count(config), Waits {})
+  Pacer { config, allowance, pages, disks, crowds, lines, waits_by_group, limits }
+}
+
+// Puts a writer in the group at this position in Config.groups, on all disks, until it's forgotten.
+// Call it before the writer's first write or save. Until then, the latest call stands.
+pub fn Pacer.set_group(edit self, writer: Writer, group: Int) fails GroupProblem {
+  claim fails == (not (0 <= group < @config.groups.size) or (old @writers).has(writer))
+  claim if fails { identical(self, old self) }
+
+  if not (0 <= group < @config.groups.size) { fail :unknown_group }
+  if @writers.has(writer) { fail :writer_has_started }
+  @newcomers[writer] = group
 }
 
 // Copies in as many of the blocks as the writer may add now, starting with the first. If it
@@ -239,7 +272,17 @@ pub fn Pacer.write(
   is_new_run = is_all_new and disk.backlog.is_isolated(Run { ..run, count: stored.blocks })
   surcharge = if is_new_run { @config.disks[file.disk].run_cost } else { 0 }
   new_level = level(@allowance, file.disk, limit)
-  pause = state.pause_after(stored, owed, surcharge, file.disk, new_level, fair_speed, @config)
+  edit group_waits = @waits_by_group[state.group.number]
+  pause = state.pause_after(
+    stored,
+    owed,
+    surcharge,
+    file.disk,
+    new_level,
+    fair_speed,
+    @config,
+    edit group_waits,
+  )
   if pause > 0s { crowd.join(@now + pause) }
   state.visits[file.disk].note_write(stored.blocks, @now, pause, @config)
   if stored.blocks > 0 {
@@ -357,10 +400,11 @@ pub fn Pacer.begin_save(edit self, writer: Writer, file: File, now: Duration) ->
   @allowance.release(file.disk, freed, shortage)
   @add_writer(writer)
   id = @new_id()
+  group = @writers[writer].group
   edit visit = @writers[writer].visits[file.disk]
   visit.note_save_begun(@now, @config)
   favored_up_to: Size? = if visit.is_returning { @config.small_save } else { none }
-  @pending_saves[id] = PendingSave { writer, file, began: @now }
+  @pending_saves[id] = PendingSave { writer, group: group.number, file, began: @now }
   if not @disks[file.disk].begin_save(id, file.id, favored_up_to, @now) {
     @finish_save(id, :saved, false)
   }
@@ -385,8 +429,9 @@ fn Pacer.room_after_line(self, disk: Size) -> Int {
 fn Pacer.finish_save(edit self, id: Int, outcome: Outcome, was_full: Bool) {
   claim identical(@disks, old @disks)
 
-  PendingSave { writer, file, began } =
+  PendingSave { writer, group, file, began } =
     @pending_saves.swap_remove(id) else panic("a save ends once")
+  @waits_by_group[group].note_save(@now - began)
   if edit @writers.get(writer) is some(state) {
     state.note_save(@now - began)
     if id >= state.first_save { state.visits[file.disk].note_save_ended(@now) }
@@ -436,14 +481,24 @@ pub fn Pacer.waits(self) -> Map<Writer, Waits> {
   Map.of_pairs(@writers.map((writer, state) => (writer, state.waits)))
 }
 
-// Frees the record of a writer that has gone, and returns its waits. Its blocks and saves go on.
+// The waits of each group's writers together, including those that have been forgotten.
+pub fn Pacer.group_waits(self) -> GroupWaits {
+  listed = @config.groups.size
+  GroupWaits { listed: copy @waits_by_group[..listed], ungrouped: @waits_by_group[listed] }
+}
+
+// Frees the record of a writer that has gone, takes it out of its group, and returns its waits. Its
+// blocks and saves go on, and the saves stay in that group.
 pub fn Pacer.forget_writer(edit self, writer: Writer) -> Waits? {
   for edit line in @lines { line.leave(writer.id) }
+  @newcomers.swap_remove(writer)
   @writers.swap_remove(writer)?.waits
 }
 
 fn Pacer.add_writer(edit self, writer: Writer) {
-  _ = @writers.get_or_insert_by(writer, () => WriterState.new(@now, @next_id, @config))
+  if @writers.has(writer) { return }
+  group = groups.find(@config, @newcomers.swap_remove(writer))
+  @writers[writer] = WriterState.new(group, @now, @next_id, @config)
 }
 
 // Callers that share a Pacer may read the clock in one order and call in another, so an earlier

@@ -3,6 +3,7 @@ import ./allowance { Blocks }
 
 pub type Positive = Blocks where it > 0
 pub type Span = Duration where it > 0s
+pub type Weight = Int where 1 <= it <= 1000
 
 // A shorter pause isn't worth sleeping for, so those are saved up.
 pub const min_pause = 1ms
@@ -32,6 +33,17 @@ pub data Config {
   max_age: Span = 30s,
   // How long the blocks of a failed request rest before they're flushed again.
   retry_delay: Span = 1s,
+  // A group's number is its position here. Writers who are put in none share one more, with a
+  // weight of 1 and a credit of `small_save`.
+  groups: List<GroupConfig> = [],
+}
+
+pub data GroupConfig {
+  // The group's part of a busy disk, however many writers it has.
+  weight: Weight,
+  // What each of its writers has in place of `small_save`, to write with no pause and to have
+  // favored. It opens no more of the reserve, and doesn't change which files are small.
+  credit: Blocks,
 }
 
 pub data DiskConfig {

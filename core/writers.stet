@@ -1,6 +1,7 @@
 // One writer's standing with each disk, and what it has had to wait for.
 import ./backlog { Stored }
 import ./config { Config }
+import ./groups { Group }
 import ./throttle { Level, Pace }
 import ./visits { Visit }
 
@@ -27,7 +28,16 @@ fn Tally.lengthen(edit self, so_far: Duration, more: Duration) {
   @longest = max(@longest, so_far + more)
 }
 
+pub fn Waits.note_save(edit self, took: Duration) { @saves.add(took) }
+
+// `blocked_for` is how long the writer had been waiting for room.
+fn Waits.note_write(edit self, blocks: Size, pause: Duration, blocked_for: Duration) {
+  @blocks_written += blocks
+  if blocks == 0 { @blocked.lengthen(blocked_for, pause) } else if pause > 0s { @paced.add(pause) }
+}
+
 pub type WriterState {
+  pub readonly group: Group,
   pub paces: List<Pace>,
   pub visits: List<Visit>,
   // A save with a lower id was begun before the writer was last forgotten.
@@ -35,16 +45,22 @@ pub type WriterState {
   pub readonly waits: Waits = Waits {},
 }
 
-pub fn WriterState.new(now: Duration, first_save: Int, config: Config) -> WriterState {
+pub fn WriterState.new(
+  group: Group,
+  now: Duration,
+  first_save: Int,
+  config: Config,
+) -> WriterState {
   paces = List.filled(config.disks.size, Pace.new(now, config))
-  WriterState { paces, visits: List.filled(config.disks.size, Visit.new(now)), first_save }
+  WriterState { group, paces, visits: List.filled(config.disks.size, Visit.new(now)), first_save }
 }
 
 pub spec fn WriterState.resumes_by(self, time: Duration) -> Bool {
   every pace in @paces { pace.resume_at <= time }
 }
 
-// Returns the pause for a write that has left the disk at this level, and records it.
+// Returns the pause for a write that has left the disk at this level, and records it for the
+// writer and for its group.
 pub fn WriterState.pause_after(
   edit self,
   stored: Stored,
@@ -54,6 +70,7 @@ pub fn WriterState.pause_after(
   level: Level,
   fair_speed: F64,
   config: Config,
+  edit group_waits: Waits,
 ) -> Duration {
   claim 0s <= result <= config.max_pause and (stored.blocks > 0 or result > 0s)
   claim if stored.blocks > 0 and stored.new_pages <= max((old @paces)[disk].credit_left(), owed) {
@@ -66,17 +83,16 @@ pub fn WriterState.pause_after(
   }
 
   edit pace = @paces[disk]
-  if stored.blocks == 0 {
-    so_far = pace.blocked_for
-    pause = pace.back_off(config)
-    @waits.blocked.lengthen(so_far, pause)
-    return pause
+  blocked_for = pace.blocked_for
+  pause = if stored.blocks == 0 {
+    pace.back_off(config)
+  } else {
+    pace.pay(stored.new_pages, owed, surcharge, level, fair_speed, config)
   }
 
-  @waits.blocks_written += stored.blocks
-  pause = pace.pay(stored.new_pages, owed, surcharge, level, fair_speed, config)
-  if pause > 0s { @waits.paced.add(pause) }
+  @waits.note_write(stored.blocks, pause, blocked_for)
+  group_waits.note_write(stored.blocks, pause, blocked_for)
   pause
 }
 
-pub fn WriterState.note_save(edit self, took: Duration) { @waits.saves.add(took) }
+pub fn WriterState.note_save(edit self, took: Duration) { @waits.note_save(took) }

@@ -15,6 +15,7 @@ type DiskNumber = Int where 0 <= it < 6
 type FileNumber = Int where 0 <= it < 5
 type WriterNumber = Int where 0 <= it < 8
 type Start = Int where 0 <= it < 6 or 56 <= it < 72
+type GroupNumber = Int where -1 <= it <= 3
 type SmallSave = Int where 0 <= it <= 20
 type Length = Int where 0 <= it <= 80
 
@@ -24,6 +25,7 @@ type Step =
   | complete(u8, Bool)
   | save(WriterNumber, FileNumber)
   | forget(WriterNumber)
+  | set_group(WriterNumber, GroupNumber)
   | wait(u8)
   | rewind(u8)
 
@@ -36,7 +38,14 @@ type Place = (File, Int)
 type Flight { request: Request, versions: List<Version>, failed_at: Duration? = none }
 
 // A save needs each block's version from when it began, or a later one.
-type Save { id: Int, writer: Writer, file: File, began: Duration, needs: Map<Place, Version> }
+type Save {
+  id: Int,
+  writer: Writer,
+  group: Int?,
+  file: File,
+  began: Duration,
+  needs: Map<Place, Version>,
+}
 
 type World {
   config: Config,
@@ -53,6 +62,7 @@ type World {
   // The disks that have ever saved a request.
   measured: Set<Int> = Set(),
   saves: List<Save> = [],
+  groups: Map<Writer, Int> = Map(),
   credits: Map<(Writer, Int), Credit> = Map(),
   // For each disk, the most of its reserve that light writes can be using.
   in_reserve: List<Int>,
@@ -153,7 +163,7 @@ fn World.save(edit self, writer: Writer, file: File) {
   @restore((other, _) => other == file)
   needs = @newest.filter((place, _) => place.0 == file)
   id = @pacer.begin_save(writer, file, @clock)
-  save = Save { id, writer, file, began: @now, needs }
+  save = Save { id, writer, group: @groups.get(writer), file, began: @now, needs }
   @turns[file.disk].note_begun(writer, id, @facts_of_save(save).left.size, @now)
   @saves.push(save)
   @meet(writer)
@@ -161,7 +171,7 @@ fn World.save(edit self, writer: Writer, file: File) {
 }
 
 fn World.meet(edit self, writer: Writer) {
-  @waiting.meet(writer)
+  @waiting.meet(writer, @groups.get(writer))
   for disk in 0..@config.disks.size {
     _ = @credits.get_or_insert((writer, disk), Credit.new(@now, @config))
   }
@@ -175,7 +185,7 @@ fn World.expect_finished(edit self, failed: [Place], fullness: Fullness) {
     finished = @pacer.next_finished_save() else panic("a save should have finished")
     expect finished.id == save.id and finished.writer == save.writer and finished.file == save.file
     expect (finished.outcome == :saved) == is_landed
-    @waiting.note_save(save.writer, @now - save.began)
+    @waiting.note_save(save.writer, save.group, @now - save.began)
     @turns[save.file.disk].note_ended(save.writer, save.id, @now)
     if edit @credits.get((save.writer, save.file.disk)) is some(credit) {
       own = @saves.filter(
@@ -299,9 +309,21 @@ fn World.note_freed(edit self, disk: Size, blocks: Size) {
   @in_reserve[disk] = max(@in_reserve[disk] - max(blocks - @kept_from(none, disk).most, 0), 0)
 }
 
+fn World.set_group(edit self, writer: Writer, group: Int) {
+  if group < 0 or group >= @config.groups.size {
+    expect @pacer.set_group(writer, group) fails :unknown_group
+  } else if @waiting.report().has(writer) {
+    expect @pacer.set_group(writer, group) fails :writer_has_started
+  } else {
+    @pacer.set_group(writer, group)
+    @groups[writer] = group
+  }
+}
+
 fn World.forget(edit self, writer: Writer) {
   expect @pacer.forget_writer(writer) == @waiting.report().get(writer)
   @waiting.forget(writer)
+  @groups.swap_remove(writer)
   for edit line in @lines { line.forget(writer) }
   for edit of_disk in @turns { of_disk.forget(writer) }
   @credits.retain(((other, _), _) => other != writer)
@@ -421,6 +443,7 @@ fn World.check(self) {
 
   expect @pacer.unsaved() == unsaved and promised <= @config.allowance
   expect @pacer.waits() == @waiting.report()
+  expect @pacer.group_waits() == @waiting.group_report(@config.groups.size)
   for (file, block), version in @newest {
     if @landed.get((file, block)) == version {
       expect @pacer.read(file, block) is none
@@ -437,6 +460,7 @@ fn World.take_step(edit self, step: Step) {
     :complete(pick, is_saved) => @complete(pick, is_saved)
     :save(id, file) => @save(Writer { id }, @file_numbered(file))
     :forget(id) => @forget(Writer { id })
+    :set_group(id, group) => @set_group(Writer { id }, group)
     :wait(ticks) => @clock += 10ms * Int(ticks)
     :rewind(ticks) => @clock -= 1ms * Int(ticks)
   }
@@ -563,4 +587,31 @@ test "the rules hold while saves take turns" (seed: u16, small_save: SmallSave) 
   var rng = random.new(seed)
   config = Config { ..settings.piecemeal(), small_save }
   check_steps(config, List.filled_by(300, _ => overlapping_step(edit rng)))
+}
+
+// Tries to put each writer in a group at the start, again whenever it's forgotten, and now and then
+// when it's too late.
+fn check_in_groups(plain: Config, steps: [Step], edit rng: random.Rng) {
+  config = settings.with_groups(plain, edit rng)
+  choices = config.groups.size + 1
+  var all = List.filled_by(8, id => Step.set_group(id, rng.below(choices)))
+  for step in steps {
+    all.push(step)
+    if step is :forget(id) { all.push(:set_group(id, rng.below(choices))) }
+    if rng.chance(0.02) { all.push(:set_group(rng.below(8), rng.below(choices))) }
+  }
+
+  check_steps(config, all)
+}
+
+test "the rules hold after any steps, with groups" (seed: u16, steps: List<Step>) {
+  var rng = random.new(seed)
+  check_steps(settings.with_groups(settings.drawn(edit rng), edit rng), steps)
+}
+
+test "the rules hold through a long, busy run, with groups" (seed: u16) {
+  set_time_limit(120s)
+  var rng = random.new(seed)
+  config = settings.drawn(edit rng)
+  check_in_groups(config, List.filled_by(300, _ => random_step(edit rng)), edit rng)
 }

@@ -1,5 +1,5 @@
 // The settings that the model runs on.
-import pacer { Config, DiskConfig }
+import pacer { Config, DiskConfig, GroupConfig }
 import random
 
 // Two disks that are soon full, and ages that a short run reaches.
@@ -47,6 +47,17 @@ pub fn drawn(edit rng: random.Rng) -> Config {
     max_age: one_of([10us, 600ms, 3s, 30s], edit rng),
     retry_delay: one_of([1us, 200ms, 1s], edit rng),
   }
+}
+
+// The same settings with up to three groups, whose credits are on both sides of a small save.
+pub fn with_groups(config: Config, edit rng: random.Rng) -> Config {
+  small = config.small_save
+  groups = List.filled_by(rng.between(1, 3), _ => GroupConfig {
+    weight: one_of([1, 2, 3, 7, 1000], edit rng),
+    credit: one_of([0, small / 2, small, 3 * small + 1, 500], edit rng),
+  })
+
+  Config { ..config, groups }
 }
 
 fn drawn_disk(edit rng: random.Rng) -> DiskConfig {
