@@ -202,27 +202,31 @@ pub fn Pacer.write(
     }
   }
 
-  // Only a write that fits in its writer's credit adds to the reserve, and never a large one.
+  // Only a write that fits in its writer's credit adds to the reserve, and only if it would also
+  // fit had its group's credit been `small_save`. So a large one never does, whatever its group.
   spec offered = bytes.size / (old @config).block_size
   spec credit = (old self).credit_of(writer, file.disk, now)
+  spec small_credit = (old self).small_credit_of(writer, file.disk, now)
 
   claim every disk, account in @allowance.accounts {
     spec before = (old @allowance).accounts[disk]
     if disk != file.disk {
       account == before
     } else if account.reserved != before.reserved {
-      offered <= credit and offered <= @config.small_save
+      offered <= credit and offered <= small_credit and offered <= @config.small_save
     }
   }
 
   // Whatever the other disks hold, a writer whose pause is over can use this one's guarantee,
-  // but for room that others are waiting for there. A light write gets in with no pause, until the
-  // reserve is full too.
+  // but for room that others are waiting for there. A light write gets in with no pause, until just
+  // the reserve is left, and a small one until that's full too.
   spec is_awake = not (old self).is_pausing(writer, file.disk, now)
 
   claim if succeeds and is_awake and offered <= credit {
+    spec account = @allowance.accounts[file.disk]
     spec awaited = @lines[file.disk].wanted_by_others(writer.id)
-    (result.blocks == offered or @allowance.accounts[file.disk].is_full(awaited))
+    (result.blocks == offered or account.ordinary + awaited >= account.floor())
+      and (result.blocks == offered or offered > small_credit or account.is_full(awaited))
       and (result.blocks == 0 or result.pause == 0s)
   }
 
@@ -248,8 +252,10 @@ pub fn Pacer.write(
   edit crowd = @crowds[file.disk]
   limit = @limits[file.disk]
   fair_speed = crowd.fair_speed(disk.speed.blocks_per_second(@now), @now)
-  pace.rest(@now, @config)
+  pace.rest(@now, state.group.credit, @config)
   is_light = run.count <= pace.whole_credit()
+  fits_small_save = run.count <= pace.whole_small_credit()
+  may_use_reserve = is_light and fits_small_save
   prove is_light == (offered <= credit) and offered == run.count
   slice = pace.slice(level(@allowance, file.disk, limit), fair_speed, @config)
 
@@ -261,12 +267,14 @@ pub fn Pacer.write(
   // Nothing may go ahead of a save. So the only way to flush a file that saves are holding back is
   // to let them run out, by taking no new blocks from heavy writers.
   most = if not is_light and (is_catching_up or owed > 0) { owed } else { slice }
-  room = min(most, @allowance.room(file.disk, limit, is_light) - kept)
+  room = min(most, @allowance.room(file.disk, limit, may_use_reserve) - kept)
 
   stored = disk.store(run, bytes, room, @now, edit @pages)
-  is_heavy = not is_light and run.count > owed
+
+  // Which files are small goes by `small_save`, whatever the group's credit.
+  is_heavy = not fits_small_save and run.count > owed
   disk.backlog.set_streaming(file.id, is_heavy and first_block + run.count > @config.small_save)
-  @allowance.charge(file.disk, stored.new_pages, limit, is_light, kept)
+  @allowance.charge(file.disk, stored.new_pages, limit, may_use_reserve, kept)
 
   is_all_new = stored.new_pages == stored.blocks
   is_new_run = is_all_new and disk.backlog.is_isolated(Run { ..run, count: stored.blocks })
@@ -284,11 +292,11 @@ pub fn Pacer.write(
     edit group_waits,
   )
   if pause > 0s { crowd.join(@now + pause) }
-  state.visits[file.disk].note_write(stored.blocks, @now, pause, @config)
+  state.visits[file.disk].note_write(stored.blocks, @now, pause, state.group.credit, @config)
   if stored.blocks > 0 {
     line.note_taken(writer.id, stored.blocks, @now + pause)
   } else {
-    on_credit = if is_light { run.count } else { 0 }
+    on_credit = if may_use_reserve { run.count } else { 0 }
     line.note_refused(writer.id, on_credit, @config.small_save, @now, pause)
   }
 
@@ -301,8 +309,19 @@ spec fn Pacer.is_pausing(self, writer: Writer, disk: Int, now: Duration) -> Bool
 
 // The whole blocks of credit that a writer would have with a disk, if it wrote at this time.
 spec fn Pacer.credit_of(self, writer: Writer, disk: Int, now: Duration) -> Int {
+  full = @group_of(writer).credit
+  pace = @writers.get(writer)?.paces.get(disk) else return full
+  pace.credit_at(max(@now, now), full, @config)
+}
+
+// The same, had its group's credit been `small_save`.
+spec fn Pacer.small_credit_of(self, writer: Writer, disk: Int, now: Duration) -> Int {
   pace = @writers.get(writer)?.paces.get(disk) else return @config.small_save
-  pace.credit_at(max(@now, now), @config)
+  pace.small_credit_at(max(@now, now), @config)
+}
+
+spec fn Pacer.group_of(self, writer: Writer) -> Group {
+  @writers.get(writer)?.group else groups.find(@config, @newcomers.get(writer))
 }
 
 fn level(allowance: Allowance, disk: Size, limit: Blocks) -> Level {
@@ -403,7 +422,7 @@ pub fn Pacer.begin_save(edit self, writer: Writer, file: File, now: Duration) ->
   group = @writers[writer].group
   edit visit = @writers[writer].visits[file.disk]
   visit.note_save_begun(@now, @config)
-  favored_up_to: Size? = if visit.is_returning { @config.small_save } else { none }
+  favored_up_to: Size? = if visit.is_returning { group.credit } else { none }
   @pending_saves[id] = PendingSave { writer, group: group.number, file, began: @now }
   if not @disks[file.disk].begin_save(id, file.id, favored_up_to, @now) {
     @finish_save(id, :saved, false)
@@ -440,7 +459,7 @@ fn Pacer.finish_save(edit self, id: Int, outcome: Outcome, was_full: Bool) {
     // None of them would count as heavy, so their saves would never run out, and they'd take the
     // reserve as soon as it was free.
     if was_full or @disks[file.disk].backlog.is_catching_up() {
-      state.paces[file.disk].skip_rest(began, @now, @config)
+      state.paces[file.disk].skip_rest(began, @now, state.group.credit, @config)
     }
   }
 

@@ -1,7 +1,7 @@
 // Counts the unsaved blocks of each disk against one fixed allowance.
 //
 // Each disk has a guaranteed share, which is set aside whether or not the disk uses it. The rest is
-// spare, and any disk may borrow it. Part of each guarantee is a reserve for light writers.
+// spare, and any disk may borrow it. Part of each guarantee is a reserve for small writes.
 //
 // This module alone decides whether a block fits. The estimates that divide the spare can only ask
 // for less than it allows, so a bad estimate can't break the allowance or a guarantee.
@@ -89,19 +89,19 @@ pub fn Allowance.ordinary_room(self, disk: Size, limit: Blocks) -> Size {
   max(min(max(limit, account.floor()), @ceiling(disk)) - account.ordinary, 0)
 }
 
-// How many more blocks the disk may take from a writer. Only a light one may use the reserve.
-pub fn Allowance.room(self, disk: Size, limit: Blocks, is_light: Bool) -> Size {
+// How many more blocks the disk may take from a write. Only a small one may use the reserve.
+pub fn Allowance.room(self, disk: Size, limit: Blocks, is_small: Bool) -> Size {
   require disk < @accounts.size
 
   spec mine = @accounts[disk]
 
   // Whatever the other disks hold, and whatever the limit, the guarantee is there to be used.
-  claim mine.held() + result >= mine.guaranteed - if is_light { 0 } else { mine.reserve }
-  claim if is_light { result >= mine.reserve - mine.reserved }
+  claim mine.held() + result >= mine.guaranteed - if is_small { 0 } else { mine.reserve }
+  claim if is_small { result >= mine.reserve - mine.reserved }
   claim @held() + result <= @total
 
   account = @accounts[disk]
-  @ordinary_room(disk, limit) + if is_light { account.reserve - account.reserved } else { 0 }
+  @ordinary_room(disk, limit) + if is_small { account.reserve - account.reserved } else { 0 }
 }
 
 // Counts new blocks against a disk, and leaves `kept` blocks of room outside its reserve. The
@@ -111,16 +111,16 @@ pub fn Allowance.charge(
   disk: Size,
   blocks: Size,
   limit: Blocks,
-  is_light: Bool,
+  is_small: Bool,
   kept: Size = 0,
 ) {
   require disk < @accounts.size, kept <= @ordinary_room(disk, limit)
-  require blocks <= @room(disk, limit, is_light) - kept
+  require blocks <= @room(disk, limit, is_small) - kept
 
   claim @accounts[disk].held() == (old @accounts)[disk].held() + blocks
   claim @held() == (old self).held() + blocks
-  claim is_light or @accounts[disk].reserved == (old @accounts)[disk].reserved
-  claim if is_light and blocks == (old self).room(disk, limit, true) - kept {
+  claim is_small or @accounts[disk].reserved == (old @accounts)[disk].reserved
+  claim if is_small and blocks == (old self).room(disk, limit, true) - kept {
     @accounts[disk].is_full(kept)
   }
 

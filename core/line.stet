@@ -19,7 +19,7 @@ type Place {
   due: Duration,
   is_refused: Bool = true,
   has_turn: Bool = false,
-  // What's left of a refused write that fitted in its credit, and how much of it is in.
+  // What's left of a small write that was refused, and how much of it is in.
   owed: Blocks = 0,
   taken: Blocks = 0,
 }
@@ -87,7 +87,7 @@ pub fn Line.kept_from(self, writer: Int, room: Size, is_catching_up: Bool) -> Si
   min(wanted - own, room - min(own, after_those_ahead))
 }
 
-// `on_credit` is the size of the write if it fitted in the writer's credit, and otherwise 0.
+// `on_credit` is the size of the write if it could have used the reserve, and otherwise 0.
 //
 // A writer who comes back late has earned some credit again. One place is good for no more than
 // `small_save` blocks, or such a writer could stay at the front forever.

@@ -5,8 +5,8 @@
 // slowdown that rises with the level. At three quarters of the limit the slowdown is 1, so the
 // writers together match the disk, and that's where the level settles.
 //
-// Each writer also has credit for one small save, which it earns back while it rests. What it
-// writes on credit is free.
+// Each writer also has its group's credit, which it earns back while it rests. What it writes on
+// credit is free.
 import ./allowance { Blocks }
 import ./config { Config, min_pause }
 
@@ -55,6 +55,8 @@ fn is_earlier(a: Duration, b: Duration) -> Bool { a < b }
 pub type Pace {
   pub readonly resume_at: Duration,
   credit: F64,
+  // What the credit would be if its group's were `small_save`.
+  small_credit: F64,
   // Seconds of pause that are owed, but are still too few to sleep for.
   debt: F64 = 0.0,
   // The time in saves that didn't count as rest, less the rest since, up to `rest_time`.
@@ -63,31 +65,43 @@ pub type Pace {
   pub readonly blocked_for: Duration = 0s,
 }
 
-pub fn Pace.new(now: Duration, config: Config) -> Pace {
-  Pace { resume_at: now, credit: F64(config.small_save) }
+// Here and below, `full` is the credit of the writer's group.
+pub fn Pace.new(now: Duration, full: Blocks, config: Config) -> Pace {
+  Pace { resume_at: now, credit: F64(full), small_credit: F64(config.small_save) }
 }
 
 pub spec fn Pace.credit_left(self) -> Int { @credit.to_int(0, 1 << 32) else 0 }
 
-// Credit comes back evenly over `rest_time`, from the end of the last pause, up to one small save.
-pub spec fn Pace.credit_at(self, now: Duration, config: Config) -> Int {
+pub spec fn Pace.small_credit_left(self) -> Int { @small_credit.to_int(0, 1 << 32) else 0 }
+
+pub spec fn Pace.credit_at(self, now: Duration, full: Blocks, config: Config) -> Int {
+  credit_after(@credit, now - @resume_at, full, config)
+}
+
+pub spec fn Pace.small_credit_at(self, now: Duration, config: Config) -> Int {
+  credit_after(@small_credit, now - @resume_at, config.small_save, config)
+}
+
+// Credit comes back evenly over `rest_time`, from the end of the last pause, until it's full.
+spec fn credit_after(credit: F64, rested: Duration, full: Blocks, config: Config) -> Int {
   opaque
 
-  claim result <= config.small_save
+  claim result <= full
 
-  full = F64(config.small_save)
-  earned = full * ((now - @resume_at).float_seconds() / config.rest_time.float_seconds())
-  min(@credit + earned, full).to_int(0, 1 << 32) else 0
+  earned = F64(full) * (rested.float_seconds() / config.rest_time.float_seconds())
+  min(credit + earned, F64(full)).to_int(0, 1 << 32) else 0
 }
 
 // Counts the time since the writer's last pause ended. The pause itself earns nothing.
-pub fn Pace.rest(edit self, now: Duration, config: Config) {
+pub fn Pace.rest(edit self, now: Duration, full: Blocks, config: Config) {
   claim @resume_at == now
-  claim @credit_left() == (old self).credit_at(now, config)
+  claim @credit_left() == (old self).credit_at(now, full, config)
+  claim @small_credit_left() == (old self).small_credit_at(now, config)
 
   rested = (now - @resume_at).float_seconds()
-  full = F64(config.small_save)
-  @credit = min(@credit + full * (rested / config.rest_time.float_seconds()), full)
+  part = rested / config.rest_time.float_seconds()
+  @credit = min(@credit + F64(full) * part, F64(full))
+  @small_credit = min(@small_credit + F64(config.small_save) * part, F64(config.small_save))
   @debt = max(@debt - rested, 0.0)
   @unrested = max(@unrested - (now - @resume_at), 0s)
   @resume_at = now
@@ -96,17 +110,25 @@ pub fn Pace.rest(edit self, now: Duration, config: Config) {
 // Keeps the time from `from` to `until` from counting as rest. A writer who goes on like that for
 // `rest_time` loses its credit, since a crowd could take many minutes to spend theirs a few blocks
 // at a time.
-pub fn Pace.skip_rest(edit self, from: Duration, until: Duration, config: Config) {
-  if @resume_at < from { @rest(from, config) }
+pub fn Pace.skip_rest(edit self, from: Duration, until: Duration, full: Blocks, config: Config) {
+  if @resume_at < from { @rest(from, full, config) }
   @unrested = min(@unrested + max(until - @resume_at, 0s), config.rest_time)
-  if @unrested == config.rest_time { @credit = 0.0 }
+  if @unrested == config.rest_time { @lose_credit() }
   @resume_at = max(@resume_at, until)
 }
+
+fn Pace.lose_credit(edit self) { (@credit, @small_credit) = (0.0, 0.0) }
 
 pub fn Pace.whole_credit(self) -> Size {
   claim result == @credit_left()
 
-  @credit.to_int(0, 1 << 32) else panic("credit is from 0 to small_save")
+  @credit.to_int(0, 1 << 32) else panic("credit is from 0 to its group's")
+}
+
+pub fn Pace.whole_small_credit(self) -> Size {
+  claim result == @small_credit_left()
+
+  @small_credit.to_int(0, 1 << 32) else panic("it's from 0 to small_save")
 }
 
 // The most new blocks to take in one call. A large write goes in slices, so that its writer gets
@@ -136,6 +158,7 @@ pub fn Pace.pay(
 
   on_credit = min(blocks, @whole_credit())
   @credit -= F64(on_credit)
+  @small_credit -= F64(min(blocks, @whole_small_credit()))
   @blocked_for = 0s
   paced = min(blocks - max(on_credit, owed), level.held - level.free_limit())
   if paced <= 0 { return 0s }
@@ -157,7 +180,7 @@ pub fn Pace.back_off(edit self, config: Config) -> Duration {
   claim 0s < result <= config.max_pause
 
   pause = (@blocked_for / 4).clamp(min_pause, config.max_pause)
-  @credit = 0.0
+  @lose_credit()
   @blocked_for += pause
   @resume_at += pause
   pause

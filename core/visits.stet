@@ -2,10 +2,11 @@
 //
 // Credit can't tell. A wait for a save usually counts as rest, so a job that goes straight from one
 // small frame to the next has as much credit as an artist who's been away.
+import ./allowance { Blocks }
 import ./config { Config }
 
 pub type Visit {
-  // It stays true until a save ends, or the writer has written more than a small save.
+  // It stays true until a save ends, or the writer has written more than its group's credit.
   pub readonly is_returning: Bool = true,
   written: Size = 0,
   saves_in_progress: Size = 0,
@@ -16,10 +17,17 @@ pub type Visit {
 pub fn Visit.new(now: Duration) -> Visit { Visit { active_until: now } }
 
 // A write that's refused counts too.
-pub fn Visit.note_write(edit self, blocks: Size, now: Duration, pause: Duration, config: Config) {
+pub fn Visit.note_write(
+  edit self,
+  blocks: Size,
+  now: Duration,
+  pause: Duration,
+  credit: Blocks,
+  config: Config,
+) {
   @note_activity(now, now + pause, config)
   @written += blocks
-  if @written > config.small_save { @is_returning = false }
+  if @written > credit { @is_returning = false }
 }
 
 pub fn Visit.note_save_begun(edit self, now: Duration, config: Config) {

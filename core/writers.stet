@@ -51,7 +51,7 @@ pub fn WriterState.new(
   first_save: Int,
   config: Config,
 ) -> WriterState {
-  paces = List.filled(config.disks.size, Pace.new(now, config))
+  paces = List.filled(config.disks.size, Pace.new(now, group.credit, config))
   WriterState { group, paces, visits: List.filled(config.disks.size, Visit.new(now)), first_save }
 }
 

@@ -5,22 +5,23 @@ import ./ages { Ages }
 
 // An amount is in blocks times the microseconds of `rest_time`, so that it's a whole number.
 // `in_saves` is how much longer the writer has spent in saves that earned nothing than at rest.
-type Bound { amount: Int, rests_from: Duration, in_saves: Duration = 0s }
+// `full` is the blocks that a whole rest earns.
+type Bound { full: Int, amount: Int, rests_from: Duration, in_saves: Duration = 0s }
 
 pub type Credit { least: Bound, most: Bound, pub readonly paused_until: Duration }
 
 fn amount_of(blocks: Int, config: Config) -> Int { blocks * config.rest_time.micros() }
 
-pub fn Credit.new(now: Duration, config: Config) -> Credit {
-  full = Bound { amount: amount_of(config.small_save, config), rests_from: now }
+pub fn Credit.new(blocks: Int, now: Duration, config: Config) -> Credit {
+  full = Bound { full: blocks, amount: amount_of(blocks, config), rests_from: now }
   Credit { least: full, most: full, paused_until: now }
 }
 
 // `rounding` is what may be lost in a rest that's too short to earn everything back.
 fn Bound.rest(edit self, until: Duration, rounding: Int, config: Config) {
   if until <= @rests_from { return }
-  full = amount_of(config.small_save, config)
-  earned = (until - @rests_from).micros() * config.small_save
+  full = amount_of(@full, config)
+  earned = (until - @rests_from).micros() * @full
   @amount = if earned >= full { full } else { min(@amount + earned - rounding, full) }
   @in_saves = max(@in_saves - (until - @rests_from), 0s)
   @rests_from = until

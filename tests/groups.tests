@@ -1,5 +1,7 @@
-// Putting writers in groups, and what each group has waited for.
-import pacer { Config, DiskConfig, File, GroupConfig, GroupWaits, Pacer, Tally, Waits, Writer }
+// Putting writers in groups, the credit that this gives them, and what each group has waited for.
+import pacer {
+  Config, DiskConfig, File, GroupConfig, GroupWaits, Pacer, Tally, Waits, Writer, Written,
+}
 
 const farm = 0
 const artists = 1
@@ -53,4 +55,60 @@ test "an empty write doesn't fix a writer's group, but a save of nothing does" {
   _ = layer.begin_save(a, file, 0s)
   expect layer.set_group(a, farm) fails :writer_has_started
   expect layer.group_waits().listed[artists].saves.count == 1
+}
+
+const none_given = 0
+const plenty = 1
+
+// One disk of 64 blocks, of which 16 are its reserve.
+fn cramped_pacer() -> Pacer {
+  groups = [0, 40].map(credit => GroupConfig { weight: 1, credit })
+  disks = [DiskConfig { guaranteed: 64 }].list()
+  Pacer.new(Config { allowance: 64, block_size: 1, small_save: 16, disks, groups })
+}
+
+// Each writer has a file of its own.
+fn Pacer.offer(edit self, id: Int, blocks: Size, first: Size = 0, now: Duration = 0s) -> Written {
+  @write(Writer { id }, File { disk: 0, id }, first, "x".repeat(blocks), now)
+}
+
+fn at_once(blocks: Size) -> Written { Written { blocks, pause: 0s } }
+
+test "a rested writer can write its group's credit with no pause" {
+  var layer = cramped_pacer()
+  layer.set_group(Writer { id: 1 }, plenty)
+  expect layer.offer(1, 40) == at_once(40)
+}
+
+test "more credit opens no more of the reserve, and no credit opens none of it" {
+  var layer = cramped_pacer()
+  for id in 100..103 { expect layer.offer(id, 16) == at_once(16) }
+  for id, group in [none_given, plenty, plenty] { layer.set_group(Writer { id }, group) }
+  expect layer.offer(0, 1).blocks == 0
+  expect layer.offer(1, 17).blocks == 0
+  expect layer.offer(2, 10) == at_once(10)
+  expect layer.offer(2, 7, first: 10).blocks == 0
+  expect layer.offer(3, 6) == at_once(6)
+}
+
+test "a refused write is owed only if it could have used the reserve" {
+  (blocks, others_get) = each((16, 32), (17, 47))
+  var layer = cramped_pacer()
+  for id in 100..104 { expect layer.offer(id, 16) == at_once(16) }
+  for id in 0..3 { layer.set_group(Writer { id }, plenty) }
+  expect layer.offer(0, blocks).blocks == 0
+  while layer.unsaved() > 0 { layer.complete_one(0s) }
+  expect layer.offer(1, 30, now: 1s).blocks + layer.offer(2, 30, now: 1s).blocks == others_get
+}
+
+test "which files are small doesn't depend on their writer's credit" {
+  (group, blocks, is_small) = each((none_given, 1, true), (plenty, 1, true), (plenty, 15, false))
+  var layer = cramped_pacer()
+  layer.set_group(Writer { id: 0 }, group)
+  expect layer.offer(0, 2, first: 100).blocks == 2
+  layer.complete_one(0s)
+  expect layer.offer(0, blocks, first: 102).blocks == blocks and layer.offer(1, 17).blocks == 17
+
+  // A small file is overdue by now, and otherwise the longer run goes first.
+  expect (layer.next_request(0, 1s)?.file.id == 0) == is_small
 }

@@ -64,7 +64,9 @@ type World {
   saves: List<Save> = [],
   groups: Map<Writer, Int> = Map(),
   credits: Map<(Writer, Int), Credit> = Map(),
-  // For each disk, the most of its reserve that light writes can be using.
+  // What those would be if every group's credit were `small_save`.
+  small_credits: Map<(Writer, Int), Credit> = Map(),
+  // For each disk, the most of its reserve that small writes can be using.
   in_reserve: List<Int>,
   waiting: Waiting = Waiting.new(),
   lines: List<Places>,
@@ -164,7 +166,13 @@ fn World.save(edit self, writer: Writer, file: File) {
   needs = @newest.filter((place, _) => place.0 == file)
   id = @pacer.begin_save(writer, file, @clock)
   save = Save { id, writer, group: @groups.get(writer), file, began: @now, needs }
-  @turns[file.disk].note_begun(writer, id, @facts_of_save(save).left.size, @now)
+  @turns[file.disk].note_begun(
+    writer,
+    id,
+    @facts_of_save(save).left.size,
+    @full_credit(writer),
+    @now,
+  )
   @saves.push(save)
   @meet(writer)
   @expect_finished([], :not_full)
@@ -173,8 +181,13 @@ fn World.save(edit self, writer: Writer, file: File) {
 fn World.meet(edit self, writer: Writer) {
   @waiting.meet(writer, @groups.get(writer))
   for disk in 0..@config.disks.size {
-    _ = @credits.get_or_insert((writer, disk), Credit.new(@now, @config))
+    _ = @credits.get_or_insert((writer, disk), Credit.new(@full_credit(writer), @now, @config))
+    _ = @small_credits.get_or_insert((writer, disk), Credit.new(@config.small_save, @now, @config))
   }
+}
+
+fn World.full_credit(self, writer: Writer) -> Int {
+  if @groups.get(writer) is some(group) { @config.groups[group].credit } else { @config.small_save }
 }
 
 // A save ends as soon as it lacks nothing, or a request for something that it lacks has failed.
@@ -191,7 +204,10 @@ fn World.expect_finished(edit self, failed: [Place], fullness: Fullness) {
       own = @saves.filter(
         other => other.writer == save.writer and other.file.disk == save.file.disk
       )
-      credit.note_save(own[0].began, save.began, @now, fullness, @ages[save.file.disk], @config)
+      ages = @ages[save.file.disk]
+      credit.note_save(own[0].began, save.began, @now, fullness, ages, @config)
+      edit small_credit = @small_credits[(save.writer, save.file.disk)]
+      small_credit.note_save(own[0].began, save.began, @now, fullness, ages, @config)
     }
 
     @saves.retain(other => other.id != save.id)
@@ -218,19 +234,25 @@ fn World.write(edit self, writer: Writer, file: File, first: Size, count: Size) 
     return
   }
 
+  edit small_credit = @small_credits[(writer, file.disk)]
   credit.rest(@now, @config)
+  small_credit.rest(@now, @config)
   is_light = credit.surely_covers(count, @config)
   may_be_light = credit.may_cover(count, @config)
+  fits_small_save = small_credit.surely_covers(count, @config)
+  is_small = is_light and fits_small_save
+  may_be_small = may_be_light and small_credit.may_cover(count, @config)
   taken = List.filled_by(written.blocks, at => (file, first + at))
   new_blocks = taken.count(place => not @dirty.has(place))
   credit.spend(written, new_blocks, @now, @config)
+  small_credit.spend(written, new_blocks, @now, @config)
   @waiting.note_write(writer, file.disk, written)
   @turns[file.disk].note_write(writer, written, @now)
   owed = @lines[file.disk].owed_to(writer)
   kept = @kept_from(writer, file.disk)
   on_credit = Bounds {
-    least: if is_light { count } else { 0 },
-    most: if may_be_light { count } else { 0 },
+    least: if is_small { count } else { 0 },
+    most: if may_be_small { count } else { 0 },
   }
 
   @lines[file.disk].note_write(writer, on_credit, written, @now)
@@ -238,8 +260,8 @@ fn World.write(edit self, writer: Writer, file: File, first: Size, count: Size) 
   if must_wait { expect new_blocks <= owed.most }
   @store(taken)
   @may_be_streaming.swap_remove(file)
-  if not is_light and first + count > @config.small_save { @may_be_streaming.add(file) }
-  if may_be_light {
+  if not fits_small_save and first + count > @config.small_save { @may_be_streaming.add(file) }
+  if may_be_small {
     @in_reserve[file.disk] = min(@in_reserve[file.disk] + new_blocks, @reserve(file.disk))
   }
 
@@ -251,17 +273,20 @@ fn World.write(edit self, writer: Writer, file: File, first: Size, count: Size) 
   unreserved = guaranteed - @reserve(file.disk)
   is_free = is_light or new_blocks <= owed.least or 2 * held <= unreserved
   if is_free { expect written.blocks == 0 or written.pause == 0s }
-  if is_light {
-    // It waits for no held-back file, and only other light writes can keep it out of the reserve.
+  if is_small {
+    // It waits for no held-back file, and only other small writes can keep it out of the reserve.
     is_full = held + @kept_from(none, file.disk).most >= guaranteed
       and @in_reserve[file.disk] == @reserve(file.disk)
     expect written.blocks == count or is_full
+  } else if is_light {
+    // It waits for no held-back file either, but the reserve may not be open to it.
+    expect written.blocks == count or held + @kept_from(none, file.disk).most >= unreserved
   } else if owed.least > 0 or not @ages[file.disk].may_be_catching_up() {
     expect written.blocks >= min(count, max(owed.least, 1)) or held + kept.most >= unreserved
   }
 
   // Whoever takes room outside the reserve leaves enough there for those ahead of it.
-  if new_blocks > if may_be_light { @reserve(file.disk) } else { 0 } {
+  if new_blocks > if may_be_small { @reserve(file.disk) } else { 0 } {
     free_reserve = @reserve(file.disk) - @in_reserve[file.disk]
     expect @pacer.disk_status(file.disk).share - held - free_reserve >= kept.least
   }
@@ -327,6 +352,7 @@ fn World.forget(edit self, writer: Writer) {
   for edit line in @lines { line.forget(writer) }
   for edit of_disk in @turns { of_disk.forget(writer) }
   @credits.retain(((other, _), _) => other != writer)
+  @small_credits.retain(((other, _), _) => other != writer)
 }
 
 // The blocks of the failed requests that `is_due` picks become dirty again.
@@ -614,4 +640,25 @@ test "the rules hold through a long, busy run, with groups" (seed: u16) {
   var rng = random.new(seed)
   config = settings.drawn(edit rng)
   check_in_groups(config, List.filled_by(300, _ => random_step(edit rng)), edit rng)
+}
+
+test "the rules hold while saves hold files back, with groups" (seed: u16, is_roomy: Bool) {
+  set_time_limit(120s)
+  var rng = random.new(seed)
+  config = if is_roomy { settings.roomy() } else { settings.drawn(edit rng) }
+  check_in_groups(config, List.filled_by(300, _ => saver_step(edit rng)), edit rng)
+}
+
+test "the rules hold while writers wait for room, with groups" (seed: u16, is_cramped: Bool) {
+  set_time_limit(120s)
+  var rng = random.new(seed)
+  config = if is_cramped { settings.cramped() } else { settings.drawn(edit rng) }
+  check_in_groups(config, List.filled_by(300, _ => crowded_step(edit rng)), edit rng)
+}
+
+test "the rules hold while saves take turns, with groups" (seed: u16, small_save: SmallSave) {
+  set_time_limit(120s)
+  var rng = random.new(seed)
+  config = Config { ..settings.piecemeal(), small_save }
+  check_in_groups(config, List.filled_by(300, _ => overlapping_step(edit rng)), edit rng)
 }

@@ -33,7 +33,7 @@ pub fn Places.pass_time(edit self, now: Duration) {
 
 pub fn Places.forget(edit self, writer: Writer) { @places.retain(place => place.writer != writer) }
 
-// `on_credit` is the size of the write if it fitted in its writer's credit, and otherwise 0.
+// `on_credit` is the size of the write if it could have used the reserve, and otherwise 0.
 pub fn Places.note_write(
   edit self,
   writer: Writer,

@@ -32,12 +32,19 @@ pub fn Turns.note_write(edit self, writer: Writer, written: Written, now: Durati
   @record(writer, :wrote(written.blocks), now, now + written.pause)
 }
 
-pub fn Turns.note_begun(edit self, writer: Writer, id: Int, blocks: Int, now: Duration) {
+pub fn Turns.note_begun(
+  edit self,
+  writer: Writer,
+  id: Int,
+  blocks: Int,
+  credit: Int,
+  now: Duration,
+) {
   @record(writer, :began(id), now, now)
   since = @since_return(@histories[writer])
   written = since.sum(entry => if entry.event is :wrote(count) { count } else { 0 })
-  is_returning = written <= @config.small_save and not since.any(entry => entry.event is :ended(_))
-  if is_returning and blocks <= @config.small_save { @favored.add(id) }
+  is_returning = written <= credit and not since.any(entry => entry.event is :ended(_))
+  if is_returning and blocks <= credit { @favored.add(id) }
 }
 
 // A save from before a writer was forgotten isn't the new writer's.
