@@ -1,6 +1,6 @@
 // Runs jobs against a Pacer and simulated disks, in simulated time. To keep that quick, one byte
 // stands for each block.
-import pacer { Config, DiskConfig, File, Pacer, Waits, Writer }
+import pacer { Config, DiskConfig, File, GroupConfig, Pacer, Waits, Writer }
 import ../simulated
 
 // A job writes one new file after another.
@@ -20,6 +20,8 @@ pub data Job {
   files: Size? = none,
   // Whether each file has a new writer, as when a process is started for each frame.
   changes_writer: Bool = false,
+  // The group that its writers are put in.
+  group: Size? = none,
 }
 
 pub data Drive { name: Text, guaranteed: pacer.Positive, model: simulated.Model }
@@ -47,16 +49,28 @@ pub type Studio {
   zeros: List<u8>,
 }
 
-pub fn Studio.new(allowance: pacer.Blocks, drives: [Drive], take jobs: List<Job>) -> Studio {
+pub fn Studio.new(
+  allowance: pacer.Blocks,
+  drives: [Drive],
+  take jobs: List<Job>,
+  take groups: List<GroupConfig> = [],
+) -> Studio {
   disks = drives.map(drive => DiskConfig { guaranteed: drive.guaranteed })
-  Studio {
-    pacer: Pacer.new(Config { allowance, disks, block_size: 1 }),
+  var studio = Studio {
+    pacer: Pacer.new(Config { allowance, disks, block_size: 1, groups }),
     disks: drives.map(drive => simulated.Disk.new(drive.model)),
     totals: drives.map(_ => DiskTotals {}),
     progress: jobs.map(job => Progress { wakes: job.starts, file_began: job.starts }),
     zeros: List.filled(jobs.map(job => job.write_blocks).max() else 0, u8(0)),
     jobs,
   }
+
+  for job in 0..studio.jobs.size { studio.join_group(job) }
+  studio
+}
+
+fn Studio.join_group(edit self, job: Size) {
+  if @jobs[job].group is some(group) { @pacer.set_group(@writer(job), group) }
 }
 
 pub fn Studio.waits(self, job: Size) -> Waits { @pacer.waits().get(@writer(job)) else Waits {} }
@@ -139,6 +153,7 @@ fn Studio.finish_file(edit self, id: Size) {
   progress.written = 0
   progress.file_began = @now + @jobs[id].thinks
   progress.wakes = if progress.files == @jobs[id].files { none } else { progress.file_began }
+  if @jobs[id].changes_writer { @join_group(id) }
 }
 
 fn Studio.skip_to_next_event(edit self, end: Duration) {
