@@ -158,7 +158,7 @@ pub fn Pacer.new(take config: Config) -> Pacer fails Problem {
   pages = Pages.new(config.allowance, config.block_size)
   disks = config.disks.map(disk => Disk.new(disk))
   limits = List.filled(disks.size, Blocks(0))
-  crowds = disks.map(_ => Crowd.new())
+  crowds = disks.map(_ => Crowd.new(groups.count(config)))
   lines = disks.map(_ => Line.new())
   waits_by_group = List.filled(groups.count(config), Waits {})
   Pacer { config, allowance, pages, disks, crowds, lines, waits_by_group, limits }
@@ -251,7 +251,7 @@ pub fn Pacer.write(
   edit disk = @disks[file.disk]
   edit crowd = @crowds[file.disk]
   limit = @limits[file.disk]
-  fair_speed = crowd.fair_speed(disk.speed.blocks_per_second(@now), @now)
+  fair_speed = crowd.fair_speed(state.group, disk.speed.blocks_per_second(@now), @now)
   pace.rest(@now, state.group.credit, @config)
   is_light = run.count <= pace.whole_credit()
   fits_small_save = run.count <= pace.whole_small_credit()
@@ -291,7 +291,7 @@ pub fn Pacer.write(
     @config,
     edit group_waits,
   )
-  if pause > 0s { crowd.join(@now + pause) }
+  if pause > 0s { crowd.join(state.group, @now + pause) }
   state.visits[file.disk].note_write(stored.blocks, @now, pause, state.group.credit, @config)
   if stored.blocks > 0 {
     line.note_taken(writer.id, stored.blocks, @now + pause)

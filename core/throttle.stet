@@ -9,6 +9,7 @@
 // credit is free.
 import ./allowance { Blocks }
 import ./config { Config, min_pause }
+import ./groups { Group }
 
 // Slowdowns are counted in these parts of 1.
 const unit = 1024
@@ -36,20 +37,41 @@ pub proof fn fuller_is_never_faster(a: Level, b: Level) {
   claim a.slowdown() <= b.slowdown()
 }
 
+type Sleeper { until: Duration, group: Group }
+
 // The writers who are pausing for one disk, by when each may resume.
-pub type Crowd { resume_times: Heap<Duration> }
-
-pub fn Crowd.new() -> Crowd { Crowd { resume_times: Heap() } }
-
-// Each pausing writer is paying for a part of the disk's speed. This is the part for one more.
-pub fn Crowd.fair_speed(edit self, speed: F64, now: Duration) -> F64 {
-  while @resume_times.peek() is some(time) and time <= now { @resume_times.pop(is_earlier) }
-  speed / F64(@resume_times.size + 1)
+pub type Crowd {
+  sleepers: Heap<Sleeper> = Heap(),
+  // How many of them each group has, and the total weight of the groups that have any.
+  sizes: List<Size>,
+  weight: Size = 0,
 }
 
-pub fn Crowd.join(edit self, until: Duration) { @resume_times.push(until, is_earlier) }
+pub fn Crowd.new(group_count: Size) -> Crowd { Crowd { sizes: List.filled(group_count, Size(0)) } }
 
-fn is_earlier(a: Duration, b: Duration) -> Bool { a < b }
+// The groups with pausing writers divide the disk's speed by weight, and each such writer is paying
+// for an even part of its group's. This is the part for one more.
+pub fn Crowd.fair_speed(edit self, group: Group, speed: F64, now: Duration) -> F64 {
+  while @sleepers.peek() is some(first) and first.until <= now {
+    @sizes[first.group.number] -= 1
+    if @sizes[first.group.number] == 0 { @weight -= first.group.weight }
+    @sleepers.pop(is_earlier)
+  }
+
+  speed * (F64(group.weight) / F64(@weight_with(group))) / F64(@sizes[group.number] + 1)
+}
+
+pub fn Crowd.join(edit self, group: Group, until: Duration) {
+  @weight = @weight_with(group)
+  @sizes[group.number] += 1
+  @sleepers.push(Sleeper { until, group }, is_earlier)
+}
+
+fn Crowd.weight_with(self, group: Group) -> Size {
+  if @sizes[group.number] == 0 { @weight + group.weight } else { @weight }
+}
+
+fn is_earlier(a: Sleeper, b: Sleeper) -> Bool { a.until < b.until }
 
 // One writer's standing with one disk. Each disk has its own, so a stalled one slows no others.
 pub type Pace {

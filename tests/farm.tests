@@ -78,3 +78,52 @@ test "a farm with no credit gains nothing by starting a new writer for each fram
   night.expect_logs_within(15s, 90s)
   night.expect_scenes_within(130ms, 90s)
 }
+
+// Some jobs that are alike, in a group of their own that has no credit.
+data Show { weight: pacer.Weight, size: Size, job: Job = render }
+
+fn studio_of(shows: [Show]) -> Studio {
+  var jobs = List<Job>()
+  for group, show in shows { jobs += List.filled(show.size, Job { ..show.job, group }) }
+  studio_with(jobs, shows.map(show => GroupConfig { weight: show.weight, credit: 0 }))
+}
+
+// The blocks that are taken from each group between two times.
+fn Studio.blocks_taken(edit self, from: Duration, until: Duration) -> List<Int> {
+  @run_until(from)
+  before = @pacer.group_waits().listed
+  @run_until(until)
+  after = @pacer.group_waits().listed
+  List.filled_by(after.size, at => after[at].blocks_written - before[at].blocks_written)
+}
+
+test "four jobs with three times the weight of 28 get most of the disk, which keeps its speed" {
+  set_time_limit(120s)
+  var night = studio_of([Show { weight: 3, size: 4 }, Show { weight: 1, size: 28 }])
+  taken = night.blocks_taken(30s, 120s)
+  expect 65 * taken.sum() <= 100 * taken[0] <= 80 * taken.sum()
+  expect percent_of_top_speed(night.totals[0].blocks, 120s) >= 85
+  expect percent_of_top_speed(taken.sum(), 90s) >= 85
+}
+
+type ShowSize = Int where 1 <= it <= 40
+
+test "groups that keep writing get parts within three points of their weights', whatever their sizes" (
+  drawn: [(pacer.Weight, ShowSize); 3],
+) {
+  set_time_limit(120s)
+  shows = drawn.map(((weight, size)) => Show { weight, size })
+  var night = studio_of(shows)
+  taken = night.blocks_taken(5s, 10s)
+  for at, show in shows {
+    fair = show.weight * 1000 / shows.sum(other => Int(other.weight))
+    expect (taken[at] * 1000 / taken.sum() - fair).abs() <= 30
+  }
+}
+
+test "what a group doesn't use goes to the others, however great its weight" {
+  set_time_limit(120s)
+  job = each(Job { ..render, thinks: 500ms }, Job { ..render, files: 10 })
+  var night = studio_of([Show { weight: 1000, size: 1, job }, Show { weight: 1, size: 8 }])
+  expect percent_of_top_speed(night.blocks_taken(10s, 40s).sum(), 30s) >= 90
+}
