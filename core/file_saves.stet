@@ -9,8 +9,8 @@ import ./block_set { BlockSet }
 import ./marks { width }
 import ./runs { Run }
 
-// `favored` is the oldest favored save that needs these blocks and none that are listed later.
-type Unissued { save: Int, blocks: BlockSet, favored: Int? = none }
+// `total` counts these blocks, those that are listed earlier, and all that the saves have issued.
+type Unissued { save: Int, blocks: BlockSet, total: Size }
 type Awaited { save: Int, request: Int }
 
 // The lowest goes first. `blocks` is how many the save has left to issue.
@@ -23,14 +23,14 @@ pub Rank is Ordered
 pub data Ranks { best: Rank?, favored: Rank? }
 
 pub type FileSaves {
-  // Both are oldest first. A save has no Unissued once all that's listed under it has been issued.
+  // These are oldest first. A save has no Unissued once all that's listed under it has been issued.
   ids: Deque<Int> = Deque(),
+  favored: Deque<Int> = Deque(),
   unissued: Deque<Unissued> = Deque(),
   awaited: List<Awaited> = [],
   // The blocks that no save needs yet, and that the next one will.
   newer: BlockSet,
-  // Little is listed up to this save, so it bounds the search for a favored one.
-  last_favored: Int = -1,
+  issued: Size = 0,
 }
 
 pub fn FileSaves.new(file: Int, backlog: Backlog) -> FileSaves {
@@ -49,16 +49,24 @@ pub fn FileSaves.ranks(self, file: Int) -> Ranks {
 
 // The rank of the oldest favored save that needs all that another does.
 pub fn FileSaves.favored_rank(self, other: Rank) -> Rank? {
-  var blocks = 0
-  for unissued in @unissued {
-    if unissued.save > @last_favored { break }
-    blocks += unissued.blocks.count
-    if unissued.save >= other.save and unissued.favored is some(save) {
-      return Rank { blocks, save, file: other.file }
-    }
+  save = try @favored.get(count_before(@favored.size, at => @favored[at] < other.save))
+  Rank { blocks: @blocks_left(save), save, file: other.file }
+}
+
+fn FileSaves.blocks_left(self, save: Int) -> Size {
+  listed = count_before(@unissued.size, at => @unissued[at].save <= save)
+  if listed == 0 { 0 } else { @unissued[listed - 1].total - @issued }
+}
+
+// A binary search of the positions up to `size`, for the first that isn't before what's sought.
+fn count_before(size: Size, is_before: fn(Size) -> Bool) -> Size {
+  var low = 0, high = size
+  while low < high {
+    middle = (low + high) / 2
+    if is_before(middle) { low = middle + 1 } else { high = middle }
   }
 
-  none
+  low
 }
 
 // `blocks` weren't dirty until now, so no save has them.
@@ -67,7 +75,8 @@ pub fn FileSaves.note_dirtied(edit self, index: Int, blocks: u64) { @newer.add(i
 // `requests` are all of the file's that are out. It adds no save if there's nothing to wait for.
 pub fn FileSaves.begin(edit self, save: Int, requests: [Int]) {
   blocks = replace(edit @newer, BlockSet.new())
-  if blocks.count > 0 { @unissued.push_back(Unissued { save, blocks }) }
+  total = (@unissued.last()?.total else @issued) + blocks.count
+  if blocks.count > 0 { @unissued.push_back(Unissued { save, blocks, total }) }
   for request in requests {
     if not @awaited.any(other => other.request == request) {
       @awaited.push(Awaited { save, request })
@@ -79,19 +88,7 @@ pub fn FileSaves.begin(edit self, save: Int, requests: [Int]) {
 
 // Favors the save that has just begun, unless it has more than `most` blocks to issue.
 pub fn FileSaves.favor_if_small(edit self, save: Int, most: Size) {
-  var blocks = 0
-  for unissued in @unissued {
-    blocks += unissued.blocks.count
-    if blocks > most { return }
-  }
-
-  @last_favored = save
-  @list_favored(@unissued.size, save)
-}
-
-// Notes that a favored save needs the first `count` of `unissued`.
-fn FileSaves.list_favored(edit self, count: Size, save: Int) {
-  if count > 0 and @unissued[count - 1].favored is none { @unissued[count - 1].favored = save }
+  if 0 < @blocks_left(save) <= most { @favored.push_back(save) }
 }
 
 // Only for a save that has no earlier ones.
@@ -104,11 +101,9 @@ fn FileSaves.has_work_under(self, save: Int) -> Bool {
 pub fn FileSaves.next_run(self, file: Int, limit: Size, backlog: Backlog) -> (Rank, Run)? {
   claim if result is some((_, run)) { run.file == file }
 
-  var blocks = 0
   for unissued in @unissued {
-    blocks += unissued.blocks.count
     run = first_ready_run(file, unissued.blocks, limit, backlog) else continue
-    return (Rank { blocks, save: unissued.save, file }, run)
+    return (Rank { blocks: unissued.total - @issued, save: unissued.save, file }, run)
   }
 
   none
@@ -140,11 +135,15 @@ pub fn FileSaves.is_for_oldest(self, run: Run) -> Bool { @unissued[0].has(run) }
 pub fn FileSaves.note_issued(edit self, request: Int, run: Run) {
   for at in 0..@unissued.size {
     edit unissued = @unissued[at]
-    if not unissued.has(run) { continue }
+    if not unissued.has(run) {
+      unissued.total += run.count
+      continue
+    }
+
+    @issued += run.count
     @awaited.push(Awaited { save: unissued.save, request })
     unissued.blocks.remove(run)
-    if unissued.blocks.count > 0 { return }
-    if @unissued.remove(at).favored is some(save) { @list_favored(at, save) }
+    if unissued.blocks.count == 0 { @unissued.remove(at) }
     return
   }
 
@@ -158,6 +157,7 @@ pub fn FileSaves.note_saved(edit self, request: Int) -> List<Int> {
   while @ids.first() is some(save) and not @has_work_under(save) {
     ended.push(save)
     @ids.pop_front()
+    if @favored.first() == save { @favored.pop_front() }
   }
 
   ended
@@ -174,14 +174,11 @@ pub fn FileSaves.note_failed(edit self, request: Int, run: Run) -> List<Int> {
     @unissued.pop_back()
   }
 
-  if edit @unissued.last() is some(last) and last.favored is some(save) and save >= first {
-    last.favored = none
-  }
-
   var ended = List<Int>()
   while @ids.last() is some(save) and save >= first {
     ended.push(save)
     @ids.pop_back()
+    if @favored.last() == save { @favored.pop_back() }
   }
 
   ended.reversed()

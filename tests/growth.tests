@@ -1,14 +1,15 @@
 // The work of a run of calls has to grow no faster than their number. A test's usual limits on
 // time and steps are ample for these unless it does, so none of them may call `set_time_limit`.
-import pacer { Config, DiskConfig, File, Pacer, Request, Writer }
+import pacer { Config, DiskConfig, File, GroupConfig, Pacer, Request, Writer }
 
 const count = 80_000
 const writer = Writer { id: 0 }
 
 // Nobody pauses, since it never gets half full.
-fn roomy_pacer() -> Pacer {
+fn roomy_pacer(groups: List<GroupConfig> = []) -> Pacer {
   allowance = 4 * count
-  Pacer.new(Config { allowance, block_size: 1, disks: [DiskConfig { guaranteed: allowance }] })
+  disks = [DiskConfig { guaranteed: allowance }].list()
+  Pacer.new(Config { allowance, block_size: 1, disks, groups })
 }
 
 fn Pacer.put(edit self, id: Int, block: Size) {
@@ -91,6 +92,18 @@ test "the work keeps in step with the calls if each save has a new writer, and m
 
   layer.complete(stuck, :saved, 0s)
   layer.expect_all_saved(count)
+}
+
+test "the work keeps in step with the calls if a large credit has every save of a log favored" {
+  saves = 2 * count
+  var layer = roomy_pacer([GroupConfig { weight: 1, credit: saves }])
+  for at in 0..saves {
+    layer.put(0, at)
+    layer.set_group(Writer { id: at + 1 }, 0)
+    _ = layer.begin_save(Writer { id: at + 1 }, File { disk: 0, id: 0 }, 0s)
+  }
+
+  layer.expect_all_saved(saves)
 }
 
 test "a pile of files can be saved after their disk has failed them all" {
