@@ -1,7 +1,11 @@
 # Notes
 
 ## Open questions
-None.
+- **Is 22 small saves a second enough, beside a group of large ones with the same weight?** A large
+  request takes about 40 ms, so that's what half of the requests comes to. Case 5 of the ticket on
+  groups asks for 2,000 in 90 s. If its jobs' first writes are interleaved, it gets about 3,200,
+  since no large frame is ready for some time. If the first jobs write whole frames before the others
+  begin, it gets 1,980. More would take uneven turns or shorter requests, and neither was asked for.
 
 ## Rules that must always hold
 1. Unsaved data never exceeds the allowance.

@@ -156,11 +156,12 @@ pub fn Pacer.new(take config: Config) -> Pacer fails Problem {
   allowance = Allowance.new(config.allowance, guarantees, config.small_save)
     else fail :guarantees_exceed_allowance
   pages = Pages.new(config.allowance, config.block_size)
-  disks = config.disks.map(disk => Disk.new(disk))
+  group_count = groups.count(config)
+  disks = config.disks.map(disk => Disk.new(disk, group_count))
   limits = List.filled(disks.size, Blocks(0))
-  crowds = disks.map(_ => Crowd.new(groups.count(config)))
+  crowds = disks.map(_ => Crowd.new(group_count))
   lines = disks.map(_ => Line.new())
-  waits_by_group = List.filled(groups.count(config), Waits {})
+  waits_by_group = List.filled(group_count, Waits {})
   Pacer { config, allowance, pages, disks, crowds, lines, waits_by_group, limits }
 }
 
@@ -424,7 +425,7 @@ pub fn Pacer.begin_save(edit self, writer: Writer, file: File, now: Duration) ->
   visit.note_save_begun(@now, @config)
   favored_up_to: Size? = if visit.is_returning { group.credit } else { none }
   @pending_saves[id] = PendingSave { writer, group: group.number, file, began: @now }
-  if not @disks[file.disk].begin_save(id, file.id, favored_up_to, @now) {
+  if not @disks[file.disk].begin_save(id, file.id, group, favored_up_to, @now) {
     @finish_save(id, :saved, false)
   }
 

@@ -1,6 +1,7 @@
 // One disk's requests: which to issue next, and what to do when one ends.
 import ./backlog { Backlog, Flush, Stored, is_ended, is_started, loses_nothing, same_marks }
 import ./config { Config, DiskConfig }
+import ./groups { Group }
 import ./pages { Page, Pages }
 import ./retries { Retries }
 import ./runs { Run }
@@ -19,7 +20,7 @@ pub type Disk {
   config: DiskConfig,
   pub backlog: Backlog = Backlog.new(),
   pub readonly speed: Speed,
-  saves: Saves = Saves.new(),
+  saves: Saves,
   issued: Map<Int, Flush> = Map(),
   retries: Retries = Retries.new(),
   // When it last looked for such files, and how long it has worked with a save in progress since.
@@ -33,9 +34,9 @@ pub type Disk {
 pub data Completed { freed_pages: Size, ended_saves: List<Int> }
 
 // Until it's been measured, a disk is taken to be slow, so its first requests are short.
-pub fn Disk.new(config: DiskConfig) -> Disk {
+pub fn Disk.new(config: DiskConfig, group_count: Size) -> Disk {
   guess = F64(config.min_request) * F64(config.queue_depth) / config.queue_time.float_seconds()
-  Disk { config, speed: Speed.new(min(guess, fastest_guess)) }
+  Disk { config, speed: Speed.new(min(guess, fastest_guess)), saves: Saves.new(group_count) }
 }
 
 fn Disk.request_limit(self, now: Duration) -> Size {
@@ -139,11 +140,18 @@ pub fn Disk.complete(
 }
 
 // Returns false if the file has nothing to wait for. Its failed blocks have to be woken first.
-pub fn Disk.begin_save(edit self, id: Int, file: Int, favored_up_to: Size?, now: Duration) -> Bool {
+pub fn Disk.begin_save(
+  edit self,
+  id: Int,
+  file: Int,
+  group: Group,
+  favored_up_to: Size?,
+  now: Duration,
+) -> Bool {
   if @saves.is_empty() { @counts_from = now }
   requests =
     @issued.filter_map((request, flush) => if flush.run.file == file { request } else { none })
-  @saves.begin(id, file, favored_up_to, requests, @backlog)
+  @saves.begin(id, file, group, favored_up_to, requests, @backlog)
 }
 
 pub fn Disk.next_retry(self) -> Duration? { @retries.next_time() }

@@ -6,6 +6,7 @@
 // it. A save can't succeed before an earlier one, and fails if an earlier one does.
 import ./backlog { Backlog }
 import ./block_set { BlockSet }
+import ./groups { Group }
 import ./marks { width }
 import ./runs { Run }
 
@@ -18,19 +19,22 @@ pub data Rank { blocks: Size, save: Int, file: Int }
 
 pub Rank is Ordered
 
-// Those of the oldest save that has blocks to issue, and of the oldest such favored one. No later
-// one has fewer blocks.
-pub data Ranks { best: Rank?, favored: Rank? }
+// The saves that a turn is for.
+pub type Among = favored | group(Size)
+
+// The ids of one group's saves, oldest first.
+pub data Members { group: Group, ids: Deque<Int> = Deque() }
 
 pub type FileSaves {
-  // These are oldest first. A save has no Unissued once all that's listed under it has been issued.
-  ids: Deque<Int> = Deque(),
+  // It has just the groups that have saves here.
+  pub readonly by_group: List<Members> = [],
+  // Both are oldest first. A save has no Unissued once all that's listed under it has been issued.
   favored: Deque<Int> = Deque(),
   unissued: Deque<Unissued> = Deque(),
+  issued: Size = 0,
   awaited: List<Awaited> = [],
   // The blocks that no save needs yet, and that the next one will.
   newer: BlockSet,
-  issued: Size = 0,
 }
 
 pub fn FileSaves.new(file: Int, backlog: Backlog) -> FileSaves {
@@ -39,18 +43,26 @@ pub fn FileSaves.new(file: Int, backlog: Backlog) -> FileSaves {
   FileSaves { newer }
 }
 
-pub fn FileSaves.is_empty(self) -> Bool { @ids.is_empty() }
+pub fn FileSaves.is_empty(self) -> Bool { @by_group.is_empty() }
 
-pub fn FileSaves.ranks(self, file: Int) -> Ranks {
-  first = @unissued.first() else return Ranks { best: none, favored: none }
-  best = Rank { blocks: first.blocks.count, save: first.save, file }
-  Ranks { best, favored: @favored_rank(best) }
+// The oldest save that has blocks to issue. No later one has fewer.
+pub fn FileSaves.oldest(self) -> Int? { @unissued.first()?.save }
+
+// The rank of the oldest of these saves that needs all that the save `from` does.
+pub fn FileSaves.rank_among(self, among: Among, from: Int, file: Int) -> Rank? {
+  match among {
+    :favored => @first_rank(@favored, from, file)
+    :group(number) => {
+      members = try @by_group.first_where(members => members.group.number == number)
+      @first_rank(members.ids, from, file)
+    }
+  }
 }
 
-// The rank of the oldest favored save that needs all that another does.
-pub fn FileSaves.favored_rank(self, other: Rank) -> Rank? {
-  save = try @favored.get(count_before(@favored.size, at => @favored[at] < other.save))
-  Rank { blocks: @blocks_left(save), save, file: other.file }
+// The same for some saves' ids, oldest first.
+pub fn FileSaves.first_rank(self, ids: Deque<Int>, from: Int, file: Int) -> Rank? {
+  save = try ids.get(count_before(ids.size, at => ids[at] < from))
+  Rank { blocks: @blocks_left(save), save, file }
 }
 
 fn FileSaves.blocks_left(self, save: Int) -> Size {
@@ -73,7 +85,7 @@ fn count_before(size: Size, is_before: fn(Size) -> Bool) -> Size {
 pub fn FileSaves.note_dirtied(edit self, index: Int, blocks: u64) { @newer.add(index, blocks) }
 
 // `requests` are all of the file's that are out. It adds no save if there's nothing to wait for.
-pub fn FileSaves.begin(edit self, save: Int, requests: [Int]) {
+pub fn FileSaves.begin(edit self, save: Int, group: Group, requests: [Int]) {
   blocks = replace(edit @newer, BlockSet.new())
   total = (@unissued.last()?.total else @issued) + blocks.count
   if blocks.count > 0 { @unissued.push_back(Unissued { save, blocks, total }) }
@@ -83,7 +95,10 @@ pub fn FileSaves.begin(edit self, save: Int, requests: [Int]) {
     }
   }
 
-  if not @is_empty() or @has_work_under(save) { @ids.push_back(save) }
+  if @unissued.is_empty() and @awaited.is_empty() { return }
+  if not @by_group.any(members => members.group == group) { @by_group.push(Members { group }) }
+  edit members = @by_group.first_where(members => members.group == group) else panic("it's there")
+  members.ids.push_back(save)
 }
 
 // Favors the save that has just begun, unless it has more than `most` blocks to issue.
@@ -91,19 +106,14 @@ pub fn FileSaves.favor_if_small(edit self, save: Int, most: Size) {
   if 0 < @blocks_left(save) <= most { @favored.push_back(save) }
 }
 
-// Only for a save that has no earlier ones.
-fn FileSaves.has_work_under(self, save: Int) -> Bool {
-  @unissued.first()?.save == save or @awaited.any(awaited => awaited.save == save)
-}
-
-// A run of at most `limit` ready blocks for the oldest save that has any, and that save's rank.
+// A run of at most `limit` ready blocks for the oldest save that has any, and that save's id.
 // Returns none if all that's left has to wait for requests with older contents of the same blocks.
-pub fn FileSaves.next_run(self, file: Int, limit: Size, backlog: Backlog) -> (Rank, Run)? {
+pub fn FileSaves.next_run(self, file: Int, limit: Size, backlog: Backlog) -> (Int, Run)? {
   claim if result is some((_, run)) { run.file == file }
 
   for unissued in @unissued {
     run = first_ready_run(file, unissued.blocks, limit, backlog) else continue
-    return (Rank { blocks: unissued.total - @issued, save: unissued.save, file }, run)
+    return (unissued.save, run)
   }
 
   none
@@ -153,14 +163,9 @@ pub fn FileSaves.note_issued(edit self, request: Int, run: Run) {
 // Returns the saves that succeed with this request, oldest first.
 pub fn FileSaves.note_saved(edit self, request: Int) -> List<Int> {
   @awaited.retain(awaited => awaited.request != request)
-  var ended = List<Int>()
-  while @ids.first() is some(save) and not @has_work_under(save) {
-    ended.push(save)
-    @ids.pop_front()
-    if @favored.first() == save { @favored.pop_front() }
-  }
-
-  ended
+  var first_unfinished = @oldest() else Int.max_value()
+  for awaited in @awaited { first_unfinished = min(first_unfinished, awaited.save) }
+  @end_saves(save => save < first_unfinished)
 }
 
 // Returns the saves that fail with this request, oldest first. Their blocks are left for the next
@@ -174,12 +179,27 @@ pub fn FileSaves.note_failed(edit self, request: Int, run: Run) -> List<Int> {
     @unissued.pop_back()
   }
 
+  @end_saves(save => save >= first)
+}
+
+// Removes the saves that have ended, which are the oldest or the newest, and returns them in order.
+fn FileSaves.end_saves(edit self, has_ended: fn(Int) -> Bool) -> List<Int> {
   var ended = List<Int>()
-  while @ids.last() is some(save) and save >= first {
-    ended.push(save)
-    @ids.pop_back()
-    if @favored.last() == save { @favored.pop_back() }
+  trim(edit @favored, has_ended, _ => {})
+  for edit members in @by_group { trim(edit members.ids, has_ended, save => ended.push(save)) }
+  @by_group.retain(members => not members.ids.is_empty())
+  ended.sort()
+  ended
+}
+
+fn trim(edit ids: Deque<Int>, has_ended: fn(Int) -> Bool, note: fn(Int)) {
+  while ids.first() is some(save) and has_ended(save) {
+    note(save)
+    ids.pop_front()
   }
 
-  ended.reversed()
+  while ids.last() is some(save) and has_ended(save) {
+    note(save)
+    ids.pop_back()
+  }
 }

@@ -1,17 +1,22 @@
 // The saves that are in progress on one disk, and whose turn it is.
 import sorted { SortedMap, SortedSet }
 import ./backlog { Backlog }
-import ./file_saves { FileSaves, Rank, Ranks }
+import ./file_saves { Among, FileSaves, Rank }
+import ./groups { Group }
+import ./rota { Rota }
 import ./runs { Run }
 
-// The smallest save goes first, but after this many requests have passed the oldest, it gets one.
+// A group's smallest save goes first, but after this many requests have passed the oldest, it gets
+// one.
 const max_overtakes = 8
 
 pub type Saves {
   by_file: Map<Int, FileSaves> = Map(),
-  // The best rank of each file that has blocks to issue, and the file by that save's id, which is
-  // by age.
-  by_size: SortedSet<Rank> = SortedSet.new(),
+  // For each group, its best rank in each file where it has blocks to issue. The groups that have
+  // any are in the rota.
+  by_group: List<SortedSet<Rank>>,
+  rota: Rota,
+  // Each file that has blocks to issue, by the id of its oldest such save.
   by_age: SortedMap<Int, Int> = SortedMap.new(),
   overtakes: Size = 0,
   // The best rank of each file's favored saves. Those get every other request, not counting the
@@ -20,7 +25,9 @@ pub type Saves {
   is_favored_turn: Bool = true,
 }
 
-pub fn Saves.new() -> Saves { Saves {} }
+pub fn Saves.new(group_count: Size) -> Saves {
+  Saves { by_group: List.filled_by(group_count, _ => SortedSet.new()), rota: Rota.new(group_count) }
+}
 
 pub fn Saves.is_empty(self) -> Bool { @by_file.is_empty() }
 
@@ -36,15 +43,16 @@ pub fn Saves.begin(
   edit self,
   id: Int,
   file: Int,
+  group: Group,
   favored_up_to: Size?,
   requests: [Int],
   backlog: Backlog,
 ) -> Bool {
+  @withdraw(file)
   edit saves = @by_file.get_or_insert_by(file, () => FileSaves.new(file, backlog))
-  old_ranks = saves.ranks(file)
-  saves.begin(id, requests)
+  saves.begin(id, group, requests)
   if favored_up_to is some(most) { saves.favor_if_small(id, most) }
-  @refile(file, old_ranks)
+  @refile(file)
   @has_file(file)
 }
 
@@ -59,14 +67,21 @@ pub fn Saves.choose(edit self, limit: Size, backlog: Backlog) -> Run? {
 
   oldest = try @by_age.first()
   if @overtakes >= max_overtakes
-      and @by_file[oldest.value].next_run(oldest.value, limit, backlog) is some((rank, run))
-      and rank.save == oldest.key {
+      and @by_file[oldest.value].next_run(oldest.value, limit, backlog) is some((save, run))
+      and save == oldest.key {
     @overtakes = 0
     return run
   }
 
-  favored = if @is_favored_turn { @smallest_run(true, limit, backlog) } else { none }
-  run = try (favored else @smallest_run(false, limit, backlog))
+  favored = if @is_favored_turn {
+    smallest_run(@by_file, @favored, :favored, limit, backlog)
+  } else {
+    none
+  }
+
+  run = try (favored else @rota.take_turn(
+    group => smallest_run(@by_file, @by_group[group], :group(group), limit, backlog)
+  ))
   @is_favored_turn = favored is none
   is_for_oldest = run.file == oldest.value and @by_file[run.file].is_for_oldest(run)
   @overtakes = if is_for_oldest { 0 } else { @overtakes + 1 }
@@ -74,16 +89,21 @@ pub fn Saves.choose(edit self, limit: Size, backlog: Backlog) -> Run? {
 }
 
 // A file's run may be for a later save than its best, so the first that's found needn't win.
-fn Saves.smallest_run(self, only_favored: Bool, limit: Size, backlog: Backlog) -> Run? {
-  claim if result is some(run) { @is_saving(run.file) }
+fn smallest_run(
+  by_file: Map<Int, FileSaves>,
+  ranks: SortedSet<Rank>,
+  among: Among,
+  limit: Size,
+  backlog: Backlog,
+) -> Run? {
+  claim if result is some(run) { by_file.has(run.file) }
 
   var best: (Rank, Run)? = none
-  ranks = if only_favored { @favored.iter() } else { @by_size.iter() }
-  for rank in ranks {
+  for rank in ranks.iter() {
     if best is some((best_rank, _)) and best_rank < rank { break }
-    saves = @by_file[rank.file]
-    (first_rank, run) = saves.next_run(rank.file, limit, backlog) else continue
-    found = if only_favored { saves.favored_rank(first_rank) else continue } else { first_rank }
+    saves = by_file[rank.file]
+    (first_ready, run) = saves.next_run(rank.file, limit, backlog) else continue
+    found = saves.rank_among(among, first_ready, rank.file) else continue
     if best is some((best_rank, _)) and best_rank < found { continue }
     best = (found, run)
   }
@@ -93,36 +113,46 @@ fn Saves.smallest_run(self, only_favored: Bool, limit: Size, backlog: Backlog) -
 
 // One request can serve several saves of its file.
 pub fn Saves.note_issued(edit self, request: Int, run: Run) {
+  @withdraw(run.file)
   edit saves = @by_file.get(run.file) else return
-  old_ranks = saves.ranks(run.file)
   saves.note_issued(request, run)
-  @refile(run.file, old_ranks)
+  @refile(run.file)
 }
 
 // Returns the saves that end with this request, oldest first. If it failed, so have they.
 pub fn Saves.note_ended(edit self, request: Int, run: Run, is_saved: Bool) -> List<Int> {
+  @withdraw(run.file)
   edit saves = @by_file.get(run.file) else return []
-  old_ranks = saves.ranks(run.file)
   ended = if is_saved { saves.note_saved(request) } else { saves.note_failed(request, run) }
-  @refile(run.file, old_ranks)
+  @refile(run.file)
   ended
 }
 
-// Brings a file's places up to date after its saves have changed.
-fn Saves.refile(edit self, file: Int, old_ranks: Ranks) {
-  if old_ranks.favored is some(rank) { _ = @favored.remove(rank) }
-  if old_ranks.best is some(rank) {
-    _ = @by_size.remove(rank)
-    _ = @by_age.remove(rank.save)
+// Takes a file out of its places, before its saves change.
+fn Saves.withdraw(edit self, file: Int) {
+  saves = @by_file.get(file) else return
+  oldest = saves.oldest() else return
+  _ = @by_age.remove(oldest)
+  if saves.rank_among(:favored, oldest, file) is some(rank) { _ = @favored.remove(rank) }
+  for members in saves.by_group {
+    group = members.group
+    rank = saves.first_rank(members.ids, oldest, file) else continue
+    _ = @by_group[group.number].remove(rank)
+    if @by_group[group.number].is_empty() { @rota.leave(group) }
   }
+}
 
-  saves = @by_file[file]
-  ranks = saves.ranks(file)
-  if ranks.favored is some(rank) { _ = @favored.add(rank) }
-  if ranks.best is some(rank) {
-    _ = @by_size.add(rank)
-    _ = @by_age.put(rank.save, file)
-  } else if saves.is_empty() {
-    @by_file.swap_remove(file)
+// Puts it back once they have, or drops it if they've all ended.
+fn Saves.refile(edit self, file: Int) {
+  if @by_file[file].is_empty() { @by_file.swap_remove(file) }
+  saves = @by_file.get(file) else return
+  oldest = saves.oldest() else return
+  _ = @by_age.put(oldest, file)
+  if saves.rank_among(:favored, oldest, file) is some(rank) { _ = @favored.add(rank) }
+  for members in saves.by_group {
+    group = members.group
+    rank = saves.first_rank(members.ids, oldest, file) else continue
+    if @by_group[group.number].is_empty() { @rota.enter(group) }
+    _ = @by_group[group.number].add(rank)
   }
 }

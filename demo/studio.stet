@@ -10,6 +10,8 @@ pub data Job {
   file_blocks: Size,
   // The most that it offers in one write.
   write_blocks: Size = 256,
+  // How long a write takes. With no time, it goes on until it's paused, before any other job moves.
+  write_time: Duration = 0s,
   // How many blocks it skips after each write, to scatter them.
   gap: Size = 0,
   saves: Bool = false,
@@ -135,7 +137,7 @@ fn Studio.write(edit self, id: Size) {
     )
     written = @pacer.write(writer, file, first, @zeros[..count], @now)
     progress.written += written.blocks
-    progress.wakes = @now + written.pause
+    progress.wakes = @now + job.write_time + written.pause
     @peak_unsaved = max(@peak_unsaved, @pacer.unsaved())
   } else if job.saves {
     progress.wakes = none

@@ -99,7 +99,8 @@ fn Studio.blocks_taken(edit self, from: Duration, until: Duration) -> List<Int> 
 
 test "four jobs with three times the weight of 28 get most of the disk, which keeps its speed" {
   set_time_limit(120s)
-  var night = studio_of([Show { weight: 3, size: 4 }, Show { weight: 1, size: 28 }])
+  job = Job { ..render, saves: each(false, true) }
+  var night = studio_of([Show { weight: 3, size: 4, job }, Show { weight: 1, size: 28, job }])
   taken = night.blocks_taken(30s, 120s)
   expect 65 * taken.sum() <= 100 * taken[0] <= 80 * taken.sum()
   expect percent_of_top_speed(night.totals[0].blocks, 120s) >= 85
@@ -126,4 +127,30 @@ test "what a group doesn't use goes to the others, however great its weight" {
   job = each(Job { ..render, thinks: 500ms }, Job { ..render, files: 10 })
   var night = studio_of([Show { weight: 1000, size: 1, job }, Show { weight: 1, size: 8 }])
   expect percent_of_top_speed(night.blocks_taken(10s, 40s).sum(), 30s) >= 90
+}
+
+// Eight jobs save large frames and sixteen save small ones, in two groups that are alike, for 90 s.
+fn large_and_small_saves(write_time: Duration) -> Studio {
+  job = Job { ..render, saves: true, write_time }
+  large = List.filled(8, Job { ..job, group: 0 })
+  small = List.filled(16, Job { ..job, file_blocks: 8, group: 1 })
+  var night = studio_with(large + small, List.filled(2, GroupConfig { weight: 1, credit: 512 }))
+  night.run_until(90s)
+  night
+}
+
+test "a group of small saves and a group of large ones both get on, when they start together" {
+  set_time_limit(120s)
+  night = large_and_small_saves(write_time: 1us)
+  expect percent_of_top_speed(night.totals[0].blocks, 90s) >= 45
+  expect night.pacer.group_waits().listed[1].saves.count >= 2000
+}
+
+// The first jobs write whole frames before the others begin, so large saves never run out. Half of
+// the requests is then all that the small ones may have, and that's about 1,980.
+test "if both groups have saves from the start, each gets half of the requests" {
+  set_time_limit(120s)
+  night = large_and_small_saves(write_time: 0s)
+  expect percent_of_top_speed(night.totals[0].blocks, 90s) >= 45
+  expect (2 * night.pacer.group_waits().listed[1].saves.count - night.disks[0].requests).abs() <= 16
 }

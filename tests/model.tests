@@ -147,6 +147,7 @@ fn World.facts_of_save(self, save: Save) -> SaveFacts {
     id: save.id,
     left: Set.of(left.map(place => place.1)),
     file: save.file.id,
+    group: save.group,
     is_ready: left.any(place => not @is_in_request(place)),
   }
 }

@@ -3,7 +3,7 @@ import pacer { Config, Request, Writer, Written }
 
 // `left` is the blocks that a save has yet to issue, and `is_ready` says whether any of them can
 // be.
-pub data SaveFacts { id: Int, left: Set<Int>, file: Int, is_ready: Bool }
+pub data SaveFacts { id: Int, left: Set<Int>, file: Int, group: Int?, is_ready: Bool }
 
 type Event = wrote(Size) | began(Int) | ended(Int)
 
@@ -18,6 +18,9 @@ pub type Turns {
   // How many requests in a row have passed the oldest save.
   passes: Int = 0,
   has_just_favored: Bool = false,
+  // For two groups that have both had blocks to issue at the latest turns, the most that the first
+  // has surely been ahead over any run of those. A turn counts for the other group's weight.
+  leads: Map<(Int?, Int?), Int> = Map(),
 }
 
 pub fn Turns.new(config: Config) -> Turns { Turns { config } }
@@ -76,11 +79,43 @@ pub fn Turns.check_choice(edit self, request: Request, saves: [SaveFacts]) {
     expect best.needs(request)
     @has_just_favored = true
   } else {
-    expect ready[0].needs(request)
+    @check_groups_turn(request, ready)
     @has_just_favored = false
   }
 
   @passes = if saves[0].needs(request) { 0 } else { @passes + 1 }
+}
+
+// `ready` is the saves with blocks that can be issued, in the order in which a group's should go.
+// A request may serve the first saves of several groups, and then it could have been any one's
+// turn.
+fn Turns.check_groups_turn(edit self, request: Request, ready: [SaveFacts]) {
+  var first_saves = Map<Int?, SaveFacts>()
+  for save in ready { _ = first_saves.get_or_insert(save.group, save) }
+  served = first_saves.filter((_, save) => save.needs(request)).keys()
+  expect not served.is_empty()
+
+  var leads = Map<(Int?, Int?), Int>()
+  for ahead, _ in first_saves {
+    for behind, _ in first_saves {
+      var lead = @leads.get((ahead, behind)) else 0
+      if served.has(behind) {
+        lead = max(lead - @weight_of(ahead), 0)
+      } else if served == [ahead] {
+        lead += @weight_of(behind)
+      }
+
+      // Neither is off its part by more than a turn.
+      expect lead <= @weight_of(ahead) + @weight_of(behind)
+      leads[(ahead, behind)] = lead
+    }
+  }
+
+  @leads = leads
+}
+
+fn Turns.weight_of(self, group: Int?) -> Int {
+  if group is some(listed) { @config.groups[listed].weight } else { 1 }
 }
 
 fn SaveFacts.needs(self, request: Request) -> Bool {
