@@ -24,15 +24,21 @@ pub type Rota {
 
 pub fn Rota.new(group_count: Size) -> Rota { Rota { group_count } }
 
-pub fn Rota.enter(edit self, group: Group) { _ = @next.add(@next_turn(group.number, group.weight)) }
+// With no groups listed, every turn is the same group's, and keeping track would only cost time.
+fn Rota.is_needed(self) -> Bool { @group_count > 1 }
+
+pub fn Rota.enter(edit self, group: Group) {
+  if @is_needed() { _ = @next.add(@next_turn(group.number, group.weight)) }
+}
 
 pub fn Rota.leave(edit self, group: Group) {
-  _ = @next.remove(@next_turn(group.number, group.weight))
+  if @is_needed() { _ = @next.remove(@next_turn(group.number, group.weight)) }
 }
 
 // Gives the turn to the first group for which `find_work` finds any, and returns that work. If none
 // has any, they all keep their turns.
 pub fn Rota.take_turn<Work: Owned>(edit self, find_work: fn(Size) -> Work?) -> Work? {
+  if not @is_needed() { return find_work(0) }
   (turn, work) = try @first_with_work(find_work)
   @last = turn
   while @next.first() is some(first) and first <= turn {

@@ -51,9 +51,14 @@ pub fn Saves.begin(
   @withdraw(file)
   edit saves = @by_file.get_or_insert_by(file, () => FileSaves.new(file, backlog))
   saves.begin(id, group, requests)
+  if saves.is_empty() {
+    @by_file.swap_remove(file)
+    return false
+  }
+
   if favored_up_to is some(most) { saves.favor_if_small(id, most) }
   @refile(file)
-  @has_file(file)
+  true
 }
 
 pub fn Saves.note_dirtied(edit self, file: Int, index: Int, blocks: u64) {
@@ -121,10 +126,12 @@ pub fn Saves.note_issued(edit self, request: Int, run: Run) {
 
 // Returns the saves that end with this request, oldest first. If it failed, so have they.
 pub fn Saves.note_ended(edit self, request: Int, run: Run, is_saved: Bool) -> List<Int> {
-  @withdraw(run.file)
+  // A request that's saved changes no rank, since it ends only saves with nothing left to issue.
+  if not is_saved { @withdraw(run.file) }
   edit saves = @by_file.get(run.file) else return []
   ended = if is_saved { saves.note_saved(request) } else { saves.note_failed(request, run) }
-  @refile(run.file)
+  if saves.is_empty() { @by_file.swap_remove(run.file) } else if not is_saved { @refile(run.file) }
+
   ended
 }
 
@@ -142,10 +149,9 @@ fn Saves.withdraw(edit self, file: Int) {
   }
 }
 
-// Puts it back once they have, or drops it if they've all ended.
+// Puts it back once they have.
 fn Saves.refile(edit self, file: Int) {
-  if @by_file[file].is_empty() { @by_file.swap_remove(file) }
-  saves = @by_file.get(file) else return
+  saves = @by_file[file]
   oldest = saves.oldest() else return
   _ = @by_age.put(oldest, file)
   if saves.rank_among(:favored, oldest, file) is some(rank) { _ = @favored.add(rank) }
