@@ -154,3 +154,72 @@ test "if both groups have saves from the start, each gets half of the requests" 
   expect percent_of_top_speed(night.totals[0].blocks, 90s) >= 45
   expect (2 * night.pacer.group_waits().listed[1].saves.count - night.disks[0].requests).abs() <= 16
 }
+
+test "a rested crowd with no credit lets logs land, at a cost in speed if the allowance is small" {
+  set_time_limit(120s)
+  (allowance, least_percent) = each((8 * mib, 20), (512 * mib, 48))
+  model = Model { ..array, blocks_per_second: 30 * mib }
+  crowd = List.filled(150, Job { ..render, file_blocks: mib / 4, saves: true, thinks: 1s })
+  drive = Drive { name: "disk", guaranteed: 8 * mib, model }
+  var night = Studio.new(allowance, [drive], [artist, logger].list() + crowd, farm_and_artists)
+  night.expect_logs_within(10s, 60s)
+  expect night.totals[0].blocks * 100 >= least_percent * 60 * model.blocks_per_second
+}
+
+type CrowdSize = Int where 1 <= it <= 150
+type FrameSize = Int where 1 <= it <= 600
+type RestMs = Int where 0 <= it <= 6000
+
+// Some jobs that save their frames, in a group with this weight.
+data Crowd {
+  weight: pacer.Weight,
+  size: CrowdSize,
+  file_blocks: FrameSize,
+  rest_ms: RestMs,
+  changes_writer: Bool,
+}
+
+// The first two jobs are in no group. The disk is slower and the allowance is smaller than a
+// studio's, to keep each run short.
+fn Crowd.studio(self, credit: pacer.Blocks, first: Job, second: Job) -> Studio {
+  job = Job {
+    ..render,
+    file_blocks: @file_blocks,
+    saves: true,
+    thinks: 1ms * @rest_ms,
+    changes_writer: @changes_writer,
+  }
+
+  drive = Drive {
+    name: "disk",
+    guaranteed: 16 * mib,
+    model: Model { ..array, blocks_per_second: 8000 },
+  }
+
+  jobs =
+    [first, second].map(watched => Job { ..watched, group: none }).list() + List.filled(@size, job)
+  Studio.new(16 * mib, [drive], jobs, [GroupConfig { weight: @weight, credit }])
+}
+
+test "no crowd without credit keeps a log unsaved, or the artist out of the reserve" (
+  crowd: Crowd,
+) {
+  set_time_limit(120s)
+  var night = crowd.studio(0, Job { ..artist, starts: 5s }, logger)
+  night.expect_logs_within(15s, 25s)
+  night.expect_scenes_within(300ms, 25s)
+  expect night.waits(0).blocked.count == 0
+}
+
+// The scene is scattered, so it takes 20 requests. It's written first, so its save is the oldest,
+// and gets one request in nine. None takes over 83 ms.
+test "a save in the lightest group ends, whatever a crowd's weight and credit" (
+  crowd: Crowd,
+  credit: u16,
+) {
+  set_time_limit(120s)
+  scene = Job { ..artist, file_blocks: 400, write_blocks: 20, gap: 1, starts: 0s, files: 1 }
+  var night = crowd.studio(credit, scene, logger)
+  night.run_until(15s)
+  expect night.progress[0].files == 1
+}

@@ -106,6 +106,18 @@ test "the work keeps in step with the calls if a large credit has every save of 
   layer.expect_all_saved(saves)
 }
 
+test "the work keeps in step with the calls if each save has a group of its own" {
+  var layer =
+    roomy_pacer(List.filled_by(count, at => GroupConfig { weight: 1 + at % 1000, credit: 0 }))
+  for id in 0..count {
+    layer.put(id, 0)
+    layer.set_group(Writer { id: id + 1 }, id)
+    _ = layer.begin_save(Writer { id: id + 1 }, File { disk: 0, id }, 0s)
+  }
+
+  layer.expect_all_saved(count)
+}
+
 test "a pile of files can be saved after their disk has failed them all" {
   var layer = roomy_pacer()
   for id in 0..count { layer.put(id, 0) }
