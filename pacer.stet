@@ -114,12 +114,15 @@ pub unique type Pacer {
     account.guaranteed == @config.disks[disk].guaranteed
       and account.reserve == min(@config.small_save, account.guaranteed / 2)
   }
-  claim @lines.size == @disks.size
+  claim @lines.size == @disks.size and @disks.size == @config.disks.size
+  claim every _, group in @newcomers { group < @config.groups.size }
   claim every _, state in @writers { state.resumes_by(@now + @config.max_pause) }
   claim every _, save in @pending_saves { save.began <= @now }
   // A block stays dirty until a request that's issued later takes it, however earlier ones end.
   claim every pub method except [next_request] { keeps_dirty(old self, self) }
   claim every pub method except [complete] { keeps_unsaved(old self, self) }
+  // A writer stays in its group, with that weight and credit, until it's moved or forgotten.
+  claim every pub method except [set_group, forget_writer] { keeps_groups(old self, self, none) }
 
 // Whether a block's newest contents are in no request.
 spec fn Pacer.is_dirty(self, file: File, block: Size) -> Bool {
@@ -143,6 +146,12 @@ spec fn keeps_unsaved(before: Pacer, after: Pacer) -> Bool {
     every block: Size {
       if before.is_unsaved(file, block) { after.is_unsaved(file, block) }
     }
+  }
+}
+
+spec fn keeps_groups(before: Pacer, after: Pacer, moved: Writer?) -> Bool {
+  every writer: Writer {
+    writer == moved or after.group_of(writer) == before.group_of(writer)
   }
 }
 
@@ -170,6 +179,12 @@ pub fn Pacer.new(take config: Config) -> Pacer fails Problem {
 pub fn Pacer.set_group(edit self, writer: Writer, group: Int) fails GroupProblem {
   claim fails == (not (0 <= group < @config.groups.size) or (old @writers).has(writer))
   claim if fails { identical(self, old self) }
+  claim if succeeds {
+    spec listed = @config.groups[group]
+    @group_of(writer) == Group { number: group, weight: listed.weight, credit: listed.credit }
+  }
+
+  claim keeps_groups(old self, self, writer)
 
   if not (0 <= group < @config.groups.size) { fail :unknown_group }
   if @writers.has(writer) { fail :writer_has_started }
@@ -218,6 +233,13 @@ pub fn Pacer.write(
     }
   }
 
+  // A writer whose group has no credit never takes any of a reserve.
+  claim if (old self).group_of(writer).credit == 0 {
+    every disk, account in @allowance.accounts {
+      account.reserved == (old @allowance).accounts[disk].reserved
+    }
+  }
+
   // Whatever the other disks hold, a writer whose pause is over can use this one's guarantee,
   // but for room that others are waiting for there. A light write gets in with no pause, until just
   // the reserve is left, and a small one until that's full too.
@@ -258,6 +280,7 @@ pub fn Pacer.write(
   fits_small_save = run.count <= pace.whole_small_credit()
   may_use_reserve = is_light and fits_small_save
   prove is_light == (offered <= credit) and offered == run.count
+  prove fits_small_save == (offered <= small_credit)
   slice = pace.slice(level(@allowance, file.disk, limit), fair_speed, @config)
 
   edit line = @lines[file.disk]
@@ -510,6 +533,10 @@ pub fn Pacer.group_waits(self) -> GroupWaits {
 // Frees the record of a writer that has gone, takes it out of its group, and returns its waits. Its
 // blocks and saves go on, and the saves stay in that group.
 pub fn Pacer.forget_writer(edit self, writer: Writer) -> Waits? {
+  claim @group_of(writer)
+    == Group { number: @config.groups.size, weight: 1, credit: @config.small_save }
+  claim keeps_groups(old self, self, writer)
+
   for edit line in @lines { line.leave(writer.id) }
   @newcomers.swap_remove(writer)
   @writers.swap_remove(writer)?.waits
