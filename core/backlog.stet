@@ -113,6 +113,8 @@ pub fn Backlog.store(
     invariant _rest.at == run.first + blocks and _rest.end == run.first + run.count
     invariant is_written(old self, self, run, blocks)
     invariant new_pages <= blocks <= run.count and new_pages <= room
+
+    // Each page that's counted has been taken from memory.
     invariant pages.free_count() == (old pages).free_count() - new_pages
 
     dirty = @marks_of(run.file, whole.index).dirty
