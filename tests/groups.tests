@@ -80,6 +80,13 @@ test "a rested writer can write its group's credit with no pause" {
   expect layer.offer(1, 40) == at_once(40)
 }
 
+test "the largest credit takes all but the reserve" {
+  groups = [GroupConfig { weight: 1000, credit: (1 << 32) - 1 }].list()
+  var layer = Pacer.new(Config { ..cramped_pacer().config, groups })
+  layer.set_group(Writer { id: 1 }, 0)
+  expect layer.offer(1, 100) == at_once(48) and layer.offer(1, 52, first: 48, now: 24h).blocks == 0
+}
+
 test "more credit opens no more of the reserve, and no credit opens none of it" {
   var layer = cramped_pacer()
   for id in 100..103 { expect layer.offer(id, 16) == at_once(16) }
