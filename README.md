@@ -19,42 +19,95 @@ Add it with `stet add PATH/TO/pacer studio/pacer`, and then `import studio/pacer
 | `next_request(disk, now)`, `request_block(request, at)` | Say what the disk should write next. Ask until there's none, after each write, save or completion, and at `next_retry(disk)`. |
 | `complete(request, outcome, now)` | Reports that a request is durable, or has failed and should be tried again. |
 | `begin_save(writer, file, now)`, `next_finished_save()` | Start an fsync, and report how it ended. |
+| `set_group(writer, group)`, `group_waits()` | Put a writer in a group before it first writes or saves, and report each group's waits. |
 | `waits()`, `forget_writer(writer)` | Report each writer's pauses, waits for room and saves. Forget a writer when it has gone. |
 | `unsaved()`, `disk_status(disk)` | Report what's held, and a disk's share and speed. |
 
 You choose the ids of files and writers, and there's nothing to open. `studio/pacer/simulated` has a
 disk that seeks and stalls, for trying your settings.
 
+## Saying who matters
+List groups in the settings, and put each writer in one by its position. For a farm and artists:
+
+```stet
+const farm = 0
+const artists = 1
+
+config = Config {
+  allowance: 131_072,  // 512 MiB
+  disks: [DiskConfig { guaranteed: 8192 }],
+  groups: [
+    GroupConfig { weight: 1, credit: 0 },
+    GroupConfig { weight: 1, credit: 16_384 },  // 64 MiB
+  ],
+}
+
+var layer = Pacer.new(config)
+layer.set_group(Writer { id: 1 }, artists)
+layer.set_group(Writer { id: 2 }, farm)
+```
+
+Among 32 such jobs on a 180 MiB/s disk, a 50 MiB scene takes 0.4 s, and with no groups nearly 10 s. A
+writer stays in its group until it's forgotten. All other writers share one more, with a weight of 1
+and a credit of `small_save` (512 blocks).
+
+- **Credit** is what each of a group's writers can write with no pause when it's rested, and earns
+  back in 5 s. It's also its largest favored save. A write that fits doesn't wait for held-back files.
+  More credit opens no more of the reserve: only a *small* write can use that, which is one that would
+  also fit with a credit of `small_save`. A writer who's refused loses its credit, so leave room for
+  it. A busy disk has about a quarter of its share free.
+- **Weight**, from 1 to 1,000, is a group's part of each disk, however many writers it has. It divides
+  the disk's speed once writers have to pause, and the requests for saves, whatever their sizes. What
+  one group doesn't use goes to the others. It doesn't change who waits for room, or for held-back
+  files. A writer can add a block after each pause, so thousands of them can exceed their group's part.
+  Many writers with a small part make short runs, which cost seeks: 100 jobs with a tenth of the
+  180 MiB/s disk held it to 59% of its top speed.
+
+**Give a crowd of rested or short-lived writers a group with no credit.** They then never use the
+reserve or have a favored save, and can't keep a file unsaved forever. That can cost speed, since each
+of their writes is paced as a heavy one, and waits for held-back files:
+
+| A crowd that saves each frame | Disk's speed, with `small_save` | With no credit | A log then lands in |
+|-|-|-|-|
+| 200 jobs, a new writer for each 2 MiB, at 180 MiB/s | 58% of its top | 51% | 7 s |
+| 150 jobs, 256 KiB a second apart, at 30 MiB/s | 51% | 51% | 5 s |
+| The same with an allowance of 8 MiB, and not 512 | 51% | 21% | 3 s |
+
+With `small_save`, no log landed in any of those. **Many writers with a large credit can hold files
+back in the same way.** Forty with 64 MiB, who saved 10 MiB a second apart, kept every log off the
+180 MiB/s disk for as long as they went on. So keep large credits for a few writers.
+
 ## How it works
 - **Shares.** Each disk has its guarantee, and the rest of the allowance is divided by measured
   speed. Part of each guarantee is a reserve that only small writes can use.
 - **Pauses.** Unless saves hold a file back (below), nobody pauses until a disk holds half of what it
   may. Then pauses grow with the level, up to 200 ms each, and at three quarters the writers match
-  the disk. A writer who has rested for 5 s can write 512 blocks with no pause.
-- **Waits for room.** Writers who have waited for a second get room in the order in which their waits
-  began, even if small writes keep refilling the reserve. One whose write fitted in its credit gets
-  all of it in, with no pause on its turn, and any other gets at least a block. Later writes may be
-  refused while room is kept for them, but never one that fits in its credit while the reserve has
-  room. A writer loses its place if it's forgotten, or comes back over a second late.
+  the disk. A writer who has rested for 5 s can write its credit, 512 blocks by default, with no pause.
+- **Waits for room.** Writers who have waited for a second get room in the order in which their
+  waits began, even if small writes keep refilling the reserve. One whose write was small gets all
+  of it in, with no pause on its turn, and any other gets at least a block. Later writes may be
+  refused while room is kept for them, but never a small one while the reserve has room. A writer
+  loses its place if it's forgotten, or comes back over a second late.
 - **Flushing.** Saves go first, then small files that have waited for 1 s and other blocks that have
   waited for 30 s, and then long runs. A disk's queue is kept to about 100 ms of work.
-- **Saves that overlap** take turns, smallest first, and the oldest gets one request in nine. But a
-  *returning* writer's save of up to 512 blocks is favored, and favored saves get at least every
-  other one of the remaining requests. A writer is returning to a disk if it's new there, or has gone
-  5 s with no write, pause or save in progress there. Having credit isn't enough. It stays so until
-  one of its saves there ends, or it has written more than 512 blocks there.
+- **Saves that overlap** take turns, among groups by weight and within each smallest first, and the
+  oldest gets one request in nine. But a *returning* writer's save is favored if it's no larger than
+  its group's credit, and favored saves get at least every other one of the remaining requests. A
+  writer is returning to a disk if it's new there, or has gone 5 s with no write, pause or save in
+  progress there. Having credit isn't enough. It stays so until one of its saves there ends, or it
+  has written more than that credit there.
 - **Files that saves hold back.** If saves keep an overdue file waiting for a second or two, that
   disk's heavy writers wait, at any level, until the saves have run out and the file has been
-  issued. A rested writer's small write doesn't wait, and nor does anyone on another disk. So on a
-  disk that works, heavy writers' saves keep a small file unsaved for at most `max_age` (30 s), plus
-  about the time to write what the disk then holds, whether or not the file has a save of its own.
-  Among eight render jobs it takes up to 6 s. A large file's overdue blocks land too, with no set
-  limit.
+  issued. A write that fits in its writer's credit doesn't wait, and nor does anyone on another
+  disk. So on a disk that works, heavy writers' saves keep a small file unsaved for at most
+  `max_age` (30 s), plus about the time to write what the disk then holds, whether or not the file
+  has a save of its own. Among eight render jobs it takes up to 6 s. A large file's overdue blocks
+  land too, with no set limit.
 
-**The limits.** No file goes ahead of a save, however old it is. If rested writers' small saves alone
-leave the disk no gap, a file that nobody saves still waits, and so do the heavy writers. Save a file
-if it has to be on the disk soon. A heavy writer keeps its place in line meanwhile, but no room is
-kept for it, so its wait has no bound for as long as those saves go on.
+**The limits.** No file goes ahead of a save, however old it is. If saves of what's written on
+credit alone leave the disk no gap, a file that nobody saves still waits, and so do the heavy
+writers. Save a file if it has to be on the disk soon. A heavy writer keeps its place in line
+meanwhile, but no room is kept for it, so its wait has no bound for as long as those saves go on.
 
 Any other wait for room grows with what's wanted ahead of it. That can be many seconds for a rested
 writer too, if a crowd of rested writers fills the reserve. Room that's kept stays empty until its
@@ -65,6 +118,7 @@ A new writer counts as rested. One that goes straight from save to save stops co
 kept that up for 5 s while heavy writers have to wait, however little it writes. A new writer counts
 as returning too, and so does a whole crowd of them. If you start a new writer for each small frame,
 all those saves are favored, and an artist's takes turns with them by size, which can take seconds.
+A group with no credit prevents that.
 
 [NOTES.md](NOTES.md) has the finer rules, such as what happens when two saves overlap.
 
@@ -81,9 +135,12 @@ saves on the busiest one take about 0.1 s at worst.
 With an allowance of 1 GiB, writing and flushing a 4 KiB block took about 0.4 µs in long writes, which
 is a tenth more than copying it. It took 0.5 µs in single appends, 1.1 µs at random, and under 2 µs
 with a save. Bookkeeping is outside the allowance. It's a few bytes a block for long runs, and up to
-about 1.3 KB for a block that has a file and a save to itself. Saves of one file share their records.
+about 1.4 KB for a block that has a file and a save to itself. Saves of one file share their records.
 A writer that's waiting for room takes about 300 bytes more. With 262,144 of them, a refusal took
 0.6 µs.
+
+The number of groups makes little difference, but a call about a file takes time for each group that's
+saving that same file. With 1,000 groups on one file, each save cost about 0.5 ms.
 
 Once in each second of saves, `next_request` looks through a disk's aged data for held-back files.
 The benchmark leaves that out, since its disk takes no time. With 1 GiB of single blocks, each with
@@ -92,18 +149,22 @@ a file and a save to itself, a look took up to 13 ms.
 ## What's proved, and what's tested
 Proved, for any settings and any calls that don't panic:
 - **Settings.** `Pacer.new` refuses just those whose guarantees add up to more than the allowance.
+- **Groups.** `set_group` fails just if the group isn't listed or the writer has a record, and then
+  changes nothing. Otherwise the writer is in that group, with its weight and credit, until it's put
+  in another or forgotten. That a writer has a record once it has written or saved is only tested.
 - **The allowance.** The count of unsaved blocks never exceeds it, and wouldn't if every disk filled
   its guarantee at once. The count equals the number of pages taken from memory, so a write never
   finds that empty. That each unsaved version has exactly one of those pages is only tested.
 - **Guarantees.** Whatever the other disks hold, a writer whose pause is over can use this one's,
   but for the room that other writers in this disk's line are waiting for. A write that fits in its
-  credit is taken whole, unless the reserve fills up and at most that room is left, and what's taken
-  earns no pause. Any other is refused outright only if just the reserve and that room are left, or
-  while a file is held back. Which files are held back is only tested, and so is who's in line and
-  for how much.
-- **The reserve.** `write` adds to it only if the whole write fits in its writer's credit, and never
-  for more than `small_save` blocks. Who has credit is only tested: that writing uses it up, that
-  pauses earn none, and when saves earn or cost it.
+  credit is taken whole, unless at most the reserve and that room are left. If it's small, the
+  reserve has to be full too. What's taken of either earns no pause. Any other is refused outright
+  only if just the reserve and that room are left, or while a file is held back. Which files are
+  held back is only tested, and so is who's in line and for how much.
+- **The reserve.** `write` adds to it only if the whole write fits in its writer's credit, and would
+  with a credit of `small_save`. So it never does for more than `small_save` blocks, or for a writer
+  whose group has no credit. Who has credit is only tested: that writing uses it up, that pauses
+  earn none, and when saves earn or cost it.
 - **Pauses.** Every pause that `write` returns is within `max_pause`, even the rest of an earlier
   one, and a refusal always has one. The slowdown that scales them is zero up to half of a disk's
   limit, and never falls as the level rises.
@@ -118,12 +179,14 @@ Checked at run time, by a panic: a block never goes into a request while another
 never gives back more blocks than it holds.
 
 Only tested, against a plain model with disks that fail and reorder requests (tests/model.tests). It
-runs on fixed and drawn settings, with up to three disks, eight writers and a clock that can go back:
+runs on fixed and drawn settings, with up to three disks, three listed groups, eight writers and a
+clock that can go back:
 - The counts and marks match what was really written, flushed and failed.
 - No write is lost or overtaken by an older one, and a request's contents never change.
 - While a disk has saves in progress, it's given only blocks that one of them needs. A save ends as
   soon as its blocks have landed or failed.
-- Each request for a save goes to the one whose turn it is: a favored one, the smallest or the oldest.
+- Each request for a save goes to the one whose turn it is: a favored one, the oldest or a group's
+  smallest. While two groups have blocks to issue, neither is off its part by more than a turn.
 - A disk always gets a request if it has room for one and there's work that it may do.
 - Held-back blocks go first, then overdue ones, and otherwise a run of the best rank. Such a run may
   take one turn in nine from the others.
@@ -134,6 +197,7 @@ runs on fixed and drawn settings, with up to three disks, eight writers and a cl
   a small one must have been noticed, heavy writers get no new blocks in, beyond what they're owed.
 - A disk counts as slow until it has saved something, and `next_retry` is exact.
 - Each writer's report of waits is exactly what it was told to sleep, and what its saves took.
+  Each group's adds those up, with its forgotten writers' and their saves.
 
 The model keeps bounds on credit, on what's owed and on ages, and where those leave a question open, it
 allows either answer.
@@ -143,6 +207,8 @@ by examples, and by simulated workloads of up to 600 writers (demo/studio.tests)
 that crowds of savers leave the reserve to the artist. That a refused writer gets in, and how soon,
 is tested on fixed and drawn crowds (tests/room.tests), and so is how soon a returning writer's save
 ends (tests/favor.tests). That files land while heavy writers save, and how soon, is tested on fixed
-and drawn workloads, with the default ages (tests/aging.tests). That the work keeps in step with the
-calls is tested on runs of 80,000 writes and saves (tests/growth.tests), except that each save after
-a failed one goes through its whole file again. Nothing has been run on a real disk.
+and drawn workloads, with the default ages (tests/aging.tests). That groups get their parts of a
+disk's speed, that a crowd with no credit lets files land, and that a save ends whatever the
+weights, are tested on fixed and drawn workloads (tests/farm.tests). That the work keeps in step
+with the calls is tested on runs of 80,000 writes and saves (tests/growth.tests), except that each
+save after a failed one goes through its whole file again. Nothing has been run on a real disk.

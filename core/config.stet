@@ -19,9 +19,10 @@ pub data Config {
   // The size of a small save. A writer who has rested can write this much with no pause, and each
   // disk keeps this much of its guarantee for such writers, or half if that's less. A file is small
   // while it has no more unsaved blocks than this, unless a heavy writer is writing beyond this
-  // size. A returning writer's save is favored if it's no larger.
+  // size. A returning writer's save is favored if it's no larger. For a writer in a group, see
+  // GroupConfig.credit.
   small_save: Blocks = 512,
-  // How long a writer has to rest to earn a whole small save back, and to be away from a disk to
+  // How long a writer has to rest to earn all its credit back, and to be away from a disk to
   // count as returning.
   rest_time: Span = 5s,
   // No single pause is longer than this.
