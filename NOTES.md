@@ -1,11 +1,13 @@
 # Notes
 
 ## Open questions
-- **Is 22 small saves a second enough, beside a group of large ones with the same weight?** A large
-  request takes about 40 ms, so that's what half of the requests comes to. Case 5 of the ticket on
-  groups asks for 2,000 in 90 s. If its jobs' first writes are interleaved, it gets about 3,200,
-  since no large frame is ready for some time. If the first jobs write whole frames before the others
-  begin, it gets 1,980. More would take uneven turns or shorter requests, and neither was asked for.
+- **Is it all right that a discard frees a request's room only when that request ends?** The ticket
+  frees all of a file's room, and doesn't mention requests that are out. The disk may still be reading
+  those pages, so reusing them would break rule 5, and replacing them would break rule 1. So they stay
+  in `unsaved()`, and out of what `discard` returns. It's at most one queue's worth.
+- **Should a save that a discard ends ever cost its writer credit?** Any other failed save can, if it
+  ends while heavy writers have to wait. The ticket says that writers keep their credit, so this one
+  never does.
 
 ## Rules that must always hold
 1. Unsaved data never exceeds the allowance.
@@ -13,8 +15,9 @@
 3. A save waits for no unrelated data beyond requests already issued and other saves. Not even a
    very old file goes ahead of it.
 4. A block changed during its flush stays marked as unsaved.
-5. No accepted write is lost: it can be read back until it's on the disk, an older version never
-   lands on top of it, and a save succeeds only when all that was written before it has landed.
+5. No accepted write is lost, unless its file is then discarded: it can be read back until it's on
+   the disk, an older version never lands on top of it, not even a discarded file's, and a save
+   succeeds only when all that was written before it has landed.
 6. Heavy writers can't keep a file unsaved forever, whether or not they save their own. On a disk
    that works, their saves keep a small file unsaved for no longer than `max_age`, plus about the
    time that the disk needs to write what it then holds, even if it has a save of its own. A large
@@ -27,6 +30,10 @@
    a file unsaved forever, however many there are and however often they're replaced.
 10. No weight shuts a group out: on a disk that works, every save ends.
 11. A program that lists no groups builds, and gets the same answers, as before there were groups.
+12. Once a file is discarded, nothing that was written to it before is read back, or goes into a new
+    request.
+13. Discarding a file drops no other file's blocks, and fails no other file's save.
+14. A program that never discards builds, and gets the same answers, as before there was `discard`.
 
 ## Other rules
 - A block changed during its flush takes two blocks of the allowance until that flush ends.
@@ -48,6 +55,8 @@
   it's the age for small files too. A stretch whose file is found to be large once it has reached
   `small_file_age` waits as a large file's does, even if the file then becomes small.
 - Saves have the disk while one is in progress and a request is out, whoever that request is for.
+  Once a request is issued for a save, they have it until a request ends there, even if a discard
+  ends that save first.
 - A file is held back if it stays overdue while saves have the disk for a thirtieth of `max_age`.
   That's noticed within as long again. A file with a save of its own counts only if it's small, and
   another file has a save too.
@@ -58,8 +67,15 @@
   under `blocked`. For thousands of files, that's until well after the last save has ended.
 - With no saves, heavy writers don't wait for a pile of small files, however long it takes to write.
 - A failed request's blocks are retried after `retry_delay`, or at once if their file is saved.
-- Nothing discards unsaved blocks, so those that a disk keeps failing are held and retried forever.
-  Save a file before reusing its id.
+- Blocks that a disk keeps failing are held and retried until their file is discarded. Save or
+  discard a file before reusing its id.
+- A discard frees room as a saved request does, and fails the file's saves, oldest first. It isn't a
+  write or a save, so writers keep their pauses, credit, places in line and counts of blocks written.
+- A request that's out when its file is discarded keeps its contents, its room and its place in the
+  disk's queue until it ends, and counts toward the disk's speed. If it fails, it isn't retried and
+  fails no save.
+- A new file with a discarded one's id has none of its age or size. It waits for such a request only
+  to write the same blocks, and so do its saves.
 - A pause is binding, and is for one writer on one disk. Coming back early gets the rest of it.
 - Credit returns while the writer isn't pausing, and a writer who finds no room loses it all, however
   much its group has. The credit that it would have had with `small_save` is spent, earned and lost
@@ -70,7 +86,8 @@
   wouldn't fit had its group's credit been `small_save`, and isn't owed.
 - A wait for a save is rest, unless the save ends while heavy writers have to wait, for held-back
   files or for room on its disk, where room that's kept doesn't count. A writer that has spent
-  `rest_time` longer in such saves than at rest loses the credit that it had.
+  `rest_time` longer in such saves than at rest loses the credit that it had. A wait that a discard
+  ends is always rest.
 - A writer takes a place in its disk's line when it's first refused, for room or for held-back
   files. Coming back early from a pause isn't a refusal. It has a turn once it's found waiting a
   second or more after that, and keeps the turn as long as the place. Until then it's paced as usual.
