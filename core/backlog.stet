@@ -1,7 +1,8 @@
 // The unsaved blocks of one disk, by file, and the choice of which to flush next.
 //
 // A file's blocks are kept in aligned segments of 64, so a long write or flush costs one lookup for
-// each segment and not for each block. Only the files and segments with unsaved blocks are kept.
+// each segment and not for each block. Only the files and segments with unsaved blocks are kept,
+// and those that a discarded file's request is still writing to.
 part backlog_terms
 
 import ./config { Config }
@@ -361,11 +362,60 @@ pub fn Backlog.end_flush(
       piece.count,
       is_saved,
     )
-    if segment.marks.unsaved() == 0 { @remove_segment(slot) } else { @requeue(slot, now) }
+    if segment.marks.is_empty() { @remove_segment(slot) } else { @requeue(slot, now) }
   }
 
   if edit @files.get(flush.run.file) is some(state) { state.pages -= freed }
   freed
+}
+
+// Drops a file's blocks, and returns how many pages that freed. A flush that hasn't ended keeps its
+// pages, and has to be ended by `end_discarded`.
+pub fn Backlog.discard(edit self, file: Int, now: Duration, edit pages: Pages) -> Size {
+  if @last_flushed?.file == file { @last_flushed = none }
+  edit state = @files.get(file) else return 0
+  state.pages = 0
+
+  var freed = 0
+  for slot in state.slots.values() {
+    freed += @segments[slot].discard(edit pages)
+    @requeue(slot, now)
+    if @segments[slot].marks.is_empty() { @remove_segment(slot) }
+  }
+
+  freed
+}
+
+fn Segment.discard(edit self, edit pages: Pages) -> Size {
+  var dirty = @marks.dirty, freed = 0
+  while dirty != 0 {
+    pages.release(@pages[dirty.trailing_zeros()])
+    freed += 1
+    dirty &= dirty - 1
+  }
+
+  @marks.discard()
+  @overdue = 0
+  freed
+}
+
+// Whether the file of a flush that hasn't ended has been discarded since it began. One block is
+// enough to tell, since no block is in two flushes.
+pub fn Backlog.is_discarded(self, run: Run) -> Bool {
+  @marks_of(run.file, run.first / width).discarded & marks.bit(run.first % width) != 0
+}
+
+// Frees all the pages of such a flush, whether or not it was saved. A new file with the same id can
+// then flush those blocks.
+pub fn Backlog.end_discarded(edit self, flush: Flush, now: Duration, edit pages: Pages) -> Size {
+  for piece in flush.run.pieces() {
+    slot = @slot(flush.run.file, piece.index) else panic("a discarded block has a segment")
+    @segments[slot].marks.end_discarded(piece.mask())
+    if @segments[slot].marks.is_empty() { @remove_segment(slot) } else { @requeue(slot, now) }
+  }
+
+  for page in flush.pages { pages.release(page) }
+  flush.pages.size
 }
 
 // Puts a segment in the right queues after its marks have changed. It keeps its place if it can.
@@ -420,11 +470,11 @@ fn Backlog.add_segment(edit self, file: Int, index: Int) -> Size {
   slot
 }
 
-// A segment with nothing unsaved has nothing ready, so it's already out of the queues.
+// A segment with no marks has nothing ready, so `requeue` has already taken it out of the queues.
 fn Backlog.remove_segment(edit self, slot: Size) {
   proved require slot < @segments.size
     and @slot(@segments[slot].file, @segments[slot].index) == slot
-  proved require @segments[slot].marks.unsaved() == 0
+  proved require @segments[slot].marks.is_empty()
   claim same_marks(old self, self)
 
   file = @segments[slot].file

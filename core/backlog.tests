@@ -120,3 +120,55 @@ test "a pile of overdue files doesn't stop long runs" {
   order = List.filled_by(19, _ => rig.flush(100)?.0 else 0)
   expect order == [2, 3, 4, 5, 6, 7, 8, 9, 1, 10, 11, 12, 13, 14, 15, 16, 17, 1, 18]
 }
+
+test "a discarded file leaves nothing behind, and other files as they were" {
+  var rig = Rig {}
+  _ = rig.write(1, 30, 200)
+  _ = rig.write(2, 0, 9)
+  expect rig.backlog.discard(1, 0s, edit rig.pages) == 200
+  expect rig.flush() == (2, 0, 9) and rig.flush() is none
+  expect rig.backlog.files.is_empty() and rig.pages.free_count() == 2000
+}
+
+test "a discarded file's flush keeps its pages, and a new file's same blocks wait for it" {
+  var rig = Rig {}
+  _ = rig.write(1, 60, 10)
+  flush = rig.backlog.start_flush(Run { file: 1, first: 62, count: 4 }, 0s)
+  expect not rig.backlog.is_discarded(flush.run)
+  expect rig.backlog.discard(1, 0s, edit rig.pages) == 6
+  expect rig.backlog.is_discarded(flush.run) and rig.backlog.newest_page(1, 62) is none
+
+  _ = rig.write(1, 65, 3)
+  expect rig.flush() == (1, 66, 2) and rig.flush() is none
+  expect rig.backlog.end_discarded(flush, 0s, edit rig.pages) == 4
+  expect rig.flush() == (1, 65, 1)
+  expect rig.backlog.files.is_empty() and rig.pages.free_count() == 2000
+}
+
+test "a new file has none of a discarded one's size or age, even while its flush is out" {
+  var rig = Rig {}
+  for (first, count) in [(0, 100), (200, 1), (202, 1)] { _ = rig.write(1, first, count) }
+  rig.now = 30s
+  flushes = List.filled_by(2, _ => {
+    run = rig.backlog.choose(500, rig.now, settings) else panic("the file is overdue")
+    rig.backlog.start_flush(run, rig.now)
+  })
+
+  expect flushes.map(flush => flush.run.first) == [0, 200]
+  expect rig.backlog.discard(1, rig.now, edit rig.pages) == 1
+  _ = rig.write(2, 0, 1000)
+  _ = rig.write(1, 204, 1)
+  rig.now = 30_999ms
+  expect rig.flush(100) == (2, 0, 100)
+  rig.now = 31s
+  expect rig.flush(100) == (1, 204, 1)
+}
+
+test "a new file doesn't continue a discarded one's last run" {
+  var rig = Rig {}
+  _ = rig.write(1, 0, 128)
+  expect rig.flush(64) == (1, 0, 64)
+  _ = rig.backlog.discard(1, 0s, edit rig.pages)
+  for file in [2, 1] { _ = rig.write(file, 64, 64) }
+  expect rig.flush(64) == (2, 64, 64)
+}

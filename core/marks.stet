@@ -6,7 +6,13 @@ pub type Offset = Int where 0 <= it < width
 
 // A block is `dirty` if its newest contents are in no request, and `flushing` if some version of it
 // is in one. It's both if it was changed during its flush.
-pub type Marks { pub readonly dirty: u64 = 0, pub readonly flushing: u64 = 0 }
+pub type Marks {
+  pub readonly dirty: u64 = 0,
+  pub readonly flushing: u64 = 0,
+  // The blocks in requests that were out when their file was discarded. They aren't `flushing`,
+  // since they no longer belong to any file.
+  pub readonly discarded: u64 = 0,
+}
 
 pub fn Marks.new() -> Marks { Marks {} }
 
@@ -16,9 +22,11 @@ pub fn Marks.unsaved(self) -> u64 {
   @dirty | @flushing
 }
 
-// The blocks that can go into a request. One that's still flushing can't, since a disk may reorder
-// two requests, and the older contents would then win.
-pub fn Marks.ready(self) -> u64 { @dirty & ~@flushing }
+pub fn Marks.is_empty(self) -> Bool { @unsaved() == 0 and @discarded == 0 }
+
+// The blocks that can go into a request. One that's still in another can't, since a disk may
+// reorder two requests, and the older contents would then win.
+pub fn Marks.ready(self) -> u64 { @dirty & ~@flushing & ~@discarded }
 
 pub spec fn has(mask: u64, at: Offset) -> Bool {
   opaque
@@ -48,6 +56,8 @@ pub fn Marks.start_flush(edit self, blocks: u64) {
 }
 
 pub fn Marks.end_flush(edit self, blocks: u64, is_saved: Bool) {
+  require blocks & @discarded == 0
+
   // The only marks that go are those of blocks that were saved, and haven't changed since.
   claim @unsaved()
     == if is_saved {
@@ -65,6 +75,14 @@ pub fn Marks.end_flush(edit self, blocks: u64, is_saved: Bool) {
 
   @flushing &= ~blocks
   if not is_saved { @dirty |= blocks }
+}
+
+pub fn Marks.discard(edit self) { self = Marks { discarded: @discarded | @flushing } }
+
+pub fn Marks.end_discarded(edit self, blocks: u64) {
+  require blocks & ~@discarded == 0
+
+  @discarded &= ~blocks
 }
 
 pub fn bit(at: Offset) -> u64 { u64(1) << at }
