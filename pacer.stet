@@ -8,7 +8,7 @@ pub module
 
 import ./core/allowance { Allowance, Shortage }
 import ./core/config
-import ./core/disk { Disk }
+import ./core/disk { Completed, Disk }
 import ./core/groups { Group }
 import ./core/line { Line }
 import ./core/pages { Pages }
@@ -118,9 +118,10 @@ pub unique type Pacer {
   claim every _, group in @newcomers { group < @config.groups.size }
   claim every _, state in @writers { state.resumes_by(@now + @config.max_pause) }
   claim every _, save in @pending_saves { save.began <= @now }
-  // A block stays dirty until a request that's issued later takes it, however earlier ones end.
-  claim every pub method except [next_request] { keeps_dirty(old self, self) }
-  claim every pub method except [complete] { keeps_unsaved(old self, self) }
+  // Unless its file is discarded, a block stays dirty until a request that's issued later takes it,
+  // however earlier ones end.
+  claim every pub method except [next_request, discard] { keeps_dirty(old self, self) }
+  claim every pub method except [complete, discard] { keeps_unsaved(old self, self) }
   // A writer stays in its group, with that weight and credit, until it's moved or forgotten.
   claim every pub method except [set_group, forget_writer] { keeps_groups(old self, self, none) }
 
@@ -362,8 +363,8 @@ pub fn Pacer.read(self, file: File, block: Size) -> [u8]? {
   @pages.contents(try @disks[file.disk].backlog.newest_page(file.id, block))
 }
 
-// What the disk should write next. Call it until it returns none, after every write, save or
-// completion, and when `next_retry` comes.
+// What the disk should write next. Call it until it returns none, after every write, save,
+// completion or discard, and when `next_retry` comes.
 pub fn Pacer.next_request(edit self, disk: Size, now: Duration) -> Request? {
   require disk < @disks.size
 
@@ -397,7 +398,7 @@ pub fn Pacer.next_request(edit self, disk: Size, now: Duration) -> Request? {
 }
 
 // The contents of the request's block number `at`, counting from 0. They stay the same until the
-// request is completed, whatever is written meanwhile.
+// request is completed, whatever is written or discarded meanwhile.
 pub fn Pacer.request_block(self, request: Request, at: Size) -> [u8] fails Problem {
   require at < request.blocks
 
@@ -407,7 +408,7 @@ pub fn Pacer.request_block(self, request: Request, at: Size) -> [u8] fails Probl
 
 // Reports how a request ended. Report `:saved` only once all of it is durable, and `:failed` only
 // once the disk can't write any more of it, or it could land on top of newer contents. The blocks
-// of one that failed stay unsaved, and are tried again.
+// of one that failed stay unsaved, and are tried again, unless their file has been discarded.
 pub fn Pacer.complete(edit self, request: Request, outcome: Outcome, now: Duration) fails Problem {
   // A block stops being unsaved only when a request that was issued for it is reported as saved.
   claim every file: File {
@@ -428,7 +429,10 @@ pub fn Pacer.complete(edit self, request: Request, outcome: Outcome, now: Durati
   shortage = @shortage(disk)
   completed = @disks[disk].complete(request.id, outcome == :saved, @now, @config, edit @pages)
   @allowance.release(disk, completed.freed_pages, shortage)
-  for id in completed.ended_saves { @finish_save(id, outcome, was_full) }
+
+  // It's the room while the saves waited that counts, before their last request made more.
+  is_rest = not was_full and not @disks[disk].backlog.is_catching_up()
+  for id in completed.ended_saves { @finish_save(id, outcome, is_rest) }
 }
 
 // Starts to save all that's been written to the file so far, as fsync does, and returns the id that
@@ -449,10 +453,25 @@ pub fn Pacer.begin_save(edit self, writer: Writer, file: File, now: Duration) ->
   favored_up_to: Size? = if visit.is_returning { group.credit } else { none }
   @pending_saves[id] = PendingSave { writer, group: group.number, file, began: @now }
   if not @disks[file.disk].begin_save(id, file.id, group, favored_up_to, @now) {
-    @finish_save(id, :saved, false)
+    @finish_save(id, :saved, not @disks[file.disk].backlog.is_catching_up())
   }
 
   id
+}
+
+// Drops all of a deleted file's unsaved blocks, fails its saves, and returns how many blocks of the
+// allowance that freed. Its id can be used for a new file at once.
+//
+// Its requests that are already out still have to be completed, and their room is freed only then,
+// since the disk may be reading them. They may yet land, but never on top of the new file's blocks.
+pub fn Pacer.discard(edit self, file: File, now: Duration) -> Size {
+  require file.disk < @disks.size
+
+  @advance(file.disk, now)
+  Completed { freed_pages, ended_saves } = @disks[file.disk].discard(file.id, @now, edit @pages)
+  @allowance.release(file.disk, freed_pages, @shortage(file.disk))
+  for id in ended_saves { @finish_save(id, :failed, is_rest: true) }
+  freed_pages
 }
 
 // Whether a disk has no room for heavy writers, beyond what's kept for those who are waiting.
@@ -468,8 +487,8 @@ fn Pacer.room_after_line(self, disk: Size) -> Int {
   @allowance.ordinary_room(disk, @limits[disk]) - wanted
 }
 
-// `was_full` is about the time that the save waited, before its last request made room.
-fn Pacer.finish_save(edit self, id: Int, outcome: Outcome, was_full: Bool) {
+// `is_rest` says whether the wait for the save earns its writer credit.
+fn Pacer.finish_save(edit self, id: Int, outcome: Outcome, is_rest: Bool) {
   claim identical(@disks, old @disks)
 
   PendingSave { writer, group, file, began } =
@@ -482,7 +501,7 @@ fn Pacer.finish_save(edit self, id: Int, outcome: Outcome, was_full: Bool) {
     // In a crowd, each job waits so long for its save that the credit would pay for its next frame.
     // None of them would count as heavy, so their saves would never run out, and they'd take the
     // reserve as soon as it was free.
-    if was_full or @disks[file.disk].backlog.is_catching_up() {
+    if not is_rest {
       state.paces[file.disk].skip_rest(began, @now, state.group.credit, @config)
     }
   }
@@ -490,7 +509,8 @@ fn Pacer.finish_save(edit self, id: Int, outcome: Outcome, was_full: Bool) {
   @finished_saves.push_back(FinishedSave { id, writer, file, outcome })
 }
 
-// Reports each save once. Call it until it returns none, after `begin_save` and after `complete`.
+// Reports each save once. Call it until it returns none, after `begin_save`, `complete` and
+// `discard`.
 pub fn Pacer.next_finished_save(edit self) -> FinishedSave? { @finished_saves.pop_front() }
 
 // When the blocks of a failed request can next be flushed, if any are waiting for that.
@@ -501,7 +521,7 @@ pub fn Pacer.next_retry(self, disk: Size) -> Duration? {
 }
 
 // How many blocks of the allowance are in use. A block that was changed during its flush counts
-// twice, since both versions are held.
+// twice, since both versions are held. A discarded file's requests count until they're completed.
 pub fn Pacer.unsaved(self) -> Int {
   claim result <= @config.allowance and result == @config.allowance - @pages.free_count()
 

@@ -31,6 +31,7 @@ pub type Disk {
   counts_from: Duration = 0s,
 }
 
+// What came of a request's end, or of a discard.
 pub data Completed { freed_pages: Size, ended_saves: List<Int> }
 
 // Until it's been measured, a disk is taken to be slow, so its first requests are short.
@@ -130,6 +131,11 @@ pub fn Disk.complete(
   flush = @issued.swap_remove(id) else panic("the request has been issued")
   if not @saves.is_empty() { @saving_time += now - max(@speed.busy_since, @counts_from) }
   @speed.note_ended(flush.run.count, is_saved, now)
+  if @backlog.is_discarded(flush.run) {
+    freed_pages = @backlog.end_discarded(flush, now, edit pages)
+    return Completed { freed_pages, ended_saves: [] }
+  }
+
   ended_saves = @saves.note_ended(id, flush.run, is_saved)
   if is_saved {
     return Completed { freed_pages: @backlog.end_flush(flush, true, now, edit pages), ended_saves }
@@ -149,9 +155,18 @@ pub fn Disk.begin_save(
   now: Duration,
 ) -> Bool {
   if @saves.is_empty() { @counts_from = now }
-  requests =
-    @issued.filter_map((request, flush) => if flush.run.file == file { request } else { none })
+  requests = @issued.filter_map((request, flush) => {
+    if flush.run.file == file and not @backlog.is_discarded(flush.run) { request } else { none }
+  })
+
   @saves.begin(id, file, group, favored_up_to, requests, @backlog)
+}
+
+// Drops a file's blocks, including failed ones, and ends its saves. Its requests stay out.
+pub fn Disk.discard(edit self, file: Int, now: Duration, edit pages: Pages) -> Completed {
+  ended_saves = @saves.discard(file)
+  replaced = @wake_file(file, now, edit pages)
+  Completed { freed_pages: replaced + @backlog.discard(file, now, edit pages), ended_saves }
 }
 
 pub fn Disk.next_retry(self) -> Duration? { @retries.next_time() }

@@ -182,6 +182,9 @@ pub fn FileSaves.note_failed(edit self, request: Int, run: Run) -> List<Int> {
   @end_saves(save => save >= first)
 }
 
+// Returns all the saves, oldest first.
+pub fn FileSaves.end_all(take self) -> List<Int> { @end_saves(_ => true) }
+
 // Removes the saves that have ended, which are the oldest or the newest, and returns them in order.
 fn FileSaves.end_saves(edit self, has_ended: fn(Int) -> Bool) -> List<Int> {
   var ended = List<Int>()

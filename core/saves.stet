@@ -135,6 +135,13 @@ pub fn Saves.note_ended(edit self, request: Int, run: Run, is_saved: Bool) -> Li
   ended
 }
 
+// Ends all of a file's saves, and returns them, oldest first.
+pub fn Saves.discard(edit self, file: Int) -> List<Int> {
+  @withdraw(file)
+  saves = @by_file.swap_remove(file) else return []
+  saves.end_all()
+}
+
 // Takes a file out of its places, before its saves change.
 fn Saves.withdraw(edit self, file: Int) {
   saves = @by_file.get(file) else return
