@@ -29,6 +29,8 @@ pub type Disk {
   // The later of that look and the start of the present saves. A request may have been out for long
   // before either, and that time isn't counted.
   counts_from: Duration = 0s,
+  // Whether a request has been issued for a save since one last ended.
+  has_issued_for_save: Bool = false,
 }
 
 // What came of a request's end, or of a discard.
@@ -92,11 +94,23 @@ pub fn Disk.issue(edit self, id: Int, now: Duration, config: Config) -> Run? {
     @saves.choose(limit, @backlog)
   }
 
-  if not @saves.is_empty() { @look_for_held_back(now, config) }
+  if not @saves.is_empty() {
+    @has_issued_for_save = true
+    @look_for_held_back(now, config)
+  }
+
   @saves.note_issued(id, run)
   @speed.note_issued(run.count, now)
   @issued[id] = @backlog.start_flush(run, now)
   run
+}
+
+// A save that a discard has ended still counts if it got a request, or a stream of those could keep
+// the disk from other files and never be noticed.
+fn Disk.is_working_for_saves(self) -> Bool { @has_issued_for_save or not @saves.is_empty() }
+
+fn Disk.count_saving_time(edit self, now: Duration) {
+  @saving_time += now - max(@speed.busy_since, @counts_from)
 }
 
 // A file counts only if it was overdue at the last look too, so a save that's soon over makes no
@@ -129,7 +143,8 @@ pub fn Disk.complete(
   }
 
   flush = @issued.swap_remove(id) else panic("the request has been issued")
-  if not @saves.is_empty() { @saving_time += now - max(@speed.busy_since, @counts_from) }
+  if @is_working_for_saves() { @count_saving_time(now) }
+  @has_issued_for_save = false
   @speed.note_ended(flush.run.count, is_saved, now)
   if @backlog.is_discarded(flush.run) {
     freed_pages = @backlog.end_discarded(flush, now, edit pages)
@@ -154,7 +169,7 @@ pub fn Disk.begin_save(
   favored_up_to: Size?,
   now: Duration,
 ) -> Bool {
-  if @saves.is_empty() { @counts_from = now }
+  if not @is_working_for_saves() { @counts_from = now }
   requests = @issued.filter_map((request, flush) => {
     if flush.run.file == file and not @backlog.is_discarded(flush.run) { request } else { none }
   })
@@ -165,6 +180,10 @@ pub fn Disk.begin_save(
 // Drops a file's blocks, including failed ones, and ends its saves. Its requests stay out.
 pub fn Disk.discard(edit self, file: Int, now: Duration, edit pages: Pages) -> Completed {
   ended_saves = @saves.discard(file)
+  if not ended_saves.is_empty() and not @is_working_for_saves() and not @issued.is_empty() {
+    @count_saving_time(now)
+  }
+
   replaced = @wake_file(file, now, edit pages)
   Completed { freed_pages: replaced + @backlog.discard(file, now, edit pages), ended_saves }
 }

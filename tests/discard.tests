@@ -187,3 +187,41 @@ test "a new file waits for that request only to write the same blocks, and doesn
   layer.expect_finished([overlapping], :saved)
   expect layer.unsaved() == 0
 }
+
+// Each request takes 100 ms. As it ends, a heavy writer has just begun to save another frame.
+test "heavy writers' saves can't keep a file unsaved by being discarded before their requests end" {
+  cancelled_after = each(0ms, 50ms, 100ms)
+  var layer = pacer_with([DiskConfig { guaranteed: 4096, queue_depth: 1 }])
+  var now = 0s, out: Request? = none
+  layer.put(a, 1, 0, "log")
+  while layer.read(file(1), 0) is not none {
+    expect now < 30s
+    _ = layer.write(b, file(2), 0, "b".repeat(17), now)
+    _ = layer.begin_save(b, file(2), now)
+    if out is some(request) { layer.complete(request, :saved, now) }
+    out = layer.issue(now)
+    _ = layer.discard(file(2), now + cancelled_after)
+    now += 100ms
+  }
+}
+
+test "a discarded save that got no request has had the disk until then, and no longer" {
+  (lasts, blocks) = each((1ms, 17), (1s, 0))
+  var layer = pacer_with([DiskConfig { guaranteed: 4096, queue_depth: 1 }]), now = 1s
+  for id in [10, 11] { layer.put(a, id, 0, "old") }
+  layer.put(a, 1, 0, "log")
+
+  // Each older file takes two seconds, and a save that takes no time then passes the log.
+  for _ in 0..2 {
+    slow = layer.issue(now)
+    for id in [2, 3] { layer.put(b, id, 0, "b", now) }
+    _ = layer.begin_save(b, file(2), now)
+    _ = layer.discard(file(2), now + lasts)
+    now += 2s
+    _ = layer.begin_save(b, file(3), now)
+    layer.complete(slow, :saved, now)
+    layer.complete(layer.issue(now), :saved, now)
+  }
+
+  expect layer.write(c, file(4), 0, "c".repeat(17), now).blocks == blocks
+}
