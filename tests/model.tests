@@ -24,6 +24,7 @@ type Step =
   | issue(DiskNumber)
   | complete(u8, Bool)
   | save(WriterNumber, FileNumber)
+  | discard(FileNumber)
   | forget(WriterNumber)
   | set_group(WriterNumber, GroupNumber)
   | wait(u8)
@@ -35,7 +36,13 @@ const slow_speed = 2000.0
 // Each block that's written holds a new, higher version number.
 type Version = Int
 type Place = (File, Int)
-type Flight { request: Request, versions: List<Version>, failed_at: Duration? = none }
+
+type Flight {
+  request: Request,
+  versions: List<Version>,
+  failed_at: Duration? = none,
+  is_discarded: Bool = false,
+}
 
 // A save needs each block's version from when it began, or a later one.
 type Save {
@@ -56,11 +63,15 @@ type World {
   last_version: Version = 0,
   newest: Map<Place, Version> = Map(),
   landed: Map<Place, Version> = Map(),
+  // The blocks that have been discarded, and not written since. They have no newest version.
+  dropped: Set<Place> = Set(),
   // The blocks whose newest version is in no request.
   dirty: Set<Place> = Set(),
   flights: List<Flight> = [],
   // The disks that have ever saved a request.
   measured: Set<Int> = Set(),
+  // Those that have been given a request for a save since they last ended one.
+  given_to_saves: Set<Int> = Set(),
   saves: List<Save> = [],
   groups: Map<Writer, Int> = Map(),
   credits: Map<(Writer, Int), Credit> = Map(),
@@ -95,7 +106,8 @@ fn World.file_numbered(self, number: FileNumber) -> File {
 fn World.read_clock(edit self) {
   if @clock <= @now { return }
   for disk in 0..@ages.size {
-    if @has_saves(disk) and @requests_out(disk) > 0 { @ages[disk].note_saving(@now, @clock) }
+    is_saving = @has_saves(disk) or @given_to_saves.has(disk)
+    if is_saving and @requests_out(disk) > 0 { @ages[disk].note_saving(@now, @clock) }
     @lines[disk].pass_time(@clock)
   }
 
@@ -179,6 +191,28 @@ fn World.save(edit self, writer: Writer, file: File) {
   @expect_finished([], :not_full)
 }
 
+// Only the file's requests that are out keep their room.
+fn World.discard(edit self, file: File) {
+  @read_clock()
+  held = @held(file.disk)
+  @dirty.retain(place => place.0 != file)
+  @flights.retain(flight => flight.request.file != file or flight.failed_at is none)
+  for edit flight in @flights {
+    if flight.request.file == file { flight.is_discarded = true }
+  }
+
+  freed = held - @held(file.disk)
+  expect @pacer.discard(file, @clock) == freed
+  places = @newest.keys().filter(place => place.0 == file)
+  @newest.retain((place, _) => place.0 != file)
+  @dropped.extend(places)
+  @may_be_streaming.swap_remove(file)
+  @update_ages()
+  @note_freed(file.disk, freed)
+  @expect_finished(places, none)
+  expect not @saves.any(save => save.file == file)
+}
+
 fn World.meet(edit self, writer: Writer) {
   @waiting.meet(writer, @groups.get(writer))
   for disk in 0..@config.disks.size {
@@ -191,8 +225,9 @@ fn World.full_credit(self, writer: Writer) -> Int {
   if @groups.get(writer) is some(group) { @config.groups[group].credit } else { @config.small_save }
 }
 
-// A save ends as soon as it lacks nothing, or a request for something that it lacks has failed.
-fn World.expect_finished(edit self, failed: [Place], fullness: Fullness) {
+// A save ends as soon as it lacks nothing, or a request for something that it lacks has failed, or
+// that's been discarded. After a discard there's no `fullness`, since the wait is always rest.
+fn World.expect_finished(edit self, failed: [Place], fullness: Fullness?) {
   for save in copy @saves {
     is_landed = save.needs.all((place, _) => not @lacks(save, place))
     if not is_landed and not failed.any(place => @lacks(save, place)) { continue }
@@ -201,14 +236,14 @@ fn World.expect_finished(edit self, failed: [Place], fullness: Fullness) {
     expect (finished.outcome == :saved) == is_landed
     @waiting.note_save(save.writer, save.group, @now - save.began)
     @turns[save.file.disk].note_ended(save.writer, save.id, @now)
-    if edit @credits.get((save.writer, save.file.disk)) is some(credit) {
+    if fullness is some(room) and edit @credits.get((save.writer, save.file.disk)) is some(credit) {
       own = @saves.filter(
         other => other.writer == save.writer and other.file.disk == save.file.disk
       )
       ages = @ages[save.file.disk]
-      credit.note_save(own[0].began, save.began, @now, fullness, ages, @config)
+      credit.note_save(own[0].began, save.began, @now, room, ages, @config)
       edit small_credit = @small_credits[(save.writer, save.file.disk)]
-      small_credit.note_save(own[0].began, save.began, @now, fullness, ages, @config)
+      small_credit.note_save(own[0].began, save.began, @now, room, ages, @config)
     }
 
     @saves.retain(other => other.id != save.id)
@@ -311,6 +346,7 @@ fn World.store(edit self, places: [Place]) {
     @last_version += 1
     @newest[place] = @last_version
     @dirty.add(place)
+    @dropped.swap_remove(place)
   }
 }
 
@@ -395,6 +431,7 @@ fn World.issue(edit self, disk: Size) {
 
   @flights.push(Flight { request, versions })
   if @has_saves(disk) {
+    @given_to_saves.add(disk)
     @ages[disk].note_passed(@now)
   } else {
     least_cut = min(@config.disks[disk].min_request, @config.disks[disk].max_request)
@@ -417,9 +454,10 @@ fn World.update_ages(edit self) {
 }
 
 fn World.facts_of(self, file: File) -> FileFacts {
+  discarded = @flights.filter(flight => flight.request.file == file and flight.is_discarded)
   FileFacts {
     ready: [],
-    unsaved: @count_held(other => other == file),
+    unsaved: @count_held(other => other == file) - discarded.sum(flight => flight.request.blocks),
     may_be_streaming: @may_be_streaming.has(file),
     has_save: @saves.any(save => save.file == file),
     others_have_saves: @saves.any(save => save.file.disk == file.disk and save.file != file),
@@ -442,9 +480,10 @@ fn World.complete(edit self, pick: u8, is_saved: Bool) {
   fullness = @fullness(flight.request.file.disk)
   @pacer.complete(flight.request, if is_saved { :saved } else { :failed }, @clock)
   @ages[flight.request.file.disk].note_ended()
-  if is_saved {
+  @given_to_saves.swap_remove(flight.request.file.disk)
+  if is_saved { @measured.add(flight.request.file.disk) }
+  if is_saved or flight.is_discarded {
     @flights.remove(index)
-    @measured.add(flight.request.file.disk)
     @note_freed(flight.request.file.disk, flight.request.blocks)
     @expect_finished([], fullness)
   } else {
@@ -471,6 +510,7 @@ fn World.check(self) {
   expect @pacer.unsaved() == unsaved and promised <= @config.allowance
   expect @pacer.waits() == @waiting.report()
   expect @pacer.group_waits() == @waiting.group_report(@config.groups.size)
+  for (file, block) in @dropped { expect @pacer.read(file, block) is none }
   for (file, block), version in @newest {
     if @landed.get((file, block)) == version {
       expect @pacer.read(file, block) is none
@@ -486,6 +526,7 @@ fn World.take_step(edit self, step: Step) {
     :issue(disk) => @issue(disk % @config.disks.size)
     :complete(pick, is_saved) => @complete(pick, is_saved)
     :save(id, file) => @save(Writer { id }, @file_numbered(file))
+    :discard(file) => @discard(@file_numbered(file))
     :forget(id) => @forget(Writer { id })
     :set_group(id, group) => @set_group(Writer { id }, group)
     :wait(ticks) => @clock += 10ms * Int(ticks)
@@ -506,7 +547,8 @@ fn World.drain(edit self) {
   }
 
   @check()
-  expect @landed == @newest and @pacer.unsaved() == 0 and @saves.is_empty()
+  expect @landed.filter((place, _) => not @dropped.has(place)) == @newest
+  expect @pacer.unsaved() == 0 and @saves.is_empty()
 }
 
 fn check_steps(config: Config, steps: [Step]) {
@@ -662,4 +704,38 @@ test "the rules hold while saves take turns, with groups" (seed: u16, small_save
   var rng = random.new(seed)
   config = Config { ..settings.piecemeal(), small_save }
   check_in_groups(config, List.filled_by(300, _ => overlapping_step(edit rng)), edit rng)
+}
+
+type Workload = busy | holding_back | crowded | overlapping
+
+fn Workload.settings(self, edit rng: random.Rng) -> Config {
+  if rng.chance(0.5) { return settings.drawn(edit rng) }
+  match self {
+    :busy => settings.usual()
+    :holding_back => settings.roomy()
+    :crowded => settings.cramped()
+    :overlapping => settings.piecemeal()
+  }
+}
+
+fn Workload.step(self, edit rng: random.Rng) -> Step {
+  match self {
+    :busy => random_step(edit rng)
+    :holding_back => saver_step(edit rng)
+    :crowded => crowded_step(edit rng)
+    :overlapping => overlapping_step(edit rng)
+  }
+}
+
+// Rare discards let lines and ages build up, and frequent ones find an earlier one's requests out.
+test "the rules hold while files are discarded" (seed: u16, workload: Workload, has_groups: Bool) {
+  set_time_limit(120s)
+  var rng = random.new(seed)
+  config = workload.settings(edit rng)
+  chance = if rng.chance(0.5) { 0.02 } else { 0.1 }
+  steps = List.filled_by(300, _ => {
+    if rng.chance(chance) { Step.discard(rng.below(5)) } else { workload.step(edit rng) }
+  })
+
+  if has_groups { check_in_groups(config, steps, edit rng) } else { check_steps(config, steps) }
 }
