@@ -150,3 +150,26 @@ test "a long line of writers can wait for room, and come back in any order" {
     expect (written.blocks == 1) == (id <= count / 2)
   }
 }
+
+type Progress = unissued | in_requests | failed
+
+test "the work keeps in step with the calls if files are discarded, however far they've got" {
+  layout = each(Layout.scattered, :many_files)
+  progress = each(Progress.all)
+  disks = [DiskConfig { guaranteed: 4 * count, queue_depth: count }].list()
+  var layer = Pacer.new(Config { allowance: 4 * count, block_size: 1, disks })
+  for at in 0..count { layer.put(at * layout.file_step, at * layout.block_step) }
+  files = (count - 1) * layout.file_step + 1
+  var out = List<Request>()
+  match progress {
+    :unissued => for id in 0..files { layer.save(id) }
+    :in_requests => while layer.next_request(0, 0s) is some(request) { out.push(request) }
+    :failed => layer.work(:failed, 0s)
+  }
+
+  var freed = 0
+  for id in 0..files { freed += layer.discard(File { disk: 0, id }, 0s) }
+  expect freed == if progress == :in_requests { 0 } else { count }
+  for request in out { layer.complete(request, :failed, 0s) }
+  expect layer.unsaved() == 0 and layer.next_request(0, 1s) is none
+}
