@@ -150,6 +150,12 @@ spec fn keeps_unsaved(before: Pacer, after: Pacer) -> Bool {
   }
 }
 
+spec fn keeps_paces(before: Pacer, after: Pacer) -> Bool {
+  every writer: Writer {
+    identical(after.writers.get(writer)?.paces, before.writers.get(writer)?.paces)
+  }
+}
+
 spec fn keeps_groups(before: Pacer, after: Pacer, moved: Writer?) -> Bool {
   every writer: Writer {
     writer == moved or after.group_of(writer) == before.group_of(writer)
@@ -467,9 +473,26 @@ pub fn Pacer.begin_save(edit self, writer: Writer, file: File, now: Duration) ->
 pub fn Pacer.discard(edit self, file: File, now: Duration) -> Size {
   require file.disk < @disks.size
 
+  claim every block: Size { not @is_unsaved(file, block) }
+  claim result == (old @allowance).held() - @allowance.held()
+
+  // No other file loses a block, even one with the same id on another disk.
+  claim every other: File {
+    every block: Size {
+      if other != file {
+        @is_unsaved(other, block) == (old self).is_unsaved(other, block)
+          and @is_dirty(other, block) == (old self).is_dirty(other, block)
+      }
+    }
+  }
+
+  // Each writer keeps its pauses and its credit.
+  claim keeps_paces(old self, self)
+
   @advance(file.disk, now)
+  shortage = @shortage(file.disk)
   Completed { freed_pages, ended_saves } = @disks[file.disk].discard(file.id, @now, edit @pages)
-  @allowance.release(file.disk, freed_pages, @shortage(file.disk))
+  @allowance.release(file.disk, freed_pages, shortage)
   for id in ended_saves { @finish_save(id, :failed, is_rest: true) }
   freed_pages
 }
@@ -490,6 +513,7 @@ fn Pacer.room_after_line(self, disk: Size) -> Int {
 // `is_rest` says whether the wait for the save earns its writer credit.
 fn Pacer.finish_save(edit self, id: Int, outcome: Outcome, is_rest: Bool) {
   claim identical(@disks, old @disks)
+  claim if is_rest { keeps_paces(old self, self) }
 
   PendingSave { writer, group, file, began } =
     @pending_saves.swap_remove(id) else panic("a save ends once")

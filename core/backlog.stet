@@ -372,30 +372,51 @@ pub fn Backlog.end_flush(
 // Drops a file's blocks, and returns how many pages that freed. A flush that hasn't ended keeps its
 // pages, and has to be ended by `end_discarded`.
 pub fn Backlog.discard(edit self, file: Int, now: Duration, edit pages: Pages) -> Size {
+  claim pages.free_count() == (old pages).free_count() + result
+  claim every block: Size { not @is_unsaved(file, block) }
+  claim same_blocks(old self, self, file)
+
   if @last_flushed?.file == file { @last_flushed = none }
-  edit state = @files.get(file) else return 0
-  state.pages = 0
+  indexes = (@files.get(file) else return 0).slots.keys()
+  @files[file].pages = 0
 
   var freed = 0
-  for slot in state.slots.values() {
-    freed += @segments[slot].discard(edit pages)
-    @requeue(slot, now)
-    if @segments[slot].marks.is_empty() { @remove_segment(slot) }
+  for at, index in indexes {
+    invariant pages.free_count() == (old pages).free_count() + freed
+    invariant same_blocks(old self, self, file)
+    invariant every other: Int {
+      @marks_at(file, other).unsaved() == 0 or indexes[at..].has(other)
+    }
+
+    freed += @discard_segment(file, index, now, edit pages)
   }
 
   freed
 }
 
-fn Segment.discard(edit self, edit pages: Pages) -> Size {
-  var dirty = @marks.dirty, freed = 0
+fn Backlog.discard_segment(
+  edit self,
+  file: Int,
+  index: Int,
+  now: Duration,
+  edit pages: Pages,
+) -> Size {
+  claim pages.free_count() == (old pages).free_count() + result
+  claim @marks_at(file, index).unsaved() == 0 and only_changed(old self, self, file, index)
+
+  slot = @slot(file, index) else panic("the file has that segment")
+  edit segment = @segments[slot]
+  var dirty = segment.marks.dirty, freed = 0
   while dirty != 0 {
-    pages.release(@pages[dirty.trailing_zeros()])
+    pages.release(segment.pages[dirty.trailing_zeros()])
     freed += 1
     dirty &= dirty - 1
   }
 
-  @marks.discard()
-  @overdue = 0
+  segment.marks.discard()
+  segment.overdue = 0
+  @requeue(slot, now)
+  if @segments[slot].marks.is_empty() { @remove_segment(slot) }
   freed
 }
 
@@ -408,7 +429,12 @@ pub fn Backlog.is_discarded(self, run: Run) -> Bool {
 // Frees all the pages of such a flush, whether or not it was saved. A new file with the same id can
 // then flush those blocks.
 pub fn Backlog.end_discarded(edit self, flush: Flush, now: Duration, edit pages: Pages) -> Size {
+  claim pages.free_count() == (old pages).free_count() + result
+  claim same_blocks(old self, self, none)
+
   for piece in flush.run.pieces() {
+    invariant same_blocks(old self, self, none)
+
     slot = @slot(flush.run.file, piece.index) else panic("a discarded block has a segment")
     @segments[slot].marks.end_discarded(piece.mask())
     if @segments[slot].marks.is_empty() { @remove_segment(slot) } else { @requeue(slot, now) }

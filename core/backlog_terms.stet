@@ -65,6 +65,17 @@ pub spec fn is_ended(
   }
 }
 
+// No block has changed, unless it's in the file `except`.
+pub spec fn same_blocks(before: Backlog, after: Backlog, except: Int?) -> Bool {
+  every file: Int {
+    every block: Size {
+      file == except
+        or (after.is_dirty(file, block) == before.is_dirty(file, block)
+          and after.is_flushing(file, block) == before.is_flushing(file, block))
+    }
+  }
+}
+
 // A flush ends one piece at a time, and each piece starts where the last one stopped.
 proof fn ended_further(
   first: Backlog,

@@ -1,5 +1,7 @@
 // One disk's requests: which to issue next, and what to do when one ends.
-import ./backlog { Backlog, Flush, Stored, is_ended, is_started, loses_nothing, same_marks }
+import ./backlog {
+  Backlog, Flush, Stored, is_ended, is_started, loses_nothing, same_blocks, same_marks,
+}
 import ./config { Config, DiskConfig }
 import ./groups { Group }
 import ./pages { Page, Pages }
@@ -135,12 +137,16 @@ pub fn Disk.complete(
   edit pages: Pages,
 ) -> Completed {
   claim pages.free_count() == (old pages).free_count() + result.freed_pages
-  claim if is_saved {
-    (old @issued).get(id) is some(flush)
-      and is_ended(old @backlog, @backlog, flush.run, flush.run.count, true)
-  } else {
-    same_marks(old @backlog, @backlog)
-  }
+  claim (old @issued).get(id) is some(flush)
+    and if (old @backlog).is_discarded(flush.run) {
+      same_blocks(old @backlog, @backlog, none)
+        and identical(@retries, old @retries)
+        and result.ended_saves.is_empty()
+    } else if is_saved {
+      is_ended(old @backlog, @backlog, flush.run, flush.run.count, true)
+    } else {
+      same_marks(old @backlog, @backlog)
+    }
 
   flush = @issued.swap_remove(id) else panic("the request has been issued")
   if @is_working_for_saves() { @count_saving_time(now) }
@@ -179,6 +185,10 @@ pub fn Disk.begin_save(
 
 // Drops a file's blocks, including failed ones, and ends its saves. Its requests stay out.
 pub fn Disk.discard(edit self, file: Int, now: Duration, edit pages: Pages) -> Completed {
+  claim pages.free_count() == (old pages).free_count() + result.freed_pages
+  claim every block: Size { not @backlog.is_unsaved(file, block) }
+  claim same_blocks(old @backlog, @backlog, file)
+
   ended_saves = @saves.discard(file)
   if not ended_saves.is_empty() and not @is_working_for_saves() and not @issued.is_empty() {
     @count_saving_time(now)
@@ -206,7 +216,7 @@ pub fn Disk.wake_rested(edit self, now: Duration, edit pages: Pages) -> Size {
 // The same for one file's failed blocks, however little they've rested.
 pub fn Disk.wake_file(edit self, file: Int, now: Duration, edit pages: Pages) -> Size {
   claim pages.free_count() == (old pages).free_count() + result
-  claim loses_nothing(old @backlog, @backlog)
+  claim loses_nothing(old @backlog, @backlog) and same_blocks(old @backlog, @backlog, file)
 
   var freed = 0
   while @retries.take_from_file(file) is some(flush) {

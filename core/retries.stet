@@ -11,6 +11,10 @@ pub type Retries {
   by_file: SortedMap<Key, Resting> = SortedMap.new(),
   by_time: SortedSet<(Duration, Key)> = SortedSet.new(),
 }
+  claim @by_file.is_valid()
+  claim every key: Key {
+    if @by_file.get(key) is some(resting) { resting.flush.run.file == key.0 }
+  }
 
 pub fn Retries.new() -> Retries { Retries {} }
 
@@ -28,6 +32,8 @@ pub fn Retries.take_rested(edit self, now: Duration) -> Flush? {
 }
 
 pub fn Retries.take_from_file(edit self, file: Int) -> Flush? {
+  claim if result is some(flush) { flush.run.file == file }
+
   key = (try @by_file.iter().at_least((file, Int.min_value())).next()).key
   if key.0 == file { @remove(key) } else { none }
 }
