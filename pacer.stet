@@ -122,6 +122,8 @@ pub unique type Pacer {
   // however earlier ones end.
   claim every pub method except [next_request, discard] { keeps_dirty(old self, self) }
   claim every pub method except [complete, discard] { keeps_unsaved(old self, self) }
+  // Only a write makes a block unsaved, so no failure or retry brings a discarded one back.
+  claim every pub method except [write] { keeps_unsaved(self, old self) }
   // A writer stays in its group, with that weight and credit, until it's moved or forgotten.
   claim every pub method except [set_group, forget_writer] { keeps_groups(old self, self, none) }
 
@@ -222,6 +224,15 @@ pub fn Pacer.write(
   claim if succeeds {
     every block: Size {
       if first_block <= block < first_block + result.blocks { @is_dirty(file, block) }
+    }
+  }
+
+  // No other block becomes unsaved.
+  claim every other: File {
+    every block: Size {
+      if @is_unsaved(other, block) and not (old self).is_unsaved(other, block) {
+        succeeds and other == file and first_block <= block < first_block + result.blocks
+      }
     }
   }
 
@@ -377,6 +388,15 @@ pub fn Pacer.next_request(edit self, disk: Size, now: Duration) -> Request? {
   // No other file goes ahead of a save, however old it is.
   claim if result is some(request) {
     request.file.disk == disk and (old @disks)[disk].may_write(request.file.id)
+  }
+
+  // A request takes only blocks that were unsaved, so none that's been discarded.
+  claim if result is some(request) {
+    every block: Size {
+      if 0 <= block - request.first_block < request.blocks {
+        (old self).is_unsaved(request.file, block)
+      }
+    }
   }
 
   // A block stops being dirty only by going into this request.

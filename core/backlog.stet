@@ -464,6 +464,8 @@ fn Backlog.requeue(edit self, slot: Size, now: Duration) {
 }
 
 fn Backlog.start_aging(edit self, slot: Size, now: Duration) {
+  claim same_marks(old self, self)
+
   @segments[slot].ready_since = now
   @by_age.push(young, slot)
 }

@@ -18,12 +18,12 @@ pub spec fn Backlog.is_unsaved(self, file: Int, block: Size) -> Bool {
   @is_dirty(file, block) or @is_flushing(file, block)
 }
 
-// No block has stopped being dirty, or unsaved.
+// No block has stopped being dirty, and just the same ones are unsaved.
 pub spec fn loses_nothing(before: Backlog, after: Backlog) -> Bool {
   every file: Int {
     every block: Size {
       (after.is_dirty(file, block) or not before.is_dirty(file, block))
-        and (after.is_unsaved(file, block) or not before.is_unsaved(file, block))
+        and after.is_unsaved(file, block) == before.is_unsaved(file, block)
     }
   }
 }
@@ -45,6 +45,7 @@ pub spec fn is_started(before: Backlog, after: Backlog, run: Run, count: Int) ->
       spec is_in = run.has(count, file, block)
       after.is_dirty(file, block) == (before.is_dirty(file, block) and not is_in)
         and after.is_flushing(file, block) == (before.is_flushing(file, block) or is_in)
+        and (before.is_dirty(file, block) or not is_in)
     }
   }
 }
@@ -61,6 +62,7 @@ pub spec fn is_ended(
       spec is_in = run.has(count, file, block)
       after.is_dirty(file, block) == (before.is_dirty(file, block) or (is_in and not is_saved))
         and after.is_flushing(file, block) == (before.is_flushing(file, block) and not is_in)
+        and (before.is_flushing(file, block) or not is_in)
     }
   }
 }

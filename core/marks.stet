@@ -44,6 +44,9 @@ pub fn Marks.change(edit self, blocks: u64) {
 pub fn Marks.start_flush(edit self, blocks: u64) {
   require blocks & ~@ready() == 0
 
+  // What's required, block by block, for callers' proofs.
+  claim every at: Offset { has(old @dirty, at) or not has(blocks, at) }
+
   claim @unsaved() == (old self).unsaved() by bits
   claim @ready() == (old self).ready() & ~blocks by bits
   claim every at: Offset {
@@ -56,7 +59,10 @@ pub fn Marks.start_flush(edit self, blocks: u64) {
 }
 
 pub fn Marks.end_flush(edit self, blocks: u64, is_saved: Bool) {
-  require blocks & @discarded == 0
+  require blocks & ~@flushing == 0, blocks & @discarded == 0
+
+  // What's required, block by block, for callers' proofs.
+  claim every at: Offset { has(old @flushing, at) or not has(blocks, at) }
 
   // The only marks that go are those of blocks that were saved, and haven't changed since.
   claim @unsaved()
