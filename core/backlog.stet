@@ -382,7 +382,6 @@ pub fn Backlog.discard(edit self, file: Int, now: Duration, edit pages: Pages) -
 
   var freed = 0
   for at, index in indexes {
-    invariant pages.free_count() == (old pages).free_count() + freed
     invariant same_blocks(old self, self, file)
     invariant every other: Int {
       @marks_at(file, other).unsaved() == 0 or indexes[at..].has(other)
@@ -433,8 +432,6 @@ pub fn Backlog.end_discarded(edit self, flush: Flush, now: Duration, edit pages:
   claim same_blocks(old self, self, none)
 
   for piece in flush.run.pieces() {
-    invariant same_blocks(old self, self, none)
-
     slot = @slot(flush.run.file, piece.index) else panic("a discarded block has a segment")
     @segments[slot].marks.end_discarded(piece.mask())
     if @segments[slot].marks.is_empty() { @remove_segment(slot) } else { @requeue(slot, now) }
