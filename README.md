@@ -16,15 +16,35 @@ Add it with `stet add PATH/TO/pacer studio/pacer`, and then `import studio/pacer
 | `Pacer.new(config)` | Takes the allowance and each disk's guaranteed share, in blocks. [core/config.stet](core/config.stet) explains the other settings. |
 | `write(writer, file, first_block, bytes, now)` | Takes as many whole blocks as the writer may add, and returns that count and a pause. **Sleep, and then offer the rest.** |
 | `read(file, block)` | Returns a block's newest contents, or none if the disk has them. |
-| `next_request(disk, now)`, `request_block(request, at)` | Say what the disk should write next. Ask until there's none, after each write, save or completion, and at `next_retry(disk)`. |
+| `next_request(disk, now)`, `request_block(request, at)` | Say what the disk should write next. Ask until there's none, after each write, save, completion or discard, and at `next_retry(disk)`. |
 | `complete(request, outcome, now)` | Reports that a request is durable, or has failed and should be tried again. |
 | `begin_save(writer, file, now)`, `next_finished_save()` | Start an fsync, and report how it ended. |
+| `discard(file, now)` | Drops a deleted file's unsaved blocks, fails its saves, and returns how many blocks it freed. |
 | `set_group(writer, group)`, `group_waits()` | Put a writer in a group before it first writes or saves, and report each group's waits. |
 | `waits()`, `forget_writer(writer)` | Report each writer's pauses, waits for room and saves. Forget a writer when it has gone. |
 | `unsaved()`, `disk_status(disk)` | Report what's held, and a disk's share and speed. |
 
 You choose the ids of files and writers, and there's nothing to open. `studio/pacer/simulated` has a
 disk that seeks and stalls, for trying your settings.
+
+## Deleting a file
+Discard a file when it's deleted, or its blocks will go on taking room and being written:
+
+```stet
+freed = layer.discard(frame, now)
+while layer.next_finished_save() is some(save) {
+  Console.print("file {save.file.id}: {save.outcome}")  // The frame's saves have failed.
+}
+```
+
+Its blocks read as none from then on, even failed ones are never retried, and its id can be used for a
+new file at once. What's already on the disk is yours to delete.
+
+**Requests that are already out still have to be completed.** They keep their contents, since the
+disk may be reading them, so their room is freed when they end and isn't in the count that `discard`
+returns. They may still land, so delete what they wrote too, or report them as failed if you can
+cancel them. They never land on top of a new file's blocks: if it has the same id and writes the same
+blocks, those wait for them.
 
 ## Saying who matters
 List groups in the settings, and put each writer in one by its position. For a farm and artists:
@@ -137,7 +157,8 @@ is a tenth more than copying it. It took 0.5 µs in single appends, 1.1 µs at r
 with a save. Bookkeeping is outside the allowance. It's a few bytes a block for long runs, and up to
 about 1.4 KB for a block that has a file and a save to itself. Saves of one file share their records.
 A writer that's waiting for room takes about 300 bytes more. With 262,144 of them, a refusal took
-0.6 µs.
+0.6 µs. A discard takes time for what its own file holds: 100,000 files of one block took about 25 ms
+in all.
 
 The number of groups makes little difference, but a call about a file takes time for each group that's
 saving that same file. With 1,000 groups on one file, each save cost about 0.5 ms.
@@ -168,23 +189,29 @@ Proved, for any settings and any calls that don't panic:
 - **Pauses.** Every pause that `write` returns is within `max_pause`, even the rest of an earlier
   one, and a refusal always has one. The slowdown that scales them is zero up to half of a disk's
   limit, and never falls as the level rises.
-- **A change during a flush.** `read` finds each block that `write` took, until a request that's
-  issued after that write has taken the block, and a request for it is reported as saved. Ending an
-  earlier request never drops it. That `read` and `request_block` give the right bytes is only
-  tested.
+- **A change during a flush.** Unless its file is discarded, `read` finds each block that `write`
+  took, until a request that's issued after that write has taken the block, and a request for it is
+  reported as saved. Ending an earlier request never drops it. That `read` and `request_block` give
+  the right bytes is only tested.
+- **Discards.** After `discard`, `read` finds none of the file's blocks, and just the same blocks of
+  every other file. No writer's pause or credit changes, and it returns how far the count of unsaved
+  blocks fell. A discarded block isn't found or put in a new request until it's written again, which
+  relies on the checks below. Which saves fail, that all the room comes back, and that no old
+  request's bytes replace a new file's, are only tested.
 - **Saves go first.** While a disk has saves in progress, each new request is for one of their files.
   Keeping track of those saves, and issuing only the blocks that they need, is only tested.
 
-Checked at run time, by a panic: a block never goes into a request while another has it, and a disk
-never gives back more blocks than it holds.
+Checked at run time, by a panic: a block goes into a request only if it's unsaved and no other request
+has it, even a discarded file's. Only a block that's still its file's is retried. A disk never gives
+back more blocks than it holds.
 
 Only tested, against a plain model with disks that fail and reorder requests (tests/model.tests). It
 runs on fixed and drawn settings, with up to three disks, three listed groups, eight writers and a
 clock that can go back:
-- The counts and marks match what was really written, flushed and failed.
+- The counts and marks match what was really written, flushed, failed and discarded.
 - No write is lost or overtaken by an older one, and a request's contents never change.
 - While a disk has saves in progress, it's given only blocks that one of them needs. A save ends as
-  soon as its blocks have landed or failed.
+  soon as its blocks have landed, failed or been discarded.
 - Each request for a save goes to the one whose turn it is: a favored one, the oldest or a group's
   smallest. While two groups have blocks to issue, neither is off its part by more than a turn.
 - A disk always gets a request if it has room for one and there's work that it may do.
@@ -209,6 +236,7 @@ is tested on fixed and drawn crowds (tests/room.tests), and so is how soon a ret
 ends (tests/favor.tests). That files land while heavy writers save, and how soon, is tested on fixed
 and drawn workloads, with the default ages (tests/aging.tests). That groups get their parts of a
 disk's speed, that a crowd with no credit lets files land, and that a save ends whatever the
-weights, are tested on fixed and drawn workloads (tests/farm.tests). That the work keeps in step
-with the calls is tested on runs of 80,000 writes and saves (tests/growth.tests), except that each
+weights, are tested on fixed and drawn workloads (tests/farm.tests). That discarded saves can't keep
+a file unsaved is tested by examples (tests/discard.tests). That the work keeps in step with the
+calls is tested on runs of 80,000 writes, saves and discards (tests/growth.tests), except that each
 save after a failed one goes through its whole file again. Nothing has been run on a real disk.
