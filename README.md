@@ -135,10 +135,10 @@ writer wakes, so a long line can leave a disk idle if it can write its whole sha
 `max_pause`.
 
 A new writer counts as rested. One that goes straight from save to save stops counting once it has
-kept that up for 5 s while heavy writers have to wait, however little it writes. A new writer counts
-as returning too, and so does a whole crowd of them. If you start a new writer for each small frame,
-all those saves are favored, and an artist's takes turns with them by size, which can take seconds.
-A group with no credit prevents that.
+kept that up for 5 s while heavy writers have to wait, however little it writes. Saves that a discard
+ends don't count toward that. A new writer counts as returning too, and so does a whole crowd of
+them. If you start a new writer for each small frame, all those saves are favored, and an artist's
+takes turns with them by size, which can take seconds. A group with no credit prevents that.
 
 [NOTES.md](NOTES.md) has the finer rules, such as what happens when two saves overlap.
 
