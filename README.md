@@ -175,31 +175,36 @@ Proved, for any settings and any calls that don't panic:
   in another or forgotten. That a writer has a record once it has written or saved is only tested.
 - **The allowance.** The count of unsaved blocks never exceeds it, and wouldn't if every disk filled
   its guarantee at once. The count equals the number of pages taken from memory, so a write never
-  finds that empty. That each unsaved version has exactly one of those pages is only tested.
-- **Guarantees.** Whatever the other disks hold, a writer whose pause is over can use this one's,
-  but for the room that other writers in this disk's line are waiting for. A write that fits in its
-  credit is taken whole, unless at most the reserve and that room are left. If it's small, the
-  reserve has to be full too. What's taken of either earns no pause. Any other is refused outright
-  only if just the reserve and that room are left, or while a file is held back. Which files are
-  held back is only tested, and so is who's in line and for how much.
-- **The reserve.** `write` adds to it only if the whole write fits in its writer's credit, and would
-  with a credit of `small_save`. So it never does for more than `small_save` blocks, or for a writer
-  whose group has no credit. Who has credit is only tested: that writing uses it up, that pauses
-  earn none, and when saves earn or cost it.
+  finds that empty.
+- **Guarantees.** Whatever the other disks hold, a writer whose pause is over can use this disk's
+  guarantee as follows. Room that other writers are waiting for there counts as taken.
+  - A small write, which fits in its writer's credit and would also fit with a credit of
+    `small_save`, is taken whole unless the whole guarantee is in use.
+  - Any other write that fits in its writer's credit is taken whole, unless all but the reserve is in
+    use. Neither kind earns a pause for what's taken.
+  - A heavier write gets at least one block in, unless all but the reserve is in use, or a file is
+    held back.
+- **The reserve.** Only a small write takes any of it. So a write of more than `small_save` blocks
+  never does, and nor does a writer whose group has no credit.
 - **Pauses.** Every pause that `write` returns is within `max_pause`, even the rest of an earlier
-  one, and a refusal always has one. The slowdown that scales them is zero up to half of a disk's
-  limit, and never falls as the level rises.
-- **A change during a flush.** Unless its file is discarded, `read` finds each block that `write`
-  took, until a request that's issued after that write has taken the block, and a request for it is
-  reported as saved. Ending an earlier request never drops it. That `read` and `request_block` give
-  the right bytes is only tested.
+  one, and a refusal always has one. The factor that scales pauses is zero until a disk holds half of
+  what it may, and never falls as the disk fills. That the pauses follow it is only tested.
+- **A change during a flush.** A block that's written stays unsaved until a later request takes it,
+  however earlier requests end. After that, `read` still finds it until a request for it is reported
+  as saved. Only a discard of its file drops it sooner.
 - **Discards.** After `discard`, `read` finds none of the file's blocks, and just the same blocks of
   every other file. No writer's pause or credit changes, and it returns how far the count of unsaved
   blocks fell. A discarded block isn't found or put in a new request until it's written again, which
-  relies on the checks below. Which saves fail, that all the room comes back, and that no old
-  request's bytes replace a new file's, are only tested.
+  relies on the checks below. Which saves fail, and that all the room comes back, are only tested.
 - **Saves go first.** While a disk has saves in progress, each new request is for one of their files.
-  Keeping track of those saves, and issuing only the blocks that they need, is only tested.
+  That it has just the blocks that they need is only tested.
+
+Those proofs stop short of these things, which are only tested:
+- **The bytes.** `read` and `request_block` give the right contents, and older contents never land on
+  top of newer ones.
+- **How saves end.** A save is in progress until it ends, and succeeds only once its blocks have landed.
+- **The records that the rules go by.** Those are how many blocks each disk holds, which blocks are in
+  each request, who has credit, who's waiting for how much room, and which files are held back.
 
 Checked at run time, by a panic: a block goes into a request only if it's unsaved and no other request
 has it, even a discarded file's. Only a block that's still its file's is retried. A disk never gives
@@ -236,7 +241,8 @@ is tested on fixed and drawn crowds (tests/room.tests), and so is how soon a ret
 ends (tests/favor.tests). That files land while heavy writers save, and how soon, is tested on fixed
 and drawn workloads, with the default ages (tests/aging.tests). That groups get their parts of a
 disk's speed, that a crowd with no credit lets files land, and that a save ends whatever the
-weights, are tested on fixed and drawn workloads (tests/farm.tests). That discarded saves can't keep
-a file unsaved is tested by examples (tests/discard.tests). That the work keeps in step with the
-calls is tested on runs of 80,000 writes, saves and discards (tests/growth.tests), except that each
-save after a failed one goes through its whole file again. Nothing has been run on a real disk.
+weights, are tested on fixed and drawn workloads (tests/farm.tests). That heavy writers' discarded
+saves can't keep a file unsaved is tested by examples (tests/discard.tests). That the work keeps in
+step with the calls is tested on runs of 80,000 writes, saves and discards (tests/growth.tests), except
+that each save after a failed one goes through its whole file again. Nothing has been run on a real
+disk.
