@@ -63,3 +63,68 @@ README.md or NOTES.md names each of these, so they aren't counted as bugs. Each 
   request, but nothing tells it which requests are a discarded file's.
 - **Saving again and again on a failing disk gets slow.** A file gained one scattered block before each
   save, and every request failed. 2,000 saves took 1 s of real time, and 8,000 took 15 s.
+
+## 2027-01-09, of d6de9b4
+The code is the same as above, so I looked where that review didn't, from callers that aren't
+committed. I tried failing and stalled disks beside busy ones, saves that are retried, saves that
+overlap on one file, scenes written in pieces, weights with late wakers, and short ages. I also checked
+the bytes of reads, requests and disks in 3,000 drawn runs of 4,000 calls, with up to four disks,
+extreme settings, discards, and requests that are reordered or fail half written. Those found no panic,
+no wrong or lost block, and no save that succeeded early or never ended.
+
+The settings and each disk are as above, with two requests out at a time. But here a job saves its
+frames only where the case says so. A *bad* file's requests take their usual time and then fail, and
+every other request succeeds.
+
+### Bugs, worst first
+1. **Retrying the saves of two bad files keeps every other file unsaved for good.**
+   - Input: two writers in a group with no credit each write a bad file of 8 MiB, and save it. Each
+     saves again 10 ms after every failure, and writes nothing more. At 5 s, an ungrouped writer writes
+     a 16 KiB log, and a job in that group starts on 48 MiB frames.
+   - Right answer: the log lands. Rule 9 says that writers with no credit can't keep a file unsaved
+     forever, and unlike rules 8 and 10, it isn't only for a disk that works. Nor is rule 6's first
+     sentence. If the saves aren't retried, the log lands in 8 ms and the disk writes 167 MiB a second.
+   - What it did: in ten minutes, not one block landed. The log and 239 MiB of frames stayed unsaved,
+     and the job was refused for the last 593 s. With 100 ms between tries, the log did land.
+2. **One bad frame all but stops its disk, if another disk is busy.**
+   - Input: there are two such disks. From 0 s, two jobs write 48 MiB frames to the second. At 0 s, one
+     bad frame of 48 MiB is written to the first, and from 2 s four jobs write good ones there.
+   - Right answer: about 160 MiB a second of good frames. That's what lands if the second disk has no
+     jobs, or if the bad frame comes at 10 s. SPEC.md asks for busy disks without long stalls. NOTES.md
+     says that a disk which fails gets slower, but this one saves every good block that it's given.
+   - What it did: 55 MiB landed in ten minutes, and no job finished a frame. The disk was idle for 57%
+     of that time, and was rated at 16 blocks a second. It recovered once the frame was discarded. If
+     the good jobs start first, two bad frames at 10 s do the same.
+3. **Two small logs that are saved after each block can swamp a disk, and their saves take minutes.**
+   - Input: two writers each append a block to their own file every 10 ms, and begin a save without
+     waiting for the last one. That's 0.8 MiB a second in all, and nothing else uses the disk.
+   - Right answer: each save ends in well under a second, as small saves should. Each log's unsaved
+     blocks are one run, and its newest save needs them all. With one log, no save took over 9 ms.
+   - What it did: every request had a single block, so the disk wrote 0.5 MiB a second and fell ever
+     further behind. After ten minutes it held 175 MiB, and a save took 225 s.
+4. **Heavy writers are shut out for a held-back file, though no block is overdue.**
+   - Input: three writers each write a block every 20 ms, going round blocks 0 to 15 of their own file,
+     and begin a save each time without waiting. Four jobs write 48 MiB frames, and save each one.
+   - Right answer: the jobs go on. README.md has them wait only if saves keep an overdue file waiting.
+     Every block of those files was saved within 0.46 s of its write, and `small_file_age` is 1 s. With
+     both ages at 1,000 s, the jobs saved 42 frames in ten minutes. NOTES.md does say that blocks age in
+     stretches, but not that a stretch keeps its age once those blocks have landed.
+   - What it did: each job saved one frame, and was then refused until the run ended, for up to 586 s.
+     The disk then held just 23 blocks.
+5. **With a short `max_age`, one save of a scattered file takes minutes of real time.**
+   - Input: `max_age` is 100 ms, `block_size` is 1, and the allowance and the guarantee are 524,288
+     blocks. At 0 s, a writer writes every 64th block of a file, 200,000 in all, and saves it. The disk
+     takes one request at a time, and each lands after 8 ms.
+   - Right answer: a few seconds, as with the default age, which took 3 s. README.md says that the work
+     keeps in step with the calls, and that aged data is looked through once in each second of saves.
+   - What it did: 296 s of real time. It took 71 s for 100,000 blocks, and 13 s for 50,000.
+
+### For the owner to decide
+README.md or NOTES.md allows each of these. Each could hurt a user.
+- **A scene that's written in pieces waits far longer than one that's written at once.** Among 600 jobs
+  with a new writer for each 2 MiB, I tried an artist's 1 MiB scene and its save at 20 different times.
+  In one write it took 1.6 s at worst. In writes of 64 KiB it took 44 s, since she's owed only the piece
+  that was refused, and loses the credit for the rest. Many programs write in pieces.
+- **A failed block can wait for `max_age`, and not just `retry_delay`.** Among eight jobs, a save of
+  1,024 scattered blocks failed at 19 ms, and the file then worked. The block that had failed landed at
+  30 s. In a file of four blocks it landed at 1.1 s.
