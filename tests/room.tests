@@ -256,3 +256,56 @@ test "a writer that comes back when it's told gets in, whatever new writers take
     }
   }
 }
+
+// A's piece of 4 blocks and four writes of 16 have waited since the first half second, and the disk
+// has just been emptied. A is about to come back.
+fn piece_waiting() -> Bench {
+  var bench = Bench.new()
+  for id in a..=e {
+    bench.wait_until(100ms * (id + 1))
+    expect bench.offer(id, if id == a { 4 } else { 16 }).blocks == 0
+  }
+
+  bench.wait_until(3s)
+  bench.flush()
+  bench.now = 3300ms
+  bench
+}
+
+const piece = Written { blocks: 4, pause: 0s }
+
+test "a writer whose piece was refused is owed its next ones, up to the credit that it had" {
+  var bench = piece_waiting()
+  for _ in 0..4 { expect bench.offer(a, 4) == piece }
+  expect bench.offer(a, 4).blocks == 0
+}
+
+// Runs twelve scenes among some jobs that start 1 ms apart, and returns the longest that one took.
+fn slowest_scene(
+  allowance: pacer.Blocks,
+  drive: Drive,
+  jobs: [Job],
+  write_blocks: Size,
+) -> Duration {
+  scenes = List.filled_by(12, at => Job { ..artist, write_blocks, starts: 15s + 5s * at, files: 1 })
+  crowd = List.filled_by(jobs.size, at => Job { ..jobs[at], starts: 1ms * at })
+  var night = Studio.new(allowance, [drive], scenes + crowd)
+  night.run_until(80s)
+  progress = night.progress[..scenes.size]
+  expect progress.all(scene => scene.files == 1)
+  progress.map(scene => scene.slowest_file).max() else 0s
+}
+
+test "a scene is saved among 400 jobs with a new writer for each frame, however it's split" {
+  set_time_limit(120s)
+  model = Model { blocks_per_second: 180 * mib, seek: 8ms }
+  drive = Drive { name: "disk", guaranteed: 32 * mib, model }
+  job = Job { ..saver, file_blocks: 2 * mib, thinks: 0s, changes_writer: true }
+  expect slowest_scene(512 * mib, drive, List.filled(400, job), each(mib, 16, 1)) < 10s
+}
+
+test "a scene is saved among a rested crowd that keeps the reserve full, however it's split" {
+  set_time_limit(120s)
+  drive = Drive { name: "disk", guaranteed: 8 * mib, model: slow_disk }
+  expect slowest_scene(8 * mib, drive, List.filled(150, saver), each(mib, 16, 1)) < 10s
+}
