@@ -2,6 +2,7 @@
 // tell whether a save counted as rest, so it keeps the least and the most that the credit can be.
 import pacer { Config, Written }
 import ./ages { Ages }
+import ./places { Bounds }
 
 // An amount is in blocks times the microseconds of `rest_time`, so that it's a whole number.
 // `in_saves` is how much longer the writer has spent in saves that earned nothing than at rest.
@@ -71,6 +72,11 @@ pub fn Credit.surely_covers(self, blocks: Size, config: Config) -> Bool {
 
 pub fn Credit.may_cover(self, blocks: Size, config: Config) -> Bool {
   amount_of(blocks, config) <= @most.amount
+}
+
+pub fn Credit.whole_blocks(self, config: Config) -> Bounds {
+  block = amount_of(1, config)
+  Bounds { least: @least.amount / block, most: @most.amount / block }
 }
 
 // Only whole blocks are spent, so a part of one may be left.

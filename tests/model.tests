@@ -186,6 +186,7 @@ fn World.save(edit self, writer: Writer, file: File) {
     @full_credit(writer),
     @now,
   )
+  @lines[file.disk].note_save(writer)
   @saves.push(save)
   @meet(writer)
   @expect_finished([], :not_full)
@@ -278,6 +279,7 @@ fn World.write(edit self, writer: Writer, file: File, first: Size, count: Size) 
   fits_small_save = small_credit.surely_covers(count, @config)
   is_small = is_light and fits_small_save
   may_be_small = may_be_light and small_credit.may_cover(count, @config)
+  had = credit.whole_blocks(@config)
   taken = List.filled_by(written.blocks, at => (file, first + at))
   new_blocks = taken.count(place => not @dirty.has(place))
   credit.spend(written, new_blocks, @now, @config)
@@ -287,11 +289,11 @@ fn World.write(edit self, writer: Writer, file: File, first: Size, count: Size) 
   owed = @lines[file.disk].owed_to(writer)
   kept = @kept_from(writer, file.disk)
   on_credit = Bounds {
-    least: if is_small { count } else { 0 },
-    most: if may_be_small { count } else { 0 },
+    least: if is_small { had.least } else { 0 },
+    most: if may_be_small { had.most } else { 0 },
   }
 
-  @lines[file.disk].note_write(writer, on_credit, written, @now)
+  @lines[file.disk].note_write(writer, count, on_credit, written, @now)
   must_wait = not may_be_light and @ages[file.disk].must_be_catching_up()
   if must_wait { expect new_blocks <= owed.most }
   @store(taken)

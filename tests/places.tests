@@ -8,13 +8,29 @@ import pacer { Writer, Written }
 // The least and the most that a number can be.
 pub data Bounds { least: Int = 0, most: Int = 0 }
 
+fn Bounds.at_least(self, other: Bounds) -> Bounds {
+  Bounds { least: max(@least, other.least), most: max(@most, other.most) }
+}
+
+fn Bounds.at_most(self, limit: Int) -> Bounds {
+  Bounds { least: min(@least, limit), most: min(@most, limit) }
+}
+
+fn Bounds.less(self, blocks: Int) -> Bounds {
+  Bounds { least: max(@least - blocks, 0), most: max(@most - blocks, 0) }
+}
+
 type Place {
   writer: Writer,
   began: Duration,
   due: Duration,
   is_refused: Bool = true,
   has_turn: Bool = false,
+  // What it's owed in all, and how much of that is for a small write that was refused.
   owed: Bounds = Bounds {},
+  refused: Bounds = Bounds {},
+  // What's left of its latest write.
+  offered: Int = 0,
   taken: Int = 0,
   // If this is false, the writer may have left, and may since have taken a later place.
   is_certain: Bool = true,
@@ -33,11 +49,12 @@ pub fn Places.pass_time(edit self, now: Duration) {
 
 pub fn Places.forget(edit self, writer: Writer) { @places.retain(place => place.writer != writer) }
 
-// `on_credit` is the size of the write if it could have used the reserve, and otherwise 0.
+// `credit` is what the writer had if the write could have used the reserve, and otherwise 0.
 pub fn Places.note_write(
   edit self,
   writer: Writer,
-  on_credit: Bounds,
+  blocks: Int,
+  credit: Bounds,
   written: Written,
   now: Duration,
 ) {
@@ -50,30 +67,50 @@ pub fn Places.note_write(
   edit place = @places.first_where(place => place.writer == writer) else panic("it has a place")
   place.due = now + written.pause
   place.is_refused = is_refused
+  place.offered = blocks - written.blocks
   place.taken += written.blocks
   if is_refused {
-    left = @small_save - if place.is_certain { place.taken } else { 0 }
-    place.owed.least = max(place.owed.least, min(on_credit.least, left))
-    place.owed.most = max(place.owed.most, min(on_credit.most, left))
+    place.owed = place.owed.at_least(credit.at_most(@small_save))
+    place.refused = place.refused.at_least(credit.at_most(blocks))
   } else {
-    place.owed.least = max(place.owed.least - written.blocks, 0)
-    place.owed.most -= written.blocks
+    place.owed = place.owed.less(written.blocks)
+    place.refused = place.refused.less(written.blocks)
     if place.owed.least == 0 { place.is_certain = false }
-    if place.owed.most <= 0 { @forget(writer) }
+    if place.owed.most == 0 {
+      @forget(writer)
+    } else if place.is_certain and place.taken >= @small_save {
+      at_the_back = Place { ..place, began: now, has_turn: false, taken: 0 }
+      @forget(writer)
+      @places.push(at_the_back)
+    }
   }
 
   @pass_time(now)
 }
 
-// How many blocks of a refused write the writer may add on its turn, if it has one.
+// A writer that begins a save is no longer owed its next writes, and has no place for them.
+pub fn Places.note_save(edit self, writer: Writer) {
+  edit place = @places.first_where(place => place.writer == writer) else return
+  was_owed = replace(edit place.owed, place.refused)
+  if was_owed.most > 0 and place.owed.least == 0 { place.is_certain = false }
+  if was_owed.least > 0 and place.owed.most == 0 { @forget(writer) }
+}
+
+// How many blocks the writer may add on its turn, if it has one.
 pub fn Places.owed_to(self, writer: Writer) -> Bounds {
   place = @places.first_where(place => place.writer == writer and place.has_turn)
     else return Bounds {}
-  Bounds { least: if place.is_certain { place.owed.least } else { 0 }, most: place.owed.most }
+  @owed_at(place)
+}
+
+fn Places.owed_at(self, place: Place) -> Bounds {
+  if not place.is_certain { return Bounds { most: place.owed.most } }
+  place.owed.at_most(@small_save - place.taken)
 }
 
 // The room that's kept from a writer for those ahead of it, or from any that has no turn. A heavy
-// writer is kept a block, unless it has to wait for held-back files.
+// writer is kept a block, unless it has to wait for held-back files. Nothing is kept for a write
+// that hasn't been offered.
 pub fn Places.kept_from(self, writer: Writer?, is_catching_up: Maybe) -> Bounds {
   var kept = Bounds {}, may_be_ahead = false
   for place in @places {
@@ -85,9 +122,18 @@ pub fn Places.kept_from(self, writer: Writer?, is_catching_up: Maybe) -> Bounds 
       continue
     }
 
-    kept.most += max(place.owed.most, if is_catching_up == :yes { 0 } else { 1 })
+    owed = @owed_at(place)
+    offered = place.refused.at_least(Bounds { least: place.offered, most: place.offered })
+    heavy_wants = if place.is_refused { 1 } else { 0 }
+    kept.most += max(
+      min(owed.most, offered.most),
+      if is_catching_up == :yes { 0 } else { heavy_wants },
+    )
     if place.is_certain and not may_be_ahead {
-      kept.least += max(place.owed.least, if is_catching_up == :no { 1 } else { 0 })
+      kept.least += max(
+        min(owed.least, offered.least),
+        if is_catching_up == :no { heavy_wants } else { 0 },
+      )
     }
   }
 

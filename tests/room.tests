@@ -233,12 +233,23 @@ test "a line of heavy writers that never ends can't keep the reserve from being 
 type Offer = Int where 1 <= it <= 40
 type Grab = Int where 1 <= it <= 16
 
-// After each request, new writers take all the room that they can.
+// Lets 50 ms pass, and the disk complete a request. New writers then take all the room they can.
+fn Bench.pass_with_newcomers(edit self, grab: Grab) {
+  @now += 50ms
+  @complete_one()
+  loop {
+    newcomer = 200 + @written.size
+    taken = @offer(newcomer, grab).blocks
+    _ = @pacer.forget_writer(Writer { id: newcomer })
+    if taken == 0 { break }
+  }
+}
+
 test "a writer that comes back when it's told gets in, whatever new writers take" (
   blocks: Offer,
   grab: Grab,
 ) {
-  var bench = Bench.new(), due = 0s, newcomer = 200
+  var bench = Bench.new(), due = 0s
   wanted = if blocks <= 16 { blocks } else { 1 }
   while (bench.written.get(a) else 0) < wanted {
     expect bench.now < 5s
@@ -246,15 +257,45 @@ test "a writer that comes back when it's told gets in, whatever new writers take
       due = bench.now + bench.offer(a, blocks - (bench.written.get(a) else 0)).pause
     }
 
-    bench.now += 50ms
-    bench.complete_one()
-    loop {
-      newcomer += 1
-      taken = bench.offer(newcomer, grab).blocks
-      _ = bench.pacer.forget_writer(Writer { id: newcomer })
-      if taken == 0 { break }
-    }
+    bench.pass_with_newcomers(grab)
   }
+}
+
+// Has A write a scene, and expects it to get in within 5 s. A new piece starts after each block
+// whose bit is set in `cuts`.
+fn Bench.write_scene(edit self, blocks: Size, cuts: u16, grab: Grab) {
+  deadline = @now + 5s
+  var due = @now, done = 0
+  while done < blocks {
+    expect @now < deadline
+    if @now < due {
+      @pass_with_newcomers(grab)
+      continue
+    }
+
+    written = @offer(a, min((cuts >> done).trailing_zeros() + 1, blocks - done))
+    done += written.blocks
+    due = @now + written.pause
+  }
+
+  while @now < due { @pass_with_newcomers(grab) }
+}
+
+type SceneSize = Int where 1 <= it <= 16
+type Rests = Int where 1 <= it <= 5
+
+// Each rest of 350 ms earns a block of credit. The writer may still have its place after a short
+// one, with most of it used up.
+test "a scene that would be a small write gets in however it's split, and so does the next" (
+  blocks: SceneSize,
+  cuts: u16,
+  rests: Rests,
+  grab: Grab,
+) {
+  var bench = Bench.new()
+  bench.write_scene(blocks, cuts, grab)
+  for _ in 0..7 * rests { bench.pass_with_newcomers(grab) }
+  bench.write_scene(rests, cuts, grab)
 }
 
 // A's piece of 4 blocks and four writes of 16 have waited since the first half second, and the disk
