@@ -1,14 +1,5 @@
 # Notes
 
-## Open questions
-- **Is it all right that a discard frees a request's room only when that request ends?** The ticket
-  frees all of a file's room, and doesn't mention requests that are out. The disk may still be reading
-  those pages, so reusing them would break rule 5, and replacing them would break rule 1. So they stay
-  in `unsaved()`, and out of what `discard` returns. It's at most one queue's worth.
-- **Should a save that a discard ends ever cost its writer credit?** Any other failed save can, if it
-  ends while heavy writers have to wait. The ticket says that writers keep their credit, so this one
-  never does.
-
 ## Rules that must always hold
 1. Unsaved data never exceeds the allowance.
 2. A stalled disk can't take another disk's guaranteed share.
@@ -25,15 +16,18 @@
 7. Only a small write can use the room that's reserved for small saves. That's one that fits in its
    writer's credit, and would also fit had its group's credit been `small_save`.
 8. On a disk that works, a small write that's refused gets in, whatever the others write, if its
-   writer comes back when it's told.
+   writer comes back when it's told. So does a scene that would be a small write in one piece,
+   however it's split.
 9. Writers in a group with no credit never use the reserve, never have a favored save, and can't keep
    a file unsaved forever, however many there are and however often they're replaced.
 10. No weight shuts a group out: on a disk that works, every save ends.
-11. A program that lists no groups builds, and gets the same answers, as before there were groups.
+11. A program that lists no groups builds, and gets the same answers, as before there were groups,
+    but for later changes that are for every program.
 12. Once a file is discarded, nothing that was written to it before is read back, or goes into a new
     request.
 13. Discarding a file drops no other file's blocks, and fails no other file's save.
-14. A program that never discards builds, and gets the same answers, as before there was `discard`.
+14. A program that never discards builds, and gets the same answers, as before there was `discard`,
+    but for later changes that are for every program.
 
 ## Other rules
 - A block changed during its flush takes two blocks of the allowance until that flush ends.
@@ -91,12 +85,17 @@
 - A writer takes a place in its disk's line when it's first refused, for room or for held-back
   files. Coming back early from a pause isn't a refusal. It has a turn once it's found waiting a
   second or more after that, and keeps the turn as long as the place. Until then it's paced as usual.
-- If a refused write was small, as rule 7 has it, the writer is owed that many blocks, and each
-  block that it gets in counts, even a rewritten one. A larger such write raises what it's owed, up
-  to `small_save` blocks for one place. A writer that's owed nothing leaves with its first block.
-  Blocks that are owed aren't heavy, so the time that a line of them takes is outside rule 6.
-- Room for what's owed, or else for one block, is kept outside the reserve. A writer takes more than
-  that only if there's room for all who have turns. Being owed doesn't open the reserve to it.
+- If a refused write was small, as rule 7 has it, the writer is owed the credit that it had then, up
+  to `small_save` blocks, for that write and its next ones. Each block that it gets in counts, even a
+  rewritten one. Another such refusal raises what it's owed to the credit that it had by then.
+- One place is good for `small_save` blocks. A writer that's still owed more goes to the back of the
+  line for the rest, and one that's owed nothing leaves with its first block. Blocks that are owed
+  aren't heavy, so the time that a line of them takes is outside rule 6.
+- A writer that begins any save on that disk is no longer owed its next writes, and loses its place
+  for them. It keeps its place for the rest of a small write that was refused, or if it's owed nothing.
+- Room is kept outside the reserve for what's owed and has been offered, or else for one block of a
+  writer that's owed nothing. A writer takes more than it's owed, or than that block, only if there's
+  room for all who have turns. Being owed doesn't open the reserve to it.
 - Freed blocks refill the reserve first. But while writers with turns lack room, they then get as
   many as it took, or eight times as many if any of them is owed, up to what they lack.
 - A group counts as writing to a disk while any of its writers is pausing there. Weight changes

@@ -105,9 +105,11 @@ back in the same way.** Forty with 64 MiB, who saved 10 MiB a second apart, kept
   the disk. A writer who has rested for 5 s can write its credit, 512 blocks by default, with no pause.
 - **Waits for room.** Writers who have waited for a second get room in the order in which their
   waits began, even if small writes keep refilling the reserve. One whose write was small gets all
-  of it in, with no pause on its turn, and any other gets at least a block. Later writes may be
-  refused while room is kept for them, but never a small one while the reserve has room. A writer
-  loses its place if it's forgotten, or comes back over a second late.
+  of it in, with no pause on its turn, and any other gets at least a block. The first also keeps its
+  place for its next writes until it begins a save there, up to the credit that it had and at most
+  `small_save` blocks in all, so a scene gets in however it's split. Later writes may be refused
+  while room is kept for them, but never a small one while the reserve has room. A writer loses its
+  place if it's forgotten, or comes back over a second late.
 - **Flushing.** Saves go first, then small files that have waited for 1 s and other blocks that have
   waited for 30 s, and then long runs. A disk's queue is kept to about 100 ms of work.
 - **Saves that overlap** take turns, among groups by weight and within each smallest first, and the
@@ -130,9 +132,11 @@ writers. Save a file if it has to be on the disk soon. A heavy writer keeps its 
 meanwhile, but no room is kept for it, so its wait has no bound for as long as those saves go on.
 
 Any other wait for room grows with what's wanted ahead of it. That can be many seconds for a rested
-writer too, if a crowd of rested writers fills the reserve. Room that's kept stays empty until its
-writer wakes, so a long line can leave a disk idle if it can write its whole share within
-`max_pause`.
+writer too, if a crowd of rested writers fills the reserve. **It can be minutes if they go on writing
+scattered blocks and never save,** since each is owed all its credit: behind 100 of those, on a full
+30 MiB/s disk, it was nearly seven minutes. In a group with no credit, none waited for over 5 s. Room
+that's kept stays empty until its writer wakes, so a long line can leave a disk idle if it can write
+its whole share within `max_pause`.
 
 A new writer counts as rested. One that goes straight from save to save stops counting once it has
 kept that up for 5 s while heavy writers have to wait, however little it writes. Saves that a discard
@@ -236,8 +240,8 @@ allows either answer.
 
 The speed estimates, the shares, the length of pauses, and the turns among overdue files are tested
 by examples, and by simulated workloads of up to 600 writers (demo/studio.tests). Those also test
-that crowds of savers leave the reserve to the artist. That a refused writer gets in, and how soon,
-is tested on fixed and drawn crowds (tests/room.tests), and so is how soon a returning writer's save
+that crowds of savers leave the reserve to the artist. That a refused writer gets in, however its
+scene is split, and how soon, is tested on fixed and drawn crowds (tests/room.tests), and so is how soon a returning writer's save
 ends (tests/favor.tests). That files land while heavy writers save, and how soon, is tested on fixed
 and drawn workloads, with the default ages (tests/aging.tests). That groups get their parts of a
 disk's speed, that a crowd with no credit lets files land, and that a save ends whatever the

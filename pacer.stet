@@ -178,7 +178,7 @@ pub fn Pacer.new(take config: Config) -> Pacer fails Problem {
   disks = config.disks.map(disk => Disk.new(disk, group_count))
   limits = List.filled(disks.size, Blocks(0))
   crowds = disks.map(_ => Crowd.new(group_count))
-  lines = disks.map(_ => Line.new())
+  lines = disks.map(_ => Line.new(config.small_save))
   waits_by_group = List.filled(group_count, Waits {})
   Pacer { config, allowance, pages, disks, crowds, lines, waits_by_group, limits }
 }
@@ -294,7 +294,8 @@ pub fn Pacer.write(
   limit = @limits[file.disk]
   fair_speed = crowd.fair_speed(state.group, disk.speed.blocks_per_second(@now), @now)
   pace.rest(@now, state.group.credit, @config)
-  is_light = run.count <= pace.whole_credit()
+  whole_credit = pace.whole_credit()
+  is_light = run.count <= whole_credit
   fits_small_save = run.count <= pace.whole_small_credit()
   may_use_reserve = is_light and fits_small_save
   prove is_light == (offered <= credit) and offered == run.count
@@ -336,10 +337,10 @@ pub fn Pacer.write(
   if pause > 0s { crowd.join(state.group, @now + pause) }
   state.visits[file.disk].note_write(stored.blocks, @now, pause, state.group.credit, @config)
   if stored.blocks > 0 {
-    line.note_taken(writer.id, stored.blocks, @now + pause)
+    line.note_taken(writer.id, run.count, stored.blocks, @now, pause)
   } else {
-    on_credit = if may_use_reserve { run.count } else { 0 }
-    line.note_refused(writer.id, on_credit, @config.small_save, @now, pause)
+    lost_credit = if may_use_reserve { whole_credit } else { 0 }
+    line.note_refused(writer.id, run.count, lost_credit, @now, pause)
   }
 
   Written { blocks: stored.blocks, pause }
@@ -471,6 +472,7 @@ pub fn Pacer.begin_save(edit self, writer: Writer, file: File, now: Duration) ->
   shortage = @shortage(file.disk)
   freed = @disks[file.disk].wake_file(file.id, @now, edit @pages)
   @allowance.release(file.disk, freed, shortage)
+  @lines[file.disk].note_save_begun(writer.id)
   @add_writer(writer)
   id = @new_id()
   group = @writers[writer].group

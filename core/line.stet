@@ -4,6 +4,9 @@
 // second after that. Until then it's paced like any other. A crowd's credit can add up to many
 // seconds of the disk's time, and after a brief wait each would spend theirs while the rest stood
 // still.
+//
+// A refusal costs a writer its credit. So if the write was small, the writer is owed that credit
+// here, for that write and its next ones, since many programs write a scene in pieces.
 import sorted { SortedSet }
 import ./allowance { Blocks }
 import ./sums { Sums }
@@ -19,14 +22,25 @@ type Place {
   due: Duration,
   is_refused: Bool = true,
   has_turn: Bool = false,
-  // What's left of a small write that was refused, and how much of it is in.
+  // What the writer is still owed, and how much of that is for a small write that was refused.
   owed: Blocks = 0,
-  taken: Blocks = 0,
+  refused: Blocks = 0,
+  // What's left of its latest write.
+  offered: Size = 0,
+  // How many more blocks this place is good for. A writer who comes back late has earned some
+  // credit again, so with no limit it could stay at the front forever.
+  good_for: Blocks,
 }
 
-// Any other writer wants one block, and none while it has to wait for held-back files.
+fn Place.owed_now(self) -> Blocks {
+  if @has_turn { min(@owed, @good_for) } else { 0 }
+}
+
+// No room is kept for a piece that hasn't been offered, since it may never be. A writer that's owed
+// nothing wants one block, and none while it has to wait for held-back files.
 fn Place.wants(self, is_catching_up: Bool) -> Blocks {
-  if not @has_turn { 0 } else if is_catching_up { @owed } else { max(@owed, 1) }
+  if @has_turn and @owed == 0 and not is_catching_up { return 1 }
+  min(@owed_now(), max(@refused, @offered))
 }
 
 fn Place.awaits_turn(self) -> Bool { @is_refused and not @has_turn }
@@ -37,6 +51,7 @@ fn Place.next_change(self) -> Duration {
 }
 
 pub type Line {
+  small_save: Blocks,
   // Both know a writer by its id.
   places: Map<Int, Place> = Map(),
   changes: SortedSet<(Duration, Int)> = SortedSet.new(),
@@ -48,7 +63,7 @@ pub type Line {
   claim @usual_wants.total == @places.values().sum(place => place.wants(false))
   claim @catching_up_wants.total == @places.values().sum(place => place.wants(true))
 
-pub fn Line.new() -> Line { Line {} }
+pub fn Line.new(small_save: Blocks) -> Line { Line { small_save } }
 
 // The other methods answer as of the last call of this one.
 pub fn Line.advance(edit self, now: Duration) {
@@ -71,12 +86,13 @@ pub spec fn Line.wanted_by_others(self, writer: Int) -> Int {
 }
 
 // How many blocks a writer may add on its turn, as if they were on credit.
-pub fn Line.owed_to(self, writer: Int) -> Blocks { @places.get(writer)?.wants(true) else 0 }
+pub fn Line.owed_to(self, writer: Int) -> Blocks { @places.get(writer)?.owed_now() else 0 }
 
 pub fn Line.is_any_owed(self) -> Bool { @catching_up_wants.total > 0 }
 
-// How much of the room that's free a writer has to leave for others. It gets what it wants once
-// those ahead of it are covered, and more only if everyone is, so it can't hold up those behind.
+// How much of the room that's free a writer has to leave for others. It gets what it wants or is
+// owed once those ahead of it are covered, and more only if everyone is, so it can't hold up those
+// behind.
 pub fn Line.kept_from(self, writer: Int, room: Size, is_catching_up: Bool) -> Size {
   claim result <= room and result <= @wanted_by_others(writer)
 
@@ -84,40 +100,69 @@ pub fn Line.kept_from(self, writer: Int, room: Size, is_catching_up: Bool) -> Si
   place = @places.get(writer) else return min(wanted, room)
   own = place.wants(is_catching_up)
   after_those_ahead = max(room - @wants(is_catching_up).total_before(place.ticket), 0)
-  min(wanted - own, room - min(own, after_those_ahead))
+  min(wanted - own, room - min(max(own, place.owed_now()), after_those_ahead))
 }
 
-// `on_credit` is the size of the write if it could have used the reserve, and otherwise 0.
-//
-// A writer who comes back late has earned some credit again. One place is good for no more than
-// `small_save` blocks, or such a writer could stay at the front forever.
+// `credit` is what the writer had if the write could have used the reserve, and otherwise 0.
 pub fn Line.note_refused(
   edit self,
   writer: Int,
-  on_credit: Blocks,
-  small_save: Blocks,
+  offered: Size,
+  credit: Size,
   now: Duration,
   pause: Duration,
 ) {
   claim @wanted_by_others(writer) == (old self).wanted_by_others(writer)
 
-  if not @places.has(writer) { @last_ticket += 1 }
-  place = @remove(writer) else Place { ticket: @last_ticket, began: now, due: now }
-  owed = max(place.owed, min(on_credit, small_save - place.taken))
-  @insert(writer, Place { ..place, due: now + pause, is_refused: true, owed })
+  place = @remove(writer) else @place_at_the_back(now)
+  owed = max(place.owed, min(credit, @small_save))
+  refused = max(place.refused, min(credit, offered))
+  @insert(writer, Place { ..place, due: now + pause, is_refused: true, owed, refused, offered })
 }
 
-// The writer keeps its place only if it's still owed more.
-pub fn Line.note_taken(edit self, writer: Int, blocks: Size, due: Duration) {
+// The writer stays in line only if it's still owed more.
+pub fn Line.note_taken(
+  edit self,
+  writer: Int,
+  offered: Size,
+  blocks: Size,
+  now: Duration,
+  pause: Duration,
+) {
   claim @wanted_by_others(writer) == (old self).wanted_by_others(writer)
 
   place = @remove(writer) else return
   if blocks >= place.owed { return }
-  (owed, taken) = (place.owed - blocks, place.taken + blocks)
-  @insert(writer, Place { ..place, due, is_refused: false, owed, taken })
+  next = if blocks < place.good_for {
+    Place { ..place, good_for: place.good_for - blocks }
+  } else {
+    @place_at_the_back(now)
+  }
+
+  @insert(writer, Place {
+    ..next,
+    due: now + pause,
+    is_refused: false,
+    owed: place.owed - blocks,
+    refused: max(place.refused - blocks, 0),
+    offered: offered - blocks,
+  })
+}
+
+// A save ends what a writer is owed for its next writes, but not for a small one that was refused.
+pub fn Line.note_save_begun(edit self, writer: Int) {
+  place = @remove(writer) else return
+  if place.owed == 0 or place.refused > 0 {
+    @insert(writer, Place { ..place, owed: place.refused })
+  }
 }
 
 pub fn Line.leave(edit self, writer: Int) { _ = @remove(writer) }
+
+fn Line.place_at_the_back(edit self, now: Duration) -> Place {
+  @last_ticket += 1
+  Place { ticket: @last_ticket, began: now, due: now, good_for: @small_save }
+}
 
 fn Line.insert(edit self, writer: Int, place: Place) {
   proved require not @places.has(writer)

@@ -1,5 +1,5 @@
 // Writers who are refused get room in the order in which their waits began.
-import pacer { Config, DiskConfig, File, Pacer, Writer, Written }
+import pacer { Config, DiskConfig, File, GroupConfig, Pacer, Writer, Written }
 import ../demo/studio { Drive, Job, Studio }
 import ../simulated { Model }
 
@@ -27,8 +27,8 @@ const scatterer = Job {
   gap: 3,
 }
 
-fn cramped_studio(jobs: List<Job>) -> Studio {
-  Studio.new(8 * mib, [Drive { name: "disk", guaranteed: 8 * mib, model: slow_disk }], jobs)
+fn cramped_studio(jobs: List<Job>, groups: List<GroupConfig> = []) -> Studio {
+  Studio.new(8 * mib, [Drive { name: "disk", guaranteed: 8 * mib, model: slow_disk }], jobs, groups)
 }
 
 fn Studio.longest_wait(self) -> Duration {
@@ -43,11 +43,25 @@ test "the artist gets in among a rested crowd that keeps the reserve full" {
   expect night.totals[0].blocks * 100 >= 45 * 90 * slow_disk.blocks_per_second
 }
 
-test "nobody waits long for room among jobs that scatter single blocks" {
+test "nobody waits long for room among jobs with no credit that scatter single blocks" {
   set_time_limit(120s)
-  var night = cramped_studio(List.filled(100, scatterer))
+  jobs = List.filled(100, Job { ..scatterer, group: 0 })
+  var night = cramped_studio(jobs, [GroupConfig { weight: 1, credit: 0 }])
   night.run_until(120s)
   expect night.longest_wait() <= 5s
+}
+
+// How long the disk takes to write the credit of some writers, in runs of this length.
+fn time_for_credit(writers: Size, run_blocks: Size) -> Duration {
+  (slow_disk.seek * 512.ceil_div(run_blocks) + 1s * 512 / slow_disk.blocks_per_second) * writers
+}
+
+test "if those jobs have credit, nobody waits much longer than the disk takes to write it" {
+  set_time_limit(120s)
+  limit = 5s + time_for_credit(100, 1)
+  var night = cramped_studio(List.filled(100, scatterer))
+  night.run_until(limit + 30s)
+  expect night.longest_wait() <= limit
 }
 
 type CrowdSize = Int where 1 <= it <= 150
@@ -56,17 +70,23 @@ type RestMs = Int where 0 <= it <= 2000
 
 // A line of 150 frames takes the disk 2.5 s. The rest of the limit is for the second before a
 // writer's turn counts, for the reserve's part of the room, and for files that are held back.
-test "however a crowd writes, rests and saves, the artist waits for room for only a few seconds" (
+//
+// But a writer that goes on to its next frame within a second, with no save, keeps its place for
+// all of its credit.
+test "however a crowd writes, rests and saves, the artist waits for little more than it's owed" (
   size: CrowdSize,
   file_blocks: FrameSize,
   rest_ms: RestMs,
   saves: Bool,
+  changes_writer: Bool,
 ) {
   set_time_limit(120s)
-  crowd = List.filled(size, Job { ..saver, file_blocks, saves, thinks: 1ms * rest_ms })
-  var night = cramped_studio([Job { ..artist, starts: 2s }].list() + crowd)
+  job = Job { ..saver, file_blocks, saves, changes_writer, thinks: 1ms * rest_ms }
+  var night = cramped_studio([Job { ..artist, starts: 2s }].list() + List.filled(size, job))
   night.run_until(20s)
-  expect night.waits(0).blocked.longest <= 8s
+  keeps_place = not saves and not changes_writer and job.thinks <= 1s
+  limit = 8s + if keeps_place { time_for_credit(size, file_blocks) } else { 0s }
+  expect night.waits(0).blocked.longest <= limit
 }
 
 // One disk of 64 blocks, of which 16 are its reserve. Each writer appends to a file of its own.
@@ -319,6 +339,21 @@ test "a writer whose piece was refused is owed its next ones, up to the credit t
   var bench = piece_waiting()
   for _ in 0..4 { expect bench.offer(a, 4) == piece }
   expect bench.offer(a, 4).blocks == 0
+}
+
+test "a save ends what a writer is owed for its next pieces, but not for the one that was refused" {
+  pieces_before = each(0, 1)
+  var bench = piece_waiting()
+  for _ in 0..pieces_before { expect bench.offer(a, 4) == piece }
+  _ = bench.pacer.begin_save(Writer { id: a }, File { disk: 0, id: a }, bench.now)
+  for _ in pieces_before..1 { expect bench.offer(a, 4) == piece }
+  expect bench.offer(a, 4).blocks == 0
+}
+
+test "no room is kept for a piece that hasn't been offered" {
+  var bench = piece_waiting()
+  expect bench.offer(a, 4) == piece
+  expect bench.offer(d).blocks == 12
 }
 
 // Runs twelve scenes among some jobs that start 1 ms apart, and returns the longest that one took.
