@@ -24,6 +24,8 @@ pub data Job {
   changes_writer: Bool = false,
   // The group that its writers are put in.
   group: Size? = none,
+  // Until this time, the requests for its files take their usual time and then fail.
+  fails_until: Duration = 0s,
 }
 
 pub data Drive { name: Text, guaranteed: pacer.Positive, model: simulated.Model }
@@ -38,7 +40,8 @@ pub data Progress {
   slowest_file: Duration = 0s,
 }
 
-pub data DiskTotals { blocks: Size = 0, busy: Duration = 0s }
+// `blocks` counts those that have landed.
+pub data DiskTotals { blocks: Size = 0, busy: Duration = 0s, peak_unsaved: Int = 0 }
 
 pub type Studio {
   pub readonly pacer: Pacer,
@@ -105,8 +108,9 @@ pub fn Studio.run_until(edit self, end: Duration) {
 fn Studio.complete_requests(edit self) {
   for disk in 0..@disks.size {
     while @disks[disk].take_ended(@now) is some(request) {
-      @pacer.complete(request, :saved, @now)
-      @totals[disk].blocks += request.blocks
+      is_bad = @now < @jobs[request.file.id % @jobs.size].fails_until
+      @pacer.complete(request, if is_bad { :failed } else { :saved }, @now)
+      if not is_bad { @totals[disk].blocks += request.blocks }
     }
   }
 
@@ -139,6 +143,8 @@ fn Studio.write(edit self, id: Size) {
     progress.written += written.blocks
     progress.wakes = @now + job.write_time + written.pause
     @peak_unsaved = max(@peak_unsaved, @pacer.unsaved())
+    edit totals = @totals[job.disk]
+    totals.peak_unsaved = max(totals.peak_unsaved, @pacer.disk_status(job.disk).unsaved)
   } else if job.saves {
     progress.wakes = none
     _ = @pacer.begin_save(writer, file, @now)
@@ -161,7 +167,10 @@ fn Studio.finish_file(edit self, id: Size) {
 fn Studio.skip_to_next_event(edit self, end: Duration) {
   var next = end
   for progress in @progress { next = min(next, progress.wakes else end) }
-  for disk in @disks { next = min(next, disk.next_end() else end) }
+  for at, disk in @disks {
+    next = min(next, min(disk.next_end() else end, @pacer.next_retry(at) else end))
+  }
+
   for at, disk in @disks {
     if disk.next_end() is not none { @totals[at].busy += next - @now }
   }
