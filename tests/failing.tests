@@ -1,4 +1,5 @@
 // Whole workloads in which some files are bad: their requests take their usual time and then fail.
+import pacer { GroupConfig }
 import ../demo/studio { Drive, Job, Studio }
 import ../simulated { Model }
 
@@ -15,10 +16,11 @@ const array = Drive {
 const render = Job { name: "render", disk: 0, file_blocks: 48 * mib }
 const bad_frame = Job { ..render, files: 1, fails_until: for_good }
 
-// The jobs are on the first of two disks, and two more keep the second busy.
+// The jobs are on the first of two disks, and two more keep the second busy. Group 0 has no credit.
 fn beside_a_busy_disk(jobs: [Job], write_time: Duration) -> Studio {
   all = jobs.list() + List.filled(2, Job { ..render, disk: 1 })
-  Studio.new(512 * mib, [array, array], all.map(job => Job { ..job, write_time }))
+  groups = [GroupConfig { weight: 1, credit: 0 }].list()
+  Studio.new(512 * mib, [array, array], all.map(job => Job { ..job, write_time }), groups)
 }
 
 // How many MiB a second land on the first disk between two times.
@@ -49,4 +51,43 @@ test "a disk that fails everything doesn't take the spare from one that works" {
   night.run_until(10m)
   expect night.totals[0].peak_unsaved <= 128 * mib
   expect night.totals[1].blocks * 100 > 90 * 600 * array.model.blocks_per_second
+}
+
+type Few = Int where 1 <= it <= 4
+type BadMib = Int where 1 <= it <= 24
+type StartMs = Int where 0 <= it <= 4000
+type WriteMicros = Int where 0 <= it <= 2000
+
+// Some bad frames, and some jobs with good ones.
+data Mishap { bad_frames: Few, bad_mib: BadMib, bad_start: StartMs, jobs: Few, start: StartMs }
+
+fn Mishap.jobs_like(self, good: Job) -> List<Job> {
+  bad = Job { ..bad_frame, file_blocks: @bad_mib * mib, starts: 1ms * @bad_start }
+  List.filled(@bad_frames, bad) + List.filled(@jobs, Job { ..good, starts: 1ms * @start })
+}
+
+// Trying the bad frames again takes up to a third of the disk's time.
+test "a disk that saves its good blocks stays busy with them, whenever bad ones come" (
+  mishap: Mishap,
+  write_micros: WriteMicros,
+  has_credit: Bool,
+  saves: Bool,
+) {
+  set_time_limit(120s)
+  group: Size? = if has_credit { none } else { 0 }
+  jobs = mishap.jobs_like(Job { ..render, saves }).map(job => Job { ..job, group })
+  var night = beside_a_busy_disk(jobs, 1us * write_micros)
+  expect night.landing_speed(10s, 15s) >= 100
+}
+
+test "a disk that has begun to fail everything counts as slow, whatever it failed or saved before" (
+  mishap: Mishap,
+) {
+  set_time_limit(120s)
+  doomed = Job { ..bad_frame, file_blocks: 8 * mib, starts: 10s }
+  var night = beside_a_busy_disk(mishap.jobs_like(Job { ..render, files: 1 }) + [doomed], 0s)
+  night.run_until(9s)
+  expect night.totals[0].blocks == mishap.jobs * render.file_blocks
+  night.run_until(25s)
+  expect night.pacer.disk_status(0).blocks_per_second < 1000.0
 }
