@@ -100,6 +100,11 @@ back in the same way.** Forty with 64 MiB, who saved 10 MiB a second apart, kept
 ## How it works
 - **Shares.** Each disk has its guarantee, and the rest of the allowance is divided by measured
   speed. Part of each guarantee is a reserve that only small writes can use.
+- **Bad blocks.** If a disk saves new blocks but keeps failing some old ones, those are *bad*, and
+  their retries don't count against its speed. Pauses go by the room that they leave, and the disk's
+  part of the spare is at least enough for them, up to an even part. So it stays busy with good
+  blocks, but for the time that the retries take. A disk that fails new blocks, and saves none, still
+  counts as slow.
 - **Pauses.** Unless saves hold a file back (below), nobody pauses until a disk holds half of what it
   may. Then pauses grow with the level, up to 200 ms each, and at three quarters the writers match
   the disk. A writer who has rested for 5 s can write its credit, 512 blocks by default, with no pause.
@@ -130,6 +135,12 @@ back in the same way.** Forty with 64 MiB, who saved 10 MiB a second apart, kept
 credit alone leave the disk no gap, a file that nobody saves still waits, and so do the heavy
 writers. Save a file if it has to be on the disk soon. A heavy writer keeps its place in line
 meanwhile, but no room is kept for it, so its wait has no bound for as long as those saves go on.
+
+**If failing blocks fill a disk's share, it can't be told from one that fails everything,** since
+there's no room for a good block that would show otherwise. Its heavy writers then wait until those
+blocks land or are discarded. Until the disk saves something, that share can be as little as its
+guarantee. Once it has, bad blocks can have an even part of the spare too: 256 MiB in all, for one of
+two disks with 32 MiB guaranteed out of 512. So discard a file that keeps failing, and stop writing it.
 
 Any other wait for room grows with what's wanted ahead of it. That can be many seconds for a rested
 writer too, if a crowd of rested writers fills the reserve. **It can be minutes if they go on writing
@@ -245,8 +256,9 @@ scene is split, and how soon, is tested on fixed and drawn crowds (tests/room.te
 ends (tests/favor.tests). That files land while heavy writers save, and how soon, is tested on fixed
 and drawn workloads, with the default ages (tests/aging.tests). That groups get their parts of a
 disk's speed, that a crowd with no credit lets files land, and that a save ends whatever the
-weights, are tested on fixed and drawn workloads (tests/farm.tests). That heavy writers' discarded
-saves can't keep a file unsaved is tested by examples (tests/discard.tests). That the work keeps in
+weights, are tested on fixed and drawn workloads (tests/farm.tests). That a disk stays busy
+beside bad files, and that one which fails everything is slow, are too (tests/failing.tests). That
+heavy writers' discarded saves can't keep a file unsaved is tested by examples (tests/discard.tests). That the work keeps in
 step with the calls is tested on runs of 80,000 writes, saves and discards (tests/growth.tests), except
 that each save after a failed one goes through its whole file again. Nothing has been run on a real
 disk.

@@ -300,7 +300,8 @@ pub fn Pacer.write(
   may_use_reserve = is_light and fits_small_save
   prove is_light == (offered <= credit) and offered == run.count
   prove fits_small_save == (offered <= small_credit)
-  slice = pace.slice(level(@allowance, file.disk, limit), fair_speed, @config)
+  bad_blocks = disk.failures.bad_blocks()
+  slice = pace.slice(level(@allowance, file.disk, limit, bad_blocks), fair_speed, @config)
 
   edit line = @lines[file.disk]
   is_catching_up = disk.backlog.is_catching_up()
@@ -322,7 +323,7 @@ pub fn Pacer.write(
   is_all_new = stored.new_pages == stored.blocks
   is_new_run = is_all_new and disk.backlog.is_isolated(Run { ..run, count: stored.blocks })
   surcharge = if is_new_run { @config.disks[file.disk].run_cost } else { 0 }
-  new_level = level(@allowance, file.disk, limit)
+  new_level = level(@allowance, file.disk, limit, bad_blocks)
   edit group_waits = @waits_by_group[state.group.number]
   pause = state.pause_after(
     stored,
@@ -367,8 +368,10 @@ spec fn Pacer.group_of(self, writer: Writer) -> Group {
   @writers.get(writer)?.group else groups.find(@config, @newcomers.get(writer))
 }
 
-fn level(allowance: Allowance, disk: Size, limit: Blocks) -> Level {
-  held = allowance.accounts[disk].ordinary
+// No pause would make bad blocks drain, so writers are paced by the room that those leave. The
+// blocks may be inside the reserve too.
+fn level(allowance: Allowance, disk: Size, limit: Blocks, bad_blocks: Size) -> Level {
+  held = max(allowance.accounts[disk].ordinary - bad_blocks, 0)
   Level { held, limit: held + allowance.ordinary_room(disk, limit) }
 }
 
@@ -630,7 +633,8 @@ fn Pacer.advance(edit self, disk: Size, now: Duration) {
   if @now - @divided_at < division_interval { return }
   @divided_at = @now
   speeds = @disks.map(other => other.speed.blocks_per_second(@now))
-  shares.divide(edit @limits, speeds, @allowance)
+  bad_blocks = @disks.map(other => other.failures.bad_blocks())
+  shares.divide(edit @limits, speeds, bad_blocks, @allowance)
 }
 
 fn Pacer.new_id(edit self) -> Int {

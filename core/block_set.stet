@@ -8,6 +8,10 @@ pub fn BlockSet.new() -> BlockSet { BlockSet { masks: SortedMap.new() } }
 
 pub fn BlockSet.mask(self, index: Int) -> u64 { @masks.get(index) else 0 }
 
+pub fn BlockSet.has_any(self, run: Run) -> Bool {
+  run.pieces().any(piece => @mask(piece.index) & piece.mask() != 0)
+}
+
 pub fn BlockSet.add(edit self, index: Int, blocks: u64) {
   before = @mask(index)
   if blocks & ~before == 0 { return }

@@ -3,6 +3,7 @@ import ./backlog {
   Backlog, Flush, Stored, is_ended, is_started, loses_nothing, same_blocks, same_marks,
 }
 import ./config { Config, DiskConfig }
+import ./failures { Failures }
 import ./groups { Group }
 import ./pages { Page, Pages }
 import ./retries { Retries }
@@ -25,6 +26,7 @@ pub type Disk {
   saves: Saves,
   issued: Map<Int, Flush> = Map(),
   retries: Retries = Retries.new(),
+  pub readonly failures: Failures = Failures.new(),
   // When it last looked for such files, and how long it has worked with a save in progress since.
   looked_at: Duration? = none,
   saving_time: Duration = 0s,
@@ -151,7 +153,12 @@ pub fn Disk.complete(
   flush = @issued.swap_remove(id) else panic("the request has been issued")
   if @is_working_for_saves() { @count_saving_time(now) }
   @has_issued_for_save = false
-  @speed.note_ended(flush.run.count, is_saved, now)
+  if not is_saved and @failures.is_bad(flush.run) {
+    @speed.note_unmeasured(flush.run.count, now)
+  } else {
+    @speed.note_ended(flush.run.count, is_saved, now)
+  }
+
   if @backlog.is_discarded(flush.run) {
     freed_pages = @backlog.end_discarded(flush, now, edit pages)
     return Completed { freed_pages, ended_saves: [] }
@@ -159,9 +166,11 @@ pub fn Disk.complete(
 
   ended_saves = @saves.note_ended(id, flush.run, is_saved)
   if is_saved {
+    @failures.note_saved(flush.run)
     return Completed { freed_pages: @backlog.end_flush(flush, true, now, edit pages), ended_saves }
   }
 
+  @failures.note_failed(flush.run)
   @retries.add(id, flush, now + config.retry_delay)
   Completed { freed_pages: 0, ended_saves }
 }
@@ -194,6 +203,7 @@ pub fn Disk.discard(edit self, file: Int, now: Duration, edit pages: Pages) -> C
     @count_saving_time(now)
   }
 
+  @failures.discard(file)
   replaced = @wake_file(file, now, edit pages)
   Completed { freed_pages: replaced + @backlog.discard(file, now, edit pages), ended_saves }
 }

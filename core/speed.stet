@@ -1,5 +1,5 @@
 // Estimates how many blocks a disk writes in a second of being busy. Idle time doesn't count, and
-// seeks and failed requests do.
+// seeks and failed requests do, unless it's the blocks that are bad.
 
 // About how many seconds of work the estimate remembers, and how many the first guess counts for.
 const memory = 0.5
@@ -32,6 +32,11 @@ pub fn Speed.note_ended(edit self, blocks: Size, is_saved: Bool, now: Duration) 
 
   // A long stall counts for no more than this, so that the estimate soon recovers.
   @weight = min(@weight_after(busy) + busy, 2.0 * memory)
+  @note_unmeasured(blocks, now)
+}
+
+// Ends a request that says nothing about the disk's speed.
+pub fn Speed.note_unmeasured(edit self, blocks: Size, now: Duration) {
   @outstanding -= blocks
   @busy_since = now
 }
