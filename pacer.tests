@@ -109,6 +109,18 @@ test "a save reports a failure, and the next one tries again at once" {
   }
 }
 
+test "a save that's retried for the first time gets a request at once, within the retry's delay" {
+  var pacer = small_pacer()
+  expect pacer.put(scene, 0, "abcdefgh") == 8
+  for (now, outcome) in [(0ms, Outcome.failed), (20ms, Outcome.saved)] {
+    id = pacer.begin_save(artist, scene, now)
+    request = pacer.issue(now)
+    expect pacer.text_of(request) == "abcdefgh"
+    pacer.complete(request, outcome, now + 10ms)
+    expect pacer.next_finished_save() == FinishedSave { id, writer: artist, file: scene, outcome }
+  }
+}
+
 test "small saves pass a large one, but can't starve it" {
   var pacer = small_pacer(100)
   for block in [0, 2, 4] { _ = pacer.put(frame, block, "f") }

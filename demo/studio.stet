@@ -26,6 +26,8 @@ pub data Job {
   group: Size? = none,
   // Until this time, the requests for its files take their usual time and then fail.
   fails_until: Duration = 0s,
+  // How long it waits after a failed save, before it saves again.
+  retries_after: Duration = 10ms,
 }
 
 pub data Drive { name: Text, guaranteed: pacer.Positive, model: simulated.Model }
@@ -124,7 +126,13 @@ fn Studio.issue_requests(edit self) {
 }
 
 fn Studio.collect_saves(edit self) {
-  while @pacer.next_finished_save() is some(save) { @finish_file(save.writer.id % @jobs.size) }
+  while @pacer.next_finished_save() is some(save) {
+    id = save.writer.id % @jobs.size
+    match save.outcome {
+      :saved => @finish_file(id)
+      :failed => @progress[id].wakes = @now + @jobs[id].retries_after
+    }
+  }
 }
 
 // Takes a job's next step. Once its file is all written, that's to save it or to move on.

@@ -91,3 +91,41 @@ test "a disk that has begun to fail everything counts as slow, whatever it faile
   night.run_until(25s)
   expect night.pacer.disk_status(0).blocks_per_second < 1000.0
 }
+
+const log = Job { name: "log", disk: 0, file_blocks: 4, starts: 5s, files: 1 }
+const retrier = Job { ..bad_frame, file_blocks: 8 * mib, saves: true, group: 0 }
+
+// The watched job is job 0. At 5 s, a job with no credit starts on its frames.
+fn among_retriers(watched: Job, retriers: [Job]) -> Studio {
+  jobs = [watched].list() + retriers + [Job { ..render, starts: 5s, group: 0 }]
+  Studio.new(512 * mib, [array], jobs, [GroupConfig { weight: 1, credit: 0 }])
+}
+
+fn Studio.has_watched_file_landed(self) -> Bool {
+  for block in 0..@jobs[0].file_blocks {
+    if @pacer.read(@file(0, 0), block) is not none { return false }
+  }
+
+  @progress[0].files == 1
+}
+
+test "a log and frames land while the saves of two bad files are retried" {
+  set_time_limit(120s)
+  var night = among_retriers(log, [retrier, retrier])
+  night.run_until(10s)
+  expect night.has_watched_file_landed() and night.landing_speed(30s, 120s) >= 90
+}
+
+test "those saves soon succeed if the files begin to work" {
+  set_time_limit(120s)
+  var night = among_retriers(log, List.filled(2, Job { ..retrier, fails_until: 60s }))
+  night.run_until(63s)
+  expect night.progress[1..3].all(progress => progress.files == 1)
+}
+
+test "a log lands while the saves of 200 small bad files are retried" {
+  set_time_limit(120s)
+  var night = among_retriers(log, List.filled(200, Job { ..retrier, file_blocks: 16 }))
+  night.run_until(40s)
+  expect night.has_watched_file_landed()
+}
