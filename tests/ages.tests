@@ -3,6 +3,7 @@
 // Blocks age together, in aligned stretches of 64. The notes leave some room, such as when a file
 // that's held back is noticed, so each question has two answers: what may be so, and what must be.
 import pacer { Config, Request }
+import ./places { Maybe }
 
 // A file's id, and its block's number divided by 64.
 type Key = (Int, Int)
@@ -172,3 +173,15 @@ pub fn Ages.may_be_catching_up(self) -> Bool {
 }
 
 pub fn Ages.must_be_catching_up(self) -> Bool { @stretches.any((_, stretch) => stretch.looks >= 2) }
+
+// Whether any file but this one is held back.
+pub fn Ages.holds_back_other_than(self, file: Int) -> Maybe {
+  others = @stretches.filter((key, _) => key.0 != file).values()
+  if others.any(stretch => stretch.looks >= 2) {
+    :yes
+  } else if others.any(stretch => stretch.may_be_held_back) {
+    :maybe
+  } else {
+    :no
+  }
+}

@@ -129,3 +129,36 @@ test "a log lands while the saves of 200 small bad files are retried" {
   night.run_until(40s)
   expect night.has_watched_file_landed()
 }
+
+type Retriers = Int where 1 <= it <= 100
+type RetryMs = Int where 1 <= it <= 50
+
+table Bulk | blocks: Size {
+  block    | 1
+  small    | 100
+  large    | 600
+}
+
+// The watched file is written at 1 s. A large one has no set limit, since it's overdue only 30 s
+// later, and then waits for older large files, 64 runs at a time.
+test "however the saves of bad files are retried, another file lands" (
+  retriers: Retriers,
+  bad: Bulk,
+  retry_ms: RetryMs,
+  has_credit: Bool,
+  watched: Bulk,
+) {
+  set_time_limit(120s)
+  group: Size? = if has_credit { none } else { 0 }
+  job = Job { ..retrier, file_blocks: bad.blocks, retries_after: 1ms * retry_ms, group }
+  var night = among_retriers(
+    Job { ..log, file_blocks: watched.blocks, starts: 1s },
+    List.filled(retriers, job),
+  )
+  var now = 1s
+  while not night.has_watched_file_landed() {
+    expect now < if watched == :large { 120s } else { 10s }
+    now += 1s
+    night.run_until(now)
+  }
+}

@@ -1,10 +1,11 @@
 // Runs a Pacer beside a plain model of what's written, what's in requests and what's on the disks,
 // and checks the rules after every step. The disks complete requests in any order, or fail them.
-import pacer { Config, File, Pacer, Request, Writer, Written }
+import pacer { Config, File, Outcome, Pacer, Request, Writer, Written }
 import random
 import ./ages { Ages, FileFacts }
 import ./credit { Credit, Fullness }
 import ./places { Bounds, Maybe, Places }
+import ./retrying { Retrying }
 import ./settings
 import ./turns { SaveFacts, Turns }
 import ./waiting { Waiting }
@@ -80,6 +81,7 @@ type World {
   // For each disk, the most of its reserve that small writes can be using.
   in_reserve: List<Int>,
   waiting: Waiting = Waiting.new(),
+  retrying: Retrying = Retrying.new(),
   lines: List<Places>,
   turns: List<Turns>,
   ages: List<Ages>,
@@ -175,9 +177,13 @@ fn World.is_on_its_way(self, place: Place, version: Version) -> Bool {
 
 fn World.save(edit self, writer: Writer, file: File) {
   @read_clock()
-  @restore((other, _) => other == file)
-  needs = @newest.filter((place, _) => place.0 == file)
+  should_fail = @should_fail_at_once(file)
+  ended_before = @pacer.waits().get(writer)?.saves.count else 0
   id = @pacer.begin_save(writer, file, @clock)
+  has_ended = @pacer.waits()[writer].saves.count > ended_before
+  fails_at_once = should_fail == :yes or (should_fail == :maybe and has_ended)
+  if not fails_at_once { @restore((other, _) => other == file) }
+  needs = @newest.filter((place, _) => place.0 == file)
   save = Save { id, writer, group: @groups.get(writer), file, began: @now, needs }
   @turns[file.disk].note_begun(
     writer,
@@ -187,9 +193,17 @@ fn World.save(edit self, writer: Writer, file: File) {
     @now,
   )
   @lines[file.disk].note_save(writer)
+  @retrying.note_begun(id)
   @saves.push(save)
   @meet(writer)
+  if fails_at_once { @expect_end(save, :failed, @fullness(file.disk)) }
   @expect_finished([], :not_full)
+}
+
+fn World.should_fail_at_once(self, file: File) -> Maybe {
+  failed_at = @retrying.keeps_failing(file) else return :no
+  if @now - failed_at < @config.retry_delay { return :yes }
+  @ages[file.disk].holds_back_other_than(file.id)
 }
 
 // Only the file's requests that are out keep their room.
@@ -208,6 +222,7 @@ fn World.discard(edit self, file: File) {
   @newest.retain((place, _) => place.0 != file)
   @dropped.extend(places)
   @may_be_streaming.swap_remove(file)
+  @retrying.forget(file)
   @update_ages()
   @note_freed(file.disk, freed)
   @expect_finished(places, none)
@@ -232,25 +247,28 @@ fn World.expect_finished(edit self, failed: [Place], fullness: Fullness?) {
   for save in copy @saves {
     is_landed = save.needs.all((place, _) => not @lacks(save, place))
     if not is_landed and not failed.any(place => @lacks(save, place)) { continue }
-    finished = @pacer.next_finished_save() else panic("a save should have finished")
-    expect finished.id == save.id and finished.writer == save.writer and finished.file == save.file
-    expect (finished.outcome == :saved) == is_landed
-    @waiting.note_save(save.writer, save.group, @now - save.began)
-    @turns[save.file.disk].note_ended(save.writer, save.id, @now)
-    if fullness is some(room) and edit @credits.get((save.writer, save.file.disk)) is some(credit) {
-      own = @saves.filter(
-        other => other.writer == save.writer and other.file.disk == save.file.disk
-      )
-      ages = @ages[save.file.disk]
-      credit.note_save(own[0].began, save.began, @now, room, ages, @config)
-      edit small_credit = @small_credits[(save.writer, save.file.disk)]
-      small_credit.note_save(own[0].began, save.began, @now, room, ages, @config)
-    }
-
-    @saves.retain(other => other.id != save.id)
+    @expect_end(save, if is_landed { :saved } else { :failed }, fullness)
   }
 
   expect @pacer.next_finished_save() is none
+}
+
+fn World.expect_end(edit self, save: Save, outcome: Outcome, fullness: Fullness?) {
+  finished = @pacer.next_finished_save() else panic("a save should have finished")
+  expect finished.id == save.id and finished.writer == save.writer and finished.file == save.file
+  expect finished.outcome == outcome
+  @retrying.note_ended(save.id, save.file, outcome)
+  @waiting.note_save(save.writer, save.group, @now - save.began)
+  @turns[save.file.disk].note_ended(save.writer, save.id, @now)
+  if fullness is some(room) and edit @credits.get((save.writer, save.file.disk)) is some(credit) {
+    own = @saves.filter(other => other.writer == save.writer and other.file.disk == save.file.disk)
+    ages = @ages[save.file.disk]
+    credit.note_save(own[0].began, save.began, @now, room, ages, @config)
+    edit small_credit = @small_credits[(save.writer, save.file.disk)]
+    small_credit.note_save(own[0].began, save.began, @now, room, ages, @config)
+  }
+
+  @saves.retain(other => other.id != save.id)
 }
 
 fn World.write(edit self, writer: Writer, file: File, first: Size, count: Size) {
@@ -484,6 +502,7 @@ fn World.complete(edit self, pick: u8, is_saved: Bool) {
   @ages[flight.request.file.disk].note_ended()
   @given_to_saves.swap_remove(flight.request.file.disk)
   if is_saved { @measured.add(flight.request.file.disk) }
+  if not flight.is_discarded { @retrying.note_request(flight.request, is_saved, @now) }
   if is_saved or flight.is_discarded {
     @flights.remove(index)
     @note_freed(flight.request.file.disk, flight.request.blocks)
@@ -621,6 +640,27 @@ test "the rules hold when one writer's saves overlap while files are held back" 
   check_steps(config, List.filled_by(300, _ => saver_step(edit rng)))
 }
 
+// The same, but most requests fail, and the saves are tried again and again.
+fn retrier_step(edit rng: random.Rng) -> Step {
+  match saver_step(edit rng) {
+    :complete(pick, _) => :complete(pick, rng.chance(0.1))
+    :write(id, file, _, _) if file < 2 and rng.chance(0.7) => :save(id, file)
+    step => step
+  }
+}
+
+test "the rules hold while failed saves are retried" (seed: u16, is_roomy: Bool) {
+  set_time_limit(120s)
+  var rng = random.new(seed)
+  config = if is_roomy {
+    Config { ..settings.roomy(), retry_delay: 10ms }
+  } else {
+    settings.drawn(edit rng)
+  }
+
+  check_steps(config, List.filled_by(300, _ => retrier_step(edit rng)))
+}
+
 // The first disk is nearly always full, and writers come back to it often enough to keep a place.
 fn crowded_step(edit rng: random.Rng) -> Step {
   match rng.below(40) {
@@ -708,13 +748,13 @@ test "the rules hold while saves take turns, with groups" (seed: u16, small_save
   check_in_groups(config, List.filled_by(300, _ => overlapping_step(edit rng)), edit rng)
 }
 
-type Workload = busy | holding_back | crowded | overlapping
+type Workload = busy | holding_back | retrying | crowded | overlapping
 
 fn Workload.settings(self, edit rng: random.Rng) -> Config {
   if rng.chance(0.5) { return settings.drawn(edit rng) }
   match self {
     :busy => settings.usual()
-    :holding_back => settings.roomy()
+    :holding_back | :retrying => settings.roomy()
     :crowded => settings.cramped()
     :overlapping => settings.piecemeal()
   }
@@ -724,6 +764,7 @@ fn Workload.step(self, edit rng: random.Rng) -> Step {
   match self {
     :busy => random_step(edit rng)
     :holding_back => saver_step(edit rng)
+    :retrying => retrier_step(edit rng)
     :crowded => crowded_step(edit rng)
     :overlapping => overlapping_step(edit rng)
   }
