@@ -28,6 +28,7 @@
 13. Discarding a file drops no other file's blocks, and fails no other file's save.
 14. A program that never discards builds, and gets the same answers, as before there was `discard`,
     but for later changes that are for every program.
+15. Retrying the saves of files that keep failing can't keep another file unsaved forever.
 
 ## Other rules
 - A block changed during its flush takes two blocks of the allowance until that flush ends.
@@ -60,7 +61,12 @@
   credit, or that's owed on its turn. Any other write is treated as finding no room, and is reported
   under `blocked`. For thousands of files, that's until well after the last save has ended.
 - With no saves, heavy writers don't wait for a pile of small files, however long it takes to write.
-- A failed request's blocks are retried after `retry_delay`, or at once if their file is saved.
+- A failed request's blocks are retried after `retry_delay`, or at once if their file is saved,
+  unless that save fails at once.
+- A file's saves keep failing once one has failed that began after another had. That ends when one
+  succeeds, or all its failed blocks have landed, or it's discarded. Until then, a new save fails at
+  once if it's less than `retry_delay` since the file's last request failed, or if another file on its
+  disk is held back. It counts as any failed save does, and ends no other.
 - Blocks that a disk keeps failing are held and retried until their file is discarded. Save or
   discard a file before reusing its id.
 - A discard frees room as a saved request does, and fails the file's saves, oldest first. It isn't a

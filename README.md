@@ -130,6 +130,10 @@ back in the same way.** Forty with 64 MiB, who saved 10 MiB a second apart, kept
   `max_age` (30 s), plus about the time to write what the disk then holds, whether or not the file
   has a save of its own. Among eight render jobs it takes up to 6 s. A large file's overdue blocks
   land too, with no set limit.
+- **Saves that keep failing.** Once a file's failed save has been retried and has failed again, its
+  saves fail at once within `retry_delay` of its last failed request, and while another file on its
+  disk is held back. So retrying them can't keep other files unsaved. Its blocks are still held and
+  retried, and a later save can succeed. Sleep between tries, or you'll spin.
 
 **The limits.** No file goes ahead of a save, however old it is. If saves of what's written on
 credit alone leave the disk no gap, a file that nobody saves still waits, and so do the heavy
@@ -231,7 +235,7 @@ clock that can go back:
 - The counts and marks match what was really written, flushed, failed and discarded.
 - No write is lost or overtaken by an older one, and a request's contents never change.
 - While a disk has saves in progress, it's given only blocks that one of them needs. A save ends as
-  soon as its blocks have landed, failed or been discarded.
+  soon as its blocks have landed, failed or been discarded, and fails at once only as NOTES.md says.
 - Each request for a save goes to the one whose turn it is: a favored one, the oldest or a group's
   smallest. While two groups have blocks to issue, neither is off its part by more than a turn.
 - A disk always gets a request if it has room for one and there's work that it may do.
@@ -257,7 +261,7 @@ ends (tests/favor.tests). That files land while heavy writers save, and how soon
 and drawn workloads, with the default ages (tests/aging.tests). That groups get their parts of a
 disk's speed, that a crowd with no credit lets files land, and that a save ends whatever the
 weights, are tested on fixed and drawn workloads (tests/farm.tests). That a disk stays busy
-beside bad files, and that one which fails everything is slow, are too (tests/failing.tests). That
+beside bad files, that one which fails everything is slow, and that files land while failed saves are retried, are too (tests/failing.tests). That
 heavy writers' discarded saves can't keep a file unsaved is tested by examples (tests/discard.tests). That the work keeps in
 step with the calls is tested on runs of 80,000 writes, saves and discards (tests/growth.tests), except
 that each save after a failed one goes through its whole file again. Nothing has been run on a real

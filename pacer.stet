@@ -467,14 +467,19 @@ pub fn Pacer.complete(edit self, request: Request, outcome: Outcome, now: Durati
 
 // Starts to save all that's been written to the file so far, as fsync does, and returns the id that
 // `next_finished_save` will report. If the save fails, its blocks are still held, and another may
-// succeed.
+// succeed. But once a retry has failed too, the file's saves fail at once within `retry_delay` of
+// its last failed request, and while another file on its disk is held back.
 pub fn Pacer.begin_save(edit self, writer: Writer, file: File, now: Duration) -> Int {
   require file.disk < @disks.size
 
   @advance(file.disk, now)
-  shortage = @shortage(file.disk)
-  freed = @disks[file.disk].wake_file(file.id, @now, edit @pages)
-  @allowance.release(file.disk, freed, shortage)
+  fails_at_once = @disks[file.disk].fails_save_at_once(file.id, @now, @config)
+  if not fails_at_once {
+    shortage = @shortage(file.disk)
+    freed = @disks[file.disk].wake_file(file.id, @now, edit @pages)
+    @allowance.release(file.disk, freed, shortage)
+  }
+
   @lines[file.disk].note_save_begun(writer.id)
   @add_writer(writer)
   id = @new_id()
@@ -483,8 +488,9 @@ pub fn Pacer.begin_save(edit self, writer: Writer, file: File, now: Duration) ->
   visit.note_save_begun(@now, @config)
   favored_up_to: Size? = if visit.is_returning { group.credit } else { none }
   @pending_saves[id] = PendingSave { writer, group: group.number, file, began: @now }
-  if not @disks[file.disk].begin_save(id, file.id, group, favored_up_to, @now) {
-    @finish_save(id, :saved, not @disks[file.disk].backlog.is_catching_up())
+  if fails_at_once or not @disks[file.disk].begin_save(id, file.id, group, favored_up_to, @now) {
+    outcome: Outcome = if fails_at_once { :failed } else { :saved }
+    @finish_save(id, outcome, not @disks[file.disk].backlog.is_catching_up())
   }
 
   id

@@ -121,6 +121,26 @@ test "a save that's retried for the first time gets a request at once, within th
   }
 }
 
+test "once a retry has failed too, a save fails at once until the blocks have rested" {
+  var pacer = small_pacer()
+  _ = pacer.put(scene, 0, "a")
+  for _ in 0..2 {
+    _ = pacer.begin_save(artist, scene, 0s)
+    pacer.complete(pacer.issue(), :failed, 0s)
+    expect pacer.next_finished_save()?.outcome == :failed
+  }
+
+  id = pacer.begin_save(artist, scene, 999ms)
+  expect pacer.next_finished_save()
+    == FinishedSave { id, writer: artist, file: scene, outcome: :failed }
+  expect pacer.waits()[artist].saves.count == 3 and pacer.read(scene, 0) == "a".bytes
+  expect pacer.next_request(0, 999ms) is none and pacer.next_retry(0) == 1s
+
+  _ = pacer.begin_save(artist, scene, 1s)
+  pacer.complete(pacer.issue(1s), :saved, 1s)
+  expect pacer.next_finished_save()?.outcome == :saved
+}
+
 test "small saves pass a large one, but can't starve it" {
   var pacer = small_pacer(100)
   for block in [0, 2, 4] { _ = pacer.put(frame, block, "f") }

@@ -273,6 +273,12 @@ pub fn Backlog.find_held_back(
 // Whether any of the segments that saves held back have yet to be issued.
 pub fn Backlog.is_catching_up(self) -> Bool { @by_age.first(held_back) is not none }
 
+pub fn Backlog.holds_back_other_than(self, file: Int) -> Bool {
+  var next = @by_age.first(held_back)
+  while next is some(slot) and @segments[slot].file == file { next = @by_age.after(slot) }
+  next is not none
+}
+
 // A long run that starts where the last one ended is the best of all, since it needs no seek.
 fn Backlog.continuation(self, limit: Size) -> Run? {
   last = try @last_flushed

@@ -166,13 +166,21 @@ pub fn Disk.complete(
 
   ended_saves = @saves.note_ended(id, flush.run, is_saved)
   if is_saved {
-    @failures.note_saved(flush.run)
+    @failures.note_saved(flush.run, not ended_saves.is_empty())
     return Completed { freed_pages: @backlog.end_flush(flush, true, now, edit pages), ended_saves }
   }
 
-  @failures.note_failed(flush.run)
+  @failures.note_failed(flush.run, not ended_saves.is_empty(), now)
   @retries.add(id, flush, now + config.retry_delay)
   Completed { freed_pages: 0, ended_saves }
+}
+
+// Nothing may go ahead of a save, so saves that keep failing could keep the disk to themselves by
+// being retried. They leave it alone while their blocks rest, and while it has another file to
+// catch up with.
+pub fn Disk.fails_save_at_once(self, file: Int, now: Duration, config: Config) -> Bool {
+  failed_at = @failures.keeps_failing(file) else return false
+  now - failed_at < config.retry_delay or @backlog.holds_back_other_than(file)
 }
 
 // Returns false if the file has nothing to wait for. Its failed blocks have to be woken first.
@@ -185,6 +193,7 @@ pub fn Disk.begin_save(
   now: Duration,
 ) -> Bool {
   if not @is_working_for_saves() { @counts_from = now }
+  @failures.note_save_begun(file)
   requests = @issued.filter_map((request, flush) => {
     if flush.run.file == file and not @backlog.is_discarded(flush.run) { request } else { none }
   })

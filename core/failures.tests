@@ -17,12 +17,12 @@ test "the bad blocks are those that a plain set has, unless the disk last failed
         blocks = List.filled_by(count, at => (Int(file), first + at))
         if not blocks.any(block => failed.has(block)) { works = false }
         failed.extend(blocks)
-        failures.note_failed(Run { file, first, count })
+        failures.note_failed(Run { file, first, count }, false, 0s)
       }
       :saved(file, first, count) => {
         works = true
         failed.retain(block => block.0 != file or not (first <= block.1 < first + count))
-        failures.note_saved(Run { file, first, count })
+        failures.note_saved(Run { file, first, count }, false)
       }
       :discard(file) => {
         failed.retain(block => block.0 != file)
