@@ -38,6 +38,19 @@ test "a log can begin a save after each block while its disk is stalled" {
   layer.expect_all_saved(count)
 }
 
+test "the work keeps in step with the calls if each request serves two saves that are far apart" {
+  var layer = roomy_pacer()
+  is_reversed = each(false, true)
+  for side in 0..2 {
+    for at in 0..count / 2 {
+      layer.put(0, 4 * (if is_reversed and side == 1 { count / 2 - 1 - at } else { at }) + side)
+      layer.save(0)
+    }
+  }
+
+  layer.expect_all_saved(count)
+}
+
 // How far each write's file and block are from those of the one before.
 table Layout | file_step: Size | block_step: Size {
   rewritten  | 0               | 0

@@ -38,3 +38,24 @@ test "the saves of two logs keep up, and so do those of eight" {
   (writers, limit) = each((2, 100ms), (8, 500ms))
   expect slowest_save(writers, 10m, round => round) <= limit
 }
+
+type Writers = Int where 1 <= it <= 8
+type Regions = Int where 1 <= it <= 3
+type Repeats = Int where 1 <= it <= 3
+
+// Each log takes turns among some regions, so neighboring blocks may be for saves that are far
+// apart. Going round all the regions takes the disk up to 0.2 s.
+test "saves keep up wherever their files grow, and however often a block is rewritten" (
+  writers: Writers,
+  regions: Regions,
+  repeats: Repeats,
+  grows_downward: Bool,
+) {
+  set_time_limit(120s)
+  slowest = slowest_save(writers, 5s, round => {
+    grown = round / regions / repeats
+    10_000 * (round % regions) + if grows_downward { 1000 - grown } else { grown }
+  })
+
+  expect slowest <= 500ms
+}

@@ -436,6 +436,14 @@ fn World.issue(edit self, disk: Size) {
   expect (next is not none) == (has_work and out < @config.disks[disk].queue_depth)
   request = next else return
   expect request.file.disk == disk and 1 <= request.blocks <= @config.disks[disk].max_request
+
+  // Unless it's been cut, a request leaves no block beside it that could have gone with it.
+  least_cut = min(@config.disks[disk].min_request, @config.disks[disk].max_request)
+  for block in [request.first_block - 1, request.first_block + request.blocks] {
+    beside = (request.file, block)
+    expect request.blocks >= least_cut or not (@dirty.has(beside) and @may_issue(beside))
+  }
+
   if @has_saves(disk) {
     saves = @saves.filter(save => save.file.disk == disk).map(save => @facts_of_save(save))
     @turns[disk].check_choice(request, saves.filter(save => not save.left.is_empty()))
@@ -454,7 +462,6 @@ fn World.issue(edit self, disk: Size) {
     @given_to_saves.add(disk)
     @ages[disk].note_passed(@now)
   } else {
-    least_cut = min(@config.disks[disk].min_request, @config.disks[disk].max_request)
     @ages[disk].check_choice(request, least_cut, @now)
   }
 

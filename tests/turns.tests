@@ -118,7 +118,8 @@ fn Turns.weight_of(self, group: Int?) -> Int {
   if group is some(listed) { @config.groups[listed].weight } else { 1 }
 }
 
+// The request's other blocks may be for later saves.
 fn SaveFacts.needs(self, request: Request) -> Bool {
   blocks = List.filled_by(request.blocks, at => request.first_block + at)
-  request.file.id == @file and blocks.all(block => @left.has(block))
+  request.file.id == @file and blocks.any(block => @left.has(block))
 }
