@@ -43,6 +43,8 @@
   whose turn it was, whatever its size and whoever else's save it serves. Those for the oldest save
   and for favored ones count for no group.
 - A save's blocks to issue include those that earlier saves of its file have left.
+- A request for a save starts with the blocks of its file's oldest save that has any ready. If it has
+  room, it also takes neighboring blocks that later saves need, but none that no save does.
 - A refused write keeps a writer from returning, as any other does. A save that fails, or has nothing
   to wait for, ends its return as any other does. A writer that's been forgotten is new again, and
   its earlier saves make no difference to that.

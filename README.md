@@ -122,7 +122,8 @@ back in the same way.** Forty with 64 MiB, who saved 10 MiB a second apart, kept
   its group's credit, and favored saves get at least every other one of the remaining requests. A
   writer is returning to a disk if it's new there, or has gone 5 s with no write, pause or save in
   progress there. Having credit isn't enough. It stays so until one of its saves there ends, or it
-  has written more than that credit there.
+  has written more than that credit there. One request can serve several saves of its file, so a log
+  can begin a save after each block.
 - **Files that saves hold back.** If saves keep an overdue file waiting for a second or two, that
   disk's heavy writers wait, at any level, until the saves have run out and the file has been
   issued. A write that fits in its writer's credit doesn't wait, and nor does anyone on another
@@ -216,7 +217,7 @@ Proved, for any settings and any calls that don't panic:
   blocks fell. A discarded block isn't found or put in a new request until it's written again, which
   relies on the checks below. Which saves fail, and that all the room comes back, are only tested.
 - **Saves go first.** While a disk has saves in progress, each new request is for one of their files.
-  That it has just the blocks that they need is only tested.
+  That it has just the blocks that they need isn't proved.
 
 Those proofs stop short of these things, which are only tested:
 - **The bytes.** `read` and `request_block` give the right contents, and older contents never land on
@@ -226,7 +227,7 @@ Those proofs stop short of these things, which are only tested:
   each request, who has credit, who's waiting for how much room, and which files are held back.
 
 Checked at run time, by a panic: a block goes into a request only if it's unsaved and no other request
-has it, even a discarded file's. Only a block that's still its file's is retried. A disk never gives
+has it, even a discarded file's, and into a save's request only if a save needs it. Only a block that's still its file's is retried. A disk never gives
 back more blocks than it holds.
 
 Only tested, against a plain model with disks that fail and reorder requests (tests/model.tests). It
@@ -238,7 +239,8 @@ clock that can go back:
   soon as its blocks have landed, failed or been discarded, and fails at once only as NOTES.md says.
 - Each request for a save goes to the one whose turn it is: a favored one, the oldest or a group's
   smallest. While two groups have blocks to issue, neither is off its part by more than a turn.
-- A disk always gets a request if it has room for one and there's work that it may do.
+- A disk always gets a request if it has room for one and there's work that it may do. One that's
+  shorter than any cut leaves out no neighboring block that could have gone with it.
 - Held-back blocks go first, then overdue ones, and otherwise a run of the best rank. Such a run may
   take one turn in nine from the others.
 - Credit is spent and earned as NOTES.md says, and a pause is binding.
@@ -262,7 +264,8 @@ and drawn workloads, with the default ages (tests/aging.tests). That groups get 
 disk's speed, that a crowd with no credit lets files land, and that a save ends whatever the
 weights, are tested on fixed and drawn workloads (tests/farm.tests). That a disk stays busy
 beside bad files, that one which fails everything is slow, and that files land while failed saves are retried, are too (tests/failing.tests). That
-heavy writers' discarded saves can't keep a file unsaved is tested by examples (tests/discard.tests). That the work keeps in
+heavy writers' discarded saves can't keep a file unsaved is tested by examples (tests/discard.tests). That logs' saves keep up is tested on fixed and drawn logs
+(tests/logs.tests). That the work keeps in
 step with the calls is tested on runs of 80,000 writes, saves and discards (tests/growth.tests), except
 that each save after a failed one goes through its whole file again. Nothing has been run on a real
 disk.

@@ -1,6 +1,6 @@
 // Some of one file's blocks, as a mask for each segment that has any.
 import sorted { SortedMap }
-import ./runs { Run }
+import ./runs { Piece, Run }
 
 pub type BlockSet { pub readonly masks: SortedMap<Int, u64>, pub readonly count: Size = 0 }
 
@@ -19,11 +19,12 @@ pub fn BlockSet.add(edit self, index: Int, blocks: u64) {
   _ = @masks.put(index, before | blocks)
 }
 
-pub fn BlockSet.remove(edit self, run: Run) {
-  for piece in run.pieces() {
-    edit mask = @masks.get(piece.index) else continue
-    @count -= (mask & piece.mask()).count_ones()
-    mask &= ~piece.mask()
-    if mask == 0 { _ = @masks.remove(piece.index) }
-  }
+// Returns how many of the piece's blocks it had.
+pub fn BlockSet.remove(edit self, piece: Piece) -> Size {
+  edit mask = @masks.get(piece.index) else return 0
+  removed = (mask & piece.mask()).count_ones()
+  @count -= removed
+  mask &= ~piece.mask()
+  if mask == 0 { _ = @masks.remove(piece.index) }
+  removed
 }

@@ -61,9 +61,7 @@ pub fn Failures.note_saved(edit self, run: Run, ends_saves: Bool) {
   @is_disk_working = true
   edit failed = @by_file.get(run.file) else return
   if ends_saves { failed.attempts = :none_failed }
-  before = failed.blocks.count
-  failed.blocks.remove(run)
-  @blocks -= before - failed.blocks.count
+  for piece in run.pieces() { @blocks -= failed.blocks.remove(piece) }
   if failed.blocks.count == 0 { @by_file.swap_remove(run.file) }
 }
 

@@ -9,9 +9,8 @@ import ./block_set { BlockSet }
 import ./groups { Group }
 import ./marks { width }
 import ./runs { Run }
+import ./unissued { Unissued }
 
-// `total` counts these blocks, those that are listed earlier, and all that the saves have issued.
-type Unissued { save: Int, blocks: BlockSet, total: Size }
 type Awaited { save: Int, request: Int }
 
 // The lowest goes first. `blocks` is how many the save has left to issue.
@@ -28,10 +27,9 @@ pub data Members { group: Group, ids: Deque<Int> = Deque() }
 pub type FileSaves {
   // It has just the groups that have saves here.
   pub readonly by_group: List<Members> = [],
-  // Both are oldest first. A save has no Unissued once all that's listed under it has been issued.
+  // The ids of the favored saves, oldest first.
   favored: Deque<Int> = Deque(),
-  unissued: Deque<Unissued> = Deque(),
-  issued: Size = 0,
+  unissued: Unissued = Unissued.new(),
   awaited: List<Awaited> = [],
   // The blocks that no save needs yet, and that the next one will.
   newer: BlockSet,
@@ -46,7 +44,7 @@ pub fn FileSaves.new(file: Int, backlog: Backlog) -> FileSaves {
 pub fn FileSaves.is_empty(self) -> Bool { @by_group.is_empty() }
 
 // The oldest save that has blocks to issue. No later one has fewer.
-pub fn FileSaves.oldest(self) -> Int? { @unissued.first()?.save }
+pub fn FileSaves.oldest(self) -> Int? { @unissued.by_save.first()?.key }
 
 // The rank of the oldest of these saves that needs all that the save `from` does.
 pub fn FileSaves.rank_among(self, among: Among, from: Int, file: Int) -> Rank? {
@@ -62,12 +60,7 @@ pub fn FileSaves.rank_among(self, among: Among, from: Int, file: Int) -> Rank? {
 // The same for some saves' ids, oldest first.
 pub fn FileSaves.first_rank(self, ids: Deque<Int>, from: Int, file: Int) -> Rank? {
   save = try ids.get(count_before(ids.size, at => ids[at] < from))
-  Rank { blocks: @blocks_left(save), save, file }
-}
-
-fn FileSaves.blocks_left(self, save: Int) -> Size {
-  listed = count_before(@unissued.size, at => @unissued[at].save <= save)
-  if listed == 0 { 0 } else { @unissued[listed - 1].total - @issued }
+  Rank { blocks: @unissued.left_for(save), save, file }
 }
 
 // A binary search of the positions up to `size`, for the first that isn't before what's sought.
@@ -86,16 +79,14 @@ pub fn FileSaves.note_dirtied(edit self, index: Int, blocks: u64) { @newer.add(i
 
 // `requests` are all of the file's that are out. It adds no save if there's nothing to wait for.
 pub fn FileSaves.begin(edit self, save: Int, group: Group, requests: [Int]) {
-  blocks = replace(edit @newer, BlockSet.new())
-  total = (@unissued.last()?.total else @issued) + blocks.count
-  if blocks.count > 0 { @unissued.push_back(Unissued { save, blocks, total }) }
+  @unissued.add(save, replace(edit @newer, BlockSet.new()))
   for request in requests {
     if not @awaited.any(other => other.request == request) {
       @awaited.push(Awaited { save, request })
     }
   }
 
-  if @unissued.is_empty() and @awaited.is_empty() { return }
+  if @oldest() is none and @awaited.is_empty() { return }
   if not @by_group.any(members => members.group == group) { @by_group.push(Members { group }) }
   edit members = @by_group.first_where(members => members.group == group) else panic("it's there")
   members.ids.push_back(save)
@@ -103,17 +94,20 @@ pub fn FileSaves.begin(edit self, save: Int, group: Group, requests: [Int]) {
 
 // Favors the save that has just begun, unless it has more than `most` blocks to issue.
 pub fn FileSaves.favor_if_small(edit self, save: Int, most: Size) {
-  if 0 < @blocks_left(save) <= most { @favored.push_back(save) }
+  if 0 < @unissued.left_for(save) <= most { @favored.push_back(save) }
 }
 
 // A run of at most `limit` ready blocks for the oldest save that has any, and that save's id.
+// What it leaves of the limit goes to neighboring blocks that later saves need, or a log that's
+// saved after each block would pay a seek for each.
+//
 // Returns none if all that's left has to wait for requests with older contents of the same blocks.
 pub fn FileSaves.next_run(self, file: Int, limit: Size, backlog: Backlog) -> (Int, Run)? {
   claim if result is some((_, run)) { run.file == file }
 
-  for unissued in @unissued {
-    run = first_ready_run(file, unissued.blocks, limit, backlog) else continue
-    return (unissued.save, run)
+  for (save, blocks) in @unissued.by_save.pairs() {
+    run = first_ready_run(file, blocks, limit, backlog) else continue
+    return (save, run.grown(limit, at => backlog.marks_of(file, at).ready() & ~@newer.mask(at)))
   }
 
   none
@@ -136,28 +130,12 @@ fn first_ready_run(file: Int, blocks: BlockSet, limit: Size, backlog: Backlog) -
 }
 
 // Here and below, the run is one that `next_run` returned.
-fn Unissued.has(self, run: Run) -> Bool {
-  @blocks.mask(run.first / width) & marks.bit(run.first % width) != 0
+pub fn FileSaves.is_for_oldest(self, run: Run) -> Bool {
+  @unissued.by_save.first() is some(oldest) and oldest.value.has_any(run)
 }
 
-pub fn FileSaves.is_for_oldest(self, run: Run) -> Bool { @unissued[0].has(run) }
-
 pub fn FileSaves.note_issued(edit self, request: Int, run: Run) {
-  for at in 0..@unissued.size {
-    edit unissued = @unissued[at]
-    if not unissued.has(run) {
-      unissued.total += run.count
-      continue
-    }
-
-    @issued += run.count
-    @awaited.push(Awaited { save: unissued.save, request })
-    unissued.blocks.remove(run)
-    if unissued.blocks.count == 0 { @unissued.remove(at) }
-    return
-  }
-
-  panic("a save needs the run")
+  @awaited.push(Awaited { save: @unissued.remove_run(run), request })
 }
 
 // Returns the saves that succeed with this request, oldest first.
@@ -174,9 +152,8 @@ pub fn FileSaves.note_failed(edit self, request: Int, run: Run) -> List<Int> {
   for piece in run.pieces() { @newer.add(piece.index, piece.mask()) }
   first = @awaited.first_where(awaited => awaited.request == request)?.save else return []
   @awaited.retain(awaited => awaited.save < first)
-  while @unissued.last() is some(last) and last.save >= first {
-    for (index, mask) in last.blocks.masks.pairs() { @newer.add(index, mask) }
-    @unissued.pop_back()
+  while @unissued.take_newest(first) is some(blocks) {
+    for (index, mask) in blocks.masks.pairs() { @newer.add(index, mask) }
   }
 
   @end_saves(save => save >= first)

@@ -34,8 +34,16 @@ pub fn Run.pieces(self) -> Pieces { Pieces { at: @first, end: @first + @count } 
 pub fn around(file: Int, seed: Int, limit: Size, usable: fn(Int) -> u64) -> Run {
   claim result.file == file
 
-  var first = seed, count = min(marks.run_up(usable(seed / width), seed % width), limit)
-  if count == 0 { return Run { file, first, count } }
+  count = min(marks.run_up(usable(seed / width), seed % width), limit)
+  run = Run { file, first: seed, count }
+  if count == 0 { run } else { run.grown(limit, usable) }
+}
+
+// The run with the usable blocks on both sides of it, up to `limit` in all.
+pub fn Run.grown(self, limit: Size, usable: fn(Int) -> u64) -> Run {
+  claim result.file == @file
+
+  var first = @first, count = @count
   while count < limit and first > 0 {
     before = first - 1
     more = min(marks.run_down(usable(before / width), before % width), limit - count)
@@ -51,5 +59,5 @@ pub fn around(file: Int, seed: Int, limit: Size, usable: fn(Int) -> u64) -> Run 
     count += more
   }
 
-  Run { file, first, count }
+  Run { file: @file, first, count }
 }

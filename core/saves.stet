@@ -65,7 +65,7 @@ pub fn Saves.note_dirtied(edit self, file: Int, index: Int, blocks: u64) {
   if edit @by_file.get(file) is some(saves) { saves.note_dirtied(index, blocks) }
 }
 
-// Chooses a run of at most `limit` ready blocks, all of which one save needs.
+// Chooses a run of at most `limit` ready blocks, each of which some save of its file needs.
 pub fn Saves.choose(edit self, limit: Size, backlog: Backlog) -> Run? {
   claim if result is some(run) { @is_saving(run.file) }
   claim identical(@by_file, old @by_file)
