@@ -107,6 +107,11 @@ pub fn Studio.run_until(edit self, end: Duration) {
   }
 }
 
+// Has a job offer one more block of its first file, and returns whether it was taken.
+pub fn Studio.add_block(edit self, job: Size, block: Size) -> Bool {
+  @pacer.write(@writer(job), @file(job, 0), block, @zeros[..1], @now).blocks == 1
+}
+
 fn Studio.complete_requests(edit self) {
   for disk in 0..@disks.size {
     while @disks[disk].take_ended(@now) is some(request) {

@@ -115,6 +115,25 @@ test "a small file that waits out its age behind a held-back pile goes before an
   expect night.has_landed(19)
 }
 
+// Job 0 writes every other block of a file at 0 s, and another job then writes 16 MiB. The disk is
+// slow, so the frames of ten more take it most of a minute.
+fn scattered_file_before_frames(blocks: Size, frames_start: Duration) -> Studio {
+  scattered = Job { ..logs, file_blocks: blocks, write_blocks: 1, gap: 1, starts: 0s, files: 1 }
+  bulk = Job { ..render, file_blocks: 16 * mib, saves: false, files: 1 }
+  model = Model { ..array, blocks_per_second: 10 * mib }
+  jobs = [scattered, bulk].list() + List.filled(10, Job { ..render, starts: frames_start })
+  Studio.new(1024 * mib, [Drive { name: "disk", guaranteed: 32 * mib, model }], jobs)
+}
+
+test "a block that's added to a small file which is partly flushed lands within the limit" {
+  set_time_limit(120s)
+  var night = scattered_file_before_frames(4, each(1020ms, 1025ms, 1050ms, 1100ms))
+  night.run_until(2s)
+  expect night.add_block(0, 40)
+  night.run_until(57s)
+  expect night.pacer.read(night.file(0, 0), 40) is none
+}
+
 test "files that are stuck on a stalled disk hold up nobody on another" {
   set_time_limit(120s)
   stalling = Model { ..array, stalls: [Stall { from: 10s, until: 100s }] }
