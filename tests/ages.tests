@@ -1,7 +1,8 @@
 // Which of one disk's blocks are overdue, and which its saves have held back.
 //
-// Blocks age together, in aligned stretches of 64. The notes leave some room, such as when a file
-// that's held back is noticed, so each question has two answers: what may be so, and what must be.
+// Blocks may age together, in aligned stretches of 64, but none may count as younger than it is.
+// The notes leave some room, such as when a file that's held back is noticed, so each question has
+// two answers: what may be so of a stretch, and what must be of a block.
 import pacer { Config, Request }
 import ./places { Maybe }
 
@@ -17,12 +18,20 @@ pub data FileFacts {
   others_have_saves: Bool,
 }
 
-type Stretch {
-  // Since when it has had such blocks, and since when none of them has been issued. Its age is
-  // counted from somewhere in between.
+type Block {
   ready_since: Duration,
-  untouched_since: Duration,
+  // How many times it must have been looked at while overdue, and the disk's `saving_time` from
+  // which the next look is due. It's held back by the second.
+  looks: Int = 0,
+  seen_at: Duration,
+}
+
+type Stretch {
+  // Those blocks, by their numbers, and since when it has had any.
+  blocks: Map<Int, Block> = Map(),
+  ready_since: Duration,
   may_be_small: Bool = true,
+  is_small: Bool = true,
   was_always_small: Bool = true,
   // Whether a request for a save would count as passing it.
   may_be_passed: Bool = false,
@@ -30,10 +39,6 @@ type Stretch {
   // How long saves have had the disk since it can first have been overdue.
   passed_for: Duration = 0s,
   may_be_held_back: Bool = false,
-  // How many times it must have been looked at while overdue, and the disk's `saving_time` from
-  // which the next look is due. It's held back by the second.
-  looks: Int = 0,
-  seen_at: Duration,
 }
 
 pub type Ages {
@@ -55,13 +60,14 @@ fn Stretch.may_be_overdue(self, now: Duration, config: Config) -> Bool {
   age >= config.max_age or (@may_be_small and age >= config.small_file_age)
 }
 
-fn Stretch.must_be_overdue_small(self, now: Duration, config: Config) -> Bool {
-  @was_always_small and now - @untouched_since >= min(config.small_file_age, config.max_age)
+fn Stretch.must_be_overdue(self, now: Duration, config: Config) -> Bool {
+  age = if @was_always_small { least_age(config) } else { config.max_age }
+  @blocks.any((_, block) => now - block.ready_since >= age)
 }
 
-fn Stretch.must_be_overdue(self, now: Duration, config: Config) -> Bool {
-  now - @untouched_since >= config.max_age or @must_be_overdue_small(now, config)
-}
+fn Stretch.must_be_held_back(self) -> Bool { @blocks.any((_, block) => block.looks >= 2) }
+
+fn least_age(config: Config) -> Duration { min(config.small_file_age, config.max_age) }
 
 fn longest_run(blocks: [Int]) -> Int {
   var longest = 0, length = 0, next = -1
@@ -79,13 +85,19 @@ pub fn Ages.update(edit self, files: Map<Int, FileFacts>, now: Duration) {
   for id, file in files {
     for key in Set.of(file.ready.map(block => (id, block / 64))) {
       present.add(key)
-      fresh = Stretch { ready_since: now, untouched_since: now, seen_at: @saving_time }
-      edit stretch = @stretches.get_or_insert(key, fresh)
+      edit stretch = @stretches.get_or_insert(key, Stretch { ready_since: now })
+      ready = file.ready.filter(block => block / 64 == key.1)
       stretch.may_be_small = file.unsaved <= @config.small_save
-      if not stretch.may_be_small or file.may_be_streaming { stretch.was_always_small = false }
-      stretch.longest_run = longest_run(file.ready.filter(block => block / 64 == key.1))
+      stretch.is_small = stretch.may_be_small and not file.may_be_streaming
+      if not stretch.is_small { stretch.was_always_small = false }
+      stretch.longest_run = longest_run(ready)
       stretch.may_be_passed = not file.has_save or (file.others_have_saves and stretch.may_be_small)
-      if not stretch.may_be_passed and stretch.looks < 2 { stretch.looks = 0 }
+      stretch.blocks.retain((number, _) => ready.has(number))
+      for number in ready {
+        fresh = Block { ready_since: now, seen_at: @saving_time }
+        edit block = stretch.blocks.get_or_insert(number, fresh)
+        if not stretch.may_be_passed and block.looks < 2 { block.looks = 0 }
+      }
     }
   }
 
@@ -96,9 +108,8 @@ pub fn Ages.update(edit self, files: Map<Int, FileFacts>, now: Duration) {
 // The disk had a request out, and a save in progress, between these times.
 pub fn Ages.note_saving(edit self, from: Duration, until: Duration) {
   @saving_time += until - from
-  least_age = min(@config.small_file_age, @config.max_age)
   for _, edit stretch in @stretches {
-    stretch.passed_for += max(until - max(from, stretch.ready_since + least_age), 0s)
+    stretch.passed_for += max(until - max(from, stretch.ready_since + least_age(@config)), 0s)
   }
 }
 
@@ -112,11 +123,14 @@ pub fn Ages.note_passed(edit self, now: Duration) {
     is_passed = stretch.may_be_passed and stretch.may_be_overdue(now, @config)
     if is_passed and stretch.passed_for >= patience { stretch.may_be_held_back = true }
 
-    if not stretch.may_be_passed or not stretch.must_be_overdue_small(now, @config) {
-      stretch.seen_at = @saving_time
-    } else if @reported_time - stretch.seen_at >= patience {
-      stretch.looks += 1
-      stretch.seen_at = @saving_time
+    for _, edit block in stretch.blocks {
+      is_overdue = stretch.is_small and now - block.ready_since >= least_age(@config)
+      if not stretch.may_be_passed or not is_overdue {
+        block.seen_at = @saving_time
+      } else if @reported_time - block.seen_at >= patience {
+        block.looks += 1
+        block.seen_at = @saving_time
+      }
     }
   }
 }
@@ -159,25 +173,18 @@ fn keys_of(request: Request) -> Set<Key> {
   Set.of(List.filled_by(request.blocks, at => (request.file.id, (request.first_block + at) / 64)))
 }
 
-pub fn Ages.note_issued(edit self, request: Request, now: Duration) {
-  for key in keys_of(request) {
-    edit stretch = @stretches[key]
-    stretch.untouched_since = now
-    stretch.looks = 0
-    stretch.seen_at = @saving_time
-  }
-}
-
 pub fn Ages.may_be_catching_up(self) -> Bool {
   @stretches.any((_, stretch) => stretch.may_be_held_back)
 }
 
-pub fn Ages.must_be_catching_up(self) -> Bool { @stretches.any((_, stretch) => stretch.looks >= 2) }
+pub fn Ages.must_be_catching_up(self) -> Bool {
+  @stretches.any((_, stretch) => stretch.must_be_held_back())
+}
 
 // Whether any file but this one is held back.
 pub fn Ages.holds_back_other_than(self, file: Int) -> Maybe {
   others = @stretches.filter((key, _) => key.0 != file).values()
-  if others.any(stretch => stretch.looks >= 2) {
+  if others.any(stretch => stretch.must_be_held_back()) {
     :yes
   } else if others.any(stretch => stretch.may_be_held_back) {
     :maybe

@@ -250,3 +250,23 @@ test "however heavy writers save, a large file lands too" (load: Workload, is_sc
     load.studio(if is_scattered { Job { ..whole, write_blocks: 8, gap: 24 } } else { whole })
   night.expect_files_within(120s)
 }
+
+type EarlierBlocks = Int where 1 <= it <= 8
+type StartMs = Int where 1000 <= it <= 1200
+type AddedMs = Int where 1000 <= it <= 20_000
+
+// The limit allows a quarter more for seeks, and a second for the queue.
+test "a block of a small file lands within the limit, whatever has become of the file's others" (
+  earlier: EarlierBlocks,
+  frames_start: StartMs,
+  added_at: AddedMs,
+) {
+  set_time_limit(120s)
+  var night = scattered_file_before_frames(earlier, 1ms * frames_start)
+  night.run_until(1ms * added_at)
+  expect night.add_block(0, 40)
+  oldest_at = 1ms * added_at + night.pacer.config.max_age
+  night.run_until(oldest_at)
+  night.run_until(oldest_at + 1s * night.pacer.unsaved() / (10 * mib) * 5 / 4 + 1s)
+  expect night.pacer.read(night.file(0, 0), 40) is none
+}

@@ -464,8 +464,6 @@ fn World.issue(edit self, disk: Size) {
   } else {
     @ages[disk].check_choice(request, least_cut, @now)
   }
-
-  @ages[disk].note_issued(request, @now)
 }
 
 fn World.update_ages(edit self) {
