@@ -10,9 +10,11 @@
    the disk, an older version never lands on top of it, not even a discarded file's, and a save
    succeeds only when all that was written before it has landed.
 6. Heavy writers can't keep a file unsaved forever, whether or not they save their own. On a disk
-   that works, their saves keep a small file unsaved for no longer than `max_age`, plus about the
-   time that the disk needs to write what it then holds, even if it has a save of its own. A large
-   file has no set limit. This bounds only what saves hold back.
+   that works, their saves keep a block of a small file unsaved for no longer than `max_age` from its
+   own write, plus about the time that the disk needs to write what it then holds. That's so whatever
+   has become of the file's other blocks, and even if it has a save of its own. Where
+   `small_file_age` is close to `max_age`, the limit may also include the time to notice a held-back
+   file. A large file has no set limit. This bounds only what saves hold back.
 7. Only a small write can use the room that's reserved for small saves. That's one that fits in its
    writer's credit, and would also fit had its group's credit been `small_save`.
 8. On a disk that works, a small write that's refused gets in, whatever the others write, if its
@@ -48,9 +50,11 @@
 - A refused write keeps a writer from returning, as any other does. A save that fails, or has nothing
   to wait for, ends its return as any other does. A writer that's been forgotten is new again, and
   its earlier saves make no difference to that.
-- Blocks age together, in aligned stretches of 64. If `max_age` is shorter than `small_file_age`,
-  it's the age for small files too. A stretch whose file is found to be large once it has reached
-  `small_file_age` waits as a large file's does, even if the file then becomes small.
+- Blocks age together, in aligned stretches of 64, so a block may count as older than it is, but not
+  as younger. Its age starts when it can first go into a request. If `max_age` is shorter than
+  `small_file_age`, it's the age for small files too.
+- A stretch whose file is found to be large once it has reached `small_file_age` is flushed as a large
+  file's is, even if the file then becomes small. But it's then held back as a small file's is.
 - Saves have the disk while one is in progress and a request is out, whoever that request is for.
   Once a request is issued for a save, they have it until a request ends there, even if a discard
   ends that save first.

@@ -127,10 +127,11 @@ back in the same way.** Forty with 64 MiB, who saved 10 MiB a second apart, kept
 - **Files that saves hold back.** If saves keep an overdue file waiting for a second or two, that
   disk's heavy writers wait, at any level, until the saves have run out and the file has been
   issued. A write that fits in its writer's credit doesn't wait, and nor does anyone on another
-  disk. So on a disk that works, heavy writers' saves keep a small file unsaved for at most
-  `max_age` (30 s), plus about the time to write what the disk then holds, whether or not the file
-  has a save of its own. Among eight render jobs it takes up to 6 s. A large file's overdue blocks
-  land too, with no set limit.
+  disk. So on a disk that works, heavy writers' saves keep a block of a small file unsaved for at
+  most `max_age` (30 s) from its own write, plus about the time to write what the disk then holds,
+  whether or not the file has a save of its own. Among eight render jobs it takes up to 6 s. If
+  `small_file_age` is close to `max_age`, add the time to notice the file, which is up to a
+  fifteenth of `max_age`. A large file's overdue blocks land too, with no set limit.
 - **Saves that keep failing.** Once a file's failed save has been retried and has failed again, its
   saves fail at once within `retry_delay` of its last failed request, and while another file on its
   disk is held back. So retrying them can't keep other files unsaved. Its blocks are still held and
@@ -247,7 +248,7 @@ clock that can go back:
 - A writer that takes room leaves enough for those ahead of it in line. On its turn it gets what it's
   owed with no pause, or else a block, and no room is kept for one that has lost its place.
 - Nobody waits for an overdue file until saves have had the disk for a thirtieth of `max_age`. Once
-  a small one must have been noticed, heavy writers get no new blocks in, beyond what they're owed.
+  a block of a small one must have been noticed, heavy writers get no new blocks in, beyond what they're owed.
 - A disk counts as slow until it has saved something, and `next_retry` is exact.
 - Each writer's report of waits is exactly what it was told to sleep, and what its saves took.
   Each group's adds those up, with its forgotten writers' and their saves.

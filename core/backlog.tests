@@ -98,7 +98,7 @@ test "a file that's rewritten all the time doesn't keep the front of the queue" 
 
 test "what saves held back goes first, but of a large file only so many runs at a time" {
   var rig = Rig {}
-  for segment in 0..100 { _ = rig.write(1, segment * width, 1) }
+  for segment in 0..200 { _ = rig.write(1, segment * width, 1) }
 
   // File 2 isn't held back, but joins those that are if it has reached the longest age.
   (written_at, small_files) = each((1s, [3].list()), (0s, [3, 2].list()))
@@ -110,6 +110,34 @@ test "what saves held back goes first, but of a large file only so many runs at 
   var flushed = List<Int>()
   while rig.backlog.is_catching_up() { flushed.push(rig.flush()?.0 else 0) }
   expect flushed == List.filled(max_held_back_runs, 1) + small_files
+}
+
+test "a block that's added while its segment's overdue ones are being flushed keeps its own age" {
+  var rig = Rig {}
+  for block in [0, 9] { _ = rig.write(1, block, 1) }
+  rig.now = 1s
+  expect rig.flush() == (1, 0, 1)
+  _ = rig.write(1, 20, 1)
+  _ = rig.write(2, 0, 1000)
+  rig.now = 2s
+  expect rig.flush() == (1, 9, 1) and rig.flush() == (1, 20, 1)
+}
+
+test "a file that has become small is held back as one, and joins the others at the longest age" {
+  var rig = Rig {}
+  _ = rig.write(1, 5000, 1)
+  _ = rig.write(1, 0, 100)
+  rig.now = 1s
+  expect rig.flush() == (1, 0, 100)
+  _ = rig.write(2, 0, 1)
+
+  // If it has the only save, it isn't found to be held back.
+  (now, has_save) = each((2s, false), (30s, true))
+  rig.now = now
+  rig.backlog.find_held_back(2s, settings, false, file => has_save and file == 1)
+  var flushed = List<Int>()
+  while rig.backlog.is_catching_up() { flushed.push(rig.flush()?.0 else 0) }
+  expect flushed.sorted() == [1, 2]
 }
 
 test "a pile of overdue files doesn't stop long runs" {

@@ -24,20 +24,37 @@ fn Queues.item_at(self, at: Size) -> Size? {
   if at < @count { none } else { at - @count }
 }
 
+pub fn Queues.has(self, item: Size) -> Bool {
+  @links.get(item + @count) is some(link) and link.next != item + @count
+}
+
 // Puts the item at the back of a queue, and takes it out of any that it was in.
 pub fn Queues.push(edit self, queue: Size, item: Size) {
   require queue < @count
 
+  @link_before(queue, item)
+}
+
+// Gives the place of an item that's in a queue to another, and takes that out of any that it was
+// in.
+pub fn Queues.replace(edit self, item: Size, other: Size) {
+  require @has(item), other != item
+
+  @link_before(item + @count, other)
+  @remove(item)
+}
+
+fn Queues.link_before(edit self, next: Size, item: Size) {
   at = item + @count
   while @links.size <= at {
     @links.push(Link { previous: @links.size, next: @links.size })
   }
 
   @remove(item)
-  last = @links[queue].previous
-  @links[at] = Link { previous: last, next: queue }
-  @links[last].next = at
-  @links[queue].previous = at
+  previous = @links[next].previous
+  @links[at] = Link { previous, next }
+  @links[previous].next = at
+  @links[next].previous = at
 }
 
 pub fn Queues.remove(edit self, item: Size) {
