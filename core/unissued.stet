@@ -40,18 +40,18 @@ pub fn Unissued.left_for(self, save: Int) -> Size {
 
 // Removes a run's blocks, and returns the oldest save that had any of them.
 pub fn Unissued.remove_run(edit self, run: Run) -> Int {
-  var oldest = Int.max_value(), removed = 0
+  var oldest = Int.max_value()
   for piece in run.pieces() {
-    var next: Int? = @first_save
-    while next is some(save) {
-      count = @remove_piece(save, piece)
-      if count > 0 { oldest = min(oldest, save) }
-      removed += count
-      next = @later_in_segment(piece.index, save)
+    var save = @first_save, left = piece.count
+    loop {
+      removed = @remove_piece(save, piece)
+      if removed > 0 { oldest = min(oldest, save) }
+      left -= removed
+      if left == 0 { break }
+      save = @later_in_segment(piece.index, save) else panic("a save needs each block of the run")
     }
   }
 
-  if removed != run.count { panic("a save needs each block of the run") }
   oldest
 }
 
