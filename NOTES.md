@@ -1,5 +1,12 @@
 # Notes
 
+## Open questions
+- **Is a wait of minutes all right, behind writers that scatter blocks and never save?** Each keeps its
+  place for up to `small_save` blocks, however they're split, and each of those can cost a seek. Behind
+  100 of them on a full disk, a writer waited 406 s. The ticket says that others may wait longer, so
+  that stands. Owing only the writes that continue the refused one would prevent it, but then a scene
+  that's written out of order wouldn't be owed.
+
 ## Rules that must always hold
 1. Unsaved data never exceeds the allowance.
 2. A stalled disk can't take another disk's guaranteed share.

@@ -173,13 +173,13 @@ saves on the busiest one take about 0.1 s at worst.
 ## Speed
     stet build bench/main.stet -o tmp/bench && tmp/bench
 
-With an allowance of 1 GiB, writing and flushing a 4 KiB block took about 0.4 µs in long writes, which
-is a tenth more than copying it. It took 0.5 µs in single appends, 1.1 µs at random, and under 2 µs
-with a save. Bookkeeping is outside the allowance. It's a few bytes a block for long runs, and up to
-about 1.4 KB for a block that has a file and a save to itself. Saves of one file share their records.
-A writer that's waiting for room takes about 300 bytes more. With 262,144 of them, a refusal took
-0.6 µs. A discard takes time for what its own file holds: 100,000 files of one block took about 25 ms
-in all.
+With an allowance of 1 GiB, writing and flushing a 4 KiB block took about 0.4 µs in long writes,
+which is a tenth more than copying it. It took 0.5 µs in single appends, 1.1 µs at random, and under
+2 µs with a save. Bookkeeping is outside the allowance. It's a few bytes a block for long runs, and
+up to about 1.4 KB for a block that has a file and a save to itself, or more once it has failed.
+Saves of one file share their records. A writer that's waiting for room takes about 300 bytes more.
+With 262,144 of them, a refusal took 0.6 µs. A discard takes time for what its own file holds:
+100,000 files of one block took about 25 ms in all.
 
 The number of groups makes little difference, but a call about a file takes time for each group that's
 saving that same file. With 1,000 groups on one file, each save cost about 0.5 ms.
@@ -208,8 +208,9 @@ Proved, for any settings and any calls that don't panic:
 - **The reserve.** Only a small write takes any of it. So a write of more than `small_save` blocks
   never does, and nor does a writer whose group has no credit.
 - **Pauses.** Every pause that `write` returns is within `max_pause`, even the rest of an earlier
-  one, and a refusal always has one. The factor that scales pauses is zero until a disk holds half of
-  what it may, and never falls as the disk fills. That the pauses follow it is only tested.
+  one, and a refusal always has one. The factor that scales pauses is zero until half of a disk's
+  room is in use, and never falls as that fills. That the pauses follow it, and that this room leaves
+  out bad blocks, are only tested.
 - **A change during a flush.** A block that's written stays unsaved until a later request takes it,
   however earlier requests end. After that, `read` still finds it until a request for it is reported
   as saved. Only a discard of its file drops it sooner.
@@ -225,11 +226,12 @@ Those proofs stop short of these things, which are only tested:
   top of newer ones.
 - **How saves end.** A save is in progress until it ends, and succeeds only once its blocks have landed.
 - **The records that the rules go by.** Those are how many blocks each disk holds, which blocks are in
-  each request, who has credit, who's waiting for how much room, and which files are held back.
+  each request, which are bad, who has credit, who's waiting for how much room, and which files are
+  held back.
 
-Checked at run time, by a panic: a block goes into a request only if it's unsaved and no other request
-has it, even a discarded file's, and into a save's request only if a save needs it. Only a block that's still its file's is retried. A disk never gives
-back more blocks than it holds.
+Checked at run time, by a panic: a block goes into a request only if it's unsaved and no other
+request has it, even a discarded file's, and into a save's request only if a save needs it. Only a
+block that's still its file's is retried. A disk never gives back more blocks than it holds.
 
 Only tested, against a plain model with disks that fail and reorder requests (tests/model.tests). It
 runs on fixed and drawn settings, with up to three disks, three listed groups, eight writers and a
@@ -248,7 +250,8 @@ clock that can go back:
 - A writer that takes room leaves enough for those ahead of it in line. On its turn it gets what it's
   owed with no pause, or else a block, and no room is kept for one that has lost its place.
 - Nobody waits for an overdue file until saves have had the disk for a thirtieth of `max_age`. Once
-  a block of a small one must have been noticed, heavy writers get no new blocks in, beyond what they're owed.
+  a block of a small one must have been noticed, going by its own age, heavy writers get no new
+  blocks in, beyond what they're owed.
 - A disk counts as slow until it has saved something, and `next_retry` is exact.
 - Each writer's report of waits is exactly what it was told to sleep, and what its saves took.
   Each group's adds those up, with its forgotten writers' and their saves.
@@ -259,14 +262,14 @@ allows either answer.
 The speed estimates, the shares, the length of pauses, and the turns among overdue files are tested
 by examples, and by simulated workloads of up to 600 writers (demo/studio.tests). Those also test
 that crowds of savers leave the reserve to the artist. That a refused writer gets in, however its
-scene is split, and how soon, is tested on fixed and drawn crowds (tests/room.tests), and so is how soon a returning writer's save
-ends (tests/favor.tests). That files land while heavy writers save, and how soon, is tested on fixed
-and drawn workloads, with the default ages (tests/aging.tests). That groups get their parts of a
-disk's speed, that a crowd with no credit lets files land, and that a save ends whatever the
-weights, are tested on fixed and drawn workloads (tests/farm.tests). That a disk stays busy
-beside bad files, that one which fails everything is slow, and that files land while failed saves are retried, are too (tests/failing.tests). That
-heavy writers' discarded saves can't keep a file unsaved is tested by examples (tests/discard.tests). That logs' saves keep up is tested on fixed and drawn logs
-(tests/logs.tests). That the work keeps in
-step with the calls is tested on runs of 80,000 writes, saves and discards (tests/growth.tests), except
-that each save after a failed one goes through its whole file again. Nothing has been run on a real
-disk.
+scene is split, and how soon, is tested on fixed and drawn crowds (tests/room.tests), and so is how
+soon a returning writer's save ends (tests/favor.tests). That files land while heavy writers save,
+and how soon, is tested on fixed and drawn workloads, with the default ages (tests/aging.tests). That
+groups get their parts of a disk's speed, that a crowd with no credit lets files land, and that a
+save ends whatever the weights, are tested on fixed and drawn workloads (tests/farm.tests). That a
+disk stays busy beside bad files, that one which fails everything is slow, and that files land while
+failed saves are retried, are too (tests/failing.tests). That heavy writers' discarded saves can't
+keep a file unsaved is tested by examples (tests/discard.tests). That logs' saves keep up is tested
+on fixed and drawn logs (tests/logs.tests). That the work keeps in step with the calls is tested on
+runs of 80,000 writes, saves and discards (tests/growth.tests), except that each save after a failed
+one goes through its whole file again. Nothing has been run on a real disk.

@@ -368,8 +368,8 @@ spec fn Pacer.group_of(self, writer: Writer) -> Group {
   @writers.get(writer)?.group else groups.find(@config, @newcomers.get(writer))
 }
 
-// No pause would make bad blocks drain, so writers are paced by the room that those leave. The
-// blocks may be inside the reserve too.
+// No pause would make bad blocks drain, so writers are paced by the room that those leave. Some
+// of them may be in the reserve, so there can be more than the disk holds outside it.
 fn level(allowance: Allowance, disk: Size, limit: Blocks, bad_blocks: Size) -> Level {
   held = max(allowance.accounts[disk].ordinary - bad_blocks, 0)
   Level { held, limit: held + allowance.ordinary_room(disk, limit) }

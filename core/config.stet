@@ -32,7 +32,8 @@ pub data Config {
   // `max_age` is for small files too if it's the shorter.
   small_file_age: Span = 1s,
   max_age: Span = 30s,
-  // How long the blocks of a failed request rest before they're flushed again.
+  // How long the blocks of a failed request rest before they're flushed again. A file whose saves
+  // keep failing has them fail at once meanwhile.
   retry_delay: Span = 1s,
   // A group's number is its position here. Writers who are put in none share one more, with a
   // weight of 1 and a credit of `small_save`.
