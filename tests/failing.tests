@@ -45,6 +45,14 @@ test "nor do two that come while it's busy" {
   expect night.landing_speed(30s, 120s) >= 100
 }
 
+test "nor do jobs that are still writing bad frames, a block after each good one" {
+  bad = Job { ..bad_frame, file_blocks: 11 * mib, starts: 1028ms }
+  good = Job { ..render, files: 1, starts: 1028ms }
+  var night = beside_a_busy_disk(List.filled(4, bad) + [good], 0s)
+  night.run_until(4s)
+  expect night.totals[0].blocks == good.file_blocks
+}
+
 test "a disk that fails everything doesn't take the spare from one that works" {
   set_time_limit(120s)
   var night = beside_a_busy_disk(List.filled(4, Job { ..render, fails_until: for_good }), 1ms)
