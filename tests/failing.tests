@@ -20,7 +20,12 @@ const bad_frame = Job { ..render, files: 1, fails_until: for_good }
 fn beside_a_busy_disk(jobs: [Job], write_time: Duration) -> Studio {
   all = jobs.list() + List.filled(2, Job { ..render, disk: 1 })
   groups = [GroupConfig { weight: 1, credit: 0 }].list()
-  Studio.new(512 * mib, [array, array], all.map(job => Job { ..job, write_time }), groups)
+  Studio.new(
+    512 * mib,
+    [array, array],
+    all.map(job => Job { ..job, write_time: job.write_time + write_time }),
+    groups,
+  )
 }
 
 // How many MiB a second land on the first disk between two times.
@@ -86,6 +91,32 @@ test "a disk that saves its good blocks stays busy with them, whenever bad ones 
   jobs = mishap.jobs_like(Job { ..render, saves }).map(job => Job { ..job, group })
   var night = beside_a_busy_disk(jobs, 1us * write_micros)
   expect night.landing_speed(10s, 15s) >= 100
+}
+
+type Phase = Int where 0 <= it < 200
+
+// The slow job adds a bad block as often as a paused writer can come back, to one file or to a new
+// one each time.
+test "a disk stays busy with good blocks while new bad ones keep coming, in step with them or not" (
+  phase_ms: Phase,
+  is_one_file: Bool,
+) {
+  set_time_limit(120s)
+  blocks = if is_one_file { 100 } else { 1 }
+  slow = Job { ..bad_frame, file_blocks: blocks, write_blocks: 1, files: 100 / blocks }
+  jobs = [
+    bad_frame,
+    Job {
+      ..slow,
+      write_time: if is_one_file { 200ms } else { 0s },
+      thinks: 200ms,
+      starts: 1ms * phase_ms,
+    },
+    Job { ..render, starts: 2s, group: 0 },
+  ]
+
+  var night = beside_a_busy_disk(jobs, 0s)
+  expect night.landing_speed(4s, 8s) >= 100
 }
 
 test "a disk that has begun to fail everything counts as slow, whatever it failed or saved before" (
