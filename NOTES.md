@@ -126,8 +126,11 @@
 - An idle disk keeps its share. One that's never been used counts as slow, and one that stalls or
   fails gets slower. A share that shrinks does so as the disk drains.
 - Blocks that have failed, and haven't landed since, are bad while their disk has saved something
-  since it last failed a request with none of them. A discarded file's requests don't count for that.
-  A failed request with any bad blocks counts neither for the disk's speed nor against it.
+  since it last failed a request with none of them, or within `max_pause` and a second more. A
+  discarded file's requests don't count for that.
+- A failed request with any bad blocks counts neither for the disk's speed nor against it. Bad blocks
+  still count toward the pauses for a write to a file that has saved nothing since new blocks of its
+  own last failed.
 - A disk with room in its queue is given work at once. Nothing is delayed to let a run grow.
 - Runs are ranked by their length within a stretch, in powers of two, and the first to reach a rank
   goes first. A long run that continues the last request beats them all.

@@ -101,10 +101,10 @@ back in the same way.** Forty with 64 MiB, who saved 10 MiB a second apart, kept
 - **Shares.** Each disk has its guarantee, and the rest of the allowance is divided by measured
   speed. Part of each guarantee is a reserve that only small writes can use.
 - **Bad blocks.** If a disk saves new blocks but keeps failing some old ones, those are *bad*, and
-  their retries don't count against its speed. Pauses go by the room that they leave, and the disk's
-  part of the spare is at least enough for them, up to an even part. So it stays busy with good
-  blocks, but for the time that the retries take. A disk that fails new blocks, and saves none, still
-  counts as slow.
+  their retries don't count against its speed. Pauses for good blocks go by the room that they leave,
+  and the disk's part of the spare is at least enough for them, up to an even part. So it stays busy
+  with good blocks, but for the time that the retries take. A disk that fails new blocks, and saves
+  none, still counts as slow.
 - **Pauses.** Unless saves hold a file back (below), nobody pauses until a disk holds half of what it
   may. Then pauses grow with the level, up to 200 ms each, and at three quarters the writers match
   the disk. A writer who has rested for 5 s can write its credit, 512 blocks by default, with no pause.

@@ -300,7 +300,10 @@ pub fn Pacer.write(
   may_use_reserve = is_light and fits_small_save
   prove is_light == (offered <= credit) and offered == run.count
   prove fits_small_save == (offered <= small_credit)
-  bad_blocks = disk.failures.bad_blocks()
+
+  // A failing file isn't spared its disk's bad blocks, or a disk that has just died would fill up
+  // before that was known.
+  bad_blocks = if disk.failures.is_failing(file.id) { 0 } else { disk.failures.bad_blocks(@now) }
   slice = pace.slice(level(@allowance, file.disk, limit, bad_blocks), fair_speed, @config)
 
   edit line = @lines[file.disk]
@@ -639,7 +642,7 @@ fn Pacer.advance(edit self, disk: Size, now: Duration) {
   if @now - @divided_at < division_interval { return }
   @divided_at = @now
   speeds = @disks.map(other => other.speed.blocks_per_second(@now))
-  bad_blocks = @disks.map(other => other.failures.bad_blocks())
+  bad_blocks = @disks.map(other => other.failures.bad_blocks(@now))
   shares.divide(edit @limits, speeds, bad_blocks, @allowance)
 }
 

@@ -233,6 +233,49 @@ test "a disk that fails every request at once doesn't keep its speed or its shar
   expect pacer.disk_status(0).blocks_per_second < 100.0 and pacer.disk_status(1).share > 90_000
 }
 
+test "a disk stays busy with a file's good blocks, though its first ones are bad" {
+  disks = List.filled(2, DiskConfig { guaranteed: 2000 })
+  var pacer = Pacer.new(Config { allowance: 104_000, block_size: 1, small_save: 0, disks })
+  var now = pacer.warm_up(1, 0s), block = 5000, due = now + 5s
+  expect pacer.put(frame, 0, "b".repeat(4000), now) == 4000
+  end = now + 25s
+  while now < end {
+    while now >= due {
+      written = pacer.write(artist, frame, block, "g".repeat(1000), now)
+      block += written.blocks
+      due = now + written.pause
+    }
+
+    request = pacer.next_request(0, now)
+    now += 8ms + 100us * (request?.blocks else 0)
+    if request is some(ended) {
+      pacer.complete(ended, if ended.first_block < 4000 { :failed } else { :saved }, now)
+    }
+  }
+
+  // The disk can write 200,000 blocks in that time, less its seeks and retries.
+  expect block >= 170_000
+}
+
+test "a slow disk that dies doesn't fill up with the spare before that's known" {
+  disks = List.filled(2, DiskConfig { guaranteed: 2000 })
+  var pacer = Pacer.new(Config { allowance: 104_000, block_size: 1, disks })
+  var now = pacer.warm_up(1, 0s), block = 0
+  _ = pacer.put(scene, 0, "s", now)
+  request = pacer.issue(now)
+  now += 1s
+  pacer.complete(request, :saved, now)
+  end = now + 5s
+  while now < end {
+    written = pacer.write(render, frame, block, "f".repeat(256), now)
+    block += written.blocks
+    while pacer.next_request(0, now) is some(next) { pacer.complete(next, :failed, now) }
+    now += 1ms + written.pause
+  }
+
+  expect pacer.disk_status(0).unsaved <= 2000
+}
+
 // Writes ten blocks at a time to disk 0, which does nothing, until there's no room. It returns the
 // time then, and each pause beside the level that earned it.
 fn Pacer.flood(edit self) -> (Duration, List<(Int, Duration)>) {

@@ -153,7 +153,7 @@ pub fn Disk.complete(
   flush = @issued.swap_remove(id) else panic("the request has been issued")
   if @is_working_for_saves() { @count_saving_time(now) }
   @has_issued_for_save = false
-  if not is_saved and @failures.is_bad(flush.run) {
+  if not is_saved and @failures.is_bad(flush.run, now) {
     @speed.note_unmeasured(flush.run.count, now)
   } else {
     @speed.note_ended(flush.run.count, is_saved, now)
@@ -166,7 +166,7 @@ pub fn Disk.complete(
 
   ended_saves = @saves.note_ended(id, flush.run, is_saved)
   if is_saved {
-    @failures.note_saved(flush.run, not ended_saves.is_empty())
+    @failures.note_saved(flush.run, not ended_saves.is_empty(), now, config)
     return Completed { freed_pages: @backlog.end_flush(flush, true, now, edit pages), ended_saves }
   }
 
