@@ -14,6 +14,9 @@ pub data Job {
   write_time: Duration = 0s,
   // How many blocks it skips after each write, to scatter them.
   gap: Size = 0,
+  // The order in which it writes a file's pieces, if the file is a whole number of `write_blocks`.
+  // With none, it goes forward.
+  order: List<Size>? = none,
   saves: Bool = false,
   starts: Duration = 0s,
   // How long it works between one file and the next.
@@ -147,11 +150,11 @@ fn Studio.write(edit self, id: Size) {
   writer = @writer(id)
   edit progress = @progress[id]
   if progress.written < job.file_blocks {
-    first = progress.written + progress.written / job.write_blocks * job.gap
-    count = min(
-      job.write_blocks - progress.written % job.write_blocks,
-      job.file_blocks - progress.written,
-    )
+    pieces_done = progress.written / job.write_blocks
+    offset = progress.written % job.write_blocks
+    piece = if job.order is some(order) { order[pieces_done] } else { pieces_done }
+    first = piece * (job.write_blocks + job.gap) + offset
+    count = min(job.write_blocks - offset, job.file_blocks - progress.written)
     written = @pacer.write(writer, file, first, @zeros[..count], @now)
     progress.written += written.blocks
     progress.wakes = @now + job.write_time + written.pause

@@ -7,6 +7,9 @@ import ../simulated { Model }
 const mib = 256
 
 const slow_disk = Model { blocks_per_second: 30 * mib, seek: 8ms }
+const slow_drive = Drive { name: "disk", guaranteed: 8 * mib, model: slow_disk }
+const fast_disk = Model { blocks_per_second: 180 * mib, seek: 8ms }
+const fast_drive = Drive { name: "disk", guaranteed: 32 * mib, model: fast_disk }
 
 const artist = Job {
   name: "artist",
@@ -28,7 +31,7 @@ const scatterer = Job {
 }
 
 fn cramped_studio(jobs: List<Job>, groups: List<GroupConfig> = []) -> Studio {
-  Studio.new(8 * mib, [Drive { name: "disk", guaranteed: 8 * mib, model: slow_disk }], jobs, groups)
+  Studio.new(8 * mib, [slow_drive], jobs, groups)
 }
 
 fn Studio.longest_wait(self) -> Duration {
@@ -356,32 +359,91 @@ test "no room is kept for a piece that hasn't been offered" {
   expect bench.offer(d).blocks == 12
 }
 
-// Runs twelve scenes among some jobs that start 1 ms apart, and returns the longest that one took.
-fn slowest_scene(
+// Has A offer some blocks of any file.
+fn Bench.offer_at(edit self, file: Int, first: Size, blocks: Size) -> Written {
+  @pacer.write(Writer { id: a }, File { disk: 0, id: file }, first, "x".repeat(blocks), @now)
+}
+
+test "a place in line ends with the first piece of its fourth run" {
+  var bench = piece_waiting()
+  for first in [0, 2, 100, 98, 200, 300] {
+    expect bench.offer_at(a, first, 2) == Written { blocks: 2, pause: 0s }
+  }
+
+  expect bench.offer_at(a, 302, 2).blocks == 0
+}
+
+const scene_count = 12
+
+// Runs twelve scenes, 5 s apart, among some jobs that start 1 ms apart.
+fn scenes_among(
   allowance: pacer.Blocks,
   drive: Drive,
   jobs: [Job],
-  write_blocks: Size,
-) -> Duration {
-  scenes = List.filled_by(12, at => Job { ..artist, write_blocks, starts: 15s + 5s * at, files: 1 })
+  scene: Job,
+  end: Duration,
+) -> Studio {
+  scenes = List.filled_by(scene_count, at => Job { ..scene, starts: 15s + 5s * at, files: 1 })
   crowd = List.filled_by(jobs.size, at => Job { ..jobs[at], starts: 1ms * at })
   var night = Studio.new(allowance, [drive], scenes + crowd)
-  night.run_until(80s)
-  progress = night.progress[..scenes.size]
+  night.run_until(end)
+  night
+}
+
+fn Studio.slowest_scene(self) -> Duration {
+  progress = @progress[..scene_count]
   expect progress.all(scene => scene.files == 1)
   progress.map(scene => scene.slowest_file).max() else 0s
 }
 
 test "a scene is saved among 400 jobs with a new writer for each frame, however it's split" {
   set_time_limit(120s)
-  model = Model { blocks_per_second: 180 * mib, seek: 8ms }
-  drive = Drive { name: "disk", guaranteed: 32 * mib, model }
   job = Job { ..saver, file_blocks: 2 * mib, thinks: 0s, changes_writer: true }
-  expect slowest_scene(512 * mib, drive, List.filled(400, job), each(mib, 16, 1)) < 10s
+  scene = Job { ..artist, write_blocks: each(mib, 16, 1) }
+  expect scenes_among(512 * mib, fast_drive, List.filled(400, job), scene, 80s).slowest_scene()
+    < 10s
+}
+
+fn slowest_among_savers(scene: Job, end: Duration) -> Duration {
+  scenes_among(8 * mib, slow_drive, List.filled(150, saver), scene, end).slowest_scene()
 }
 
 test "a scene is saved among a rested crowd that keeps the reserve full, however it's split" {
   set_time_limit(120s)
-  drive = Drive { name: "disk", guaranteed: 8 * mib, model: slow_disk }
-  expect slowest_scene(8 * mib, drive, List.filled(150, saver), each(mib, 16, 1)) < 10s
+  expect slowest_among_savers(Job { ..artist, write_blocks: each(mib, 16, 1) }, 80s) < 10s
+}
+
+test "a scene of up to three runs is prompt in that crowd, forward or backward" {
+  set_time_limit(120s)
+  forward = List.filled_by(mib, block => Size(block))
+  order = each(forward, forward.reversed(), forward[128..] + forward[1..128] + [0])
+  expect slowest_among_savers(Job { ..artist, write_blocks: 1, order }, 80s) < 3s
+}
+
+test "a scene that's scattered still gets in among that crowd" {
+  set_time_limit(120s)
+  (write_blocks, limit) = each((16, 15s), (1, 5m))
+  order = List.filled_by(mib / write_blocks, at => Size(at)).sorted_by(at => at % 2)
+  expect slowest_among_savers(Job { ..artist, write_blocks, order }, 70s + limit) < limit
+}
+
+test "neither scenes nor jobs wait long behind jobs that scatter single blocks" {
+  set_time_limit(120s)
+  (jobs, scene_limit, wait_limit) = each((100, 10s, 10s), (20, 130ms, 5s))
+  night = scenes_among(8 * mib, slow_drive, List.filled(jobs, scatterer), artist, 200s)
+  expect night.longest_wait() <= wait_limit and night.slowest_scene() < scene_limit
+}
+
+test "nor do they on a large, fast disk, behind 400 jobs that scatter blocks or tiles" {
+  set_time_limit(120s)
+  write_blocks = each(1, 16)
+  jobs = List.filled(400, Job { ..scatterer, write_blocks, gap: 3 * write_blocks })
+  night = scenes_among(512 * mib, fast_drive, jobs, artist, 200s)
+  expect night.longest_wait() <= 20s and night.slowest_scene() < 20s
+}
+
+test "jobs that write small frames and never save don't keep each other waiting long" {
+  set_time_limit(120s)
+  jobs = List.filled(100, Job { name: "frames", disk: 0, file_blocks: 4 })
+  expect scenes_among(8 * mib, slow_drive, jobs, artist, 200s).longest_wait() <= 10s
 }
