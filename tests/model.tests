@@ -311,7 +311,7 @@ fn World.write(edit self, writer: Writer, file: File, first: Size, count: Size) 
     most: if may_be_small { had.most } else { 0 },
   }
 
-  @lines[file.disk].note_write(writer, count, on_credit, written, @now)
+  @lines[file.disk].note_write(writer, file, first, count, on_credit, written, @now)
   must_wait = not may_be_light and @ages[file.disk].must_be_catching_up()
   if must_wait { expect new_blocks <= owed.most }
   @store(taken)
@@ -684,6 +684,22 @@ test "the rules hold while writers wait for room" (seed: u16, is_cramped: Bool) 
   var rng = random.new(seed)
   config = if is_cramped { settings.cramped() } else { settings.drawn(edit rng) }
   check_steps(config, List.filled_by(300, _ => crowded_step(edit rng)))
+}
+
+// The same, but three writers offer short pieces close together, so that some continue a run.
+fn scattering_step(edit rng: random.Rng) -> Step {
+  match crowded_step(edit rng) {
+    :write(id, _, _, count) if id < 6 =>
+      :write(id % 3, rng.below(8) / 7, 60 + rng.below(8), 1 + count % 3)
+    step => step
+  }
+}
+
+test "the rules hold while writers who are owed room scatter their pieces" (seed: u16) {
+  set_time_limit(120s)
+  var rng = random.new(seed)
+  config = Config { ..settings.cramped(), small_save: 40 }
+  check_steps(config, List.filled_by(300, _ => scattering_step(edit rng)))
 }
 
 // Many saves of a few files overlap, and the disk's requests are too short to finish one at once.

@@ -3,7 +3,7 @@
 // The model can't always tell whether a refused write fitted in its writer's credit. So it keeps
 // the least and the most that each writer can be owed, and works out what room must be kept for
 // them, and what room may be.
-import pacer { Writer, Written }
+import pacer { File, Writer, Written }
 
 // The least and the most that a number can be.
 pub data Bounds { least: Int = 0, most: Int = 0 }
@@ -20,6 +20,13 @@ fn Bounds.less(self, blocks: Int) -> Bounds {
   Bounds { least: max(@least - blocks, 0), most: max(@most - blocks, 0) }
 }
 
+// The blocks that were taken from one write.
+type Piece { file: File, blocks: List<Int> }
+
+fn Piece.touches(self, other: Piece) -> Bool {
+  @file == other.file and @blocks.any(block => other.blocks.any(near => (block - near).abs() <= 1))
+}
+
 type Place {
   writer: Writer,
   began: Duration,
@@ -31,9 +38,16 @@ type Place {
   refused: Bounds = Bounds {},
   // What's left of its latest write.
   offered: Int = 0,
-  taken: Int = 0,
+  pieces: List<Piece> = [],
   // If this is false, the writer may have left, and may since have taken a later place.
   is_certain: Bool = true,
+}
+
+fn Place.taken(self) -> Int { @pieces.sum(piece => piece.blocks.size) }
+
+fn Place.runs(self) -> Int {
+  starts = List.filled_by(@pieces.size, at => at == 0 or not @pieces[at].touches(@pieces[at - 1]))
+  starts.count(starts_run => starts_run)
 }
 
 pub type Places { small_save: Int, places: List<Place> = [] }
@@ -53,6 +67,8 @@ pub fn Places.forget(edit self, writer: Writer) { @places.retain(place => place.
 pub fn Places.note_write(
   edit self,
   writer: Writer,
+  file: File,
+  first: Int,
   blocks: Int,
   credit: Bounds,
   written: Written,
@@ -68,18 +84,18 @@ pub fn Places.note_write(
   place.due = now + written.pause
   place.is_refused = is_refused
   place.offered = blocks - written.blocks
-  place.taken += written.blocks
   if is_refused {
     place.owed = place.owed.at_least(credit.at_most(@small_save))
     place.refused = place.refused.at_least(credit.at_most(blocks))
   } else {
+    place.pieces.push(Piece { file, blocks: List.filled_by(written.blocks, at => first + at) })
     place.owed = place.owed.less(written.blocks)
     place.refused = place.refused.less(written.blocks)
     if place.owed.least == 0 { place.is_certain = false }
     if place.owed.most == 0 {
       @forget(writer)
-    } else if place.is_certain and place.taken >= @small_save {
-      at_the_back = Place { ..place, began: now, has_turn: false, taken: 0 }
+    } else if place.is_certain and (place.taken() >= @small_save or place.runs() == 4) {
+      at_the_back = Place { ..place, began: now, has_turn: false, pieces: [] }
       @forget(writer)
       @places.push(at_the_back)
     }
@@ -105,7 +121,7 @@ pub fn Places.owed_to(self, writer: Writer) -> Bounds {
 
 fn Places.owed_at(self, place: Place) -> Bounds {
   if not place.is_certain { return Bounds { most: place.owed.most } }
-  place.owed.at_most(@small_save - place.taken)
+  place.owed.at_most(@small_save - place.taken())
 }
 
 // The room that's kept from a writer for those ahead of it, or from any that has no turn. A heavy

@@ -1,5 +1,6 @@
 // Writers who are refused get room in the order in which their waits began.
 import pacer { Config, DiskConfig, File, GroupConfig, Pacer, Writer, Written }
+import random
 import ../demo/studio { Drive, Job, Studio }
 import ../simulated { Model }
 
@@ -46,25 +47,19 @@ test "the artist gets in among a rested crowd that keeps the reserve full" {
   expect night.totals[0].blocks * 100 >= 45 * 90 * slow_disk.blocks_per_second
 }
 
-test "nobody waits long for room among jobs with no credit that scatter single blocks" {
+test "nobody waits long for room among jobs that scatter single blocks, with or without credit" {
   set_time_limit(120s)
-  jobs = List.filled(100, Job { ..scatterer, group: 0 })
+  group: Size? = each(none, 0)
+  jobs = List.filled(100, Job { ..scatterer, group })
   var night = cramped_studio(jobs, [GroupConfig { weight: 1, credit: 0 }])
   night.run_until(120s)
   expect night.longest_wait() <= 5s
 }
 
-// How long the disk takes to write the credit of some writers, in runs of this length.
-fn time_for_credit(writers: Size, run_blocks: Size) -> Duration {
-  (slow_disk.seek * 512.ceil_div(run_blocks) + 1s * 512 / slow_disk.blocks_per_second) * writers
-}
-
-test "if those jobs have credit, nobody waits much longer than the disk takes to write it" {
-  set_time_limit(120s)
-  limit = 5s + time_for_credit(100, 1)
-  var night = cramped_studio(List.filled(100, scatterer))
-  night.run_until(limit + 30s)
-  expect night.longest_wait() <= limit
+// How long the disk takes to write four runs of this length for each of some writers, or else all
+// their credit.
+fn time_for_places(writers: Size, run_blocks: Size) -> Duration {
+  (slow_disk.seek * 4 + 1s * min(4 * run_blocks, 512) / slow_disk.blocks_per_second) * writers
 }
 
 type CrowdSize = Int where 1 <= it <= 150
@@ -75,8 +70,8 @@ type RestMs = Int where 0 <= it <= 2000
 // writer's turn counts, for the reserve's part of the room, and for files that are held back.
 //
 // But a writer that goes on to its next frame within a second, with no save, keeps its place for
-// all of its credit.
-test "however a crowd writes, rests and saves, the artist waits for little more than it's owed" (
+// four frames. The limit is longer only where a line of those needs it, which is under 11 s.
+test "however a crowd writes, rests and saves, the artist waits for room for only a few seconds" (
   size: CrowdSize,
   file_blocks: FrameSize,
   rest_ms: RestMs,
@@ -88,8 +83,29 @@ test "however a crowd writes, rests and saves, the artist waits for little more 
   var night = cramped_studio([Job { ..artist, starts: 2s }].list() + List.filled(size, job))
   night.run_until(20s)
   keeps_place = not saves and not changes_writer and job.thinks <= 1s
-  limit = 8s + if keeps_place { time_for_credit(size, file_blocks) } else { 0s }
+  limit = if keeps_place { max(8s, 1s + time_for_places(size, file_blocks)) } else { 8s }
   expect night.waits(0).blocked.longest <= limit
+}
+
+type PieceCount = Int where 1 <= it <= 100
+type Gap = Int where 0 <= it <= 200
+
+// The 3 s are for the second before a writer's turn counts, for the pauses between its tries, and
+// for what the disk already holds. A run of several pieces gets a second more, since no room is
+// kept for its later ones, and writers further back may take it meanwhile.
+test "however jobs scatter their writes, nobody waits much longer than four runs of each take" (
+  size: CrowdSize,
+  write_blocks: FrameSize,
+  pieces: PieceCount,
+  gap: Gap,
+) {
+  set_time_limit(120s)
+  job = Job { ..scatterer, file_blocks: pieces * write_blocks, write_blocks, gap }
+  run_blocks = if gap == 0 { job.file_blocks } else { write_blocks }
+  limit = time_for_places(size, run_blocks) + if run_blocks == write_blocks { 3s } else { 4s }
+  var night = cramped_studio([Job { ..artist, starts: 2s }].list() + List.filled(size, job))
+  night.run_until(limit + 10s)
+  expect night.longest_wait() <= limit
 }
 
 // One disk of 64 blocks, of which 16 are its reserve. Each writer appends to a file of its own.
@@ -284,21 +300,37 @@ test "a writer that comes back when it's told gets in, whatever new writers take
   }
 }
 
-// Has A write a scene, and expects it to get in within 5 s. A new piece starts after each block
-// whose bit is set in `cuts`.
-fn Bench.write_scene(edit self, blocks: Size, cuts: u16, grab: Grab) {
-  deadline = @now + 5s
-  var due = @now, done = 0
-  while done < blocks {
-    expect @now < deadline
-    if @now < due {
-      @pass_with_newcomers(grab)
-      continue
-    }
+// Has A offer some blocks of any file.
+fn Bench.offer_at(edit self, file: Int, first: Size, blocks: Size) -> Written {
+  @pacer.write(Writer { id: a }, File { disk: 0, id: file }, first, "x".repeat(blocks), @now)
+}
 
-    written = @offer(a, min((cuts >> done).trailing_zeros() + 1, blocks - done))
-    done += written.blocks
-    due = @now + written.pause
+// The first block and the size of each piece of a scene. A new piece starts after each block whose
+// bit is set in `cuts`.
+fn cut_scene(first: Size, blocks: Size, cuts: u16) -> List<(Size, Size)> {
+  var pieces = List<(Size, Size)>(), done = 0
+  while done < blocks {
+    size = min((cuts >> done).trailing_zeros() + 1, blocks - done)
+    pieces.push((first + done, size))
+    done += size
+  }
+
+  pieces
+}
+
+// Has A write a scene, and expects it to get in within the limit.
+fn Bench.write_scene(edit self, pieces: [(Size, Size)], grab: Grab, limit: Duration = 5s) {
+  deadline = @now + limit
+  var due = @now
+  for (first, blocks) in pieces {
+    var done = 0
+    while done < blocks {
+      while @now < due { @pass_with_newcomers(grab) }
+      expect @now < deadline
+      written = @offer_at(a, first + done, blocks - done)
+      done += written.blocks
+      due = @now + written.pause
+    }
   }
 
   while @now < due { @pass_with_newcomers(grab) }
@@ -316,9 +348,20 @@ test "a scene that would be a small write gets in however it's split, and so doe
   grab: Grab,
 ) {
   var bench = Bench.new()
-  bench.write_scene(blocks, cuts, grab)
+  bench.write_scene(cut_scene(0, blocks, cuts), grab)
   for _ in 0..7 * rests { bench.pass_with_newcomers(grab) }
-  bench.write_scene(rests, cuts, grab)
+  bench.write_scene(cut_scene(blocks, rests, cuts), grab)
+}
+
+test "a scene gets in whatever the order of its pieces, with at most a wait for every four" (
+  blocks: SceneSize,
+  cuts: u16,
+  seed: u16,
+  grab: Grab,
+) {
+  var bench = Bench.new(), pieces = cut_scene(0, blocks, cuts), rng = random.new(seed)
+  rng.shuffle(edit pieces)
+  bench.write_scene(pieces, grab, 5s * pieces.size.ceil_div(4))
 }
 
 // A's piece of 4 blocks and four writes of 16 have waited since the first half second, and the disk
@@ -357,11 +400,6 @@ test "no room is kept for a piece that hasn't been offered" {
   var bench = piece_waiting()
   expect bench.offer(a, 4) == piece
   expect bench.offer(d).blocks == 12
-}
-
-// Has A offer some blocks of any file.
-fn Bench.offer_at(edit self, file: Int, first: Size, blocks: Size) -> Written {
-  @pacer.write(Writer { id: a }, File { disk: 0, id: file }, first, "x".repeat(blocks), @now)
 }
 
 test "a place in line ends with the first piece of its fourth run" {
