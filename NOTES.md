@@ -1,11 +1,7 @@
 # Notes
 
 ## Open questions
-- **Is a wait of minutes all right, behind writers that scatter blocks and never save?** Each keeps its
-  place for up to `small_save` blocks, however they're split, and each of those can cost a seek. Behind
-  100 of them on a full disk, a writer waited 406 s. The ticket says that others may wait longer, so
-  that stands. Owing only the writes that continue the refused one would prevent it, but then a scene
-  that's written out of order wouldn't be owed.
+None.
 
 ## Rules that must always hold
 1. Unsaved data never exceeds the allowance.
@@ -26,7 +22,7 @@
    writer's credit, and would also fit had its group's credit been `small_save`.
 8. On a disk that works, a small write that's refused gets in, whatever the others write, if its
    writer comes back when it's told. So does a scene that would be a small write in one piece,
-   however it's split.
+   however it's split, and in whatever order.
 9. Writers in a group with no credit never use the reserve, never have a favored save, and can't keep
    a file unsaved forever, however many there are and however often they're replaced.
 10. No weight shuts a group out: on a disk that works, every save ends.
@@ -38,6 +34,7 @@
 14. A program that never discards builds, and gets the same answers, as before there was `discard`,
     but for later changes that are for every program.
 15. Retrying the saves of files that keep failing can't keep another file unsaved forever.
+16. One place in line is good for at most four runs, and at most `small_save` blocks.
 
 ## Other rules
 - A block changed during its flush takes two blocks of the allowance until that flush ends.
@@ -107,9 +104,13 @@
 - If a refused write was small, as rule 7 has it, the writer is owed the credit that it had then, up
   to `small_save` blocks, for that write and its next ones. Each block that it gets in counts, even a
   rewritten one. Another such refusal raises what it's owed to the credit that it had by then.
-- One place is good for `small_save` blocks. A writer that's still owed more goes to the back of the
-  line for the rest, and one that's owed nothing leaves with its first block. Blocks that are owed
-  aren't heavy, so the time that a line of them takes is outside rule 6.
+- A place ends after `small_save` blocks, or the first piece of its fourth run. A writer that's still
+  owed more goes to the back of the line for all the rest, with new counts and a new wait for its turn.
+  One that's owed nothing leaves with its first block. Blocks that are owed aren't heavy, so the time
+  that a line of them takes is outside rule 6.
+- The pieces that get in on one place are in the same run while each touches or overlaps the one
+  before it, in the same file and on either side. Only the blocks that were taken count, even
+  rewritten ones, and even before the writer has its turn.
 - A writer that begins any save on that disk is no longer owed its next writes, and loses its place
   for them. It keeps its place for the rest of a small write that was refused, or if it's owed nothing.
 - Room is kept outside the reserve for what's owed and has been offered, or else for one block of a

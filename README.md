@@ -110,11 +110,13 @@ back in the same way.** Forty with 64 MiB, who saved 10 MiB a second apart, kept
   the disk. A writer who has rested for 5 s can write its credit, 512 blocks by default, with no pause.
 - **Waits for room.** Writers who have waited for a second get room in the order in which their
   waits began, even if small writes keep refilling the reserve. One whose write was small gets all
-  of it in, with no pause on its turn, and any other gets at least a block. The first also keeps its
-  place for its next writes until it begins a save there, up to the credit that it had and at most
-  `small_save` blocks in all, so a scene gets in however it's split. Later writes may be refused
-  while room is kept for them, but never a small one while the reserve has room. A writer loses its
-  place if it's forgotten, or comes back over a second late.
+  of it in, with no pause on its turn, and any other gets at least a block. The first is also owed
+  its next writes until it begins a save there, up to the credit that it had and at most
+  `small_save` blocks in all, so a scene gets in however it's split. But one place is good for only
+  four runs of neighboring pieces: after the first piece of the fourth, the writer goes to the back
+  of the line for the rest. Later writes may be refused while room is kept for those in line, but
+  never a small one while the reserve has room. A writer loses its place if it's forgotten, or comes
+  back over a second late.
 - **Flushing.** Saves go first, then small files that have waited for 1 s and other blocks that have
   waited for 30 s, and then long runs. A disk's queue is kept to about 100 ms of work.
 - **Saves that overlap** take turns, among groups by weight and within each smallest first, and the
@@ -149,11 +151,15 @@ guarantee. Once it has, bad blocks can have an even part of the spare too: 256 M
 two disks with 32 MiB guaranteed out of 512. So discard a file that keeps failing, and stop writing it.
 
 Any other wait for room grows with what's wanted ahead of it. That can be many seconds for a rested
-writer too, if a crowd of rested writers fills the reserve. **It can be minutes if they go on writing
-scattered blocks and never save,** since each is owed all its credit: behind 100 of those, on a full
-30 MiB/s disk, it was nearly seven minutes. In a group with no credit, none waited for over 5 s. Room
-that's kept stays empty until its writer wakes, so a long line can leave a disk idle if it can write
-its whole share within `max_pause`.
+writer too, if a crowd of rested writers fills the reserve. Each place ahead is good for at most four
+runs, so behind 100 jobs that scatter single blocks, on a full 30 MiB/s disk, nobody waited for over
+5 s. Behind 400, on a 180 MiB/s one, it was under 13 s. Room that's kept stays empty until its writer
+wakes, so a long line can leave a disk idle if it can write its whole share within `max_pause`.
+
+**A scene that's scattered waits in line again for every four runs.** So write it in up to three,
+forward or backward. Among 150 jobs that save small frames on a full 30 MiB/s disk, a 1 MiB scene then
+took 1.3 s. With its even pieces first and then its odd ones, it took 5 s in pieces of 64 KiB, and 94 s
+in single blocks.
 
 A new writer counts as rested. One that goes straight from save to save stops counting once it has
 kept that up for 5 s while heavy writers have to wait, however little it writes. Saves that a discard
@@ -248,7 +254,8 @@ clock that can go back:
   take one turn in nine from the others.
 - Credit is spent and earned as NOTES.md says, and a pause is binding.
 - A writer that takes room leaves enough for those ahead of it in line. On its turn it gets what it's
-  owed with no pause, or else a block, and no room is kept for one that has lost its place.
+  owed with no pause, or else a block, and no room is kept for one that has lost its place. A place
+  ends with its fourth run, or after `small_save` blocks.
 - Nobody waits for an overdue file until saves have had the disk for a thirtieth of `max_age`. Once
   a block of a small one must have been noticed, going by its own age, heavy writers get no new
   blocks in, beyond what they're owed.
@@ -262,8 +269,8 @@ allows either answer.
 The speed estimates, the shares, the length of pauses, and the turns among overdue files are tested
 by examples, and by simulated workloads of up to 600 writers (demo/studio.tests). Those also test
 that crowds of savers leave the reserve to the artist. That a refused writer gets in, however its
-scene is split, and how soon, is tested on fixed and drawn crowds (tests/room.tests), and so is how
-soon a returning writer's save ends (tests/favor.tests). That files land while heavy writers save,
+scene is split or ordered, and how soon, is tested on fixed and drawn crowds (tests/room.tests), as is
+how soon a returning writer's save ends (tests/favor.tests). That files land while heavy writers save,
 and how soon, is tested on fixed and drawn workloads, with the default ages (tests/aging.tests). That
 groups get their parts of a disk's speed, that a crowd with no credit lets files land, and that a
 save ends whatever the weights, are tested on fixed and drawn workloads (tests/farm.tests). That a

@@ -324,7 +324,8 @@ pub fn Pacer.write(
   @allowance.charge(file.disk, stored.new_pages, limit, may_use_reserve, kept)
 
   is_all_new = stored.new_pages == stored.blocks
-  is_new_run = is_all_new and disk.backlog.is_isolated(Run { ..run, count: stored.blocks })
+  taken = Run { ..run, count: stored.blocks }
+  is_new_run = is_all_new and disk.backlog.is_isolated(taken)
   surcharge = if is_new_run { @config.disks[file.disk].run_cost } else { 0 }
   new_level = level(@allowance, file.disk, limit, bad_blocks)
   edit group_waits = @waits_by_group[state.group.number]
@@ -341,7 +342,7 @@ pub fn Pacer.write(
   if pause > 0s { crowd.join(state.group, @now + pause) }
   state.visits[file.disk].note_write(stored.blocks, @now, pause, state.group.credit, @config)
   if stored.blocks > 0 {
-    line.note_taken(writer.id, run.count, stored.blocks, @now, pause)
+    line.note_taken(writer.id, run.count, taken, @now, pause)
   } else {
     lost_credit = if may_use_reserve { whole_credit } else { 0 }
     line.note_refused(writer.id, run.count, lost_credit, @now, pause)

@@ -9,11 +9,18 @@
 // here, for that write and its next ones, since many programs write a scene in pieces.
 import sorted { SortedSet }
 import ./allowance { Blocks }
+import ./runs { Run }
 import ./sums { Sums }
 
 // How long a writer waits for its turn to count, and how late it may be in coming back.
 const patience = 1s
 const max_lateness = 1s
+
+// A place ends as soon as its writer has started this many runs. Each can cost the disk a seek, so
+// a writer who scatters its blocks would otherwise keep everyone behind it waiting.
+const runs_per_place = 4
+
+type RunCount = Int where 0 <= it < runs_per_place
 
 type Place {
   ticket: sums.Key,
@@ -30,6 +37,9 @@ type Place {
   // How many more blocks this place is good for. A writer who comes back late has earned some
   // credit again, so with no limit it could stay at the front forever.
   good_for: Blocks,
+  // How many runs the writer has started on this place, and the last piece that it got in.
+  runs: RunCount = 0,
+  last_piece: Run? = none,
 }
 
 fn Place.owed_now(self) -> Blocks {
@@ -88,6 +98,9 @@ pub spec fn Line.wanted_by_others(self, writer: Int) -> Int {
 // How many blocks a writer may add on its turn, as if they were on credit.
 pub fn Line.owed_to(self, writer: Int) -> Blocks { @places.get(writer)?.owed_now() else 0 }
 
+// The same on this place and its later ones, whether or not it has a turn.
+pub spec fn Line.owed_in_all(self, writer: Int) -> Int { @places.get(writer)?.owed else 0 }
+
 pub fn Line.is_any_owed(self) -> Bool { @catching_up_wants.total > 0 }
 
 // How much of the room that's free a writer has to leave for others. It gets what it wants or is
@@ -120,21 +133,28 @@ pub fn Line.note_refused(
   @insert(writer, Place { ..place, due: now + pause, is_refused: true, owed, refused, offered })
 }
 
-// The writer stays in line only if it's still owed more.
+// `piece` is the part of the write that was taken. The writer stays in line only if it's still owed
+// more.
 pub fn Line.note_taken(
   edit self,
   writer: Int,
   offered: Size,
-  blocks: Size,
+  piece: Run,
   now: Duration,
   pause: Duration,
 ) {
   claim @wanted_by_others(writer) == (old self).wanted_by_others(writer)
 
+  // Going to the back of the line costs a writer none of what it's owed.
+  claim @owed_in_all(writer) == max((old self).owed_in_all(writer) - piece.count, 0)
+
   place = @remove(writer) else return
+  blocks = piece.count
   if blocks >= place.owed { return }
-  next = if blocks < place.good_for {
-    Place { ..place, good_for: place.good_for - blocks }
+  is_same_run = place.last_piece is some(last) and last.touches(piece)
+  runs = if is_same_run { place.runs } else { place.runs + 1 }
+  next = if blocks < place.good_for and runs < runs_per_place {
+    Place { ..place, good_for: place.good_for - blocks, runs, last_piece: piece }
   } else {
     @place_at_the_back(now)
   }

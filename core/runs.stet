@@ -8,6 +8,11 @@ pub spec fn Run.has(self, count: Int, file: Int, block: Int) -> Bool {
   file == @file and @first <= block < @first + count
 }
 
+// Whether two runs are in the same file, and overlap or have no block between them.
+pub fn Run.touches(self, other: Run) -> Bool {
+  @file == other.file and @first <= other.first + other.count and other.first <= @first + @count
+}
+
 // The part of a run that's in one segment.
 pub data Piece { index: Int, offset: Offset, count: Size }
 

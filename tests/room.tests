@@ -411,6 +411,42 @@ test "a place in line ends with the first piece of its fourth run" {
   expect bench.offer_at(a, 302, 2).blocks == 0
 }
 
+test "a piece starts a new run unless it touches or overlaps the one before, in the same file" {
+  (file, first, is_same_run) = each(
+    (a, 7, false),
+    (a, 8, true),
+    (a, 9, true),
+    (a, 10, true),
+    (a, 12, true),
+    (a, 13, false),
+    (a, 200, false),
+    (b, 12, false),
+  )
+  var bench = piece_waiting()
+  for start in [100, 200, 10] { expect bench.offer_at(a, start, 2).blocks == 2 }
+  expect bench.offer_at(file, first, 2).blocks == 2
+  expect (bench.offer_at(a, 300, 2).blocks == 2) == is_same_run
+}
+
+test "a new place has a new count of runs, and is good for all that was still owed" {
+  var bench = piece_waiting()
+  for first in [70, 10, 20, 30] { expect bench.offer_at(a, first, 2).blocks == 2 }
+  expect bench.offer(a, 2).blocks == 0
+
+  // The others fill the disk, and then a new line forms behind A.
+  for id in b..=e { _ = bench.offer(id) }
+  for id in 200..204 { _ = bench.offer(id) }
+  for id in 204..208 { expect bench.offer(id).blocks == 0 }
+  bench.wait_until(6s)
+  bench.flush()
+  bench.now = bench.refused[a].0
+  for first in [32, 40, 50, 52] {
+    expect bench.offer_at(a, first, 2) == Written { blocks: 2, pause: 0s }
+  }
+
+  expect bench.offer_at(a, 54, 2).blocks == 0
+}
+
 const scene_count = 12
 
 // Runs twelve scenes, 5 s apart, among some jobs that start 1 ms apart.
