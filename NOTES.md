@@ -1,7 +1,12 @@
 # Notes
 
 ## Open questions
-None.
+- **Should a backward piece start a new run when there's room for only part of it?** It does, since
+  only the blocks that were taken count, and a write's first blocks are its far end. But then a scene
+  of one run isn't always as prompt as it was. Among 150 new writers of one-block frames, 100 ms apart,
+  on a full 30 MiB/s disk, 1 MiB that's written backward takes 9 s in pieces of 64 KiB and 37 s in
+  pieces of 8 KiB, where it took 2.3 s. Forward, or in single blocks, it's no slower. Counting a write
+  and its rest as one piece, by the blocks that were offered, should prevent that.
 
 ## Rules that must always hold
 1. Unsaved data never exceeds the allowance.

@@ -159,7 +159,9 @@ wakes, so a long line can leave a disk idle if it can write its whole share with
 **A scene that's scattered waits in line again for every four runs.** So write it in up to three,
 forward or backward. Among 150 jobs that save small frames on a full 30 MiB/s disk, a 1 MiB scene then
 took 1.3 s. With its even pieces first and then its odd ones, it took 5 s in pieces of 64 KiB, and 94 s
-in single blocks.
+in single blocks. Only the blocks that are taken count toward a run, so **going backward, a piece
+that's taken in parts counts as more runs.** Where room came a block at a time, a scene in backward
+pieces of 8 KiB took 37 s, against 2.4 s forward.
 
 A new writer counts as rested. One that goes straight from save to save stops counting once it has
 kept that up for 5 s while heavy writers have to wait, however little it writes. Saves that a discard

@@ -447,6 +447,38 @@ test "a new place has a new count of runs, and is good for all that was still ow
   expect bench.offer_at(a, 54, 2).blocks == 0
 }
 
+// As in `piece_waiting`, but with little room. A has got in three runs, the last being block
+// `third`, and then just blocks 10 to 12 of a write that went on to 14. The disk has since been
+// emptied.
+fn piece_cut_short(third: Size) -> Bench {
+  var bench = Bench.new(max_request: 1)
+  for id in a..=e {
+    bench.wait_until(100ms * (id + 1))
+    expect bench.offer(id, if id == a { 8 } else { 16 }).blocks == 0
+  }
+
+  bench.wait_until(3s)
+  while bench.pacer.unsaved() > 57 { bench.complete_one() }
+  bench.now = 3300ms
+  for first in [100, 200, third] { expect bench.offer_at(a, first, 1).blocks == 1 }
+  expect bench.offer_at(a, 10, 5) == Written { blocks: 3, pause: 0s }
+  bench.flush()
+  bench
+}
+
+test "a piece has to touch the blocks that were taken of the one before, to be in its run" {
+  (first, is_same_run) = each((9, true), (13, true), (14, false), (15, false))
+  var bench = piece_cut_short(9)
+  expect bench.offer_at(a, first, 1).blocks == 1
+  expect (bench.offer_at(a, 300, 2).blocks == 2) == is_same_run
+}
+
+test "a piece starts a new run if only blocks that weren't taken touch the one before" {
+  (third, is_same_run) = each((9, true), (14, false), (15, false))
+  var bench = piece_cut_short(third)
+  expect (bench.offer_at(a, 300, 2).blocks == 2) == is_same_run
+}
+
 const scene_count = 12
 
 // Runs twelve scenes, 5 s apart, among some jobs that start 1 ms apart.
