@@ -89,8 +89,8 @@
 - A request that's out when its file is discarded keeps its contents, its room and its place in the
   disk's queue until it ends, and counts toward the disk's speed. If it fails, it isn't retried and
   fails no save.
-- A new file with a discarded one's id has none of its age or size. It waits for such a request only
-  to write the same blocks, and so do its saves.
+- A new file with a discarded one's id has none of its age or size, and continues none of its runs.
+  It waits for such a request only to write the same blocks, and so do its saves.
 - A pause is binding, and is for one writer on one disk. Coming back early gets the rest of it.
 - Credit returns while the writer isn't pausing, and a writer who finds no room loses it all, however
   much its group has. The credit that it would have had with `small_save` is spent, earned and lost

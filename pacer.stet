@@ -528,6 +528,7 @@ pub fn Pacer.discard(edit self, file: File, now: Duration) -> Size {
   shortage = @shortage(file.disk)
   Completed { freed_pages, ended_saves } = @disks[file.disk].discard(file.id, @now, edit @pages)
   @allowance.release(file.disk, freed_pages, shortage)
+  @lines[file.disk].note_discarded(file.id)
   for id in ended_saves { @finish_save(id, :failed, is_rest: true) }
   freed_pages
 }

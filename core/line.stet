@@ -65,6 +65,8 @@ pub type Line {
   // Both know a writer by its id.
   places: Map<Int, Place> = Map(),
   changes: SortedSet<(Duration, Int)> = SortedSet.new(),
+  // The file of each place's last piece, and its writer.
+  last_files: SortedSet<(Int, Int)> = SortedSet.new(),
   last_ticket: Size = 0,
   // What each ticket wants, usually and while the disk is catching up with held-back files.
   usual_wants: Sums = Sums.new(),
@@ -177,6 +179,15 @@ pub fn Line.note_save_begun(edit self, writer: Int) {
   }
 }
 
+// A new file may have the same id, but no run goes on into it.
+pub fn Line.note_discarded(edit self, file: Int) {
+  while @last_files.iter().at_least((file, Int.min_value())).first() is some((found, writer))
+      and found == file {
+    place = @remove(writer) else panic("a last piece is a place's")
+    @insert(writer, Place { ..place, last_piece: none })
+  }
+}
+
 pub fn Line.leave(edit self, writer: Int) { _ = @remove(writer) }
 
 fn Line.place_at_the_back(edit self, now: Duration) -> Place {
@@ -189,6 +200,7 @@ fn Line.insert(edit self, writer: Int, place: Place) {
 
   @places[writer] = place
   _ = @changes.add((place.next_change(), writer))
+  if place.last_piece is some(piece) { _ = @last_files.add((piece.file, writer)) }
   @usual_wants.add(place.ticket, place.wants(false))
   @catching_up_wants.add(place.ticket, place.wants(true))
 }
@@ -196,6 +208,7 @@ fn Line.insert(edit self, writer: Int, place: Place) {
 fn Line.remove(edit self, writer: Int) -> Place? {
   place = try @places.swap_remove(writer)
   _ = @changes.remove((place.next_change(), writer))
+  if place.last_piece is some(piece) { _ = @last_files.remove((piece.file, writer)) }
   @usual_wants.add(place.ticket, -place.wants(false))
   @catching_up_wants.add(place.ticket, -place.wants(true))
   place

@@ -223,6 +223,7 @@ fn World.discard(edit self, file: File) {
   @dropped.extend(places)
   @may_be_streaming.swap_remove(file)
   @retrying.forget(file)
+  @lines[file.disk].note_discard(file)
   @update_ages()
   @note_freed(file.disk, freed)
   @expect_finished(places, none)
@@ -687,10 +688,12 @@ test "the rules hold while writers wait for room" (seed: u16, is_cramped: Bool) 
 }
 
 // The same, but three writers offer short pieces close together, so that some continue a run.
+// Their files are sometimes discarded between pieces.
 fn scattering_step(edit rng: random.Rng) -> Step {
   match crowded_step(edit rng) {
     :write(id, _, _, count) if id < 6 =>
       :write(id % 3, rng.below(8) / 7, 60 + rng.below(8), 1 + count % 3)
+    :forget(_) => :discard(rng.below(2))
     step => step
   }
 }

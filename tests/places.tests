@@ -20,8 +20,9 @@ fn Bounds.less(self, blocks: Int) -> Bounds {
   Bounds { least: max(@least - blocks, 0), most: max(@most - blocks, 0) }
 }
 
-// The blocks that were taken from one write.
-type Piece { file: File, blocks: List<Int> }
+// The blocks that were taken from one write. A file is known by its id and by how many with that id
+// had been discarded.
+type Piece { file: (File, Int), blocks: List<Int> }
 
 fn Piece.touches(self, other: Piece) -> Bool {
   @file == other.file and @blocks.any(block => other.blocks.any(near => (block - near).abs() <= 1))
@@ -50,7 +51,7 @@ fn Place.runs(self) -> Int {
   starts.count(starts_run => starts_run)
 }
 
-pub type Places { small_save: Int, places: List<Place> = [] }
+pub type Places { small_save: Int, places: List<Place> = [], discards: Map<File, Int> = Map() }
 
 pub fn Places.new(small_save: Int) -> Places { Places { small_save } }
 
@@ -62,6 +63,8 @@ pub fn Places.pass_time(edit self, now: Duration) {
 }
 
 pub fn Places.forget(edit self, writer: Writer) { @places.retain(place => place.writer != writer) }
+
+pub fn Places.note_discard(edit self, file: File) { @discards.increment(file) }
 
 // `credit` is what the writer had if the write could have used the reserve, and otherwise 0.
 pub fn Places.note_write(
@@ -88,7 +91,8 @@ pub fn Places.note_write(
     place.owed = place.owed.at_least(credit.at_most(@small_save))
     place.refused = place.refused.at_least(credit.at_most(blocks))
   } else {
-    place.pieces.push(Piece { file, blocks: List.filled_by(written.blocks, at => first + at) })
+    taken = List.filled_by(written.blocks, at => first + at)
+    place.pieces.push(Piece { file: (file, @discards.get(file) else 0), blocks: taken })
     place.owed = place.owed.less(written.blocks)
     place.refused = place.refused.less(written.blocks)
     if place.owed.least == 0 { place.is_certain = false }

@@ -428,6 +428,15 @@ test "a piece starts a new run unless it touches or overlaps the one before, in 
   expect (bench.offer_at(a, 300, 2).blocks == 2) == is_same_run
 }
 
+test "a run doesn't go on into a new file that has a discarded one's id" {
+  (discarded, is_same_run) = each((a, false), (b, true))
+  var bench = piece_waiting()
+  for first in [100, 200, 10] { expect bench.offer_at(a, first, 2).blocks == 2 }
+  _ = bench.pacer.discard(File { disk: 0, id: discarded }, bench.now)
+  expect bench.offer_at(a, 12, 2).blocks == 2
+  expect (bench.offer_at(a, 300, 2).blocks == 2) == is_same_run
+}
+
 test "a new place has a new count of runs, and is good for all that was still owed" {
   var bench = piece_waiting()
   for first in [70, 10, 20, 30] { expect bench.offer_at(a, first, 2).blocks == 2 }
