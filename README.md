@@ -185,9 +185,9 @@ With an allowance of 1 GiB, writing and flushing a 4 KiB block took about 0.4 µ
 which is a tenth more than copying it. It took 0.5 µs in single appends, 1.1 µs at random, and under
 2 µs with a save. Bookkeeping is outside the allowance. It's a few bytes a block for long runs, and
 up to about 1.4 KB for a block that has a file and a save to itself, or more once it has failed.
-Saves of one file share their records. A writer that's waiting for room takes about 300 bytes more.
-With 262,144 of them, a refusal took 0.6 µs. A discard takes time for what its own file holds:
-100,000 files of one block took about 25 ms in all.
+Saves of one file share their records. A writer that's waiting for room takes about 350 bytes more.
+With 262,144 of them, a refusal took 0.6 µs. A discard takes time for what its own file holds,
+and for writers in line who last wrote to it: 100,000 files of one block took about 25 ms in all.
 
 The number of groups makes little difference, but a call about a file takes time for each group that's
 saving that same file. With 1,000 groups on one file, each save cost about 0.5 ms.
