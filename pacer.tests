@@ -1,3 +1,5 @@
+import ./tests/calls { issue, put, text_of }
+
 const artist = Writer { id: 1 }
 const render = Writer { id: 2 }
 const scene = File { disk: 0, id: 1 }
@@ -8,16 +10,10 @@ fn small_pacer(allowance: config.Positive = 8) -> Pacer {
   Pacer.new(Config { allowance, block_size: 1, disks: [DiskConfig { guaranteed: allowance }] })
 }
 
-fn Pacer.put(edit self, file: File, first_block: Size, blocks: Str, now: Duration = 0s) -> Size {
-  @write(artist, file, first_block, blocks, now).blocks
-}
-
-fn Pacer.issue(edit self, now: Duration = 0s) -> Request {
-  @next_request(0, now) else panic("there should be a request")
-}
-
-fn Pacer.text_of(self, request: Request) -> Text {
-  List.filled_by(request.blocks, at => @request_block(request, at)[0]).into_text_lossy()
+// Issues a request, and returns its contents.
+fn Pacer.issue_text(edit self, now: Duration = 0s) -> Text {
+  request = issue(edit self, now)
+  text_of(self, request)
 }
 
 test "guarantees that don't fit the allowance are refused" {
@@ -34,9 +30,9 @@ test "part of a block is refused" {
 
 test "a block can be read until it's saved" {
   var pacer = small_pacer()
-  expect pacer.put(scene, 5, "ab") == 2
-  request = pacer.issue()
-  expect request.first_block == 5 and pacer.text_of(request) == "ab"
+  put(edit pacer, artist, scene, 5, "ab")
+  request = issue(edit pacer)
+  expect request.first_block == 5 and text_of(pacer, request) == "ab"
   expect pacer.read(scene, 6) == "b".bytes and pacer.read(frame, 6) is none
   pacer.complete(request, :saved, 0s)
   expect pacer.read(scene, 6) is none and pacer.unsaved() == 0
@@ -44,22 +40,22 @@ test "a block can be read until it's saved" {
 
 test "a block changed during its flush stays unsaved, and the request keeps the old contents" {
   var pacer = small_pacer()
-  _ = pacer.put(scene, 0, "abc")
-  request = pacer.issue()
-  _ = pacer.put(scene, 1, "X")
-  expect pacer.text_of(request) == "abc" and pacer.unsaved() == 4
+  put(edit pacer, artist, scene, 0, "abc")
+  request = issue(edit pacer)
+  put(edit pacer, artist, scene, 1, "X")
+  expect text_of(pacer, request) == "abc" and pacer.unsaved() == 4
   expect pacer.next_request(0, 0s) is none
   pacer.complete(request, :saved, 0s)
-  expect pacer.read(scene, 1) == "X".bytes and pacer.text_of(pacer.issue()) == "X"
+  expect pacer.read(scene, 1) == "X".bytes and pacer.issue_text() == "X"
 }
 
 test "a request can't be completed twice" {
   var pacer = small_pacer()
-  _ = pacer.put(scene, 0, "a")
-  request = pacer.issue()
+  put(edit pacer, artist, scene, 0, "a")
+  request = issue(edit pacer)
   pacer.complete(request, :saved, 0s)
-  _ = pacer.put(scene, 0, "b")
-  _ = pacer.issue()
+  put(edit pacer, artist, scene, 0, "b")
+  _ = issue(edit pacer)
   expect pacer.complete(request, :saved, 0s) fails :unknown_request
   expect pacer.request_block(request, 0) fails :unknown_request
   expect pacer.unsaved() == 1
@@ -67,13 +63,13 @@ test "a request can't be completed twice" {
 
 test "failed blocks rest while others go on, and are tried again with their newest contents" {
   var pacer = small_pacer()
-  _ = pacer.put(scene, 0, "ab")
-  pacer.complete(pacer.issue(), :failed, 0s)
-  _ = pacer.put(scene, 1, "X")
-  _ = pacer.put(frame, 0, "f")
-  expect pacer.text_of(pacer.issue()) == "f"
+  put(edit pacer, artist, scene, 0, "ab")
+  pacer.complete(issue(edit pacer), :failed, 0s)
+  put(edit pacer, artist, scene, 1, "X")
+  put(edit pacer, artist, frame, 0, "f")
+  expect pacer.issue_text() == "f"
   expect pacer.next_retry(0) == 1s and pacer.next_request(0, 999ms) is none
-  expect pacer.text_of(pacer.issue(1s)) == "aX" and pacer.unsaved() == 3
+  expect pacer.issue_text(1s) == "aX" and pacer.unsaved() == 3
 }
 
 test "a file with nothing unsaved is saved at once" {
@@ -86,36 +82,36 @@ test "a file with nothing unsaved is saved at once" {
 
 test "a save goes before a longer run, and doesn't wait for later writes" {
   var pacer = small_pacer()
-  _ = pacer.put(frame, 0, "ffff")
-  _ = pacer.put(scene, 0, "a")
+  put(edit pacer, artist, frame, 0, "ffff")
+  put(edit pacer, artist, scene, 0, "a")
   id = pacer.begin_save(artist, scene, 0s)
-  _ = pacer.put(scene, 1, "b")
-  request = pacer.issue()
-  expect pacer.text_of(request) == "a" and pacer.next_request(0, 0s) is none
+  put(edit pacer, artist, scene, 1, "b")
+  request = issue(edit pacer)
+  expect text_of(pacer, request) == "a" and pacer.next_request(0, 0s) is none
   expect pacer.next_finished_save() is none
   pacer.complete(request, :saved, 0s)
   expect pacer.next_finished_save()
     == FinishedSave { id, writer: artist, file: scene, outcome: :saved }
-  expect pacer.text_of(pacer.issue()) == "ffff"
+  expect pacer.issue_text() == "ffff"
 }
 
 test "a save reports a failure, and the next one tries again at once" {
   var pacer = small_pacer()
-  _ = pacer.put(scene, 0, "a")
+  put(edit pacer, artist, scene, 0, "a")
   for outcome in [Outcome.failed, :saved] {
     id = pacer.begin_save(artist, scene, 0s)
-    pacer.complete(pacer.issue(), outcome, 0s)
+    pacer.complete(issue(edit pacer), outcome, 0s)
     expect pacer.next_finished_save() == FinishedSave { id, writer: artist, file: scene, outcome }
   }
 }
 
 test "a save that's retried for the first time gets a request at once, within the retry's delay" {
   var pacer = small_pacer()
-  expect pacer.put(scene, 0, "abcdefgh") == 8
+  put(edit pacer, artist, scene, 0, "abcdefgh")
   for (now, outcome) in [(0ms, Outcome.failed), (20ms, Outcome.saved)] {
     id = pacer.begin_save(artist, scene, now)
-    request = pacer.issue(now)
-    expect pacer.text_of(request) == "abcdefgh"
+    request = issue(edit pacer, now)
+    expect text_of(pacer, request) == "abcdefgh"
     pacer.complete(request, outcome, now + 10ms)
     expect pacer.next_finished_save() == FinishedSave { id, writer: artist, file: scene, outcome }
   }
@@ -123,10 +119,10 @@ test "a save that's retried for the first time gets a request at once, within th
 
 test "once a retry has failed too, a save fails at once until the blocks have rested" {
   var pacer = small_pacer()
-  _ = pacer.put(scene, 0, "a")
+  put(edit pacer, artist, scene, 0, "a")
   for _ in 0..2 {
     _ = pacer.begin_save(artist, scene, 0s)
-    pacer.complete(pacer.issue(), :failed, 0s)
+    pacer.complete(issue(edit pacer), :failed, 0s)
     expect pacer.next_finished_save()?.outcome == :failed
   }
 
@@ -137,22 +133,22 @@ test "once a retry has failed too, a save fails at once until the blocks have re
   expect pacer.next_request(0, 999ms) is none and pacer.next_retry(0) == 1s
 
   _ = pacer.begin_save(artist, scene, 1s)
-  pacer.complete(pacer.issue(1s), :saved, 1s)
+  pacer.complete(issue(edit pacer, 1s), :saved, 1s)
   expect pacer.next_finished_save()?.outcome == :saved
 }
 
 test "small saves pass a large one, but can't starve it" {
   var pacer = small_pacer(100)
-  for block in [0, 2, 4] { _ = pacer.put(frame, block, "f") }
+  for block in [0, 2, 4] { put(edit pacer, artist, frame, block, "f") }
   _ = pacer.begin_save(artist, frame, 0s)
   for id in 10..30 {
-    _ = pacer.put(File { disk: 0, id }, 0, "s")
+    put(edit pacer, artist, File { disk: 0, id }, 0, "s")
     _ = pacer.begin_save(artist, File { disk: 0, id }, 0s)
   }
 
   var order = ""
   while pacer.next_request(0, 0s) is some(request) {
-    order += pacer.text_of(request)
+    order += text_of(pacer, request)
     pacer.complete(request, :saved, 0s)
   }
 
@@ -162,7 +158,8 @@ test "small saves pass a large one, but can't starve it" {
 test "a very old file doesn't go ahead of a save, but is next" {
   request_time = each(10ms, 2s)
   var pacer = small_pacer(131_072), now = 40s
-  expect pacer.put(scene, 0, "ssss") == 4 and pacer.put(frame, 0, "f".repeat(2560)) == 2560
+  put(edit pacer, artist, scene, 0, "ssss")
+  put(edit pacer, artist, frame, 0, "f".repeat(2560))
   _ = pacer.begin_save(artist, frame, now)
   while pacer.next_finished_save() is none {
     requests = [pacer.next_request(0, now), pacer.next_request(0, now)].filter_map(next => next)
@@ -171,20 +168,21 @@ test "a very old file doesn't go ahead of a save, but is next" {
     for request in requests { pacer.complete(request, :saved, now) }
   }
 
-  expect pacer.issue(now).file == scene
+  expect issue(edit pacer, now).file == scene
 }
 
 test "no file waits for more than the longest age, even if a small file's is set higher" {
   small_save = each(0, 2)
   disks = [DiskConfig { guaranteed: 100 }].list()
   var pacer = Pacer.new(Config { allowance: 100, block_size: 1, disks, small_save, max_age: 500ms })
-  expect pacer.put(scene, 0, "s") == 1 and pacer.put(frame, 0, "ffff", 400ms) == 4
-  expect pacer.issue(500ms).file == scene
+  put(edit pacer, artist, scene, 0, "s")
+  put(edit pacer, artist, frame, 0, "ffff", 400ms)
+  expect issue(edit pacer, 500ms).file == scene
 }
 
 test "requests are cut to half of the queue's time, at the measured speed" {
   var pacer = small_pacer(20_000), now = 0s, lengths = List<Int>()
-  _ = pacer.put(frame, 0, "f".repeat(10_000))
+  _ = pacer.write(artist, frame, 0, "f".repeat(10_000), now)
   while pacer.next_request(0, now) is some(request) {
     lengths.push(request.blocks)
     now += 100us * request.blocks
@@ -220,7 +218,7 @@ test "a disk that fails every request at once doesn't keep its speed or its shar
   disks = List.filled(2, DiskConfig { guaranteed: 1000 })
   var pacer = Pacer.new(Config { allowance: 102_000, block_size: 1, disks })
   var now = pacer.warm_up(1, pacer.warm_up(0, 0s))
-  expect pacer.put(frame, 0, "f".repeat(5000), now) == 5000
+  put(edit pacer, artist, frame, 0, "f".repeat(5000), now)
   for _ in 0..60 {
     while pacer.next_request(0, now) is some(request) {
       now += 100us
@@ -237,7 +235,7 @@ test "a disk stays busy with a file's good blocks, though its first ones are bad
   disks = List.filled(2, DiskConfig { guaranteed: 2000 })
   var pacer = Pacer.new(Config { allowance: 104_000, block_size: 1, small_save: 0, disks })
   var now = pacer.warm_up(1, 0s), block = 5000, due = now + 5s
-  expect pacer.put(frame, 0, "b".repeat(4000), now) == 4000
+  put(edit pacer, artist, frame, 0, "b".repeat(4000), now)
   end = now + 25s
   while now < end {
     while now >= due {
@@ -261,8 +259,8 @@ test "a slow disk that dies doesn't fill up with the spare before that's known" 
   disks = List.filled(2, DiskConfig { guaranteed: 2000 })
   var pacer = Pacer.new(Config { allowance: 104_000, block_size: 1, disks })
   var now = pacer.warm_up(1, 0s), block = 0
-  _ = pacer.put(scene, 0, "s", now)
-  request = pacer.issue(now)
+  put(edit pacer, artist, scene, 0, "s", now)
+  request = issue(edit pacer, now)
   now += 1s
   pacer.complete(request, :saved, now)
   end = now + 5s
@@ -309,8 +307,8 @@ test "pauses start at half of the limit, and grow with the level" {
 fn pause_for(first_block: Size, blocks: Size, run_cost: Blocks) -> Duration {
   disks = [DiskConfig { guaranteed: 4000, run_cost }].list()
   var pacer = Pacer.new(Config { allowance: 4000, block_size: 1, small_save: 0, disks })
-  expect pacer.put(scene, 10, "s".repeat(10)) == 10
-  expect pacer.put(frame, 0, "f".repeat(1990)) == 1990
+  put(edit pacer, artist, scene, 10, "s".repeat(10))
+  put(edit pacer, artist, frame, 0, "f".repeat(1990))
   for id in 10..60 {
     _ = pacer.write(Writer { id }, frame, 100 * id + 1000, "f".repeat(16), 1s * id)
   }
@@ -364,9 +362,9 @@ test "waits are reported by writer and by cause" {
 
   // Coming back early is no new wait.
   _ = pacer.write(render, frame, 1000, "ffffffffff", blocked_until)
-  _ = pacer.put(scene, 0, "ss", now)
+  put(edit pacer, artist, scene, 0, "ss", now)
   _ = pacer.begin_save(artist, scene, now)
-  pacer.complete(pacer.issue(now), :saved, now + 7ms)
+  pacer.complete(issue(edit pacer, now), :saved, now + 7ms)
 
   paced = pauses.map(((_, pause)) => pause).filter(pause => pause > 0s)
   expect pacer.waits()[render] == Waits {
@@ -382,9 +380,12 @@ test "waits are reported by writer and by cause" {
 // Begins a save of scattered blocks, and lets the disk write all but the last, at one a second. It
 // returns the time then.
 fn Pacer.save_slowly(edit self, blocks: Size) -> Duration {
-  for block in 0..blocks { expect @put(frame, 2 * block, "f") == 1 }
+  for block in 0..blocks { put(edit self, artist, frame, 2 * block, "f") }
   _ = @begin_save(artist, frame, 0s)
-  for second in 0..blocks - 1 { @complete(@issue(1s * second), :saved, 1s * (second + 1)) }
+  for second in 0..blocks - 1 {
+    @complete(issue(edit self, 1s * second), :saved, 1s * (second + 1))
+  }
+
   1s * (blocks - 1)
 }
 
@@ -394,7 +395,7 @@ const next_frame = File { disk: 0, id: 3 }
 
 test "heavy writers wait until a file that a save held back is issued, and their report says so" {
   var pacer = paced_pacer()
-  _ = pacer.put(scene, 0, "s")
+  put(edit pacer, artist, scene, 0, "s")
   var now = pacer.save_slowly(5), waited = 0s
   for _ in 0..40 {
     written = pacer.write(render, next_frame, 0, heavy_write, now)
@@ -407,17 +408,17 @@ test "heavy writers wait until a file that a save held back is issued, and their
     == Waits { blocked: Tally { count: 1, total: waited, longest: waited } }
 
   // If it got in as soon as the save had ended, it could begin another ahead of the file.
-  pacer.complete(pacer.issue(now), :saved, now)
+  pacer.complete(issue(edit pacer, now), :saved, now)
   expect pacer.next_finished_save() is not none
   expect pacer.write(render, next_frame, 0, heavy_write, now).blocks == 0
-  expect pacer.issue(now).file == scene
+  expect issue(edit pacer, now).file == scene
   expect pacer.write(render, next_frame, 0, heavy_write, now + 200ms)
     == Written { blocks: 30, pause: 0s }
 }
 
 test "neither a rested writer nor another disk waits for that file" {
   var pacer = paced_pacer()
-  _ = pacer.put(scene, 0, "s")
+  put(edit pacer, artist, scene, 0, "s")
   now = pacer.save_slowly(5)
   expect pacer.write(render, next_frame, 0, heavy_write, now).blocks == 0
   expect pacer.write(render, File { disk: 1, id: 1 }, 0, heavy_write, now)
@@ -430,7 +431,7 @@ test "a small write that was refused doesn't wait for that file, and no room is 
   disks = [DiskConfig { guaranteed: 40 }].list()
   var pacer = Pacer.new(Config { allowance: 40, block_size: 1, small_save: 20, disks })
   (heavy, late) = (Writer { id: 3 }, Writer { id: 4 })
-  _ = pacer.put(scene, 0, "s")
+  put(edit pacer, artist, scene, 0, "s")
   var now = pacer.save_slowly(5)
   for at in 0..2 {
     expect pacer.write(Writer { id: 10 + at }, next_frame, 19 * at, "r".repeat(19), now).blocks
@@ -445,7 +446,10 @@ test "a small write that was refused doesn't wait for that file, and no room is 
   }
 
   // The file is still held back when the saves have left 19 blocks of room outside the reserve.
-  for request in [pacer.issue(now), pacer.issue(now)] { pacer.complete(request, :saved, now) }
+  for request in [issue(edit pacer, now), issue(edit pacer, now)] {
+    pacer.complete(request, :saved, now)
+  }
+
   expect pacer.write(heavy, next_frame, 100, heavy_write, now).blocks == 0
   expect pacer.write(late, next_frame, 50, "l".repeat(20), now) == Written { blocks: 19, pause: 0s }
 }
@@ -453,11 +457,11 @@ test "a small write that was refused doesn't wait for that file, and no room is 
 test "a writer keeps its credit through a short save while a file is held back, but not a long one" {
   (takes, blocks) = each((4999ms, 19), (5s, 0))
   var pacer = paced_pacer()
-  _ = pacer.put(scene, 0, "s")
+  put(edit pacer, artist, scene, 0, "s")
   now = pacer.save_slowly(5)
   expect pacer.write(render, next_frame, 0, "r", now).blocks == 1
   _ = pacer.begin_save(render, next_frame, now)
-  for request in [pacer.issue(now), pacer.issue(now)] {
+  for request in [issue(edit pacer, now), issue(edit pacer, now)] {
     pacer.complete(request, :saved, now + takes)
   }
 
@@ -475,17 +479,17 @@ test "nobody waits for a file that's being saved, or isn't overdue, or that a sa
 
 test "the time that a request was out before a save began doesn't count as the save's" {
   var pacer = paced_pacer(), now = 1s
-  for id in [10, 11] { _ = pacer.put(File { disk: 0, id }, 0, "o") }
-  _ = pacer.put(scene, 0, "s")
+  for id in [10, 11] { put(edit pacer, artist, File { disk: 0, id }, 0, "o") }
+  put(edit pacer, artist, scene, 0, "s")
 
   // Each older file takes two seconds, and a save has the disk for just the last millisecond.
   for _ in 0..2 {
-    slow = pacer.issue(now)
+    slow = issue(edit pacer, now)
     now += 2s
-    _ = pacer.put(frame, 0, "f", now - 1ms)
+    put(edit pacer, artist, frame, 0, "f", now - 1ms)
     _ = pacer.begin_save(artist, frame, now - 1ms)
     pacer.complete(slow, :saved, now)
-    pacer.complete(pacer.issue(now), :saved, now)
+    pacer.complete(issue(edit pacer, now), :saved, now)
   }
 
   expect pacer.write(render, next_frame, 0, heavy_write, now) == Written { blocks: 30, pause: 0s }
@@ -493,33 +497,33 @@ test "the time that a request was out before a save began doesn't count as the s
 
 test "nor does the time that it was out before the file was overdue" {
   var pacer = paced_pacer()
-  for block in [0, 2, 4, 6] { _ = pacer.put(frame, block, "f") }
+  for block in [0, 2, 4, 6] { put(edit pacer, artist, frame, block, "f") }
   _ = pacer.begin_save(artist, frame, 0s)
-  first = pacer.issue()
-  slow = pacer.issue()
-  _ = pacer.put(scene, 0, "s", 1s)
+  first = issue(edit pacer)
+  slow = issue(edit pacer)
+  put(edit pacer, artist, scene, 0, "s", 1s)
   pacer.complete(first, :saved, 1s)
 
   // The file is overdue at 2 s, and the save then has the disk for only 10 ms more.
-  _ = pacer.issue(2s)
+  _ = issue(edit pacer, 2s)
   pacer.complete(slow, :saved, 2010ms)
-  _ = pacer.issue(2010ms)
+  _ = issue(edit pacer, 2010ms)
   expect pacer.write(render, next_frame, 0, heavy_write, 2010ms).blocks == 30
 }
 
 test "a forgotten writer's save still finishes, and doesn't bring its record back" {
   var pacer = small_pacer()
-  _ = pacer.put(scene, 0, "a")
+  put(edit pacer, artist, scene, 0, "a")
   id = pacer.begin_save(artist, scene, 0s)
   expect pacer.forget_writer(artist) == Waits { blocks_written: 1 }
-  pacer.complete(pacer.issue(), :saved, 1s)
+  pacer.complete(issue(edit pacer), :saved, 1s)
   expect pacer.next_finished_save()?.id == id and pacer.waits().is_empty()
 }
 
 test "a time that runs backward counts as no time" {
   var pacer = small_pacer()
-  _ = pacer.put(scene, 0, "a", 5s)
+  put(edit pacer, artist, scene, 0, "a", 5s)
   _ = pacer.begin_save(artist, scene, 5s)
-  pacer.complete(pacer.issue(4s), :saved, 3s)
+  pacer.complete(issue(edit pacer, 4s), :saved, 3s)
   expect pacer.waits()[artist].saves == Tally { count: 1 }
 }

@@ -2,6 +2,7 @@
 import pacer {
   Config, DiskConfig, File, FinishedSave, Outcome, Pacer, Request, Tally, Writer, Written,
 }
+import ./calls { expect_finished, file, issue, put, text_of }
 
 const a = Writer { id: 1 }
 const b = Writer { id: 2 }
@@ -10,49 +11,27 @@ const d = Writer { id: 4 }
 const e = Writer { id: 5 }
 const f = Writer { id: 6 }
 
-fn file(id: Int) -> File { File { disk: 0, id } }
-
 fn pacer_with(disks: List<DiskConfig> = [DiskConfig { guaranteed: 64 }]) -> Pacer {
   allowance = disks.sum(disk => Int(disk.guaranteed))
   Pacer.new(Config { allowance, disks, block_size: 1, small_save: 16 })
 }
 
-// Expects all the blocks to be taken.
-fn Pacer.put(edit self, writer: Writer, id: Int, first: Size, blocks: Str, now: Duration = 0s) {
-  expect @write(writer, file(id), first, blocks, now).blocks == blocks.size
-}
-
-fn Pacer.issue(edit self, now: Duration = 0s) -> Request {
-  @next_request(0, now) else panic("there should be a request")
-}
-
 // The file's id, the first block and the contents.
 fn Pacer.describe(self, request: Request) -> Text {
-  blocks = List.filled_by(request.blocks, at => @request_block(request, at)[0])
-  "{request.file.id} at {request.first_block}: {blocks.into_text_lossy()}"
+  "{request.file.id} at {request.first_block}: {text_of(self, request)}"
 }
 
 // Expects the disk to get just one more request.
 fn Pacer.issue_only(edit self, description: Str, now: Duration = 0s) -> Request {
-  request = @issue(now)
+  request = issue(edit self, now)
   expect @describe(request) == description and @next_request(0, now) is none
   request
 }
 
-// Expects just these saves to have finished, in this order.
-fn Pacer.expect_finished(edit self, ids: [Int], outcome: Outcome) {
-  for id in ids {
-    save = @next_finished_save() else panic("a save should have finished")
-    expect save.id == id and save.outcome == outcome
-  }
-
-  expect @next_finished_save() is none
-}
-
 test "a discarded file's blocks are gone, and another file's are flushed" {
   var layer = pacer_with()
-  layer.put(a, 1, 0, "aaaaaaaaaa")
-  layer.put(b, 2, 0, "bbbb")
+  put(edit layer, a, file(1), 0, "aaaaaaaaaa")
+  put(edit layer, b, file(2), 0, "bbbb")
   expect layer.discard(file(1), 0s) == 10 and layer.unsaved() == 4
   expect layer.read(file(1), 0) is none
   expect layer.discard(file(1), 0s) == 0 and layer.discard(file(9), 0s) == 0
@@ -63,7 +42,7 @@ test "a discarded file's blocks are gone, and another file's are flushed" {
 test "its room is free for other writes, but a pause is still binding" {
   var layer = pacer_with()
   blocks = "x".repeat(16)
-  for at, writer in [a, b, c, d] { layer.put(writer, at + 1, 0, blocks) }
+  for at, writer in [a, b, c, d] { put(edit layer, writer, file(at + 1), 0, blocks) }
   expect layer.write(e, file(5), 0, blocks, 0s) == Written { blocks: 0, pause: 1ms }
   expect layer.discard(file(2), 0s) == 16
   expect layer.write(e, file(5), 0, blocks, 0s) == Written { blocks: 0, pause: 1ms }
@@ -73,9 +52,9 @@ test "its room is free for other writes, but a pause is still binding" {
 
 test "its failed blocks go too, and are never retried" {
   var layer = pacer_with()
-  layer.put(a, 1, 0, "aaaaaaaa")
-  layer.complete(layer.issue(), :failed, 10ms)
-  layer.put(a, 1, 0, "AAA", 10ms)
+  put(edit layer, a, file(1), 0, "aaaaaaaa")
+  layer.complete(issue(edit layer), :failed, 10ms)
+  put(edit layer, a, file(1), 0, "AAA", 10ms)
   expect layer.unsaved() == 11 and layer.next_retry(0) == 1010ms
   expect layer.discard(file(1), 20ms) == 11
   expect layer.unsaved() == 0 and layer.next_retry(0) is none and layer.next_request(0, 2s) is none
@@ -83,8 +62,8 @@ test "its failed blocks go too, and are never retried" {
 
 test "its saves fail at once, oldest first, and another file's goes on" {
   var layer = pacer_with()
-  layer.put(a, 1, 0, "aaaaaaaa")
-  layer.put(b, 2, 0, "bbbb")
+  put(edit layer, a, file(1), 0, "aaaaaaaa")
+  put(edit layer, b, file(2), 0, "bbbb")
   saves = [a, c].map(writer => (writer, layer.begin_save(writer, file(1), 0s)))
   other = layer.begin_save(b, file(2), 0s)
   expect layer.discard(file(1), 30ms) == 8
@@ -94,28 +73,28 @@ test "its saves fail at once, oldest first, and another file's goes on" {
     expect layer.waits()[writer].saves == Tally { count: 1, total: 30ms, longest: 30ms }
   }
 
-  layer.expect_finished([layer.begin_save(a, file(1), 30ms)], :saved)
+  expect_finished(edit layer, [layer.begin_save(a, file(1), 30ms)], :saved)
   request = layer.issue_only("2 at 0: bbbb", 30ms)
   expect layer.next_finished_save() is none
   layer.complete(request, :saved, 30ms)
-  layer.expect_finished([other], :saved)
+  expect_finished(edit layer, [other], :saved)
 }
 
 test "its id can be used again at once, for a file that starts empty" {
   var layer = pacer_with()
-  layer.put(a, 1, 0, "aaaaaaaa")
+  put(edit layer, a, file(1), 0, "aaaaaaaa")
   _ = layer.discard(file(1), 0s)
-  layer.put(b, 1, 2, "bb")
+  put(edit layer, b, file(1), 2, "bb")
   save = layer.begin_save(b, file(1), 0s)
   layer.complete(layer.issue_only("1 at 2: bb"), :saved, 0s)
-  layer.expect_finished([save], :saved)
+  expect_finished(edit layer, [save], :saved)
   expect layer.unsaved() == 0
 }
 
 test "the same id on another disk is another file" {
   var layer = pacer_with(List.filled(2, DiskConfig { guaranteed: 64 }))
   other = File { disk: 1, id: 1 }
-  layer.put(a, 1, 0, "aaaaa")
+  put(edit layer, a, file(1), 0, "aaaaa")
   expect layer.write(a, other, 0, "1234567", 0s).blocks == 7
   expect layer.discard(file(1), 0s) == 5 and layer.unsaved() == 7
   for block, byte in "1234567".bytes { expect layer.read(other, block) == [byte][..] }
@@ -123,11 +102,11 @@ test "the same id on another disk is another file" {
 
 test "nobody goes on waiting for it because it was held back" {
   var layer = pacer_with([DiskConfig { guaranteed: 4096, max_request: 1 }])
-  layer.put(a, 1, 0, "aaaa")
-  layer.put(b, 2, 0, "b".repeat(100))
+  put(edit layer, a, file(1), 0, "aaaa")
+  put(edit layer, b, file(2), 0, "b".repeat(100))
   _ = layer.begin_save(b, file(2), 0s)
   for at in 0..50 {
-    layer.complete(layer.issue(100ms * at), :saved, 100ms * (at + 1))
+    layer.complete(issue(edit layer, 100ms * at), :saved, 100ms * (at + 1))
   }
 
   blocks = "x".repeat(17)
@@ -138,10 +117,10 @@ test "nobody goes on waiting for it because it was held back" {
 
 test "a writer keeps its credit, even if its save has waited long on a full disk" {
   var layer = pacer_with()
-  for at, writer in [a, b, c, d] { layer.put(writer, at + 1, 0, "x".repeat(16)) }
+  for at, writer in [a, b, c, d] { put(edit layer, writer, file(at + 1), 0, "x".repeat(16)) }
   save = layer.begin_save(a, file(1), 0s)
   expect layer.discard(file(1), 10s) == 16
-  layer.expect_finished([save], :failed)
+  expect_finished(edit layer, [save], :failed)
 
   // Only the reserve is free, so it takes credit to get in.
   expect layer.write(a, file(5), 0, "x".repeat(16), 10s) == Written { blocks: 16, pause: 0s }
@@ -149,12 +128,12 @@ test "a writer keeps its credit, even if its save has waited long on a full disk
 
 test "a request that's out keeps its contents and its room until it ends, and isn't retried" {
   var layer = pacer_with()
-  layer.put(a, 1, 0, "aaaaaaaa")
-  request = layer.issue()
-  layer.put(a, 1, 6, "AAA")
+  put(edit layer, a, file(1), 0, "aaaaaaaa")
+  request = issue(edit layer)
+  put(edit layer, a, file(1), 6, "AAA")
   save = layer.begin_save(a, file(1), 0s)
   expect layer.discard(file(1), 0s) == 3 and layer.unsaved() == 8
-  layer.expect_finished([save], :failed)
+  expect_finished(edit layer, [save], :failed)
   for block in 0..9 { expect layer.read(file(1), block) is none }
   expect layer.discard(file(1), 0s) == 0
 
@@ -162,29 +141,29 @@ test "a request that's out keeps its contents and its room until it ends, and is
   expect layer.unsaved() == 64 and layer.describe(request) == "1 at 0: aaaaaaaa"
   layer.complete(request, each(Outcome.all), 0s)
   expect layer.unsaved() == 56 and layer.next_retry(0) is none
-  expect layer.issue(2s).file == file(2) and layer.next_request(0, 2s) is none
+  expect issue(edit layer, 2s).file == file(2) and layer.next_request(0, 2s) is none
 }
 
 test "a new file waits for that request only to write the same blocks, and doesn't fail with it" {
   var layer = pacer_with()
-  layer.put(a, 1, 0, "aaaa")
-  stale = layer.issue()
+  put(edit layer, a, file(1), 0, "aaaa")
+  stale = issue(edit layer)
   _ = layer.discard(file(1), 0s)
-  layer.expect_finished([layer.begin_save(b, file(1), 0s)], :saved)
+  expect_finished(edit layer, [layer.begin_save(b, file(1), 0s)], :saved)
 
-  layer.put(b, 1, 4, "bb")
+  put(edit layer, b, file(1), 4, "bb")
   apart = layer.begin_save(b, file(1), 0s)
-  layer.put(b, 1, 2, "BB")
+  put(edit layer, b, file(1), 2, "BB")
   overlapping = layer.begin_save(b, file(1), 0s)
   layer.complete(layer.issue_only("1 at 4: bb"), :saved, 0s)
-  layer.expect_finished([apart], :saved)
+  expect_finished(edit layer, [apart], :saved)
   expect layer.next_request(0, 0s) is none
 
   layer.complete(stale, each(Outcome.all), 0s)
   expect layer.next_finished_save() is none
   expect layer.read(file(1), 1) is none and layer.read(file(1), 2) == "B".bytes
   layer.complete(layer.issue_only("1 at 2: BB"), :saved, 0s)
-  layer.expect_finished([overlapping], :saved)
+  expect_finished(edit layer, [overlapping], :saved)
   expect layer.unsaved() == 0
 }
 
@@ -193,13 +172,13 @@ test "heavy writers' saves can't keep a file unsaved by being discarded before t
   cancelled_after = each(0ms, 50ms, 100ms)
   var layer = pacer_with([DiskConfig { guaranteed: 4096, queue_depth: 1 }])
   var now = 0s, out: Request? = none
-  layer.put(a, 1, 0, "log")
+  put(edit layer, a, file(1), 0, "log")
   while layer.read(file(1), 0) is not none {
     expect now < 30s
     _ = layer.write(b, file(2), 0, "b".repeat(17), now)
     _ = layer.begin_save(b, file(2), now)
     if out is some(request) { layer.complete(request, :saved, now) }
-    out = layer.issue(now)
+    out = issue(edit layer, now)
     _ = layer.discard(file(2), now + cancelled_after)
     now += 100ms
   }
@@ -208,19 +187,19 @@ test "heavy writers' saves can't keep a file unsaved by being discarded before t
 test "a discarded save that got no request has had the disk until then, and no longer" {
   (lasts, blocks) = each((1ms, 17), (1s, 0))
   var layer = pacer_with([DiskConfig { guaranteed: 4096, queue_depth: 1 }]), now = 1s
-  for id in [10, 11] { layer.put(a, id, 0, "old") }
-  layer.put(a, 1, 0, "log")
+  for id in [10, 11] { put(edit layer, a, file(id), 0, "old") }
+  put(edit layer, a, file(1), 0, "log")
 
   // Each older file takes two seconds, and a save that takes no time then passes the log.
   for _ in 0..2 {
-    slow = layer.issue(now)
-    for id in [2, 3] { layer.put(b, id, 0, "b", now) }
+    slow = issue(edit layer, now)
+    for id in [2, 3] { put(edit layer, b, file(id), 0, "b", now) }
     _ = layer.begin_save(b, file(2), now)
     _ = layer.discard(file(2), now + lasts)
     now += 2s
     _ = layer.begin_save(b, file(3), now)
     layer.complete(slow, :saved, now)
-    layer.complete(layer.issue(now), :saved, now)
+    layer.complete(issue(edit layer, now), :saved, now)
   }
 
   expect layer.write(c, file(4), 0, "c".repeat(17), now).blocks == blocks

@@ -1,7 +1,8 @@
 // A returning writer's small save gets every other request, however many others are saving.
-import pacer { Config, DiskConfig, File, Pacer, Writer }
+import pacer { Config, DiskConfig, Pacer }
 import ../demo/studio { Drive, Job, Studio }
 import ../simulated { Model }
+import ./calls { complete_next, file, filler, issue, put, save, work, writer }
 
 // Blocks of 4 KiB in a MiB.
 const mib = 256
@@ -63,64 +64,47 @@ fn roomy_pacer() -> Pacer {
   Pacer.new(Config { allowance: 8000, block_size: 1, disks: [DiskConfig { guaranteed: 8000 }] })
 }
 
-fn Pacer.put(edit self, writer: Int, id: Int, blocks: Size, now: Duration) {
-  written = @write(Writer { id: writer }, File { disk: 0, id }, 0, "x".repeat(blocks), now)
-  expect written.blocks == blocks
-}
-
-fn Pacer.save(edit self, writer: Int, id: Int, blocks: Size, now: Duration) {
-  @put(writer, id, blocks, now)
-  _ = @begin_save(Writer { id: writer }, File { disk: 0, id }, now)
-}
-
-// Completes each request as soon as it's issued, and returns their files.
-fn Pacer.work(edit self, now: Duration) -> List<Int> {
-  var files = List<Int>()
-  while @next_request(0, now) is some(request) {
-    files.push(request.file.id)
-    @complete(request, :saved, now)
-  }
-
-  files
+fn Pacer.write_and_save(edit self, saver: Int, id: Int, blocks: Size, now: Duration) {
+  put(edit self, writer(saver), file(id), 0, filler(blocks), now)
+  save(edit self, writer(saver), file(id), now)
 }
 
 test "a save is favored if its writer has been away for the whole rest time" {
   (now, latest, earliest) = each((5s, 1, 0), (4999ms, 4, 4))
   var layer = roomy_pacer()
-  for writer in 0..5 {
-    time = if writer == 0 { 0s } else { 4s }
-    layer.save(writer, 10 + writer, 1, time)
-    _ = layer.work(time)
+  for id in 0..5 {
+    time = if id == 0 { 0s } else { 4s }
+    layer.write_and_save(id, 10 + id, 1, time)
+    _ = work(edit layer, time)
   }
 
-  for writer in 1..5 { layer.save(writer, writer, 4, now) }
-  layer.save(0, 0, 16, now)
-  expect layer.work(now).find(0) is some(at) and earliest <= at <= latest
+  for id in 1..5 { layer.write_and_save(id, id, 4, now) }
+  layer.write_and_save(0, 0, 16, now)
+  expect work(edit layer, now).find(0) is some(at) and earliest <= at <= latest
 }
 
 test "favored saves alternate with the rest, and the oldest still gets one request in nine" {
   var layer = roomy_pacer()
-  layer.save(0, 0, 600, 0s)
-  for id in 1..=5 { layer.save(0, id, 1, 0s) }
-  for id in 11..=15 { layer.save(id, id, 30 - id, 0s) }
-  expect layer.work(0s).first_items(11) == [15, 1, 14, 2, 13, 3, 12, 4, 0, 11, 5]
+  layer.write_and_save(0, 0, 600, 0s)
+  for id in 1..=5 { layer.write_and_save(0, id, 1, 0s) }
+  for id in 11..=15 { layer.write_and_save(id, id, 30 - id, 0s) }
+  expect work(edit layer, 0s).first_items(11) == [15, 1, 14, 2, 13, 3, 12, 4, 0, 11, 5]
 }
 
 test "a favored save brings along the blocks of its file's earlier save, unless it has failed" {
   (outcome, order) = each((pacer.Outcome.saved, [1, 0, 2, 3]), (:failed, [1, 2, 3, 0]))
-  file = File { disk: 0, id: 0 }
   var layer = roomy_pacer()
 
   // Writer 0 isn't returning, and its blocks have to wait for a request with their old contents.
-  layer.save(0, 0, 0, 0s)
-  layer.put(0, 0, 4, 0s)
-  older = layer.next_request(0, 0s) else panic("the blocks are ready")
-  layer.save(0, 0, 4, 0s)
+  layer.write_and_save(0, 0, 0, 0s)
+  put(edit layer, writer(0), file(0), 0, filler(4))
+  older = issue(edit layer)
+  layer.write_and_save(0, 0, 4, 0s)
 
-  _ = layer.write(Writer { id: 1 }, file, 10, "x", 0s)
-  _ = layer.begin_save(Writer { id: 1 }, file, 0s)
-  layer.complete(layer.next_request(0, 0s) else panic("the new block is ready"), outcome, 0s)
+  put(edit layer, writer(1), file(0), 10, "x")
+  save(edit layer, writer(1), file(0))
+  _ = complete_next(edit layer, 0s, outcome)
   layer.complete(older, :saved, 0s)
-  for id in 1..=3 { layer.save(0, id, 1, 0s) }
-  expect layer.work(0s) == order
+  for id in 1..=3 { layer.write_and_save(0, id, 1, 0s) }
+  expect work(edit layer, 0s) == order
 }

@@ -2,6 +2,7 @@
 import pacer {
   Config, DiskConfig, File, GroupConfig, GroupWaits, Pacer, Tally, Waits, Writer, Written,
 }
+import ./calls { at_once, complete_next, filler, issue }
 
 const farm = 0
 const artists = 1
@@ -12,10 +13,6 @@ fn studio_pacer() -> Pacer {
   groups = [GroupConfig { weight: 1, credit: 0 }, GroupConfig { weight: 1, credit: 16_384 }].list()
   disks = [DiskConfig { guaranteed: 8192 }].list()
   Pacer.new(Config { allowance: 131_072, block_size: 1, disks, groups })
-}
-
-fn Pacer.complete_one(edit self, now: Duration) {
-  @complete(@next_request(0, 0s) else panic("the disk holds something"), :saved, now)
 }
 
 test "the latest group stands, and keeps a forgotten writer's waits and its save" {
@@ -29,9 +26,9 @@ test "the latest group stands, and keeps a forgotten writer's waits and its save
   _ = layer.begin_save(a, file, 0s)
   _ = layer.forget_writer(a)
 
-  if not is_back_first { layer.complete_one(30ms) }
+  if not is_back_first { layer.complete(issue(edit layer), :saved, 30ms) }
   expect layer.write(a, file, 4, "ef", 0s).blocks == 2
-  if is_back_first { layer.complete_one(30ms) }
+  if is_back_first { layer.complete(issue(edit layer), :saved, 30ms) }
 
   saves = Tally { count: 1, total: 30ms, longest: 30ms }
   expect layer.group_waits() == GroupWaits {
@@ -69,10 +66,8 @@ fn cramped_pacer() -> Pacer {
 
 // Each writer has a file of its own.
 fn Pacer.offer(edit self, id: Int, blocks: Size, first: Size = 0, now: Duration = 0s) -> Written {
-  @write(Writer { id }, File { disk: 0, id }, first, "x".repeat(blocks), now)
+  @write(Writer { id }, File { disk: 0, id }, first, filler(blocks), now)
 }
-
-fn at_once(blocks: Size) -> Written { Written { blocks, pause: 0s } }
 
 test "a rested writer can write its group's credit with no pause" {
   var layer = cramped_pacer()
@@ -104,7 +99,7 @@ test "a refused write is owed only if it could have used the reserve" {
   for id in 100..104 { expect layer.offer(id, 16) == at_once(16) }
   for id in 0..3 { layer.set_group(Writer { id }, plenty) }
   expect layer.offer(0, blocks).blocks == 0
-  while layer.unsaved() > 0 { layer.complete_one(0s) }
+  while layer.unsaved() > 0 { _ = complete_next(edit layer) }
   expect layer.offer(1, 30, now: 1s).blocks + layer.offer(2, 30, now: 1s).blocks == others_get
 }
 
@@ -113,7 +108,7 @@ test "which files are small doesn't depend on their writer's credit" {
   var layer = cramped_pacer()
   layer.set_group(Writer { id: 0 }, group)
   expect layer.offer(0, 2, first: 100).blocks == 2
-  layer.complete_one(0s)
+  _ = complete_next(edit layer)
   expect layer.offer(0, blocks, first: 102).blocks == blocks and layer.offer(1, 17).blocks == 17
 
   // A small file is overdue by now, and otherwise the longer run goes first.

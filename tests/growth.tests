@@ -1,6 +1,7 @@
 // The work of a run of calls has to grow no faster than their number. A test's usual limits on
 // time and steps are ample for these unless it does, so none of them may call `set_time_limit`.
-import pacer { Config, DiskConfig, File, GroupConfig, Pacer, Request, Writer }
+import pacer { Config, DiskConfig, GroupConfig, Pacer, Request, Writer }
+import ./calls { file, issue, put, save, work }
 
 const count = 80_000
 const writer = Writer { id: 0 }
@@ -12,18 +13,8 @@ fn roomy_pacer(groups: List<GroupConfig> = []) -> Pacer {
   Pacer.new(Config { allowance, block_size: 1, disks, groups })
 }
 
-fn Pacer.put(edit self, id: Int, block: Size) {
-  expect @write(writer, File { disk: 0, id }, block, "x", 0s).blocks == 1
-}
-
-fn Pacer.save(edit self, id: Int) { _ = @begin_save(writer, File { disk: 0, id }, 0s) }
-
-fn Pacer.work(edit self, outcome: pacer.Outcome, now: Duration) {
-  while @next_request(0, now) is some(request) { @complete(request, outcome, now) }
-}
-
 fn Pacer.expect_all_saved(edit self, saves: Size) {
-  @work(:saved, 1s)
+  _ = work(edit self, 1s)
   for _ in 0..saves { expect @next_finished_save()?.outcome == :saved }
   expect @next_finished_save() is none and @unsaved() == 0
 }
@@ -31,8 +22,8 @@ fn Pacer.expect_all_saved(edit self, saves: Size) {
 test "a log can begin a save after each block while its disk is stalled" {
   var layer = roomy_pacer()
   for block in 0..count {
-    layer.put(0, block)
-    layer.save(0)
+    put(edit layer, writer, file(0), block, "x")
+    save(edit layer, writer, file(0))
   }
 
   layer.expect_all_saved(count)
@@ -43,8 +34,9 @@ test "the work keeps in step with the calls if each request serves two saves tha
   is_reversed = each(false, true)
   for side in 0..2 {
     for at in 0..count / 2 {
-      layer.put(0, 4 * (if is_reversed and side == 1 { count / 2 - 1 - at } else { at }) + side)
-      layer.save(0)
+      pair = if is_reversed and side == 1 { count / 2 - 1 - at } else { at }
+      put(edit layer, writer, file(0), 4 * pair + side, "x")
+      save(edit layer, writer, file(0))
     }
   }
 
@@ -73,18 +65,18 @@ test "the work keeps in step with the calls, however files are written and saved
 
   var layer = roomy_pacer(), stuck: Request? = none
   for at in 0..count {
-    layer.put(at * layout.file_step, at * layout.block_step)
-    if saving == :after_each_write { layer.save(at * layout.file_step) }
+    put(edit layer, writer, file(at * layout.file_step), at * layout.block_step, "x")
+    if saving == :after_each_write { save(edit layer, writer, file(at * layout.file_step)) }
     if health == :stuck_on_one_request and at == 0 { stuck = layer.next_request(0, 0s) }
     if health != :stalled {
-      layer.work(if health == :failing { :failed } else { :saved }, 0s)
+      _ = work(edit layer, 0s, if health == :failing { :failed } else { :saved })
     }
 
     if fails_each_save { expect layer.next_finished_save()?.outcome == :failed }
   }
 
   if saving == :at_the_end {
-    for at in 0..count { layer.save(at * layout.file_step) }
+    for at in 0..count { save(edit layer, writer, file(at * layout.file_step)) }
   }
 
   if stuck is some(request) { layer.complete(request, :saved, 0s) }
@@ -95,12 +87,12 @@ test "the work keeps in step with the calls if each save has a new writer, and m
   layout = each(Layout.all)
   is_stalled = each(true, false)
   var layer = roomy_pacer()
-  layer.put(0, 0)
-  stuck = layer.next_request(0, 0s) else panic("the block is ready")
+  put(edit layer, writer, file(0), 0, "x")
+  stuck = issue(edit layer)
   for at in 0..count {
-    layer.put(at * layout.file_step, at * layout.block_step)
-    _ = layer.begin_save(Writer { id: at + 1 }, File { disk: 0, id: at * layout.file_step }, 0s)
-    if not is_stalled { layer.work(:saved, 0s) }
+    put(edit layer, writer, file(at * layout.file_step), at * layout.block_step, "x")
+    save(edit layer, Writer { id: at + 1 }, file(at * layout.file_step))
+    if not is_stalled { _ = work(edit layer, 0s) }
   }
 
   layer.complete(stuck, :saved, 0s)
@@ -111,9 +103,9 @@ test "the work keeps in step with the calls if a large credit has every save of 
   saves = 2 * count
   var layer = roomy_pacer([GroupConfig { weight: 1, credit: saves }])
   for at in 0..saves {
-    layer.put(0, at)
+    put(edit layer, writer, file(0), at, "x")
     layer.set_group(Writer { id: at + 1 }, 0)
-    _ = layer.begin_save(Writer { id: at + 1 }, File { disk: 0, id: 0 }, 0s)
+    save(edit layer, Writer { id: at + 1 }, file(0))
   }
 
   layer.expect_all_saved(saves)
@@ -123,9 +115,9 @@ test "the work keeps in step with the calls if each save has a group of its own"
   var layer =
     roomy_pacer(List.filled_by(count, at => GroupConfig { weight: 1 + at % 1000, credit: 0 }))
   for id in 0..count {
-    layer.put(id, 0)
+    put(edit layer, writer, file(id), 0, "x")
     layer.set_group(Writer { id: id + 1 }, id)
-    _ = layer.begin_save(Writer { id: id + 1 }, File { disk: 0, id }, 0s)
+    save(edit layer, Writer { id: id + 1 }, file(id))
   }
 
   layer.expect_all_saved(count)
@@ -133,9 +125,9 @@ test "the work keeps in step with the calls if each save has a group of its own"
 
 test "a pile of files can be saved after their disk has failed them all" {
   var layer = roomy_pacer()
-  for id in 0..count { layer.put(id, 0) }
-  layer.work(:failed, 0s)
-  for id in 0..count { layer.save(id) }
+  for id in 0..count { put(edit layer, writer, file(id), 0, "x") }
+  _ = work(edit layer, 0s, :failed)
+  for id in 0..count { save(edit layer, writer, file(id)) }
   layer.expect_all_saved(count)
 }
 
@@ -144,22 +136,22 @@ test "a long line of writers can wait for room, and come back in any order" {
   var layer = Pacer.new(Config { allowance: count / 2, block_size: 1, small_save: 0, disks })
   var now = 0s, block = 0
   while layer.unsaved() < count / 2 {
-    written = layer.write(writer, File { disk: 0, id: 0 }, block, "x".repeat(1000), now)
+    written = layer.write(writer, file(0), block, "x".repeat(1000), now)
     block += written.blocks
     now += written.pause
   }
 
   for _ in 0..2 {
     for id in 1..=count {
-      expect layer.write(Writer { id }, File { disk: 0, id }, 0, "x", now).blocks == 0
+      expect layer.write(Writer { id }, file(id), 0, "x", now).blocks == 0
     }
 
     now += 1s
   }
 
-  layer.work(:saved, now)
+  _ = work(edit layer, now)
   for id in reverse 1..=count {
-    written = layer.write(Writer { id }, File { disk: 0, id }, 0, "x", now)
+    written = layer.write(Writer { id }, file(id), 0, "x", now)
     expect (written.blocks == 1) == (id <= count / 2)
   }
 }
@@ -171,17 +163,20 @@ test "the work keeps in step with the calls if files are discarded, however far 
   progress = each(Progress.all)
   disks = [DiskConfig { guaranteed: 4 * count, queue_depth: count }].list()
   var layer = Pacer.new(Config { allowance: 4 * count, block_size: 1, disks })
-  for at in 0..count { layer.put(at * layout.file_step, at * layout.block_step) }
+  for at in 0..count {
+    put(edit layer, writer, file(at * layout.file_step), at * layout.block_step, "x")
+  }
+
   files = (count - 1) * layout.file_step + 1
   var out = List<Request>()
   match progress {
-    :unissued => for id in 0..files { layer.save(id) }
+    :unissued => for id in 0..files { save(edit layer, writer, file(id)) }
     :in_requests => while layer.next_request(0, 0s) is some(request) { out.push(request) }
-    :failed => layer.work(:failed, 0s)
+    :failed => _ = work(edit layer, 0s, :failed)
   }
 
   var freed = 0
-  for id in 0..files { freed += layer.discard(File { disk: 0, id }, 0s) }
+  for id in 0..files { freed += layer.discard(file(id), 0s) }
   expect freed == if progress == :in_requests { 0 } else { count }
   for request in out { layer.complete(request, :failed, 0s) }
   expect layer.unsaved() == 0 and layer.next_request(0, 1s) is none
