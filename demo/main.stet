@@ -2,10 +2,7 @@
 // artist saves a small scene on the busiest.
 import unicode
 import ../simulated { Model, Stall }
-import ./studio { Drive, Job, Studio }
-
-// Blocks of 4 KiB in a MiB.
-const mib = 256
+import ./studio { Drive, Job, Studio, mib }
 
 const allowance = 512 * mib
 const length = 40s

@@ -3,6 +3,9 @@
 import pacer { Config, DiskConfig, File, GroupConfig, Pacer, Waits, Writer }
 import ../simulated
 
+// Blocks of 4 KiB in a MiB.
+pub const mib = 256
+
 // A job writes one new file after another.
 pub data Job {
   name: Text,
@@ -50,12 +53,13 @@ pub data DiskTotals { blocks: Size = 0, busy: Duration = 0s, peak_unsaved: Int =
 
 pub type Studio {
   pub readonly pacer: Pacer,
+  pub readonly drives: List<Drive>,
   pub readonly disks: List<simulated.Disk>,
   pub readonly totals: List<DiskTotals>,
   pub readonly jobs: List<Job>,
   pub readonly progress: List<Progress>,
   pub readonly peak_unsaved: Int = 0,
-  now: Duration = 0s,
+  pub readonly now: Duration = 0s,
   zeros: List<u8>,
 }
 
@@ -68,6 +72,7 @@ pub fn Studio.new(
   disks = drives.map(drive => DiskConfig { guaranteed: drive.guaranteed })
   var studio = Studio {
     pacer: Pacer.new(Config { allowance, disks, block_size: 1, groups }),
+    drives: drives.list(),
     disks: drives.map(drive => simulated.Disk.new(drive.model)),
     totals: drives.map(_ => DiskTotals {}),
     progress: jobs.map(job => Progress { wakes: job.starts, file_began: job.starts }),

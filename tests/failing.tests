@@ -1,31 +1,17 @@
 // Whole workloads in which some files are bad: their requests take their usual time and then fail.
 import pacer { GroupConfig }
-import ../demo/studio { Drive, Job, Studio }
-import ../simulated { Model }
+import ../demo/studio { Job, Studio, mib }
+import ./nights { array, has_landed, logger, most_blocks, render, studio_with }
 
-// Blocks of 4 KiB in a MiB.
-const mib = 256
 const for_good = 24h
-
-const array = Drive {
-  name: "array",
-  guaranteed: 32 * mib,
-  model: Model { blocks_per_second: 180 * mib, seek: 8ms },
-}
-
-const render = Job { name: "render", disk: 0, file_blocks: 48 * mib }
 const bad_frame = Job { ..render, files: 1, fails_until: for_good }
+const no_credit = GroupConfig { weight: 1, credit: 0 }
 
 // The jobs are on the first of two disks, and two more keep the second busy. Group 0 has no credit.
 fn beside_a_busy_disk(jobs: [Job], write_time: Duration) -> Studio {
   all = jobs.list() + List.filled(2, Job { ..render, disk: 1 })
-  groups = [GroupConfig { weight: 1, credit: 0 }].list()
-  Studio.new(
-    512 * mib,
-    [array, array],
-    all.map(job => Job { ..job, write_time: job.write_time + write_time }),
-    groups,
-  )
+  slowed = all.map(job => Job { ..job, write_time: job.write_time + write_time })
+  studio_with(slowed, [array, array], [no_credit])
 }
 
 // How many MiB a second land on the first disk between two times.
@@ -63,7 +49,7 @@ test "a disk that fails everything doesn't take the spare from one that works" {
   var night = beside_a_busy_disk(List.filled(4, Job { ..render, fails_until: for_good }), 1ms)
   night.run_until(10m)
   expect night.totals[0].peak_unsaved <= 128 * mib
-  expect night.totals[1].blocks * 100 > 90 * 600 * array.model.blocks_per_second
+  expect night.totals[1].blocks * 100 > 90 * most_blocks(array, 10m)
 }
 
 type Few = Int where 1 <= it <= 4
@@ -131,28 +117,20 @@ test "a disk that has begun to fail everything counts as slow, whatever it faile
   expect night.pacer.disk_status(0).blocks_per_second < 1000.0
 }
 
-const log = Job { name: "log", disk: 0, file_blocks: 4, starts: 5s, files: 1 }
+const log = Job { ..logger, starts: 5s, files: 1 }
 const retrier = Job { ..bad_frame, file_blocks: 8 * mib, saves: true, group: 0 }
 
 // The watched job is job 0. At 5 s, a job with no credit starts on its frames.
 fn among_retriers(watched: Job, retriers: [Job]) -> Studio {
   jobs = [watched].list() + retriers + [Job { ..render, starts: 5s, group: 0 }]
-  Studio.new(512 * mib, [array], jobs, [GroupConfig { weight: 1, credit: 0 }])
-}
-
-fn Studio.has_watched_file_landed(self) -> Bool {
-  for block in 0..@jobs[0].file_blocks {
-    if @pacer.read(@file(0, 0), block) is not none { return false }
-  }
-
-  @progress[0].files == 1
+  studio_with(jobs, groups: [no_credit])
 }
 
 test "a log and frames land while the saves of two bad files are retried" {
   set_time_limit(120s)
   var night = among_retriers(log, [retrier, retrier])
   night.run_until(10s)
-  expect night.has_watched_file_landed() and night.landing_speed(30s, 120s) >= 90
+  expect has_landed(night, 0, 0) and night.landing_speed(30s, 120s) >= 90
 }
 
 test "those saves soon succeed if the files begin to work" {
@@ -166,7 +144,7 @@ test "a log lands while the saves of 200 small bad files are retried" {
   set_time_limit(120s)
   var night = among_retriers(log, List.filled(200, Job { ..retrier, file_blocks: 16 }))
   night.run_until(40s)
-  expect night.has_watched_file_landed()
+  expect has_landed(night, 0, 0)
 }
 
 type Retriers = Int where 1 <= it <= 100
@@ -195,7 +173,7 @@ test "however the saves of bad files are retried, another file lands" (
     List.filled(retriers, job),
   )
   var now = 1s
-  while not night.has_watched_file_landed() {
+  while not has_landed(night, 0, 0) {
     expect now < if watched == :large { 120s } else { 10s }
     now += 1s
     night.run_until(now)

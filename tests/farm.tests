@@ -1,10 +1,11 @@
 // Whole workloads in which the studio has put its writers in groups.
 import pacer { GroupConfig }
-import ../demo/studio { Drive, Job, Studio }
+import ../demo/studio { Job, Studio, mib }
 import ../simulated { Model }
-
-// Blocks of 4 KiB in a MiB.
-const mib = 256
+import ./nights {
+  array, artist, expect_logs_within, logger, most_blocks, percent_of_top_speed, render, slow_array,
+  slowest_file, studio_with,
+}
 
 const farm = 0
 const artists = 1
@@ -14,78 +15,43 @@ const farm_and_artists: List<GroupConfig> = [
   GroupConfig { weight: 1, credit: 64 * mib },
 ]
 
-const array = Model { blocks_per_second: 180 * mib, seek: 8ms }
-const render = Job { name: "render", disk: 0, file_blocks: 48 * mib, group: farm }
-const logger = Job { name: "logger", disk: 0, file_blocks: 4, starts: 2s, thinks: 1s }
-
-const artist = Job {
-  name: "artist",
-  disk: 0,
-  file_blocks: mib,
-  saves: true,
-  starts: 15s,
-  thinks: 6s,
-  group: artists,
-}
-
-fn studio_with(jobs: List<Job>, groups: List<GroupConfig> = farm_and_artists) -> Studio {
-  Studio.new(512 * mib, [Drive { name: "disk", guaranteed: 32 * mib, model: array }], jobs, groups)
-}
-
-fn percent_of_top_speed(blocks: Int, time: Duration) -> Int {
-  blocks * 100 / (array.blocks_per_second * time.seconds())
-}
-
-// The artist is job 0. That includes the scene that she's still working on.
-fn Studio.expect_scenes_within(self, limit: Duration, end: Duration) {
-  expect @progress[0].slowest_file <= limit and end - @progress[0].file_began <= limit
-}
-
-// The logger is job 1. This runs a new studio until the end.
-fn Studio.expect_logs_within(edit self, limit: Duration, end: Duration) {
-  var file = 0
-  while logger.starts + logger.thinks * file + limit <= end {
-    @run_until(logger.starts + logger.thinks * file + limit)
-    expect file < @progress[1].files
-    for block in 0..logger.file_blocks { expect @pacer.read(@file(1, file), block) is none }
-    file += 1
-  }
-
-  @run_until(end)
-}
+const farm_render = Job { ..render, group: farm }
+const grouped_artist = Job { ..artist, group: artists }
 
 test "an artist with credit saves a large scene promptly among 32 jobs, and the disk keeps its speed" {
   set_time_limit(120s)
-  var night =
-    studio_with([Job { ..artist, file_blocks: 50 * mib }].list() + List.filled(32, render))
+  scene = Job { ..grouped_artist, file_blocks: 50 * mib }
+  var night = studio_with([scene].list() + List.filled(32, farm_render), groups: farm_and_artists)
   night.run_until(90s)
-  night.expect_scenes_within(700ms, 90s)
-  expect percent_of_top_speed(night.totals[0].blocks, 90s) >= 85
+  expect slowest_file(night, 0) <= 700ms
+  expect percent_of_top_speed(night, 0) >= 85
 }
 
 test "among jobs that save their frames, her scenes are prompt and logs land" {
   set_time_limit(120s)
-  jobs = List.filled(8, Job { ..render, saves: true })
-  var night = studio_with([Job { ..artist, file_blocks: 10 * mib }, logger].list() + jobs)
-  night.expect_logs_within(10s, 90s)
-  night.expect_scenes_within(300ms, 90s)
+  jobs = List.filled(8, Job { ..farm_render, saves: true })
+  scene = Job { ..grouped_artist, file_blocks: 10 * mib }
+  var night = studio_with([scene, logger].list() + jobs, groups: farm_and_artists)
+  expect_logs_within(edit night, 1, 10s, 90s)
+  expect slowest_file(night, 0) <= 300ms
 }
 
 test "a farm with no credit gains nothing by starting a new writer for each frame" {
   set_time_limit(120s)
-  jobs = List.filled(200, Job { ..render, file_blocks: 2 * mib, saves: true, changes_writer: true })
-  var night = studio_with([Job { ..artist, group: none }, logger].list() + jobs)
-  night.expect_logs_within(15s, 90s)
-  night.expect_scenes_within(130ms, 90s)
+  jobs =
+    List.filled(200, Job { ..farm_render, file_blocks: 2 * mib, saves: true, changes_writer: true })
+  var night = studio_with([artist, logger].list() + jobs, groups: farm_and_artists)
+  expect_logs_within(edit night, 1, 15s, 90s)
+  expect slowest_file(night, 0) <= 130ms
 }
 
 // Some jobs that are alike, in a group of their own that has no credit.
-data Show { weight: pacer.Weight, size: Size, job: Job = render }
+data Show { weight: pacer.Weight, size: Size, job: Job = farm_render }
 
 fn studio_of(shows: [Show]) -> Studio {
   var jobs = List<Job>()
   for group, show in shows { jobs += List.filled(show.size, Job { ..show.job, group }) }
-  studio_with(jobs, shows.map(show => GroupConfig { weight: show.weight, credit: 0 }))
+  studio_with(jobs, groups: shows.map(show => GroupConfig { weight: show.weight, credit: 0 }))
 }
 
 // The blocks that are taken from each group between two times.
@@ -99,12 +65,12 @@ fn Studio.blocks_taken(edit self, from: Duration, until: Duration) -> List<Int> 
 
 test "four jobs with three times the weight of 28 get most of the disk, which keeps its speed" {
   set_time_limit(120s)
-  job = Job { ..render, saves: each(false, true) }
+  job = Job { ..farm_render, saves: each(false, true) }
   var night = studio_of([Show { weight: 3, size: 4, job }, Show { weight: 1, size: 28, job }])
   taken = night.blocks_taken(30s, 120s)
   expect 65 * taken.sum() <= 100 * taken[0] <= 80 * taken.sum()
-  expect percent_of_top_speed(night.totals[0].blocks, 120s) >= 85
-  expect percent_of_top_speed(taken.sum(), 90s) >= 85
+  expect percent_of_top_speed(night, 0) >= 85
+  expect 100 * taken.sum() >= 85 * most_blocks(array, 90s)
 }
 
 type ShowSize = Int where 1 <= it <= 40
@@ -124,17 +90,18 @@ test "groups that keep writing get parts within three points of their weights', 
 
 test "what a group doesn't use goes to the others, however great its weight" {
   set_time_limit(120s)
-  job = each(Job { ..render, thinks: 500ms }, Job { ..render, files: 10 })
+  job = each(Job { ..farm_render, thinks: 500ms }, Job { ..farm_render, files: 10 })
   var night = studio_of([Show { weight: 1000, size: 1, job }, Show { weight: 1, size: 8 }])
-  expect percent_of_top_speed(night.blocks_taken(10s, 40s).sum(), 30s) >= 90
+  expect 100 * night.blocks_taken(10s, 40s).sum() >= 90 * most_blocks(array, 30s)
 }
 
 // Eight jobs save large frames and sixteen save small ones, in two groups that are alike, for 90 s.
 fn large_and_small_saves(write_time: Duration) -> Studio {
-  job = Job { ..render, saves: true, write_time }
+  job = Job { ..farm_render, saves: true, write_time }
   large = List.filled(8, Job { ..job, group: 0 })
   small = List.filled(16, Job { ..job, file_blocks: 8, group: 1 })
-  var night = studio_with(large + small, List.filled(2, GroupConfig { weight: 1, credit: 512 }))
+  groups = List.filled(2, GroupConfig { weight: 1, credit: 512 })
+  var night = studio_with(large + small, groups: groups)
   night.run_until(90s)
   night
 }
@@ -142,7 +109,7 @@ fn large_and_small_saves(write_time: Duration) -> Studio {
 test "a group of small saves and a group of large ones both get on, when they start together" {
   set_time_limit(120s)
   night = large_and_small_saves(write_time: 1us)
-  expect percent_of_top_speed(night.totals[0].blocks, 90s) >= 45
+  expect percent_of_top_speed(night, 0) >= 45
   expect night.pacer.group_waits().listed[1].saves.count >= 2000
 }
 
@@ -151,19 +118,18 @@ test "a group of small saves and a group of large ones both get on, when they st
 test "if both groups have saves from the start, each gets half of the requests" {
   set_time_limit(120s)
   night = large_and_small_saves(write_time: 0s)
-  expect percent_of_top_speed(night.totals[0].blocks, 90s) >= 45
+  expect percent_of_top_speed(night, 0) >= 45
   expect (2 * night.pacer.group_waits().listed[1].saves.count - night.disks[0].requests).abs() <= 16
 }
 
 test "a rested crowd with no credit lets logs land, at a cost in speed if the allowance is small" {
   set_time_limit(120s)
   (allowance, least_percent) = each((8 * mib, 20), (512 * mib, 48))
-  model = Model { ..array, blocks_per_second: 30 * mib }
-  crowd = List.filled(150, Job { ..render, file_blocks: mib / 4, saves: true, thinks: 1s })
-  drive = Drive { name: "disk", guaranteed: 8 * mib, model }
-  var night = Studio.new(allowance, [drive], [artist, logger].list() + crowd, farm_and_artists)
-  night.expect_logs_within(10s, 60s)
-  expect night.totals[0].blocks * 100 >= least_percent * 60 * model.blocks_per_second
+  crowd = List.filled(150, Job { ..farm_render, file_blocks: mib / 4, saves: true, thinks: 1s })
+  jobs = [grouped_artist, logger].list() + crowd
+  var night = studio_with(jobs, [slow_array], farm_and_artists, allowance, guaranteed: 8 * mib)
+  expect_logs_within(edit night, 1, 10s, 60s)
+  expect percent_of_top_speed(night, 0) >= least_percent
 }
 
 type CrowdSize = Int where 1 <= it <= 150
@@ -179,35 +145,30 @@ data Crowd {
   changes_writer: Bool,
 }
 
-// The first two jobs are in no group. The disk is slower and the allowance is smaller than a
-// studio's, to keep each run short.
-fn Crowd.studio(self, credit: pacer.Blocks, first: Job, second: Job) -> Studio {
+// The first job and a logger come before the crowd. The disk is slower and the allowance is smaller
+// than a studio's, to keep each run short.
+fn Crowd.studio(self, credit: pacer.Blocks, first: Job) -> Studio {
   job = Job {
-    ..render,
+    ..farm_render,
     file_blocks: @file_blocks,
     saves: true,
     thinks: 1ms * @rest_ms,
     changes_writer: @changes_writer,
   }
 
-  drive = Drive {
-    name: "disk",
-    guaranteed: 16 * mib,
-    model: Model { ..array, blocks_per_second: 8000 },
-  }
-
-  jobs =
-    [first, second].map(watched => Job { ..watched, group: none }).list() + List.filled(@size, job)
-  Studio.new(16 * mib, [drive], jobs, [GroupConfig { weight: @weight, credit }])
+  jobs = [first, logger].list() + List.filled(@size, job)
+  model = Model { ..array, blocks_per_second: 8000 }
+  groups = [GroupConfig { weight: @weight, credit }]
+  studio_with(jobs, [model], groups, allowance: 16 * mib, guaranteed: 16 * mib)
 }
 
 test "no crowd without credit keeps a log unsaved, or the artist out of the reserve" (
   crowd: Crowd,
 ) {
   set_time_limit(120s)
-  var night = crowd.studio(0, Job { ..artist, starts: 5s }, logger)
-  night.expect_logs_within(15s, 25s)
-  night.expect_scenes_within(300ms, 25s)
+  var night = crowd.studio(0, Job { ..artist, starts: 5s })
+  expect_logs_within(edit night, 1, 15s, 25s)
+  expect slowest_file(night, 0) <= 300ms
   expect night.waits(0).blocked.count == 0
 }
 
@@ -219,7 +180,7 @@ test "a save in the lightest group ends, whatever a crowd's weight and credit" (
 ) {
   set_time_limit(120s)
   scene = Job { ..artist, file_blocks: 400, write_blocks: 20, gap: 1, starts: 0s, files: 1 }
-  var night = crowd.studio(credit, scene, logger)
+  var night = crowd.studio(credit, scene)
   night.run_until(15s)
   expect night.progress[0].files == 1
 }

@@ -1,48 +1,33 @@
 // A returning writer's small save gets every other request, however many others are saving.
 import pacer { Config, DiskConfig, Pacer }
-import ../demo/studio { Drive, Job, Studio }
-import ../simulated { Model }
+import ../demo/studio { Job, mib }
 import ./calls { complete_next, file, filler, issue, put, save, work, writer }
-
-// Blocks of 4 KiB in a MiB.
-const mib = 256
-
-const array = Model { blocks_per_second: 180 * mib, seek: 8ms }
-const render = Job { name: "render", disk: 0, file_blocks: 48 * mib, saves: true }
-const artist = Job { ..render, name: "artist", file_blocks: mib, starts: 15s, thinks: 6s }
-
-// The job whose files are watched is job 0.
-fn studio_with(watched: Job, others: [Job]) -> Studio {
-  drive = Drive { name: "disk", guaranteed: 32 * mib, model: array }
-  Studio.new(512 * mib, [drive], [watched].list() + others)
-}
-
-// That includes the file that it's still working on.
-fn Studio.expect_files_within(edit self, limit: Duration, end: Duration) {
-  @run_until(end)
-  expect @progress[0].slowest_file <= limit and end - @progress[0].file_began <= limit
-}
+import ./nights { artist, saving_render, slowest_file, studio_with }
 
 test "the artist's scenes are prompt among a crowd that saves smaller frames" {
   set_time_limit(120s)
-  var night = studio_with(artist, List.filled(200, Job { ..render, file_blocks: mib / 2 }))
-  night.expect_files_within(130ms, 90s)
+  crowd = List.filled(200, Job { ..saving_render, file_blocks: mib / 2 })
+  var night = studio_with([artist].list() + crowd)
+  night.run_until(90s)
+  expect slowest_file(night, 0) <= 130ms
 }
 
 test "the artist's scenes are prompt among larger and smaller frames, and those are saved too" {
   set_time_limit(120s)
-  var night =
-    studio_with(artist, List.filled(8, render) + List.filled(16, Job { ..render, file_blocks: 8 }))
-  night.expect_files_within(200ms, 90s)
+  jobs = List.filled(8, saving_render) + List.filled(16, Job { ..saving_render, file_blocks: 8 })
+  var night = studio_with([artist].list() + jobs)
+  night.run_until(90s)
+  expect slowest_file(night, 0) <= 200ms
   night.run_until(180s)
   expect night.progress.all(progress => progress.files > 0)
 }
 
 test "a crowd of new writers doesn't shut out one that never rests" {
   set_time_limit(120s)
-  crowd = List.filled(8, Job { ..render, file_blocks: 2 * mib, changes_writer: true })
-  var night = studio_with(Job { ..render, file_blocks: 4, starts: 2s }, crowd)
-  night.expect_files_within(130ms, 60s)
+  crowd = List.filled(8, Job { ..saving_render, file_blocks: 2 * mib, changes_writer: true })
+  var night = studio_with([Job { ..saving_render, file_blocks: 4, starts: 2s }].list() + crowd)
+  night.run_until(60s)
+  expect slowest_file(night, 0) <= 130ms
 }
 
 type CrowdSize = Int where 1 <= it <= 200
@@ -55,8 +40,10 @@ test "whatever a crowd that never rests is saving, the artist's scene is prompt"
   file_blocks: FrameSize,
 ) {
   set_time_limit(120s)
-  var night = studio_with(artist, List.filled(size, Job { ..render, file_blocks }))
-  night.expect_files_within(200ms, 16s)
+  crowd = List.filled(size, Job { ..saving_render, file_blocks })
+  var night = studio_with([artist].list() + crowd)
+  night.run_until(16s)
+  expect slowest_file(night, 0) <= 200ms
 }
 
 // Its blocks are one byte each, and nobody pauses.

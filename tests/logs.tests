@@ -1,16 +1,15 @@
 // Logs that begin a save after each block, without waiting for the last.
 import pacer { Config, DiskConfig, File, Pacer, Writer }
-import ../simulated { Model }
-
-// Blocks of 4 KiB in a MiB.
-const mib = 256
+import ../demo/studio { mib }
+import ../simulated
+import ./nights { array }
 
 // Every 10 ms, each writer adds a block to its own file and begins a save. `block_at` gives the
 // block for each of those rounds. Returns the longest that a save took, or has taken by the end.
 fn slowest_save(writers: Size, end: Duration, block_at: fn(Size) -> Size) -> Duration {
   disks = [DiskConfig { guaranteed: 32 * mib }].list()
   var layer = Pacer.new(Config { allowance: 512 * mib, block_size: 1, disks })
-  var disk = simulated.Disk.new(Model { blocks_per_second: 180 * mib, seek: 8ms })
+  var disk = simulated.Disk.new(array)
   var now = 0s, round = 0, began = Map<Int, Duration>()
   while now < end {
     while disk.take_ended(now) is some(request) { layer.complete(request, :saved, now) }

@@ -1,25 +1,8 @@
 // Writers who are refused get room in the order in which their waits began.
 import pacer { Config, DiskConfig, File, GroupConfig, Pacer, Writer, Written }
 import random
-import ../demo/studio { Drive, Job, Studio }
-import ../simulated { Model }
-
-// Blocks of 4 KiB in a MiB.
-const mib = 256
-
-const slow_disk = Model { blocks_per_second: 30 * mib, seek: 8ms }
-const slow_drive = Drive { name: "disk", guaranteed: 8 * mib, model: slow_disk }
-const fast_disk = Model { blocks_per_second: 180 * mib, seek: 8ms }
-const fast_drive = Drive { name: "disk", guaranteed: 32 * mib, model: fast_disk }
-
-const artist = Job {
-  name: "artist",
-  disk: 0,
-  file_blocks: mib,
-  saves: true,
-  starts: 15s,
-  thinks: 6s,
-}
+import ../demo/studio { Job, Studio, mib }
+import ./nights { artist, percent_of_top_speed, slow_array, slowest_file, studio_with }
 
 const saver = Job { name: "saver", disk: 0, file_blocks: mib / 4, saves: true, thinks: 1s }
 
@@ -31,8 +14,8 @@ const scatterer = Job {
   gap: 3,
 }
 
-fn cramped_studio(jobs: List<Job>, groups: List<GroupConfig> = []) -> Studio {
-  Studio.new(8 * mib, [slow_drive], jobs, groups)
+fn cramped_studio(jobs: [Job], groups: [GroupConfig] = []) -> Studio {
+  studio_with(jobs, [slow_array], groups, allowance: 8 * mib, guaranteed: 8 * mib)
 }
 
 fn Studio.longest_wait(self) -> Duration {
@@ -43,8 +26,7 @@ test "the artist gets in among a rested crowd that keeps the reserve full" {
   set_time_limit(120s)
   var night = cramped_studio([artist].list() + List.filled(150, saver))
   night.run_until(90s)
-  expect night.progress[0].slowest_file <= 5s and 90s - night.progress[0].file_began <= 5s
-  expect night.totals[0].blocks * 100 >= 45 * 90 * slow_disk.blocks_per_second
+  expect slowest_file(night, 0) <= 5s and percent_of_top_speed(night, 0) >= 45
 }
 
 test "nobody waits long for room among jobs that scatter single blocks, with or without credit" {
@@ -59,7 +41,7 @@ test "nobody waits long for room among jobs that scatter single blocks, with or 
 // How long the disk takes to write four runs of this length for each of some writers, or else all
 // their credit.
 fn time_for_places(writers: Size, run_blocks: Size) -> Duration {
-  (slow_disk.seek * 4 + 1s * min(4 * run_blocks, 512) / slow_disk.blocks_per_second) * writers
+  (slow_array.seek * 4 + 1s * min(4 * run_blocks, 512) / slow_array.blocks_per_second) * writers
 }
 
 type CrowdSize = Int where 1 <= it <= 150
@@ -490,17 +472,17 @@ test "a piece starts a new run if only blocks that weren't taken touch the one b
 
 const scene_count = 12
 
+type Setting = cramped | full_size
+
 // Runs twelve scenes, 5 s apart, among some jobs that start 1 ms apart.
-fn scenes_among(
-  allowance: pacer.Blocks,
-  drive: Drive,
-  jobs: [Job],
-  scene: Job,
-  end: Duration,
-) -> Studio {
+fn scenes_among(setting: Setting, jobs: [Job], scene: Job, end: Duration) -> Studio {
   scenes = List.filled_by(scene_count, at => Job { ..scene, starts: 15s + 5s * at, files: 1 })
   crowd = List.filled_by(jobs.size, at => Job { ..jobs[at], starts: 1ms * at })
-  var night = Studio.new(allowance, [drive], scenes + crowd)
+  var night = match setting {
+    :cramped => cramped_studio(scenes + crowd)
+    :full_size => studio_with(scenes + crowd)
+  }
+
   night.run_until(end)
   night
 }
@@ -515,12 +497,11 @@ test "a scene is saved among 400 jobs with a new writer for each frame, however 
   set_time_limit(120s)
   job = Job { ..saver, file_blocks: 2 * mib, thinks: 0s, changes_writer: true }
   scene = Job { ..artist, write_blocks: each(mib, 16, 1) }
-  expect scenes_among(512 * mib, fast_drive, List.filled(400, job), scene, 80s).slowest_scene()
-    < 10s
+  expect scenes_among(:full_size, List.filled(400, job), scene, 80s).slowest_scene() < 10s
 }
 
 fn slowest_among_savers(scene: Job, end: Duration) -> Duration {
-  scenes_among(8 * mib, slow_drive, List.filled(150, saver), scene, end).slowest_scene()
+  scenes_among(:cramped, List.filled(150, saver), scene, end).slowest_scene()
 }
 
 test "a scene is saved among a rested crowd that keeps the reserve full, however it's split" {
@@ -545,7 +526,7 @@ test "a scene that's scattered still gets in among that crowd" {
 test "neither scenes nor jobs wait long behind jobs that scatter single blocks" {
   set_time_limit(120s)
   (jobs, scene_limit, wait_limit) = each((100, 10s, 10s), (20, 130ms, 5s))
-  night = scenes_among(8 * mib, slow_drive, List.filled(jobs, scatterer), artist, 200s)
+  night = scenes_among(:cramped, List.filled(jobs, scatterer), artist, 200s)
   expect night.longest_wait() <= wait_limit and night.slowest_scene() < scene_limit
 }
 
@@ -553,12 +534,12 @@ test "nor do they on a large, fast disk, behind 400 jobs that scatter blocks or 
   set_time_limit(120s)
   write_blocks = each(1, 16)
   jobs = List.filled(400, Job { ..scatterer, write_blocks, gap: 3 * write_blocks })
-  night = scenes_among(512 * mib, fast_drive, jobs, artist, 200s)
+  night = scenes_among(:full_size, jobs, artist, 200s)
   expect night.longest_wait() <= 20s and night.slowest_scene() < 20s
 }
 
 test "jobs that write small frames and never save don't keep each other waiting long" {
   set_time_limit(120s)
   jobs = List.filled(100, Job { name: "frames", disk: 0, file_blocks: 4 })
-  expect scenes_among(8 * mib, slow_drive, jobs, artist, 200s).longest_wait() <= 10s
+  expect scenes_among(:cramped, jobs, artist, 200s).longest_wait() <= 10s
 }
