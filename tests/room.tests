@@ -1,7 +1,8 @@
 // Writers who are refused get room in the order in which their waits began.
-import pacer { Config, DiskConfig, File, GroupConfig, Pacer, Writer, Written }
+import pacer { Config, DiskConfig, GroupConfig, Pacer, Written }
 import random
 import ../demo/studio { Job, Studio, mib }
+import ./calls { at_once, complete_next, file, filler, save, writer }
 import ./nights { artist, percent_of_top_speed, slow_array, slowest_file, studio_with }
 
 const saver = Job { name: "saver", disk: 0, file_blocks: mib / 4, saves: true, thinks: 1s }
@@ -104,7 +105,7 @@ const b = 1
 const c = 2
 const d = 3
 const e = 4
-const whole = Written { blocks: 16, pause: 0s }
+const whole = at_once(16)
 
 // Four writers have filled the disk.
 fn Bench.new(max_request: pacer.Positive = 16) -> Bench {
@@ -119,7 +120,7 @@ fn Bench.new(max_request: pacer.Positive = 16) -> Bench {
 
 fn Bench.offer(edit self, id: Int, blocks: Size = 16) -> Written {
   edit so_far = @written.get_or_insert(id, 0)
-  written = @pacer.write(Writer { id }, File { disk: 0, id }, so_far, "x".repeat(blocks), @now)
+  written = @pacer.write(writer(id), file(id), so_far, filler(blocks), @now)
   so_far += written.blocks
   @refused.swap_remove(id)
   if written.blocks == 0 { @refused[id] = (@now + written.pause, blocks) }
@@ -136,32 +137,38 @@ fn Bench.wait_until(edit self, end: Duration) {
   @now = end
 }
 
-fn Bench.complete_one(edit self) {
-  request = @pacer.next_request(0, @now) else panic("the disk holds something")
-  @pacer.complete(request, :saved, @now)
+fn Bench.complete_one(edit self) { _ = complete_next(edit @pacer, @now) }
+
+// Completes requests until at most this many blocks are unsaved.
+fn Bench.flush(edit self, down_to: Size = 0) {
+  while @pacer.unsaved() > down_to { @complete_one() }
 }
 
-fn Bench.flush(edit self) {
-  while @pacer.unsaved() > 0 { @complete_one() }
-}
-
-// Writers A to E have waited since the first half second, and the disk has just been emptied.
-fn five_waiting() -> Bench {
-  var bench = Bench.new()
+// Writers A to E are refused, 100 ms apart, and wait in that order until 3 s. A offers `blocks`,
+// and the others 16 each.
+fn Bench.line_up(edit self, blocks: Size) {
   for id in a..=e {
-    bench.wait_until(100ms * (id + 1))
-    expect bench.offer(id).blocks == 0
+    @wait_until(@now + 100ms)
+    expect @offer(id, if id == a { blocks } else { 16 }).blocks == 0
   }
 
-  bench.wait_until(3s)
+  @wait_until(3s)
+}
+
+// By this time, each of them is due back.
+const all_due = 3300ms
+
+// That line on a disk that has just been emptied.
+fn five_waiting(a_offers: Size = 16) -> Bench {
+  var bench = Bench.new()
+  bench.line_up(a_offers)
   bench.flush()
-  expect bench.pacer.unsaved() == 0
   bench
 }
 
 test "room goes to those who have waited longest, whoever comes back first" {
   var bench = five_waiting()
-  bench.now = 3300ms
+  bench.now = all_due
   expect bench.offer(e).blocks == 0
   _ = bench.offer(d)
   for id in [c, b, a] { expect bench.offer(id) == whole }
@@ -171,10 +178,10 @@ test "no room is kept for writers who are forgotten, or who don't come back" {
   is_forgotten = each(true, false)
   var bench = five_waiting()
   if is_forgotten {
-    for id in a..=e { _ = bench.pacer.forget_writer(Writer { id }) }
+    for id in a..=e { _ = bench.pacer.forget_writer(writer(id)) }
   }
 
-  bench.now = if is_forgotten { 3300ms } else { 4300ms }
+  bench.now = if is_forgotten { all_due } else { 4300ms }
   for id in 200..204 { expect bench.offer(id) == whole }
 }
 
@@ -203,13 +210,13 @@ test "a small write keeps its place until all of it is in, a few blocks at a tim
     expect written.blocks == 0 or written.pause == 0s
   }
 
-  expect bench.pacer.waits()[Writer { id: a }].paced.count == 0
+  expect bench.pacer.waits()[writer(a)].paced.count == 0
 }
 
 test "a save earns no credit while all the free room is kept for others" {
   var bench = five_waiting()
   expect bench.offer(200) == whole
-  _ = bench.pacer.begin_save(Writer { id: 200 }, File { disk: 0, id: 200 }, bench.now)
+  save(edit bench.pacer, writer(200), file(200), bench.now)
   bench.now += 900ms
   bench.flush()
   expect bench.offer(200, 1).blocks == 0
@@ -261,7 +268,7 @@ fn Bench.pass_with_newcomers(edit self, grab: Grab) {
   loop {
     newcomer = 200 + @written.size
     taken = @offer(newcomer, grab).blocks
-    _ = @pacer.forget_writer(Writer { id: newcomer })
+    _ = @pacer.forget_writer(writer(newcomer))
     if taken == 0 { break }
   }
 }
@@ -283,8 +290,8 @@ test "a writer that comes back when it's told gets in, whatever new writers take
 }
 
 // Has A offer some blocks of any file.
-fn Bench.offer_at(edit self, file: Int, first: Size, blocks: Size) -> Written {
-  @pacer.write(Writer { id: a }, File { disk: 0, id: file }, first, "x".repeat(blocks), @now)
+fn Bench.offer_at(edit self, id: Int, first: Size, blocks: Size) -> Written {
+  @pacer.write(writer(a), file(id), first, filler(blocks), @now)
 }
 
 // The first block and the size of each piece of a scene. A new piece starts after each block whose
@@ -346,22 +353,10 @@ test "a scene gets in whatever the order of its pieces, with at most a wait for 
   bench.write_scene(pieces, grab, 5s * pieces.size.ceil_div(4))
 }
 
-// A's piece of 4 blocks and four writes of 16 have waited since the first half second, and the disk
-// has just been emptied. A is about to come back.
-fn piece_waiting() -> Bench {
-  var bench = Bench.new()
-  for id in a..=e {
-    bench.wait_until(100ms * (id + 1))
-    expect bench.offer(id, if id == a { 4 } else { 16 }).blocks == 0
-  }
+// A's piece of 4 blocks is first in line, and A is about to come back.
+fn piece_waiting() -> Bench { Bench { ..five_waiting(a_offers: 4), now: all_due } }
 
-  bench.wait_until(3s)
-  bench.flush()
-  bench.now = 3300ms
-  bench
-}
-
-const piece = Written { blocks: 4, pause: 0s }
+const piece = at_once(4)
 
 test "a writer whose piece was refused is owed its next ones, up to the credit that it had" {
   var bench = piece_waiting()
@@ -373,7 +368,7 @@ test "a save ends what a writer is owed for its next pieces, but not for the one
   pieces_before = each(0, 1)
   var bench = piece_waiting()
   for _ in 0..pieces_before { expect bench.offer(a, 4) == piece }
-  _ = bench.pacer.begin_save(Writer { id: a }, File { disk: 0, id: a }, bench.now)
+  save(edit bench.pacer, writer(a), file(a), bench.now)
   for _ in pieces_before..1 { expect bench.offer(a, 4) == piece }
   expect bench.offer(a, 4).blocks == 0
 }
@@ -386,15 +381,13 @@ test "no room is kept for a piece that hasn't been offered" {
 
 test "a place in line ends with the first piece of its fourth run" {
   var bench = piece_waiting()
-  for first in [0, 2, 100, 98, 200, 300] {
-    expect bench.offer_at(a, first, 2) == Written { blocks: 2, pause: 0s }
-  }
+  for first in [0, 2, 100, 98, 200, 300] { expect bench.offer_at(a, first, 2) == at_once(2) }
 
   expect bench.offer_at(a, 302, 2).blocks == 0
 }
 
 test "a piece starts a new run unless it touches or overlaps the one before, in the same file" {
-  (file, first, is_same_run) = each(
+  (id, first, is_same_run) = each(
     (a, 7, false),
     (a, 8, true),
     (a, 9, true),
@@ -406,7 +399,7 @@ test "a piece starts a new run unless it touches or overlaps the one before, in 
   )
   var bench = piece_waiting()
   for start in [100, 200, 10] { expect bench.offer_at(a, start, 2).blocks == 2 }
-  expect bench.offer_at(file, first, 2).blocks == 2
+  expect bench.offer_at(id, first, 2).blocks == 2
   expect (bench.offer_at(a, 300, 2).blocks == 2) == is_same_run
 }
 
@@ -414,7 +407,7 @@ test "a run doesn't go on into a new file that has a discarded one's id" {
   (discarded, is_same_run) = each((a, false), (b, true))
   var bench = piece_waiting()
   for first in [100, 200, 10] { expect bench.offer_at(a, first, 2).blocks == 2 }
-  _ = bench.pacer.discard(File { disk: 0, id: discarded }, bench.now)
+  _ = bench.pacer.discard(file(discarded), bench.now)
   expect bench.offer_at(a, 12, 2).blocks == 2
   expect (bench.offer_at(a, 300, 2).blocks == 2) == is_same_run
 }
@@ -431,9 +424,7 @@ test "a new place has a new count of runs, and is good for all that was still ow
   bench.wait_until(6s)
   bench.flush()
   bench.now = bench.refused[a].0
-  for first in [32, 40, 50, 52] {
-    expect bench.offer_at(a, first, 2) == Written { blocks: 2, pause: 0s }
-  }
+  for first in [32, 40, 50, 52] { expect bench.offer_at(a, first, 2) == at_once(2) }
 
   expect bench.offer_at(a, 54, 2).blocks == 0
 }
@@ -443,16 +434,11 @@ test "a new place has a new count of runs, and is good for all that was still ow
 // emptied.
 fn piece_cut_short(third: Size) -> Bench {
   var bench = Bench.new(max_request: 1)
-  for id in a..=e {
-    bench.wait_until(100ms * (id + 1))
-    expect bench.offer(id, if id == a { 8 } else { 16 }).blocks == 0
-  }
-
-  bench.wait_until(3s)
-  while bench.pacer.unsaved() > 57 { bench.complete_one() }
-  bench.now = 3300ms
+  bench.line_up(8)
+  bench.flush(down_to: 57)
+  bench.now = all_due
   for first in [100, 200, third] { expect bench.offer_at(a, first, 1).blocks == 1 }
-  expect bench.offer_at(a, 10, 5) == Written { blocks: 3, pause: 0s }
+  expect bench.offer_at(a, 10, 5) == at_once(3)
   bench.flush()
   bench
 }
