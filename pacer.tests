@@ -1,4 +1,4 @@
-import ./tests/calls { issue, put, text_of }
+import ./tests/calls { expect_finished, issue, put, text_of, two_small_disks }
 
 const artist = Writer { id: 1 }
 const render = Writer { id: 2 }
@@ -135,6 +135,19 @@ test "once a retry has failed too, a save fails at once until the blocks have re
   _ = pacer.begin_save(artist, scene, 1s)
   pacer.complete(issue(edit pacer, 1s), :saved, 1s)
   expect pacer.next_finished_save()?.outcome == :saved
+}
+
+test "saves that overlap and fail together aren't retries" {
+  var pacer = Pacer.new(two_small_disks)
+  put(edit pacer, artist, scene, 0, "a")
+  saves = [artist, render].map(writer => pacer.begin_save(writer, scene, 0s))
+  pacer.complete(issue(edit pacer), :failed, 0s)
+  expect_finished(edit pacer, saves, :failed)
+
+  third = pacer.begin_save(artist, scene, 100ms)
+  expect pacer.next_finished_save() is none
+  pacer.complete(issue(edit pacer, 100ms), :saved, 100ms)
+  expect_finished(edit pacer, [third], :saved)
 }
 
 test "small saves pass a large one, but can't starve it" {

@@ -1,6 +1,14 @@
 // The calls that tests make on a Pacer by hand. Its blocks have to be one byte each, so that a text
 // can stand for a row of them.
-import pacer { File, Outcome, Pacer, Request, Writer, Written }
+import pacer { Config, DiskConfig, File, Outcome, Pacer, Request, Writer, Written }
+
+// Each disk has room for four small saves, and none is spare.
+pub const two_small_disks = Config {
+  allowance: 128,
+  disks: [DiskConfig { guaranteed: 64 }, DiskConfig { guaranteed: 64 }],
+  block_size: 1,
+  small_save: 16,
+}
 
 // A file on the first disk.
 pub fn file(id: Int) -> File { File { disk: 0, id } }

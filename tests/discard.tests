@@ -2,7 +2,7 @@
 import pacer {
   Config, DiskConfig, File, FinishedSave, Outcome, Pacer, Request, Tally, Writer, Written,
 }
-import ./calls { expect_finished, file, issue, put, text_of }
+import ./calls { expect_finished, file, issue, put, text_of, two_small_disks }
 
 const a = Writer { id: 1 }
 const b = Writer { id: 2 }
@@ -91,8 +91,25 @@ test "its id can be used again at once, for a file that starts empty" {
   expect layer.unsaved() == 0
 }
 
+test "a new file's save doesn't fail at once because the discarded one's kept failing" {
+  var layer = Pacer.new(two_small_disks)
+  put(edit layer, a, file(1), 0, "a")
+  for _ in 0..2 {
+    failing = layer.begin_save(a, file(1), 0s)
+    layer.complete(issue(edit layer), :failed, 0s)
+    expect_finished(edit layer, [failing], :failed)
+  }
+
+  expect layer.discard(file(1), 100ms) == 1
+  put(edit layer, a, file(1), 0, "A", 100ms)
+  save = layer.begin_save(a, file(1), 100ms)
+  layer.complete(layer.issue_only("1 at 0: A", 100ms), :saved, 100ms)
+  expect_finished(edit layer, [save], :saved)
+  expect layer.next_retry(0) is none
+}
+
 test "the same id on another disk is another file" {
-  var layer = pacer_with(List.filled(2, DiskConfig { guaranteed: 64 }))
+  var layer = Pacer.new(two_small_disks)
   other = File { disk: 1, id: 1 }
   put(edit layer, a, file(1), 0, "aaaaa")
   expect layer.write(a, other, 0, "1234567", 0s).blocks == 7

@@ -1,8 +1,8 @@
 // Writers who are refused get room in the order in which their waits began.
-import pacer { Config, DiskConfig, GroupConfig, Pacer, Written }
+import pacer { Config, DiskConfig, File, GroupConfig, Pacer, Written }
 import random
 import ../demo/studio { Job, Studio, mib }
-import ./calls { at_once, complete_next, file, filler, save, writer }
+import ./calls { at_once, complete_next, file, filler, save, two_small_disks, writer }
 import ./nights { artist, percent_of_top_speed, slow_array, slowest_file, studio_with }
 
 const saver = Job { name: "saver", disk: 0, file_blocks: mib / 4, saves: true, thinks: 1s }
@@ -91,7 +91,7 @@ test "however jobs scatter their writes, nobody waits much longer than four runs
   expect night.longest_wait() <= limit
 }
 
-// One disk of 64 blocks, of which 16 are its reserve. Each writer appends to a file of its own.
+// A disk of 64 blocks, of which 16 are its reserve. Each writer appends to a file of its own there.
 type Bench {
   pacer: Pacer,
   now: Duration = 0s,
@@ -107,20 +107,22 @@ const d = 3
 const e = 4
 const whole = at_once(16)
 
-// Four writers have filled the disk.
-fn Bench.new(max_request: pacer.Positive = 16) -> Bench {
+fn one_small_disk(max_request: pacer.Positive = 16) -> Config {
   disks = [DiskConfig { guaranteed: 64, max_request }].list()
-  var bench = Bench {
-    pacer: Pacer.new(Config { allowance: 64, block_size: 1, small_save: 16, disks }),
-  }
+  Config { allowance: 64, block_size: 1, small_save: 16, disks }
+}
 
+// Four writers have filled the first disk.
+fn Bench.new(config: Config = one_small_disk()) -> Bench {
+  var bench = Bench { pacer: Pacer.new(config) }
   for id in 100..104 { expect bench.offer(id) == whole }
   bench
 }
 
 fn Bench.offer(edit self, id: Int, blocks: Size = 16) -> Written {
   edit so_far = @written.get_or_insert(id, 0)
-  written = @pacer.write(writer(id), file(id), so_far, filler(blocks), @now)
+  bytes = filler(blocks * @pacer.config.block_size)
+  written = @pacer.write(writer(id), file(id), so_far, bytes, @now)
   so_far += written.blocks
   @refused.swap_remove(id)
   if written.blocks == 0 { @refused[id] = (@now + written.pause, blocks) }
@@ -159,8 +161,8 @@ fn Bench.line_up(edit self, blocks: Size) {
 const all_due = 3300ms
 
 // That line on a disk that has just been emptied.
-fn five_waiting(a_offers: Size = 16) -> Bench {
-  var bench = Bench.new()
+fn five_waiting(a_offers: Size = 16, config: Config = one_small_disk()) -> Bench {
+  var bench = Bench.new(config)
   bench.line_up(a_offers)
   bench.flush()
   bench
@@ -185,6 +187,25 @@ test "no room is kept for writers who are forgotten, or who don't come back" {
   for id in 200..204 { expect bench.offer(id) == whole }
 }
 
+test "a writer that's forgotten has no pause, no waits and all its credit" {
+  var bench = Bench.new(two_small_disks)
+  expect bench.offer(a) == Written { blocks: 0, pause: 1ms }
+  expect bench.pacer.discard(file(100), 0s) == 16
+  _ = bench.pacer.forget_writer(writer(a))
+  expect bench.offer(a) == whole
+  expect bench.pacer.waits()[writer(a)] == pacer.Waits { blocks_written: 16 }
+}
+
+test "a refused write fixes its writer's group, but one that fails doesn't" {
+  groups = [GroupConfig { weight: 1, credit: 16 }].list()
+  var bench = Bench.new(Config { ..two_small_disks, block_size: 4096, groups })
+  expect bench.offer(a).blocks == 0
+  expect bench.pacer.set_group(writer(a), 0) fails :writer_has_started
+  expect bench.pacer.write(writer(b), file(b), 0, filler(4096 + 2048), 0s) fails :partial_block
+  expect not bench.pacer.waits().has(writer(b))
+  expect bench.pacer.set_group(writer(b), 0) succeeds
+}
+
 test "a writer keeps its place if it's a second late, but no later" {
   (lateness, is_kept) = each((1s, true), (1s + 1us, false))
   var bench = Bench.new()
@@ -199,7 +220,7 @@ test "a writer keeps its place if it's a second late, but no later" {
 }
 
 test "a small write keeps its place until all of it is in, a few blocks at a time" {
-  var bench = Bench.new(max_request: 4)
+  var bench = Bench.new(one_small_disk(max_request: 4))
   for id in [a, b] { expect bench.offer(id).blocks == 0 }
   bench.wait_until(2s)
   while bench.written[a] < 16 {
@@ -234,7 +255,7 @@ test "a small write that had to wait its turn still ages as a small file" {
 }
 
 test "a writer that's always late can't stay at the front on the credit that this earns" {
-  var bench = Bench.new(max_request: 1)
+  var bench = Bench.new(one_small_disk(max_request: 1))
   expect bench.offer(a, 3).blocks == 0 and bench.offer(b, 17).blocks == 0
   for tick in 1..=1000 {
     bench.now += 200ms
@@ -247,7 +268,7 @@ test "a writer that's always late can't stay at the front on the credit that thi
 }
 
 test "a line of heavy writers that never ends can't keep the reserve from being refilled" {
-  var bench = Bench.new(max_request: 1)
+  var bench = Bench.new(one_small_disk(max_request: 1))
   for tick in 0..42 {
     // The disk starts once they all have turns, and then writes twice as much as the reserve holds.
     if tick >= 10 { bench.complete_one() }
@@ -354,7 +375,9 @@ test "a scene gets in whatever the order of its pieces, with at most a wait for 
 }
 
 // A's piece of 4 blocks is first in line, and A is about to come back.
-fn piece_waiting() -> Bench { Bench { ..five_waiting(a_offers: 4), now: all_due } }
+fn piece_waiting(config: Config = one_small_disk()) -> Bench {
+  Bench { ..five_waiting(4, config), now: all_due }
+}
 
 const piece = at_once(4)
 
@@ -371,6 +394,16 @@ test "a save ends what a writer is owed for its next pieces, but not for the one
   save(edit bench.pacer, writer(a), file(a), bench.now)
   for _ in pieces_before..1 { expect bench.offer(a, 4) == piece }
   expect bench.offer(a, 4).blocks == 0
+}
+
+test "even a save of nothing ends what a writer is owed, but only on that save's disk" {
+  disk = each(0, 1)
+  var bench = piece_waiting(two_small_disks)
+  expect bench.offer(a, 4) == piece
+  save(edit bench.pacer, writer(a), File { disk, id: 50 }, bench.now)
+  expect bench.pacer.next_finished_save()?.outcome == :saved
+  written = bench.offer(a, 4)
+  expect if disk == 0 { written.blocks == 0 } else { written == piece }
 }
 
 test "no room is kept for a piece that hasn't been offered" {
@@ -412,6 +445,33 @@ test "a run doesn't go on into a new file that has a discarded one's id" {
   expect (bench.offer_at(a, 300, 2).blocks == 2) == is_same_run
 }
 
+test "a run goes on if the file with its id on another disk is discarded" {
+  var bench = piece_waiting(two_small_disks)
+  for first in [100, 200, 10] { expect bench.offer_at(a, first, 2) == at_once(2) }
+  expect bench.pacer.discard(File { disk: 1, id: a }, bench.now) == 0
+  for first in [12, 300] { expect bench.offer_at(a, first, 2) == at_once(2) }
+  expect bench.offer_at(a, 302, 2).blocks == 0
+}
+
+test "the runs that get in before a writer has its turn count toward its place" {
+  step = each(100, 1)
+  var bench = Bench.new(two_small_disks)
+  bench.now = 100ms
+  expect bench.offer_at(a, 100, 1).blocks == 0
+  bench.now = 200ms
+  bench.flush()
+  for at in 0..3 { expect bench.offer_at(a, 100 + step * at, 1).blocks == 1 }
+  for at, blocks in [16, 16, 16, 13] { expect bench.offer(200 + at, blocks).blocks == blocks }
+
+  bench.written[a] = 400
+  bench.line_up(4)
+  bench.flush()
+  bench.now = all_due
+  expect bench.offer_at(a, 400, 4) == piece
+  written = bench.offer_at(a, 404, 4)
+  expect if step == 1 { written == piece } else { written.blocks == 0 }
+}
+
 test "a new place has a new count of runs, and is good for all that was still owed" {
   var bench = piece_waiting()
   for first in [70, 10, 20, 30] { expect bench.offer_at(a, first, 2).blocks == 2 }
@@ -433,7 +493,7 @@ test "a new place has a new count of runs, and is good for all that was still ow
 // `third`, and then just blocks 10 to 12 of a write that went on to 14. The disk has since been
 // emptied.
 fn piece_cut_short(third: Size) -> Bench {
-  var bench = Bench.new(max_request: 1)
+  var bench = Bench.new(one_small_disk(max_request: 1))
   bench.line_up(8)
   bench.flush(down_to: 57)
   bench.now = all_due
