@@ -294,9 +294,9 @@ pub fn Pacer.write(
   limit = @limits[file.disk]
   fair_speed = crowd.fair_speed(state.group, disk.speed.blocks_per_second(@now), @now)
   pace.rest(@now, state.group.credit, @config)
-  whole_credit = pace.whole_credit()
+  whole_credit = pace.credit.whole_blocks()
   is_light = run.count <= whole_credit
-  fits_small_save = run.count <= pace.whole_small_credit()
+  fits_small_save = run.count <= pace.small_credit.whole_blocks()
   may_use_reserve = is_light and fits_small_save
   prove is_light == (offered <= credit) and offered == run.count
   prove fits_small_save == (offered <= small_credit)

@@ -9,6 +9,7 @@
 // credit is free.
 import ./allowance { Blocks }
 import ./config { Config, min_pause }
+import ./credit { Credit }
 import ./groups { Group }
 
 // Slowdowns are counted in these parts of 1.
@@ -76,9 +77,9 @@ fn is_earlier(a: Sleeper, b: Sleeper) -> Bool { a.until < b.until }
 // One writer's standing with one disk. Each disk has its own, so a stalled one slows no others.
 pub type Pace {
   pub readonly resume_at: Duration,
-  credit: F64,
+  pub readonly credit: Credit,
   // What the credit would be if its group's were `small_save`.
-  small_credit: F64,
+  pub readonly small_credit: Credit,
   // Seconds of pause that are owed, but are still too few to sleep for.
   debt: F64 = 0.0,
   // The time in saves that didn't count as rest, less the rest since, up to `rest_time`.
@@ -89,43 +90,28 @@ pub type Pace {
 
 // Here and below, `full` is the credit of the writer's group.
 pub fn Pace.new(now: Duration, full: Blocks, config: Config) -> Pace {
-  Pace { resume_at: now, credit: F64(full), small_credit: F64(config.small_save) }
+  Pace { resume_at: now, credit: Credit.new(full), small_credit: Credit.new(config.small_save) }
 }
 
-pub spec fn Pace.credit_left(self) -> Int { @credit.to_int(0, 1 << 32) else 0 }
-
-pub spec fn Pace.small_credit_left(self) -> Int { @small_credit.to_int(0, 1 << 32) else 0 }
-
 pub spec fn Pace.credit_at(self, now: Duration, full: Blocks, config: Config) -> Int {
-  credit_after(@credit, now - @resume_at, full, config)
+  @credit.left_after(now - @resume_at, full, config)
 }
 
 pub spec fn Pace.small_credit_at(self, now: Duration, config: Config) -> Int {
-  credit_after(@small_credit, now - @resume_at, config.small_save, config)
-}
-
-// Credit comes back evenly over `rest_time`, from the end of the last pause, until it's full.
-spec fn credit_after(credit: F64, rested: Duration, full: Blocks, config: Config) -> Int {
-  opaque
-
-  claim result <= full
-
-  earned = F64(full) * (rested.float_seconds() / config.rest_time.float_seconds())
-  min(credit + earned, F64(full)).to_int(0, 1 << 32) else 0
+  @small_credit.left_after(now - @resume_at, config.small_save, config)
 }
 
 // Counts the time since the writer's last pause ended. The pause itself earns nothing.
 pub fn Pace.rest(edit self, now: Duration, full: Blocks, config: Config) {
   claim @resume_at == now
-  claim @credit_left() == (old self).credit_at(now, full, config)
-  claim @small_credit_left() == (old self).small_credit_at(now, config)
+  claim @credit.left() == (old self).credit_at(now, full, config)
+  claim @small_credit.left() == (old self).small_credit_at(now, config)
 
-  rested = (now - @resume_at).float_seconds()
-  part = rested / config.rest_time.float_seconds()
-  @credit = min(@credit + F64(full) * part, F64(full))
-  @small_credit = min(@small_credit + F64(config.small_save) * part, F64(config.small_save))
-  @debt = max(@debt - rested, 0.0)
-  @unrested = max(@unrested - (now - @resume_at), 0s)
+  rested = now - @resume_at
+  @credit.earn(rested, full, config)
+  @small_credit.earn(rested, config.small_save, config)
+  @debt = max(@debt - rested.float_seconds(), 0.0)
+  @unrested = max(@unrested - rested, 0s)
   @resume_at = now
 }
 
@@ -139,26 +125,17 @@ pub fn Pace.skip_rest(edit self, from: Duration, until: Duration, full: Blocks, 
   @resume_at = max(@resume_at, until)
 }
 
-fn Pace.lose_credit(edit self) { (@credit, @small_credit) = (0.0, 0.0) }
-
-pub fn Pace.whole_credit(self) -> Size {
-  claim result == @credit_left()
-
-  @credit.to_int(0, 1 << 32) else panic("credit is from 0 to its group's")
-}
-
-pub fn Pace.whole_small_credit(self) -> Size {
-  claim result == @small_credit_left()
-
-  @small_credit.to_int(0, 1 << 32) else panic("it's from 0 to small_save")
+fn Pace.lose_credit(edit self) {
+  @credit.lose()
+  @small_credit.lose()
 }
 
 // The most new blocks to take in one call. A large write goes in slices, so that its writer gets
 // many short pauses instead of a long one, and can't jump the level to the limit.
 pub fn Pace.slice(self, level: Level, fair_speed: F64, config: Config) -> Size {
-  claim result > @credit_left()
+  claim result > @credit.left()
 
-  free = max(level.free_limit() - level.held, @whole_credit())
+  free = max(level.free_limit() - level.held, @credit.whole_blocks())
   affordable = fair_speed * config.max_pause.float_seconds() / F64(max_slowdown)
   free + affordable.to_int_clamped(1, max(level.limit / 16, 1))
 }
@@ -176,11 +153,10 @@ pub fn Pace.pay(
   config: Config,
 ) -> Duration {
   claim 0s <= result <= config.max_pause
-  claim if blocks <= max((old self).credit_left(), owed) { result == 0s }
+  claim if blocks <= max((old self).credit.left(), owed) { result == 0s }
 
-  on_credit = min(blocks, @whole_credit())
-  @credit -= F64(on_credit)
-  @small_credit -= F64(min(blocks, @whole_small_credit()))
+  on_credit = @credit.spend(blocks)
+  _ = @small_credit.spend(blocks)
   @blocked_for = 0s
   paced = min(blocks - max(on_credit, owed), level.held - level.free_limit())
   if paced <= 0 { return 0s }

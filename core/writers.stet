@@ -73,7 +73,7 @@ pub fn WriterState.pause_after(
   edit group_waits: Waits,
 ) -> Duration {
   claim 0s <= result <= config.max_pause and (stored.blocks > 0 or result > 0s)
-  claim if stored.blocks > 0 and stored.new_pages <= max((old @paces)[disk].credit_left(), owed) {
+  claim if stored.blocks > 0 and stored.new_pages <= max((old @paces)[disk].credit.left(), owed) {
     result == 0s
   }
 
