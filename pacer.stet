@@ -11,6 +11,7 @@ import ./core/config
 import ./core/disk { Completed, Disk }
 import ./core/groups { Group }
 import ./core/line { Line }
+import ./core/offer { Offer }
 import ./core/pages { Pages }
 import ./core/runs { Run }
 import ./core/shares
@@ -294,12 +295,14 @@ pub fn Pacer.write(
   limit = @limits[file.disk]
   fair_speed = crowd.fair_speed(state.group, disk.speed.blocks_per_second(@now), @now)
   pace.rest(@now, state.group.credit, @config)
-  whole_credit = pace.credit.whole_blocks()
-  is_light = run.count <= whole_credit
-  fits_small_save = run.count <= pace.small_credit.whole_blocks()
-  may_use_reserve = is_light and fits_small_save
-  prove is_light == (offered <= credit) and offered == run.count
-  prove fits_small_save == (offered <= small_credit)
+  offer = Offer {
+    run,
+    credit: pace.credit.whole_blocks(),
+    small_credit: pace.small_credit.whole_blocks(),
+    owed: @lines[file.disk].owed_to(writer.id),
+  }
+
+  prove offer.credit == credit and offer.small_credit == small_credit and offered == run.count
 
   // A failing file isn't spared its disk's bad blocks, or a disk that has just died would fill up
   // before that was known.
@@ -309,19 +312,12 @@ pub fn Pacer.write(
   edit line = @lines[file.disk]
   is_catching_up = disk.backlog.is_catching_up()
   kept = line.kept_from(writer.id, @allowance.ordinary_room(file.disk, limit), is_catching_up)
-  owed = line.owed_to(writer.id)
-
-  // Nothing may go ahead of a save. So the only way to flush a file that saves are holding back is
-  // to let them run out, by taking no new blocks from heavy writers.
-  most = if not is_light and (is_catching_up or owed > 0) { owed } else { slice }
-  room = min(most, @allowance.room(file.disk, limit, may_use_reserve) - kept)
-
+  is_small = offer.kind() == :small
+  free = @allowance.room(file.disk, limit, is_small) - kept
+  room = min(offer.most_new_blocks(slice, is_catching_up), free)
   stored = disk.store(run, bytes, room, @now, edit @pages)
-
-  // Which files are small goes by `small_save`, whatever the group's credit.
-  is_heavy = not fits_small_save and run.count > owed
-  disk.backlog.set_streaming(file.id, is_heavy and first_block + run.count > @config.small_save)
-  @allowance.charge(file.disk, stored.new_pages, limit, may_use_reserve, kept)
+  disk.backlog.set_streaming(file.id, offer.is_streaming(@config))
+  @allowance.charge(file.disk, stored.new_pages, limit, is_small, kept)
 
   is_all_new = stored.new_pages == stored.blocks
   taken = Run { ..run, count: stored.blocks }
@@ -331,7 +327,7 @@ pub fn Pacer.write(
   edit group_waits = @waits_by_group[state.group.number]
   pause = state.pause_after(
     stored,
-    owed,
+    offer.owed,
     surcharge,
     file.disk,
     new_level,
@@ -344,8 +340,7 @@ pub fn Pacer.write(
   if stored.blocks > 0 {
     line.note_taken(writer.id, run.count, taken, @now, pause)
   } else {
-    lost_credit = if may_use_reserve { whole_credit } else { 0 }
-    line.note_refused(writer.id, run.count, lost_credit, @now, pause)
+    line.note_refused(writer.id, run.count, offer.owed_if_refused(), @now, pause)
   }
 
   Written { blocks: stored.blocks, pause }
