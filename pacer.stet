@@ -7,6 +7,7 @@
 pub module
 
 import ./core/allowance { Allowance, Shortage }
+import ./core/backlog { Stored }
 import ./core/config
 import ./core/disk { Completed, Disk }
 import ./core/groups { Group }
@@ -15,7 +16,7 @@ import ./core/offer { Offer }
 import ./core/pages { Pages }
 import ./core/runs { Run }
 import ./core/shares
-import ./core/throttle { Crowd, Level }
+import ./core/throttle { Bill, Crowd, Level }
 import ./core/writers { WriterState }
 
 // The settings, and the ranges of their fields.
@@ -290,11 +291,8 @@ pub fn Pacer.write(
   edit pace = state.paces[file.disk]
   if @now < pace.resume_at { return Written { blocks: 0, pause: pace.resume_at - @now } }
 
-  edit disk = @disks[file.disk]
-  edit crowd = @crowds[file.disk]
-  limit = @limits[file.disk]
-  fair_speed = crowd.fair_speed(state.group, disk.speed.blocks_per_second(@now), @now)
-  pace.rest(@now, state.group.credit, @config)
+  group = state.group
+  pace.rest(@now, group.credit, @config)
   offer = Offer {
     run,
     credit: pace.credit.whole_blocks(),
@@ -304,46 +302,60 @@ pub fn Pacer.write(
 
   prove offer.credit == credit and offer.small_credit == small_credit and offered == run.count
 
-  // A failing file isn't spared its disk's bad blocks, or a disk that has just died would fill up
-  // before that was known.
-  bad_blocks = if disk.failures.is_failing(file.id) { 0 } else { disk.failures.bad_blocks(@now) }
-  slice = pace.slice(level(@allowance, file.disk, limit, bad_blocks), fair_speed, @config)
-
-  edit line = @lines[file.disk]
-  is_catching_up = disk.backlog.is_catching_up()
-  kept = line.kept_from(writer.id, @allowance.ordinary_room(file.disk, limit), is_catching_up)
-  is_small = offer.kind() == :small
-  free = @allowance.room(file.disk, limit, is_small) - kept
-  room = min(offer.most_new_blocks(slice, is_catching_up), free)
-  stored = disk.store(run, bytes, room, @now, edit @pages)
-  disk.backlog.set_streaming(file.id, offer.is_streaming(@config))
-  @allowance.charge(file.disk, stored.new_pages, limit, is_small, kept)
-
-  is_all_new = stored.new_pages == stored.blocks
-  taken = Run { ..run, count: stored.blocks }
-  is_new_run = is_all_new and disk.backlog.is_isolated(taken)
-  surcharge = if is_new_run { @config.disks[file.disk].run_cost } else { 0 }
-  new_level = level(@allowance, file.disk, limit, bad_blocks)
-  edit group_waits = @waits_by_group[state.group.number]
-  pause = state.pause_after(
-    stored,
-    offer.owed,
-    surcharge,
-    file.disk,
-    new_level,
-    fair_speed,
-    @config,
-    edit group_waits,
-  )
-  if pause > 0s { crowd.join(state.group, @now + pause) }
-  state.visits[file.disk].note_write(stored.blocks, @now, pause, state.group.credit, @config)
-  if stored.blocks > 0 {
-    line.note_taken(writer.id, run.count, taken, @now, pause)
-  } else {
-    line.note_refused(writer.id, run.count, offer.owed_if_refused(), @now, pause)
-  }
-
+  speed = @disks[file.disk].speed.blocks_per_second(@now)
+  fair_speed = @crowds[file.disk].fair_speed(group, speed, @now)
+  slice = @level(file).slice(offer.credit, fair_speed, @config)
+  stored = @admit(writer, file.disk, offer, bytes, slice)
+  pause = @pause_writer(writer, file.disk, @bill(file, offer, stored, fair_speed))
+  @lines[file.disk].note_write(writer.id, offer, stored.blocks, @now, pause)
   Written { blocks: stored.blocks, pause }
+}
+
+// Stores as much of a write as its kind, its writer's slice and the room allow, and counts it
+// against the allowance.
+fn Pacer.admit(
+  edit self,
+  writer: Writer,
+  disk: Size,
+  offer: Offer,
+  bytes: [u8],
+  slice: Size,
+) -> Stored {
+  limit = @limits[disk]
+  is_small = offer.kind() == :small
+  is_catching_up = @disks[disk].backlog.is_catching_up()
+  kept = @lines[disk].kept_from(writer.id, @allowance.ordinary_room(disk, limit), is_catching_up)
+  free = @allowance.room(disk, limit, is_small) - kept
+  room = min(offer.most_new_blocks(slice, is_catching_up), free)
+
+  stored = @disks[disk].store(offer.run, bytes, room, @now, edit @pages)
+  @disks[disk].backlog.set_streaming(offer.run.file, offer.is_streaming(@config))
+  @allowance.charge(disk, stored.new_pages, limit, is_small, kept)
+  stored
+}
+
+// What a write that has just been admitted has to pay for.
+fn Pacer.bill(self, file: File, offer: Offer, stored: Stored, fair_speed: F64) -> Bill {
+  is_new_run = stored.new_pages == stored.blocks
+    and @disks[file.disk].backlog.is_isolated(offer.first_blocks(stored.blocks))
+  Bill {
+    blocks: stored.blocks,
+    new_blocks: stored.new_pages,
+    owed: offer.owed,
+    surcharge: if is_new_run { @config.disks[file.disk].run_cost } else { 0 },
+    level: @level(file),
+    fair_speed,
+  }
+}
+
+// Returns the writer's pause, and records it wherever it counts.
+fn Pacer.pause_writer(edit self, writer: Writer, disk: Size, bill: Bill) -> Duration {
+  edit state = @writers[writer]
+  group = state.group
+  pause = state.pause_after(disk, bill, @config, edit @waits_by_group[group.number])
+  if pause > 0s { @crowds[disk].join(group, @now + pause) }
+  state.visits[disk].note_write(bill.blocks, @now, pause, group.credit, @config)
+  pause
 }
 
 spec fn Pacer.is_pausing(self, writer: Writer, disk: Int, now: Duration) -> Bool {
@@ -367,11 +379,16 @@ spec fn Pacer.group_of(self, writer: Writer) -> Group {
   @writers.get(writer)?.group else groups.find(@config, @newcomers.get(writer))
 }
 
-// No pause would make bad blocks drain, so writers are paced by the room that those leave. Some
-// of them may be in the reserve, so there can be more than the disk holds outside it.
-fn level(allowance: Allowance, disk: Size, limit: Blocks, bad_blocks: Size) -> Level {
-  held = max(allowance.accounts[disk].ordinary - bad_blocks, 0)
-  Level { held, limit: held + allowance.ordinary_room(disk, limit) }
+// How full a file's disk is, for pacing a write to that file. No pause would make bad blocks drain,
+// so writers are paced by the room that those leave. Some of them may be in the reserve, so there
+// can be more than the disk holds outside it.
+fn Pacer.level(self, file: File) -> Level {
+  // A failing file isn't spared its disk's bad blocks, or a disk that has just died would fill up
+  // before that was known.
+  failures = @disks[file.disk].failures
+  bad_blocks = if failures.is_failing(file.id) { 0 } else { failures.bad_blocks(@now) }
+  held = max(@allowance.accounts[file.disk].ordinary - bad_blocks, 0)
+  Level { held, limit: held + @allowance.ordinary_room(file.disk, @limits[file.disk]) }
 }
 
 // The newest contents of a block, if it's unsaved. Otherwise its disk has them.

@@ -9,6 +9,7 @@
 // here, for that write and its next ones, since many programs write a scene in pieces.
 import sorted { SortedSet }
 import ./allowance { Blocks }
+import ./offer { Offer }
 import ./runs { Run }
 import ./sums { Sums }
 
@@ -118,8 +119,26 @@ pub fn Line.kept_from(self, writer: Int, room: Size, is_catching_up: Bool) -> Si
   min(wanted - own, room - min(max(own, place.owed_now()), after_those_ahead))
 }
 
+// The first `taken` blocks of the write got in, and its writer was told to pause.
+pub fn Line.note_write(
+  edit self,
+  writer: Int,
+  offer: Offer,
+  taken: Size,
+  now: Duration,
+  pause: Duration,
+) {
+  claim @wanted_by_others(writer) == (old self).wanted_by_others(writer)
+
+  if taken > 0 {
+    @note_taken(writer, offer.run.count, offer.first_blocks(taken), now, pause)
+  } else {
+    @note_refused(writer, offer.run.count, offer.owed_if_refused(), now, pause)
+  }
+}
+
 // `credit` is what the writer had if the write could have used the reserve, and otherwise 0.
-pub fn Line.note_refused(
+fn Line.note_refused(
   edit self,
   writer: Int,
   offered: Size,
@@ -137,7 +156,7 @@ pub fn Line.note_refused(
 
 // `piece` is the part of the write that was taken. The writer stays in line only if it's still owed
 // more.
-pub fn Line.note_taken(
+fn Line.note_taken(
   edit self,
   writer: Int,
   offered: Size,

@@ -26,6 +26,8 @@ pub fn Offer.kind(self) -> Kind {
   if @run.count > @small_credit { :on_credit } else { :small }
 }
 
+pub fn Offer.first_blocks(self, count: Size) -> Run { Run { ..@run, count } }
+
 // The most new blocks to take, if there's room. `slice` is what the writer's pace allows.
 //
 // Nothing may go ahead of a save. So the only way to flush a file that saves are holding back is to

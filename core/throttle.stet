@@ -38,6 +38,31 @@ pub proof fn fuller_is_never_faster(a: Level, b: Level) {
   claim a.slowdown() <= b.slowdown()
 }
 
+// The most new blocks to take in one call from a writer with this much credit. A large write goes
+// in slices, so that its writer gets many short pauses instead of a long one, and can't jump the
+// level to the limit.
+pub fn Level.slice(self, credit: Size, fair_speed: F64, config: Config) -> Size {
+  claim result > credit
+
+  free = max(@free_limit() - @held, credit)
+  affordable = fair_speed * config.max_pause.float_seconds() / F64(max_slowdown)
+  free + affordable.to_int_clamped(1, max(@limit / 16, 1))
+}
+
+// What decides the pause for one write.
+pub data Bill {
+  // How many blocks were taken, and how many of those needed more room.
+  blocks: Size,
+  new_blocks: Size,
+  // This many are free, with or without credit, since the writer is owed them for a refused write.
+  owed: Size,
+  // If any block has to be paid for, so do this many more.
+  surcharge: Size,
+  // The level that the write has brought the disk to, and the writer's part of the disk's speed.
+  level: Level,
+  fair_speed: F64,
+}
+
 type Sleeper { until: Duration, group: Group }
 
 // The writers who are pausing for one disk, by when each may resume.
@@ -130,35 +155,16 @@ fn Pace.lose_credit(edit self) {
   @small_credit.lose()
 }
 
-// The most new blocks to take in one call. A large write goes in slices, so that its writer gets
-// many short pauses instead of a long one, and can't jump the level to the limit.
-pub fn Pace.slice(self, level: Level, fair_speed: F64, config: Config) -> Size {
-  claim result > @credit.left()
-
-  free = max(level.free_limit() - level.held, @credit.whole_blocks())
-  affordable = fair_speed * config.max_pause.float_seconds() / F64(max_slowdown)
-  free + affordable.to_int_clamped(1, max(level.limit / 16, 1))
-}
-
-// Returns the pause for the new blocks that have brought the disk to this level. If any of them
-// has to be paid for, so does the surcharge, which is counted in blocks too. Those that the writer
-// is owed for a refused write are free, with or without credit.
-pub fn Pace.pay(
-  edit self,
-  blocks: Size,
-  owed: Size,
-  surcharge: Size,
-  level: Level,
-  fair_speed: F64,
-  config: Config,
-) -> Duration {
+// Returns the pause for a write that was taken.
+pub fn Pace.pay(edit self, bill: Bill, config: Config) -> Duration {
   claim 0s <= result <= config.max_pause
-  claim if blocks <= max((old self).credit.left(), owed) { result == 0s }
+  claim if bill.new_blocks <= max((old self).credit.left(), bill.owed) { result == 0s }
 
-  on_credit = @credit.spend(blocks)
-  _ = @small_credit.spend(blocks)
+  Bill { new_blocks, owed, surcharge, level, fair_speed, .. } = bill
+  on_credit = @credit.spend(new_blocks)
+  _ = @small_credit.spend(new_blocks)
   @blocked_for = 0s
-  paced = min(blocks - max(on_credit, owed), level.held - level.free_limit())
+  paced = min(new_blocks - max(on_credit, owed), level.held - level.free_limit())
   if paced <= 0 { return 0s }
 
   @debt += F64(paced + surcharge) / fair_speed * F64(level.slowdown()) / F64(unit)

@@ -1,8 +1,7 @@
 // One writer's standing with each disk, and what it has had to wait for.
-import ./backlog { Stored }
 import ./config { Config }
 import ./groups { Group }
-import ./throttle { Level, Pace }
+import ./throttle { Bill, Pace }
 import ./visits { Visit }
 
 pub data Tally { count: Int = 0, total: Duration = 0s, longest: Duration = 0s }
@@ -59,21 +58,16 @@ pub spec fn WriterState.resumes_by(self, time: Duration) -> Bool {
   every pace in @paces { pace.resume_at <= time }
 }
 
-// Returns the pause for a write that has left the disk at this level, and records it for the
-// writer and for its group.
+// Returns the pause for a write, and records it for the writer and for its group.
 pub fn WriterState.pause_after(
   edit self,
-  stored: Stored,
-  owed: Size,
-  surcharge: Size,
   disk: Size,
-  level: Level,
-  fair_speed: F64,
+  bill: Bill,
   config: Config,
   edit group_waits: Waits,
 ) -> Duration {
-  claim 0s <= result <= config.max_pause and (stored.blocks > 0 or result > 0s)
-  claim if stored.blocks > 0 and stored.new_pages <= max((old @paces)[disk].credit.left(), owed) {
+  claim 0s <= result <= config.max_pause and (bill.blocks > 0 or result > 0s)
+  claim if bill.blocks > 0 and bill.new_blocks <= max((old @paces)[disk].credit.left(), bill.owed) {
     result == 0s
   }
 
@@ -84,14 +78,10 @@ pub fn WriterState.pause_after(
 
   edit pace = @paces[disk]
   blocked_for = pace.blocked_for
-  pause = if stored.blocks == 0 {
-    pace.back_off(config)
-  } else {
-    pace.pay(stored.new_pages, owed, surcharge, level, fair_speed, config)
-  }
+  pause = if bill.blocks == 0 { pace.back_off(config) } else { pace.pay(bill, config) }
 
-  @waits.note_write(stored.blocks, pause, blocked_for)
-  group_waits.note_write(stored.blocks, pause, blocked_for)
+  @waits.note_write(bill.blocks, pause, blocked_for)
+  group_waits.note_write(bill.blocks, pause, blocked_for)
   pause
 }
 
