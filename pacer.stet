@@ -489,14 +489,6 @@ pub fn Pacer.begin_save(edit self, writer: Writer, file: File, now: Duration) ->
   require file.disk < @disks.size
 
   @advance(file.disk, now)
-  fails_at_once = @disks[file.disk].fails_save_at_once(file.id, @now, @config)
-  if not fails_at_once {
-    shortage = @shortage(file.disk)
-    freed = @disks[file.disk].wake_file(file.id, @now, edit @pages)
-    @allowance.release(file.disk, freed, shortage)
-  }
-
-  @lines[file.disk].note_save_begun(writer.id)
   @add_writer(writer)
   id = @new_id()
   group = @writers[writer].group
@@ -504,12 +496,31 @@ pub fn Pacer.begin_save(edit self, writer: Writer, file: File, now: Duration) ->
   visit.note_save_begun(@now, @config)
   favored_up_to: Size? = if visit.is_returning { group.credit } else { none }
   @pending_saves[id] = PendingSave { writer, group: group.number, file, began: @now }
-  if fails_at_once or not @disks[file.disk].begin_save(id, file.id, group, favored_up_to, @now) {
-    outcome: Outcome = if fails_at_once { :failed } else { :saved }
+
+  ended = @give_save_to_disk(id, file, group, favored_up_to)
+  @lines[file.disk].note_save_begun(writer.id)
+  if ended is some(outcome) {
     @finish_save(id, outcome, not @disks[file.disk].backlog.is_catching_up())
   }
 
   id
+}
+
+// Returns the save's outcome if it ends at once.
+fn Pacer.give_save_to_disk(
+  edit self,
+  id: Int,
+  file: File,
+  group: Group,
+  favored_up_to: Size?,
+) -> Outcome? {
+  if @disks[file.disk].fails_save_at_once(file.id, @now, @config) { return :failed }
+
+  shortage = @shortage(file.disk)
+  freed = @disks[file.disk].wake_file(file.id, @now, edit @pages)
+  @allowance.release(file.disk, freed, shortage)
+  has_to_wait = @disks[file.disk].begin_save(id, file.id, group, favored_up_to, @now)
+  if has_to_wait { none } else { :saved }
 }
 
 // Drops all of a deleted file's unsaved blocks, fails its saves, and returns how many blocks of the
