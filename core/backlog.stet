@@ -5,6 +5,7 @@
 // and those that a discarded file's request is still writing to.
 part backlog_terms
 
+import ./ages { Ages }
 import ./config { Config }
 import ./marks { Marks, Offset, width }
 import ./pages { Page, Pages }
@@ -19,40 +20,18 @@ type Segment {
   pages: [Page; width] = [Page(0); width],
   // The rank of its longest ready run, if it has one.
   rank: Int? = none,
-  // Its ready blocks age in two batches. The overdue ones were ready when it was chosen for its
-  // age. The rest have an age of their own, so a segment that's constantly rewritten can't stay at
-  // the front, and no block's age starts again when others are flushed.
-  overdue: u64 = 0,
-  overdue_ready_since: Duration = 0s,
-  rest_ready_since: Duration = 0s,
 }
-
-// One of those batches, of the segment in some slot.
-type Batch = Size
-
-fn rest_batch(slot: Size) -> Batch { 2 * slot }
-
-fn overdue_batch(slot: Size) -> Batch { 2 * slot + 1 }
-
-fn slot_of(batch: Batch) -> Size { batch / 2 }
-
-fn is_overdue(batch: Batch) -> Bool { batch % 2 == 1 }
 
 // `slots` finds a segment's place in Backlog.segments by its index.
 type FileState { slots: Map<Int, Size> = Map(), pages: Size = 0, is_streaming: Bool = false }
 
-// A batch starts in the `young` queue. If its file isn't small when it comes of age there, it
-// moves to `bulk`. It moves from either to `held_back` if saves keep it waiting once it's overdue.
-const young = 0
-const bulk = 1
-const held_back = 2
+fn FileState.is_small(self, config: Config) -> Bool {
+  @pages <= config.small_save and not @is_streaming
+}
 
 // Working off many scattered blocks can take minutes, so a long run goes after this many requests
 // for overdue ones.
 const max_overdue_streak = 8
-
-// For the same reason, heavy writers wait for only about this many runs of large files at a time.
-const max_held_back_runs = 64
 
 pub type Backlog {
   files: Map<Int, FileState> = Map(),
@@ -60,9 +39,7 @@ pub type Backlog {
   vacant: List<Size> = [],
   // The segments with ready blocks, in a queue for each rank.
   by_rank: Queues = Queues.new(marks.rank_count),
-  // Their batches, oldest first.
-  by_age: Queues = Queues.new(3),
-  is_bulk_turn: Bool = false,
+  pub readonly ages: Ages = Ages.new(),
   overdue_streak: Size = 0,
   last_flushed: Run? = none,
 }
@@ -196,99 +173,22 @@ pub fn Backlog.set_streaming(edit self, file: Int, is_streaming: Bool) {
 pub fn Backlog.choose(edit self, limit: Size, now: Duration, config: Config) -> Run? {
   claim same_marks(old self, self)
 
-  due = if @overdue_streak < max_overdue_streak { @due_batch(now, config) } else { none }
-  batch = due else {
+  overdue = if @overdue_streak < max_overdue_streak {
+    @ages.choose(now, config, file => @files[file].is_small(config))
+  } else {
+    none
+  }
+
+  (slot, offset) = overdue else {
     @overdue_streak = 0
     return @continuation(limit) else @longest(limit)
   }
 
   @overdue_streak += 1
-  slot = slot_of(batch)
-  edit segment = @segments[slot]
-  if segment.overdue == 0 {
-    (segment.overdue, segment.overdue_ready_since) =
-      (segment.marks.ready(), segment.rest_ready_since)
-    @by_age.replace(batch, overdue_batch(slot))
-  }
-
-  @ready_around(segment.file, segment.index * width + segment.overdue.trailing_zeros(), limit)
+  @ready_around(@segments[slot].file, @segments[slot].index * width + offset, limit)
 }
 
-// When small files and bulk are both overdue they take turns, so neither can starve the other.
-fn Backlog.due_batch(edit self, now: Duration, config: Config) -> Batch? {
-  claim identical(@files, old @files) and identical(@segments, old @segments)
-
-  while @first_aged(young, small_age(config), now) is some(batch) {
-    if not @is_small(@file_of(batch), config) {
-      @by_age.push(bulk, batch)
-    } else if @is_catching_up() and @has_aged(batch, config.max_age, now) {
-      // It has used up its time behind the held-back files, so it can't wait for more saves.
-      @by_age.push(held_back, batch)
-    } else {
-      break
-    }
-  }
-
-  if @by_age.first(held_back) is some(batch) {
-    if @by_age.after(batch) is none { @hold_back_shrunken_files(now, config) }
-    return batch
-  }
-
-  small = @first_aged(young, small_age(config), now)
-  large = @first_aged(bulk, config.max_age, now)
-  batch = if @is_bulk_turn { large else small } else { small else large }
-  @is_bulk_turn = batch is not none and batch == small
-  batch
-}
-
-// A file in `bulk` may have become small, and used up its time there. Finding those takes a search,
-// so it's done only as the heavy writers are about to be let back in.
-fn Backlog.hold_back_shrunken_files(edit self, now: Duration, config: Config) {
-  claim identical(@files, old @files) and identical(@segments, old @segments)
-
-  var next = @by_age.first(bulk)
-  while next is some(batch) and @has_aged(batch, config.max_age, now) {
-    next = @by_age.after(batch)
-    if @is_small(@file_of(batch), config) { @by_age.push(held_back, batch) }
-  }
-}
-
-// Every batch comes of age in `young` first, so a longer age there would delay large files too.
-fn small_age(config: Config) -> Duration { min(config.small_file_age, config.max_age) }
-
-fn Backlog.is_small(self, file: Int, config: Config) -> Bool {
-  state = @files[file]
-  state.pages <= config.small_save and not state.is_streaming
-}
-
-fn Backlog.file_of(self, batch: Batch) -> Int { @segments[slot_of(batch)].file }
-
-fn Backlog.blocks_of(self, batch: Batch) -> u64 {
-  segment = @segments[slot_of(batch)]
-  if is_overdue(batch) { segment.overdue } else { segment.marks.ready() & ~segment.overdue }
-}
-
-fn Backlog.first_aged(self, queue: Size, age: Duration, now: Duration) -> Batch? {
-  batch = try @by_age.first(queue)
-  if @has_aged(batch, age, now) { batch } else { none }
-}
-
-fn Backlog.has_aged(self, batch: Batch, age: Duration, now: Duration) -> Bool {
-  segment = @segments[slot_of(batch)]
-  ready_since = if is_overdue(batch) {
-    segment.overdue_ready_since
-  } else {
-    segment.rest_ready_since
-  }
-
-  now - ready_since >= age
-}
-
-// Finds the batches that were already overdue at `as_of`, and that are waiting for other files'
-// saves. They go first once the saves have ended.
-//
-// A small file's own save is no excuse if saves are taking turns, since smaller ones can keep
-// passing it. A large file's is, or every frame that's slow to save would stop the heavy writers.
+// As Ages.find_held_back.
 pub fn Backlog.find_held_back(
   edit self,
   as_of: Duration,
@@ -298,35 +198,16 @@ pub fn Backlog.find_held_back(
 ) {
   claim same_marks(old self, self)
 
-  var large_runs = 0
-  for queue in [bulk, young] {
-    var next = @by_age.first(queue)
-    while next is some(batch) and @has_aged(batch, small_age(config), as_of) {
-      next = @by_age.after(batch)
-      file = @file_of(batch)
-      is_large = not @is_small(file, config)
-      if is_being_saved(file) and (is_large or not saves_take_turns) { continue }
-      if is_large {
-        if large_runs >= max_held_back_runs or not @has_aged(batch, config.max_age, as_of) {
-          continue
-        }
-
-        large_runs += marks.run_count(@blocks_of(batch))
-      }
-
-      @by_age.push(held_back, batch)
-    }
-  }
+  @ages.find_held_back(
+    as_of,
+    config,
+    saves_take_turns,
+    is_being_saved,
+    file => @files[file].is_small(config),
+  )
 }
 
-// Whether any of the batches that saves held back have yet to be issued.
-pub fn Backlog.is_catching_up(self) -> Bool { @by_age.first(held_back) is not none }
-
-pub fn Backlog.holds_back_other_than(self, file: Int) -> Bool {
-  var next = @by_age.first(held_back)
-  while next is some(batch) and @file_of(batch) == file { next = @by_age.after(batch) }
-  next is not none
-}
+pub fn Backlog.is_catching_up(self) -> Bool { @ages.is_catching_up() }
 
 // A long run that starts where the last one ended is the best of all, since it needs no seek.
 fn Backlog.continuation(self, limit: Size) -> Run? {
@@ -496,18 +377,7 @@ fn Backlog.requeue(edit self, slot: Size, now: Duration) {
 
   edit segment = @segments[slot]
   ready = segment.marks.ready()
-  if segment.overdue != 0 {
-    segment.overdue &= ready
-    if segment.overdue == 0 { @by_age.remove(overdue_batch(slot)) }
-  }
-
-  if ready == segment.overdue {
-    @by_age.remove(rest_batch(slot))
-  } else if not @by_age.has(rest_batch(slot)) {
-    segment.rest_ready_since = now
-    @by_age.push(young, rest_batch(slot))
-  }
-
+  @ages.update(slot, segment.file, ready, now)
   if ready == 0 {
     segment.rank = none
     @by_rank.remove(slot)

@@ -1,3 +1,5 @@
+import ./ages { max_held_back_runs }
+
 const settings = Config { allowance: 2000, disks: [], small_save: 64 }
 
 // A backlog whose blocks are one byte each.

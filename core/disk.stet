@@ -180,7 +180,7 @@ pub fn Disk.complete(
 // catch up with.
 pub fn Disk.fails_save_at_once(self, file: Int, now: Duration, config: Config) -> Bool {
   failed_at = @failures.keeps_failing(file) else return false
-  now - failed_at < config.retry_delay or @backlog.holds_back_other_than(file)
+  now - failed_at < config.retry_delay or @backlog.ages.holds_back_other_than(file)
 }
 
 // Returns false if the file has nothing to wait for. Its failed blocks have to be woken first.
