@@ -1,4 +1,5 @@
-// The unsaved blocks of one disk, by file, and the choice of which to flush next.
+// The unsaved blocks of one disk, by file. It tells Ages and Ranks which of them are ready to
+// flush.
 //
 // A file's blocks are kept in aligned segments of 64, so a long write or flush costs one lookup for
 // each segment and not for each block. Only the files and segments with unsaved blocks are kept,
@@ -9,7 +10,7 @@ import ./ages { Ages }
 import ./config { Config }
 import ./marks { Marks, Offset, width }
 import ./pages { Page, Pages }
-import ./queues { Queues }
+import ./ranks { Ranks }
 import ./runs { Piece, Run }
 
 type Segment {
@@ -18,8 +19,6 @@ type Segment {
   marks: Marks = Marks.new(),
   // The page with each unsaved block's newest contents.
   pages: [Page; width] = [Page(0); width],
-  // The rank of its longest ready run, if it has one.
-  rank: Int? = none,
 }
 
 // `slots` finds a segment's place in Backlog.segments by its index.
@@ -29,19 +28,12 @@ fn FileState.is_small(self, config: Config) -> Bool {
   @pages <= config.small_save and not @is_streaming
 }
 
-// Working off many scattered blocks can take minutes, so a long run goes after this many requests
-// for overdue ones.
-const max_overdue_streak = 8
-
 pub type Backlog {
   files: Map<Int, FileState> = Map(),
   segments: List<Segment> = [],
   vacant: List<Size> = [],
-  // The segments with ready blocks, in a queue for each rank.
-  by_rank: Queues = Queues.new(marks.rank_count),
+  ranks: Ranks = Ranks.new(),
   pub readonly ages: Ages = Ages.new(),
-  overdue_streak: Size = 0,
-  last_flushed: Run? = none,
 }
   // No two places share a segment, and none has one that's vacant.
   claim every file, state in @files {
@@ -169,23 +161,27 @@ pub fn Backlog.set_streaming(edit self, file: Int, is_streaming: Bool) {
   if edit @files.get(file) is some(state) { state.is_streaming = is_streaming }
 }
 
-// Chooses a run of at most `limit` ready blocks to flush in the background.
-pub fn Backlog.choose(edit self, limit: Size, now: Duration, config: Config) -> Run? {
+// A run of at most `limit` ready blocks, from the segment that Ages chooses.
+pub fn Backlog.overdue_run(edit self, limit: Size, now: Duration, config: Config) -> Run? {
   claim same_marks(old self, self)
 
-  overdue = if @overdue_streak < max_overdue_streak {
-    @ages.choose(now, config, file => @files[file].is_small(config))
-  } else {
-    none
-  }
+  (slot, offset) = try @ages.choose(now, config, file => @files[file].is_small(config))
+  @ready_in(slot, offset, limit)
+}
 
-  (slot, offset) = overdue else {
-    @overdue_streak = 0
-    return @continuation(limit) else @longest(limit)
-  }
+// The same from the segment with the best rank.
+pub fn Backlog.longest_run(self, limit: Size) -> Run? {
+  slot = try @ranks.best()
+  (_, offset) = marks.best_run(@segments[slot].marks.ready())
+  @ready_in(slot, offset, limit)
+}
 
-  @overdue_streak += 1
-  @ready_around(@segments[slot].file, @segments[slot].index * width + offset, limit)
+fn Backlog.ready_in(self, slot: Size, seed: Offset, limit: Size) -> Run {
+  @ready_around(@segments[slot].file, @segments[slot].index * width + seed, limit)
+}
+
+pub fn Backlog.ready_around(self, file: Int, seed: Int, limit: Size) -> Run {
+  runs.around(file, seed, limit, index => @marks_of(file, index).ready())
 }
 
 // As Ages.find_held_back.
@@ -209,27 +205,6 @@ pub fn Backlog.find_held_back(
 
 pub fn Backlog.is_catching_up(self) -> Bool { @ages.is_catching_up() }
 
-// A long run that starts where the last one ended is the best of all, since it needs no seek.
-fn Backlog.continuation(self, limit: Size) -> Run? {
-  last = try @last_flushed
-  run = @ready_around(last.file, last.first + last.count, limit)
-  if run.count >= min(limit, width) { run } else { none }
-}
-
-fn Backlog.longest(self, limit: Size) -> Run? {
-  for rank in reverse 0..marks.rank_count {
-    segment = @segments[@by_rank.first(rank) else continue]
-    (_, offset) = marks.best_run(segment.marks.ready())
-    return @ready_around(segment.file, segment.index * width + offset, limit)
-  }
-
-  none
-}
-
-fn Backlog.ready_around(self, file: Int, seed: Int, limit: Size) -> Run {
-  runs.around(file, seed, limit, index => @marks_of(file, index).ready())
-}
-
 // Every block of the run has to be ready.
 pub fn Backlog.start_flush(edit self, run: Run, now: Duration) -> Flush {
   claim result.run == run and is_started(old self, self, run, run.count)
@@ -247,7 +222,6 @@ pub fn Backlog.start_flush(edit self, run: Run, now: Duration) -> Flush {
     @requeue(slot, now)
   }
 
-  @last_flushed = run
   Flush { run, pages }
 }
 
@@ -307,7 +281,6 @@ pub fn Backlog.discard(edit self, file: Int, now: Duration, edit pages: Pages) -
   claim every block: Size { not @is_unsaved(file, block) }
   claim same_blocks(old self, self, file)
 
-  if @last_flushed?.file == file { @last_flushed = none }
   indexes = (@files.get(file) else return 0).slots.keys()
   @files[file].pages = 0
 
@@ -371,21 +344,13 @@ pub fn Backlog.end_discarded(edit self, flush: Flush, now: Duration, edit pages:
   flush.pages.size
 }
 
-// Puts a segment in the right queues after its marks have changed. It keeps its place if it can.
+// Puts a segment in the right queues after its marks have changed.
 fn Backlog.requeue(edit self, slot: Size, now: Duration) {
   claim same_marks(old self, self)
 
-  edit segment = @segments[slot]
-  ready = segment.marks.ready()
-  @ages.update(slot, segment.file, ready, now)
-  if ready == 0 {
-    segment.rank = none
-    @by_rank.remove(slot)
-    return
-  }
-
-  (rank, _) = marks.best_run(ready)
-  if replace(edit segment.rank, rank) != rank { @by_rank.push(rank, slot) }
+  ready = @segments[slot].marks.ready()
+  @ages.update(slot, @segments[slot].file, ready, now)
+  @ranks.update(slot, ready)
 }
 
 // The index and the mask of each of a file's segments that has dirty blocks, in order.

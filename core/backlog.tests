@@ -1,20 +1,36 @@
 import ./ages { max_held_back_runs }
+import ./chooser { Chooser }
 
 const settings = Config { allowance: 2000, disks: [], small_save: 64 }
 
-// A backlog whose blocks are one byte each.
-type Rig { backlog: Backlog = Backlog {}, pages: Pages = Pages.new(2000, 1), now: Duration = 0s }
+// A backlog whose blocks are one byte each, and what chooses among them.
+type Rig {
+  backlog: Backlog = Backlog {},
+  chooser: Chooser = Chooser.new(),
+  pages: Pages = Pages.new(2000, 1),
+  now: Duration = 0s,
+}
 
 fn Rig.write(edit self, file: Int, first: Int, count: Size, room: Size = 2000) -> Stored {
   bytes = List.filled(count, u8(7))
   @backlog.store(Run { file, first, count }, bytes, room, @now, edit @pages, (_, _) => {})
 }
 
+fn Rig.issue(edit self, limit: Size = 500) -> Flush? {
+  run = try @chooser.choose(edit @backlog, limit, @now, settings)
+  @chooser.note_issued(run)
+  @backlog.start_flush(run, @now)
+}
+
 fn Rig.flush(edit self, limit: Size = 500) -> (Int, Int, Int)? {
-  run = try @backlog.choose(limit, @now, settings)
-  flush = @backlog.start_flush(run, @now)
+  flush = try @issue(limit)
   _ = @backlog.end_flush(flush, true, @now, edit @pages)
-  (run.file, run.first, run.count)
+  (flush.run.file, flush.run.first, flush.run.count)
+}
+
+fn Rig.discard(edit self, file: Int) -> Size {
+  @chooser.note_discarded(file)
+  @backlog.discard(file, @now, edit @pages)
 }
 
 test "longer runs go first, and a run is whole however it was written" {
@@ -155,7 +171,7 @@ test "a discarded file leaves nothing behind, and other files as they were" {
   var rig = Rig {}
   _ = rig.write(1, 30, 200)
   _ = rig.write(2, 0, 9)
-  expect rig.backlog.discard(1, 0s, edit rig.pages) == 200
+  expect rig.discard(1) == 200
   expect rig.flush() == (2, 0, 9) and rig.flush() is none
   expect rig.backlog.files.is_empty() and rig.pages.free_count() == 2000
 }
@@ -165,7 +181,7 @@ test "a discarded file's flush keeps its pages, and a new file's same blocks wai
   _ = rig.write(1, 60, 10)
   flush = rig.backlog.start_flush(Run { file: 1, first: 62, count: 4 }, 0s)
   expect not rig.backlog.is_discarded(flush.run)
-  expect rig.backlog.discard(1, 0s, edit rig.pages) == 6
+  expect rig.discard(1) == 6
   expect rig.backlog.is_discarded(flush.run) and rig.backlog.newest_page(1, 62) is none
 
   _ = rig.write(1, 65, 3)
@@ -179,13 +195,9 @@ test "a new file has none of a discarded one's size or age, even while its flush
   var rig = Rig {}
   for (first, count) in [(0, 100), (200, 1), (202, 1)] { _ = rig.write(1, first, count) }
   rig.now = 30s
-  flushes = List.filled_by(2, _ => {
-    run = rig.backlog.choose(500, rig.now, settings) else panic("the file is overdue")
-    rig.backlog.start_flush(run, rig.now)
-  })
-
+  flushes = List.filled_by(2, _ => rig.issue() else panic("the file is overdue"))
   expect flushes.map(flush => flush.run.first) == [0, 200]
-  expect rig.backlog.discard(1, rig.now, edit rig.pages) == 1
+  expect rig.discard(1) == 1
   _ = rig.write(2, 0, 1000)
   _ = rig.write(1, 204, 1)
   rig.now = 30_999ms
@@ -198,7 +210,7 @@ test "a new file doesn't continue a discarded one's last run" {
   var rig = Rig {}
   _ = rig.write(1, 0, 128)
   expect rig.flush(64) == (1, 0, 64)
-  _ = rig.backlog.discard(1, 0s, edit rig.pages)
+  _ = rig.discard(1)
   for file in [2, 1] { _ = rig.write(file, 64, 64) }
   expect rig.flush(64) == (2, 64, 64)
 }

@@ -2,6 +2,7 @@
 import ./backlog {
   Backlog, Flush, Stored, is_ended, is_started, loses_nothing, same_blocks, same_marks,
 }
+import ./chooser { Chooser }
 import ./config { Config, DiskConfig }
 import ./failures { Failures }
 import ./groups { Group }
@@ -22,6 +23,7 @@ const fastest_guess = 1280.0
 pub type Disk {
   config: DiskConfig,
   pub backlog: Backlog = Backlog.new(),
+  chooser: Chooser = Chooser.new(),
   pub readonly speed: Speed,
   saves: Saves,
   issued: Map<Int, Flush> = Map(),
@@ -93,7 +95,7 @@ pub fn Disk.issue(edit self, id: Int, now: Duration, config: Config) -> Run? {
   // While any save is in progress, nothing else is issued, even if the save has no more to issue.
   // A disk that reorders its queue could otherwise put the new request ahead of the save's.
   run = try if @saves.is_empty() {
-    @backlog.choose(limit, now, config)
+    @chooser.choose(edit @backlog, limit, now, config)
   } else {
     @saves.choose(limit, @backlog)
   }
@@ -103,6 +105,7 @@ pub fn Disk.issue(edit self, id: Int, now: Duration, config: Config) -> Run? {
     @look_for_held_back(now, config)
   }
 
+  @chooser.note_issued(run)
   @saves.note_issued(id, run)
   @speed.note_issued(run.count, now)
   @issued[id] = @backlog.start_flush(run, now)
@@ -213,6 +216,7 @@ pub fn Disk.discard(edit self, file: Int, now: Duration, edit pages: Pages) -> C
   }
 
   @failures.discard(file)
+  @chooser.note_discarded(file)
   replaced = @wake_file(file, now, edit pages)
   Completed { freed_pages: replaced + @backlog.discard(file, now, edit pages), ended_saves }
 }

@@ -2,7 +2,9 @@
 import pacer {
   Config, DiskConfig, File, FinishedSave, Outcome, Pacer, Request, Tally, Writer, Written,
 }
-import ./calls { expect_finished, file, issue, put, text_of, two_small_disks }
+import ./calls {
+  complete_next, expect_finished, file, filler, issue, put, text_of, two_small_disks,
+}
 
 const a = Writer { id: 1 }
 const b = Writer { id: 2 }
@@ -106,6 +108,17 @@ test "a new file's save doesn't fail at once because the discarded one's kept fa
   layer.complete(layer.issue_only("1 at 0: A", 100ms), :saved, 100ms)
   expect_finished(edit layer, [save], :saved)
   expect layer.next_retry(0) is none
+}
+
+test "a request continues the last, even a save's, but not into a new file with its id" {
+  is_discarded = each(false, true)
+  var layer = pacer_with([DiskConfig { guaranteed: 4096, max_request: 64 }])
+  put(edit layer, a, file(1), 0, filler(64))
+  _ = layer.begin_save(a, file(1), 0s)
+  _ = complete_next(edit layer)
+  if is_discarded { _ = layer.discard(file(1), 0s) }
+  for id in [2, 1] { put(edit layer, a, file(id), 64, filler(64)) }
+  expect complete_next(edit layer) == if is_discarded { 2 } else { 1 }
 }
 
 test "the same id on another disk is another file" {
