@@ -6,15 +6,12 @@ import ./chooser { Chooser }
 import ./config { Config, DiskConfig }
 import ./failures { Failures }
 import ./groups { Group }
+import ./lookout { Lookout }
 import ./pages { Page, Pages }
 import ./retries { Retries }
 import ./runs { Run }
 import ./saves { Saves }
 import ./speed { Speed }
-
-// While saves have the disk, it looks this many times in each `max_age` for files that they hold
-// back.
-const looks_per_max_age = 30
 
 // In blocks a second. Settings that suit a fast disk would otherwise win it most of the spare, even
 // if it were never used.
@@ -29,14 +26,7 @@ pub type Disk {
   issued: Map<Int, Flush> = Map(),
   retries: Retries = Retries.new(),
   pub readonly failures: Failures = Failures.new(),
-  // When it last looked for such files, and how long it has worked with a save in progress since.
-  looked_at: Duration? = none,
-  saving_time: Duration = 0s,
-  // The later of that look and the start of the present saves. A request may have been out for long
-  // before either, and that time isn't counted.
-  counts_from: Duration = 0s,
-  // Whether a request has been issued for a save since one last ended.
-  has_issued_for_save: Bool = false,
+  lookout: Lookout = Lookout.new(),
 }
 
 // What came of a request's end, or of a discard.
@@ -47,6 +37,8 @@ pub fn Disk.new(config: DiskConfig, group_count: Size) -> Disk {
   guess = F64(config.min_request) * F64(config.queue_depth) / config.queue_time.float_seconds()
   Disk { config, speed: Speed.new(min(guess, fastest_guess)), saves: Saves.new(group_count) }
 }
+
+fn Disk.has_saves(self) -> Bool { not @saves.is_empty() }
 
 fn Disk.request_limit(self, now: Duration) -> Size {
   queued = @speed.blocks_per_second(now) * @config.queue_time.float_seconds()
@@ -100,9 +92,9 @@ pub fn Disk.issue(edit self, id: Int, now: Duration, config: Config) -> Run? {
     @saves.choose(limit, @backlog)
   }
 
-  if not @saves.is_empty() {
-    @has_issued_for_save = true
-    @look_for_held_back(now, config)
+  if @has_saves() and @lookout.note_issued_for_save(now, config) is some(last_look) {
+    saves_take_turns = @saves.file_count() > 1
+    @backlog.find_held_back(last_look, config, saves_take_turns, file => @saves.has_file(file))
   }
 
   @chooser.note_issued(run)
@@ -110,27 +102,6 @@ pub fn Disk.issue(edit self, id: Int, now: Duration, config: Config) -> Run? {
   @speed.note_issued(run.count, now)
   @issued[id] = @backlog.start_flush(run, now)
   run
-}
-
-// A save that a discard has ended still counts if it got a request, or a stream of those could keep
-// the disk from other files and never be noticed.
-fn Disk.is_working_for_saves(self) -> Bool { @has_issued_for_save or not @saves.is_empty() }
-
-fn Disk.count_saving_time(edit self, now: Duration) {
-  @saving_time += now - max(@speed.busy_since, @counts_from)
-}
-
-// A file counts only if it was overdue at the last look too, so a save that's soon over makes no
-// writer wait. It's the time in saves that's added up, so short gaps between them can't hide a
-// file.
-fn Disk.look_for_held_back(edit self, now: Duration, config: Config) {
-  claim same_marks(old @backlog, @backlog)
-
-  if @saving_time < config.max_age / looks_per_max_age { return }
-  @saving_time = 0s
-  @counts_from = now
-  last_look = replace(edit @looked_at, now) else return
-  @backlog.find_held_back(last_look, config, @saves.file_count() > 1, file => @saves.has_file(file))
 }
 
 pub fn Disk.complete(
@@ -154,8 +125,7 @@ pub fn Disk.complete(
     }
 
   flush = @issued.swap_remove(id) else panic("the request has been issued")
-  if @is_working_for_saves() { @count_saving_time(now) }
-  @has_issued_for_save = false
+  @lookout.note_request_ended(@has_saves(), @speed.busy_since, now)
   if not is_saved and @failures.is_bad(flush.run, now) {
     @speed.note_unmeasured(flush.run.count, now)
   } else {
@@ -195,7 +165,7 @@ pub fn Disk.begin_save(
   favored_up_to: Size?,
   now: Duration,
 ) -> Bool {
-  if not @is_working_for_saves() { @counts_from = now }
+  @lookout.note_save_begun(@has_saves(), now)
   @failures.note_save_begun(file)
   requests = @issued.filter_map((request, flush) => {
     if flush.run.file == file and not @backlog.is_discarded(flush.run) { request } else { none }
@@ -211,8 +181,8 @@ pub fn Disk.discard(edit self, file: Int, now: Duration, edit pages: Pages) -> C
   claim same_blocks(old @backlog, @backlog, file)
 
   ended_saves = @saves.discard(file)
-  if not ended_saves.is_empty() and not @is_working_for_saves() and not @issued.is_empty() {
-    @count_saving_time(now)
+  if not ended_saves.is_empty() and not @issued.is_empty() {
+    @lookout.note_saves_discarded(@has_saves(), @speed.busy_since, now)
   }
 
   @failures.discard(file)
