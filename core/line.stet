@@ -23,66 +23,96 @@ const runs_per_place = 4
 
 type RunCount = Int where 0 <= it < runs_per_place
 
+// What a writer is owed. It keeps this when it goes to the back of the line.
+type Owed {
+  blocks: Blocks = 0,
+  // How many of those are for a small write that was refused, and not for its next ones.
+  for_refused_write: Blocks = 0,
+}
+
+// `credit` is what a refusal has cost the writer, and `offered` is the size of that write.
+fn Owed.after_refusal(self, credit: Size, offered: Size, small_save: Blocks) -> Owed {
+  Owed {
+    blocks: max(@blocks, min(credit, small_save)),
+    for_refused_write: max(@for_refused_write, min(credit, offered)),
+  }
+}
+
+fn Owed.less(self, taken: Size) -> Owed {
+  Owed { blocks: max(@blocks - taken, 0), for_refused_write: max(@for_refused_write - taken, 0) }
+}
+
+// One place in line, and what it's still good for. A writer that goes to the back gets a new one.
 type Place {
   ticket: sums.Key,
   began: Duration,
-  // When the writer was told to come back, and whether that was after a refusal.
-  due: Duration,
-  is_refused: Bool = true,
   has_turn: Bool = false,
-  // What the writer is still owed, and how much of that is for a small write that was refused.
-  owed: Blocks = 0,
-  refused: Blocks = 0,
-  // What's left of its latest write.
-  offered: Size = 0,
-  // How many more blocks this place is good for. A writer who comes back late has earned some
-  // credit again, so with no limit it could stay at the front forever.
-  good_for: Blocks,
-  // How many runs the writer has started on this place, and the last piece that it got in.
+  // A writer who comes back late has earned some credit again, so with no limit on its blocks it
+  // could stay at the front forever.
+  blocks_left: Blocks,
+  // How many runs the writer has started here, and the blocks that were taken of its last write.
   runs: RunCount = 0,
-  last_piece: Run? = none,
+  last_taken: Run? = none,
 }
 
-fn Place.owed_now(self) -> Blocks {
-  if @has_turn { min(@owed, @good_for) } else { 0 }
+// The place once these blocks have been taken on it, or none if that uses it up.
+fn Place.after_taking(self, taken: Run) -> Place? {
+  is_same_run = @last_taken is some(last) and last.touches(taken)
+  runs = if is_same_run { @runs } else { @runs + 1 }
+  if taken.count >= @blocks_left or runs == runs_per_place { return none }
+  Place { ..self, blocks_left: @blocks_left - taken.count, runs, last_taken: taken }
 }
 
-// No room is kept for a piece that hasn't been offered, since it may never be. A writer that's owed
+// How a writer's latest write went: how many of its blocks weren't taken, whether that was all of
+// them, and when the writer was told to come back.
+type LastWrite { untaken: Size, was_refused: Bool, due: Duration }
+
+type Waiter { place: Place, owed: Owed, last_write: LastWrite }
+
+fn Waiter.owed_now(self) -> Blocks {
+  if @place.has_turn { min(@owed.blocks, @place.blocks_left) } else { 0 }
+}
+
+// No room is kept for a write that hasn't been offered, since it may never be. A writer that's owed
 // nothing wants one block, and none while it has to wait for held-back files.
-fn Place.wants(self, is_catching_up: Bool) -> Blocks {
-  if @has_turn and @owed == 0 and not is_catching_up { return 1 }
-  min(@owed_now(), max(@refused, @offered))
+fn Waiter.wants(self, is_catching_up: Bool) -> Blocks {
+  if @place.has_turn and @owed.blocks == 0 and not is_catching_up { return 1 }
+  min(@owed_now(), max(@owed.for_refused_write, @last_write.untaken))
 }
 
-fn Place.awaits_turn(self) -> Bool { @is_refused and not @has_turn }
+fn Waiter.awaits_turn(self) -> Bool { @last_write.was_refused and not @place.has_turn }
 
-// When it will get its turn, or else be lost.
-fn Place.next_change(self) -> Duration {
-  if @awaits_turn() { @began + patience } else { @due + max_lateness + 1us }
+// When it will get its turn, or else lose its place.
+fn Waiter.next_change(self) -> Duration {
+  if @awaits_turn() { @place.began + patience } else { @last_write.due + max_lateness + 1us }
 }
 
 pub type Line {
   small_save: Blocks,
-  // Both know a writer by its id.
-  places: Map<Int, Place> = Map(),
+  // These three know a writer by its id.
+  waiters: Map<Int, Waiter> = Map(),
   changes: SortedSet<(Duration, Int)> = SortedSet.new(),
-  // The file of each place's last piece, and its writer.
-  last_files: SortedSet<(Int, Int)> = SortedSet.new(),
+  // The file of each place's `last_taken`, and its writer. A discard has to end the runs in its
+  // file, and this finds them without a search of the whole line.
+  by_last_file: SortedSet<(Int, Int)> = SortedSet.new(),
   last_ticket: Size = 0,
   // What each ticket wants, usually and while the disk is catching up with held-back files.
   usual_wants: Sums = Sums.new(),
   catching_up_wants: Sums = Sums.new(),
 }
-  claim @usual_wants.total == @places.values().sum(place => place.wants(false))
-  claim @catching_up_wants.total == @places.values().sum(place => place.wants(true))
+  claim @usual_wants.total == @waiters.values().sum(waiter => waiter.wants(false))
+  claim @catching_up_wants.total == @waiters.values().sum(waiter => waiter.wants(true))
 
 pub fn Line.new(small_save: Blocks) -> Line { Line { small_save } }
 
 // The other methods answer as of the last call of this one.
 pub fn Line.advance(edit self, now: Duration) {
   while @changes.first() is some((time, writer)) and time <= now {
-    place = @remove(writer) else panic("a change is for a place")
-    if place.awaits_turn() { @insert(writer, Place { ..place, has_turn: true }) }
+    var waiter = @remove(writer) else panic("a change is for a waiter")
+    if waiter.awaits_turn() {
+      waiter.place.has_turn = true
+      @insert(writer, waiter)
+    }
   }
 }
 
@@ -95,14 +125,14 @@ pub fn Line.wanted(self, is_catching_up: Bool) -> Int { @wants(is_catching_up).t
 
 // The same for all but one writer, and for a disk that isn't catching up.
 pub spec fn Line.wanted_by_others(self, writer: Int) -> Int {
-  @places.values().sum(place => place.wants(false)) - (@places.get(writer)?.wants(false) else 0)
+  @waiters.values().sum(waiter => waiter.wants(false)) - (@waiters.get(writer)?.wants(false) else 0)
 }
 
 // How many blocks a writer may add on its turn, as if they were on credit.
-pub fn Line.owed_to(self, writer: Int) -> Blocks { @places.get(writer)?.owed_now() else 0 }
+pub fn Line.owed_to(self, writer: Int) -> Blocks { @waiters.get(writer)?.owed_now() else 0 }
 
 // The same on this place and its later ones, whether or not it has a turn.
-pub spec fn Line.owed_in_all(self, writer: Int) -> Int { @places.get(writer)?.owed else 0 }
+pub spec fn Line.owed_in_all(self, writer: Int) -> Int { @waiters.get(writer)?.owed.blocks else 0 }
 
 pub fn Line.is_any_owed(self) -> Bool { @catching_up_wants.total > 0 }
 
@@ -113,10 +143,10 @@ pub fn Line.kept_from(self, writer: Int, room: Size, is_catching_up: Bool) -> Si
   claim result <= room and result <= @wanted_by_others(writer)
 
   wanted = @wanted(is_catching_up)
-  place = @places.get(writer) else return min(wanted, room)
-  own = place.wants(is_catching_up)
-  after_those_ahead = max(room - @wants(is_catching_up).total_before(place.ticket), 0)
-  min(wanted - own, room - min(max(own, place.owed_now()), after_those_ahead))
+  waiter = @waiters.get(writer) else return min(wanted, room)
+  own = waiter.wants(is_catching_up)
+  after_those_ahead = max(room - @wants(is_catching_up).total_before(waiter.place.ticket), 0)
+  min(wanted - own, room - min(max(own, waiter.owed_now()), after_those_ahead))
 }
 
 // The first `taken` blocks of the write got in, and its writer was told to pause.
@@ -130,80 +160,57 @@ pub fn Line.note_write(
 ) {
   claim @wanted_by_others(writer) == (old self).wanted_by_others(writer)
 
-  if taken > 0 {
-    @note_taken(writer, offer.run.count, offer.first_blocks(taken), now, pause)
+  last_write = LastWrite {
+    untaken: offer.run.count - taken,
+    was_refused: taken == 0,
+    due: now + pause,
+  }
+
+  if last_write.was_refused {
+    @note_refused(writer, offer, last_write, now)
   } else {
-    @note_refused(writer, offer.run.count, offer.owed_if_refused(), now, pause)
+    @note_taken(writer, offer.first_blocks(taken), last_write, now)
   }
 }
 
-// `credit` is what the writer had if the write could have used the reserve, and otherwise 0.
-fn Line.note_refused(
-  edit self,
-  writer: Int,
-  offered: Size,
-  credit: Size,
-  now: Duration,
-  pause: Duration,
-) {
+fn Line.note_refused(edit self, writer: Int, offer: Offer, last_write: LastWrite, now: Duration) {
   claim @wanted_by_others(writer) == (old self).wanted_by_others(writer)
 
-  place = @remove(writer) else @place_at_the_back(now)
-  owed = max(place.owed, min(credit, @small_save))
-  refused = max(place.refused, min(credit, offered))
-  @insert(writer, Place { ..place, due: now + pause, is_refused: true, owed, refused, offered })
+  waiter = @remove(writer) else Waiter { place: @place_at_the_back(now), owed: Owed {}, last_write }
+  owed = waiter.owed.after_refusal(offer.owed_if_refused(), offer.run.count, @small_save)
+  @insert(writer, Waiter { place: waiter.place, owed, last_write })
 }
 
-// `piece` is the part of the write that was taken. The writer stays in line only if it's still owed
-// more.
-fn Line.note_taken(
-  edit self,
-  writer: Int,
-  offered: Size,
-  piece: Run,
-  now: Duration,
-  pause: Duration,
-) {
+// The writer stays in line only if it's still owed more.
+fn Line.note_taken(edit self, writer: Int, taken: Run, last_write: LastWrite, now: Duration) {
   claim @wanted_by_others(writer) == (old self).wanted_by_others(writer)
 
   // Going to the back of the line costs a writer none of what it's owed.
-  claim @owed_in_all(writer) == max((old self).owed_in_all(writer) - piece.count, 0)
+  claim @owed_in_all(writer) == max((old self).owed_in_all(writer) - taken.count, 0)
 
-  place = @remove(writer) else return
-  blocks = piece.count
-  if blocks >= place.owed { return }
-  is_same_run = place.last_piece is some(last) and last.touches(piece)
-  runs = if is_same_run { place.runs } else { place.runs + 1 }
-  next = if blocks < place.good_for and runs < runs_per_place {
-    Place { ..place, good_for: place.good_for - blocks, runs, last_piece: piece }
-  } else {
-    @place_at_the_back(now)
-  }
-
-  @insert(writer, Place {
-    ..next,
-    due: now + pause,
-    is_refused: false,
-    owed: place.owed - blocks,
-    refused: max(place.refused - blocks, 0),
-    offered: offered - blocks,
-  })
+  waiter = @remove(writer) else return
+  owed = waiter.owed.less(taken.count)
+  if owed.blocks == 0 { return }
+  place = waiter.place.after_taking(taken) else @place_at_the_back(now)
+  @insert(writer, Waiter { place, owed, last_write })
 }
 
 // A save ends what a writer is owed for its next writes, but not for a small one that was refused.
 pub fn Line.note_save_begun(edit self, writer: Int) {
-  place = @remove(writer) else return
-  if place.owed == 0 or place.refused > 0 {
-    @insert(writer, Place { ..place, owed: place.refused })
+  var waiter = @remove(writer) else return
+  if waiter.owed.blocks == 0 or waiter.owed.for_refused_write > 0 {
+    waiter.owed.blocks = waiter.owed.for_refused_write
+    @insert(writer, waiter)
   }
 }
 
 // A new file may have the same id, but no run goes on into it.
 pub fn Line.note_discarded(edit self, file: Int) {
-  while @last_files.iter().at_least((file, Int.min_value())).first() is some((found, writer))
+  while @by_last_file.iter().at_least((file, Int.min_value())).first() is some((found, writer))
       and found == file {
-    place = @remove(writer) else panic("a last piece is a place's")
-    @insert(writer, Place { ..place, last_piece: none })
+    var waiter = @remove(writer) else panic("a last file is a waiter's")
+    waiter.place.last_taken = none
+    @insert(writer, waiter)
   }
 }
 
@@ -211,24 +218,24 @@ pub fn Line.leave(edit self, writer: Int) { _ = @remove(writer) }
 
 fn Line.place_at_the_back(edit self, now: Duration) -> Place {
   @last_ticket += 1
-  Place { ticket: @last_ticket, began: now, due: now, good_for: @small_save }
+  Place { ticket: @last_ticket, began: now, blocks_left: @small_save }
 }
 
-fn Line.insert(edit self, writer: Int, place: Place) {
-  proved require not @places.has(writer)
+fn Line.insert(edit self, writer: Int, waiter: Waiter) {
+  proved require not @waiters.has(writer)
 
-  @places[writer] = place
-  _ = @changes.add((place.next_change(), writer))
-  if place.last_piece is some(piece) { _ = @last_files.add((piece.file, writer)) }
-  @usual_wants.add(place.ticket, place.wants(false))
-  @catching_up_wants.add(place.ticket, place.wants(true))
+  @waiters[writer] = waiter
+  _ = @changes.add((waiter.next_change(), writer))
+  if waiter.place.last_taken is some(run) { _ = @by_last_file.add((run.file, writer)) }
+  @usual_wants.add(waiter.place.ticket, waiter.wants(false))
+  @catching_up_wants.add(waiter.place.ticket, waiter.wants(true))
 }
 
-fn Line.remove(edit self, writer: Int) -> Place? {
-  place = try @places.swap_remove(writer)
-  _ = @changes.remove((place.next_change(), writer))
-  if place.last_piece is some(piece) { _ = @last_files.remove((piece.file, writer)) }
-  @usual_wants.add(place.ticket, -place.wants(false))
-  @catching_up_wants.add(place.ticket, -place.wants(true))
-  place
+fn Line.remove(edit self, writer: Int) -> Waiter? {
+  waiter = try @waiters.swap_remove(writer)
+  _ = @changes.remove((waiter.next_change(), writer))
+  if waiter.place.last_taken is some(run) { _ = @by_last_file.remove((run.file, writer)) }
+  @usual_wants.add(waiter.place.ticket, -waiter.wants(false))
+  @catching_up_wants.add(waiter.place.ticket, -waiter.wants(true))
+  waiter
 }
