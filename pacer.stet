@@ -383,10 +383,7 @@ spec fn Pacer.group_of(self, writer: Writer) -> Group {
 // so writers are paced by the room that those leave. Some of them may be in the reserve, so there
 // can be more than the disk holds outside it.
 fn Pacer.level(self, file: File) -> Level {
-  // A failing file isn't spared its disk's bad blocks, or a disk that has just died would fill up
-  // before that was known.
-  failures = @disks[file.disk].failures
-  bad_blocks = if failures.is_failing(file.id) { 0 } else { failures.bad_blocks(@now) }
+  bad_blocks = @disks[file.disk].bad_blocks.count_spared(file.id, @now)
   held = max(@allowance.accounts[file.disk].ordinary - bad_blocks, 0)
   Level { held, limit: held + @allowance.ordinary_room(file.disk, @limits[file.disk]) }
 }
@@ -667,7 +664,7 @@ fn Pacer.advance(edit self, disk: Size, now: Duration) {
   if @now - @divided_at < division_interval { return }
   @divided_at = @now
   speeds = @disks.map(other => other.speed.blocks_per_second(@now))
-  bad_blocks = @disks.map(other => other.failures.bad_blocks(@now))
+  bad_blocks = @disks.map(other => other.bad_blocks.count(@now))
   shares.divide(edit @limits, speeds, bad_blocks, @allowance)
 }
 

@@ -2,9 +2,10 @@
 import ./backlog {
   Backlog, Flush, Stored, is_ended, is_started, loses_nothing, same_blocks, same_marks,
 }
+import ./bad_blocks { BadBlocks }
 import ./chooser { Chooser }
 import ./config { Config, DiskConfig }
-import ./failures { Failures }
+import ./failed_saves { FailedSaves }
 import ./groups { Group }
 import ./lookout { Lookout }
 import ./pages { Page, Pages }
@@ -25,7 +26,8 @@ pub type Disk {
   saves: Saves,
   issued: Map<Int, Flush> = Map(),
   retries: Retries = Retries.new(),
-  pub readonly failures: Failures = Failures.new(),
+  pub readonly bad_blocks: BadBlocks = BadBlocks.new(),
+  failed_saves: FailedSaves = FailedSaves.new(),
   lookout: Lookout = Lookout.new(),
 }
 
@@ -126,7 +128,7 @@ pub fn Disk.complete(
 
   flush = @issued.swap_remove(id) else panic("the request has been issued")
   @lookout.note_request_ended(@has_saves(), @speed.busy_since, now)
-  if not is_saved and @failures.is_bad(flush.run, now) {
+  if not is_saved and @bad_blocks.has_any(flush.run, now) {
     @speed.note_unmeasured(flush.run.count, now)
   } else {
     @speed.note_ended(flush.run.count, is_saved, now)
@@ -139,11 +141,18 @@ pub fn Disk.complete(
 
   ended_saves = @saves.note_ended(id, flush.run, is_saved)
   if is_saved {
-    @failures.note_saved(flush.run, not ended_saves.is_empty(), now, config)
+    @bad_blocks.note_saved(flush.run, now, config)
+
+    // A file has a fresh start once a save of it succeeds, or all its failed blocks have landed.
+    if not ended_saves.is_empty() or not @bad_blocks.has_failed_blocks(flush.run.file) {
+      @failed_saves.forget(flush.run.file)
+    }
+
     return Completed { freed_pages: @backlog.end_flush(flush, true, now, edit pages), ended_saves }
   }
 
-  @failures.note_failed(flush.run, not ended_saves.is_empty(), now)
+  @bad_blocks.note_failed(flush.run)
+  @failed_saves.note_request_failed(flush.run.file, not ended_saves.is_empty(), now)
   @retries.add(id, flush, now + config.retry_delay)
   Completed { freed_pages: 0, ended_saves }
 }
@@ -152,7 +161,7 @@ pub fn Disk.complete(
 // being retried. They leave it alone while their blocks rest, and while it has another file to
 // catch up with.
 pub fn Disk.fails_save_at_once(self, file: Int, now: Duration, config: Config) -> Bool {
-  failed_at = @failures.keeps_failing(file) else return false
+  failed_at = @failed_saves.failed_again_at(file) else return false
   now - failed_at < config.retry_delay or @backlog.ages.holds_back_other_than(file)
 }
 
@@ -166,7 +175,7 @@ pub fn Disk.begin_save(
   now: Duration,
 ) -> Bool {
   @lookout.note_save_begun(@has_saves(), now)
-  @failures.note_save_begun(file)
+  @failed_saves.note_save_begun(file)
   requests = @issued.filter_map((request, flush) => {
     if flush.run.file == file and not @backlog.is_discarded(flush.run) { request } else { none }
   })
@@ -185,7 +194,8 @@ pub fn Disk.discard(edit self, file: Int, now: Duration, edit pages: Pages) -> C
     @lookout.note_saves_discarded(@has_saves(), @speed.busy_since, now)
   }
 
-  @failures.discard(file)
+  @bad_blocks.discard(file)
+  @failed_saves.forget(file)
   @chooser.note_discarded(file)
   replaced = @wake_file(file, now, edit pages)
   Completed { freed_pages: replaced + @backlog.discard(file, now, edit pages), ended_saves }
