@@ -286,8 +286,7 @@ pub fn Pacer.write(
   if run.count == 0 { return Written { blocks: 0, pause: 0s } }
 
   @advance(file.disk, now)
-  @add_writer(writer)
-  edit state = @writers[writer]
+  edit state = @meet(writer)
   edit pace = state.paces[file.disk]
   if @now < pace.resume_at { return Written { blocks: 0, pause: pace.resume_at - @now } }
 
@@ -313,7 +312,7 @@ pub fn Pacer.write(
 
 // Stores as much of a write as its kind, its writer's slice and the room allow, and counts it
 // against the allowance.
-fn Pacer.admit(
+inline fn Pacer.admit(
   edit self,
   writer: Writer,
   disk: Size,
@@ -335,21 +334,26 @@ fn Pacer.admit(
 }
 
 // What a write that has just been admitted has to pay for.
-fn Pacer.bill(self, file: File, offer: Offer, stored: Stored, fair_speed: F64) -> Bill {
-  is_new_run = stored.new_pages == stored.blocks
+inline fn Pacer.bill(self, file: File, offer: Offer, stored: Stored, fair_speed: F64) -> Bill {
+  level = @level(file)
+
+  // Finding a new run takes lookups, so that's skipped if no block could have to be paid for.
+  may_pay = stored.new_pages > offer.credit and not level.is_free()
+  pays_for_run = may_pay
+    and stored.new_pages == stored.blocks
     and @disks[file.disk].backlog.is_isolated(offer.first_blocks(stored.blocks))
   Bill {
     blocks: stored.blocks,
     new_blocks: stored.new_pages,
     owed: offer.owed,
-    surcharge: if is_new_run { @config.disks[file.disk].run_cost } else { 0 },
-    level: @level(file),
+    surcharge: if pays_for_run { @config.disks[file.disk].run_cost } else { 0 },
+    level,
     fair_speed,
   }
 }
 
 // Returns the writer's pause, and records it wherever it counts.
-fn Pacer.pause_writer(edit self, writer: Writer, disk: Size, bill: Bill) -> Duration {
+inline fn Pacer.pause_writer(edit self, writer: Writer, disk: Size, bill: Bill) -> Duration {
   edit state = @writers[writer]
   group = state.group
   pause = state.pause_after(disk, bill, @config, edit @waits_by_group[group.number])
@@ -382,7 +386,7 @@ spec fn Pacer.group_of(self, writer: Writer) -> Group {
 // How full a file's disk is, for pacing a write to that file. No pause would make bad blocks drain,
 // so writers are paced by the room that those leave. Some of them may be in the reserve, so there
 // can be more than the disk holds outside it.
-fn Pacer.level(self, file: File) -> Level {
+inline fn Pacer.level(self, file: File) -> Level {
   bad_blocks = @disks[file.disk].bad_blocks.count_spared(file.id, @now)
   held = max(@allowance.accounts[file.disk].ordinary - bad_blocks, 0)
   Level { held, limit: held + @allowance.ordinary_room(file.disk, @limits[file.disk]) }
@@ -486,12 +490,12 @@ pub fn Pacer.begin_save(edit self, writer: Writer, file: File, now: Duration) ->
   require file.disk < @disks.size
 
   @advance(file.disk, now)
-  @add_writer(writer)
-  id = @new_id()
-  group = @writers[writer].group
-  edit visit = @writers[writer].visits[file.disk]
+  edit state = @meet(writer)
+  group = state.group
+  edit visit = state.visits[file.disk]
   visit.note_save_begun(@now, @config)
   favored_up_to: Size? = if visit.is_returning { group.credit } else { none }
+  id = @new_id()
   @pending_saves[id] = PendingSave { writer, group: group.number, file, began: @now }
 
   ended = @give_save_to_disk(id, file, group, favored_up_to)
@@ -642,10 +646,12 @@ pub fn Pacer.forget_writer(edit self, writer: Writer) -> Waits? {
   @writers.swap_remove(writer)?.waits
 }
 
-fn Pacer.add_writer(edit self, writer: Writer) {
-  if @writers.has(writer) { return }
-  group = groups.find(@config, @newcomers.swap_remove(writer))
-  @writers[writer] = WriterState.new(group, @now, @next_id, @config)
+// A writer's record, which is made now if it has none.
+fn Pacer.meet(edit self, writer: Writer) -> edit WriterState {
+  @writers.get_or_insert_by(writer, () => {
+    group = groups.find(@config, @newcomers.swap_remove(writer))
+    WriterState.new(group, @now, @next_id, @config)
+  })
 }
 
 // Callers that share a Pacer may read the clock in one order and call in another, so an earlier

@@ -38,9 +38,9 @@ pub fn Ages.update(edit self, slot: Size, file: Int, ready: u64, now: Duration) 
   batches.sealed.blocks = sealed
 
   open = ready & ~sealed
-  if open == 0 {
+  if open == 0 and batches.open.blocks != 0 {
     @queues.remove(Batch { slot, stage: :open })
-  } else if batches.open.blocks == 0 {
+  } else if open != 0 and batches.open.blocks == 0 {
     batches.open.ready_since = now
     @queues.push(:young, Batch { slot, stage: :open })
   }

@@ -42,9 +42,6 @@ pub fn BadBlocks.has_any(self, run: Run, now: Duration) -> Bool {
   @is_disk_working(now) and @by_file.get(run.file) is some(failed) and failed.blocks.has_any(run)
 }
 
-// Whether a file has blocks that have failed and haven't landed since, be they bad or not.
-pub fn BadBlocks.has_failed_blocks(self, file: Int) -> Bool { @by_file.has(file) }
-
 pub fn BadBlocks.note_failed(edit self, run: Run) {
   edit failed = @by_file.get_or_insert_by(run.file, () => FailedFile { blocks: BlockSet.new() })
   if not failed.blocks.has_any(run) {
@@ -57,13 +54,16 @@ pub fn BadBlocks.note_failed(edit self, run: Run) {
   @failed_count += failed.blocks.count - before
 }
 
-pub fn BadBlocks.note_saved(edit self, run: Run, now: Duration, config: Config) {
+// Returns whether the run had the last of its file's failed blocks.
+pub fn BadBlocks.note_saved(edit self, run: Run, now: Duration, config: Config) -> Bool {
   @has_disk_recovered = true
   @grace_ends = now + config.max_pause + grace
-  edit failed = @by_file.get(run.file) else return
+  edit failed = @by_file.get(run.file) else return false
   failed.is_suspect = false
   for piece in run.pieces() { @failed_count -= failed.blocks.remove(piece) }
-  if failed.blocks.count == 0 { @by_file.swap_remove(run.file) }
+  if failed.blocks.count > 0 { return false }
+  @by_file.swap_remove(run.file)
+  true
 }
 
 pub fn BadBlocks.discard(edit self, file: Int) {

@@ -26,7 +26,7 @@ test "the bad blocks are those that a plain set has, unless the disk has long sa
       :saved(file, first, count) => {
         (works, saved_at) = (true, now)
         failed.retain(block => block.0 != file or not (first <= block.1 < first + count))
-        bad.note_saved(Run { file, first, count }, now, settings)
+        _ = bad.note_saved(Run { file, first, count }, now, settings)
       }
       :wait => now += 600ms
       :discard(file) => {

@@ -141,13 +141,9 @@ pub fn Disk.complete(
 
   ended_saves = @saves.note_ended(id, flush.run, is_saved)
   if is_saved {
-    @bad_blocks.note_saved(flush.run, now, config)
-
-    // A file has a fresh start once a save of it succeeds, or all its failed blocks have landed.
-    if not ended_saves.is_empty() or not @bad_blocks.has_failed_blocks(flush.run.file) {
-      @failed_saves.forget(flush.run.file)
-    }
-
+    // A file has a fresh start once all its failed blocks have landed, or a save of it succeeds.
+    have_all_landed = @bad_blocks.note_saved(flush.run, now, config)
+    if have_all_landed or not ended_saves.is_empty() { @failed_saves.forget(flush.run.file) }
     return Completed { freed_pages: @backlog.end_flush(flush, true, now, edit pages), ended_saves }
   }
 

@@ -160,6 +160,9 @@ pub fn Line.note_write(
 ) {
   claim @wanted_by_others(writer) == (old self).wanted_by_others(writer)
 
+  // Most writes get in with no wait.
+  if taken > 0 and not @waiters.has(writer) { return }
+
   last_write = LastWrite {
     untaken: offer.run.count - taken,
     was_refused: taken == 0,

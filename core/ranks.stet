@@ -11,8 +11,7 @@ pub fn Ranks.new() -> Ranks { Ranks {} }
 pub fn Ranks.update(edit self, slot: Size, ready: u64) {
   if slot >= @by_slot.size { @by_slot.grow_to(slot + 1, none) }
   if ready == 0 {
-    @by_slot[slot] = none
-    @queues.remove(slot)
+    if @by_slot[slot].take() is not none { @queues.remove(slot) }
     return
   }
 

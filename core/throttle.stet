@@ -21,6 +21,9 @@ pub data Level { held: Blocks, limit: Blocks } where held <= limit
 
 fn Level.free_limit(self) -> Int { @limit / 2 }
 
+// Whether the disk is too empty for any block to be paid for.
+pub fn Level.is_free(self) -> Bool { @held <= @free_limit() }
+
 pub fn Level.slowdown(self) -> Int {
   claim 0 <= result <= max_slowdown * unit
   claim if 2 * @held <= @limit { result == 0 }
