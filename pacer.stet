@@ -354,6 +354,8 @@ inline fn Pacer.bill(self, file: File, offer: Offer, stored: Stored, fair_speed:
 
 // Returns the writer's pause, and records it wherever it counts.
 inline fn Pacer.pause_writer(edit self, writer: Writer, disk: Size, bill: Bill) -> Duration {
+  proved require not @is_pausing(writer, disk, @now)
+
   edit state = @writers[writer]
   group = state.group
   pause = state.pause_after(disk, bill, @config, edit @waits_by_group[group.number])
