@@ -4,7 +4,7 @@
 // The notes leave some room, such as when a file that's held back is noticed, so each question has
 // two answers: what may be so of a stretch, and what must be of a block.
 import pacer { Config, Request }
-import ./places { Maybe }
+import ./uncertain { Maybe }
 
 // A file's id, and its block's number divided by 64.
 type Key = (Int, Int)

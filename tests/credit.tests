@@ -2,7 +2,7 @@
 // tell whether a save counted as rest, so it keeps the least and the most that the credit can be.
 import pacer { Config, Written }
 import ./ages { Ages }
-import ./places { Bounds }
+import ./uncertain { Bounds }
 
 // An amount is in blocks times the microseconds of `rest_time`, so that it's a whole number.
 // `in_saves` is how much longer the writer has spent in saves that earned nothing than at rest.

@@ -4,21 +4,7 @@
 // the least and the most that each writer can be owed, and works out what room must be kept for
 // them, and what room may be.
 import pacer { File, Writer, Written }
-
-// The least and the most that a number can be.
-pub data Bounds { least: Int = 0, most: Int = 0 }
-
-fn Bounds.at_least(self, other: Bounds) -> Bounds {
-  Bounds { least: max(@least, other.least), most: max(@most, other.most) }
-}
-
-fn Bounds.at_most(self, limit: Int) -> Bounds {
-  Bounds { least: min(@least, limit), most: min(@most, limit) }
-}
-
-fn Bounds.less(self, blocks: Int) -> Bounds {
-  Bounds { least: max(@least - blocks, 0), most: max(@most - blocks, 0) }
-}
+import ./uncertain { Bounds, Maybe }
 
 // The blocks that were taken from one write. A file is known by its id and by how many with that id
 // had been discarded.
@@ -159,5 +145,3 @@ pub fn Places.kept_from(self, writer: Writer?, is_catching_up: Maybe) -> Bounds 
 
   kept
 }
-
-pub type Maybe = no | maybe | yes
