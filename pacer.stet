@@ -299,6 +299,7 @@ pub fn Pacer.write(
     owed: @lines[file.disk].owed_to(writer.id),
   }
 
+  prove keeps_groups(old self, self, none)
   prove offer.credit == credit and offer.small_credit == small_credit and offered == run.count
 
   speed = @disks[file.disk].speed.blocks_per_second(@now)
@@ -306,6 +307,7 @@ pub fn Pacer.write(
   slice = @level(file).slice(offer.credit, fair_speed, @config)
   stored = @admit(writer, file.disk, offer, bytes, slice)
   pause = @pause_writer(writer, file.disk, @bill(file, offer, stored, fair_speed))
+  prove if stored.blocks > 0 and run.count <= offer.credit { pause == 0s }
   @lines[file.disk].note_write(writer.id, offer, stored.blocks, @now, pause)
   Written { blocks: stored.blocks, pause }
 }
@@ -355,6 +357,7 @@ inline fn Pacer.bill(self, file: File, offer: Offer, stored: Stored, fair_speed:
 // Returns the writer's pause, and records it wherever it counts.
 inline fn Pacer.pause_writer(edit self, writer: Writer, disk: Size, bill: Bill) -> Duration {
   proved require not @is_pausing(writer, disk, @now)
+  claim keeps_groups(old self, self, none)
 
   edit state = @writers[writer]
   group = state.group

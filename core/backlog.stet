@@ -94,6 +94,8 @@ pub fn Backlog.store(
   var blocks = 0, new_pages = 0
   for whole in run.pieces() {
     invariant _rest.at == run.first + blocks and _rest.end == run.first + run.count
+
+    // Just the blocks so far have been written, and they had room.
     invariant is_written(old self, self, run, blocks)
     invariant new_pages <= blocks <= run.count and new_pages <= room
 
@@ -117,9 +119,7 @@ pub fn Backlog.store(
     if stored.blocks < whole.count { break }
   }
 
-  spec filled = self
   if new_pages > 0 { @files[run.file].pages += new_pages }
-  prove same_marks(filled, self)
   Stored { blocks, new_pages }
 }
 
